@@ -1,0 +1,126 @@
+// Finds exact times for a run of visits, so that each is inside its window and each gap is within
+// the vet's limits. Nothing here knows about dates, time zones or people.
+
+// Minutes since 1970 in UTC, so a gap is time that really passes, even if the clocks change.
+pub type Minute = Int
+
+// A length of time in minutes, from 1 to 24 hours.
+pub type Gap = Int where 60 <= it <= 1440
+
+// Both ends are included. A window that ends before it begins is empty.
+pub data Window { from: Minute, until: Minute }
+
+pub fn exactly(time: Minute) -> Window { Window { from: time, until: time } }
+
+pub fn Window.has(self, time: Minute) -> Bool { @from <= time <= @until }
+
+pub fn Window.is_empty(self) -> Bool { @until < @from }
+
+pub fn Window.overlap(self, other: Window) -> Window {
+  Window { from: max(@from, other.from), until: min(@until, other.until) }
+}
+
+fn Window.nearest(self, time: Minute) -> Minute { max(@from, min(time, @until)) }
+
+pub data Limits { shortest: Gap, longest: Gap } where shortest <= longest
+
+// When a visit is due, if the one before it is somewhere in `window`.
+pub fn Limits.after(self, window: Window) -> Window {
+  Window { from: window.from + @shortest, until: window.until + @longest }
+}
+
+fn Limits.before(self, window: Window) -> Window {
+  Window { from: window.from - @longest, until: window.until - @shortest }
+}
+
+// `wish` is a time to keep if that's possible, such as the one that a visit already has.
+pub data Need { window: Window, wish: Minute? = none }
+
+// `start` is the time of the visit before the first one.
+pub data Run { start: Minute, limits: Limits, needs: List<Need> }
+
+// Whether these are good times for the run's first `times.size` visits. This is the brief's rule,
+// and shares no code with the search below.
+pub spec fn Run.accepts(self, times: [Minute]) -> Bool {
+  times.size <= @needs.size and every i in 0..times.size {
+    gap = times[i] - if i == 0 { @start } else { times[i - 1] }
+    @needs[i].window.from <= times[i] <= @needs[i].window.until
+      and @limits.shortest <= gap <= @limits.longest
+  }
+}
+
+// Times as many visits as can be timed, from the first on. If there are fewer times than visits,
+// the next visit is the first that can't work. Gaps stay as near to 12 hours as they can.
+pub fn Run.find_times(self) -> List<Minute> {
+  claim @accepts(result)
+
+  // No other choice of times gets any further.
+  claim every other: List<Minute> { if @accepts(other) { other.size <= result.size } }
+
+  var times = List<Minute>()
+  workable = @workable()
+  for i, range in workable {
+    invariant times.size == i and @accepts(times)
+    invariant if i > 0 { workable[i - 1].has(times[i - 1]) }
+
+    previous = times.last() else @start
+    open = range.overlap(@limits.after(exactly(previous)))
+    times.push(open.nearest(@needs[i].wish else (previous + 12 * 60)))
+  }
+
+  times
+}
+
+// The times that each visit could have, going by the visits before it. The list stops short at the
+// first visit that has none.
+pub fn Run.reachable(self) -> List<Window> {
+  claim result.size <= @needs.size
+  claim every i in 0..result.size { result[i] == @step(result, i) and not result[i].is_empty() }
+  claim every times: List<Minute> { if @accepts(times) { times.size <= result.size } }
+
+  var ranges = List<Window>()
+  for i in 0..@needs.size {
+    invariant ranges.size == i
+    invariant every times: List<Minute> {
+      if @accepts(times) and 0 < i <= times.size { ranges[i - 1].has(times[i - 1]) }
+    }
+
+    range = @step(ranges, i)
+    if range.is_empty() { break }
+    ranges.push(range)
+  }
+
+  ranges
+}
+
+fn Run.step(self, ranges: [Window], index: Int) -> Window {
+  @needs[index].window.overlap(@due(ranges, index))
+}
+
+// When the limits let a visit be, given the ranges of those before it.
+pub fn Run.due(self, ranges: [Window], index: Int) -> Window {
+  @limits.after(if index == 0 { exactly(@start) } else { ranges[index - 1] })
+}
+
+// Narrows each reachable range to the times from which the later visits can still be reached.
+pub fn Run.workable(self) -> List<Window> {
+  spec reachable = @reachable()
+  claim result.size == reachable.size
+  claim every i in 0..result.size {
+    reachable[i].from <= result[i].from <= result[i].until <= reachable[i].until
+  }
+
+  claim every i in 1..result.size { @limits.leads_into(result[i - 1], result[i]) }
+
+  var ranges = @reachable()
+  for i in reverse 1..ranges.size {
+    ranges[i - 1] = ranges[i - 1].overlap(@limits.before(ranges[i]))
+  }
+
+  ranges
+}
+
+// Whether every time in `earlier` has some time in `later` that may follow it.
+spec fn Limits.leads_into(self, earlier: Window, later: Window) -> Bool {
+  later.from <= earlier.from + @longest and earlier.until + @shortest <= later.until
+}
