@@ -11,3 +11,5 @@
 .sign-in-again::backdrop { background: var(--background) }
 fieldset[name=code] { display: contents }
 .slim { max-width: 28rem }
+.pair { display: grid; gap: 1rem; grid-template-columns: repeat(auto-fit, minmax(min(13rem, 45%), 1fr)) }
+.trip-form { width: 100%; max-width: 38rem; margin-inline: auto }

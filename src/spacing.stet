@@ -55,7 +55,9 @@ pub fn Run.find_times(self) -> List<Minute> {
   claim @accepts(result)
 
   // No other choice of times gets any further.
-  claim every other: List<Minute> { if @accepts(other) { other.size <= result.size } }
+  claim every other: List<Minute> {
+    if @accepts(other) { other.size <= result.size }
+  }
 
   var times = List<Minute>()
   workable = @workable()
@@ -76,7 +78,9 @@ pub fn Run.find_times(self) -> List<Minute> {
 pub fn Run.reachable(self) -> List<Window> {
   claim result.size <= @needs.size
   claim every i in 0..result.size { result[i] == @step(result, i) and not result[i].is_empty() }
-  claim every times: List<Minute> { if @accepts(times) { times.size <= result.size } }
+  claim every times: List<Minute> {
+    if @accepts(times) { times.size <= result.size }
+  }
 
   var ranges = List<Window>()
   for i in 0..@needs.size {

@@ -1,5 +1,6 @@
 // These tests break each rule on purpose. The mutations never do, so nothing else would notice if
 // one were weakened.
+import ./examples { saved_trip }
 
 fn is_allowed(user_id: Str, make_edit: fn(edit State)) -> Bool {
   before = State {}
@@ -15,7 +16,7 @@ test "nobody sets someone else's name" {
 }
 
 test "nobody posts a trip in someone else's name" {
-  anns = Trip { owner_id: "ann", cat: "Biscuit" }
+  anns = saved_trip("ann")
   expect is_allowed("ann", db => db.trips.put("new", anns))
   expect not is_allowed("bo", db => db.trips.put("new", anns))
 }

@@ -1,10 +1,32 @@
 // Posting a trip.
-import server/backend { Tx, User }
+import text_search
+import tzdata
+import server/backend { Now, Tx, User }
+import ./home_clock { HomeClock, minute_of }
+import ./rota { Rota }
 import ./state { State }
-import ./trip { CatName, Trip }
+import ./trip { Trip }
+import ./trip_details { Details }
 
 export query mine(user: User, db: State) -> List<Text> { db.trips_of(user).map(it => it.cat) }
 
-export mutation post(user: User, edit db: State, edit tx: Tx, cat: CatName) {
-  db.save_trip(tx.new_id(), Trip { owner_id: user.id, cat })
+export mutation post(
+  user: User,
+  edit db: State,
+  edit tx: Tx,
+  details: Details,
+  zone: Text,
+) -> Text {
+  rota = Rota(details.terms(HomeClock(zone)), minute_of(tx.now))
+  id = tx.new_id()
+  trip = Trip { owner_id: user.id, cat: details.cat, care_notes: details.care_notes, zone, rota }
+  db.save_trip(id, trip)
+  id
+}
+
+// The first few time zones whose names have this text.
+export query zones(_user: User, search: Text) -> List<Text> {
+  var found = tzdata.names().filter(name => text_search.contains(name.replace("_", " "), search))
+  found.truncate(20)
+  found
 }

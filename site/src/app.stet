@@ -7,6 +7,7 @@ import ./account_screen
 import ./home_screen
 import ./reset_screens
 import ./sign_in { SignInForm }
+import ./trip_forms
 
 // The page's settings, which an ordinary app leaves as they are.
 const config = site.Config {}

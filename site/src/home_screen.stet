@@ -1,6 +1,6 @@
 // The first screen lists a person's trips.
 import ../../src/trips
-import ./layout { Field, Shell }
+import ./layout { Shell }
 
 view HomeScreen() at "/" in Shell {
   live cats = await Server.trips.mine()
@@ -9,8 +9,5 @@ view HomeScreen() at "/" in Shell {
   <ul class="list">
     for i, cat in @cats key i { <li>{cat}</li> }
   </ul>
-  <form class="card slim" on.submit={await Server.trips.post(form)}>
-    <Field label="Cat's name" name="cat" required/>
-    <button class="primary">"Post the trip"</button>
-  </form>
+  <a class="button primary" href="/new-trip">"Post a trip"</a>
 }

@@ -1,0 +1,58 @@
+// A trip's visits, with who has offered what and who is coming when. Only this module can change a
+// rota, and each of its functions is proved to keep the claims on these two types.
+import calls
+import server/store
+import ../share/slots { Slot }
+import ./spacing { Limits, Minute, Need, Run, Window }
+
+pub type Visit {
+  pub readonly slot: Slot,
+  pub readonly hours: Window,  // All of its morning or evening.
+
+  // Without a helper this only holds the visit's place, so that its neighbors' gaps have an end.
+  pub readonly time: Minute,
+  pub readonly offers: Map<Text, Window> = Map(),  // by friend's id
+  pub readonly helper_id: Text? = none,            // The friend whom the owner has confirmed.
+}
+  // A confirmed time lies inside its helper's window.
+  claim if @helper_id is some(id) {
+    @offers.get(id) is some(window) and window.from <= @time <= window.until
+  }
+
+pub type Rota {
+  pub readonly last_visit: Minute,  // The owner's last one before leaving.
+  pub readonly limits: Limits,
+  pub readonly visits: List<Visit>,
+}
+  // Every time is within the owner's limits from the visit before.
+  claim every i in 0..@visits.size {
+    gap = @visits[i].time - if i == 0 { @last_visit } else { @visits[i - 1].time }
+    @limits.shortest <= gap <= @limits.longest
+  }
+
+pub Visit is store.Row
+pub Rota is store.Row
+
+// What the owner asks for. Each slot comes with its hours.
+pub data Terms { last_visit: Minute, limits: Limits, slots: List<(Slot, Window)> }
+
+// Fails if no offers could ever fit these terms.
+pub fn Rota.new(terms: Terms, now: Minute) -> Rota {
+  needs = terms.slots.map(((_, hours)) => Need { window: still_ahead(hours, now) })
+  times = Run { start: terms.last_visit, limits: terms.limits, needs }.find_times()
+  if terms.slots.get(times.size) is some((slot, _)) {
+    fail calls.invalid(
+      "{slot.label()} can't work: with those gaps, its visit would be in the past or in another part of the day. Check the last visit and the gaps."
+    )
+  }
+
+  visits = List.filled_by(times.size, i => {
+    Visit { slot: terms.slots[i].0, hours: terms.slots[i].1, time: times[i] }
+  })
+
+  Rota { last_visit: terms.last_visit, limits: terms.limits, visits }
+}
+
+fn still_ahead(window: Window, now: Minute) -> Window {
+  Window { from: max(window.from, now), until: window.until }
+}
