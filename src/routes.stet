@@ -3,6 +3,8 @@ import server/backend
 import server/http
 import ./account
 import ./account_mail
+import ./board
+import ./home
 import ./reset
 import ./state { database }
 import ./trips
@@ -17,6 +19,8 @@ pub fn config() -> http.Config {
 // A file's add_routes serves its queries and mutations.
 pub fn add(edit router: backend.Router) {
   account.add_routes(edit router)
+  board.add_routes(edit router)
+  home.add_routes(edit router)
   reset.add_routes(edit router)
   trips.add_routes(edit router)
   backend.add_sign_out(edit router, database)

@@ -2,6 +2,7 @@
 // see and do what.
 part access
 
+import calls
 import server/backend { User }
 import server/members
 import server/saved_state

@@ -8,8 +8,6 @@ import ./state { State }
 import ./trip { Trip }
 import ./trip_details { Details }
 
-export query mine(user: User, db: State) -> List<Text> { db.trips_of(user).map(it => it.cat) }
-
 export mutation post(
   user: User,
   edit db: State,

@@ -25,8 +25,10 @@ test "an owner posts a trip once, even if the reply is lost" with test_tabs {
     tab.set_network(:lost_reply(1))
     tab.click("Post the trip")
     scenarios.wait(10s)
-    expect tab.texts(css("main li")) == ["Biscuit"]
-    expect joined("Bo").send(Server.trips.mine()).is_empty()
+    expect tab.is_visible("The vet asks for 11 h 30 min to 13 h between visits.")
+    tab.click("Trips")
+    expect tab.texts(css(".trip-cards h2")) == ["Biscuit"]
+    expect tab.is_visible("Tue, Mar 2 to Thu, Mar 4")
   })
 }
 

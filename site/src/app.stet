@@ -2,12 +2,13 @@
 // import that file here.
 import calls { CallError }
 import site
-import ./layout { Layout }
 import ./account_screen
 import ./home_screen
+import ./layout { Layout }
 import ./reset_screens
 import ./sign_in { SignInForm }
 import ./trip_forms
+import ./trip_screen
 
 // The page's settings, which an ordinary app leaves as they are.
 const config = site.Config {}

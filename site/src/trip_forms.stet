@@ -17,9 +17,9 @@ view NewTripScreen() at "/new-trip" in Shell {
     edits={edit @draft}
     key={1}
     on.submit={
-      _ = await Server.trips.post(form)
+      id = await Server.trips.post(form)
       form.reset()
-      router.push("/")
+      router.push("/trips/{id}")
     }
   >
     <hgroup>

@@ -1,0 +1,13 @@
+.timeline { list-style: none; margin: 0; padding: 0 }
+.timeline > li { margin: 0; scroll-margin-top: 5rem }
+
+.bookend { display: flex; gap: .75rem; align-items: center; padding-inline: calc(1rem + 1px) }
+
+.part-mark { display: grid; place-items: center; flex: none; width: 2rem; height: 2rem; border-radius: 50%; background: var(--muted); color: var(--muted-foreground) }
+.part-mark.morning { background: light-dark(#fdeec8, #4a3a12); color: light-dark(#8a5a00, #f5cf70) }
+.part-mark.evening { background: light-dark(#e4e3f8, #2e2c55); color: light-dark(#4740a0, #bdb8f7) }
+
+.visit { display: grid; gap: .625rem; padding: .75rem 1rem }
+.visit > header { display: flex; flex-wrap: wrap; gap: .25rem .75rem; align-items: center }
+.visit h3 { font-family: var(--font-sans); font-size: 1rem; margin-inline-end: auto }
+.visit h3 span { font-weight: 400; color: var(--muted-foreground) }

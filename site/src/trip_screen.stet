@@ -1,0 +1,50 @@
+// One trip, as its owner or a friend sees it.
+import icons { Icon }
+import ../../src/board { Board }
+import ./layout { Shell }
+import ./timeline { Timeline }
+import ./wording { days_text, gap_text }
+
+view TripScreen(id: Text) at "/trips/{id}" in Shell {
+  live trip = await Server.board.show(id)
+
+  <title>"Visits for {@trip.cat}"</title>
+  <Heading trip={@trip}/>
+  <div class="trip">
+    <div class="stack">
+      <Timeline trip={@trip}/>
+    </div>
+    <aside class="stack">
+      <CareNotes trip={@trip}/>
+    </aside>
+  </div>
+}
+
+view Heading(trip: Board) {
+  live days = days_text(trip.rows[0].slot.date, trip.rows[trip.rows.size - 1].slot.date)
+
+  <header>
+    <div class="row">
+      <span class="cat-mark wide-only"><Icon name={icons.cat}/></span>
+      <hgroup>
+        <h1>"Visits for {trip.cat}"</h1>
+        <p>"{trip.owner} needs help {@days}"</p>
+      </hgroup>
+    </div>
+  </header>
+}
+
+view CareNotes(trip: Board) {
+  <section class="card stack" aria-label="Care">
+    <h2><Icon name={icons.stethoscope}/>"Care"</h2>
+    <p>
+      "The vet asks for "
+      <strong>"{gap_text(trip.limits.shortest)} to {gap_text(trip.limits.longest)}"</strong>
+      " between visits."
+    </p>
+    if not trip.care_notes.is_blank() {
+      <p class="typed">{trip.care_notes}</p>
+    }
+    <small class="muted">"All times are by the clocks in {trip.zone.replace("_", " ")}."</small>
+  </section>
+}

@@ -1,0 +1,23 @@
+// How times are written on the page.
+import locale
+import time
+import ../../src/home_clock { WallTime }
+
+pub fn time_text(wall: WallTime) -> Text {
+  text = locale.time(wall.time)
+  if wall.zone_hint.is_empty() { text } else { "{text} {wall.zone_hint}" }
+}
+
+// Such as "Tue, Mar 9".
+pub fn day_text(day: time.Date) -> Text {
+  "{locale.date(day, :short_weekday)}, {locale.date(day, :month_and_day)}"
+}
+
+pub fn days_text(first: time.Date, final: time.Date) -> Text {
+  if first == final { day_text(first) } else { "{day_text(first)} to {day_text(final)}" }
+}
+
+// Such as "12 h" or "11 h 30 min".
+pub fn gap_text(minutes: Int) -> Text {
+  if minutes % 60 == 0 { "{minutes / 60} h" } else { "{minutes / 60} h {minutes % 60} min" }
+}

@@ -1,0 +1,35 @@
+import test_tabs { css, open_blank_tab }
+import server/scenarios
+import ./account { joined, sign_in_by_form }
+import ./examples { biscuit }
+import ./main { play }
+import ./trips
+
+with scenarios
+
+test "a trip has a visit for each morning and evening, by the clocks at home" with test_tabs {
+  play(() => {
+    ann = joined("Ann")
+    id = ann.send(Server.trips.post(biscuit(), "America/New_York"))
+    tab = open_blank_tab()
+    tab.set_time_zone("Asia/Tokyo")
+    tab.visit("/")
+    sign_in_by_form(tab, "ann", "a-password")
+    tab.click("Biscuit")
+    expect tab.address() == "/trips/{id}"
+    expect tab.texts(css(".visit h3"))
+      == ["Tue, Mar 2 evening", "Wed, Mar 3 morning", "Wed, Mar 3 evening", "Thu, Mar 4 morning"]
+    expect tab.is_visible("Ann's last visit: Tue, Mar 2, 7:00 AM")
+    expect tab.is_visible("The vet asks for 11 h to 13 h between visits.")
+  })
+}
+
+test "a stranger can't open a trip" with test_tabs {
+  play(() => {
+    id = joined("Ann").send(Server.trips.post(biscuit(), "UTC"))
+    tab = joined("Mal").open_tab("/trips/{id}")
+    expect tab.is_visible("That trip has been deleted, or you aren't part of it.")
+    tab.click("Go to your trips")
+    expect tab.is_visible("No trips yet")
+  })
+}
