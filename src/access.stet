@@ -2,15 +2,60 @@
 // test the user themselves.
 part of state
 
-// A stranger can't tell a trip that isn't theirs from one that doesn't exist.
+// A trip, for its owner or a friend. A stranger can't tell it from one that doesn't exist.
 pub fn State.trip(self, user: User, id: Str) -> Trip {
-  claim if succeeds { result.owner_id == user.id }
+  claim if succeeds { result.owner_id == user.id or result.friends.has(user.id) }
 
-  if @trips.get(id) is some(trip) and trip.owner_id == user.id { return trip }
+  if @trips.get(id) is some(trip) and trip.includes(user.id) { return trip }
   fail calls.not_found("That trip has been deleted, or you aren't part of it.")
 }
 
-// Each comes with its id.
+pub fn is_owner(user: User, trip: Trip) -> Bool { trip.owner_id == user.id }
+
+pub fn State.own_trip(self, user: User, id: Str) -> Trip {
+  claim if succeeds { result.owner_id == user.id }
+
+  trip = @trip(user, id)
+  if not is_owner(user, trip) { fail calls.forbidden("Only the cat's owner can do that.") }
+  trip
+}
+
+pub fn State.friends_trip(self, user: User, id: Str) -> Trip {
+  claim if succeeds { result.owner_id != user.id and result.friends.has(user.id) }
+
+  trip = @trip(user, id)
+  if is_owner(user, trip) {
+    fail calls.forbidden("This is your own trip, so that's for your friends to do.")
+  }
+
+  trip
+}
+
+// The trips that the user owns or has joined, each with its id.
 pub fn State.trips_of(self, user: User) -> List<(Text, Trip)> {
-  @trips.all_with_key(it => it.owner, user.id).to_list()
+  @trips.all_with_key(it => it.person, user.id).to_list()
+}
+
+// ## Links
+
+// All that a link shows. It leaves out the dates, so the owner can see who has learned those.
+pub data Invited { trip_id: Text, owner_id: Text, cat: Text, has_joined: Bool }
+
+pub fn State.invited(self, user: User, code: Str) -> Invited {
+  (trip_id, trip) = @trips.find(it => it.invite_code, code)
+    else fail calls.not_found("That link no longer works. Ask the cat's owner for a new one.")
+
+  Invited { trip_id, owner_id: trip.owner_id, cat: trip.cat, has_joined: trip.includes(user.id) }
+}
+
+// Returns the trip's id. Accepting twice, or accepting one's own link, changes nothing.
+pub fn State.accept_link(edit self, user: User, email: Str, code: Str) -> Text {
+  id = @invited(user, code).trip_id
+  var trip = @trips.get(id) else panic("it has just been found")
+  if not trip.includes(user.id) {
+    trip.add_friend(user.id, email)
+    @save_trip(id, trip)
+  }
+
+  id
 }

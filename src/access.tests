@@ -1,7 +1,9 @@
+import calls { Seen }
 import server/access_test { Customer }
 import server/scenarios
 import ./account { joined }
 import ./examples { biscuit }
+import ./friends
 import ./main { play }
 import ./trip_details { Details }
 import ./trips
@@ -12,6 +14,11 @@ test "each route keeps users apart" with scenarios {
   access_test.run(play, set_up_users, [
     :shared("/_calls/account/join"),
     :shared("/_calls/reset/*"),
+    :shared_input("/_calls/friends/*", "code"),  // A link works for whoever has it.
+
+    // Being removed from one trip doesn't end the owner's links to others. friends.tests shows that
+    // it ends that trip's.
+    :outlives_removal("/_calls/friends/invitation /_calls/friends/accept"),
     :shared("/_calls/trips/zones"),  // It reads no saved data.
   ])
 }
@@ -20,6 +27,18 @@ test "each route keeps users apart" with scenarios {
 fn set_up_users(name: Str) -> Customer {
   (owner, signed_out) = (joined(name), joined("old-{name}"))
   expect signed_out.post("/_calls/sign_out", "").status() == 204
-  _ = owner.send(Server.trips.post(Details { ..biscuit(), cat: "{name}'s cat" }, "UTC"))
-  Customer { people: [owner], refused: [(signed_out, "/_calls/account/my_name")] }
+  trip_id = owner.send(Server.trips.post(Details { ..biscuit(), cat: "{name}'s cat" }, "UTC"))
+  circle = Server.friends.circle(trip_id)
+  (helper, leaver, spare) = (joined("helper-{name}"), joined("left-{name}"), joined("spare-{name}"))
+  for friend in [copy helper, copy leaver, spare] {
+    _ = friend.send(Server.friends.accept(owner.send(circle).invite_code))
+  }
+
+  everyone = owner.send(circle).friends
+  owner.send(Server.friends.remove(trip_id, Seen.of(everyone[2])))
+  Customer {
+    people: [copy owner, helper],
+    refused: [(signed_out, "/_calls/account/my_name")],
+    leavers: [(leaver, owner.new_call(Server.friends.remove(trip_id, Seen.of(everyone[1]))))],
+  }
 }

@@ -10,6 +10,7 @@ pub data Board {
   id: Text,
   cat: Text,
   owner: Text,
+  is_owner: Bool,
   care_notes: Text,
   zone: Text,
   last_visit: WallTime,
@@ -26,6 +27,7 @@ export query show(user: User, db: State, trip_id: Text) -> Board {
     id: trip_id,
     cat: trip.cat,
     owner: account.name_of(db, trip.owner_id),
+    is_owner: state.is_owner(user, trip),
     care_notes: trip.care_notes,
     zone: trip.zone,
     last_visit: clock.wall_time(trip.rota.last_visit),

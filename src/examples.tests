@@ -33,5 +33,5 @@ pub fn biscuit() -> Details {
 // The same trip, as it is saved.
 pub fn saved_trip(owner_id: Str) -> Trip {
   rota = Rota(biscuit().terms(HomeClock("UTC")), 0)
-  Trip { owner_id, cat: "Biscuit", care_notes: "", zone: "UTC", rota }
+  Trip { owner_id, cat: "Biscuit", care_notes: "", zone: "UTC", invite_code: "code", rota }
 }

@@ -4,6 +4,7 @@ import server/http
 import ./account
 import ./account_mail
 import ./board
+import ./friends
 import ./home
 import ./reset
 import ./state { database }
@@ -20,6 +21,7 @@ pub fn config() -> http.Config {
 pub fn add(edit router: backend.Router) {
   account.add_routes(edit router)
   board.add_routes(edit router)
+  friends.add_routes(edit router)
   home.add_routes(edit router)
   reset.add_routes(edit router)
   trips.add_routes(edit router)

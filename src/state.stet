@@ -12,10 +12,14 @@ import ./trip { Trip }
 pub type UserName = Text
   where not it.is_blank() and it.char_count() <= 100, "Enter a name of up to 100 characters."
 
-pub data TripIndexes { owner: store.Index<Text> }
+pub data TripIndexes { person: store.Index<Text>, invite_code: store.Index<Text> }
 
 pub TripIndexes is store.Indexes<Text, Trip> {
-  fn add_keys(edit self, _id: Text, trip: Trip) { @owner.add(trip.owner_id) }
+  fn add_keys(edit self, _id: Text, trip: Trip) {
+    @person.add(trip.owner_id)
+    for friend_id, _ in trip.friends { @person.add(friend_id) }
+    @invite_code.add_unique(trip.invite_code)
+  }
 }
 
 pub type State {

@@ -1,4 +1,5 @@
 // A trip, as it's saved.
+import calls
 import ./home_clock { HomeClock }
 import ./rota { Rota }
 
@@ -13,7 +14,24 @@ pub data Trip {
   cat: CatName,
   care_notes: LongText,
   zone: Text,  // Such as Europe/London.
+  invite_code: Text,
+  friends: Map<Text, Text> = Map(),  // Their email addresses, by user id.
   rota: Rota,
 }
 
 pub fn Trip.clock(self) -> HomeClock { HomeClock(@zone) }
+
+pub fn Trip.includes(self, user_id: Str) -> Bool { @owner_id == user_id or @friends.has(user_id) }
+
+// A trip is saved and sent whole, so its size needs a limit.
+const max_friends = 30
+
+pub fn Trip.add_friend(edit self, id: Str, email: Str) {
+  if @friends.size >= max_friends {
+    fail calls.invalid("This trip already has {max_friends} friends, which is as many as it can.")
+  }
+
+  @friends[id] = email
+}
+
+pub fn Trip.remove_friend(edit self, id: Str) { @friends.retain((other, _) => other != id) }

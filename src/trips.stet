@@ -17,8 +17,16 @@ export mutation post(
 ) -> Text {
   rota = Rota(details.terms(HomeClock(zone)), minute_of(tx.now))
   id = tx.new_id()
-  trip = Trip { owner_id: user.id, cat: details.cat, care_notes: details.care_notes, zone, rota }
-  db.save_trip(id, trip)
+  Details { cat, care_notes, .. } = details
+  db.save_trip(id, Trip {
+    owner_id: user.id,
+    cat,
+    care_notes,
+    zone,
+    invite_code: tx.new_id(),
+    rota,
+  })
+
   id
 }
 

@@ -4,6 +4,7 @@ import calls { CallError }
 import site
 import ./account_screen
 import ./home_screen
+import ./invitation_screen
 import ./layout { Layout }
 import ./reset_screens
 import ./sign_in { SignInForm }

@@ -30,6 +30,11 @@ view Card(trip: TripCard) {
       <h2><a href="/trips/{trip.id}">{trip.cat}</a></h2>
       <p class="muted">{days_text(trip.first_day, trip.final_day)}</p>
     </div>
-    <p class="standing">{trip.visit_count.with_noun("visit", "visits")}</p>
+    <p class="standing">
+      <span class="muted">
+        if trip.owner is some(owner) { "Helping {owner}" } else { "Your trip" }
+      </span>
+      {trip.visit_count.with_noun("visit", "visits")}
+    </p>
   </li>
 }

@@ -1,8 +1,10 @@
 // One trip, as its owner or a friend sees it.
 import icons { Icon }
 import ../../src/board { Board }
+import ./friends_card { FriendsCard }
 import ./layout { Shell }
 import ./timeline { Timeline }
+import ./trip_menu { LeaveButton }
 import ./wording { days_text, gap_text }
 
 view TripScreen(id: Text) at "/trips/{id}" in Shell {
@@ -15,6 +17,7 @@ view TripScreen(id: Text) at "/trips/{id}" in Shell {
       <Timeline trip={@trip}/>
     </div>
     <aside class="stack">
+      if @trip.is_owner { <FriendsCard trip_id={id}/> }
       <CareNotes trip={@trip}/>
     </aside>
   </div>
@@ -31,6 +34,7 @@ view Heading(trip: Board) {
         <p>"{trip.owner} needs help {@days}"</p>
       </hgroup>
     </div>
+    if not trip.is_owner { <LeaveButton trip={trip}/> }
   </header>
 }
 
