@@ -2,7 +2,8 @@ import calls { Seen }
 import server/access_test { Customer }
 import server/scenarios
 import ./account { joined }
-import ./examples { biscuit }
+import ./cast { Cast }
+import ./examples { biscuit, evening, four_slots }
 import ./friends
 import ./main { play }
 import ./trip_details { Details }
@@ -36,9 +37,20 @@ fn set_up_users(name: Str) -> Customer {
 
   everyone = owner.send(circle).friends
   owner.send(Server.friends.remove(trip_id, Seen.of(everyone[2])))
+  use_the_trip(Cast { trip_id, ann: owner, bo: helper, cy: leaver })
   Customer {
     people: [copy owner, helper],
     refused: [(signed_out, "/_calls/account/my_name")],
     leavers: [(leaver, owner.new_call(Server.friends.remove(trip_id, Seen.of(everyone[1]))))],
   }
+}
+
+// The test copies these calls, which it couldn't make up.
+fn use_the_trip(cast: Cast) {
+  for slot in four_slots() {
+    cast.offer(cast.bo, slot, if slot.part is :morning { "06:00-08:00" } else { "18:00-20:00" })
+  }
+
+  cast.offer(cast.cy, evening(2), "18:00-20:00")
+  cast.withdraw(cast.cy, evening(2))
 }

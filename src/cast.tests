@@ -1,8 +1,12 @@
 // The people in most scenes: Ann, who has posted the trip in examples.tests, and two friends.
+import calls { Seen }
 import server/scenarios { TestClient }
+import ../share/slots { Slot }
 import ./account { joined }
-import ./examples { biscuit }
+import ./board { Board }
+import ./examples { biscuit, clock_time }
 import ./friends
+import ./offers
 import ./trips
 
 pub data Cast { trip_id: Text, ann: TestClient, bo: TestClient, cy: TestClient }
@@ -22,4 +26,21 @@ pub fn Cast.code(self) -> Text { @ann.send(Server.friends.circle(@trip_id)).invi
 pub fn Cast.friend(self, name: Str) -> friends.Friend {
   everyone = @ann.send(Server.friends.circle(@trip_id)).friends
   everyone.first_where(it => it.name == name) else panic("they haven't joined")
+}
+
+pub fn Cast.board(self, person: TestClient) -> Board { person.send(Server.board.show(@trip_id)) }
+
+// `hours` is written as in "18:00-20:30".
+pub fn Cast.offer(self, friend: TestClient, slot: Slot, hours: Str) {
+  (from, until) = (clock_time(hours[..5]), clock_time(hours[6..]))
+  friend.send(Server.offers.make(@trip_id, slot.part, [slot.date], from, until))
+}
+
+pub fn Cast.row(self, person: TestClient, slot: Slot) -> board.Row {
+  @board(person).rows.first_where(row => row.slot == slot) else panic("it's not in the trip")
+}
+
+pub fn Cast.withdraw(self, friend: TestClient, slot: Slot) {
+  offer = @row(friend, slot).own_offer else panic("they have no offer")
+  friend.send(Server.offers.withdraw(@trip_id, Seen.of(offer)))
 }

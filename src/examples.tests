@@ -35,3 +35,5 @@ pub fn saved_trip(owner_id: Str) -> Trip {
   rota = Rota(biscuit().terms(HomeClock("UTC")), 0)
   Trip { owner_id, cat: "Biscuit", care_notes: "", zone: "UTC", invite_code: "code", rota }
 }
+
+pub fn four_slots() -> List<Slot> { [evening(2), morning(3), evening(3), morning(4)] }

@@ -2,6 +2,7 @@
 import calls { Seen }
 import server/backend { Tx, User }
 import ./account
+import ./home_clock { minute_of }
 import ./state { State }
 import ./trip { Trip }
 
@@ -51,13 +52,13 @@ export mutation remove(user: User, edit db: State, edit tx: Tx, trip_id: Text, s
   id = seen.value.id
   if not trip.friends.has(id) { fail calls.not_found("They've already left this trip.") }
   seen.check_unchanged(shown(db, trip, id))
-  trip.remove_friend(id)
+  trip.remove_friend(id, minute_of(tx.now))
   trip.invite_code = tx.new_id()
   db.save_trip(trip_id, trip)
 }
 
-export mutation leave(user: User, edit db: State, trip_id: Text) {
+export mutation leave(user: User, edit db: State, edit tx: Tx, trip_id: Text) {
   var trip = db.friends_trip(user, trip_id)
-  trip.remove_friend(user.id)
+  trip.remove_friend(user.id, minute_of(tx.now))
   db.save_trip(trip_id, trip)
 }

@@ -24,10 +24,19 @@ pub fn HomeClock.new(zone_name: Str) -> HomeClock {
 pub fn minute_of(moment: Moment) -> Minute { moment.seconds().floor_div(60) }
 
 // A time that the clocks repeat means the first one, and a time that they skip moves forward.
-pub fn HomeClock.minute_at(self, date: time.Date, of_day: time.TimeOfDay) -> Minute {
+fn HomeClock.minute_at(self, date: time.Date, of_day: time.TimeOfDay) -> Minute {
   match @home.to_moment(zone.LocalTime { date, time: of_day }) {
     :unique(moment) | :ambiguous(moment, _) | :skipped(_, moment) => minute_of(moment)
   }
+}
+
+// Refuses a time that the clocks skip, since moving it would save one that nobody chose.
+pub fn HomeClock.typed_minute(self, date: time.Date, of_day: time.TimeOfDay) -> Minute {
+  if @home.to_moment(zone.LocalTime { date, time: of_day }) is :skipped(_, _) {
+    fail calls.invalid("The clocks go forward on {date}, and skip that time. Choose another.")
+  }
+
+  @minute_at(date, of_day)
 }
 
 pub fn HomeClock.wall_time(self, minute: Minute) -> WallTime {

@@ -13,6 +13,11 @@ test "the morning when the clocks go forward is an hour short" {
   expect hours.until - hours.from == 11 * 60
 }
 
+test "a time that the clocks skip is refused" {
+  expect HomeClock("America/New_York").typed_minute(march(14), clock_time("02:30")) fails e
+    and e.message.starts_with("The clocks go forward")
+}
+
 test "a time that the clocks repeat says which one it is" {
   clock = HomeClock("America/New_York")
   first = clock.minute_at(time.Date { year: 2027, month: 11, day: 7 }, clock_time("01:30"))

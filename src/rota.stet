@@ -1,5 +1,7 @@
 // A trip's visits, with who has offered what and who is coming when. Only this module can change a
 // rota, and each of its functions is proved to keep the claims on these two types.
+part offering
+
 import calls
 import server/store
 import ../share/slots { Slot }
@@ -51,6 +53,22 @@ pub fn Rota.new(terms: Terms, now: Minute) -> Rota {
   })
 
   Rota { last_visit: terms.last_visit, limits: terms.limits, visits }
+}
+
+pub fn Visit.is_over(self, now: Minute) -> Bool { @hours.until < now }
+
+pub fn Rota.visit(self, slot: Slot) -> read Visit { @visits[@index_of(slot)] }
+
+fn Rota.index_of(self, slot: Slot) -> Int {
+  @visits.find_where(visit => visit.slot == slot)
+    else fail calls.invalid("{slot.label()} isn't part of this trip.")
+}
+
+// The index of a visit that can still be changed.
+fn Rota.open_index(self, slot: Slot, now: Minute) -> Int {
+  index = @index_of(slot)
+  if @visits[index].is_over(now) { fail calls.invalid("The visit on {slot.label()} is over.") }
+  index
 }
 
 fn still_ahead(window: Window, now: Minute) -> Window {

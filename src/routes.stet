@@ -6,6 +6,7 @@ import ./account_mail
 import ./board
 import ./friends
 import ./home
+import ./offers
 import ./reset
 import ./state { database }
 import ./trips
@@ -23,6 +24,7 @@ pub fn add(edit router: backend.Router) {
   board.add_routes(edit router)
   friends.add_routes(edit router)
   home.add_routes(edit router)
+  offers.add_routes(edit router)
   reset.add_routes(edit router)
   trips.add_routes(edit router)
   backend.add_sign_out(edit router, database)

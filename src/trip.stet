@@ -2,6 +2,7 @@
 import calls
 import ./home_clock { HomeClock }
 import ./rota { Rota }
+import ./spacing { Minute }
 
 // A form shows the message that follows each `where`.
 pub type CatName = Text
@@ -34,4 +35,7 @@ pub fn Trip.add_friend(edit self, id: Str, email: Str) {
   @friends[id] = email
 }
 
-pub fn Trip.remove_friend(edit self, id: Str) { @friends.retain((other, _) => other != id) }
+pub fn Trip.remove_friend(edit self, id: Str, now: Minute) {
+  @friends.retain((other, _) => other != id)
+  @rota.withdraw_from_all(id, now)
+}

@@ -33,7 +33,7 @@ pub fn Details.terms(self, clock: HomeClock) -> Terms {
     fail calls.invalid("The longest gap can't be less than the shortest.", field: "longest_gap")
   }
 
-  last_visit = clock.minute_at(@last_visit_date, @last_visit_time)
+  last_visit = clock.typed_minute(@last_visit_date, @last_visit_time)
   first = clock.slot_at(last_visit).number() + 1
   final = Slot { date: @final_date, part: @final_part }.number()
   if final < first {

@@ -1,6 +1,8 @@
 // A trip's visits in order.
 import icons { Icon }
 import ../../src/board { Board, Row }
+import ./lanes { Lanes }
+import ./offer_controls { OfferControls }
 import ./wording { day_text, time_text }
 
 pub view Timeline(trip: Board) {
@@ -12,11 +14,11 @@ pub view Timeline(trip: Board) {
         <strong>"{day_text(trip.last_visit.date)}, {time_text(trip.last_visit)}"</strong>
       </p>
     </li>
-    for row in trip.rows { <VisitCard row={row}/> }
+    for row in trip.rows { <VisitCard trip={trip} row={row}/> }
   </ol>
 }
 
-view VisitCard(row: Row) {
+view VisitCard(trip: Board, row: Row) {
   <li id="visit-{row.number}">
     <article class="card visit" aria-label={row.slot.label()}>
       <header>
@@ -25,6 +27,10 @@ view VisitCard(row: Row) {
         </span>
         <h3>"{day_text(row.slot.date)} " <span>{row.slot.part.name}</span></h3>
       </header>
+      if not row.is_over {
+        if not row.offers.is_empty() { <Lanes row={row}/> }
+        if not trip.is_owner { <OfferControls trip={trip} row={row}/> }
+      }
     </article>
   </li>
 }

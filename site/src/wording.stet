@@ -1,11 +1,20 @@
 // How times are written on the page.
 import locale
 import time
-import ../../src/home_clock { WallTime }
+import ../../src/home_clock { WallTime, WallWindow }
 
 pub fn time_text(wall: WallTime) -> Text {
   text = locale.time(wall.time)
   if wall.zone_hint.is_empty() { text } else { "{text} {wall.zone_hint}" }
+}
+
+// Such as "6:00–8:30 PM". An ending that both times have is written once.
+pub fn window_text(window: WallWindow) -> Text {
+  (from, until) = (time_text(window.from), time_text(window.until))
+  if from == until { return from }
+  (digits, ending) = from.cut_last(' ')
+  if ending is not none and ending == until.cut_last(' ').1 { return "{digits}–{until}" }
+  "{from}–{until}"
 }
 
 // Such as "Tue, Mar 9".

@@ -1,0 +1,109 @@
+// What a friend can do about one visit.
+import calls
+import icons { Icon }
+import widgets/dialog
+import ../../src/board { Board, Row }
+import ../../src/offers { OwnOffer }
+import ./layout { Field }
+import ./wording { day_text }
+
+pub view OfferControls(trip: Board, row: Row) {
+  var is_open = false
+
+  <div class="row controls">
+    if row.own_offer is some(offer) {
+      <button
+        class="small"
+        aria-label="Change my window for {row.slot.label()}"
+        on.click={@is_open = true}
+      >
+        "Change my window"
+      </button>
+      <WithdrawButton trip={trip} offer={offer}/>
+    } else {
+      <button
+        class="small"
+        aria-label="Offer a time for {row.slot.label()}"
+        on.click={@is_open = true}
+      >
+        <Icon name={icons.plus}/>
+        "Offer a time"
+      </button>
+    }
+  </div>
+  if @is_open {
+    <OfferDialog trip={trip} row={row} on.close={@is_open = false}/>
+  }
+}
+
+view WithdrawButton(trip: Board, offer: OwnOffer) {
+  live decision = calls.deciding_on(offer)
+
+  <button
+    class="small ghost"
+    aria-label="Withdraw from {offer.slot.label()}"
+    on.click={await Server.offers.withdraw(trip.id, @decision.seen)}
+  >
+    "Withdraw"
+  </button>
+}
+
+view OfferDialog(trip: Board, row: Row, on.close) {
+  live part = row.slot.part
+  live other_days = trip.rows.filter(other => {
+    other.slot.part == @part
+      and other.number != row.number
+      and not other.is_over
+      and other.own_offer is none
+  })
+
+  <dialog.Dialog aria-label="Offer a time" on.close={on.close()}>
+    <form
+      key={row.number}
+      on.submit={
+        await Server.offers.make(trip.id, @part, form)
+        on.close()
+      }
+    >
+      <hgroup>
+        <h2>{row.slot.label()}</h2>
+        <p>"When could you arrive? You'll be given one exact time inside your window."</p>
+      </hgroup>
+      <div class="pair">
+        <Field
+          label="From"
+          name="from"
+          type="time"
+          value={row.own_offer?.window.from.time}
+          required
+          autofocus
+        />
+        <Field
+          label="Until"
+          name="until"
+          type="time"
+          value={row.own_offer?.window.until.time}
+          required
+        />
+      </div>
+      <input type="hidden" name="dates" value={row.slot.date}/>
+      if not @other_days.is_empty() {
+        <fieldset>
+          <legend>"The same hours on other {@part.name}s"</legend>
+          <div class="days">
+            for other in @other_days {
+              <label>
+                <input type="checkbox" name="dates" value={other.slot.date}/>
+                {day_text(other.slot.date)}
+              </label>
+            }
+          </div>
+        </fieldset>
+      }
+      <footer>
+        <button class="primary">"Send offer"</button>
+        <button type="button" class="ghost" on.click={on.close()}>"Cancel"</button>
+      </footer>
+    </form>
+  </dialog.Dialog>
+}

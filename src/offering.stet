@@ -1,0 +1,63 @@
+// What friends do to a rota: offer a window, change it, or withdraw.
+part of rota
+
+// Adds this friend's offer, or replaces the one that they had made.
+pub fn Rota.offer(edit self, friend_id: Str, slot: Slot, window: Window, now: Minute) {
+  @visits[@open_index(slot, now)].offer(friend_id, window, now)
+}
+
+fn Visit.offer(edit self, friend_id: Str, window: Window, now: Minute) {
+  if window.is_empty() {
+    fail calls.invalid("This has to come after the start.", field: "until")
+  }
+
+  if not (@hours.has(window.from) and @hours.has(window.until)) {
+    fail calls.invalid(match @slot.part {
+      :morning => "A morning's window has to end by noon."
+      :evening => "An evening's window has to be between noon and 11:59 PM."
+    })
+  }
+
+  if window.until < now {
+    fail calls.invalid("That window has passed for {@slot.label()}.")
+  }
+
+  if @helper_id == friend_id and not window.has(@time) {
+    fail calls.invalid(
+      "You're confirmed for {@slot.label()}, so your window has to include that time. If you can't make it, withdraw instead."
+    )
+  }
+
+  @offers[friend_id] = window
+}
+
+pub fn Rota.withdraw(edit self, friend_id: Str, slot: Slot, now: Minute) {
+  claim @keeps_others(old self, friend_id)
+  claim if succeeds {
+    any visit in @visits { visit.slot == slot and visit.helper_id != friend_id }
+  }
+
+  @visits[@open_index(slot, now)].withdraw(friend_id)
+}
+
+// The visits that are over stay as a record of who came.
+pub fn Rota.withdraw_from_all(edit self, friend_id: Str, now: Minute) {
+  claim @keeps_others(old self, friend_id)
+
+  for edit visit in @visits {
+    if not visit.is_over(now) { visit.withdraw(friend_id) }
+  }
+}
+
+// No time has moved, and everyone but this friend still has their visits.
+spec fn Rota.keeps_others(self, before: Rota, friend_id: Str) -> Bool {
+  @visits.size == before.visits.size and every i, was in before.visits {
+    @visits[i].time == was.time
+      and (was.helper_id == friend_id or @visits[i].helper_id == was.helper_id)
+  }
+}
+
+fn Visit.withdraw(edit self, friend_id: Str) {
+  if @helper_id == friend_id { @helper_id = none }
+  _ = @offers.swap_remove(friend_id)
+}
