@@ -4,8 +4,9 @@ import ../share/slots { Slot }
 import ./account
 import ./home_clock { HomeClock, minute_of, WallTime, WallWindow }
 import ./offers { own_offer, OwnOffer }
-import ./rota { Visit }
-import ./spacing { Limits, Minute }
+import ./plans { Proposal }
+import ./rota { Rota, Visit }
+import ./spacing { Limits, Minute, Window }
 import ./state { State }
 
 pub data Board {
@@ -18,53 +19,110 @@ pub data Board {
   last_visit: WallTime,
   limits: Limits,
   rows: List<Row>,
+  proposal: Proposal?,  // Only the owner gets one.
 }
 
 pub data Row {
   key number: Int,
   slot: Slot,
   is_over: Bool,
+  proposed: WallTime?,  // The time that the owner's pick would get.
+  gap: Int?,            // Minutes since the visit before, if both show a time.
+  room: WallWindow?,    // The times that would fit in with the other visits.
   offers: List<Offer>,
   own_offer: OwnOffer?,
 }
 
-pub data Offer { key friend_id: Text, name: Text, window: WallWindow, is_own: Bool }
+pub data Offer {
+  key friend_id: Text,
+  name: Text,
+  window: WallWindow,
+  is_own: Bool,
+  is_picked: Bool,
+  misses: Bool,  // None of it is in the visit's room.
+}
 
 export query show(user: User, db: State, now: Now, trip_id: Text) -> Board {
   trip = db.trip(user, trip_id)
-  viewing = Viewing { user, db, clock: trip.clock(), now: minute_of(now) }
+  (is_owner, minute) = (state.is_owner(user, trip), minute_of(now))
+  viewing = Viewing {
+    user,
+    db,
+    rota: trip.rota,
+    clock: trip.clock(),
+    now: minute,
+    is_owner,
+    proposed_times: if is_owner { trip.rota.proposed_times(minute) } else { [] },
+  }
+
   Board {
     id: trip_id,
     cat: trip.cat,
     owner: account.name_of(db, trip.owner_id),
-    is_owner: state.is_owner(user, trip),
+    is_owner,
     care_notes: trip.care_notes,
     zone: trip.zone,
     last_visit: viewing.clock.wall_time(trip.rota.last_visit),
     limits: trip.rota.limits,
-    rows: trip.rota.visits.map(visit => viewing.row(visit)),
+    rows: List.filled_by(trip.rota.visits.size, index => viewing.row(index)),
+    proposal: if is_owner { plans.proposal(db, trip, minute) } else { none },
   }
 }
 
-// Who is looking, and when.
-type Viewing { user: read User, db: read State, clock: HomeClock, now: Minute }
+// Who is looking at a rota, and when. Friends aren't shown picks or proposed times, which they
+// might take for promises.
+type Viewing {
+  user: read User,
+  db: read State,
+  rota: read Rota,
+  clock: HomeClock,
+  now: Minute,
+  is_owner: Bool,
+  proposed_times: List<Minute>,
+}
 
-fn Viewing.row(self, visit: Visit) -> Row {
+fn Viewing.row(self, index: Int) -> Row {
+  visit = @rota.visits[index]
+  room = @rota.room_for(index, @now)
   Row {
     number: visit.slot.number(),
     slot: visit.slot,
     is_over: visit.is_over(@now),
-    offers: @offers(visit),
+    proposed: @proposed_time(index).map(time => @clock.wall_time(time)),
+    gap: @gap_before(index),
+    room: room.map(window => @clock.wall_window(window)),
+    offers: @offers(visit, room),
     own_offer: own_offer(@user, visit, @clock),
   }
 }
 
-fn Viewing.offers(self, visit: Visit) -> List<Offer> {
+fn Viewing.picked_id(self, visit: Visit) -> Text? {
+  if @is_owner { visit.pick(@now).map(((id, _)) => id) } else { none }
+}
+
+fn Viewing.proposed_time(self, index: Int) -> Minute? {
+  if @picked_id(@rota.visits[index]) is none { none } else { @proposed_times.get(index) }
+}
+
+fn Viewing.shown_time(self, index: Int) -> Minute? {
+  visit = @rota.visits[index]
+  if @picked_id(visit) is not none { return @proposed_time(index) }
+  if visit.helper_id is none { none } else { visit.time }
+}
+
+fn Viewing.gap_before(self, index: Int) -> Int? {
+  previous = if index == 0 { @rota.last_visit } else { try @shown_time(index - 1) }
+  (try @shown_time(index)) - previous
+}
+
+fn Viewing.offers(self, visit: Visit, room: Window?) -> List<Offer> {
   offers = visit.offers.map((id, window) => Offer {
     friend_id: id,
     name: account.name_of(@db, id),
     window: @clock.wall_window(window),
     is_own: id == @user.id,
+    is_picked: @picked_id(visit) == id,
+    misses: room is some(fitting) and window.overlap(fitting).is_empty(),
   })
 
   offers.sorted_by(offer => (offer.window.from.time, offer.friend_id[..]))

@@ -7,6 +7,7 @@ import ./board { Board }
 import ./examples { biscuit, clock_time }
 import ./friends
 import ./offers
+import ./plans { Proposal }
 import ./trips
 
 pub data Cast { trip_id: Text, ann: TestClient, bo: TestClient, cy: TestClient }
@@ -44,3 +45,14 @@ pub fn Cast.withdraw(self, friend: TestClient, slot: Slot) {
   offer = @row(friend, slot).own_offer else panic("they have no offer")
   friend.send(Server.offers.withdraw(@trip_id, Seen.of(offer)))
 }
+
+pub fn Cast.pick(self, name: Str, slot: Slot) {
+  @ann.send(Server.plans.pick(@trip_id, slot, @friend(name).id))
+}
+
+pub fn Cast.offer_and_pick(self, name: Str, slot: Slot, hours: Str) {
+  @offer(if name == "Bo" { copy @bo } else { copy @cy }, slot, hours)
+  @pick(name, slot)
+}
+
+pub fn Cast.proposal(self) -> Proposal { @board(@ann).proposal else panic("the owner gets one") }

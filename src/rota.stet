@@ -1,11 +1,12 @@
 // A trip's visits, with who has offered what and who is coming when. Only this module can change a
 // rota, and each of its functions is proved to keep the claims on these two types.
 part offering
+part planning
 
 import calls
 import server/store
 import ../share/slots { Slot }
-import ./spacing { Limits, Minute, Need, Run, Window }
+import ./spacing { exactly, Limits, Minute, Need, Run, Window }
 
 pub type Visit {
   pub readonly slot: Slot,
@@ -14,7 +15,8 @@ pub type Visit {
   // Without a helper this only holds the visit's place, so that its neighbors' gaps have an end.
   pub readonly time: Minute,
   pub readonly offers: Map<Text, Window> = Map(),  // by friend's id
-  pub readonly helper_id: Text? = none,            // The friend whom the owner has confirmed.
+  pub readonly picked_id: Text? = none,  // The owner's choice, which waits to be confirmed.
+  pub readonly helper_id: Text? = none,  // The friend whom the owner has confirmed.
 }
   // A confirmed time lies inside its helper's window.
   claim if @helper_id is some(id) {
@@ -25,6 +27,7 @@ pub type Rota {
   pub readonly last_visit: Minute,  // The owner's last one before leaving.
   pub readonly limits: Limits,
   pub readonly visits: List<Visit>,
+  pub readonly is_confirmed: Bool = false,
 }
   // Every time is within the owner's limits from the visit before.
   claim every i in 0..@visits.size {

@@ -7,6 +7,7 @@ import ./board
 import ./friends
 import ./home
 import ./offers
+import ./plans
 import ./reset
 import ./state { database }
 import ./trips
@@ -25,6 +26,7 @@ pub fn add(edit router: backend.Router) {
   friends.add_routes(edit router)
   home.add_routes(edit router)
   offers.add_routes(edit router)
+  plans.add_routes(edit router)
   reset.add_routes(edit router)
   trips.add_routes(edit router)
   backend.add_sign_out(edit router, database)

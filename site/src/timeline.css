@@ -11,3 +11,12 @@
 .visit > header { display: flex; flex-wrap: wrap; gap: .25rem .75rem; align-items: center }
 .visit h3 { font-family: var(--font-sans); font-size: 1rem; margin-inline-end: auto }
 .visit h3 span { font-weight: 400; color: var(--muted-foreground) }
+.visit.stuck { border-color: var(--destructive) }
+
+/* The line between two visits is solid once the gap is known. */
+.gap { display: flex; align-items: center; height: 1.75rem; margin: 0; margin-inline-start: 2rem; padding-inline-start: .75rem; border-inline-start: 2px dotted var(--border); font-size: .8125rem; color: var(--muted-foreground) }
+.gap.known { border-inline-start: 2px solid var(--primary) }
+
+.time { font-size: 1.125rem; font-variant-numeric: tabular-nums }
+.time.proposed { color: var(--primary-text) }
+.room { font-size: .875rem; color: var(--muted-foreground) }

@@ -3,6 +3,7 @@ import icons { Icon }
 import ../../src/board { Board }
 import ./friends_card { FriendsCard }
 import ./layout { Shell }
+import ./plan_panel { PlanPanel }
 import ./timeline { Timeline }
 import ./trip_menu { LeaveButton }
 import ./wording { days_text, gap_text }
@@ -14,6 +15,7 @@ view TripScreen(id: Text) at "/trips/{id}" in Shell {
   <Heading trip={@trip}/>
   <div class="trip">
     <div class="stack">
+      if @trip.proposal is some(proposal) { <PlanPanel trip={@trip} proposal={proposal}/> }
       <Timeline trip={@trip}/>
     </div>
     <aside class="stack">

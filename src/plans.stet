@@ -1,0 +1,81 @@
+// The owner's picks, and the plan that they would make.
+import server/backend { Now, Tx, User }
+import ../share/slots { Slot }
+import ./account
+import ./home_clock { minute_of, WallTime, WallWindow }
+import ./spacing { Minute }
+import ./state { State }
+import ./trip { Trip }
+
+export mutation pick(
+  user: User,
+  edit db: State,
+  edit tx: Tx,
+  trip_id: Text,
+  slot: Slot,
+  friend_id: Text?,
+) {
+  var trip = db.own_trip(user, trip_id)
+  trip.rota.pick(slot, friend_id, minute_of(tx.now))
+  db.save_trip(trip_id, trip)
+}
+
+// What confirming would do to one visit. `before` is who is confirmed for it now.
+pub data Change { key slot: Slot, booking: Booking, before: Booking? }
+
+pub data Booking { friend_id: Text, name: Text, time: WallTime }
+
+pub data Problem { slot: Slot, due: WallWindow, cause: Cause }
+
+pub type Cause =
+  | passed
+  | offer(name: Text, window: WallWindow)
+  | confirmed(name: Text, time: WallTime)
+  | part_of_day
+
+// If there's a problem, `changes` stops before that visit.
+pub data Proposal { pick_count: Int, changes: List<Change>, problem: Problem? }
+
+pub fn proposal(db: State, trip: Trip, now: Minute) -> Proposal {
+  Proposal {
+    pick_count: trip.rota.visits.count(visit => visit.pick(now) is not none),
+    changes: changes(db, trip, now),
+    problem: problem(db, trip, now),
+  }
+}
+
+fn changes(db: State, trip: Trip, now: Minute) -> List<Change> {
+  clock = trip.clock()
+  var found = List<Change>()
+  for i, time in trip.rota.proposed_times(now) {
+    visit = trip.rota.visits[i]
+    (friend_id, _) = visit.pick(now) else continue
+    found.push(Change {
+      slot: visit.slot,
+      booking: booking(db, friend_id, clock.wall_time(time)),
+      before: visit.helper_id.map(id => booking(db, id, clock.wall_time(visit.time))),
+    })
+  }
+
+  found
+}
+
+fn booking(db: State, friend_id: Str, time: WallTime) -> Booking {
+  Booking { friend_id, name: account.name_of(db, friend_id), time }
+}
+
+fn problem(db: State, trip: Trip, now: Minute) -> Problem? {
+  snag = try trip.rota.first_snag(now)
+  (visit, clock) = (trip.rota.visits[snag.index], trip.clock())
+  cause: Cause = if snag.due.until < now or snag.possible.until < now {
+    :passed
+  } else if visit.pick(now) is some((id, _)) {
+    :offer(account.name_of(db, id), clock.wall_window(snag.possible))
+  } else if visit.helper_id is some(id) {
+    :confirmed(account.name_of(db, id), clock.wall_time(visit.time))
+  } else {
+    :part_of_day
+  }
+
+  Problem { slot: visit.slot, due: clock.wall_window(snag.due), cause }
+}

@@ -1,0 +1,87 @@
+import test_tabs { css }
+import server/scenarios { wait }
+import ./cast { Cast }
+import ./examples { evening, morning }
+import ./main { play }
+
+with scenarios
+
+test "picks get exact times, and an earlier one shifts to reach a later window" with test_tabs {
+  play(() => {
+    cast = Cast()
+    cast.offer(cast.bo, evening(2), "17:00-22:00")
+    cast.offer(cast.cy, morning(3), "08:30-10:00")
+    tab = cast.ann.open_tab(cast.path())
+    tab.click("Pick Bo for Tuesday evening, March 2")
+    expect tab.texts(css(".visit .time")) == ["7:00 PM"]
+    tab.click("Pick Cy for Wednesday morning, March 3")
+    expect tab.texts(css(".visit .time")) == ["7:30 PM", "8:30 AM"]
+    expect tab.texts(css(".gap span")) == ["12 h 30 min later", "13 h later"]
+    expect tab.is_visible("2 of 4 visits picked")
+
+    // Friends aren't shown a pick, or a time, that may still change.
+    row = cast.row(cast.bo, evening(2))
+    expect row.proposed is none and row.gap is none and not row.offers[0].is_picked
+    expect cast.board(cast.bo).proposal is none
+  })
+}
+
+test "the first visit that can't work is named, with the reason" with test_tabs {
+  play(() => {
+    cast = Cast()
+    cast.offer_and_pick("Bo", evening(2), "17:00-18:15")
+    cast.offer_and_pick("Cy", evening(3), "21:00-22:00")
+    cast.offer_and_pick("Bo", morning(4), "01:00-02:00")
+    tab = cast.ann.open_tab(cast.path())
+    expect tab.texts(css(".plan h2")) == ["Wednesday evening, March 3 can't work"]
+    expect tab.has_text(css(".plan"), "it's due 4:00–8:15 PM, but Cy can only come 9:00–10:00 PM.")
+
+    tab.click("Pick Cy for Wednesday evening, March 3")
+    expect tab.texts(css(".plan h2")) == ["Thursday morning, March 4 can't work"]
+  })
+}
+
+test "friends are shown which times would fit, and which offers don't" with test_tabs {
+  play(() => {
+    cast = Cast()
+    cast.offer(cast.cy, evening(2), "18:00-19:29")
+    cast.offer(cast.bo, evening(2), "20:00-21:00")
+    cast.offer_and_pick("Cy", morning(3), "08:30-10:00")
+    tab = cast.bo.open_tab(cast.path())
+    expect tab.texts(css(".room strong"))
+      == ["7:30–8:00 PM", "5:00–9:00 AM", "7:30–10:00 PM", "6:30–11:00 AM"]
+    expect cast.row(cast.bo, evening(2)).offers.map(it => it.misses) == [true, false]
+    expect tab.count(css(".misfit")) == 1
+  })
+}
+
+test "a withdrawn offer can't be picked, and isn't picked again if it's made again" {
+  play(() => {
+    cast = Cast()
+    cast.offer_and_pick("Bo", evening(2), "18:00-20:00")
+    cast.withdraw(cast.bo, evening(2))
+    expect cast.pick("Bo", evening(2)) fails e and e.message == "That offer has been withdrawn."
+    cast.offer(cast.bo, evening(2), "18:00-20:00")
+    expect cast.proposal().pick_count == 0
+  })
+}
+
+test "only the owner picks" {
+  play(() => {
+    cast = Cast()
+    cast.offer(cast.bo, evening(2), "18:00-20:00")
+    picking = Server.plans.pick(cast.trip_id, evening(2), cast.friend("Bo").id)
+    expect cast.bo.send(picking) fails e and e.kind is :forbidden
+  })
+}
+
+test "no time is proposed in the past" {
+  play(() => {
+    cast = Cast()
+    cast.offer_and_pick("Bo", evening(2), "18:00-21:00")
+    wait(34h + 20m)  // It's now 19:20 on Tuesday.
+    expect "{cast.proposal().changes[0].booking.time.time}".starts_with("19:20")
+    wait(41m)
+    expect cast.proposal().problem?.cause == :passed
+  })
+}
