@@ -23,3 +23,6 @@ fieldset[name=code] { display: contents }
 
 /* Text that someone typed keeps its lines. */
 .typed { white-space: pre-wrap; overflow-wrap: anywhere }
+
+/* The card at the top of a trip, which says what to do next. */
+.panel { --gap: .625rem; border-color: color-mix(in oklab, var(--primary) 45%, var(--border)) }

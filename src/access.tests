@@ -3,11 +3,13 @@ import server/access_test { Customer }
 import server/scenarios
 import ./account { joined }
 import ./cast { Cast }
-import ./examples { biscuit, evening, four_slots }
+import ./examples { biscuit, clock_time, evening, four_slots, march }
 import ./friends
 import ./main { play }
 import ./trip_details { Details }
 import ./trips
+import ./plans
+import ./offers
 
 // This finds each export by itself, and fails if one lets a user see or change what's another's.
 test "each route keeps users apart" with scenarios {
@@ -35,11 +37,13 @@ fn set_up_users(name: Str) -> Customer {
     _ = friend.send(Server.friends.accept(owner.send(circle).invite_code))
   }
 
+  onlooker = joined("onlooker-{name}")
+  _ = onlooker.send(Server.friends.accept(owner.send(circle).invite_code))
   everyone = owner.send(circle).friends
   owner.send(Server.friends.remove(trip_id, Seen.of(everyone[2])))
   use_the_trip(Cast { trip_id, ann: owner, bo: helper, cy: leaver })
   Customer {
-    people: [copy owner, helper],
+    people: [copy owner, onlooker, helper],
     refused: [(signed_out, "/_calls/account/my_name")],
     leavers: [(leaver, owner.new_call(Server.friends.remove(trip_id, Seen.of(everyone[1]))))],
   }
@@ -47,10 +51,14 @@ fn set_up_users(name: Str) -> Customer {
 
 // The test copies these calls, which it couldn't make up.
 fn use_the_trip(cast: Cast) {
+  friend_id = cast.ann.send(Server.friends.circle(cast.trip_id)).friends[0].id
   for slot in four_slots() {
     cast.offer(cast.bo, slot, if slot.part is :morning { "06:00-08:00" } else { "18:00-20:00" })
+    cast.ann.send(Server.plans.pick(cast.trip_id, slot, friend_id))
   }
 
-  cast.offer(cast.cy, evening(2), "18:00-20:00")
-  cast.withdraw(cast.cy, evening(2))
+  cast.confirm()
+  cast.withdraw(cast.bo, evening(3))
+  (from, until) = (clock_time("18:00"), clock_time("20:00"))
+  cast.bo.send(Server.offers.make(cast.trip_id, :evening, [march(2), march(3)], from, until))
 }

@@ -8,6 +8,7 @@ import ./plans { Proposal }
 import ./rota { Rota, Visit }
 import ./spacing { Limits, Minute, Window }
 import ./state { State }
+import ./status { Status }
 
 pub data Board {
   id: Text,
@@ -18,6 +19,7 @@ pub data Board {
   zone: Text,
   last_visit: WallTime,
   limits: Limits,
+  is_confirmed: Bool,
   rows: List<Row>,
   proposal: Proposal?,  // Only the owner gets one.
 }
@@ -25,7 +27,10 @@ pub data Board {
 pub data Row {
   key number: Int,
   slot: Slot,
+  status: Status,
   is_over: Bool,
+  helper: Text?,
+  time: WallTime?,      // The confirmed time, or the one that an uncovered visit was to have.
   proposed: WallTime?,  // The time that the owner's pick would get.
   gap: Int?,            // Minutes since the visit before, if both show a time.
   room: WallWindow?,    // The times that would fit in with the other visits.
@@ -39,6 +44,7 @@ pub data Offer {
   window: WallWindow,
   is_own: Bool,
   is_picked: Bool,
+  is_confirmed: Bool,
   misses: Bool,  // None of it is in the visit's room.
 }
 
@@ -64,6 +70,7 @@ export query show(user: User, db: State, now: Now, trip_id: Text) -> Board {
     zone: trip.zone,
     last_visit: viewing.clock.wall_time(trip.rota.last_visit),
     limits: trip.rota.limits,
+    is_confirmed: trip.rota.is_confirmed,
     rows: List.filled_by(trip.rota.visits.size, index => viewing.row(index)),
     proposal: if is_owner { plans.proposal(db, trip, minute) } else { none },
   }
@@ -87,7 +94,10 @@ fn Viewing.row(self, index: Int) -> Row {
   Row {
     number: visit.slot.number(),
     slot: visit.slot,
+    status: status.of_visit(@rota, index, @now),
     is_over: visit.is_over(@now),
+    helper: visit.helper_id.map(id => account.name_of(@db, id)),
+    time: if @rota.is_confirmed { @clock.wall_time(visit.time) } else { none },
     proposed: @proposed_time(index).map(time => @clock.wall_time(time)),
     gap: @gap_before(index),
     room: room.map(window => @clock.wall_window(window)),
@@ -122,6 +132,7 @@ fn Viewing.offers(self, visit: Visit, room: Window?) -> List<Offer> {
     window: @clock.wall_window(window),
     is_own: id == @user.id,
     is_picked: @picked_id(visit) == id,
+    is_confirmed: visit.helper_id == id,
     misses: room is some(fitting) and window.overlap(fitting).is_empty(),
   })
 

@@ -4,7 +4,7 @@ import server/scenarios { TestClient }
 import ../share/slots { Slot }
 import ./account { joined }
 import ./board { Board }
-import ./examples { biscuit, clock_time }
+import ./examples { biscuit, clock_time, evening, morning }
 import ./friends
 import ./offers
 import ./plans { Proposal }
@@ -56,3 +56,30 @@ pub fn Cast.offer_and_pick(self, name: Str, slot: Slot, hours: Str) {
 }
 
 pub fn Cast.proposal(self) -> Proposal { @board(@ann).proposal else panic("the owner gets one") }
+
+pub fn Cast.confirm(self) {
+  @ann.send(Server.plans.confirm(@trip_id, Seen.of(@proposal().changes)))
+}
+
+// This gives Bo 7:30 PM, Cy 8:30 AM, Bo 8:00 PM and Cy 7:45 AM.
+pub fn Cast.pick_all(self) {
+  @offer_and_pick("Bo", evening(2), "17:00-22:00")
+  @offer_and_pick("Cy", morning(3), "08:30-10:00")
+  @offer_and_pick("Bo", evening(3), "18:00-20:00")
+  @offer_and_pick("Cy", morning(4), "06:00-07:45")
+}
+
+pub fn Cast.confirmed() -> Cast {
+  cast = Cast()
+  cast.pick_all()
+  cast.confirm()
+  cast
+}
+
+// Each visit, as in "Bo 19:30", or "- 19:30" if it's uncovered.
+pub fn Cast.bookings(self) -> List<Text> {
+  @board(@ann).rows.map(row => {
+    time = row.time else return "unconfirmed"
+    "{row.helper else "-"} {time.time.hour.zero_pad(2)}:{time.time.minute.zero_pad(2)}"
+  })
+}

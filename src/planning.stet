@@ -63,3 +63,50 @@ pub fn Rota.room_for(self, index: Int, now: Minute) -> Window? {
   if ranges.size < min(index + 2, @visits.size) { return none }
   ranges[index]
 }
+
+// Gives each picked friend their time. A first plan needs a pick for every visit. After that a
+// visit may stay uncovered, so that one gap doesn't hold up the filling of another.
+pub fn Rota.confirm(edit self, now: Minute) {
+  claim @visits.size == old @visits.size
+
+  // Nobody's time moves unless the owner has picked again for their visit.
+  claim every i, was in old @visits {
+    if was.helper_id is not none and was.picked_id is none {
+      @visits[i].time == was.time and @visits[i].helper_id == was.helper_id
+    }
+  }
+
+  // Nobody is given a visit that they weren't picked for, or a time that has passed.
+  claim every i, was in old @visits {
+    if @visits[i].helper_id != was.helper_id {
+      @visits[i].helper_id == was.picked_id and @visits[i].time >= now
+    }
+  }
+
+  claim if succeeds and not old @is_confirmed {
+    every visit in @visits { visit.helper_id is not none }
+  }
+
+  if not @is_confirmed and @visits.first_where(it => it.pick(now) is none) is some(unpicked) {
+    fail calls.invalid("Pick an offer for {unpicked.slot.label()} first.")
+  }
+
+  times = @proposed_times(now)
+  if @visits.get(times.size) is some(stuck) {
+    fail calls.invalid("{stuck.slot.label()} can't work with these picks.")
+  }
+
+  @visits = List.filled_by(times.size, i => @visits[i].confirmed_at(times[i], now))
+  @is_confirmed = true
+}
+
+fn Visit.confirmed_at(self, time: Minute, now: Minute) -> Visit {
+  proved require if @pick(now) is some((_, window)) {
+    window.has(time)
+  } else {
+    @helper_id is none or time == @time
+  }
+
+  helper_id = if @pick(now) is some((id, _)) { some(id) } else { copy @helper_id }
+  Visit { ..self, time, helper_id, picked_id: none }
+}

@@ -1,4 +1,5 @@
 // The owner's picks, and the plan that they would make.
+import calls { Seen }
 import server/backend { Now, Tx, User }
 import ../share/slots { Slot }
 import ./account
@@ -17,6 +18,25 @@ export mutation pick(
 ) {
   var trip = db.own_trip(user, trip_id)
   trip.rota.pick(slot, friend_id, minute_of(tx.now))
+  db.save_trip(trip_id, trip)
+}
+
+// The owner confirms the names and times that they saw, and not whatever the picks have become.
+export mutation confirm(
+  user: User,
+  edit db: State,
+  edit tx: Tx,
+  trip_id: Text,
+  seen: Seen<List<Change>>,
+) {
+  var trip = db.own_trip(user, trip_id)
+  now = minute_of(tx.now)
+  seen.check_unchanged(
+    changes(db, trip, now),
+    message: "The plan has changed since you saw it. Check the times, and confirm again.",
+  )
+
+  trip.rota.confirm(now)
   db.save_trip(trip_id, trip)
 }
 

@@ -1,5 +1,5 @@
 import test_tabs { css }
-import server/scenarios { wait }
+import server/scenarios { becomes_true, kill, start, wait }
 import ./cast { Cast }
 import ./examples { evening, morning }
 import ./main { play }
@@ -83,5 +83,73 @@ test "no time is proposed in the past" {
     expect "{cast.proposal().changes[0].booking.time.time}".starts_with("19:20")
     wait(41m)
     expect cast.proposal().problem?.cause == :passed
+  })
+}
+
+// ## Confirming
+
+test "confirming shows each helper their own times" with test_tabs {
+  play(() => {
+    cast = Cast()
+    cast.pick_all()
+    (owner, bo) = (cast.ann.open_tab(cast.path()), cast.bo.open_tab(cast.path()))
+    expect bo.is_visible("You've made 2 offers") and bo.count(css(".visit .time")) == 0
+    owner.click("Confirm the plan")
+    expect owner.texts(css(".plan h2")) == ["Every visit is covered"]
+    expect becomes_true(3s, () => bo.texts(css(".own-visits strong")) == ["7:30 PM", "8:00 PM"])
+    expect bo.texts(css(".booking"))
+      == ["Bo at 7:30 PM", "Cy at 8:30 AM", "Bo at 8:00 PM", "Cy at 7:45 AM"]
+    expect bo.texts(css(".gap span"))
+      == ["12 h 30 min later", "13 h later", "11 h 30 min later", "11 h 45 min later"]
+  })
+}
+
+test "a plan isn't confirmed with a visit unpicked, a visit that can't work, or by a friend" {
+  play(() => {
+    cast = Cast()
+    expect cast.confirm() fails e
+      and e.message == "Pick an offer for Tuesday evening, March 2 first."
+    cast.pick_all()
+    confirming = Server.plans.confirm(cast.trip_id, Seen.of(cast.proposal().changes))
+    expect cast.bo.send(confirming) fails e and e.kind is :forbidden
+    cast.offer(cast.cy, morning(4), "10:00-11:00")
+    expect cast.confirm() fails e
+      and e.message == "Thursday morning, March 4 can't work with these picks."
+  })
+}
+
+test "a plan isn't confirmed if its times have changed since the owner saw them" with test_tabs {
+  play(() => {
+    cast = Cast()
+    cast.pick_all()
+    tab = cast.ann.open_tab(cast.path())
+    tab.set_network(:late_request(1s))
+    tab.click("Confirm the plan")
+    cast.offer(cast.cy, morning(4), "07:00-07:15")
+    expect becomes_true(
+      5s,
+      () => tab.has_text(css("body"), "The plan has changed since you saw it."),
+    )
+    expect not cast.board(cast.ann).is_confirmed
+    tab.click("Confirm the plan")
+    expect cast.bookings() == ["Bo 19:30", "Cy 08:30", "Bo 20:00", "Cy 07:15"]
+  })
+}
+
+test "a confirmed helper can change their window, but not so that it leaves out their time" {
+  play(() => {
+    cast = Cast.confirmed()
+    cast.offer(cast.bo, evening(2), "19:30-19:30")
+    expect cast.offer(cast.bo, evening(2), "19:31-21:00") fails e
+      and e.message.starts_with("You're confirmed for Tuesday evening, March 2")
+  })
+}
+
+test "a confirmed plan outlasts a crash" {
+  play(() => {
+    cast = Cast.confirmed()
+    kill()
+    start([])
+    expect cast.bookings() == ["Bo 19:30", "Cy 08:30", "Bo 20:00", "Cy 07:45"]
   })
 }

@@ -24,8 +24,11 @@ pub view FriendsCard(trip_id: Text) {
 }
 
 view InviteLink(trip_id: Text, code: Text) {
-  var origin = window.location.origin
+  var origin = ""
   live link = "{@origin}/join/{code}"
+
+  // The server draws this view too, and has no window to ask.
+  task find_origin { @origin = window.location.origin }
 
   fn copy_link() {
     if await Clipboard.write(@link) {

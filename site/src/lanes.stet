@@ -8,7 +8,7 @@ import ./wording { window_text }
 pub view Lanes(trip: Board, row: Row) {
   <ul class="lanes">
     for offer in row.offers {
-      <li class="lane" class.chosen={offer.is_picked}>
+      <li class="lane" class.chosen={offer.is_picked or offer.is_confirmed}>
         <span class="who">
           <Avatar name={offer.name}/>
           <span class="name">
@@ -27,16 +27,34 @@ pub view Lanes(trip: Board, row: Row) {
   </ul>
 }
 
+// Picking the helper who is already confirmed frees their time to move within their window.
 view PickButton(trip_id: Text, row: Row, offer: Offer) {
+  live label = if offer.is_confirmed {
+    "Let {offer.name}'s time move on {row.slot.label()}"
+  } else {
+    "Pick {offer.name} for {row.slot.label()}"
+  }
+
   <button
     class="small pick"
-    aria-label="Pick {offer.name} for {row.slot.label()}"
+    class.ghost={row.helper is not none and not offer.is_picked}
+    aria-label={@label}
     aria-pressed={offer.is_picked}
     on.click={
       friend_id = if offer.is_picked { none } else { some(offer.friend_id) }
       await Server.plans.pick(trip_id, row.slot, friend_id)
     }
   >
-    if offer.is_picked { <Icon name={icons.check}/> "Picked" } else { "Pick" }
+    if offer.is_picked { <Icon name={icons.check}/> }
+    {button_text(offer, is_covered: row.helper is not none)}
   </button>
+}
+
+fn button_text(offer: Offer, is_covered: Bool) -> Str {
+  if offer.is_confirmed {
+    return if offer.is_picked { "May move" } else { "Let it move" }
+  }
+
+  if offer.is_picked { return "Picked" }
+  if is_covered { "Swap in" } else { "Pick" }
 }

@@ -5,7 +5,7 @@ import widgets/dialog
 import ../../src/board { Board, Row }
 import ../../src/offers { OwnOffer }
 import ./layout { Field }
-import ./wording { day_text }
+import ./wording { day_text, time_text }
 
 pub view OfferControls(trip: Board, row: Row) {
   var is_open = false
@@ -39,10 +39,27 @@ pub view OfferControls(trip: Board, row: Row) {
 view WithdrawButton(trip: Board, offer: OwnOffer) {
   live decision = calls.deciding_on(offer)
 
+  fn withdraw() {
+    if offer.confirmed_time is some(time) {
+      question = "Withdraw from {offer.slot.label()}?"
+      detail = "You're expected at {time_text(time)}. The visit will be uncovered until {trip.owner} finds someone else."
+      if not await dialog.confirm(
+        question,
+        detail: detail,
+        accept: "Yes, withdraw",
+        is_destructive: true,
+      ) {
+        return
+      }
+    }
+
+    await Server.offers.withdraw(trip.id, @decision.seen)
+  }
+
   <button
     class="small ghost"
     aria-label="Withdraw from {offer.slot.label()}"
-    on.click={await Server.offers.withdraw(trip.id, @decision.seen)}
+    on.click={await withdraw()}
   >
     "Withdraw"
   </button>
@@ -58,6 +75,7 @@ view OfferDialog(trip: Board, row: Row, on.close) {
   })
 
   <dialog.Dialog aria-label="Offer a time" on.close={on.close()}>
+    // allow(unchecked-edit): Nobody else can change this friend's window.
     <form
       key={row.number}
       on.submit={

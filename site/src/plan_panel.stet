@@ -1,17 +1,78 @@
 // Tells the owner how the plan stands, and what to do next.
+import calls
 import icons { Icon }
+import widgets/toasts
 import ../../src/board { Board }
-import ../../src/plans { Problem, Proposal }
+import ../../src/plans { Change, Problem, Proposal }
+import ./helper_panel { Uncovered }
 import ./wording { time_text, window_text }
 
 pub view PlanPanel(trip: Board, proposal: Proposal) {
-  <section class="card stack plan" class.stuck={proposal.problem is not none} aria-label="The plan">
+  <section
+    class="card stack panel plan"
+    class.stuck={proposal.problem is not none}
+    aria-label="The plan"
+  >
     if proposal.problem is some(problem) {
       <ProblemNotice problem={problem}/>
-    } else {
+    } else if not trip.is_confirmed and proposal.pick_count < trip.rows.size {
       <Progress trip={trip} proposal={proposal}/>
+    } else if proposal.pick_count > 0 {
+      <ReadyToConfirm trip={trip} changes={proposal.changes}/>
+    } else {
+      <Confirmed trip={trip}/>
     }
+    <Uncovered trip={trip}/>
   </section>
+}
+
+view ReadyToConfirm(trip: Board, changes: List<Change>) {
+  live decision = calls.deciding_on(changes)
+
+  fn confirm() {
+    await Server.plans.confirm(trip.id, @decision.seen)
+    toasts.show("Confirmed. Your helpers can now see their times.", kind: :success)
+  }
+
+  if trip.is_confirmed {
+    <h2>"{changes.size.with_noun("change", "changes")} to confirm"</h2>
+    <ul class="changes">
+      for change in changes { <li>{change_text(change)}</li> }
+    </ul>
+    <p class="muted">"Everyone else's time stays as it is."</p>
+  } else {
+    <h2>"Every visit fits"</h2>
+    <p class="muted">
+      "Check the times below. Confirming shows each helper theirs, and how to get in."
+    </p>
+  }
+  <div>
+    <button class="primary" on.click={await confirm()}>
+      if trip.is_confirmed { "Confirm the changes" } else { "Confirm the plan" }
+    </button>
+  </div>
+}
+
+fn change_text(change: Change) -> Text {
+  booking = change.booking
+  text = "{change.slot.label()}: {booking.name} at {time_text(booking.time)}"
+  before = change.before else return text
+  if before == booking { return "{text}, as before" }
+  if before.friend_id == booking.friend_id { return "{text}, moved from {time_text(before.time)}" }
+  "{text}, in place of {before.name}"
+}
+
+view Confirmed(trip: Board) {
+  live covered = trip.rows.count(row => row.helper is not none)
+
+  if @covered == trip.rows.size {
+    <h2><Icon name={icons.circle_check}/>"Every visit is covered"</h2>
+    <p class="muted">
+      "If anyone withdraws, their visit will show here, and nobody else's will move."
+    </p>
+  } else {
+    <h2>"{@covered} of {trip.rows.size.with_noun("visit", "visits")} covered"</h2>
+  }
 }
 
 view Progress(trip: Board, proposal: Proposal) {
@@ -39,8 +100,7 @@ view ProblemNotice(problem: Problem) {
 pub fn explanation(problem: Problem) -> Text {
   due = "After the visits before it, it's due {window_text(problem.due)}"
   match problem.cause {
-    :passed =>
-      "Its time has passed. Edit the trip, and set the last visit to the latest one that was made."
+    :passed => "It's now too late to keep to the vet's limits. Take back any pick for it, or edit the trip and set the last visit to the latest one that was made."
     :offer(name, window) => "{due}, but {name} can only come {window_text(window)}. Pick another offer here or earlier, or ask for a wider window."
     :confirmed(name, time) => "{due}, but {name} is confirmed for {time_text(time)}. Pick another offer earlier, or let {name}'s time move."
     :part_of_day =>

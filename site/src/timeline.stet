@@ -3,6 +3,7 @@ import icons { Icon }
 import ../../src/board { Board, Row }
 import ./lanes { Lanes }
 import ./offer_controls { OfferControls }
+import ./status_badge { StatusBadge }
 import ./wording { day_text, gap_text, time_text, window_text }
 
 pub view Timeline(trip: Board) {
@@ -25,7 +26,7 @@ view VisitCard(trip: Board, row: Row) {
     </p>
     <article
       class="card visit"
-      class.stuck={trip.proposal?.problem?.slot == row.slot}
+      class.stuck={trip.proposal?.problem?.slot == row.slot or row.status is :uncovered}
       aria-label={row.slot.label()}
     >
       <header>
@@ -33,10 +34,11 @@ view VisitCard(trip: Board, row: Row) {
           <Icon name={if row.slot.part is :morning { icons.sun } else { icons.moon }}/>
         </span>
         <h3>"{day_text(row.slot.date)} " <span>{row.slot.part.name}</span></h3>
-        if row.proposed is some(time) { <strong class="time proposed">{time_text(time)}</strong> }
+        <Times row={row}/>
+        <StatusBadge row={row}/>
       </header>
       if not row.is_over {
-        if row.room is some(room) {
+        if row.status is not :covered and row.room is some(room) {
           <p class="room">"Fits " <strong>{window_text(room)}</strong></p>
         }
         if not row.offers.is_empty() { <Lanes trip={trip} row={row}/> }
@@ -44,4 +46,18 @@ view VisitCard(trip: Board, row: Row) {
       }
     </article>
   </li>
+}
+
+view Times(row: Row) {
+  if row.time is some(time) {
+    if row.helper is some(helper) {
+      <span class="booking">"{helper} at " <strong class="time">{time_text(time)}</strong></span>
+    } else {
+      <span class="muted">"Planned for {time_text(time)}"</span>
+    }
+  }
+  if row.proposed is some(time) {
+    if row.time is not none { <Icon name={icons.arrow_right} aria-label="changing to"/> }
+    <strong class="time proposed">{time_text(time)}</strong>
+  }
 }

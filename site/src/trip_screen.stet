@@ -2,6 +2,7 @@
 import icons { Icon }
 import ../../src/board { Board }
 import ./friends_card { FriendsCard }
+import ./helper_panel { HelperPanel }
 import ./layout { Shell }
 import ./plan_panel { PlanPanel }
 import ./timeline { Timeline }
@@ -15,7 +16,11 @@ view TripScreen(id: Text) at "/trips/{id}" in Shell {
   <Heading trip={@trip}/>
   <div class="trip">
     <div class="stack">
-      if @trip.proposal is some(proposal) { <PlanPanel trip={@trip} proposal={proposal}/> }
+      if @trip.proposal is some(proposal) {
+        <PlanPanel trip={@trip} proposal={proposal}/>
+      } else {
+        <HelperPanel trip={@trip}/>
+      }
       <Timeline trip={@trip}/>
     </div>
     <aside class="stack">

@@ -1,0 +1,60 @@
+// Tells a friend when they're expected, and where help is still needed.
+import ../../src/board { Board }
+import ./wording { time_text }
+
+pub view HelperPanel(trip: Board) {
+  live own_rows = trip.rows.filter(row => row.own_offer?.confirmed_time is not none)
+
+  <section class="card stack panel" aria-label="Your visits">
+    if @own_rows.is_empty() {
+      <NoVisits trip={trip}/>
+    } else {
+      <h2>"Your visits"</h2>
+      <ul class="list own-visits">
+        for row in @own_rows {
+          time = row.own_offer?.confirmed_time else continue
+          <li>
+            <div>{row.slot.label()}</div>
+            <strong>{time_text(time)}</strong>
+          </li>
+        }
+      </ul>
+    }
+    <Uncovered trip={trip}/>
+  </section>
+}
+
+view NoVisits(trip: Board) {
+  live offer_count = trip.rows.count(row => row.own_offer is not none)
+
+  if trip.is_confirmed {
+    <h2>"You have no visits in this plan"</h2>
+    <p class="muted">"You can still offer a time as a backup, in case someone has to withdraw."</p>
+  } else if @offer_count == 0 {
+    <h2>"When could you visit {trip.cat}?"</h2>
+    <p class="muted">
+      "Offer a window for any morning or evening below. The wider it is, the easier it is to fit."
+    </p>
+  } else {
+    <h2>"You've made {@offer_count.with_noun("offer", "offers")}"</h2>
+    <p class="muted">"Your exact times will be here once {trip.owner} has confirmed the plan."</p>
+  }
+}
+
+// Links to the visits that nobody is coming to.
+pub view Uncovered(trip: Board) {
+  live rows = trip.rows.filter(row => row.status is :uncovered)
+
+  if not @rows.is_empty() {
+    <div class="alert danger uncovered">
+      <div>
+        <strong>"{@rows.size.with_noun("visit needs", "visits need")} someone"</strong>
+        <ul>
+          for row in @rows {
+            <li><a href="#visit-{row.number}">{row.slot.label()}</a></li>
+          }
+        </ul>
+      </div>
+    </div>
+  }
+}
