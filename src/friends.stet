@@ -24,7 +24,7 @@ export mutation accept(user: User, edit db: State, edit tx: Tx, code: Text) -> T
 }
 
 // Anyone can call themselves by any name, so the owner is also shown their confirmed address.
-pub data Friend { key id: Text, name: Text, email: Text }
+pub data Friend { key id: Text, name: Text, email: Text, visit_count: Int }
 
 pub data Circle { invite_code: Text, friends: List<Friend> }
 
@@ -37,7 +37,12 @@ export query circle(user: User, db: State, trip_id: Text) -> Circle {
 }
 
 fn shown(db: State, trip: Trip, id: Str) -> Friend {
-  Friend { id, name: account.name_of(db, id), email: trip.friends.get(id) else "" }
+  Friend {
+    id,
+    name: account.name_of(db, id),
+    email: trip.friends[id],
+    visit_count: trip.rota.visits.count(visit => visit.helper_id == id),
+  }
 }
 
 export mutation replace_link(user: User, edit db: State, edit tx: Tx, trip_id: Text) {

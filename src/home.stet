@@ -2,7 +2,9 @@
 import time
 import server/backend { Now, User }
 import ./account
-import ./home_clock { minute_of }
+import ./home_clock { minute_of, WallTime }
+import ./rota { Rota }
+import ./spacing { Minute }
 import ./state { State }
 import ./trip { Trip }
 
@@ -12,26 +14,53 @@ pub data TripCard {
   owner: Text?,  // None for the user's own trip.
   first_day: time.Date,
   final_day: time.Date,
-  visit_count: Int,
-  is_over: Bool,
+  standing: Standing,
 }
+
+pub type Standing = gathering(offered: Int, total: Int) | covered | uncovered(count: Int) | over
 
 // The trips that start soonest come first, and those that are over come last.
 export query trips(user: User, db: State, now: Now) -> List<TripCard> {
-  cards = db.trips_of(user).map(((id, trip)) => card(db, user, id, trip, now))
-  cards.sorted_by(it => (it.is_over, it.first_day))
+  cards = db.trips_of(user).map(((id, trip)) => card(db, user, id, trip, minute_of(now)))
+  cards.sorted_by(it => (it.standing is :over, it.first_day))
 }
 
-fn card(db: State, user: User, id: Str, trip: Trip, now: Moment) -> TripCard {
+fn card(db: State, user: User, id: Str, trip: Trip, now: Minute) -> TripCard {
   visits = trip.rota.visits
-  final = visits[visits.size - 1]
   TripCard {
     id,
     cat: trip.cat,
     owner: if state.is_owner(user, trip) { none } else { account.name_of(db, trip.owner_id) },
     first_day: visits[0].slot.date,
-    final_day: final.slot.date,
-    visit_count: visits.size,
-    is_over: final.hours.until < minute_of(now),
+    final_day: visits[visits.size - 1].slot.date,
+    standing: standing(trip.rota, now),
   }
+}
+
+fn standing(rota: Rota, now: Minute) -> Standing {
+  visits = rota.visits
+  if visits.all(visit => visit.is_over(now)) { return :over }
+  if not rota.is_confirmed {
+    return :gathering(visits.count(visit => visit.offers.size > 0), visits.size)
+  }
+
+  uncovered = visits.count(visit => visit.helper_id is none and not visit.is_over(now))
+  if uncovered == 0 { :covered } else { :uncovered(uncovered) }
+}
+
+pub data NextVisit { trip_id: Text, cat: Text, owner: Text, time: WallTime }
+
+// The user's own confirmed visits that aren't over, soonest first.
+export query visits(user: User, db: State, now: Now) -> List<NextVisit> {
+  var found = List<(Minute, NextVisit)>()
+  for (trip_id, trip) in db.trips_of(user) {
+    (owner, clock) = (account.name_of(db, trip.owner_id), trip.clock())
+    for visit in trip.rota.visits {
+      if visit.helper_id != user.id or visit.is_over(minute_of(now)) { continue }
+      time = clock.wall_time(visit.time)
+      found.push((visit.time, NextVisit { trip_id, cat: trip.cat, owner, time }))
+    }
+  }
+
+  found.sorted_by(it => it.0).map(it => it.1)
 }

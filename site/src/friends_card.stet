@@ -77,6 +77,9 @@ view FriendRow(trip_id: Text, friend: Friend) {
   <li>
     <Avatar name={friend.name}/>
     <div>{friend.name} <small>{friend.email}</small></div>
+    if friend.visit_count > 0 {
+      <span class="badge">{friend.visit_count.with_noun("visit", "visits")}</span>
+    }
     <button class="ghost icon small" aria-label="Remove {friend.name}" on.click={await remove()}>
       <Icon name={icons.x}/>
     </button>

@@ -1,11 +1,12 @@
 // The first screen lists a person's trips.
 import icons { Icon }
-import ../../src/home { TripCard }
+import ../../src/home { NextVisit, Standing, TripCard }
 import ./layout { Shell }
-import ./wording { days_text }
+import ./wording { day_text, days_text, time_text }
 
 view HomeScreen() at "/" in Shell {
   live trips = await Server.home.trips()
+  live visits = await Server.home.visits()
 
   <header>
     <h1>"Trips"</h1>
@@ -21,10 +22,28 @@ view HomeScreen() at "/" in Shell {
   <ul class="trip-cards">
     for trip in @trips { <Card trip={trip}/> }
   </ul>
+  if not @visits.is_empty() { <NextVisits visits={@visits}/> }
+}
+
+view NextVisits(visits: List<NextVisit>) {
+  <section>
+    <h2>"Your next visits"</h2>
+    <ul class="list next-visits">
+      for i, visit in visits key i {
+        <li>
+          <div>
+            <strong>"{day_text(visit.time.date)}, {time_text(visit.time)}"</strong>
+            <small>"{visit.cat}, at {visit.owner}'s"</small>
+          </div>
+          <a href="/trips/{visit.trip_id}">"How to get in"</a>
+        </li>
+      }
+    </ul>
+  </section>
 }
 
 view Card(trip: TripCard) {
-  <li class="card" class.over={trip.is_over}>
+  <li class="card" class.over={trip.standing is :over}>
     <span class="cat-mark"><Icon name={icons.cat}/></span>
     <div>
       <h2><a href="/trips/{trip.id}">{trip.cat}</a></h2>
@@ -34,7 +53,18 @@ view Card(trip: TripCard) {
       <span class="muted">
         if trip.owner is some(owner) { "Helping {owner}" } else { "Your trip" }
       </span>
-      {trip.visit_count.with_noun("visit", "visits")}
+      <StandingBadge standing={trip.standing}/>
     </p>
   </li>
+}
+
+view StandingBadge(standing: Standing) {
+  match standing {
+    :gathering(offered, total) => {
+      <span class="badge primary">"{offered} of {total.with_noun("visit", "visits")} offered"</span>
+    }
+    :covered => <span class="badge success">"All covered"</span>
+    :uncovered(count) => <span class="badge danger">"{count} uncovered"</span>
+    :over => <span class="badge">"Over"</span>
+  }
 }
