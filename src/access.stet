@@ -36,6 +36,31 @@ pub fn State.trips_of(self, user: User) -> List<(Text, Trip)> {
   @trips.all_with_key(it => it.person, user.id).to_list()
 }
 
+// ## Entry instructions
+
+// A helper may need to go back for something, but shouldn't keep a door's code for good.
+const minutes_of_grace = 24 * 60
+
+// This is the only way to read them, as main.stet claims. It gives none to any other friend.
+pub fn State.entry_instructions(self, user: User, trip_id: Str, now: Minute) -> LongText? {
+  claim if succeeds and result is not none {
+    @trips.get(trip_id) is some(saved)
+      and (saved.owner_id == user.id
+        or (saved.friends.has(user.id) and any visit in saved.rota.visits {
+          visit.helper_id == user.id and now <= visit.time + 24 * 60
+        }))
+  }
+
+  trip = @trip(user, trip_id)
+  is_helper = trip.rota.visits.any(visit => {
+    visit.helper_id == user.id and now <= visit.time + minutes_of_grace
+  })
+
+  if not (is_owner(user, trip) or is_helper) { return none }
+  stored = try @entries.get(trip_id)
+  stored.read(private_rows.read_as(trip.owner_id))?.instructions
+}
+
 // ## Links
 
 // All that a link shows. It leaves out the dates, so the owner can see who has learned those.

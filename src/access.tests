@@ -1,15 +1,15 @@
 import calls { Seen }
 import server/access_test { Customer }
-import server/scenarios
+import server/scenarios { TestClient }
 import ./account { joined }
 import ./cast { Cast }
 import ./examples { biscuit, clock_time, evening, four_slots, march }
 import ./friends
 import ./main { play }
+import ./offers
+import ./plans
 import ./trip_details { Details }
 import ./trips
-import ./plans
-import ./offers
 
 // This finds each export by itself, and fails if one lets a user see or change what's another's.
 test "each route keeps users apart" with scenarios {
@@ -26,27 +26,38 @@ test "each route keeps users apart" with scenarios {
   ])
 }
 
-// This is called for each of two users, on one server.
+// This is called for each of two users, on one server. The owner also helps with their helper's
+// cat, so that every query has something to show them.
 fn set_up_users(name: Str) -> Customer {
-  (owner, signed_out) = (joined(name), joined("old-{name}"))
+  (owner, helper) = (joined(name), joined("helper-{name}"))
+  (onlooker, leaver) = (joined("onlooker-{name}"), joined("left-{name}"))
+  (spare, signed_out) = (joined("spare-{name}"), joined("old-{name}"))
   expect signed_out.post("/_calls/sign_out", "").status() == 204
-  trip_id = owner.send(Server.trips.post(Details { ..biscuit(), cat: "{name}'s cat" }, "UTC"))
-  circle = Server.friends.circle(trip_id)
-  (helper, leaver, spare) = (joined("helper-{name}"), joined("left-{name}"), joined("spare-{name}"))
-  for friend in [copy helper, copy leaver, spare] {
-    _ = friend.send(Server.friends.accept(owner.send(circle).invite_code))
-  }
 
-  onlooker = joined("onlooker-{name}")
-  _ = onlooker.send(Server.friends.accept(owner.send(circle).invite_code))
-  everyone = owner.send(circle).friends
-  owner.send(Server.friends.remove(trip_id, Seen.of(everyone[2])))
+  trip_id = post_for(name, owner, [copy helper, copy leaver, spare, copy onlooker])
   use_the_trip(Cast { trip_id, ann: owner, bo: helper, cy: leaver })
+  use_the_trip(Cast {
+    trip_id: post_for(name, helper, [copy owner]),
+    ann: helper,
+    bo: owner,
+    cy: leaver,
+  })
+
+  everyone = owner.send(Server.friends.circle(trip_id)).friends
+  owner.send(Server.friends.remove(trip_id, Seen.of(everyone[2])))
   Customer {
     people: [copy owner, onlooker, helper],
     refused: [(signed_out, "/_calls/account/my_name")],
     leavers: [(leaver, owner.new_call(Server.friends.remove(trip_id, Seen.of(everyone[1]))))],
   }
+}
+
+fn post_for(name: Str, owner: TestClient, joining: [TestClient]) -> Text {
+  details = Details { ..biscuit(), cat: "{name}'s cat" }
+  trip_id = owner.send(Server.trips.post(details, "UTC", "{name}'s door code"))
+  code = owner.send(Server.friends.circle(trip_id)).invite_code
+  for friend in joining { _ = friend.send(Server.friends.accept(code)) }
+  trip_id
 }
 
 // The test copies these calls, which it couldn't make up.

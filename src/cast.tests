@@ -10,11 +10,13 @@ import ./offers
 import ./plans { Proposal }
 import ./trips
 
+pub const key_place = "The key is under the blue pot."
+
 pub data Cast { trip_id: Text, ann: TestClient, bo: TestClient, cy: TestClient }
 
 pub fn Cast.new() -> Cast {
   ann = joined("Ann")
-  trip_id = ann.send(Server.trips.post(biscuit(), "UTC"))
+  trip_id = ann.send(Server.trips.post(biscuit(), "UTC", key_place))
   cast = Cast { trip_id, ann, bo: joined("Bo"), cy: joined("Cy") }
   for friend in [copy cast.bo, copy cast.cy] { _ = friend.send(Server.friends.accept(cast.code())) }
   cast

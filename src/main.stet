@@ -10,9 +10,13 @@ import server/compression
 import server/config
 import server/earlier_pages
 import server/http
+import server/private_rows
 import server/saved_state
 import ./routes
 import ./state { database }
+
+// No other code can look inside the saved entry instructions.
+claim never uses private_rows.read_as except [state.State.entry_instructions]
 
 fn main() {
   system.private_file_modes()  // so that this machine's other users can't read what it saves

@@ -4,6 +4,7 @@ import server/http
 import ./account
 import ./account_mail
 import ./board
+import ./entry
 import ./friends
 import ./home
 import ./offers
@@ -23,6 +24,7 @@ pub fn config() -> http.Config {
 pub fn add(edit router: backend.Router) {
   account.add_routes(edit router)
   board.add_routes(edit router)
+  entry.add_routes(edit router)
   friends.add_routes(edit router)
   home.add_routes(edit router)
   offers.add_routes(edit router)

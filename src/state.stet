@@ -5,9 +5,11 @@ part access
 import calls
 import server/backend { User }
 import server/members
+import server/private_rows { Private }
 import server/saved_state
 import server/store
-import ./trip { Trip }
+import ./spacing { Minute }
+import ./trip { LongText, Trip }
 
 pub type UserName = Text
   where not it.is_blank() and it.char_count() <= 100, "Enter a name of up to 100 characters."
@@ -22,11 +24,14 @@ pub TripIndexes is store.Indexes<Text, Trip> {
   }
 }
 
+pub data Entry { instructions: LongText }
+
 pub type State {
   pub names: store.Table<Text, UserName> = store.Table(),  // by user id
 
   // A trip says when a home is empty, so other modules can only get one from access.stet.
   trips: store.Table<Text, Trip, store.InMemory, TripIndexes> = store.Table(),  // by id
+  entries: store.Table<Text, Private<Entry>> = store.Table(),                   // by trip id
 }
 
 pub State is store.Tables
@@ -44,14 +49,24 @@ pub State is saved_state.Stored {
 
   // This runs after every change. If a rule is broken, nothing is saved.
   fn rules(before: State, after: State, edit tx: saved_state.Tx) {
-    State { names, trips } = after
+    State { names, trips, entries } = after
 
     only_own_name = names.all_changes(before.names, (id, _, _) => id == tx.user_id)
     tx.guard_rule("nobody sets someone else's name", only_own_name)
 
     only_own_trips = trips.all_new_values(before.trips, it => it.owner_id, id => id == tx.user_id)
     tx.guard_rule("nobody posts a trip in someone else's name", only_own_trips)
+
+    only_own_entries = entries.all_changes(before.entries, (id, _, _) => {
+      (before.trips.get(id)?.owner_id else trips.get(id)?.owner_id else "") == tx.user_id
+    })
+
+    tx.guard_rule("only a trip's owner changes its entry instructions", only_own_entries)
   }
 }
 
 pub fn State.save_trip(edit self, id: Str, take trip: Trip) { @trips.put(id, trip) }
+
+pub fn State.save_entry(edit self, trip_id: Str, owner: User, instructions: LongText) {
+  @entries.put(trip_id, Private(owner.id, Entry { instructions }))
+}

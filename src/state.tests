@@ -3,7 +3,8 @@
 import ./examples { saved_trip }
 
 fn is_allowed(user_id: Str, make_edit: fn(edit State)) -> Bool {
-  before = State {}
+  var before = State {}
+  before.trips.put("trip", saved_trip("ann"))
   var after = copy before, tx = saved_state.fake_tx(user_id, Moment.epoch())
   make_edit(edit after)
   saved_state.run_rules(before, after, edit tx)
@@ -16,7 +17,13 @@ test "nobody sets someone else's name" {
 }
 
 test "nobody posts a trip in someone else's name" {
-  anns = saved_trip("ann")
+  anns = Trip { ..saved_trip("ann"), invite_code: "another" }
   expect is_allowed("ann", db => db.trips.put("new", anns))
   expect not is_allowed("bo", db => db.trips.put("new", anns))
+}
+
+test "only a trip's owner changes its entry instructions" {
+  entry = Private("ann", Entry { instructions: "Side door" })
+  expect is_allowed("ann", db => db.entries.put("trip", entry))
+  expect not is_allowed("bo", db => db.entries.put("trip", entry))
 }

@@ -5,7 +5,7 @@ import server/backend { Now, Tx, User }
 import ./home_clock { HomeClock, minute_of }
 import ./rota { Rota }
 import ./state { State }
-import ./trip { Trip }
+import ./trip { LongText, Trip }
 import ./trip_details { Details }
 
 export mutation post(
@@ -14,6 +14,7 @@ export mutation post(
   edit tx: Tx,
   details: Details,
   zone: Text,
+  entry: LongText = "",
 ) -> Text {
   rota = Rota(details.terms(HomeClock(zone)), minute_of(tx.now))
   id = tx.new_id()
@@ -26,6 +27,8 @@ export mutation post(
     invite_code: tx.new_id(),
     rota,
   })
+
+  db.save_entry(id, user, entry)
 
   id
 }

@@ -22,10 +22,12 @@ test "an owner posts a trip once, even if the reply is lost" with test_tabs {
     tab = joined("Ann").open_tab("/")
     tab.click("Post a trip")
     fill_in_biscuit(tab)
+    tab.type("Entry instructions", "Side door")
     tab.set_network(:lost_reply(1))
     tab.click("Post the trip")
     scenarios.wait(10s)
     expect tab.is_visible("The vet asks for 11 h 30 min to 13 h between visits.")
+    expect tab.is_visible("Side door")
     tab.click("Trips")
     expect tab.texts(css(".trip-cards h2")) == ["Biscuit"]
     expect tab.is_visible("Tue, Mar 2 to Thu, Mar 4")

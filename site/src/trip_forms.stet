@@ -27,6 +27,15 @@ view NewTripScreen() at "/new-trip" in Shell {
       <p>"Only the friends that you send its link to will see it."</p>
     </hgroup>
     <TripFields details={edit @draft}><ZoneField/></TripFields>
+    <section class="card stack">
+      <hgroup>
+        <h2>"Getting in"</h2>
+        <p>"Only confirmed helpers will see this. You can add it later."</p>
+      </hgroup>
+      <label>
+        "Entry instructions" <textarea name="entry" rows="2" data-never-store=""></textarea>
+      </label>
+    </section>
     <footer>
       <button class="primary">"Post the trip"</button>
       <button type="button" class="ghost" on.click={router.push("/")}>"Cancel"</button>

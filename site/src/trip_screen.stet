@@ -1,6 +1,8 @@
 // One trip, as its owner or a friend sees it.
 import icons { Icon }
 import ../../src/board { Board }
+import ../../src/entry
+import ./entry_card { EntryCard }
 import ./friends_card { FriendsCard }
 import ./helper_panel { HelperPanel }
 import ./layout { Shell }
@@ -11,6 +13,7 @@ import ./wording { days_text, gap_text }
 
 view TripScreen(id: Text) at "/trips/{id}" in Shell {
   live trip = await Server.board.show(id)
+  live instructions = await Server.entry.instructions(id)
 
   <title>"Visits for {@trip.cat}"</title>
   <Heading trip={@trip}/>
@@ -25,6 +28,7 @@ view TripScreen(id: Text) at "/trips/{id}" in Shell {
     </div>
     <aside class="stack">
       if @trip.is_owner { <FriendsCard trip_id={id}/> }
+      <EntryCard trip={@trip} instructions={@instructions}/>
       <CareNotes trip={@trip}/>
     </aside>
   </div>

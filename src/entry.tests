@@ -1,0 +1,85 @@
+import calls { Seen }
+import test_tabs { css }
+import server/scenarios { anonymous, becomes_true, TestClient, wait }
+import server/two_worlds
+import ./account { joined }
+import ./cast { Cast, key_place }
+import ./examples { evening, morning }
+import ./friends
+import ./main { play }
+
+with scenarios
+
+fn read_by(person: TestClient, cast: Cast) -> Text? {
+  person.send(Server.entry.instructions(cast.trip_id)).map(text => "{text}")
+}
+
+test "a friend is sent the instructions once they're confirmed, and not before" with test_tabs {
+  play(() => {
+    cast = Cast()
+    cast.pick_all()
+    tab = cast.bo.open_tab(cast.path())
+    expect tab.is_visible("You'll see how to get in while you have a confirmed visit.")
+    expect not tab.received_text().contains(key_place)
+    cast.confirm()
+    expect becomes_true(3s, () => tab.is_visible(key_place))
+    expect tab.received_text().contains(key_place) and not tab.is_visible("Edit instructions")
+  })
+}
+
+test "the owner changes the instructions, and a helper can't" with test_tabs {
+  play(() => {
+    cast = Cast.confirmed()
+    tab = cast.ann.open_tab(cast.path())
+    tab.click("Edit instructions")
+    tab.type("Entry instructions", "Lockbox 2580")
+    tab.click("Save")
+    expect tab.texts(css(".secret")) == ["Lockbox 2580"]
+      and read_by(cast.bo, cast) == "Lockbox 2580"
+    writing = Server.entry.write(cast.trip_id, Edit.of("Lockbox 2580", "Ring twice"))
+    expect cast.bo.send(writing) fails e and e.kind is :forbidden
+  })
+}
+
+test "a helper keeps the instructions only while they have a visit" {
+  play(() => {
+    cast = Cast.confirmed()
+    cast.withdraw(cast.bo, evening(2))
+    expect read_by(cast.bo, cast) == key_place
+    cast.offer_and_pick("Cy", evening(3), "18:00-21:00")
+    cast.confirm()
+    expect read_by(cast.bo, cast) is none
+
+    cast.ann.send(Server.friends.remove(cast.trip_id, Seen.of(cast.friend("Cy"))))
+    expect read_by(cast.cy, cast) fails e and e.kind is :not_found
+  })
+}
+
+test "the instructions are hidden again a day after a helper's last visit" {
+  play(() => {
+    cast = Cast.confirmed()
+    wait(83h)  // It's now 20:00 on Thursday, and Bo's last visit was at 20:00 on Wednesday.
+    expect read_by(cast.bo, cast) == key_place
+    wait(1m)
+    expect read_by(cast.bo, cast) is none
+    expect read_by(cast.cy, cast) == key_place and read_by(cast.ann, cast) == key_place
+  })
+}
+
+// This plays the scene twice, changing only the instructions, and then has the outsiders try every
+// export. It fails if they're sent anything different.
+test "nothing gives the instructions away to a picked friend, a former helper or a stranger" {
+  set_time_limit(5m)
+  two_worlds.run(play, worlds => {
+    cast = Cast.confirmed()
+    cast.withdraw(cast.cy, morning(3))
+    cast.withdraw(cast.cy, morning(4))
+    cast.offer_and_pick("Cy", morning(3), "07:00-09:00")
+    _ = worlds.secretly_either(
+      owner: cast.ann,
+      outsiders: [copy cast.cy, joined("Mal"), anonymous()],
+      () => cast.ann.post_call(Server.entry.write(cast.trip_id, Edit.of(key_place, "Code 1234"))),
+      () => cast.ann.post_call(Server.entry.write(cast.trip_id, Edit.of(key_place, "Code 9876"))),
+    )
+  })
+}
