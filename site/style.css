@@ -12,12 +12,15 @@
 fieldset[name=code] { display: contents }
 .slim { max-width: 28rem }
 .pair { display: grid; gap: 1rem; grid-template-columns: repeat(auto-fit, minmax(min(13rem, 45%), 1fr)) }
+.trip-form > section { margin: 0 }
+.trip-form textarea { width: 100%; max-width: none }
 .trip-form { width: 100%; max-width: 38rem; margin-inline: auto }
 
 :root { --font-heading: "Iowan Old Style", "Palatino Linotype", Palatino, Georgia, serif; --radius: .625rem }
 
 .cat-mark { display: grid; place-items: center; flex: none; width: 3.25rem; height: 3.25rem; border-radius: 50%; background: color-mix(in oklab, var(--primary) 14%, transparent); color: var(--primary-text) }
 .cat-mark svg { width: 1.75rem; height: 1.75rem }
+.card.stack { gap: .75rem }
 .card > h2 { display: flex; gap: .5rem; align-items: center }
 .card > h2 svg { color: var(--primary-text) }
 
@@ -25,4 +28,4 @@ fieldset[name=code] { display: contents }
 .typed { white-space: pre-wrap; overflow-wrap: anywhere }
 
 /* The card at the top of a trip, which says what to do next. */
-.panel { --gap: .625rem; border-color: color-mix(in oklab, var(--primary) 45%, var(--border)) }
+.panel { border-color: color-mix(in oklab, var(--primary) 45%, var(--border)) }

@@ -1,7 +1,8 @@
 import test_tabs { css, open_blank_tab }
 import server/scenarios
 import ./account { joined, sign_in_by_form }
-import ./examples { biscuit }
+import ./cast { Cast }
+import ./examples { biscuit, evening, morning }
 import ./main { play }
 import ./trips
 
@@ -31,5 +32,22 @@ test "a stranger can't open a trip" with test_tabs {
     expect tab.is_visible("That trip has been deleted, or you aren't part of it.")
     tab.click("Go to your trips")
     expect tab.is_visible("No trips yet")
+  })
+}
+
+test "windows and times are drawn where they fall on the axis" with test_tabs {
+  play(() => {
+    cast = Cast()
+    cast.offer_and_pick("Bo", evening(2), "18:00-19:30")
+    cast.offer(cast.cy, morning(3), "08:30-09:00")
+    tab = cast.ann.open_tab(cast.path())
+
+    // The axis runs from 5 to 10 o'clock, so an hour is 20% of it.
+    (tuesday, wednesday) = ("[aria-label^=Tuesday]", "[aria-label^=Wednesday]")
+    expect tab.attribute(css("{tuesday} .bar"), "style") == "left: 20%; right: 50%;"
+    expect tab.attribute(css("{tuesday} .band"), "style") == "left: 20%; right: 40%;"
+    expect tab.attribute(css("{tuesday} .pin"), "style") == "left: 40%;"
+    expect tab.attribute(css("{wednesday} .bar"), "style") == "left: 70%; right: 20%;"
+    expect tab.count(css("{wednesday} .pin")) == 0
   })
 }

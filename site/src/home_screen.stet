@@ -26,8 +26,8 @@ view HomeScreen() at "/" in Shell {
 }
 
 view NextVisits(visits: List<NextVisit>) {
-  <section>
-    <h2>"Your next visits"</h2>
+  <section class="card stack slim">
+    <h2><Icon name={icons.clock}/>"Your next visits"</h2>
     <ul class="list next-visits">
       for i, visit in visits key i {
         <li>

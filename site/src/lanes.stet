@@ -3,10 +3,13 @@ import avatar { Avatar }
 import icons { Icon }
 import ../../src/board { Board, Offer, Row }
 import ../../src/plans
+import ./axis { Axis }
+import ./track { Scale, Track }
 import ./wording { window_text }
 
-pub view Lanes(trip: Board, row: Row) {
-  <ul class="lanes">
+pub view Lanes(trip: Board, row: Row, axis: Axis) {
+  <ul class="lanes" class.picking={trip.is_owner}>
+    <li class="ruler" aria-hidden="true"><Scale axis={axis}/></li>
     for offer in row.offers {
       <li class="lane" class.chosen={offer.is_picked or offer.is_confirmed}>
         <span class="who">
@@ -15,6 +18,7 @@ pub view Lanes(trip: Board, row: Row) {
             if offer.is_own { "You" } else { {offer.name} }
           </span>
         </span>
+        <Track axis={axis} row={row} offer={offer}/>
         <span class="when">
           <span class="hours">{window_text(offer.window)}</span>
           if offer.misses { <small class="misfit">"Doesn't fit"</small> }

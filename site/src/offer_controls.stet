@@ -5,7 +5,7 @@ import widgets/dialog
 import ../../src/board { Board, Row }
 import ../../src/offers { OwnOffer }
 import ./layout { Field }
-import ./wording { day_text, time_text }
+import ./wording { day_text, time_text, window_text }
 
 pub view OfferControls(trip: Board, row: Row) {
   var is_open = false
@@ -104,6 +104,9 @@ view OfferDialog(trip: Board, row: Row, on.close) {
           required
         />
       </div>
+      if row.room is some(room) {
+        <p class="muted">"As the plan stands, any time " <strong>{window_text(room)}</strong> " would fit."</p>
+      }
       <input type="hidden" name="dates" value={row.slot.date}/>
       if not @other_days.is_empty() {
         <fieldset>

@@ -7,9 +7,11 @@
 .part-mark.morning { background: light-dark(#fdeec8, #4a3a12); color: light-dark(#8a5a00, #f5cf70) }
 .part-mark.evening { background: light-dark(#e4e3f8, #2e2c55); color: light-dark(#4740a0, #bdb8f7) }
 
-.visit { display: grid; gap: .625rem; padding: .75rem 1rem }
+.visit { display: grid; gap: .5rem; padding: .75rem 1rem }
+.visit > :global(*), .title > * { margin: 0 }
+.title { flex: 1 1 9rem }
 .visit > header { display: flex; flex-wrap: wrap; gap: .25rem .75rem; align-items: center }
-.visit h3 { font-family: var(--font-sans); font-size: 1rem; margin-inline-end: auto }
+.visit h3 { font-family: var(--font-sans); font-size: 1rem }
 .visit h3 span { font-weight: 400; color: var(--muted-foreground) }
 .visit.stuck { border-color: var(--destructive) }
 
@@ -19,4 +21,7 @@
 
 .time { font-size: 1.125rem; font-variant-numeric: tabular-nums }
 .time.proposed { color: var(--primary-text) }
-.room { font-size: .875rem; color: var(--muted-foreground) }
+
+/* The swatch is the color of the band that's drawn behind the offers. */
+.room { font-size: .8125rem; color: var(--muted-foreground) }
+.room::before { content: ""; display: inline-block; width: .625rem; height: .625rem; margin-inline-end: .375rem; border-radius: 2px; background: light-dark(#2f9e5a55, #4ade8055) }

@@ -1,12 +1,15 @@
 // A trip's visits in order.
 import icons { Icon }
 import ../../src/board { Board, Row }
+import ./axis { Axis }
 import ./lanes { Lanes }
 import ./offer_controls { OfferControls }
 import ./status_badge { StatusBadge }
 import ./wording { day_text, gap_text, time_text, window_text }
 
 pub view Timeline(trip: Board) {
+  live axis = Axis.around(trip.rows)
+
   <ol class="timeline" aria-label="Visits">
     <li class="bookend">
       <span class="part-mark"><Icon name={icons.luggage}/></span>
@@ -15,11 +18,11 @@ pub view Timeline(trip: Board) {
         <strong>"{day_text(trip.last_visit.date)}, {time_text(trip.last_visit)}"</strong>
       </p>
     </li>
-    for row in trip.rows { <VisitCard trip={trip} row={row}/> }
+    for row in trip.rows { <VisitCard trip={trip} row={row} axis={@axis}/> }
   </ol>
 }
 
-view VisitCard(trip: Board, row: Row) {
+view VisitCard(trip: Board, row: Row, axis: Axis) {
   <li id="visit-{row.number}">
     <p class="gap" class.known={row.gap is not none}>
       if row.gap is some(minutes) { <span>"{gap_text(minutes)} later"</span> }
@@ -33,15 +36,17 @@ view VisitCard(trip: Board, row: Row) {
         <span class="part-mark {row.slot.part.name}">
           <Icon name={if row.slot.part is :morning { icons.sun } else { icons.moon }}/>
         </span>
-        <h3>"{day_text(row.slot.date)} " <span>{row.slot.part.name}</span></h3>
+        <div class="title">
+          <h3>"{day_text(row.slot.date)} " <span>{row.slot.part.name}</span></h3>
+          if row.status is not :covered and row.room is some(room) {
+            <p class="room">"Any time " <strong>{window_text(room)}</strong> " would fit"</p>
+          }
+        </div>
         <Times row={row}/>
         <StatusBadge row={row}/>
       </header>
       if not row.is_over {
-        if row.status is not :covered and row.room is some(room) {
-          <p class="room">"Fits " <strong>{window_text(room)}</strong></p>
-        }
-        if not row.offers.is_empty() { <Lanes trip={trip} row={row}/> }
+        if not row.offers.is_empty() { <Lanes trip={trip} row={row} axis={axis}/> }
         if not trip.is_owner { <OfferControls trip={trip} row={row}/> }
       }
     </article>

@@ -32,9 +32,7 @@ view NewTripScreen() at "/new-trip" in Shell {
         <h2>"Getting in"</h2>
         <p>"Only confirmed helpers will see this. You can add it later."</p>
       </hgroup>
-      <label>
-        "Entry instructions" <textarea name="entry" rows="2" data-never-store=""></textarea>
-      </label>
+      <div><label>"Entry instructions" <textarea name="entry" rows="2" data-never-store=""></textarea></label></div>
     </section>
     <footer>
       <button class="primary">"Post the trip"</button>

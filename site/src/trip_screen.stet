@@ -15,17 +15,21 @@ view TripScreen(id: Text) at "/trips/{id}" in Shell {
   live trip = await Server.board.show(id)
   live instructions = await Server.entry.instructions(id)
 
+  // On a phone, a new trip's link and a helper's way in come before the long list of visits.
+  live needs_details =
+    if @trip.is_owner { @trip.rows.all(row => row.offers.is_empty()) } else { @instructions is not none }
+
   <title>"Visits for {@trip.cat}"</title>
   <Heading trip={@trip}/>
-  <div class="trip">
-    <div class="stack">
+  <div class="trip" class.details-first={@needs_details}>
+    <div class="top">
       if @trip.proposal is some(proposal) {
         <PlanPanel trip={@trip} proposal={proposal}/>
       } else {
         <HelperPanel trip={@trip}/>
       }
-      <Timeline trip={@trip}/>
     </div>
+    <div class="visits"><Timeline trip={@trip}/></div>
     <aside class="stack">
       if @trip.is_owner { <FriendsCard trip_id={id}/> }
       <EntryCard trip={@trip} instructions={@instructions}/>
@@ -39,7 +43,7 @@ view Heading(trip: Board) {
 
   <header>
     <div class="row">
-      <span class="cat-mark wide-only"><Icon name={icons.cat}/></span>
+      <span class="cat-mark"><Icon name={icons.cat}/></span>
       <hgroup>
         <h1>"Visits for {trip.cat}"</h1>
         <p>"{trip.owner} needs help {@days}"</p>
