@@ -27,12 +27,19 @@ fn Rota.is_held(self, visit: Visit, now: Minute) -> Bool {
   visit.helper_id is not none or (@is_confirmed and visit.time < now)
 }
 
-// A visit with no pick and no helper could be at any of its hours.
 fn Rota.need(self, visit: Visit, now: Minute) -> Need {
-  wish = if @is_confirmed { some(visit.time) } else { none }
-  if visit.pick(now) is some((_, window)) { return Need { window: still_ahead(window, now), wish } }
+  (_, window) = visit.pick(now) else return @need_without_pick(visit, now)
+  Need { window: still_ahead(window, now), wish: @wish(visit) }
+}
+
+fn Rota.need_without_pick(self, visit: Visit, now: Minute) -> Need {
   if @is_held(visit, now) { return Need { window: exactly(visit.time) } }
-  Need { window: still_ahead(visit.hours, now), wish }
+  Need { window: still_ahead(visit.hours, now), wish: @wish(visit) }
+}
+
+// Once people have seen a visit's time, it moves as little as it can.
+fn Rota.wish(self, visit: Visit) -> Minute? {
+  if @is_confirmed { visit.time } else { none }
 }
 
 fn Rota.run(self, now: Minute) -> Run {

@@ -40,6 +40,12 @@ export mutation confirm(
   db.save_trip(trip_id, trip)
 }
 
+export mutation reopen(user: User, edit db: State, edit tx: Tx, trip_id: Text) {
+  var trip = db.own_trip(user, trip_id)
+  trip.rota.reopen(minute_of(tx.now))
+  db.save_trip(trip_id, trip)
+}
+
 // What confirming would do to one visit. `before` is who is confirmed for it now.
 pub data Change { key slot: Slot, booking: Booking, before: Booking? }
 

@@ -2,6 +2,7 @@
 // rota, and each of its functions is proved to keep the claims on these two types.
 part offering
 part planning
+part revising
 
 import calls
 import server/store
@@ -40,23 +41,6 @@ pub Rota is store.Row
 
 // What the owner asks for. Each slot comes with its hours.
 pub data Terms { last_visit: Minute, limits: Limits, slots: List<(Slot, Window)> }
-
-// Fails if no offers could ever fit these terms.
-pub fn Rota.new(terms: Terms, now: Minute) -> Rota {
-  needs = terms.slots.map(((_, hours)) => Need { window: still_ahead(hours, now) })
-  times = Run { start: terms.last_visit, limits: terms.limits, needs }.find_times()
-  if terms.slots.get(times.size) is some((slot, _)) {
-    fail calls.invalid(
-      "{slot.label()} can't work: with those gaps, its visit would be in the past or in another part of the day. Check the last visit and the gaps."
-    )
-  }
-
-  visits = List.filled_by(times.size, i => {
-    Visit { slot: terms.slots[i].0, hours: terms.slots[i].1, time: times[i] }
-  })
-
-  Rota { last_visit: terms.last_visit, limits: terms.limits, visits }
-}
 
 pub fn Visit.is_over(self, now: Minute) -> Bool { @hours.until < now }
 

@@ -70,3 +70,8 @@ pub fn State.save_trip(edit self, id: Str, take trip: Trip) { @trips.put(id, tri
 pub fn State.save_entry(edit self, trip_id: Str, owner: User, instructions: LongText) {
   @entries.put(trip_id, Private(owner.id, Entry { instructions }))
 }
+
+pub fn State.delete_trip(edit self, id: Str) {
+  @trips.remove(id)
+  @entries.remove(id)
+}

@@ -5,7 +5,7 @@ import ../share/slots { Part, Slot }
 import ./home_clock { ClockTime, HomeClock }
 import ./rota { Terms }
 import ./spacing { Gap, Limits }
-import ./trip { CatName, LongText }
+import ./trip { CatName, LongText, Trip }
 
 pub type Hundredths = Decimal(2)
 
@@ -22,6 +22,22 @@ pub data Details {
   final_part: Part = :evening,
   shortest_gap: Hours,
   longest_gap: Hours,
+}
+
+pub fn Details.of_trip(trip: Trip) -> Details {
+  rota = trip.rota
+  (last_visit, final) =
+    (trip.clock().wall_time(rota.last_visit), rota.visits[rota.visits.size - 1].slot)
+  Details {
+    cat: trip.cat,
+    care_notes: trip.care_notes,
+    last_visit_date: last_visit.date,
+    last_visit_time: last_visit.time,
+    final_date: final.date,
+    final_part: final.part,
+    shortest_gap: hours_in(rota.limits.shortest),
+    longest_gap: hours_in(rota.limits.longest),
+  }
 }
 
 // A trip is saved and sent whole, so its size needs a limit.
@@ -53,3 +69,5 @@ pub fn Details.terms(self, clock: HomeClock) -> Terms {
 }
 
 fn minutes_in(hours: Hours) -> Gap { hours.units * 60 / 100 }
+
+fn hours_in(minutes: Gap) -> Hours { Hundredths.units(minutes * 100 / 60) }

@@ -1,4 +1,5 @@
-// Posting a trip.
+// Posting a trip, changing it and deleting it.
+import calls { Edit, Seen }
 import text_search
 import tzdata
 import server/backend { Now, Tx, User }
@@ -31,6 +32,37 @@ export mutation post(
   db.save_entry(id, user, entry)
 
   id
+}
+
+export query for_editing(user: User, db: State, trip_id: Text) -> Details {
+  Details.of_trip(db.own_trip(user, trip_id))
+}
+
+export mutation update(
+  user: User,
+  edit db: State,
+  edit tx: Tx,
+  trip_id: Text,
+  change: Edit<Details>,
+) -> Details {
+  var trip = db.own_trip(user, trip_id)
+  saved = Details.of_trip(trip)
+  typed = change.over(saved)
+  trip.cat = typed.cat
+  trip.care_notes = typed.care_notes
+
+  // The notes can still be corrected when it's too late for the dates to be planned again.
+  terms = typed.terms(trip.clock())
+  if terms != saved.terms(trip.clock()) { trip.rota.revise(terms, minute_of(tx.now)) }
+  db.save_trip(trip_id, trip)
+  Details.of_trip(trip)
+}
+
+// `seen` is how many visits had a helper, since deleting the trip cancels those.
+export mutation delete(user: User, edit db: State, trip_id: Text, seen: Seen<Int>) {
+  trip = db.own_trip(user, trip_id)
+  seen.check_unchanged(trip.rota.visits.count(visit => visit.helper_id is not none))
+  db.delete_trip(trip_id)
 }
 
 // The first few time zones whose names have this text.

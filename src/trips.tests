@@ -2,8 +2,11 @@ import test_tabs { BrowserTab, css }
 import time
 import server/scenarios
 import ./account { joined }
-import ./examples { biscuit, clock_time, march }
+import ./cast { Cast }
+import ./entry
+import ./examples { biscuit, clock_time, evening, march }
 import ./main { play }
+import ./plans
 
 with scenarios
 
@@ -83,5 +86,90 @@ test "a trip can be posted after the owner has left, or at the end of the calend
 test "a time zone is found by its city" {
   play(() => {
     expect joined("Ann").send(Server.trips.zones("new york")) == ["America/New_York"]
+  })
+}
+
+// ## Changing a trip
+
+fn revise(cast: Cast, details: Details) {
+  saved = cast.ann.send(Server.trips.for_editing(cast.trip_id))
+  _ = cast.ann.send(Server.trips.update(cast.trip_id, Edit.of(saved, details)))
+}
+
+test "a longer trip has new uncovered visits, and the confirmed ones stay" with test_tabs {
+  play(() => {
+    cast = Cast.confirmed()
+    tab = cast.ann.open_tab(cast.path())
+    tab.click("Edit trip")
+    expect tab.value("Day of your last visit") == "2027-03-02"
+    tab.type("Final visit that day", "evening")
+    tab.click("Save")
+    expect tab.texts(css(".uncovered li")) == ["Thursday evening, March 4"]
+    expect cast.bookings() == ["Bo 19:30", "Cy 08:30", "Bo 20:00", "Cy 07:45", "- 19:45"]
+  })
+}
+
+test "limits that the confirmed times would break need the plan to be reopened" with test_tabs {
+  play(() => {
+    cast = Cast.confirmed()
+    later = Details { ..biscuit(), last_visit_time: clock_time("08:45") }
+    expect revise(cast, later) fails e
+      and e.message.starts_with("The confirmed time on Tuesday evening, March 2 wouldn't be")
+
+    tab = cast.ann.open_tab(cast.path())
+    tab.click("More")
+    tab.click("Reopen the plan")
+    tab.click("Reopen")
+    expect tab.is_visible("Every visit fits")
+    expect cast.bo.send(Server.entry.instructions(cast.trip_id)) is none
+    revise(cast, later)
+    cast.confirm()
+    expect cast.bookings() == ["Bo 20:45", "Cy 08:45", "Bo 20:00", "Cy 07:45"]
+  })
+}
+
+test "reopening a plan under way leaves alone a visit whose time has come" {
+  play(() => {
+    cast = Cast.confirmed()
+    scenarios.wait(35h)  // It's now 20:00 on Tuesday.
+    cast.ann.send(Server.plans.reopen(cast.trip_id))
+    expect cast.bookings() == ["Bo 19:30", "- 08:30", "- 20:00", "- 07:45"]
+    expect cast.pick("Bo", evening(2)) fails e and e.message == "That time has passed."
+  })
+}
+
+test "the care notes can be changed after an unplanned visit has passed" {
+  play(() => {
+    cast = Cast()
+    scenarios.wait(48h)
+    revise(cast, Details { ..biscuit(), care_notes: "3 units" })
+    expect cast.board(cast.bo).care_notes == "3 units"
+  })
+}
+
+test "an edit from a screen that's out of date doesn't undo another" {
+  play(() => {
+    cast = Cast()
+    revise(cast, Details { ..biscuit(), longest_gap: 12.5 })
+    stale = Edit.of(biscuit(), Details { ..biscuit(), cat: "Sir Biscuit" })
+    expect cast.ann.send(Server.trips.update(cast.trip_id, stale)) fails e
+      and e.code == "changed_elsewhere"
+  })
+}
+
+test "only the owner edits, reopens or deletes a trip" with test_tabs {
+  play(() => {
+    cast = Cast.confirmed()
+    (id, change) = (cast.trip_id, Edit.of(biscuit(), biscuit()))
+    expect cast.bo.send(Server.trips.update(id, change)) fails e and e.kind is :forbidden
+    expect cast.bo.send(Server.plans.reopen(id)) fails e and e.kind is :forbidden
+    expect cast.bo.send(Server.trips.delete(id, Seen.of(4))) fails e and e.kind is :forbidden
+
+    tab = cast.ann.open_tab(cast.path())
+    tab.click("More")
+    tab.click("Delete the trip")
+    tab.click("Delete")
+    expect tab.is_visible("No trips yet")
+    expect cast.board(cast.bo) fails e and e.kind is :not_found
   })
 }

@@ -29,7 +29,9 @@ fn minutes_into(part: Part, wall: WallTime) -> Int {
 }
 
 // How far along the axis a time is, from 0 to 100.
-pub fn Axis.percent(self, part: Part, wall: WallTime) -> F64 { @at_minute(minutes_into(part, wall)) }
+pub fn Axis.percent(self, part: Part, wall: WallTime) -> F64 {
+  @at_minute(minutes_into(part, wall))
+}
 
 pub fn Axis.at_minute(self, minute: Int) -> F64 {
   length = (@last_hour - @first_hour) * 60

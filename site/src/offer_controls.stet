@@ -105,7 +105,9 @@ view OfferDialog(trip: Board, row: Row, on.close) {
         />
       </div>
       if row.room is some(room) {
-        <p class="muted">"As the plan stands, any time " <strong>{window_text(room)}</strong> " would fit."</p>
+        <p class="muted">
+          "As the plan stands, any time " <strong>{window_text(room)}</strong> " would fit."
+        </p>
       }
       <input type="hidden" name="dates" value={row.slot.date}/>
       if not @other_days.is_empty() {

@@ -6,10 +6,18 @@ import ./axis { Axis }
 
 // A bar for the window, over a band for the times that would fit, with a pin at the exact time.
 pub view Track(axis: Axis, row: Row, offer: Offer) {
-  live pinned = if offer.is_picked { row.proposed } else if offer.is_confirmed { row.time } else { none }
+  live pinned = if offer.is_picked {
+    row.proposed
+  } else if offer.is_confirmed {
+    row.time
+  } else {
+    none
+  }
 
   <span class="track" aria-hidden="true">
-    for hour in axis.ticks() { <i class="line" style.left="{axis.at_minute(hour * 60)}%"></i> }
+    for hour in axis.ticks() {
+      <i class="line" style.left="{axis.at_minute(hour * 60)}%"></i>
+    }
     if row.status is not :covered and row.room is some(room) {
       <Stretch class="band" axis={axis} part={row.slot.part} window={room}/>
     }
@@ -21,7 +29,9 @@ pub view Track(axis: Axis, row: Row, offer: Offer) {
       part={row.slot.part}
       window={offer.window}
     />
-    if @pinned is some(time) { <i class="pin" style.left="{axis.percent(row.slot.part, time)}%"></i> }
+    if @pinned is some(time) {
+      <i class="pin" style.left="{axis.percent(row.slot.part, time)}%"></i>
+    }
   </span>
 }
 

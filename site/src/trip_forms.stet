@@ -1,4 +1,4 @@
-// The screen where an owner posts a trip.
+// The screens where an owner posts a trip and edits it.
 import editing { Draft }
 import locale
 import router
@@ -32,11 +32,43 @@ view NewTripScreen() at "/new-trip" in Shell {
         <h2>"Getting in"</h2>
         <p>"Only confirmed helpers will see this. You can add it later."</p>
       </hgroup>
-      <div><label>"Entry instructions" <textarea name="entry" rows="2" data-never-store=""></textarea></label></div>
+      <div>
+        <label>
+          "Entry instructions" <textarea name="entry" rows="2" data-never-store=""></textarea>
+        </label>
+      </div>
     </section>
     <footer>
       <button class="primary">"Post the trip"</button>
       <button type="button" class="ghost" on.click={router.push("/")}>"Cancel"</button>
+    </footer>
+  </form>
+}
+
+view EditTripScreen(id: Text) at "/trips/{id}/edit" in Shell {
+  live details = await Server.trips.for_editing(id)
+  var draft = Draft.of(@details)
+
+  <title>"Edit the trip"</title>
+  <form
+    class="trip-form"
+    edits={edit @draft}
+    key={id}
+    on.submit={
+      await Server.trips.update(id, form)
+      router.push("/trips/{id}")
+    }
+  >
+    <hgroup>
+      <h1>"Edit the trip"</h1>
+      <p>
+        "No confirmed time will move. Any visit outside the new dates is canceled, and its offers and notes go."
+      </p>
+    </hgroup>
+    <TripFields details={edit @draft}></TripFields>
+    <footer>
+      <button class="primary">"Save"</button>
+      <button type="button" class="ghost" on.click={router.push("/trips/{id}")}>"Cancel"</button>
     </footer>
   </form>
 }

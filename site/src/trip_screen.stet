@@ -8,7 +8,7 @@ import ./helper_panel { HelperPanel }
 import ./layout { Shell }
 import ./plan_panel { PlanPanel }
 import ./timeline { Timeline }
-import ./trip_menu { LeaveButton }
+import ./trip_menu { LeaveButton, OwnerMenu }
 import ./wording { days_text, gap_text }
 
 view TripScreen(id: Text) at "/trips/{id}" in Shell {
@@ -16,8 +16,11 @@ view TripScreen(id: Text) at "/trips/{id}" in Shell {
   live instructions = await Server.entry.instructions(id)
 
   // On a phone, a new trip's link and a helper's way in come before the long list of visits.
-  live needs_details =
-    if @trip.is_owner { @trip.rows.all(row => row.offers.is_empty()) } else { @instructions is not none }
+  live needs_details = if @trip.is_owner {
+    @trip.rows.all(row => row.offers.is_empty())
+  } else {
+    @instructions is not none
+  }
 
   <title>"Visits for {@trip.cat}"</title>
   <Heading trip={@trip}/>
@@ -49,7 +52,7 @@ view Heading(trip: Board) {
         <p>"{trip.owner} needs help {@days}"</p>
       </hgroup>
     </div>
-    if not trip.is_owner { <LeaveButton trip={trip}/> }
+    if trip.is_owner { <OwnerMenu trip={trip}/> } else { <LeaveButton trip={trip}/> }
   </header>
 }
 
