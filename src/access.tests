@@ -1,9 +1,10 @@
-import calls { Seen }
+import calls { Edit, Seen }
 import server/access_test { Customer }
 import server/scenarios { TestClient }
 import ./account { joined }
 import ./cast { Cast }
-import ./examples { biscuit, clock_time, evening, four_slots, march }
+import ./diary
+import ./examples { biscuit, clock_time, evening, four_slots, march, morning }
 import ./friends
 import ./main { play }
 import ./offers
@@ -43,6 +44,8 @@ fn set_up_users(name: Str) -> Customer {
     cy: leaver,
   })
 
+  tick_off_and_delete(name, owner, helper)
+
   everyone = owner.send(Server.friends.circle(trip_id)).friends
   owner.send(Server.friends.remove(trip_id, Seen.of(everyone[2])))
   Customer {
@@ -72,4 +75,23 @@ fn use_the_trip(cast: Cast) {
   cast.withdraw(cast.bo, evening(3))
   (from, until) = (clock_time("18:00"), clock_time("20:00"))
   cast.bo.send(Server.offers.make(cast.trip_id, :evening, [march(2), march(3)], from, until))
+}
+
+// A visit can only be ticked off near its time, so this trip's one visit is this morning's.
+fn tick_off_and_delete(name: Str, owner: TestClient, helper: TestClient) {
+  cast = Cast { trip_id: post_for(name, owner, [copy helper]), ann: owner, bo: helper, cy: helper }
+  saved = owner.send(Server.trips.for_editing(cast.trip_id))
+  today = Details {
+    ..saved,
+    last_visit_date: march(1).plus_days(-1) else never,
+    last_visit_time: clock_time("21:45"),
+    final_date: march(1),
+  }
+
+  _ = owner.send(Server.trips.update(cast.trip_id, Edit.of(saved, today)))
+  cast.offer(helper, morning(1), "09:00-11:00")
+  cast.pick("helper-{name}", morning(1))
+  cast.confirm()
+  helper.send(Server.diary.tick_off(cast.trip_id, morning(1), "{name}'s cat ate well"))
+  owner.send(Server.trips.delete(post_for(name, owner, []), Seen.of(0)))
 }

@@ -36,7 +36,11 @@ pub data Row {
   room: WallWindow?,    // The times that would fit in with the other visits.
   offers: List<Offer>,
   own_offer: OwnOffer?,
+  may_tick_off: Bool,
+  report: ShownReport?,
 }
+
+pub data ShownReport { at: WallTime, note: Text }
 
 pub data Offer {
   key friend_id: Text,
@@ -103,6 +107,8 @@ fn Viewing.row(self, index: Int) -> Row {
     room: room.map(window => @clock.wall_window(window)),
     offers: @offers(visit, room),
     own_offer: own_offer(@user, visit, @clock),
+    may_tick_off: visit.can_be_ticked_off(@user.id, @now),
+    report: visit.report.map(it => ShownReport { at: @clock.wall_time(it.at), note: it.note }),
   }
 }
 

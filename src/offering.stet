@@ -1,4 +1,4 @@
-// What friends do to a rota: offer a window, change it, or withdraw.
+// What friends do to a rota: offer a window, change it, withdraw, or tick off a visit.
 part of rota
 
 // Adds this friend's offer, or replaces the one that they had made.
@@ -61,4 +61,25 @@ fn Visit.withdraw(edit self, friend_id: Str) {
   if @helper_id == friend_id { @helper_id = none }
   if @picked_id == friend_id { @picked_id = none }
   _ = @offers.swap_remove(friend_id)
+}
+
+// A tick that's any earlier is more likely to be on the wrong visit.
+const minutes_early = 60
+
+pub fn Visit.can_be_ticked_off(self, friend_id: Str, now: Minute) -> Bool {
+  @helper_id == friend_id and @report is none and @time - minutes_early <= now
+}
+
+pub fn Rota.tick_off(edit self, friend_id: Str, slot: Slot, note: ReportNote, now: Minute) {
+  @visits[@index_of(slot)].tick_off(friend_id, note, now)
+}
+
+fn Visit.tick_off(edit self, friend_id: Str, note: ReportNote, now: Minute) {
+  if @helper_id != friend_id { fail calls.forbidden("That visit isn't yours.") }
+  if @report is not none { fail calls.invalid("You've already ticked off that visit.") }
+  if not @can_be_ticked_off(friend_id, now) {
+    fail calls.invalid("It's too early. You can tick off a visit from an hour before its time.")
+  }
+
+  @report = Report { at: now, note }
 }

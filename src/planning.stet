@@ -90,6 +90,13 @@ pub fn Rota.confirm(edit self, now: Minute) {
     }
   }
 
+  // A visit that has been made is never planned a second time.
+  claim every i, was in old @visits {
+    if was.report is not none and was.helper_id is not none {
+      @visits[i].time == was.time and @visits[i].helper_id == was.helper_id
+    }
+  }
+
   claim if succeeds and not old @is_confirmed {
     every visit in @visits { visit.helper_id is not none }
   }

@@ -9,6 +9,11 @@ import server/store
 import ../share/slots { Slot }
 import ./spacing { exactly, Limits, Minute, Need, Run, Window }
 
+pub type ReportNote = Text where it.char_count() <= 500, "Keep the note to 500 characters."
+
+// A helper's word that they've made a visit. `at` is when they said so.
+pub data Report { at: Minute, note: ReportNote }
+
 pub type Visit {
   pub readonly slot: Slot,
   pub readonly hours: Window,  // All of its morning or evening.
@@ -18,6 +23,7 @@ pub type Visit {
   pub readonly offers: Map<Text, Window> = Map(),  // by friend's id
   pub readonly picked_id: Text? = none,  // The owner's choice, which waits to be confirmed.
   pub readonly helper_id: Text? = none,  // The friend whom the owner has confirmed.
+  pub readonly report: Report? = none,
 }
   // A confirmed time lies inside its helper's window.
   claim if @helper_id is some(id) {
@@ -42,7 +48,8 @@ pub Rota is store.Row
 // What the owner asks for. Each slot comes with its hours.
 pub data Terms { last_visit: Minute, limits: Limits, slots: List<(Slot, Window)> }
 
-pub fn Visit.is_over(self, now: Minute) -> Bool { @hours.until < now }
+// Nobody can offer, withdraw or be picked for a visit that's over.
+pub fn Visit.is_over(self, now: Minute) -> Bool { @report is not none or @hours.until < now }
 
 pub fn Rota.visit(self, slot: Slot) -> read Visit { @visits[@index_of(slot)] }
 

@@ -4,6 +4,7 @@ import server/http
 import ./account
 import ./account_mail
 import ./board
+import ./diary
 import ./entry
 import ./friends
 import ./home
@@ -24,6 +25,7 @@ pub fn config() -> http.Config {
 pub fn add(edit router: backend.Router) {
   account.add_routes(edit router)
   board.add_routes(edit router)
+  diary.add_routes(edit router)
   entry.add_routes(edit router)
   friends.add_routes(edit router)
   home.add_routes(edit router)

@@ -5,12 +5,20 @@ import ./spacing { Minute }
 pub type Status =
   | open  // The plan hasn't been confirmed yet.
   | covered
+  | overdue  // Its helper hasn't ticked it off, and should have by now.
+  | done
   | uncovered  // The plan has been confirmed, and nobody is coming.
   | missed     // It's uncovered, and it's too late for anyone to keep to the limits.
 
+const minutes_until_overdue = 30
+
 pub fn of_visit(rota: Rota, index: Int, now: Minute) -> Status {
   visit = rota.visits[index]
-  if visit.helper_id is not none { return :covered }
+  if visit.report is not none { return :done }
+  if visit.helper_id is not none {
+    return if visit.time + minutes_until_overdue < now { :overdue } else { :covered }
+  }
+
   if not rota.is_confirmed { return :open }
   if visit.time < now and rota.room_for(index, now) is none { :missed } else { :uncovered }
 }

@@ -1,5 +1,8 @@
 // Tells a friend when they're expected, and where help is still needed.
+import icons { Icon }
 import ../../src/board { Board }
+import ./alerts { Alerts }
+import ./tick_off { TickOffButton }
 import ./wording { time_text }
 
 pub view HelperPanel(trip: Board) {
@@ -15,12 +18,16 @@ pub view HelperPanel(trip: Board) {
           time = row.own_offer?.confirmed_time else continue
           <li>
             <div>{row.slot.label()}</div>
+            if row.may_tick_off { <TickOffButton trip={trip} row={row}/> }
+            if row.status is :done {
+              <span class="badge success"><Icon name={icons.check}/>"Done"</span>
+            }
             <strong>{time_text(time)}</strong>
           </li>
         }
       </ul>
     }
-    <Uncovered trip={trip}/>
+    <Alerts trip={trip}/>
   </section>
 }
 
@@ -38,23 +45,5 @@ view NoVisits(trip: Board) {
   } else {
     <h2>"You've made {@offer_count.with_noun("offer", "offers")}"</h2>
     <p class="muted">"Your exact times will be here once {trip.owner} has confirmed the plan."</p>
-  }
-}
-
-// Links to the visits that nobody is coming to.
-pub view Uncovered(trip: Board) {
-  live rows = trip.rows.filter(row => row.status is :uncovered)
-
-  if not @rows.is_empty() {
-    <div class="alert danger uncovered">
-      <div>
-        <strong>"{@rows.size.with_noun("visit needs", "visits need")} someone"</strong>
-        <ul>
-          for row in @rows {
-            <li><a href="#visit-{row.number}">{row.slot.label()}</a></li>
-          }
-        </ul>
-      </div>
-    </div>
   }
 }

@@ -4,7 +4,7 @@ import icons { Icon }
 import widgets/toasts
 import ../../src/board { Board }
 import ../../src/plans { Change, Problem, Proposal }
-import ./helper_panel { Uncovered }
+import ./alerts { Alerts }
 import ./wording { time_text, window_text }
 
 pub view PlanPanel(trip: Board, proposal: Proposal) {
@@ -22,7 +22,7 @@ pub view PlanPanel(trip: Board, proposal: Proposal) {
     } else {
       <Confirmed trip={trip}/>
     }
-    <Uncovered trip={trip}/>
+    <Alerts trip={trip}/>
   </section>
 }
 
@@ -64,15 +64,20 @@ fn change_text(change: Change) -> Text {
 
 view Confirmed(trip: Board) {
   live covered = trip.rows.count(row => row.helper is not none)
+  live done = trip.rows.count(row => row.status is :done)
 
   if @covered == trip.rows.size {
     <h2><Icon name={icons.circle_check}/>"Every visit is covered"</h2>
-    <p class="muted">
-      "If anyone withdraws, their visit will show here, and nobody else's will move."
-    </p>
   } else {
     <h2>"{@covered} of {trip.rows.size.with_noun("visit", "visits")} covered"</h2>
   }
+  <p class="muted">
+    if @done > 0 {
+      "{@done} of {trip.rows.size} made so far."
+    } else {
+      "A withdrawal never moves anyone else's time."
+    }
+  </p>
 }
 
 view Progress(trip: Board, proposal: Proposal) {

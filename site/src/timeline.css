@@ -25,3 +25,6 @@
 /* The swatch is the color of the band that's drawn behind the offers. */
 .room { font-size: .8125rem; color: var(--muted-foreground) }
 .room::before { content: ""; display: inline-block; width: .625rem; height: .625rem; margin-inline-end: .375rem; border-radius: 2px; background: light-dark(#2f9e5a55, #4ade8055) }
+
+.report { display: grid; padding-inline-start: 2.75rem }
+.report > * { margin: 0 }

@@ -38,13 +38,21 @@ view VisitCard(trip: Board, row: Row, axis: Axis) {
         </span>
         <div class="title">
           <h3>"{day_text(row.slot.date)} " <span>{row.slot.part.name}</span></h3>
-          if row.status is not :covered and row.room is some(room) {
+          if row.helper is none and row.room is some(room) {
             <p class="room">"Any time " <strong>{window_text(room)}</strong> " would fit"</p>
           }
         </div>
         <Times row={row}/>
         <StatusBadge row={row}/>
       </header>
+      if row.report is some(report) {
+        <div class="report">
+          if not report.note.is_blank() { <p class="typed">{report.note}</p> }
+          <small class="muted">
+            "Ticked off {day_text(report.at.date)}, {time_text(report.at)}"
+          </small>
+        </div>
+      }
       if not row.is_over {
         if not row.offers.is_empty() { <Lanes trip={trip} row={row} axis={axis}/> }
         if not trip.is_owner { <OfferControls trip={trip} row={row}/> }

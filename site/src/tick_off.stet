@@ -1,0 +1,33 @@
+// A helper says that they've made a visit.
+import icons { Icon }
+import widgets/dialog
+import ../../src/board { Board, Row }
+import ../../src/diary
+
+pub view TickOffButton(trip: Board, row: Row) {
+  var is_open = false
+
+  <button class="small primary" aria-label="Tick off {row.slot.label()}" on.click={@is_open = true}>
+    <Icon name={icons.check}/>
+    "I've been"
+  </button>
+  if @is_open {
+    <dialog.Dialog aria-label="Tick off the visit" on.close={@is_open = false}>
+      <form key={row.number} on.submit={await Server.diary.tick_off(trip.id, row.slot, form)}>
+        <hgroup>
+          <h2>"How was {trip.cat}?"</h2>
+          <p>
+            "This tells {trip.owner} and the other friends that the visit on {row.slot.label()} has been made."
+          </p>
+        </hgroup>
+        <div>
+          <label>"Note, if you like" <textarea name="note" rows="3" autofocus></textarea></label>
+        </div>
+        <footer>
+          <button class="primary">"Mark as done"</button>
+          <button type="button" class="ghost" on.click={@is_open = false}>"Cancel"</button>
+        </footer>
+      </form>
+    </dialog.Dialog>
+  }
+}

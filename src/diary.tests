@@ -1,0 +1,60 @@
+import test_tabs { css }
+import server/scenarios { becomes_true, wait }
+import ./cast { Cast }
+import ./examples { evening }
+import ./friends
+import ./main { play }
+import ./plans
+
+with scenarios
+
+test "a late visit is flagged until its helper ticks it off, with a note" with test_tabs {
+  play(() => {
+    cast = Cast.confirmed()
+    wait(35h + 1m)  // It's now 20:01 on Tuesday, and Bo was due at 19:30.
+    (owner, bo) = (cast.ann.open_tab(cast.path()), cast.bo.open_tab(cast.path()))
+    expect owner.texts(css(".overdue li")) == ["Tuesday evening, March 2"]
+    expect not bo.is_visible("Tick off Wednesday evening, March 3")
+    bo.click("Tick off Tuesday evening, March 2")
+    bo.type("Note, if you like", "Ate it all.")
+    bo.click("Mark as done")
+    expect becomes_true(3s, () => owner.is_visible("Ate it all."))
+    expect owner.is_visible("Ticked off Tue, Mar 2, 8:01 PM") and owner.count(css(".overdue")) == 0
+    expect owner.texts(css(".visit .badge")) == ["Done", "Confirmed", "Confirmed", "Confirmed"]
+    expect owner.is_visible("1 of 4 made so far.")
+  })
+}
+
+test "only its helper ticks off a visit, once, and at most an hour early" {
+  play(() => {
+    cast = Cast.confirmed()
+    ticking = Server.diary.tick_off(cast.trip_id, evening(2), "")
+    wait(33h + 29m)
+    expect cast.bo.send(ticking) fails e and e.message.starts_with("It's too early")
+    wait(1m)
+    for other in [copy cast.ann, copy cast.cy] {
+      expect other.send(ticking) fails e and e.kind is :forbidden
+    }
+
+    cast.bo.send(ticking)
+    expect cast.bo.send(ticking) fails e and e.message == "You've already ticked off that visit."
+  })
+}
+
+// A second visit would be a second dose of insulin.
+test "a visit that has been made is never given to anyone again" {
+  play(() => {
+    cast = Cast.confirmed()
+    cast.offer_and_pick("Cy", evening(2), "19:00-20:00")
+    wait(34h)
+    cast.bo.send(Server.diary.tick_off(cast.trip_id, evening(2), ""))
+    over = "The visit on Tuesday evening, March 2 is over."
+    expect cast.pick("Cy", evening(2)) fails e and e.message == over
+    expect cast.withdraw(cast.bo, evening(2)) fails e and e.message == over
+
+    cast.ann.send(Server.plans.reopen(cast.trip_id))
+    cast.confirm()
+    cast.bo.send(Server.friends.leave(cast.trip_id))
+    expect cast.bookings() == ["Bo 19:30", "Cy 08:30", "- 20:00", "Cy 07:45"]
+  })
+}
