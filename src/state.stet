@@ -10,6 +10,7 @@ import server/saved_state
 import server/store
 import ./spacing { Minute }
 import ./trip { LongText, Trip }
+import ./trip_rules
 
 pub type UserName = Text
   where not it.is_blank() and it.char_count() <= 100, "Enter a name of up to 100 characters."
@@ -55,16 +56,50 @@ pub State is saved_state.Stored {
     tx.guard_rule("nobody sets someone else's name", only_own_name)
 
     only_own_trips = trips.all_new_values(before.trips, it => it.owner_id, id => id == tx.user_id)
-    tx.guard_rule("nobody posts a trip in someone else's name", only_own_trips)
+    kept_only_own_trips =
+      tx.keeps_rule("nobody posts a trip in someone else's name", only_own_trips)
+    proved require kept_only_own_trips
+
+    only_own_part = trips.all_changes(before.trips, (_, old_trip, new_trip) => {
+      was = old_trip else return true
+      was.owner_id == tx.user_id
+        or (new_trip is some(trip) and trip_rules.is_own_part(tx.user_id, was, trip))
+    })
+
+    tx.guard_rule(
+      "a friend changes only their own part of a trip, and moves no time",
+      only_own_part,
+    )
+
+    only_own_offers = trips.all_changes(before.trips, (_, old_trip, new_trip) => {
+      trip = new_trip else return true
+      trip_rules.invents_no_offers(tx.user_id, old_trip, trip)
+    })
+
+    tx.guard_rule("nobody makes or changes an offer in someone else's name", only_own_offers)
 
     only_own_entries = entries.all_changes(before.entries, (id, _, _) => {
       (before.trips.get(id)?.owner_id else trips.get(id)?.owner_id else "") == tx.user_id
     })
 
-    tx.guard_rule("only a trip's owner changes its entry instructions", only_own_entries)
+    kept_only_own_entries =
+      tx.keeps_rule("only a trip's owner changes its entry instructions", only_own_entries)
+    proved require kept_only_own_entries
+  }
+
+  // The claims in rota.stet prove this of the code. Here it's also tested on each row that's saved,
+  // and on all of them when a new build starts.
+  fn invariants(before: State, after: State, edit checks: saved_state.Checks) {
+    all_fit = after.trips.all_new_values(
+      before.trips,
+      trip => copy trip.rota,
+      trip_rules.keeps_windows_and_gaps,
+    )
+    checks.guard_rule("every confirmed time is inside its window and the limits", all_fit)
   }
 }
 
+pub fn State.add_trip(edit self, id: Str, take trip: Trip) { @trips.insert(id, trip) }
 pub fn State.save_trip(edit self, id: Str, take trip: Trip) { @trips.put(id, trip) }
 
 pub fn State.save_entry(edit self, trip_id: Str, owner: User, instructions: LongText) {

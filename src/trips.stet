@@ -20,14 +20,7 @@ export mutation post(
   rota = Rota(details.terms(HomeClock(zone)), minute_of(tx.now))
   id = tx.new_id()
   Details { cat, care_notes, .. } = details
-  db.save_trip(id, Trip {
-    owner_id: user.id,
-    cat,
-    care_notes,
-    zone,
-    invite_code: tx.new_id(),
-    rota,
-  })
+  db.add_trip(id, Trip { owner_id: user.id, cat, care_notes, zone, invite_code: tx.new_id(), rota })
 
   db.save_entry(id, user, entry)
 
