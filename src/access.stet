@@ -6,8 +6,13 @@ part of state
 pub fn State.trip(self, user: User, id: Str) -> Trip {
   claim if succeeds { result.owner_id == user.id or result.friends.has(user.id) }
 
-  if @trips.get(id) is some(trip) and trip.includes(user.id) { return trip }
-  fail calls.not_found("That trip has been deleted, or you aren't part of it.")
+  @trip_for(user.id, id)
+    else fail calls.not_found("That trip has been deleted, or you aren't part of it.")
+}
+
+// The same for mail, which is sent when its reader isn't there.
+pub fn State.trip_for(self, user_id: Str, id: Str) -> Trip? {
+  if @trips.get(id) is some(trip) and trip.includes(user_id) { trip } else { none }
 }
 
 pub fn is_owner(user: User, trip: Trip) -> Bool { trip.owner_id == user.id }

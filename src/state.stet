@@ -8,6 +8,7 @@ import server/members
 import server/private_rows { Private }
 import server/saved_state
 import server/store
+import ./notices
 import ./spacing { Minute }
 import ./trip { LongText, Trip }
 import ./trip_rules
@@ -47,6 +48,14 @@ pub const store_options: saved_state.Options = saved_state.Options {
 pub State is saved_state.Stored {
   keeps_members = true
   keeps_jobs = true
+
+  // Notices are queued here, so that no mutation can change a visit and tell nobody.
+  fn add_to_change(before: State, edit after: State, edit tx: saved_state.Tx) {
+    _ = after.trips.all_changes(before.trips, (id, old_trip, new_trip) => {
+      if old_trip is some(was) { notices.queue(edit tx, id, was, new_trip) }
+      true
+    })
+  }
 
   // This runs after every change. If a rule is broken, nothing is saved.
   fn rules(before: State, after: State, edit tx: saved_state.Tx) {

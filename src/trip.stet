@@ -4,9 +4,11 @@ import ./home_clock { HomeClock }
 import ./rota { Rota }
 import ./spacing { Minute }
 
-// A form shows the message that follows each `where`.
+// A form shows the message that follows each `where`. A name has one line, since it goes in the
+// subject of an email.
 pub type CatName = Text
-  where not it.is_blank() and it.char_count() <= 40, "Enter a name of up to 40 characters."
+  where not it.is_blank() and it.char_count() <= 40 and it.bytes.all(byte => byte >= ' '),
+    "Enter a name of up to 40 characters."
 
 pub type LongText = Text where it.char_count() <= 2_000, "Keep this to 2,000 characters."
 
@@ -20,7 +22,9 @@ pub data Trip {
   rota: Rota,
 }
 
-pub fn Trip.clock(self) -> HomeClock { HomeClock(@zone) }
+pub fn Trip.clock(self) -> HomeClock {
+  HomeClock(@zone) catch _ { panic("the zone was found when the trip was posted") }
+}
 
 pub fn Trip.includes(self, user_id: Str) -> Bool { @owner_id == user_id or @friends.has(user_id) }
 

@@ -1,0 +1,86 @@
+import calls { Seen }
+import server/scenarios { Checkpoint, checkpoint, kill, set_peer, start, wait }
+import ./cast { Cast, key_place }
+import ./diary
+import ./examples { evening, morning }
+import ./main { play }
+import ./plans
+import ./trips
+
+with scenarios
+
+fn mail_to(name: Str, since: Checkpoint) -> List<Text> {
+  wait(30s)
+  since.outgoing_calls("MAIL {name}@example.com").map(call => call.body.replace("\r", ""))
+}
+
+// Waits for the mail about the confirmation to have gone.
+fn settled_cast() -> (Cast, Checkpoint) {
+  cast = Cast.confirmed()
+  wait(30s)
+  (cast, checkpoint())
+}
+
+test "confirming mails each helper their own times, but not how to get in" {
+  play(() => {
+    cast = Cast()
+    since = checkpoint()
+    cast.pick_all()
+    cast.confirm()
+    [letter] = mail_to("bo", since) else panic("Bo gets one letter")
+    expect letter.lines().filter(line => line.starts_with("- "))
+      == ["- Tuesday evening, March 2, at 7:30 PM", "- Wednesday evening, March 3, at 8:00 PM"]
+    expect letter.contains("https://app.example{cast.path()}") and not letter.contains(key_place)
+    expect mail_to("ann", since).is_empty()
+  })
+}
+
+test "a withdrawal is mailed to everyone else, even if the server crashes first" {
+  play(() => {
+    (cast, since) = settled_cast()
+    set_peer("smtp", :down)
+    cast.withdraw(cast.cy, morning(3))
+    wait(1s)
+    kill()
+    set_peer("smtp", :ok)
+    start([])
+    wait(10m)
+    for name in ["ann", "bo"] {
+      expect mail_to(name, since)
+        .any(it => it.starts_with("Nobody is coming on:\n- Wednesday morning"))
+    }
+
+    expect mail_to("cy", since).is_empty()
+  })
+}
+
+test "a swap is mailed to both helpers, and a deleted trip to all of them" {
+  play(() => {
+    (cast, since) = settled_cast()
+    cast.offer_and_pick("Bo", morning(4), "07:00-09:00")
+    cast.confirm()
+    expect mail_to("bo", since).map(it => it.contains("Thursday morning")) == [true]
+    expect mail_to("cy", since).map(it => it.contains("Thursday morning")) == [false]
+
+    later = checkpoint()
+    cast.ann.send(Server.trips.delete(cast.trip_id, Seen.of(4)))
+    for name in ["bo", "cy"] {
+      expect mail_to(name, later).map(it => it.contains("Please don't visit Biscuit.")) == [true]
+    }
+  })
+}
+
+test "reopening tells the helpers, while offers and ticks mail nobody" {
+  play(() => {
+    (cast, since) = settled_cast()
+    cast.offer(cast.cy, evening(2), "18:00-20:00")
+    cast.withdraw(cast.cy, evening(2))
+    wait(34h + 30m)
+    cast.bo.send(Server.diary.tick_off(cast.trip_id, evening(2), ""))
+    wait(30s)
+    expect since.outgoing_calls("MAIL").is_empty()
+    cast.ann.send(Server.plans.reopen(cast.trip_id))
+    expect mail_to("cy", since).map(it => it.contains("You have no confirmed visits ahead."))
+      == [true]
+  })
+}
