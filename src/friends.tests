@@ -15,6 +15,7 @@ test "someone new follows the link, creates an account and joins the trip" with 
     expect (owner.copied() else "").ends_with("/join/{cast.code()}")
 
     tab = open_tab("/join/{cast.code()}", browser: "phone")
+    expect tab.has_text(css(".alert"), "A friend has asked for help with their cat.")
     join_by_form(tab, "di")
     expect tab.is_visible("Ann needs help with Biscuit")
     tab.click("Join this trip")
