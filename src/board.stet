@@ -6,7 +6,7 @@ import ./home_clock { HomeClock, minute_of, WallTime, WallWindow }
 import ./offers { own_offer, OwnOffer }
 import ./plans { Proposal }
 import ./rota { Rota, Visit }
-import ./spacing { Limits, Minute, Window }
+import ./spacing { exactly, Limits, Minute, Window }
 import ./state { State }
 import ./status { Status }
 
@@ -21,6 +21,8 @@ pub data Board {
   limits: Limits,
   is_confirmed: Bool,
   rows: List<Row>,
+  // When the owner's first visit back is due, once the final one has a time.
+  homecoming: WallWindow?,
   proposal: Proposal?,  // Only the owner gets one.
 }
 
@@ -76,6 +78,7 @@ export query show(user: User, db: State, now: Now, trip_id: Text) -> Board {
     limits: trip.rota.limits,
     is_confirmed: trip.rota.is_confirmed,
     rows: List.filled_by(trip.rota.visits.size, index => viewing.row(index)),
+    homecoming: viewing.homecoming(),
     proposal: if is_owner { plans.proposal(db, trip, minute) } else { none },
   }
 }
@@ -129,6 +132,11 @@ fn Viewing.shown_time(self, index: Int) -> Minute? {
 fn Viewing.gap_before(self, index: Int) -> Int? {
   previous = if index == 0 { @rota.last_visit } else { try @shown_time(index - 1) }
   (try @shown_time(index)) - previous
+}
+
+fn Viewing.homecoming(self) -> WallWindow? {
+  final_time = try @shown_time(@rota.visits.size - 1)
+  @clock.wall_window(@rota.limits.after(exactly(final_time)))
 }
 
 fn Viewing.offers(self, visit: Visit, room: Window?) -> List<Offer> {

@@ -2,8 +2,9 @@ import test_tabs { css, open_blank_tab }
 import server/scenarios
 import ./account { joined, sign_in_by_form }
 import ./cast { Cast }
-import ./examples { biscuit, evening, morning }
+import ./examples { biscuit, clock_time, evening, march, morning }
 import ./main { play }
+import ./trip_details { Details }
 import ./trips
 
 with scenarios
@@ -49,5 +50,25 @@ test "windows and times are drawn where they fall on the axis" with test_tabs {
     expect tab.attribute(css("{tuesday} .pin"), "style") == "left: 40%;"
     expect tab.attribute(css("{wednesday} .bar"), "style") == "left: 70%; right: 20%;"
     expect tab.count(css("{wednesday} .pin")) == 0
+  })
+}
+
+test "a gap is the time that really passes, on the night when the clocks go forward"
+    with test_tabs {
+  play(() => {
+    weekend = Details {
+      ..biscuit(),
+      last_visit_date: march(13),
+      last_visit_time: clock_time("19:00"),
+      final_date: march(14),
+    }
+
+    cast = Cast.of_trip(weekend, "America/New_York")
+    cast.offer_and_pick("Bo", morning(14), "05:00-11:00")
+    tab = cast.ann.open_tab(cast.path())
+    expect tab.texts(css(".visit .time")) == ["8:00 AM"]
+    expect tab.texts(css(".gap span")) == ["12 h later"]
+    expect tab.texts(css(".room strong")) == ["7:00–9:00 AM"]
+    expect tab.is_visible("Ann's first visit back is due Sun, Mar 14, 7:00–9:00 PM")
   })
 }

@@ -8,15 +8,18 @@ import ./examples { biscuit, clock_time, evening, morning }
 import ./friends
 import ./offers
 import ./plans { Proposal }
+import ./trip_details { Details }
 import ./trips
 
 pub const key_place = "The key is under the blue pot."
 
 pub data Cast { trip_id: Text, ann: TestClient, bo: TestClient, cy: TestClient }
 
-pub fn Cast.new() -> Cast {
+pub fn Cast.new() -> Cast { Cast.of_trip(biscuit(), "UTC") }
+
+pub fn Cast.of_trip(details: Details, zone: Str) -> Cast {
   ann = joined("Ann")
-  trip_id = ann.send(Server.trips.post(biscuit(), "UTC", key_place))
+  trip_id = ann.send(Server.trips.post(details, zone, key_place))
   cast = Cast { trip_id, ann, bo: joined("Bo"), cy: joined("Cy") }
   for friend in [copy cast.bo, copy cast.cy] { _ = friend.send(Server.friends.accept(cast.code())) }
   cast

@@ -28,3 +28,4 @@
 
 .report { display: grid; padding-inline-start: 2.75rem }
 .report > * { margin: 0 }
+.bookend > p { margin: 0 }

@@ -19,6 +19,18 @@ pub view Timeline(trip: Board) {
       </p>
     </li>
     for row in trip.rows { <VisitCard trip={trip} row={row} axis={@axis}/> }
+    if trip.homecoming is some(due) {
+      <li>
+        <p class="gap"></p>
+        <div class="bookend">
+          <span class="part-mark"><Icon name={icons.house}/></span>
+          <p>
+            "{trip.owner}'s first visit back is due "
+            <strong>"{day_text(due.from.date)}, {window_text(due)}"</strong>
+          </p>
+        </div>
+      </li>
+    }
   </ol>
 }
 
