@@ -51,8 +51,8 @@ view InviteLink(trip_id: Text, code: Text) {
   <label>
     "Link for friends"
     <input readonly value={@link}/>
+    <small>"Whoever has it can join, and see when you're away."</small>
   </label>
-  <small class="muted">"Whoever has it can join, and see when you're away."</small>
   <div class="row">
     <button class="small" on.click={await copy_link()}><Icon name={icons.link}/>"Copy link"</button>
     <button class="small ghost" on.click={await replace_link()}>"New link"</button>

@@ -17,12 +17,11 @@ pub view HelperPanel(trip: Board) {
         for row in @own_rows {
           time = row.own_offer?.confirmed_time else continue
           <li>
-            <div>{row.slot.label()}</div>
+            <div><strong>{time_text(time)}</strong> <small>{row.slot.label()}</small></div>
             if row.may_tick_off { <TickOffButton trip={trip} row={row}/> }
             if row.status is :done {
               <span class="badge success"><Icon name={icons.check}/>"Done"</span>
             }
-            <strong>{time_text(time)}</strong>
           </li>
         }
       </ul>

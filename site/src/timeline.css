@@ -9,7 +9,8 @@
 
 .visit { display: grid; gap: .5rem; padding: .75rem 1rem }
 .visit > :global(*), .title > * { margin: 0 }
-.title { flex: 1 1 9rem }
+.title { flex: 1 1 13rem }
+.outcome { display: flex; flex-wrap: wrap; gap: .25rem .5rem; align-items: center; min-width: 0; overflow-wrap: anywhere }
 .visit > header { display: flex; flex-wrap: wrap; gap: .25rem .75rem; align-items: center }
 .visit h3 { font-family: var(--font-sans); font-size: 1rem }
 .visit h3 span { font-weight: 400; color: var(--muted-foreground) }
@@ -29,3 +30,7 @@
 .report { display: grid; padding-inline-start: 2.75rem }
 .report > * { margin: 0 }
 .bookend > p { margin: 0 }
+
+@media (width < 42rem) {
+  .outcome { flex-basis: 100%; padding-inline-start: 2.75rem }
+}

@@ -54,8 +54,10 @@ view VisitCard(trip: Board, row: Row, axis: Axis) {
             <p class="room">"Any time " <strong>{window_text(room)}</strong> " would fit"</p>
           }
         </div>
-        <Times row={row}/>
-        <StatusBadge row={row}/>
+        <div class="outcome">
+          <Times row={row}/>
+          <StatusBadge row={row}/>
+        </div>
       </header>
       if row.report is some(report) {
         <div class="report">
@@ -83,6 +85,9 @@ view Times(row: Row) {
   }
   if row.proposed is some(time) {
     if row.time is not none { <Icon name={icons.arrow_right} aria-label="changing to"/> }
+    if row.offers.first_where(it => it.is_picked and not it.is_confirmed) is some(newcomer) {
+      <span>"{newcomer.name} at"</span>
+    }
     <strong class="time proposed">{time_text(time)}</strong>
   }
 }

@@ -63,5 +63,5 @@ pub view LeaveButton(trip: Board) {
     }
   }
 
-  <button class="ghost" on.click={await leave()}>"Leave this trip"</button>
+  <button on.click={await leave()}><Icon name={icons.log_out}/>"Leave this trip"</button>
 }

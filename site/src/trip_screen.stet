@@ -39,6 +39,7 @@ view TripScreen(id: Text) at "/trips/{id}" in Shell {
       <CareNotes trip={@trip}/>
     </aside>
   </div>
+  if not @trip.is_owner { <div><LeaveButton trip={@trip}/></div> }
 }
 
 view Heading(trip: Board) {
@@ -52,7 +53,7 @@ view Heading(trip: Board) {
         <p>"{trip.owner} needs help {@days}"</p>
       </hgroup>
     </div>
-    if trip.is_owner { <OwnerMenu trip={trip}/> } else { <LeaveButton trip={trip}/> }
+    if trip.is_owner { <OwnerMenu trip={trip}/> }
   </header>
 }
 
