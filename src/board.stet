@@ -49,6 +49,7 @@ pub data Offer {
   name: Text,
   window: WallWindow,
   is_own: Bool,
+  may_pick: Bool,
   is_picked: Bool,
   is_confirmed: Bool,
   misses: Bool,  // None of it is in the visit's room.
@@ -145,6 +146,7 @@ fn Viewing.offers(self, visit: Visit, room: Window?) -> List<Offer> {
     name: account.name_of(@db, id),
     window: @clock.wall_window(window),
     is_own: id == @user.id,
+    may_pick: @is_owner and visit.can_go_to(id, @now),
     is_picked: @picked_id(visit) == id,
     is_confirmed: visit.helper_id == id,
     misses: room is some(fitting) and window.overlap(fitting).is_empty(),

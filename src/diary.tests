@@ -1,7 +1,7 @@
 import test_tabs { css }
 import server/scenarios { becomes_true, wait }
 import ./cast { Cast }
-import ./examples { evening }
+import ./examples { evening, morning }
 import ./friends
 import ./main { play }
 import ./plans
@@ -56,5 +56,31 @@ test "a visit that has been made is never given to anyone again" {
     cast.confirm()
     cast.bo.send(Server.friends.leave(cast.trip_id))
     expect cast.bookings() == ["Bo 19:30", "Cy 08:30", "- 20:00", "Cy 07:45"]
+  })
+}
+
+test "before replacing a helper who was already due, the owner is told to check" with test_tabs {
+  play(() => {
+    cast = Cast.confirmed()
+    cast.offer(cast.cy, evening(2), "19:00-21:00")
+    wait(34h + 45m)
+    tab = cast.ann.open_tab(cast.path())
+    expect tab.is_visible("Let Cy's time move on Wednesday morning, March 3")
+    expect not tab.is_visible("Let Bo's time move on Tuesday evening, March 2")
+    tab.click("Pick Cy for Tuesday evening, March 2")
+    expect tab.has_text(css(".changes"), "Cy at 7:45 PM, in place of Bo, who was due at 7:30 PM.")
+  })
+}
+
+test "a lapse stays at the top of the screen until a later visit is made" with test_tabs {
+  play(() => {
+    cast = Cast.confirmed()
+    cast.withdraw(cast.cy, morning(3))
+    wait(58h + 30m)  // It's now 19:30 on Wednesday.
+    tab = cast.ann.open_tab(cast.path())
+    expect tab.texts(css(".overdue li")) == ["Tuesday evening, March 2"]
+    expect tab.texts(css(".missed li")) == ["Wednesday morning, March 3"]
+    cast.bo.send(Server.diary.tick_off(cast.trip_id, evening(3), ""))
+    expect becomes_true(3s, () => tab.count(css(".alert")) == 0)
   })
 }

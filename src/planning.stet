@@ -10,16 +10,19 @@ fn Visit.set_pick(edit self, friend_id: Text?, now: Minute) {
   @picked_id = friend_id
   id = friend_id else return
   if not @offers.has(id) { fail calls.invalid("That offer has been withdrawn.") }
-  if @pick(now) is none { fail calls.invalid("That time has passed.") }
+  if not @can_go_to(id, now) { fail calls.invalid("That time has passed.") }
 }
 
-// The picked friend and their window, unless it's too late for them. A helper whose time has come
-// may have been already, so they can't be given a second one.
+// The picked friend and their window, unless it's too late for them.
 pub fn Visit.pick(self, now: Minute) -> (Text, Window)? {
   id = try @picked_id
-  window = try @offers.get(id)
-  if @is_over(now) or window.until < now or (@helper_id == id and @time < now) { return none }
-  (id, window)
+  if @can_go_to(id, now) { (id, @offers[id]) } else { none }
+}
+
+// A helper whose time has come may have been already, so they can't be given a second one.
+pub fn Visit.can_go_to(self, friend_id: Str, now: Minute) -> Bool {
+  window = @offers.get(friend_id) else return false
+  not @is_over(now) and now <= window.until and (@helper_id != friend_id or now <= @time)
 }
 
 // Whether its time stays as it is: someone is expecting to come then, or it has already passed.

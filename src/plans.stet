@@ -46,8 +46,9 @@ export mutation reopen(user: User, edit db: State, edit tx: Tx, trip_id: Text) {
   db.save_trip(trip_id, trip)
 }
 
-// What confirming would do to one visit. `before` is who is confirmed for it now.
-pub data Change { key slot: Slot, booking: Booking, before: Booking? }
+// What confirming would do to one visit. `before` is who is confirmed for it now, and `was_due`
+// says that their time has come, so they may have made the visit without ticking it off.
+pub data Change { key slot: Slot, booking: Booking, before: Booking?, was_due: Bool }
 
 pub data Booking { friend_id: Text, name: Text, time: WallTime }
 
@@ -80,6 +81,7 @@ fn changes(db: State, trip: Trip, now: Minute) -> List<Change> {
       slot: visit.slot,
       booking: booking(db, friend_id, clock.wall_time(time)),
       before: visit.helper_id.map(id => booking(db, id, clock.wall_time(visit.time))),
+      was_due: visit.time < now,
     })
   }
 

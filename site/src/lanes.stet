@@ -23,7 +23,7 @@ pub view Lanes(trip: Board, row: Row, axis: Axis) {
           <span class="hours">{window_text(offer.window)}</span>
           if offer.misses { <small class="misfit">"Doesn't fit"</small> }
         </span>
-        if trip.is_owner {
+        if offer.may_pick {
           <PickButton trip_id={trip.id} row={row} offer={offer}/>
         }
       </li>

@@ -59,7 +59,8 @@ fn change_text(change: Change) -> Text {
   before = change.before else return text
   if before == booking { return "{text}, as before" }
   if before.friend_id == booking.friend_id { return "{text}, moved from {time_text(before.time)}" }
-  "{text}, in place of {before.name}"
+  if not change.was_due { return "{text}, in place of {before.name}" }
+  "{text}, in place of {before.name}, who was due at {time_text(before.time)}. Check first that they haven't been."
 }
 
 view Confirmed(trip: Board) {

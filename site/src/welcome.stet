@@ -14,7 +14,9 @@ pub view Welcome() {
       <ul>
         <li><Icon name={icons.luggage}/>"Post your trip, with the shortest and longest gap."</li>
         <li><Icon name={icons.clock}/>"Friends offer a window for any morning or evening."</li>
-        <li><Icon name={icons.key_round}/>"You pick and confirm. They get a time, and the way in."</li>
+        <li>
+          <Icon name={icons.key_round}/>"You pick and confirm. They get a time, and the way in."
+        </li>
       </ul>
     </div>
     <div class="stack">
