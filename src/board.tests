@@ -3,6 +3,7 @@ import server/scenarios
 import ./account { joined, sign_in_by_form }
 import ./cast { Cast }
 import ./examples { biscuit, clock_time, evening, march, morning }
+import ./friends
 import ./main { play }
 import ./trip_details { Details }
 import ./trips
@@ -70,5 +71,33 @@ test "a gap is the time that really passes, on the night when the clocks go forw
     expect tab.texts(css(".gap span")) == ["12 h later"]
     expect tab.texts(css(".room strong")) == ["7:00–9:00 AM"]
     expect tab.is_visible("Ann's first visit back is due Sun, Mar 14, 7:00–9:00 PM")
+  })
+}
+
+test "long names fit on a phone" with test_tabs {
+  play(() => {
+    cast =
+      Cast.of_trip(Details { ..biscuit(), cat: "Sir Bartholomew Wigglesworth the Third" }, "UTC")
+    friend = joined("Maximiliana-Wolfeschlegelsteinhausen")
+    _ = friend.send(Server.friends.accept(cast.code()))
+    cast.pick_all()
+    cast.offer(friend, evening(2), "18:00-21:00")
+    cast.pick("Maximiliana-Wolfeschlegelsteinhausen", evening(2))
+    cast.confirm()
+    for person in [copy cast.ann, friend] {
+      tab = person.open_tab(cast.path())
+      tab.resize(360, 800)
+      expect not tab.overflows_horizontally(css("html"))
+    }
+  })
+}
+
+test "random clicks don't break the screen, for an owner or a helper" with test_tabs {
+  play(() => {
+    cast = Cast.confirmed()
+    cast.withdraw(cast.cy, morning(3))
+    for person in [copy cast.bo, copy cast.ann] {
+      person.open_tab(cast.path()).run_random_steps(40)
+    }
   })
 }

@@ -58,9 +58,9 @@ pub data Snag { index: Int, due: Window, possible: Window }
 
 pub fn Rota.first_snag(self, now: Minute) -> Snag? {
   run = @run(now)
-  ranges = run.reachable()
-  need = try run.needs.get(ranges.size)
-  Snag { index: ranges.size, due: run.due(ranges, ranges.size), possible: need.window }
+  index = run.find_times().size
+  need = try run.needs.get(index)
+  Snag { index, due: run.due(run.reachable(), index), possible: need.window }
 }
 
 // The times at which this visit would fit in with the others, whoever made it.
@@ -102,6 +102,12 @@ pub fn Rota.confirm(edit self, now: Minute) {
 
   claim if succeeds and not old @is_confirmed {
     every visit in @visits { visit.helper_id is not none }
+  }
+
+  // With every visit picked, a plan is only refused if no times at all would fit it.
+  spec run = old @run(now)
+  claim if fails and (old @visits).all(visit => visit.pick(now) is not none) {
+    every times: List<Minute> { not (run.accepts(times) and times.size == @visits.size) }
   }
 
   if not @is_confirmed and @visits.first_where(it => it.pick(now) is none) is some(unpicked) {

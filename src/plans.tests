@@ -145,9 +145,15 @@ test "a confirmed helper can change their window, but not so that it leaves out 
   })
 }
 
-test "a confirmed plan outlasts a crash" {
+test "a plan is confirmed whole and outlasts a restart, whatever fails on the way" {
+  set_time_limit(5m)
   play(() => {
-    cast = Cast.confirmed()
+    cast = Cast()
+    cast.pick_all()
+    confirming = Server.plans.confirm(cast.trip_id, Seen.of(cast.proposal().changes))
+    same_call = cast.ann.with_header("idempotency-key", "first-plan")
+    _ = simulate(() => same_call.post_call(confirming))
+    same_call.send(confirming)
     kill()
     start([])
     expect cast.bookings() == ["Bo 19:30", "Cy 08:30", "Bo 20:00", "Cy 07:45"]
