@@ -9,6 +9,9 @@ import ./state { State }
 import ./trip { LongText, Trip }
 import ./trip_details { Details }
 
+// Anyone can create an account, and every trip is held in memory.
+const max_trips = 100
+
 export mutation post(
   user: User,
   edit db: State,
@@ -17,6 +20,10 @@ export mutation post(
   zone: Text,
   entry: LongText = "",
 ) -> Text {
+  if db.trips_of(user).count(((_, trip)) => state.is_owner(user, trip)) >= max_trips {
+    fail calls.invalid("You have {max_trips} trips. Delete an old one first.")
+  }
+
   rota = Rota(details.terms(HomeClock(zone)), minute_of(tx.now))
   id = tx.new_id()
   Details { cat, care_notes, .. } = details

@@ -83,6 +83,14 @@ test "a trip can be posted after the owner has left, or at the end of the calend
   })
 }
 
+test "an owner has at most 100 trips" {
+  play(() => {
+    (ann, posting) = (joined("Ann"), Server.trips.post(biscuit(), "UTC"))
+    for _ in 0..100 { _ = ann.send(posting) }
+    expect ann.send(posting) fails e and e.message == "You have 100 trips. Delete an old one first."
+  })
+}
+
 test "a time zone is found by its city" {
   play(() => {
     expect joined("Ann").send(Server.trips.zones("new york")) == ["America/New_York"]
