@@ -11,7 +11,7 @@
 3. If the picked offers can fit, the app finds times. If they can't, it names the first visit that can't work.
 4. Only the owner and their confirmed helpers see the entry instructions.
 5. A withdrawal shows as an uncovered visit, and moves nobody else's time.
-6. A confirmed time moves only if the owner picks again for that very visit, and confirms.
+6. A confirmed time changes only if the owner picks again for that very visit and confirms, or reopens the plan. A visit that has been ticked off is never planned again.
 7. Only the owner changes a trip, picks offers and confirms the plan.
 8. Nobody makes or changes an offer in someone else's name.
 9. A trip is seen only by its owner and its friends.
@@ -21,8 +21,26 @@
 |-|-|-|
 | A visitor | The sign-in form | Creates an account |
 | Anyone signed in | With a trip's link, the names of its owner and cat | Posts a trip, or joins one by its link |
-| A friend | The trip's dates, gaps, care notes, offers, confirmed times and diary | Offers windows, changes or withdraws them, and leaves |
+| A friend | The trip's dates, gaps, care notes, offers, confirmed times and helpers' notes | Offers windows, changes or withdraws them, and leaves |
 | A confirmed helper | Also the entry instructions | Also ticks off their own visits |
 | The owner | All of their trip, with their picks, the link and their friends' email addresses | Edits or deletes it, picks, confirms, reopens the plan, and removes friends |
 
 Nobody is in charge of the site, and no account can see other people's trips.
+
+## Other rules
+- A morning is from midnight to noon, and an evening from noon to 11:59 PM. The first visit is in the half day after the owner's last one.
+- Every time is shown by the clocks at the cat's home, whose zone is fixed when the trip is posted. A gap is the time that really passes, even when the clocks change. A typed time that the clocks skip is refused, and one that they repeat means the first.
+- Gaps are 1 to 24 hours, in quarter hours. Among the times that fit, each visit gets the one nearest to 12 hours after the one before, or once a plan is confirmed, the one nearest to the time that it had.
+- A friend has one window for each visit. A confirmed helper can change theirs only if it still includes their time.
+- A first plan needs a pick for every visit. Later changes can be confirmed while other visits stay uncovered.
+- Friends aren't shown picks or proposed times, though the hours that "would fit" take picks into account.
+- An uncovered visit's planned time may shift when another change is confirmed.
+- A visit is over once it's ticked off or its half day has ended. Nobody can then offer, withdraw or be picked for it.
+- A helper can tick off a visit from an hour before its time, once. It's flagged if they haven't 30 minutes after.
+- An uncovered visit is missed once no time that's left would keep to the limits.
+- A helper sees the entry instructions until 24 hours after their last confirmed visit, or until they have none or leave the trip. Emails never have them.
+- Editing a trip is refused if a confirmed time would break the new limits. Added visits have nobody, and dropped ones lose their offers and notes.
+- Reopening a plan takes back every confirmed time that's still ahead, and keeps those helpers as picks.
+- Leaving or being removed withdraws a friend from every visit that isn't over. Removing someone also replaces the link.
+- A helper is emailed when the owner changes their visits. Everyone else on the trip is emailed when a confirmed helper withdraws.
+- A trip has up to 60 days and 30 friends, and an account owns up to 100 trips.
