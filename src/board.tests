@@ -50,6 +50,8 @@ test "windows and times are drawn where they fall on the axis" with test_tabs {
     expect tab.attribute(css("{tuesday} .band"), "style") == "left: 20%; right: 40%;"
     expect tab.attribute(css("{tuesday} .pin"), "style") == "left: 40%;"
     expect tab.attribute(css("{wednesday} .bar"), "style") == "left: 70%; right: 20%;"
+    expect tab.attribute(css("{tuesday} .scale i", text: "7"), "style") == "left: 40%;"
+    expect tab.attribute(css("{tuesday} .line:first-child"), "style") == "left: 20%;"
     expect tab.count(css("{wednesday} .pin")) == 0
   })
 }

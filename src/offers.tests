@@ -15,6 +15,7 @@ test "a friend offers the same hours for two evenings, changes one and withdraws
     tab.click("Offer a time for Tuesday evening, March 2")
     tab.type("From", "18:00")
     tab.type("Until", "20:30")
+    expect tab.texts(css(".days label")) == ["Wed, Mar 3"]
     tab.click("Wed, Mar 3")
     tab.click("Send offer")
     both: List<Text> = ["6:00–8:30 PM", "6:00–8:30 PM"]

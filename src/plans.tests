@@ -26,6 +26,18 @@ test "picks get exact times, and an earlier one shifts to reach a later window" 
   })
 }
 
+test "the owner is told how many visits still have no offer" with test_tabs {
+  play(() => {
+    cast = Cast()
+    tab = cast.ann.open_tab(cast.path())
+    expect tab.is_visible("Send your friends the link, and their offers will appear here.")
+    cast.offer(cast.bo, evening(2), "17:00-22:00")
+    expect becomes_true(3s, () => tab.has_text(css(".plan"), "no offers yet for 3 of them."))
+    tab.click("Trips")
+    expect tab.texts(css(".standing .badge")) == ["1 of 4 visits offered"]
+  })
+}
+
 test "the first visit that can't work is named, with the reason" with test_tabs {
   play(() => {
     cast = Cast()

@@ -23,6 +23,7 @@ test "a withdrawal shows as an uncovered visit, and nobody else's time moves" wi
     expect owner.texts(css(".uncovered li")) == ["Wednesday morning, March 3"]
     expect owner.texts(css(".visit .badge")) == ["Confirmed", "Uncovered", "Confirmed", "Confirmed"]
     expect owner.texts(css(".booking")) == ["Bo at 7:30 PM", "Bo at 8:00 PM", "Cy at 7:45 AM"]
+    expect owner.texts(css(".friends .badge")) == ["2 visits", "1 visit"]
     expect owner.texts(css(".room strong")) == ["7:00–8:30 AM"]
   })
 }
