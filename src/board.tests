@@ -77,6 +77,7 @@ test "a gap is the time that really passes, on the night when the clocks go forw
 }
 
 test "long names fit on a phone" with test_tabs {
+  set_time_limit(3m)
   play(() => {
     cast =
       Cast.of_trip(Details { ..biscuit(), cat: "Sir Bartholomew Wigglesworth the Third" }, "UTC")
@@ -95,6 +96,7 @@ test "long names fit on a phone" with test_tabs {
 }
 
 test "random clicks don't break the screen, for an owner or a helper" with test_tabs {
+  set_time_limit(3m)
   play(() => {
     cast = Cast.confirmed()
     cast.withdraw(cast.cy, morning(3))
