@@ -70,6 +70,28 @@ test "a swap is mailed to both helpers, and a deleted trip to all of them" {
   })
 }
 
+test "a helper whose time moves is mailed the new one" {
+  play(() => {
+    (cast, since) = settled_cast()
+    cast.pick("Bo", evening(3))
+    cast.confirm()
+    expect mail_to("bo", since).is_empty()  // Bo was picked again, but kept the time.
+
+    // Cy's earlier time on Wednesday brings Bo's evening forward.
+    cast.withdraw(cast.cy, morning(3))
+    cast.offer_and_pick("Cy", morning(3), "05:00-06:45")
+    cast.pick("Bo", evening(3))
+    wait(30s)
+    later = checkpoint()
+    cast.confirm()
+    expect cast.bookings() == ["Bo 19:30", "Cy 06:45", "Bo 19:45", "Cy 07:45"]
+    [letter] = mail_to("bo", later) else panic("Bo gets one letter")
+    expect letter.lines().filter(line => line.starts_with("- "))
+      == ["- Tuesday evening, March 2, at 7:30 PM", "- Wednesday evening, March 3, at 7:45 PM"]
+    expect mail_to("ann", later).is_empty()
+  })
+}
+
 test "reopening tells the helpers, while offers and ticks mail nobody" {
   play(() => {
     (cast, since) = settled_cast()

@@ -84,6 +84,22 @@ test "an owner is stopped from removing a friend whose visits they haven't seen"
   })
 }
 
+test "a friend who goes stays on a visit whose half day has ended, even without a tick" {
+  is_removed = each(false, true)
+  play(() => {
+    cast = Cast.confirmed()
+    wait(39h)  // It's now midnight, and Tuesday evening has just ended.
+    if is_removed {
+      cast.ann.send(Server.friends.remove(cast.trip_id, Seen.of(cast.friend("Bo"))))
+    } else {
+      cast.bo.send(Server.friends.leave(cast.trip_id))
+    }
+
+    expect cast.bookings() == ["Bo 19:30", "Cy 08:30", "- 20:00", "Cy 07:45"]
+    expect cast.row(cast.ann, evening(2)).status is :overdue
+  })
+}
+
 test "of a confirmation and a withdrawal at the same moment, just one goes through" {
   play(() => {
     cast = Cast()

@@ -4,7 +4,7 @@ import server/scenarios
 import ./account { joined }
 import ./cast { Cast }
 import ./entry
-import ./examples { biscuit, clock_time, evening, march }
+import ./examples { biscuit, clock_time, evening, march, morning }
 import ./main { play }
 import ./plans
 
@@ -143,6 +143,17 @@ test "reopening a plan under way leaves alone a visit whose time has come" {
     cast.ann.send(Server.plans.reopen(cast.trip_id))
     expect cast.bookings() == ["Bo 19:30", "- 08:30", "- 20:00", "- 07:45"]
     expect cast.pick("Bo", evening(2)) fails e and e.message == "That time has passed."
+  })
+}
+
+test "reopening keeps the owner's picks for an uncovered visit and for a replacement" {
+  play(() => {
+    cast = Cast.confirmed()
+    cast.withdraw(cast.cy, morning(3))
+    cast.offer_and_pick("Bo", morning(3), "07:00-09:00")
+    cast.offer_and_pick("Cy", evening(3), "18:00-21:00")
+    cast.ann.send(Server.plans.reopen(cast.trip_id))
+    expect cast.proposal().changes.map(it => it.booking.name) == ["Bo", "Bo", "Cy", "Cy"]
   })
 }
 
