@@ -39,7 +39,7 @@ Nobody is in charge of the site, and no account can see other people's trips.
 - A helper can tick off a visit from an hour before its time, once. It's flagged if they haven't 30 minutes after.
 - An uncovered visit is missed once no time that's left would keep to the limits.
 - A helper sees the entry instructions until 24 hours after their last confirmed visit, or until they have none or leave the trip. Emails never have them.
-- Editing a trip is refused if a confirmed time would break the new limits. Added visits have nobody, and dropped ones lose their offers and notes.
+- Editing a trip is refused if a confirmed time would break the new limits. Added visits have nobody, and dropped ones lose their offers and notes. One that was ticked off and then dropped can't be added again.
 - Reopening a plan takes back every confirmed time that's still ahead, and keeps those helpers as picks, unless the owner has already picked someone else.
 - Leaving or being removed withdraws a friend from every visit that isn't over. Removing someone also replaces the link.
 - A helper is emailed when the owner changes their visits. Everyone else on the trip is emailed when a confirmed helper withdraws.

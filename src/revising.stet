@@ -18,6 +18,12 @@ pub fn Rota.revise(edit self, terms: Terms, now: Minute) {
     }
   }
 
+  if terms.slots.first_where(((slot, _)) => @dropped_ticks.has(slot)) is some((made, _)) {
+    fail calls.invalid(
+      "The visit on {made.label()} has been made, so it can't be planned again. Enter it as the last visit."
+    )
+  }
+
   visits = terms.slots.map(((slot, hours)) => @carried_over(slot, hours))
   needs = visits.map(visit => {
     is_new = not @visits.any(it => it.slot == visit.slot)
@@ -36,7 +42,13 @@ pub fn Rota.revise(edit self, terms: Terms, now: Minute) {
     limits: terms.limits,
     visits: List.filled_by(times.size, i => Visit { ..visits[i], time: times[i] }),
     is_confirmed: @is_confirmed and visits.any(visit => @is_held(visit, now)),
+    dropped_ticks: @dropped_ticks + @ticks_outside(terms),
   }
+}
+
+fn Rota.ticks_outside(self, terms: Terms) -> List<Slot> {
+  made = @visits.filter(visit => visit.report is not none).map(visit => visit.slot)
+  made.filter(slot => not terms.slots.any(((kept, _)) => kept == slot))
 }
 
 // A new visit's time is a stand-in, which `revise` replaces.

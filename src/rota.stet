@@ -35,6 +35,9 @@ pub type Rota {
   pub readonly limits: Limits,
   pub readonly visits: List<Visit>,
   pub readonly is_confirmed: Bool = false,
+
+  // Visits that were ticked off, and that an edit has since dropped from the trip.
+  pub readonly dropped_ticks: List<Slot> = [],
 }
   // Every time is within the owner's limits from the visit before.
   claim every i in 0..@visits.size {

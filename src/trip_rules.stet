@@ -22,6 +22,7 @@ pub fn is_own_part(friend_id: Str, before: Trip, after: Trip) -> Bool {
     and differs_only_at(friend_id, before.friends, after.friends)
     and (now.last_visit, now.limits, now.is_confirmed)
       == (was.last_visit, was.limits, was.is_confirmed)
+    and now.dropped_ticks == was.dropped_ticks
     and now.visits.size == was.visits.size
     and all_pairs(was.visits, now.visits, (a, b) => is_own_part_of_visit(friend_id, a, b))
 }

@@ -3,6 +3,7 @@ import time
 import server/scenarios
 import ./account { joined }
 import ./cast { Cast }
+import ./diary
 import ./entry
 import ./examples { biscuit, clock_time, evening, march, morning }
 import ./main { play }
@@ -154,6 +155,33 @@ test "reopening keeps the owner's picks for an uncovered visit and for a replace
     cast.offer_and_pick("Cy", evening(3), "18:00-21:00")
     cast.ann.send(Server.plans.reopen(cast.trip_id))
     expect cast.proposal().changes.map(it => it.booking.name) == ["Bo", "Bo", "Cy", "Cy"]
+  })
+}
+
+// It would come back with no tick, and a second visit would be a second dose of insulin.
+test "a visit that was ticked off and then dropped from the trip can't be added again" {
+  play(() => {
+    cast = Cast.confirmed()
+    scenarios.wait(34h + 30m)  // It's now 19:30 on Tuesday.
+    cast.bo.send(Server.diary.tick_off(cast.trip_id, evening(2), ""))
+    from_then = Details { ..biscuit(), last_visit_time: clock_time("19:30") }
+    revise(cast, from_then)
+    revise(cast, Details { ..from_then, final_part: :evening })
+    scenarios.kill()
+    scenarios.start([])
+    expect revise(cast, biscuit()) fails e
+      and e.message.starts_with("The visit on Tuesday evening, March 2 has been made")
+    expect cast.bookings() == ["Cy 08:30", "Bo 20:00", "Cy 07:45", "- 19:45"]
+  })
+}
+
+test "a visit that was dropped before anyone had made it can be added again" {
+  play(() => {
+    cast = Cast.confirmed()
+    scenarios.wait(34h + 30m)
+    revise(cast, Details { ..biscuit(), last_visit_time: clock_time("19:30") })
+    revise(cast, biscuit())
+    expect cast.bookings() == ["- 19:30", "Cy 08:30", "Bo 20:00", "Cy 07:45"]
   })
 }
 
