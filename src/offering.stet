@@ -58,6 +58,8 @@ spec fn Rota.keeps_others(self, before: Rota, friend_id: Str) -> Bool {
 }
 
 fn Visit.withdraw(edit self, friend_id: Str) {
+  proved require @report is none
+
   if @helper_id == friend_id { @helper_id = none }
   if @picked_id == friend_id { @picked_id = none }
   _ = @offers.swap_remove(friend_id)

@@ -127,7 +127,7 @@ fn Visit.confirmed_at(self, time: Minute, now: Minute) -> Visit {
   proved require if @pick(now) is some((_, window)) {
     window.has(time)
   } else {
-    @helper_id is none or time == @time
+    time == @time or (@helper_id is none and @hours.has(time))
   }
 
   helper_id = if @pick(now) is some((id, _)) { some(id) } else { copy @helper_id }

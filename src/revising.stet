@@ -24,24 +24,27 @@ pub fn Rota.revise(edit self, terms: Terms, now: Minute) {
     )
   }
 
-  visits = terms.slots.map(((slot, hours)) => @carried_over(slot, hours))
-  needs = visits.map(visit => {
-    is_new = not @visits.any(it => it.slot == visit.slot)
-    if is_new {
-      Need { window: still_ahead(visit.hours, now) }
-    } else {
-      @need_without_pick(visit, now)
-    }
+  needs = terms.slots.map(((slot, hours)) => match @find(slot) {
+    some(visit) => @need_without_pick(visit, now)
+    none => Need { window: still_ahead(hours, now) }
   })
 
   times = Run { start: terms.last_visit, limits: terms.limits, needs }.find_times()
-  if visits.get(times.size) is some(stuck) { fail calls.invalid(why_not(stuck)) }
+  if terms.slots.get(times.size) is some((stuck, _)) { fail calls.invalid(@why_not(stuck)) }
+
+  visits = List.filled_by(times.size, i => {
+    (slot, hours) = terms.slots[i]
+    match @find(slot) {
+      some(visit) => Visit { ..visit, time: times[i] }
+      none => Visit { slot, hours, time: times[i] }
+    }
+  })
 
   self = Rota {
     last_visit: terms.last_visit,
     limits: terms.limits,
-    visits: List.filled_by(times.size, i => Visit { ..visits[i], time: times[i] }),
     is_confirmed: @is_confirmed and visits.any(visit => @is_held(visit, now)),
+    visits,
     dropped_ticks: @dropped_ticks + @ticks_outside(terms),
   }
 }
@@ -51,16 +54,11 @@ fn Rota.ticks_outside(self, terms: Terms) -> List<Slot> {
   made.filter(slot => not terms.slots.any(((kept, _)) => kept == slot))
 }
 
-// A new visit's time is a stand-in, which `revise` replaces.
-fn Rota.carried_over(self, slot: Slot, hours: Window) -> Visit {
-  @visits.first_where(it => it.slot == slot) else Visit { slot, hours, time: hours.until }
-}
-
-fn why_not(stuck: Visit) -> Text {
-  if stuck.helper_id is none {
-    "{stuck.slot.label()} can't work: with those gaps, its visit would be in the past or in another part of the day. Check the last visit and the gaps."
+fn Rota.why_not(self, stuck: Slot) -> Text {
+  if @find(stuck)?.helper_id is none {
+    "{stuck.label()} can't work: with those gaps, its visit would be in the past or in another part of the day. Check the last visit and the gaps."
   } else {
-    "The confirmed time on {stuck.slot.label()} wouldn't be within the limits. Reopen the plan first, or if that visit has been made, enter it as the last visit."
+    "The confirmed time on {stuck.label()} wouldn't be within the limits. Reopen the plan first, or if that visit has been made, enter it as the last visit."
   }
 }
 
@@ -76,6 +74,8 @@ pub fn Rota.reopen(edit self, now: Minute) {
 fn Visit.is_ahead(self, now: Minute) -> Bool { now < @time and not @is_over(now) }
 
 fn Visit.release(edit self) {
+  proved require @report is none
+
   if @picked_id is none { @picked_id = @helper_id }
   @helper_id = none
 }

@@ -29,6 +29,11 @@ pub type Visit {
   claim if @helper_id is some(id) {
     @offers.get(id) is some(window) and window.from <= @time <= window.until
   }
+  // Its time and its offers are in its own half day.
+  claim @hours.from <= @time <= @hours.until
+  claim every _, window in @offers { @hours.from <= window.from and window.until <= @hours.until }
+  // Whoever made a visit stays on it.
+  claim if @report is not none { @helper_id is not none }
 
 pub type Rota {
   pub readonly last_visit: Minute,  // The owner's last one before leaving.
@@ -44,17 +49,32 @@ pub type Rota {
     gap = @visits[i].time - if i == 0 { @last_visit } else { @visits[i - 1].time }
     @limits.shortest <= gap <= @limits.longest
   }
+  // Each half day has one visit.
+  claim every i, visit in @visits { visit.slot.number() == @visits[0].slot.number() + i }
+  // A visit that has been made doesn't come back as a new one.
+  // allow(slow-guard): A trip has up to 120 visits, and only two a day can be ticked off.
+  claim every visit in @visits { not @dropped_ticks.has(visit.slot) }
+  // A helper's time is always shown, since the screens hide times until the plan is confirmed.
+  claim every visit in @visits { @is_confirmed or visit.helper_id is none }
 
 pub Visit is store.Row
 pub Rota is store.Row
 
 // What the owner asks for. Each slot comes with its hours.
 pub data Terms { last_visit: Minute, limits: Limits, slots: List<(Slot, Window)> }
+  where every i, (slot, _) in slots { slot.number() == slots[0].0.number() + i }
 
 // Nobody can offer, withdraw or be picked for a visit that's over.
-pub fn Visit.is_over(self, now: Minute) -> Bool { @report is not none or @hours.until < now }
+pub fn Visit.is_over(self, now: Minute) -> Bool {
+  // The other claims rely on this, so only this one would notice a mistake in it.
+  claim result == not (@report is none and now <= @hours.until)
+
+  @report is not none or @hours.until < now
+}
 
 pub fn Rota.visit(self, slot: Slot) -> read Visit { @visits[@index_of(slot)] }
+
+fn Rota.find(self, slot: Slot) -> read Visit? { @visits.first_where(visit => visit.slot == slot) }
 
 fn Rota.index_of(self, slot: Slot) -> Int {
   @visits.find_where(visit => visit.slot == slot)
