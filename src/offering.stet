@@ -3,7 +3,34 @@ part of rota
 
 // Adds this friend's offer, or replaces the one that they had made.
 pub fn Rota.offer(edit self, friend_id: Str, slot: Slot, window: Window, now: Minute) {
+  claim succeeds == any was in old @visits {
+    was.slot == slot
+      and not was.is_over(now)
+      and was.hours.from <= window.from <= window.until <= was.hours.until
+      and now <= window.until
+      and (was.helper_id != friend_id or window.from <= was.time <= window.until)
+  }
+
+  claim @differs_only_in_offers(old self, friend_id)
+  claim every i, was in old @visits {
+    @visits[i].offers.get(friend_id)
+      == if succeeds and was.slot == slot { some(window) } else { was.offers.get(friend_id) }
+  }
+
   @visits[@open_index(slot, now)].offer(friend_id, window, now)
+}
+
+pub spec fn Rota.differs_only_in_offers(self, before: Rota, friend_id: Str) -> Bool {
+  @has_frame_of(before) and every i, was in before.visits {
+    visit = @visits[i]
+    visit.booking() == was.booking()
+      and visit.picked_id == was.picked_id
+      and visit.has_others_offers_of(was, friend_id)
+  }
+}
+
+spec fn Visit.has_others_offers_of(self, was: Visit, friend_id: Str) -> Bool {
+  every id: Text { id == friend_id or @offers.get(id) == was.offers.get(id) }
 }
 
 fn Visit.offer(edit self, friend_id: Str, window: Window, now: Minute) {
@@ -37,12 +64,30 @@ pub fn Rota.withdraw(edit self, friend_id: Str, slot: Slot, now: Minute) {
     any visit in @visits { visit.slot == slot and visit.helper_id != friend_id }
   }
 
+  claim succeeds == any was in old @visits { was.slot == slot and not was.is_over(now) }
+  claim @has_frame_of(old self)
+  claim every i, was in old @visits {
+    if succeeds and was.slot == slot {
+      @visits[i].is_without(friend_id, was)
+    } else {
+      identical(@visits[i], was)
+    }
+  }
+
   @visits[@open_index(slot, now)].withdraw(friend_id)
 }
 
 // The visits that are over stay as a record of who came.
 pub fn Rota.withdraw_from_all(edit self, friend_id: Str, now: Minute) {
   claim @keeps_others(old self, friend_id)
+  claim @has_frame_of(old self)
+  claim every i, was in old @visits {
+    if was.is_over(now) {
+      identical(@visits[i], was)
+    } else {
+      @visits[i].is_without(friend_id, was)
+    }
+  }
 
   for edit visit in @visits {
     if not visit.is_over(now) { visit.withdraw(friend_id) }
@@ -55,6 +100,15 @@ spec fn Rota.keeps_others(self, before: Rota, friend_id: Str) -> Bool {
     @visits[i].time == was.time
       and (was.helper_id == friend_id or @visits[i].helper_id == was.helper_id)
   }
+}
+
+// This friend's offer, pick and confirmation have gone, and nothing else has changed.
+pub spec fn Visit.is_without(self, friend_id: Str, was: Visit) -> Bool {
+  (@slot, @hours, @time, @report) == (was.slot, was.hours, was.time, was.report)
+    and @helper_id == (if was.helper_id == friend_id { none } else { was.helper_id })
+    and @picked_id == (if was.picked_id == friend_id { none } else { was.picked_id })
+    and not @offers.has(friend_id)
+    and @has_others_offers_of(was, friend_id)
 }
 
 fn Visit.withdraw(edit self, friend_id: Str) {
@@ -73,6 +127,16 @@ pub fn Visit.can_be_ticked_off(self, friend_id: Str, now: Minute) -> Bool {
 }
 
 pub fn Rota.tick_off(edit self, friend_id: Str, slot: Slot, note: ReportNote, now: Minute) {
+  claim succeeds == any was in old @visits {
+    was.slot == slot and was.helper_id == friend_id and was.report is none and was.time - 60 <= now
+  }
+
+  claim @has_frame_of(old self)
+  claim every i, was in old @visits {
+    report = if succeeds and was.slot == slot { some(Report { at: now, note }) } else { was.report }
+    identical(@visits[i], Visit { ..was, report })
+  }
+
   @visits[@index_of(slot)].tick_off(friend_id, note, now)
 }
 

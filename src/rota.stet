@@ -72,6 +72,21 @@ pub fn Visit.is_over(self, now: Minute) -> Bool {
   @report is not none or @hours.until < now
 }
 
+// What a helper has been promised, and whether they've come.
+pub spec fn Visit.booking(self) -> (Slot, Window, Minute, Text?, Report?) {
+  (@slot, @hours, @time, @helper_id, @report)
+}
+
+// Only what's inside the visits may differ.
+pub spec fn Rota.has_frame_of(self, before: Rota) -> Bool {
+  @has_terms_of(before) and @is_confirmed == before.is_confirmed
+}
+
+pub spec fn Rota.has_terms_of(self, before: Rota) -> Bool {
+  (@last_visit, @limits, @visits.size) == (before.last_visit, before.limits, before.visits.size)
+    and @dropped_ticks == before.dropped_ticks
+}
+
 pub fn Rota.visit(self, slot: Slot) -> read Visit { @visits[@index_of(slot)] }
 
 fn Rota.find(self, slot: Slot) -> read Visit? { @visits.first_where(visit => visit.slot == slot) }

@@ -40,6 +40,11 @@ pub fn Trip.add_friend(edit self, id: Str, email: Str) {
 }
 
 pub fn Trip.remove_friend(edit self, id: Str, now: Minute) {
+  claim not @friends.has(id)
+  claim every visit in @rota.visits {
+    visit.is_over(now) or (visit.helper_id != id and not visit.offers.has(id))
+  }
+
   @friends.retain((other, _) => other != id)
   @rota.withdraw_from_all(id, now)
 }
