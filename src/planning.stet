@@ -3,26 +3,73 @@ part of rota
 
 // A pick changes nobody's time until it's confirmed. None takes the pick back.
 pub fn Rota.pick(edit self, slot: Slot, friend_id: Text?, now: Minute) {
+  claim succeeds == any was in old @visits {
+    was.slot == slot
+      and if friend_id is some(id) { was.can_go_to(id, now) } else { not was.is_over(now) }
+  }
+
+  claim @has_frame_of(old self)
+  claim every i, was in old @visits {
+    picked_id = if succeeds and was.slot == slot { friend_id } else { was.picked_id }
+    identical(@visits[i], Visit { ..was, picked_id })
+  }
+
   @visits[@open_index(slot, now)].set_pick(friend_id, now)
 }
 
 fn Visit.set_pick(edit self, friend_id: Text?, now: Minute) {
+  if friend_id is some(id) {
+    if not @offers.has(id) { fail calls.invalid("That offer has been withdrawn.") }
+    if not @can_go_to(id, now) { fail calls.invalid("That time has passed.") }
+  }
+
   @picked_id = friend_id
-  id = friend_id else return
-  if not @offers.has(id) { fail calls.invalid("That offer has been withdrawn.") }
-  if not @can_go_to(id, now) { fail calls.invalid("That time has passed.") }
 }
 
 // The picked friend and their window, unless it's too late for them.
 pub fn Visit.pick(self, now: Minute) -> (Text, Window)? {
+  claim match result {
+    some((id, window)) => @picked_id == id and @offers.get(id) == window and @can_go_to(id, now)
+    none => not (@picked_id is some(id) and @can_go_to(id, now))
+  }
+
   id = try @picked_id
   if @can_go_to(id, now) { (id, @offers[id]) } else { none }
 }
 
 // A helper whose time has come may have been already, so they can't be given a second one.
 pub fn Visit.can_go_to(self, friend_id: Str, now: Minute) -> Bool {
+  claim result
+    == (@offers.get(friend_id) is some(offer)
+      and not (@is_over(now) or offer.until < now or (@helper_id == friend_id and @time < now)))
+
   window = @offers.get(friend_id) else return false
   not @is_over(now) and now <= window.until and (@helper_id != friend_id or now <= @time)
+}
+
+// Whether the first `times.size` visits could be given these times. This is the brief's rule, in
+// terms of offers and picks, and shares no code with the search or with the needs below.
+pub spec fn Rota.fits(self, times: [Minute], now: Minute) -> Bool {
+  @keeps_gaps(times) and every i, time in times {
+    visit = @visits[i]
+    if visit.pick(now) is some((_, offer)) {
+      offer.from <= time <= offer.until and now <= time
+    } else if visit.helper_id is not none or (@is_confirmed and visit.time < now) {
+      time == visit.time
+    } else {
+      visit.hours.from <= time <= visit.hours.until and now <= time
+    }
+  }
+}
+
+pub spec fn Rota.keeps_gaps(self, times: [Minute]) -> Bool {
+  times.size <= @visits.size and every i, time in times {
+    @limits.shortest <= time - (if i == 0 { @last_visit } else { times[i - 1] }) <= @limits.longest
+  }
+}
+
+pub spec fn Rota.can_time(self, count: Int, now: Minute) -> Bool {
+  any times: List<Minute> { times.size >= count and @fits(times, now) }
 }
 
 // Whether its time stays as it is: someone is expecting to come then, or it has already passed.
@@ -46,17 +93,30 @@ fn Rota.wish(self, visit: Visit) -> Minute? {
 }
 
 fn Rota.run(self, now: Minute) -> Run {
+  claim every times: List<Minute> { result.accepts(times) == @fits(times, now) }
+
   Run { start: @last_visit, limits: @limits, needs: @visits.map(visit => @need(visit, now)) }
 }
 
 // The times that confirming would give. The list stops short at the first visit that can't work.
-pub fn Rota.proposed_times(self, now: Minute) -> List<Minute> { @run(now).find_times() }
+pub fn Rota.proposed_times(self, now: Minute) -> List<Minute> {
+  claim @fits(result, now) and not @can_time(result.size + 1, now)
+
+  @run(now).find_times()
+}
 
 // A visit that can't work. After the visits before it, the limits make it `due` at some time when
 // it isn't `possible`.
 pub data Snag { index: Int, due: Window, possible: Window }
 
 pub fn Rota.first_snag(self, now: Minute) -> Snag? {
+  claim match result {
+    some(snag) => 0 <= snag.index < @visits.size
+      and @can_time(snag.index, now)
+      and not @can_time(snag.index + 1, now)
+    none => @can_time(@visits.size, now)
+  }
+
   run = @run(now)
   index = run.find_times().size
   need = try run.needs.get(index)
@@ -77,7 +137,16 @@ pub fn Rota.room_for(self, index: Int, now: Minute) -> Window? {
 // Gives each picked friend their time. A first plan needs a pick for every visit. After that a
 // visit may stay uncovered, so that one gap doesn't hold up the filling of another.
 pub fn Rota.confirm(edit self, now: Minute) {
-  claim @visits.size == old @visits.size
+  claim @has_terms_of(old self)
+  claim if fails { identical(self, old self) } else { @is_confirmed }
+
+  // Each picked friend gets their visit, at the time that was proposed.
+  claim if succeeds {
+    every i, was in old @visits {
+      @visits[i].is_confirmed_from(was, now)
+        and @visits[i].time == (old self).proposed_times(now)[i]
+    }
+  }
 
   // Nobody's time moves unless the owner has picked again for their visit.
   claim every i, was in old @visits {
@@ -104,10 +173,14 @@ pub fn Rota.confirm(edit self, now: Minute) {
     every visit in @visits { visit.helper_id is not none }
   }
 
-  // With every visit picked, a plan is only refused if no times at all would fit it.
-  spec run = old @run(now)
-  claim if fails and (old @visits).all(visit => visit.pick(now) is not none) {
-    every times: List<Minute> { not (run.accepts(times) and times.size == @visits.size) }
+  // A plan is only refused if no times at all would fit it, or it's the first and lacks a pick.
+  claim succeeds
+    == (old @can_time(@visits.size, now)
+      and (old @is_confirmed or every was in old @visits { was.pick(now) is not none }))
+
+  // Replacements who fit between the times as they stand are accepted, whatever stays uncovered.
+  claim every times: List<Minute> {
+    if old @is_confirmed and (old self).moves_only_picks(times, now) { succeeds }
   }
 
   if not @is_confirmed and @visits.first_where(it => it.pick(now) is none) is some(unpicked) {
@@ -121,6 +194,26 @@ pub fn Rota.confirm(edit self, now: Minute) {
 
   @visits = List.filled_by(times.size, i => @visits[i].confirmed_at(times[i], now))
   @is_confirmed = true
+}
+
+pub spec fn Visit.is_confirmed_from(self, was: Visit, now: Minute) -> Bool {
+  (@slot, @hours, @report) == (was.slot, was.hours, was.report)
+    and identical(@offers, was.offers)
+    and @picked_id is none
+    and if was.pick(now) is none {
+      @helper_id == was.helper_id and (was.helper_id is none or @time == was.time)
+    } else {
+      @helper_id == was.picked_id and @time >= now
+    }
+}
+
+spec fn Rota.moves_only_picks(self, times: [Minute], now: Minute) -> Bool {
+  times.size == @visits.size and @keeps_gaps(times) and every i, visit in @visits {
+    match visit.pick(now) {
+      some((_, offer)) => offer.from <= times[i] <= offer.until and now <= times[i]
+      none => times[i] == visit.time
+    }
+  }
 }
 
 fn Visit.confirmed_at(self, time: Minute, now: Minute) -> Visit {

@@ -93,6 +93,14 @@ fn booking(db: State, friend_id: Str, time: WallTime) -> Booking {
 }
 
 fn problem(db: State, trip: Trip, now: Minute) -> Problem? {
+  // The owner is shown a problem just when the picks can't fit, and it's at the first such visit.
+  claim match result {
+    some(shown) => any i, visit in trip.rota.visits {
+      visit.slot == shown.slot and trip.rota.can_time(i, now) and not trip.rota.can_time(i + 1, now)
+    }
+    none => trip.rota.can_time(trip.rota.visits.size, now)
+  }
+
   snag = try trip.rota.first_snag(now)
   (visit, clock) = (trip.rota.visits[snag.index], trip.clock())
   cause: Cause = if snag.due.until < now or snag.possible.until < now {
