@@ -3,6 +3,10 @@ part of rota
 
 // Fails if no offers could ever fit these terms.
 pub fn Rota.new(terms: Terms, now: Minute) -> Rota {
+  claim if succeeds {
+    result.follows(terms) and result.visits.all(visit => visit.is_blank())
+  }
+
   var rota = Rota { last_visit: terms.last_visit, limits: terms.limits, visits: [] }
   rota.revise(terms, now)
   rota
@@ -16,6 +20,25 @@ pub fn Rota.revise(edit self, terms: Terms, now: Minute) {
     visit.helper_id is none or any was in old @visits {
       was.slot == visit.slot and was.helper_id == visit.helper_id and was.time == visit.time
     }
+  }
+
+  claim if fails { identical(self, old self) } else { @follows(terms) }
+  claim every visit in @visits {
+    every was in old @visits {
+      if was.slot == visit.slot { visit.is_carried_over_from(was) }
+    }
+  }
+
+  claim every visit in @visits {
+    visit.is_blank() or any was in old @visits { was.slot == visit.slot }
+  }
+
+  // No tick is ever forgotten.
+  claim every slot in old @dropped_ticks { @dropped_ticks.has(slot) }
+  claim every was in old @visits {
+    was.report is none
+      or @dropped_ticks.has(was.slot)
+      or any visit in @visits { visit.slot == was.slot }
   }
 
   if terms.slots.first_where(((slot, _)) => @dropped_ticks.has(slot)) is some((made, _)) {
@@ -40,6 +63,7 @@ pub fn Rota.revise(edit self, terms: Terms, now: Minute) {
     }
   })
 
+  prove every i, (slot, _) in terms.slots { visits[i].slot == slot }
   self = Rota {
     last_visit: terms.last_visit,
     limits: terms.limits,
@@ -49,7 +73,30 @@ pub fn Rota.revise(edit self, terms: Terms, now: Minute) {
   }
 }
 
+// It has these limits, and a visit for just these slots.
+pub spec fn Rota.follows(self, terms: Terms) -> Bool {
+  (@last_visit, @limits, @visits.size) == (terms.last_visit, terms.limits, terms.slots.size)
+    and every i, visit in @visits { visit.slot == terms.slots[i].0 }
+}
+
+// Nothing has changed, except perhaps a time that nobody was confirmed for.
+pub spec fn Visit.is_carried_over_from(self, was: Visit) -> Bool {
+  (@hours, @picked_id, @helper_id, @report) == (was.hours, was.picked_id, was.helper_id, was.report)
+    and identical(@offers, was.offers)
+    and (@helper_id is none or @time == was.time)
+}
+
+pub spec fn Visit.is_blank(self) -> Bool {
+  @offers.is_empty() and @picked_id is none and @helper_id is none and @report is none
+}
+
 fn Rota.ticks_outside(self, terms: Terms) -> List<Slot> {
+  claim every visit in @visits {
+    visit.report is none
+      or result.has(visit.slot)
+      or any (slot, _) in terms.slots { slot == visit.slot }
+  }
+
   made = @visits.filter(visit => visit.report is not none).map(visit => visit.slot)
   made.filter(slot => not terms.slots.any(((kept, _)) => kept == slot))
 }
@@ -62,8 +109,25 @@ fn Rota.why_not(self, stuck: Slot) -> Text {
   }
 }
 
-// Takes back each confirmed time that's still ahead, and keeps its helper as the pick.
+// Takes back each confirmed time that's still ahead, and keeps its helper as the pick, unless the
+// owner has already picked someone.
 pub fn Rota.reopen(edit self, now: Minute) {
+  claim succeeds == old @is_confirmed
+  claim @has_terms_of(old self)
+  claim every i, was in old @visits {
+    if succeeds and was.report is none and now < was.time {
+      picked_id = if was.picked_id is none { was.helper_id } else { was.picked_id }
+      identical(@visits[i], Visit { ..was, picked_id, helper_id: none })
+    } else {
+      identical(@visits[i], was)
+    }
+  }
+
+  // The plan only stays confirmed if it's under way.
+  claim if succeeds {
+    @is_confirmed == any was in old @visits { was.report is not none or was.time <= now }
+  }
+
   if not @is_confirmed { fail calls.invalid("This plan isn't confirmed.") }
   @is_confirmed = @visits.any(visit => not visit.is_ahead(now))
   for edit visit in @visits {
