@@ -4,3 +4,20 @@ pub fn with_first_time(rota: Rota, shift: Int) -> Rota {
   shifted.visits[0].time += shift
   shifted
 }
+
+// These make other changes that no mutation would, to the first visit or to the whole rota.
+pub fn with_first_helper(rota: Rota, helper_id: Text?) -> Rota {
+  var changed = copy rota
+  changed.visits[0].helper_id = helper_id
+  changed
+}
+
+pub fn with_first_report(rota: Rota, report: Report?) -> Rota {
+  var changed = copy rota
+  changed.visits[0].report = report
+  changed
+}
+
+pub fn with_dropped_ticks(rota: Rota, dropped_ticks: List<Slot>) -> Rota {
+  Rota { ..rota, dropped_ticks }
+}

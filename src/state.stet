@@ -8,6 +8,7 @@ import server/members
 import server/private_rows { Private }
 import server/saved_state
 import server/store
+import ./home_clock { minute_of }
 import ./notices
 import ./spacing { Minute }
 import ./trip { LongText, Trip }
@@ -86,6 +87,30 @@ pub State is saved_state.Stored {
     })
 
     tx.guard_rule("nobody makes or changes an offer in someone else's name", only_own_offers)
+
+    only_own_joining = trips.all_changes(before.trips, (_, old_trip, new_trip) => {
+      trip = new_trip else return true
+      trip_rules.invents_no_friends(tx.user_id, old_trip, trip)
+    })
+
+    tx.guard_rule("nobody puts someone else on a trip", only_own_joining)
+
+    bookings_stand = trips.all_changes(before.trips, (_, old_trip, new_trip) => {
+      trip = new_trip else return true
+      trip_rules.keeps_bookings(tx.user_id, old_trip, trip, minute_of(tx.now))
+    })
+
+    tx.guard_rule(
+      "a confirmed visit changes only by a pick, a withdrawal or a reopening",
+      bookings_stand,
+    )
+
+    ticks_stand = trips.all_changes(before.trips, (_, old_trip, new_trip) => {
+      trip = new_trip else return true
+      trip_rules.keeps_ticks(tx.user_id, old_trip, trip)
+    })
+
+    tx.guard_rule("only its helper ticks off a visit, and it's never planned again", ticks_stand)
 
     only_own_entries = entries.all_changes(before.entries, (id, _, _) => {
       (before.trips.get(id)?.owner_id else trips.get(id)?.owner_id else "") == tx.user_id

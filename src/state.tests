@@ -1,8 +1,12 @@
 // These tests break each rule on purpose. The mutations never do, so nothing else would notice if
 // one were weakened.
-import ./examples { evening, saved_trip }
-import ./rota { with_first_time }
+import ./examples { biscuit, clock_time, evening, saved_trip }
+import ./home_clock { HomeClock }
+import ./rota {
+  Report, Rota, with_dropped_ticks, with_first_helper, with_first_report, with_first_time,
+}
 import ./spacing { Window }
+import ./trip_details { Details }
 
 // Bo is confirmed for all of Ann's visits, and Cy has offered the first.
 fn sample_trip() -> Trip {
@@ -22,10 +26,28 @@ fn offer_first_evening(edit trip: Trip, friend_id: Str) {
   trip.rota.offer(friend_id, evening(2), trip.rota.visits[0].hours, 0)
 }
 
-fn is_allowed(user_id: Str, make_edit: fn(edit State)) -> Bool {
+// The same, with the first visit picked again.
+fn trip_with_pick(friend_id: Text) -> Trip {
+  var trip = sample_trip()
+  trip.rota.pick(evening(2), friend_id, 0)
+  trip
+}
+
+fn ticked_trip() -> Trip {
+  var trip = trip_with_pick("cy")
+  trip.rota.tick_off("bo", evening(2), "", trip.rota.visits[0].time)
+  trip
+}
+
+fn is_allowed(
+  user_id: Str,
+  make_edit: fn(edit State),
+  saved: Trip? = none,
+  now: Minute = 0,
+) -> Bool {
   var before = State {}
-  before.trips.put("trip", sample_trip())
-  var after = copy before, tx = saved_state.fake_tx(user_id, Moment.epoch())
+  before.trips.put("trip", saved else sample_trip())
+  var after = copy before, tx = saved_state.fake_tx(user_id, Moment.from_seconds(now * 60))
   make_edit(edit after)
   saved_state.run_rules(before, after, edit tx)
   tx.broken_rule is none
@@ -35,6 +57,10 @@ fn may_change(user_id: Str, change: fn(edit Trip) fails calls.CallError) -> Bool
   var trip = sample_trip()
   change(edit trip)
   is_allowed(user_id, db => db.trips.put("trip", trip))
+}
+
+fn may_save(user_id: Str, saved: Trip, rota: Rota, now: Minute = 0) -> Bool {
+  is_allowed(user_id, db => db.trips.put("trip", Trip { ..saved, rota }), saved: saved, now: now)
 }
 
 test "nobody sets someone else's name" {
@@ -59,18 +85,65 @@ test "only the owner changes a trip, picks, reopens or deletes" {
   expect is_allowed(user_id, db => db.trips.remove("trip")) == is_owner
 }
 
-test "a friend withdraws or ticks off only their own visit" {
-  user_id = each("bo", "cy")
+test "only its helper withdraws from a visit or ticks it off" {
+  user_id = each("ann", "bo", "cy")
   now = sample_trip().rota.visits[0].time
   expect may_change(user_id, trip => trip.rota.withdraw("bo", evening(2), 0)) == (user_id == "bo")
   expect may_change(user_id, trip => trip.rota.tick_off("bo", evening(2), "", now))
     == (user_id == "bo")
 }
 
-test "a friend can't move a time, even within the limits" {
-  user_id = each("ann", "bo")
-  expect may_change(user_id, trip => { trip.rota = with_first_time(trip.rota, 10) })
-    == (user_id == "ann")
+test "a friend can't move a time, and the owner can only after picking again" {
+  (user_id, is_picked) = (each("ann", "bo"), each(false, true))
+  trip = if is_picked { trip_with_pick("bo") } else { sample_trip() }
+  expect may_save(user_id, trip, with_first_time(trip.rota, 10)) == (user_id == "ann" and is_picked)
+}
+
+test "the owner gives a visit only to the friend who was picked, and only while it's ahead" {
+  (picked_id, minutes_late) = (each("bo", "cy"), each(0, 1))
+  trip = trip_with_pick(picked_id)
+  now = trip.rota.visits[0].time + minutes_late
+  expect may_save("ann", trip, with_first_helper(trip.rota, "cy"), now: now)
+    == (picked_id == "cy" and minutes_late == 0)
+}
+
+test "the owner can't take one helper off a visit, or reopen one whose time has come" {
+  trip = sample_trip()
+  expect not may_save("ann", trip, with_first_helper(trip.rota, none))
+
+  var reopened = copy trip.rota
+  reopened.reopen(0)
+  due = trip.rota.visits[0].time
+  expect may_save("ann", trip, reopened, now: due - 1)
+  expect not may_save("ann", trip, reopened, now: due)
+}
+
+test "a helper can't be taken off a visit whose half day has ended, even by themselves" {
+  trip = sample_trip()
+  (left, end) = (with_first_helper(trip.rota, none), trip.rota.visits[0].hours.until)
+  expect may_save("bo", trip, left, now: end) and not may_save("bo", trip, left, now: end + 1)
+}
+
+test "nobody changes a visit that has been ticked off" {
+  (user_id, trip) = (each("ann", "bo"), ticked_trip())
+  expect not may_save(user_id, trip, with_first_helper(trip.rota, "cy"))
+  expect not may_save(user_id, trip, with_first_report(trip.rota, none))
+  expect not may_save(user_id, trip, with_first_report(trip.rota, Report { at: 0, note: "Edited" }))
+}
+
+test "a tick that's dropped from the trip can't be forgotten" {
+  trip = ticked_trip()
+  var dropped = copy trip.rota
+  from_then = Details { ..biscuit(), last_visit_time: clock_time("19:00") }
+  dropped.revise(from_then.terms(HomeClock("UTC")), 0)
+  forgotten = with_dropped_ticks(dropped, [])
+  expect may_save("ann", trip, dropped) and not may_save("ann", trip, forgotten)
+  expect not may_save("ann", Trip { ..trip, rota: dropped }, forgotten)
+}
+
+test "nobody puts someone else on a trip" {
+  user_id = each("ann", "bo", "di")
+  expect may_change(user_id, trip => trip.add_friend("di", "")) == (user_id == "di")
 }
 
 test "nobody makes or changes an offer in someone else's name" {
@@ -82,7 +155,8 @@ test "not even the owner can save a time outside its window or the limits" {
   // Bo's window begins 30 minutes early, and the longest gap ends 60 minutes late.
   shift = each(-31, -30, 60, 61)
   is_valid = -30 <= shift <= 60
-  expect may_change("ann", trip => { trip.rota = with_first_time(trip.rota, shift) }) == is_valid
+  trip = trip_with_pick("bo")
+  expect may_save("ann", trip, with_first_time(trip.rota, shift)) == is_valid
 }
 
 test "only a trip's owner changes its entry instructions" {

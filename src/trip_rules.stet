@@ -1,6 +1,7 @@
 // What one change may do to a saved trip. `State.rules` tests these after every mutation. They
 // share no code with the mutations, so that one slip can't get past both.
 import ./rota { Rota, Visit }
+import ./spacing { Minute }
 import ./trip { Trip }
 
 pub fn keeps_windows_and_gaps(rota: Rota) -> Bool {
@@ -42,9 +43,63 @@ fn is_kept_or_given_up(friend_id: Str, before: Text?, after: Text?) -> Bool {
 // Whether everyone else's offers were already there. The owner may remove some, with their maker.
 pub fn invents_no_offers(user_id: Str, before: Trip?, after: Trip) -> Bool {
   after.rota.visits.all(visit => {
-    was = before?.rota.visits.first_where(it => it.slot == visit.slot)
+    was = earlier(before, visit)
     visit.offers.all((id, window) => id == user_id or was?.offers.get(id) == window)
   })
+}
+
+// Whether everyone else who is a friend already was one.
+pub fn invents_no_friends(user_id: Str, before: Trip?, after: Trip) -> Bool {
+  after.friends.all((id, _) => id == user_id or before?.friends.has(id) == true)
+}
+
+// Whether each visit's helper and confirmed time have been kept, or changed in one of the ways that
+// rules 5 and 6 allow. This binds the owner too. An edit may still drop a visit from the trip.
+pub fn keeps_bookings(user_id: Str, before: Trip?, after: Trip, now: Minute) -> Bool {
+  is_reopened =
+    after.rota.visits.all(it => it.helper_id is none or it.time <= now or it.report is not none)
+  after.rota.visits.all(visit => {
+    was = earlier(before, visit) else return visit.helper_id is none
+    if visit.helper_id is some(id) {
+      is_kept = was.helper_id == id and visit.time == was.time
+      return is_kept or (was.picked_id == id and now <= visit.time and now <= was.hours.until)
+    }
+
+    id = was.helper_id else return true
+    has_gone = id == user_id or not after.friends.has(id)
+    visit.time == was.time
+      and ((has_gone and now <= was.hours.until) or (is_reopened and now < was.time))
+  })
+}
+
+// Whether each tick is its helper's own, and every visit that had one is as it was or is remembered
+// as dropped.
+pub fn keeps_ticks(user_id: Str, before: Trip?, after: Trip) -> Bool {
+  are_unchanged = after.rota.visits.all(visit => {
+    was = earlier(before, visit) else return visit.report is none
+    if was.report is none { return visit.report is none or was.helper_id == user_id }
+    (visit.time, visit.helper_id, visit.report) == (was.time, was.helper_id, was.report)
+  })
+
+  trip = before else return are_unchanged
+  are_unchanged and forgets_no_tick(trip.rota, after.rota)
+}
+
+fn forgets_no_tick(before: Rota, after: Rota) -> Bool {
+  before.dropped_ticks.all(slot => after.dropped_ticks.has(slot))
+    and after.visits.all(visit => not after.dropped_ticks.has(visit.slot))
+    and before.visits.all(was => {
+      was.report is none
+        or after.dropped_ticks.has(was.slot)
+        or after.visits.any(visit => visit.slot == was.slot)
+    })
+}
+
+// The same visit before the change, unless it's new.
+fn earlier(before: Trip?, visit: Visit) -> read Visit? {
+  from before
+
+  before?.rota.visits.first_where(it => it.slot == visit.slot)
 }
 
 fn differs_only_at<T: Equal + Copy + Owned>(

@@ -11,6 +11,8 @@ test "no history breaks a rule, or changes a visit that has been made" (history:
     (actor, before, after) = (step.actor(), world.trip, next.trip)
     expect keeps_windows_and_gaps(after.rota) and invents_no_offers(actor, before, after)
     expect actor == "ann" or is_own_part(actor, before, after)
+    expect invents_no_friends(actor, before, after) and keeps_ticks(actor, before, after)
+    expect keeps_bookings(actor, before, after, world.now)
     for visit in after.rota.visits {
       if visit.report is not none and not made.has(visit.slot) { made[visit.slot] = visit }
       was = made.get(visit.slot) else continue
