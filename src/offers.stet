@@ -7,6 +7,7 @@ import ./home_clock { ClockTime, HomeClock, minute_of, WallTime, WallWindow }
 import ./rota { Visit }
 import ./spacing { Window }
 import ./state { State }
+import ./trip { Trip }
 
 // Offers the same hours on each of these days. If one is refused, they all are.
 export mutation make(
@@ -22,7 +23,11 @@ export mutation make(
   var trip = db.friends_trip(user, trip_id)
   clock = trip.clock()
   if dates.is_empty() { fail calls.invalid("Choose at least one day.") }
+  spec saved = trip
   for date in Set.of(dates) {
+    invariant identical(trip, Trip { ..saved, rota: trip.rota })
+    invariant trip.rota.differs_only_in_offers(saved.rota, user.id)
+
     window = Window { from: clock.typed_minute(date, from), until: clock.typed_minute(date, until) }
     trip.rota.offer(user.id, Slot { date, part }, window, minute_of(tx.now))
   }

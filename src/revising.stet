@@ -33,13 +33,7 @@ pub fn Rota.revise(edit self, terms: Terms, now: Minute) {
     visit.is_blank() or any was in old @visits { was.slot == visit.slot }
   }
 
-  // No tick is ever forgotten.
-  claim every slot in old @dropped_ticks { @dropped_ticks.has(slot) }
-  claim every was in old @visits {
-    was.report is none
-      or @dropped_ticks.has(was.slot)
-      or any visit in @visits { visit.slot == was.slot }
-  }
+  claim @remembers_ticks_of(old self)
 
   if terms.slots.first_where(((slot, _)) => @dropped_ticks.has(slot)) is some((made, _)) {
     fail calls.invalid(
@@ -83,7 +77,16 @@ pub spec fn Rota.follows(self, terms: Terms) -> Bool {
 pub spec fn Visit.is_carried_over_from(self, was: Visit) -> Bool {
   (@hours, @picked_id, @helper_id, @report) == (was.hours, was.picked_id, was.helper_id, was.report)
     and identical(@offers, was.offers)
-    and (@helper_id is none or @time == was.time)
+    and ((@helper_id is none and @report is none) or @time == was.time)
+}
+
+// Each visit that was ever ticked off is still in the trip, or is listed as dropped.
+pub spec fn Rota.remembers_ticks_of(self, before: Rota) -> Bool {
+  (every slot in before.dropped_ticks { @dropped_ticks.has(slot) }) and every was in before.visits {
+    was.report is none
+      or @dropped_ticks.has(was.slot)
+      or any visit in @visits { visit.slot == was.slot }
+  }
 }
 
 pub spec fn Visit.is_blank(self) -> Bool {

@@ -63,7 +63,8 @@ pub State is saved_state.Stored {
     State { names, trips, entries } = after
 
     only_own_name = names.all_changes(before.names, (id, _, _) => id == tx.user_id)
-    tx.guard_rule("nobody sets someone else's name", only_own_name)
+    kept_only_own_name = tx.keeps_rule("nobody sets someone else's name", only_own_name)
+    proved require kept_only_own_name
 
     only_own_trips = trips.all_new_values(before.trips, it => it.owner_id, id => id == tx.user_id)
     kept_only_own_trips =
@@ -76,41 +77,57 @@ pub State is saved_state.Stored {
         or (new_trip is some(trip) and trip_rules.is_own_part(tx.user_id, was, trip))
     })
 
-    tx.guard_rule(
+    kept_only_own_part = tx.keeps_rule(
       "a friend changes only their own part of a trip, and moves no time",
       only_own_part,
     )
+    proved require kept_only_own_part
 
     only_own_offers = trips.all_changes(before.trips, (_, old_trip, new_trip) => {
       trip = new_trip else return true
       trip_rules.invents_no_offers(tx.user_id, old_trip, trip)
     })
 
-    tx.guard_rule("nobody makes or changes an offer in someone else's name", only_own_offers)
+    kept_only_own_offers =
+      tx.keeps_rule("nobody makes or changes an offer in someone else's name", only_own_offers)
+    proved require kept_only_own_offers
 
     only_own_joining = trips.all_changes(before.trips, (_, old_trip, new_trip) => {
       trip = new_trip else return true
       trip_rules.invents_no_friends(tx.user_id, old_trip, trip)
     })
 
-    tx.guard_rule("nobody puts someone else on a trip", only_own_joining)
+    kept_only_own_joining = tx.keeps_rule("nobody puts someone else on a trip", only_own_joining)
+    proved require kept_only_own_joining
 
     bookings_stand = trips.all_changes(before.trips, (_, old_trip, new_trip) => {
       trip = new_trip else return true
       trip_rules.keeps_bookings(tx.user_id, old_trip, trip, minute_of(tx.now))
     })
 
-    tx.guard_rule(
+    kept_bookings_stand = tx.keeps_rule(
       "a confirmed visit changes only by a pick, a withdrawal or a reopening",
       bookings_stand,
     )
+    proved require kept_bookings_stand
 
     ticks_stand = trips.all_changes(before.trips, (_, old_trip, new_trip) => {
       trip = new_trip else return true
       trip_rules.keeps_ticks(tx.user_id, old_trip, trip)
     })
 
-    tx.guard_rule("only its helper ticks off a visit, and it's never planned again", ticks_stand)
+    kept_ticks_stand =
+      tx.keeps_rule("only its helper ticks off a visit, which then stays as it is", ticks_stand)
+    proved require kept_ticks_stand
+
+    ticks_are_remembered = trips.all_changes(before.trips, (_, old_trip, new_trip) => {
+      (some(was), some(trip)) = (old_trip, new_trip) else return true
+      trip_rules.forgets_no_tick(was.rota, trip.rota)
+    })
+
+    kept_ticks_are_remembered =
+      tx.keeps_rule("a visit that was made isn't dropped and added again", ticks_are_remembered)
+    proved require kept_ticks_are_remembered
 
     only_own_entries = entries.all_changes(before.entries, (id, _, _) => {
       (before.trips.get(id)?.owner_id else trips.get(id)?.owner_id else "") == tx.user_id

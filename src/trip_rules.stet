@@ -72,20 +72,24 @@ pub fn keeps_bookings(user_id: Str, before: Trip?, after: Trip, now: Minute) -> 
   })
 }
 
-// Whether each tick is its helper's own, and every visit that had one is as it was or is remembered
-// as dropped.
+// Whether each new tick is its helper's own, and every visit that had one is as it was.
 pub fn keeps_ticks(user_id: Str, before: Trip?, after: Trip) -> Bool {
-  are_unchanged = after.rota.visits.all(visit => {
+  after.rota.visits.all(visit => {
     was = earlier(before, visit) else return visit.report is none
     if was.report is none { return visit.report is none or was.helper_id == user_id }
     (visit.time, visit.helper_id, visit.report) == (was.time, was.helper_id, was.report)
   })
-
-  trip = before else return are_unchanged
-  are_unchanged and forgets_no_tick(trip.rota, after.rota)
 }
 
-fn forgets_no_tick(before: Rota, after: Rota) -> Bool {
+// Whether every visit that was ever ticked off is still in the trip, or is kept from coming back.
+pub fn forgets_no_tick(before: Rota, after: Rota) -> Bool {
+  // These are for the proofs of an edit, and of the changes that drop no visit.
+  claim if after.remembers_ticks_of(before) { result }
+  claim if after.has_terms_of(before)
+      and every i, was in before.visits { after.visits[i].slot == was.slot } {
+    result
+  }
+
   before.dropped_ticks.all(slot => after.dropped_ticks.has(slot))
     and after.visits.all(visit => not after.dropped_ticks.has(visit.slot))
     and before.visits.all(was => {
@@ -98,6 +102,12 @@ fn forgets_no_tick(before: Rota, after: Rota) -> Bool {
 // The same visit before the change, unless it's new.
 fn earlier(before: Trip?, visit: Visit) -> read Visit? {
   from before
+
+  claim if before is some(trip) {
+    every was in trip.rota.visits {
+      if was.slot == visit.slot { result is some(found) and identical(found, was) }
+    }
+  }
 
   before?.rota.visits.first_where(it => it.slot == visit.slot)
 }

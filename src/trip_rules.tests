@@ -13,6 +13,7 @@ test "no history breaks a rule, or changes a visit that has been made" (history:
     expect actor == "ann" or is_own_part(actor, before, after)
     expect invents_no_friends(actor, before, after) and keeps_ticks(actor, before, after)
     expect keeps_bookings(actor, before, after, world.now)
+      and forgets_no_tick(before.rota, after.rota)
     for visit in after.rota.visits {
       if visit.report is not none and not made.has(visit.slot) { made[visit.slot] = visit }
       was = made.get(visit.slot) else continue
