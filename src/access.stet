@@ -12,6 +12,8 @@ pub fn State.trip(self, user: User, id: Str) -> Trip {
 
 // The same for mail, which is sent when its reader isn't there.
 pub fn State.trip_for(self, user_id: Str, id: Str) -> Trip? {
+  claim if result is some(found) { found.owner_id == user_id or found.friends.has(user_id) }
+
   if @trips.get(id) is some(trip) and trip.includes(user_id) { trip } else { none }
 }
 
@@ -38,6 +40,8 @@ pub fn State.friends_trip(self, user: User, id: Str) -> Trip {
 
 // The trips that the user owns or has joined, each with its id.
 pub fn State.trips_of(self, user: User) -> List<(Text, Trip)> {
+  claim every (_, trip) in result { trip.owner_id == user.id or trip.friends.has(user.id) }
+
   @trips.all_with_key(it => it.person, user.id).to_list()
 }
 

@@ -76,3 +76,14 @@ test "only the owner sees the link and the addresses, or removes anyone" {
       and e.kind is :signed_out
   })
 }
+
+test "a helper's page is sent neither the link nor anyone else's address" with test_tabs {
+  play(() => {
+    cast = Cast.confirmed()
+    for path in ["/", cast.path()] {
+      received = cast.bo.open_tab(path).received_text()
+      expect received.contains("Biscuit") and not received.contains(cast.code())
+      expect not received.contains("ann@example.com") and not received.contains("cy@example.com")
+    }
+  })
+}

@@ -12,11 +12,20 @@ import server/earlier_pages
 import server/http
 import server/private_rows
 import server/saved_state
+import ./entry
+import ./notices
+import ./privacy
 import ./routes
 import ./state { database }
 
 // No other code can look inside the saved entry instructions.
 claim never uses private_rows.read_as except [state.State.entry_instructions]
+
+// Nor can any get them from that function but these two exports, which privacy.stet covers.
+claim never uses state.State.entry_instructions except [entry.instructions, entry.write]
+
+// Only mail gets a trip on someone's behalf. Everything else has to be given the signed-in user.
+claim never uses state.State.trip_for except [state.State.trip, notices.send_all]
 
 fn main() {
   system.private_file_modes()  // so that this machine's other users can't read what it saves

@@ -21,6 +21,10 @@ pub data TripIndexes { person: store.Index<Text>, invite_code: store.Index<Text>
 
 pub TripIndexes is store.Indexes<Text, Trip> {
   fn add_keys(edit self, _id: Text, trip: Trip) {
+    claim every id: Text {
+      @person.has(id) == (old @person.has(id) or trip.includes(id))
+    }
+
     @person.add(trip.owner_id)
     for friend_id, _ in trip.friends { @person.add(friend_id) }
     @invite_code.add_unique(trip.invite_code)
@@ -149,6 +153,9 @@ pub State is saved_state.Stored {
     checks.guard_rule("every confirmed time is inside its window and the limits", all_fit)
   }
 }
+
+// For claims, which have to speak of a trip whoever may see it.
+pub spec fn State.saved_trip(self, id: Str) -> Trip? { @trips.row(id) }
 
 pub fn State.add_trip(edit self, id: Str, take trip: Trip) { @trips.insert(id, trip) }
 pub fn State.save_trip(edit self, id: Str, take trip: Trip) { @trips.put(id, trip) }
