@@ -28,19 +28,76 @@ Notices is jobs.Queue {
 
 // This is called for every change to a saved trip. `after` is none if it has been deleted.
 pub fn queue(edit tx: Tx, trip_id: Str, before: Trip, after: Trip?) {
-  now = minute_of(tx.now)
-  is_withdrawal = tx.user_id != before.owner_id
-    and bookings(before, tx.user_id, now).any(((slot, _)) => is_uncovered(after, slot))
+  for user_id in recipients(tx.user_id, before, after, minute_of(tx.now)) {
+    Notices {}.add(edit tx, user_id, Notice { trip_id, cat: before.cat, user_id })
+  }
+}
 
-  for user_id in before.friends.keys() + [before.owner_id] {
-    is_affected = is_withdrawal or bookings(before, user_id, now) != bookings(after, user_id, now)
-    if is_affected and user_id != tx.user_id {
-      Notices {}.add(edit tx, user_id, Notice { trip_id, cat: before.cat, user_id })
+// Who has to be told of a change that `actor_id` has made.
+fn recipients(actor_id: Str, before: Trip, after: Trip?, now: Minute) -> List<Text> {
+  // Nobody comes at an old time, or fails to come at a new one, for want of being told.
+  claim every id, _ in before.friends {
+    id == actor_id
+      or result.has(id)
+      or (is_within(before, after, id, now) and is_within(after, before, id, now))
+  }
+
+  // When a helper gives up a visit, the owner and all the other friends are told.
+  claim every was in before.rota.visits {
+    if was.helper_id == actor_id
+        and actor_id != before.owner_id
+        and not was.is_over(now)
+        and after is some(trip)
+        and any visit in trip.rota.visits { visit.slot == was.slot and visit.helper_id is none } {
+      result.has(before.owner_id)
+        and every id, _ in before.friends { id == actor_id or result.has(id) }
+    }
+  }
+
+  claim every id in result { id == before.owner_id or before.friends.has(id) }
+
+  is_withdrawal = actor_id != before.owner_id
+    and bookings(before, actor_id, now).any(((slot, _)) => is_uncovered(after, slot))
+
+  (before.friends.keys() + [before.owner_id]).filter(id => {
+    id != actor_id and (is_withdrawal or has_news(before, after, id, now))
+  })
+}
+
+fn has_news(before: Trip, after: Trip?, id: Str, now: Minute) -> Bool {
+  claim result or (is_within(before, after, id, now) and is_within(after, before, id, now))
+
+  bookings(before, id, now) != bookings(after, id, now)
+}
+
+// Whether each visit that's still to be made by this helper in `part` is theirs in `whole` too, at
+// the same time.
+spec fn is_within(part: Trip?, whole: Trip?, id: Str, now: Minute) -> Bool {
+  trip = part else return true
+  every visit in trip.rota.visits {
+    if visit.helper_id == id and not visit.is_over(now) {
+      is_booked(whole, id, visit.slot, visit.time)
     }
   }
 }
 
+spec fn is_booked(trip: Trip?, id: Str, slot: Slot, time: Minute) -> Bool {
+  trip is some(it) and any visit in it.rota.visits {
+    visit.slot == slot and visit.time == time and visit.helper_id == id
+  }
+}
+
 fn bookings(trip: Trip?, user_id: Str, now: Minute) -> List<(Slot, Minute)> {
+  claim if trip is some(it) {
+    every visit in it.rota.visits {
+      if visit.helper_id == user_id and not visit.is_over(now) {
+        result.has((visit.slot, visit.time))
+      }
+    }
+  }
+
+  claim every (slot, time) in result { is_booked(trip, user_id, slot, time) }
+
   found = trip else return []
   own = found.rota.visits.filter(visit => visit.helper_id == user_id and not visit.is_over(now))
   own.map(visit => (visit.slot, visit.time))
