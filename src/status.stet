@@ -13,6 +13,11 @@ pub type Status =
 const minutes_until_overdue = 30
 
 pub fn of_visit(rota: Rota, index: Int, now: Minute) -> Status {
+  // On a confirmed plan, a visit with nobody coming always says so, and no other visit does.
+  spec shown = rota.visits[index]
+  claim (result is :uncovered | :missed) == (rota.is_confirmed and shown.helper_id is none)
+  claim if result is :missed { shown.time < now }
+
   visit = rota.visits[index]
   if visit.report is not none { return :done }
   if visit.helper_id is not none {
