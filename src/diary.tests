@@ -25,6 +25,16 @@ test "a late visit is flagged until its helper ticks it off, with a note" with t
   })
 }
 
+test "a visit isn't flagged until 30 minutes after its time" {
+  play(() => {
+    cast = Cast.confirmed()
+    wait(35h)
+    expect cast.row(cast.ann, evening(2)).status is :covered
+    wait(1m)
+    expect cast.row(cast.ann, evening(2)).status is :overdue
+  })
+}
+
 test "only its helper ticks off a visit, once, and at most an hour early" {
   play(() => {
     cast = Cast.confirmed()

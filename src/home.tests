@@ -2,6 +2,7 @@ import test_tabs { css }
 import server/scenarios { wait }
 import ./cast { Cast }
 import ./examples { biscuit, evening, march }
+import ./friends
 import ./main { play }
 import ./trip_details { Details }
 import ./trips
@@ -34,5 +35,26 @@ test "a helper's next visits are listed, and those that are over aren't" with te
     tab.close()
     wait(52h)
     expect cast.cy.send(Server.home.visits()).map(it => it.time.date) == [march(4)]
+  })
+}
+
+test "a trip that's under way counts only the uncovered visits that aren't over" {
+  play(() => {
+    cast = Cast.confirmed()
+    for slot in [evening(2), evening(3)] { cast.withdraw(cast.bo, slot) }
+    wait(39h)
+    expect cast.ann.send(Server.home.trips()).map(it => it.standing) == [Standing.uncovered(1)]
+  })
+}
+
+test "a helper's visits for two cats are listed together, soonest first" {
+  play(() => {
+    cast = Cast.confirmed()
+    details = Details { ..biscuit(), cat: "Pickle", final_date: march(2), final_part: :evening }
+    other = Cast { ..cast, trip_id: cast.ann.send(Server.trips.post(details, "UTC")) }
+    _ = cast.bo.send(Server.friends.accept(other.code()))
+    other.offer_and_pick("Bo", evening(2), "20:00-21:00")
+    other.confirm()
+    expect cast.bo.send(Server.home.visits()).map(it => it.cat) == ["Biscuit", "Pickle", "Biscuit"]
   })
 }

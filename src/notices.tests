@@ -92,6 +92,16 @@ test "a helper whose time moves is mailed the new one" {
   })
 }
 
+test "a helper whose visits are all over isn't told that they're canceled" {
+  play(() => {
+    cast = Cast.confirmed()
+    wait(63h)  // It's now midnight after Wednesday, and only Cy has a visit to come.
+    since = checkpoint()
+    cast.ann.send(Server.trips.delete(cast.trip_id, Seen.of(4)))
+    expect mail_to("cy", since).size == 1 and mail_to("bo", since).is_empty()
+  })
+}
+
 test "reopening tells the helpers, while offers and ticks mail nobody" {
   play(() => {
     (cast, since) = settled_cast()

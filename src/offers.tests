@@ -70,6 +70,7 @@ test "nobody offers hours that have passed" {
     wait(5h)
     expect cast.offer(cast.cy, evening(2), "17:00-23:59") fails e
       and e.message == "The visit on Tuesday evening, March 2 is over."
+    expect cast.board(cast.cy).rows.map(row => row.is_over) == [true, false, false, false]
   })
 }
 

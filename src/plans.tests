@@ -22,6 +22,7 @@ test "picks get exact times, and an earlier one shifts to reach a later window" 
     // Friends aren't shown a pick, or a time, that may still change.
     row = cast.row(cast.bo, evening(2))
     expect row.proposed is none and row.gap is none and not row.offers[0].is_picked
+    expect row.time is none and not row.offers[0].may_pick
     expect cast.board(cast.bo).proposal is none
   })
 }
@@ -64,6 +65,14 @@ test "friends are shown which times would fit, and which offers don't" with test
       == ["7:30–8:00 PM", "5:00–9:00 AM", "7:30–10:00 PM", "6:30–11:00 AM"]
     expect cast.row(cast.bo, evening(2)).offers.map(it => it.misses) == [true, false]
     expect tab.count(css(".misfit")) == 1
+  })
+}
+
+test "a visit that can't work takes away the room of the one before it, but not of earlier ones" {
+  play(() => {
+    cast = Cast()
+    cast.offer_and_pick("Bo", morning(4), "01:00-02:00")
+    expect cast.board(cast.bo).rows.map(row => row.room is not none) == [true, true, false, true]
   })
 }
 

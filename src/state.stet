@@ -165,6 +165,9 @@ pub fn State.save_entry(edit self, trip_id: Str, owner: User, instructions: Long
 }
 
 pub fn State.delete_trip(edit self, id: Str) {
+  // A door's code isn't kept for a trip that has gone.
+  claim @trips.row(id) is none and @entries.row(id) is none
+
   @trips.remove(id)
   @entries.remove(id)
 }

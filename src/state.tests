@@ -141,6 +141,11 @@ test "a tick that's dropped from the trip can't be forgotten" {
   expect not may_save("ann", Trip { ..trip, rota: dropped }, forgotten)
 }
 
+test "a friend can't keep a visit from being added to the trip" {
+  trip = sample_trip()
+  expect not may_save("bo", trip, with_dropped_ticks(trip.rota, [evening(4)]))
+}
+
 test "nobody puts someone else on a trip" {
   user_id = each("ann", "bo", "di")
   expect may_change(user_id, trip => trip.add_friend("di", "")) == (user_id == "di")

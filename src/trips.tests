@@ -84,6 +84,14 @@ test "a trip can be posted after the owner has left, or at the end of the calend
   })
 }
 
+test "a trip has up to 120 visits" {
+  final_date = march(2).plus_days(60) else never
+  longest = Details { ..biscuit(), final_date }
+  expect longest.terms(HomeClock("UTC")).slots.size == 120
+  expect Details { ..longest, final_part: :evening }.terms(HomeClock("UTC")) fails e
+    and e.message == "A trip can last up to 60 days."
+}
+
 test "an owner has at most 100 trips" {
   play(() => {
     (ann, posting) = (joined("Ann"), Server.trips.post(biscuit(), "UTC"))
@@ -189,8 +197,8 @@ test "the care notes can be changed after an unplanned visit has passed" {
   play(() => {
     cast = Cast()
     scenarios.wait(48h)
-    revise(cast, Details { ..biscuit(), care_notes: "3 units" })
-    expect cast.board(cast.bo).care_notes == "3 units"
+    revise(cast, Details { ..biscuit(), cat: "Biscotti", care_notes: "3 units" })
+    expect cast.board(cast.bo).care_notes == "3 units" and cast.board(cast.bo).cat == "Biscotti"
   })
 }
 
@@ -200,6 +208,14 @@ test "an edit from a screen that's out of date doesn't undo another" {
     revise(cast, Details { ..biscuit(), longest_gap: 12.5 })
     stale = Edit.of(biscuit(), Details { ..biscuit(), cat: "Sir Biscuit" })
     expect cast.ann.send(Server.trips.update(cast.trip_id, stale)) fails e
+      and e.code == "changed_elsewhere"
+  })
+}
+
+test "an owner is stopped from deleting a trip whose helpers they haven't seen" {
+  play(() => {
+    cast = Cast.confirmed()
+    expect cast.ann.send(Server.trips.delete(cast.trip_id, Seen.of(0))) fails e
       and e.code == "changed_elsewhere"
   })
 }
