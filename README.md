@@ -9,16 +9,41 @@ An owner posts a trip and sends its link to friends, who offer a window for any 
     stet prove          # proves the claims
 
 ## What's proved
+**Times**
 - Every confirmed time lies inside its helper's saved window, and within the owner's limits from the visit before. If that visit is uncovered, the gap is from the time that it's planned for.
-- The search times as many visits as any choice of times could, so the one where it stops is the first that can't work. Turning picks into the search's windows, and the explanation on the screen, are only tested.
-- Withdrawing takes that helper off the visit. Neither that nor leaving moves any time, or takes anyone else off a visit.
-- Confirming changes a helper or their time only on a visit that the owner has picked again, and never on one that's been ticked off. A new helper is the one who was picked, and their time hasn't passed.
-- Editing a trip doesn't move the time of any helper who keeps their visit.
-- The saved entry instructions are only read for the owner, or for a friend with a confirmed visit that's ahead or within the last day. That no screen or reply passes them on is only tested.
-- Only a trip's owner changes its entry instructions, and nobody posts a trip in someone else's name.
+- If the picked offers can fit around the confirmed times, the app finds times. If they can't, the visit that it names is the first that can't work. The reason that it gives, and which of the times that fit it chooses, are only tested.
+
+**What each step does to a trip's visits**
+- Confirming gives each picked friend their visit at the proposed time, unless it's too late for them, and changes no other helper or confirmed time. The visits refuse it only if no times would fit, or if a first plan lacks a pick. So a replacement who fits is accepted while other visits stay uncovered.
+- Offering changes only that friend's window, picking only that pick, and ticking off only that tick. These and withdrawing are accepted just when NOTES.md says.
+- Withdrawing takes that friend off that visit. Leaving or being removed takes them off every visit that isn't over, and off no other. Neither moves a time or affects anyone else, and the visit's status becomes uncovered or missed.
+- Reopening takes back just the confirmed times that are still ahead. It keeps the owner's picks, and makes the helper the pick where there was none.
+- Editing keeps the offers, pick, helper, confirmed time and tick of every visit that stays in the trip. Which edits are accepted is only tested.
+
+These are about src/rota.stet. That each mutation passes it the right arguments and saves its answer is only tested, except as follows.
+
+**Every change that's saved,** by any mutation, including one that's added later
+- A confirmed time or helper changes only to the friend who was picked for that visit. A helper is taken off only by withdrawing, leaving, being removed or a reopening, or when the owner drops the visit or deletes the trip.
+- Only its helper ticks off a visit. It's then never planned again, even if an edit drops it and another would bring it back.
+- Anyone but the owner changes only their own part of a trip, and moves no time. Only the owner changes its entry instructions.
+- Nobody posts a trip, joins one, makes an offer or sets a name for someone else. That joining takes the link, and that only a friend can offer, is only tested.
+
+**Who sees what**
+- Only two exports can read the saved entry instructions. Their replies and refusals don't depend on them, except for the owner and for a friend with a confirmed visit that's ahead or within the last day. That those people do get them is only tested.
+- A stranger who asks for a trip's board, friends, details or instructions is told just what they would be if it had been deleted. The first screen is made only from trips that the user is part of.
+- These proofs say nothing of how long a reply takes, or of a new query until it's added to src/privacy.stet. That a link shows only two names, that a stranger's mutations tell them nothing, and that friends don't see picks, the link or addresses, are only tested.
+
+**Mail**
+- Each friend whose coming visits or times are changed by someone else is among those to be emailed. So is everyone else on the trip when a helper gives up a visit. Queueing the mail, its words and its delivery are only tested.
+
+The proofs cover calls that return, and take the store's word for what it saves.
 
 ## What's only checked or tested
-The server checks on every change that a friend alters only their own part of a trip, and that nobody makes an offer in someone else's name. Everything else is only tested, including time zones and clock changes, keeping strangers out, email, races, crashes and all of the page.
+As it runs, the server also checks each change against `State.rules`, and the windows and gaps of every saved trip when a new build starts. Each time that a trip is posted or edited, it checks that the half days follow one another.
+
+Generated histories are compared with a plain model, which says what's refused and what every time should be. They have up to five visits and two friends, edit the trip, and cross both changes of the clocks in New York.
+
+Everything else is only tested, including turning what's typed into saved times and limits, time zones, the times that "would fit", signing in, races, crashes and all of the page. The leak tests can't call the starter's reset/set_password, which reads no trip.
 
 ## Finding your way
 | Where | What |
@@ -26,6 +51,8 @@ The server checks on every change that a friend alters only their own part of a 
 | src/spacing.stet | The search for times, which knows nothing of dates or people |
 | src/rota.stet, and its parts offering, planning and revising | A trip's visits, and all that can happen to them |
 | src/state.stet, access.stet and trip_rules.stet | What's saved, who may see it, and what a change may do |
+| src/privacy.stet | The proofs that replies give nothing away |
+| src/histories.tests and model.tests | Generated histories of a trip, and the plain model |
 | The rest of src/ | The queries and mutations, the mail and the accounts |
 | site/src/ | The page, which starts in app.stet |
 
