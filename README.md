@@ -23,14 +23,14 @@ An owner posts a trip and sends its link to friends, who offer a window for any 
 These are about src/rota.stet. That each mutation passes it the right arguments and saves its answer is only tested, except as follows.
 
 **Every change that's saved,** by any mutation, including one that's added later
-- A confirmed time or helper changes only to the friend who was picked for that visit. A helper is taken off only by withdrawing, leaving, being removed or a reopening, or when the owner drops the visit or deletes the trip.
+- A visit gets a new helper, or its helper a new time, only if the owner had picked them for it. A helper is taken off only by withdrawing, leaving, being removed or a reopening, or when the owner drops the visit or deletes the trip.
 - Only its helper ticks off a visit. It's then never planned again, even if an edit drops it and another would bring it back.
 - Anyone but the owner changes only their own part of a trip, and moves no time. Only the owner changes its entry instructions.
 - Nobody posts a trip, joins one, makes an offer or sets a name for someone else. That joining takes the link, and that only a friend can offer, is only tested.
 
 **Who sees what**
 - Only two exports can read the saved entry instructions. Their replies and refusals don't depend on them, except for the owner and for a friend with a confirmed visit that's ahead or within the last day. That those people do get them is only tested.
-- A stranger who asks for a trip's board, friends, details or instructions is told just what they would be if it had been deleted. The first screen is made only from trips that the user is part of.
+- A stranger who asks for a trip's board, friends, details or instructions is told just what they would be if it had been deleted. The list that the first screen is made from has only trips that the user is part of.
 - These proofs say nothing of how long a reply takes, or of a new query until it's added to src/privacy.stet. That a link shows only two names, that a stranger's mutations tell them nothing, and that friends don't see picks, the link or addresses, are only tested.
 
 **Mail**
