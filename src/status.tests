@@ -135,3 +135,15 @@ test "an uncovered visit can be taken late while the limits allow, and is then m
     expect cast.bookings() == ["- 19:30", "Cy 08:30", "Cy 20:15", "Cy 07:45"]
   })
 }
+
+test "a pick that doesn't fit doesn't make a late visit look missed" {
+  play(() => {
+    cast = Cast.confirmed()
+    cast.withdraw(cast.bo, evening(2))
+    wait(34h + 45m)  // It's now 19:45 on Tuesday, and the longest gap ends at 20:00.
+    cast.offer_and_pick("Bo", morning(3), "04:00-05:00")
+    for person in [copy cast.ann, copy cast.cy] {
+      expect cast.row(person, evening(2)).status == :uncovered
+    }
+  })
+}
