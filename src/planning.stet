@@ -134,6 +134,23 @@ pub fn Rota.room_for(self, index: Int, now: Minute) -> Window? {
   ranges[index]
 }
 
+// Whether this visit could be given a time from now on, if no other helper's time moved. Picks
+// don't count, since they change nothing until they're confirmed.
+pub spec fn Rota.has_time_left(self, index: Int, now: Minute) -> Bool {
+  any times: List<Minute> { times.size == @visits.size and @fits_late(index, times, now) }
+}
+
+spec fn Rota.fits_late(self, index: Int, times: [Minute], now: Minute) -> Bool {
+  @keeps_gaps(times) and every i, time in times {
+    visit = @visits[i]
+    if i != index and (visit.helper_id is not none or (@is_confirmed and visit.time < now)) {
+      time == visit.time
+    } else {
+      visit.hours.from <= time <= visit.hours.until and now <= time
+    }
+  }
+}
+
 // Gives each picked friend their time. A first plan needs a pick for every visit. After that a
 // visit may stay uncovered, so that one gap doesn't hold up the filling of another.
 pub fn Rota.confirm(edit self, now: Minute) {

@@ -16,7 +16,11 @@ pub fn of_visit(rota: Rota, index: Int, now: Minute) -> Status {
   // On a confirmed plan, a visit with nobody coming always says so, and no other visit does.
   spec shown = rota.visits[index]
   claim (result is :uncovered | :missed) == (rota.is_confirmed and shown.helper_id is none)
-  claim if result is :missed { shown.time < now }
+
+  // Nobody is told to give up on a visit that can still be made, or asked to make one that can't.
+  claim if result is :uncovered | :missed {
+    (result is :missed) == (shown.time < now and not rota.has_time_left(index, now))
+  }
 
   visit = rota.visits[index]
   if visit.report is not none { return :done }
