@@ -151,6 +151,16 @@ spec fn Rota.fits_late(self, index: Int, times: [Minute], now: Minute) -> Bool {
   }
 }
 
+pub fn Rota.can_still_be_made(self, index: Int, now: Minute) -> Bool {
+  claim result == @has_time_left(index, now)
+
+  var needs = @visits.map(visit => @need_without_pick(visit, now))
+  needs[index] = Need { window: still_ahead(@visits[index].hours, now) }
+  run = Run { start: @last_visit, limits: @limits, needs }
+  prove every times: List<Minute> { run.accepts(times) == @fits_late(index, times, now) }
+  run.find_times().size == @visits.size
+}
+
 // Gives each picked friend their time. A first plan needs a pick for every visit. After that a
 // visit may stay uncovered, so that one gap doesn't hold up the filling of another.
 pub fn Rota.confirm(edit self, now: Minute) {

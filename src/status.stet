@@ -29,5 +29,5 @@ pub fn of_visit(rota: Rota, index: Int, now: Minute) -> Status {
   }
 
   if not rota.is_confirmed { return :open }
-  if visit.time < now and rota.room_for(index, now) is none { :missed } else { :uncovered }
+  if visit.time < now and not rota.can_still_be_made(index, now) { :missed } else { :uncovered }
 }
