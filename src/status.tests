@@ -147,3 +147,18 @@ test "a pick that doesn't fit doesn't make a late visit look missed" {
     }
   })
 }
+
+test "no time is said to fit a late visit if it would leave a later helper out of reach" {
+  play(() => {
+    cast = Cast()
+    cast.offer_and_pick("Bo", evening(2), "18:00-18:00")
+    cast.offer_and_pick("Bo", morning(3), "05:00-05:00")
+    cast.offer_and_pick("Cy", evening(3), "16:00-16:00")
+    cast.offer_and_pick("Cy", morning(4), "04:00-04:00")
+    cast.confirm()
+    cast.bo.send(Server.friends.leave(cast.trip_id))
+    wait(33h + 30m)  // It's now 18:30 on Tuesday, less than two shortest gaps before Cy is due.
+    row = cast.row(cast.cy, evening(2))
+    expect row.status == :missed and row.room is none
+  })
+}
