@@ -4,6 +4,7 @@ import ./account { joined, sign_in_by_form }
 import ./cast { Cast }
 import ./examples { biscuit, clock_time, evening, march, morning }
 import ./friends
+import ./histories { History, World }
 import ./main { play }
 import ./trip_details { Details }
 import ./trips
@@ -104,4 +105,32 @@ test "random clicks don't break the screen, for an owner or a helper" with test_
       person.open_tab(cast.path()).run_random_steps(40)
     }
   })
+}
+
+// Whether the picks would all fit if someone new offered this window and was picked.
+fn would_fit(rota: Rota, slot: Slot, window: Window, now: Minute) -> Bool {
+  var tried = copy rota
+  tried.offer("di", slot, window, now) catch _ { return false }
+  tried.pick(slot, "di", now)
+  tried.first_snag(now) is none
+}
+
+test "while the picks fit, the times that are said to fit a visit are just those that do" (
+  history: History,
+) {
+  var world = World(history.season)
+  for step in history.steps() {
+    world = world.after(step) else continue
+    (rota, now) = (world.trip.rota, world.now)
+    if rota.first_snag(now) is not none { continue }
+    for i, visit in rota.visits {
+      if visit.is_over(now) { continue }
+      room = rota.room_for(i, now)
+      expect (room is not none) == would_fit(rota, visit.slot, visit.hours, now)
+      fitting = room else continue
+      for time in [fitting.from - 1, fitting.from, fitting.until, fitting.until + 1] {
+        expect fitting.has(time) == would_fit(rota, visit.slot, exactly(time), now)
+      }
+    }
+  }
 }

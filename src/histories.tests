@@ -66,8 +66,9 @@ fn Episode.steps(self) -> List<Step> {
   }
 }
 
-// Few histories would get as far as a plan by themselves, so most start with all or part of one.
-pub type Start = confirmed | picked | confirmed_with_gaps | empty
+// Few histories would get as far as a plan by themselves, so most start with all or part of one. In
+// a tight one, every gap is the shortest, the first two visits are uncovered and the first is due.
+pub type Start = confirmed | picked | confirmed_with_gaps | tight | empty
 
 pub data History { season: Season, start: Start, episodes: List<Episode> }
 
@@ -80,8 +81,13 @@ pub fn History.steps(self) -> List<Step> {
     }
   }
 
-  if @start is :confirmed | :confirmed_with_gaps { steps.push(:confirm) }
+  if @start is :confirmed | :confirmed_with_gaps | :tight { steps.push(:confirm) }
   if @start is :confirmed_with_gaps { steps.push(:leave(:cy)) }
+  if @start is :tight {
+    steps += [Step.set_limits(4, 4), Step.withdraw(:bo, 1), Step.withdraw(:cy, 2)]
+    steps.push(:wait_until(1, 4))
+  }
+
   steps + @episodes.flat_map(episode => episode.steps())
 }
 
