@@ -126,11 +126,13 @@ pub fn Rota.first_snag(self, now: Minute) -> Snag? {
 // The times at which this visit would fit in with the others, whoever made it.
 pub fn Rota.room_for(self, index: Int, now: Minute) -> Window? {
   var run = @run(now)
+  reached = run.reachable().size
   run.needs[index] = Need { window: still_ahead(@visits[index].hours, now) }
   ranges = run.workable()
 
-  // A snag further on is another visit's trouble, but one at the next visit leaves this no room.
-  if ranges.size < min(index + 2, @visits.size) { return none }
+  // A snag that's further on already is another visit's trouble. But this has no room if there's
+  // one at the next visit, or if making it late would cause one.
+  if ranges.size < max(reached, min(index + 2, @visits.size)) { return none }
   ranges[index]
 }
 
