@@ -126,6 +126,27 @@ test "a longer trip has new uncovered visits, and the confirmed ones stay" with 
   })
 }
 
+test "a plan that has lost every helper stays uncovered after an edit, and can be filled in part" {
+  play(() => {
+    cast = Cast.confirmed()
+    for slot in [evening(2), evening(3)] { cast.withdraw(cast.bo, slot) }
+    for slot in [morning(3), morning(4)] { cast.withdraw(cast.cy, slot) }
+    revise(cast, Details { ..biscuit(), longest_gap: 14 })
+    expect cast.board(cast.bo).rows.all(row => row.status is :uncovered)
+    cast.offer_and_pick("Cy", evening(2), "19:00-20:00")
+    cast.confirm()
+    expect cast.bookings() == ["Cy 19:30", "- 08:30", "- 20:00", "- 07:45"]
+  })
+}
+
+test "a trip that moves to other days altogether needs a first plan again" {
+  play(() => {
+    cast = Cast.confirmed()
+    revise(cast, Details { ..biscuit(), last_visit_date: march(9), final_date: march(11) })
+    expect cast.board(cast.bo).rows.all(row => row.status is :open)
+  })
+}
+
 test "limits that the confirmed times would break need the plan to be reopened" with test_tabs {
   play(() => {
     cast = Cast.confirmed()
