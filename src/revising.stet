@@ -35,6 +35,13 @@ pub fn Rota.revise(edit self, terms: Terms, now: Minute) {
 
   claim @remembers_ticks_of(old self)
 
+  // A visit that showed as uncovered still does, and one of a first plan still doesn't.
+  claim every visit in @visits {
+    every was in old @visits {
+      if was.slot == visit.slot { @is_confirmed == old @is_confirmed }
+    }
+  }
+
   if terms.slots.first_where(((slot, _)) => @dropped_ticks.has(slot)) is some((made, _)) {
     fail calls.invalid(
       "The visit on {made.label()} has been made, so it can't be planned again. Enter it as the last visit."
