@@ -212,13 +212,13 @@ fn Model.reopen(edit self) {
 
 fn Model.revise(edit self, agreed: Agreed) {
   refuse_if(agreed.final_half <= agreed.last_half)
-  var calls = List<Call>(), choices = List<List<Int>>(), wishes = List<Int?>(), is_held = false
+  var calls = List<Call>(), choices = List<List<Int>>(), wishes = List<Int?>(), keeps_any = false
   for half in agreed.last_half + 1..=agreed.final_half {
     if @calls.first_where(it => it.half == half) is some(call) {
       calls.push(call)
       choices.push(@choices_without_pick(call))
       wishes.push(if @is_confirmed { call.time } else { none })
-      is_held = is_held or call.helper is not none or call.time < @now
+      keeps_any = true
     } else {
       refuse_if(@made.has(half))
       calls.push(Call { half, time: 0 })
@@ -227,7 +227,7 @@ fn Model.revise(edit self, agreed: Agreed) {
     }
   }
 
-  self = Model { ..self, agreed, calls, is_confirmed: @is_confirmed and is_held }
+  self = Model { ..self, agreed, calls, is_confirmed: @is_confirmed and keeps_any }
   @set_times(choices, wishes)
 }
 

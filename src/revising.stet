@@ -68,7 +68,7 @@ pub fn Rota.revise(edit self, terms: Terms, now: Minute) {
   self = Rota {
     last_visit: terms.last_visit,
     limits: terms.limits,
-    is_confirmed: @is_confirmed and visits.any(visit => @is_held(visit, now)),
+    is_confirmed: @is_confirmed and visits.any(visit => @find(visit.slot) is not none),
     visits,
     dropped_ticks: @dropped_ticks + @ticks_outside(terms),
   }
