@@ -204,6 +204,37 @@ test "a visit that was ticked off and then dropped from the trip can't be added 
   })
 }
 
+// The next gap would be measured from too early, and two doses could come too close together.
+test "the last visit can't be put before a visit that was ticked off, in one edit or in two" {
+  is_dropped_first = each(false, true)
+  play(() => {
+    cast = Cast.confirmed()
+    scenarios.wait(34h + 45m)  // It's now 19:45 on Tuesday, and Bo was due at 19:30.
+    cast.bo.send(Server.diary.tick_off(cast.trip_id, evening(2), ""))
+    cast.ann.send(Server.plans.reopen(cast.trip_id))
+    from_then = Details { ..biscuit(), last_visit_time: clock_time("19:30") }
+    if is_dropped_first { revise(cast, from_then) }
+    for too_early in ["12:30", "19:29"] {
+      expect revise(cast, Details { ..biscuit(), last_visit_time: clock_time(too_early) }) fails e
+        and e.message.starts_with("The visit on Tuesday evening, March 2 was made later")
+    }
+
+    revise(cast, Details { ..biscuit(), last_visit_time: clock_time("19:45") })
+    revise(cast, from_then)
+  })
+}
+
+test "a visit that was ticked off early can be entered as the last visit at that time" {
+  play(() => {
+    cast = Cast.confirmed()
+    scenarios.wait(33h + 45m)  // It's now 18:45 on Tuesday, and Bo is due at 19:30.
+    cast.bo.send(Server.diary.tick_off(cast.trip_id, evening(2), ""))
+    cast.ann.send(Server.plans.reopen(cast.trip_id))
+    revise(cast, Details { ..biscuit(), last_visit_time: clock_time("18:45") })
+    expect cast.row(cast.ann, morning(3)).room?.from.time == clock_time("05:45")
+  })
+}
+
 test "a visit that was dropped before anyone had made it can be added again" {
   play(() => {
     cast = Cast.confirmed()
