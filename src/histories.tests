@@ -52,6 +52,7 @@ pub type Episode =
   | replace(friend: Friend, half: Half, start: Quarters, length: Quarters, is_confirmed: Bool)
   | make_visit(half: Half, at: Quarters)
   | drop_and_restore(half: Half, at: Quarters, is_from_start: Bool)
+  | start_from_made_visit(half: Half, at: Quarters, entered: Quarters, corrected: Quarters)
 
 fn Episode.steps(self) -> List<Step> {
   match self {
@@ -63,6 +64,8 @@ fn Episode.steps(self) -> List<Step> {
     :make_visit(half, at) => [:wait_until(half, at), :tick_off(:bo, half), :tick_off(:cy, half)]
     :drop_and_restore(half, at, true) => [:set_last_visit(half, at), :set_last_visit(0, 4)]
     :drop_and_restore(half, _, false) => [:set_final(half), :set_final(4)]
+    :start_from_made_visit(half, at, entered, corrected) => Episode.make_visit(half, at).steps()
+      + [Step.reopen, Step.set_last_visit(half, entered), Step.set_last_visit(half, corrected)]
   }
 }
 

@@ -35,6 +35,13 @@ pub fn Rota.revise(edit self, terms: Terms, now: Minute) {
 
   claim @remembers_ticks_of(old self)
 
+  // The first gap isn't measured from before a visit that has been made.
+  claim every was in old @visits {
+    if was.report is some(report) and @starts_after(was.slot) {
+      was.time <= @last_visit or report.at <= @last_visit
+    }
+  }
+
   // A visit that showed as uncovered still does, and one of a first plan still doesn't.
   claim every visit in @visits {
     every was in old @visits {
@@ -78,6 +85,10 @@ pub fn Rota.revise(edit self, terms: Terms, now: Minute) {
 pub spec fn Rota.follows(self, terms: Terms) -> Bool {
   (@last_visit, @limits, @visits.size) == (terms.last_visit, terms.limits, terms.slots.size)
     and every i, visit in @visits { visit.slot == terms.slots[i].0 }
+}
+
+spec fn Rota.starts_after(self, slot: Slot) -> Bool {
+  @visits.size > 0 and slot.number() < @visits[0].slot.number()
 }
 
 // Nothing has changed, except perhaps a time that nobody was confirmed for.

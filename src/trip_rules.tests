@@ -23,3 +23,19 @@ test "no history breaks a rule, or changes a visit that has been made" (history:
     world = next
   }
 }
+
+// The visit that was made may have been dropped from the trip, any number of edits ago.
+test "no history plans a visit too soon after one that has been made" (history: History) {
+  var world = World(history.season)
+  var made = Map<Slot, Minute>()
+  for step in history.steps() {
+    world = world.after(step) else continue
+    rota = world.trip.rota
+    for visit in rota.visits {
+      if visit.report is some(report) { made[visit.slot] = min(visit.time, report.at) }
+      for slot, time in made {
+        expect visit.slot.number() <= slot.number() or visit.time - time >= rota.limits.shortest
+      }
+    }
+  }
+}
