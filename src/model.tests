@@ -21,7 +21,7 @@ data Model {
   agreed: Agreed,
   calls: List<Call>,
   is_confirmed: Bool = false,
-  made: Set<Int> = Set(),
+  made: Map<Int, Int> = Map(),  // The time of each half day's visit, once it's ticked off.
 }
 
 data Refused {}
@@ -182,7 +182,7 @@ fn Model.tick_off(edit self, friend: Friend, half: Int) {
   refuse_if(@calls[index].helper != friend.name or @made.has(half))
   refuse_if(@now < @calls[index].time - 60)
   @calls[index].is_ticked = true
-  @made.add(half)
+  @made[half] = min(@calls[index].time, @now)
 }
 
 fn Model.confirm(edit self) {
@@ -212,6 +212,7 @@ fn Model.reopen(edit self) {
 
 fn Model.revise(edit self, agreed: Agreed) {
   refuse_if(agreed.final_half <= agreed.last_half)
+  refuse_if(@made.any((half, time) => half <= agreed.last_half and agreed.last_time < time))
   var calls = List<Call>(), choices = List<List<Int>>(), wishes = List<Int?>(), keeps_any = false
   for half in agreed.last_half + 1..=agreed.final_half {
     if @calls.first_where(it => it.half == half) is some(call) {

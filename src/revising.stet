@@ -49,9 +49,17 @@ pub fn Rota.revise(edit self, terms: Terms, now: Minute) {
     }
   }
 
-  if terms.slots.first_where(((slot, _)) => @dropped_ticks.has(slot)) is some((made, _)) {
+  dropped_ticks = @dropped_ticks + @ticks_outside(terms)
+  if dropped_ticks.first_where(tick => terms.includes(tick.slot)) is some(made) {
     fail calls.invalid(
-      "The visit on {made.label()} has been made, so it can't be planned again. Enter it as the last visit."
+      "The visit on {made.slot.label()} has been made, so it can't be planned again. Enter it as the last visit."
+    )
+  }
+
+  if dropped_ticks.first_where(tick => terms.backdates(tick)) is some(made) {
+    fail calls.invalid(
+      "The visit on {made.slot.label()} was made later than that. Enter the time that it was confirmed for, or a later one.",
+      field: "last_visit_time",
     )
   }
 
@@ -77,8 +85,16 @@ pub fn Rota.revise(edit self, terms: Terms, now: Minute) {
     limits: terms.limits,
     is_confirmed: @is_confirmed and visits.any(visit => @find(visit.slot) is not none),
     visits,
-    dropped_ticks: @dropped_ticks + @ticks_outside(terms),
+    dropped_ticks,
   }
+}
+
+fn Terms.includes(self, slot: Slot) -> Bool { @slots.any(((other, _)) => other == slot) }
+
+// Whether the trip would start after this visit, but with a last visit that's earlier than it.
+fn Terms.backdates(self, tick: DroppedTick) -> Bool {
+  (first, _) = @slots.first() else return false
+  tick.slot.number() < first.number() and tick.time is some(time) and @last_visit < time
 }
 
 // It has these limits, and a visit for just these slots.
@@ -100,9 +116,9 @@ pub spec fn Visit.is_carried_over_from(self, was: Visit) -> Bool {
 
 // Each visit that was ever ticked off is still in the trip, or is listed as dropped.
 pub spec fn Rota.remembers_ticks_of(self, before: Rota) -> Bool {
-  (every slot in before.dropped_ticks { @dropped_ticks.has(slot) }) and every was in before.visits {
+  (every tick in before.dropped_ticks { @dropped_ticks.has(tick) }) and every was in before.visits {
     was.report is none
-      or @dropped_ticks.has(was.slot)
+      or @dropped_ticks.has(was.as_dropped())
       or any visit in @visits { visit.slot == was.slot }
   }
 }
@@ -111,15 +127,17 @@ pub spec fn Visit.is_blank(self) -> Bool {
   @offers.is_empty() and @picked_id is none and @helper_id is none and @report is none
 }
 
-fn Rota.ticks_outside(self, terms: Terms) -> List<Slot> {
+fn Rota.ticks_outside(self, terms: Terms) -> List<DroppedTick> {
   claim every visit in @visits {
-    visit.report is none
-      or result.has(visit.slot)
-      or any (slot, _) in terms.slots { slot == visit.slot }
+    visit.report is none or result.has(visit.as_dropped()) or terms.includes(visit.slot)
   }
 
-  made = @visits.filter(visit => visit.report is not none).map(visit => visit.slot)
-  made.filter(slot => not terms.slots.any(((kept, _)) => kept == slot))
+  dropped = @visits.filter(visit => visit.report is not none and not terms.includes(visit.slot))
+  dropped.map(visit => visit.as_dropped())
+}
+
+fn Visit.as_dropped(self) -> DroppedTick {
+  DroppedTick { slot: @slot, time: @report.map(report => min(@time, report.at)) }
 }
 
 fn Rota.why_not(self, stuck: Slot) -> Text {

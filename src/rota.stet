@@ -35,14 +35,21 @@ pub type Visit {
   // Whoever made a visit stays on it.
   claim if @report is not none { @helper_id is not none }
 
+// A visit that was ticked off, and that an edit has since dropped from the trip. `time` is its
+// confirmed time, or that of its tick if that came first. Earlier releases didn't save it.
+pub data DroppedTick { slot: Slot, time: Minute? }
+
+pub DroppedTick is store.Row {
+  version = 2
+  fn upgrade(take old: Slot) -> DroppedTick { DroppedTick { slot: old, time: none } }
+}
+
 pub type Rota {
   pub readonly last_visit: Minute,  // The owner's last one before leaving.
   pub readonly limits: Limits,
   pub readonly visits: List<Visit>,
   pub readonly is_confirmed: Bool = false,
-
-  // Visits that were ticked off, and that an edit has since dropped from the trip.
-  pub readonly dropped_ticks: List<Slot> = [],
+  pub readonly dropped_ticks: List<DroppedTick> = [],
 }
   // Every time is within the owner's limits from the visit before.
   claim every i in 0..@visits.size {
@@ -53,7 +60,17 @@ pub type Rota {
   claim every i, visit in @visits { visit.slot.number() == @visits[0].slot.number() + i }
   // A visit that has been made doesn't come back as a new one.
   // allow(slow-guard): A trip has up to 120 visits, and only two a day can be ticked off.
-  claim every visit in @visits { not @dropped_ticks.has(visit.slot) }
+  claim every tick in @dropped_ticks {
+    every visit in @visits { visit.slot != tick.slot }
+  }
+  // Nor is the first gap measured from before it.
+  claim every tick in @dropped_ticks {
+    if @visits.size > 0
+        and tick.slot.number() < @visits[0].slot.number()
+        and tick.time is some(time) {
+      time <= @last_visit
+    }
+  }
   // A helper's time is always shown, since the screens hide times until the plan is confirmed.
   claim every visit in @visits { @is_confirmed or visit.helper_id is none }
 

@@ -18,6 +18,6 @@ pub fn with_first_report(rota: Rota, report: Report?) -> Rota {
   changed
 }
 
-pub fn with_dropped_ticks(rota: Rota, dropped_ticks: List<Slot>) -> Rota {
+pub fn with_dropped_ticks(rota: Rota, dropped_ticks: List<DroppedTick>) -> Rota {
   Rota { ..rota, dropped_ticks }
 }

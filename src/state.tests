@@ -3,7 +3,8 @@
 import ./examples { biscuit, clock_time, evening, saved_trip }
 import ./home_clock { HomeClock }
 import ./rota {
-  Report, Rota, with_dropped_ticks, with_first_helper, with_first_report, with_first_time,
+  DroppedTick, Report, Rota, with_dropped_ticks, with_first_helper, with_first_report,
+  with_first_time,
 }
 import ./spacing { Window }
 import ./trip_details { Details }
@@ -139,11 +140,14 @@ test "a tick that's dropped from the trip can't be forgotten" {
   forgotten = with_dropped_ticks(dropped, [])
   expect may_save("ann", trip, dropped) and not may_save("ann", trip, forgotten)
   expect not may_save("ann", Trip { ..trip, rota: dropped }, forgotten)
+  untimed = with_dropped_ticks(dropped, [DroppedTick { slot: evening(2), time: none }])
+  expect not may_save("ann", trip, untimed)
 }
 
 test "a friend can't keep a visit from being added to the trip" {
   trip = sample_trip()
-  expect not may_save("bo", trip, with_dropped_ticks(trip.rota, [evening(4)]))
+  tick = DroppedTick { slot: evening(4), time: none }
+  expect not may_save("bo", trip, with_dropped_ticks(trip.rota, [tick]))
 }
 
 test "nobody puts someone else on a trip" {

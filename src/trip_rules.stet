@@ -1,6 +1,6 @@
 // What one change may do to a saved trip. `State.rules` tests these after every mutation. They
 // share no code with the mutations, so that one slip can't get past both.
-import ./rota { Rota, Visit }
+import ./rota { DroppedTick, Rota, Visit }
 import ./spacing { Minute }
 import ./trip { Trip }
 
@@ -90,11 +90,11 @@ pub fn forgets_no_tick(before: Rota, after: Rota) -> Bool {
     result
   }
 
-  before.dropped_ticks.all(slot => after.dropped_ticks.has(slot))
-    and after.visits.all(visit => not after.dropped_ticks.has(visit.slot))
+  before.dropped_ticks.all(tick => after.dropped_ticks.has(tick))
+    and after.dropped_ticks.all(tick => after.visits.all(visit => visit.slot != tick.slot))
     and before.visits.all(was => {
-      was.report is none
-        or after.dropped_ticks.has(was.slot)
+      report = was.report else return true
+      after.dropped_ticks.has(DroppedTick { slot: was.slot, time: min(was.time, report.at) })
         or after.visits.any(visit => visit.slot == was.slot)
     })
 }
