@@ -187,6 +187,17 @@ test "reopening keeps the owner's picks for an uncovered visit and for a replace
   })
 }
 
+test "reopening keeps a helper picked if it's too late for the one picked to replace them" {
+  play(() => {
+    cast = Cast.confirmed()
+    cast.offer_and_pick("Cy", evening(2), "18:00-18:30")
+    scenarios.wait(34h)  // It's now 19:00 on Tuesday, and Cy's pick is no longer shown.
+    expect cast.proposal().pick_count == 0
+    cast.ann.send(Server.plans.reopen(cast.trip_id))
+    expect cast.proposal().changes.map(it => it.booking.name) == ["Bo", "Cy", "Bo", "Cy"]
+  })
+}
+
 // It would come back with no tick, and a second visit would be a second dose of insulin.
 test "a visit that was ticked off and then dropped from the trip can't be added again" {
   play(() => {
