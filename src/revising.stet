@@ -162,6 +162,13 @@ pub fn Rota.reopen(edit self, now: Minute) {
     }
   }
 
+  // No visit that had someone coming is left with nobody to confirm.
+  claim every i, was in old @visits {
+    if was.helper_id is not none and @visits[i].helper_id is none {
+      @visits[i].pick(now) is not none
+    }
+  }
+
   // The plan only stays confirmed if it's under way.
   claim if succeeds {
     @is_confirmed == any was in old @visits { was.report is not none or was.time <= now }
