@@ -42,7 +42,7 @@ Nobody is in charge of the site, and no account can see other people's trips.
 - Editing a trip is refused if a confirmed time would break the new limits. Added visits have nobody, and dropped ones lose their offers and notes. One that was ticked off and then dropped can't be added again.
 - The owner's last visit can't be moved to before a ticked-off visit that the trip now follows. That visit counts as made at its confirmed time, or when it was ticked off if that's earlier.
 - An edit leaves a plan confirmed, even with no helpers, unless the new dates keep none of its visits. It's then a first plan again.
-- Reopening a plan takes back every confirmed time that's still ahead, and keeps those helpers as picks, unless the owner has already picked someone else.
+- Reopening a plan takes back every confirmed time that's still ahead, and keeps those helpers as picks, unless the owner has picked someone else whose window hasn't passed.
 - Leaving or being removed withdraws a friend from every visit that isn't over. Removing someone also replaces the link.
 - A helper is emailed when the owner changes their visits. Everyone else on the trip is emailed when a confirmed helper withdraws or leaves, but not when the owner removes one.
 - A trip has up to 60 days and 30 friends, and an account owns up to 100 trips.

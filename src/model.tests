@@ -204,7 +204,7 @@ fn Model.reopen(edit self) {
     if call.is_ticked or call.time <= @now {
       @is_confirmed = true
     } else {
-      if call.picked is none { @calls[i].picked = call.helper }
+      if @picked_window(call) is none { @calls[i].picked = call.helper }
       @calls[i].helper = none
     }
   }

@@ -149,13 +149,13 @@ fn Rota.why_not(self, stuck: Slot) -> Text {
 }
 
 // Takes back each confirmed time that's still ahead, and keeps its helper as the pick, unless the
-// owner has already picked someone.
+// owner has picked someone who can still come.
 pub fn Rota.reopen(edit self, now: Minute) {
   claim succeeds == old @is_confirmed
   claim @has_terms_of(old self)
   claim every i, was in old @visits {
     if succeeds and was.report is none and now < was.time {
-      picked_id = if was.picked_id is none { was.helper_id } else { was.picked_id }
+      picked_id = if was.pick(now) is none { was.helper_id } else { was.picked_id }
       identical(@visits[i], Visit { ..was, picked_id, helper_id: none })
     } else {
       identical(@visits[i], was)
@@ -177,15 +177,15 @@ pub fn Rota.reopen(edit self, now: Minute) {
   if not @is_confirmed { fail calls.invalid("This plan isn't confirmed.") }
   @is_confirmed = @visits.any(visit => not visit.is_ahead(now))
   for edit visit in @visits {
-    if visit.is_ahead(now) { visit.release() }
+    if visit.is_ahead(now) { visit.release(now) }
   }
 }
 
 fn Visit.is_ahead(self, now: Minute) -> Bool { now < @time and not @is_over(now) }
 
-fn Visit.release(edit self) {
+fn Visit.release(edit self, now: Minute) {
   proved require @report is none
 
-  if @picked_id is none { @picked_id = @helper_id }
+  if @pick(now) is none { @picked_id = @helper_id }
   @helper_id = none
 }
