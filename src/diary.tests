@@ -82,6 +82,25 @@ test "before replacing a helper who was already due, the owner is told to check"
   })
 }
 
+test "a helper who leaves after their time is asked to tick off, and the owner to check"
+    with test_tabs {
+  play(() => {
+    cast = Cast.confirmed()
+    cast.offer(cast.cy, evening(2), "19:00-21:00")
+    wait(34h + 45m)  // It's now 19:45 on Tuesday, and Bo was due at 19:30.
+    bo = cast.bo.open_tab(cast.path())
+    bo.click("Leave this trip")
+    question = bo.screen()
+    bo.click("Leave")
+    tab = cast.ann.open_tab(cast.path())
+    tab.click("Pick Cy for Tuesday evening, March 2")
+    expect tab.texts(css(".changes li")) == [
+      "Tuesday evening, March 2: Cy at 7:45 PM. It was due earlier. Check first that nobody has been.",
+    ]
+    expect question.contains("If you've made a visit, tick it off first.")
+  })
+}
+
 test "a lapse stays at the top of the screen until a later visit is made" with test_tabs {
   play(() => {
     cast = Cast.confirmed()
