@@ -1,3 +1,4 @@
+import calls { Seen }
 import test_tabs { css }
 import server/scenarios { becomes_true, wait }
 import ./cast { Cast }
@@ -98,6 +99,27 @@ test "a helper who leaves after their time is asked to tick off, and the owner t
       "Tuesday evening, March 2: Cy at 7:45 PM. It was due earlier. Check first that nobody has been.",
     ]
     expect question.contains("If you've made a visit, tick it off first.")
+  })
+}
+
+type Parting = stays | withdraws | leaves | is_removed
+
+test "however its helper went, the owner is told to check just if a visit was already due"
+    with test_tabs {
+  (parting, is_due) = (each(Parting.stays, :withdraws, :leaves, :is_removed), each(false, true))
+  play(() => {
+    cast = Cast.confirmed()
+    wait(if is_due { 34h + 31m } else { 34h + 29m })  // Bo is due at 19:30.
+    match parting {
+      :stays => {}
+      :withdraws => cast.withdraw(cast.bo, evening(2))
+      :leaves => cast.bo.send(Server.friends.leave(cast.trip_id))
+      :is_removed => cast.ann.send(Server.friends.remove(cast.trip_id, Seen.of(cast.friend("Bo"))))
+    }
+
+    cast.offer_and_pick("Cy", evening(2), "19:45-21:00")
+    [change] = cast.ann.open_tab(cast.path()).texts(css(".changes li")) else panic("there's one")
+    expect change.contains("Check first") == is_due
   })
 }
 
