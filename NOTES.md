@@ -37,6 +37,7 @@ Nobody is in charge of the site, and no account can see other people's trips.
 - An uncovered visit's planned time may shift when another change is confirmed.
 - A visit is over once it's ticked off or its half day has ended. Nobody can then offer, withdraw or be picked for it.
 - A helper can tick off a visit from an hour before its time, once. It's flagged if they haven't 30 minutes after.
+- Before the owner gives someone a visit whose time has passed, they're told to check that nobody has been.
 - An uncovered visit is missed once no time that's left would keep to the limits around the confirmed times. Picks make no difference to that.
 - A helper sees the entry instructions until 24 hours after their last confirmed visit, or until they have none or leave the trip. Emails never have them.
 - Editing a trip is refused if a confirmed time would break the new limits. Added visits have nobody, and dropped ones lose their offers and notes. One that was ticked off and then dropped can't be added again.

@@ -56,7 +56,11 @@ view ReadyToConfirm(trip: Board, changes: List<Change>) {
 fn change_text(change: Change) -> Text {
   booking = change.booking
   text = "{change.slot.label()}: {booking.name} at {time_text(booking.time)}"
-  before = change.before else return text
+  before = change.before else {
+    if not change.was_due { return text }
+    return "{text}. It was due earlier. Check first that nobody has been."
+  }
+
   if before == booking { return "{text}, as before" }
   if before.friend_id == booking.friend_id { return "{text}, moved from {time_text(before.time)}" }
   if not change.was_due { return "{text}, in place of {before.name}" }

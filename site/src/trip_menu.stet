@@ -51,7 +51,11 @@ pub view OwnerMenu(trip: Board) {
 
 pub view LeaveButton(trip: Board) {
   fn leave() {
-    detail = "Your offers go, and any visits of yours become uncovered."
+    var detail = "Your offers go, and any visits of yours become uncovered."
+    if trip.rows.any(row => row.may_tick_off) {
+      detail += " If you've made a visit, tick it off first."
+    }
+
     if await dialog.confirm(
       "Leave this trip?",
       detail: detail,
