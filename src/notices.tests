@@ -1,10 +1,12 @@
-import calls { Seen }
+import calls { Edit, Seen }
 import server/scenarios { Checkpoint, checkpoint, kill, set_peer, start, wait }
 import ./cast { Cast, key_place }
 import ./diary
-import ./examples { evening, morning }
+import ./examples { biscuit, evening, morning }
+import ./friends
 import ./main { play }
 import ./plans
+import ./trip_details { Details }
 import ./trips
 
 with scenarios
@@ -51,6 +53,35 @@ test "a withdrawal is mailed to everyone else, even if the server crashes first"
     }
 
     expect mail_to("cy", since).is_empty()
+  })
+}
+
+test "friends are told of the visits that a removal or a longer trip leaves uncovered" {
+  play(() => {
+    (cast, since) = settled_cast()
+    cast.ann.send(Server.friends.remove(cast.trip_id, Seen.of(cast.friend("Cy"))))
+    expect mail_to("bo", since)
+        .map(it => it.starts_with("Nobody is coming on:\n- Wednesday morning"))
+      == [true]
+    expect mail_to("cy", since).map(it => it.contains("Please don't visit Biscuit.")) == [true]
+
+    later = checkpoint()
+    longer = Edit.of(biscuit(), Details { ..biscuit(), final_part: :evening })
+    _ = cast.ann.send(Server.trips.update(cast.trip_id, longer))
+    expect mail_to("bo", later).map(it => it.contains("- Thursday evening")) == [true]
+    expect mail_to("ann", since).is_empty()
+  })
+}
+
+test "an edit that uncovers no more visits mails nobody" {
+  play(() => {
+    cast = Cast.confirmed()
+    cast.withdraw(cast.cy, morning(3))
+    wait(30s)
+    since = checkpoint()
+    wider = Edit.of(biscuit(), Details { ..biscuit(), longest_gap: 14 })
+    _ = cast.ann.send(Server.trips.update(cast.trip_id, wider))
+    expect mail_to("bo", since).is_empty() and mail_to("cy", since).is_empty()
   })
 }
 
