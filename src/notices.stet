@@ -42,14 +42,10 @@ fn recipients(actor_id: Str, before: Trip, after: Trip?, now: Minute) -> List<Te
       or (is_within(before, after, id, now) and is_within(after, before, id, now))
   }
 
-  // When a helper gives up a visit, the owner and all the other friends are told.
-  claim every was in before.rota.visits {
-    if was.helper_id == actor_id
-        and actor_id != before.owner_id
-        and not was.is_over(now)
-        and after is some(trip)
-        and any visit in trip.rota.visits { visit.slot == was.slot and visit.helper_id is none } {
-      result.has(before.owner_id)
+  // When a visit is left with nobody, for whatever reason, everyone else on the trip is told.
+  claim every slot: Slot {
+    if needs_visitor(after, slot, now) and not needs_visitor(before, slot, now) {
+      (actor_id == before.owner_id or result.has(before.owner_id))
         and every id, _ in before.friends { id == actor_id or result.has(id) }
     }
   }
@@ -62,6 +58,12 @@ fn recipients(actor_id: Str, before: Trip, after: Trip?, now: Minute) -> List<Te
   (before.friends.keys() + [before.owner_id]).filter(id => {
     id != actor_id and (is_withdrawal or has_news(before, after, id, now))
   })
+}
+
+spec fn needs_visitor(trip: Trip?, slot: Slot, now: Minute) -> Bool {
+  trip is some(it) and it.rota.is_confirmed and any visit in it.rota.visits {
+    visit.slot == slot and visit.helper_id is none and not visit.is_over(now)
+  }
 }
 
 fn has_news(before: Trip, after: Trip?, id: Str, now: Minute) -> Bool {

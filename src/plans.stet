@@ -46,8 +46,8 @@ export mutation reopen(user: User, edit db: State, edit tx: Tx, trip_id: Text) {
   db.save_trip(trip_id, trip)
 }
 
-// What confirming would do to one visit. `before` is who is confirmed for it now. `was_due` says that
-// its time has come, so they, or a helper who has since gone, may have made it without a tick.
+// What confirming would do to one visit. `before` is who is confirmed for it now. `was_due` says
+// that its time has come, so they, or a helper who has since gone, may have made it without a tick.
 pub data Change { key slot: Slot, booking: Booking, before: Booking?, was_due: Bool }
 
 pub data Booking { friend_id: Text, name: Text, time: WallTime }
