@@ -45,5 +45,5 @@ Nobody is in charge of the site, and no account can see other people's trips.
 - An edit leaves a plan confirmed, even with no helpers, unless the new dates keep none of its visits. It's then a first plan again.
 - Reopening a plan takes back every confirmed time that's still ahead, and keeps those helpers as picks, unless the owner has picked someone else whose window hasn't passed.
 - Leaving or being removed withdraws a friend from every visit that isn't over. Removing someone also replaces the link.
-- A helper is emailed when the owner changes their visits. Everyone else on the trip is emailed when a confirmed helper withdraws or leaves, but not when the owner removes one.
+- A helper is emailed when the owner changes their visits. Everyone else on the trip is emailed when a visit becomes uncovered, whether a helper goes, a confirmed trip gets longer or a plan that's under way is reopened.
 - A trip has up to 60 days and 30 friends, and an account owns up to 100 trips.

@@ -44,7 +44,7 @@ fn standing(rota: Rota, now: Minute) -> Standing {
     return :gathering(visits.count(visit => visit.offers.size > 0), visits.size)
   }
 
-  uncovered = visits.count(visit => visit.helper_id is none and not visit.is_over(now))
+  uncovered = rota.uncovered(now).size
   if uncovered == 0 { :covered } else { :uncovered(uncovered) }
 }
 

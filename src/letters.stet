@@ -15,12 +15,11 @@ pub fn cancellation(cat: Str) -> Letter {
 
 // How the trip stands for this person.
 pub fn update(trip: Trip, user_id: Str, link: Href, now: Minute) -> Letter {
-  ahead = trip.rota.visits.filter(visit => not visit.is_over(now))
-  uncovered = ahead.filter(visit => trip.rota.is_confirmed and visit.helper_id is none)
+  uncovered = trip.rota.uncovered(now)
   var text = ""
   if not uncovered.is_empty() {
     text.add("Nobody is coming on:\n")
-    for visit in uncovered { text.add("- {visit.slot.label()}\n") }
+    for slot in uncovered { text.add("- {slot.label()}\n") }
     text.add("\n")
   }
 

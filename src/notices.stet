@@ -52,11 +52,10 @@ fn recipients(actor_id: Str, before: Trip, after: Trip?, now: Minute) -> List<Te
 
   claim every id in result { id == before.owner_id or before.friends.has(id) }
 
-  is_withdrawal = actor_id != before.owner_id
-    and bookings(before, actor_id, now).any(((slot, _)) => is_uncovered(after, slot))
-
+  were_uncovered = uncovered(before, now)
+  is_help_wanted = uncovered(after, now).any(slot => not were_uncovered.has(slot))
   (before.friends.keys() + [before.owner_id]).filter(id => {
-    id != actor_id and (is_withdrawal or has_news(before, after, id, now))
+    id != actor_id and (is_help_wanted or has_news(before, after, id, now))
   })
 }
 
@@ -105,8 +104,11 @@ fn bookings(trip: Trip?, user_id: Str, now: Minute) -> List<(Slot, Minute)> {
   own.map(visit => (visit.slot, visit.time))
 }
 
-fn is_uncovered(trip: Trip?, slot: Slot) -> Bool {
-  trip is some(found) and found.rota.visits.any(it => it.slot == slot and it.helper_id is none)
+fn uncovered(trip: Trip?, now: Minute) -> List<Slot> {
+  claim every slot: Slot { result.has(slot) == needs_visitor(trip, slot, now) }
+
+  found = trip else return []
+  found.rota.uncovered(now)
 }
 
 // Sends notices until the server stops.

@@ -104,6 +104,12 @@ pub spec fn Rota.has_terms_of(self, before: Rota) -> Bool {
     and @dropped_ticks == before.dropped_ticks
 }
 
+// The visits of a confirmed plan that have nobody and aren't over.
+pub fn Rota.uncovered(self, now: Minute) -> List<Slot> {
+  if not @is_confirmed { return [] }
+  @visits.filter(visit => visit.helper_id is none and not visit.is_over(now)).map(it => it.slot)
+}
+
 pub fn Rota.visit(self, slot: Slot) -> read Visit { @visits[@index_of(slot)] }
 
 fn Rota.find(self, slot: Slot) -> read Visit? { @visits.first_where(visit => visit.slot == slot) }
