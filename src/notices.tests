@@ -147,3 +147,17 @@ test "reopening tells the helpers, while offers and ticks mail nobody" {
       == [true]
   })
 }
+
+test "a newer letter waits until the relay has taken the older one" {
+  play(() => {
+    (cast, since) = settled_cast()
+    set_peer("smtp", :slow(20s))
+    cast.ann.send(Server.plans.reopen(cast.trip_id))
+    wait(2s)
+    set_peer("smtp", :ok)
+    cast.confirm()
+    wait(10s)
+    expect since.outgoing_calls("MAIL bo@example.com").size == 1
+    expect mail_to("bo", since).map(it => it.contains("at 7:30 PM")) == [false, true]
+  })
+}
