@@ -118,7 +118,14 @@ pub fn send_all() {
     return
   }
 
-  Notices {}.run_calls(database, :one_peer, job => send(mailer, site_url, job.value))
+  // A person gets one letter at a time, so that a newer one can't overtake an older.
+  options = jobs.Options { max_concurrent_per_owner: 1 }
+  Notices {}.run_calls(
+    database,
+    :one_peer,
+    job => send(mailer, site_url, job.value),
+    options: options,
+  )
 }
 
 // If this fails, it's called again later.
