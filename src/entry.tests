@@ -4,6 +4,7 @@ import server/scenarios { anonymous, becomes_true, TestClient, wait }
 import server/two_worlds
 import ./account { joined }
 import ./cast { Cast, key_place }
+import ./diary
 import ./examples { evening, morning }
 import ./friends
 import ./main { play }
@@ -63,6 +64,18 @@ test "the instructions are hidden again a day after a helper's last visit" {
     wait(1m)
     expect read_by(cast.bo, cast) is none
     expect read_by(cast.cy, cast) == key_place and read_by(cast.ann, cast) == key_place
+  })
+}
+
+test "a removed helper who gets hold of the new link isn't shown the new door code" {
+  play(() => {
+    cast = Cast.confirmed()
+    wait(34h + 30m)
+    cast.bo.send(Server.diary.tick_off(cast.trip_id, evening(2), ""))
+    cast.ann.send(Server.friends.remove(cast.trip_id, Seen.of(cast.friend("Bo"))))
+    _ = cast.ann.send(Server.entry.write(cast.trip_id, Edit.of(key_place, "Code 1234")))
+    _ = cast.bo.send(Server.friends.accept(cast.code()))
+    expect read_by(cast.bo, cast) is none
   })
 }
 
