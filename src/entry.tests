@@ -79,6 +79,34 @@ test "a removed helper who gets hold of the new link isn't shown the new door co
   })
 }
 
+test "however a helper went, only being confirmed again brings the instructions back" {
+  (is_removed, is_ticked_off) = (each(false, true), each(false, true))
+  play(() => {
+    cast = Cast.confirmed()
+    wait(39h)  // It's now midnight, and Bo's visit on Tuesday evening is over.
+    if is_ticked_off {
+      cast.bo.send(Server.diary.tick_off(cast.trip_id, evening(2), ""))
+    }
+
+    if is_removed {
+      cast.ann.send(Server.friends.remove(cast.trip_id, Seen.of(cast.friend("Bo"))))
+    } else {
+      cast.bo.send(Server.friends.leave(cast.trip_id))
+    }
+
+    for friend in [copy cast.bo, copy cast.cy] {
+      _ = friend.send(Server.friends.accept(cast.code()))
+    }
+
+    cast.offer_and_pick("Bo", evening(3), "18:00-21:00")
+    expect read_by(cast.bo, cast) is none and read_by(cast.cy, cast) == key_place
+    cast.confirm()
+    expect read_by(cast.bo, cast) == key_place
+    wait(44h)  // It's now a day after Bo's new visit.
+    expect read_by(cast.bo, cast) == key_place
+  })
+}
+
 // This plays the scene twice, changing only the instructions, and then has the outsiders try every
 // export. It fails if they're sent anything different.
 test "nothing gives the instructions away to a picked friend, a former helper or a stranger" {
