@@ -39,7 +39,7 @@ Nobody is in charge of the site, and no account can see other people's trips.
 - A helper can tick off a visit from an hour before its time, once. It's flagged if they haven't 30 minutes after.
 - Before the owner gives someone a visit whose time has passed, they're told to check that nobody has been.
 - An uncovered visit is missed once no time that's left would keep to the limits around the confirmed times. Picks make no difference to that.
-- A helper sees the entry instructions until 24 hours after their last confirmed visit, or until they have none or leave the trip. Emails never have them.
+- A helper sees the entry instructions until 24 hours after their last confirmed visit, or until they have none or leave the trip. Joining again doesn't bring them back. Emails never have them.
 - Editing a trip is refused if a confirmed time would break the new limits. Added visits have nobody, and dropped ones lose their offers and notes. One that was ticked off and then dropped can't be added again.
 - The owner's last visit can't be moved to before a ticked-off visit that the trip now follows. That visit counts as made at its confirmed time, or when it was ticked off if that's earlier.
 - An edit leaves a plan confirmed, even with no helpers, unless the new dates keep none of its visits. It's then a first plan again.

@@ -56,13 +56,17 @@ pub fn State.entry_instructions(self, user: User, trip_id: Str, now: Minute) -> 
     @trips.get(trip_id) is some(saved)
       and (saved.owner_id == user.id
         or (saved.friends.has(user.id) and any visit in saved.rota.visits {
-          visit.helper_id == user.id and now <= visit.time + 24 * 60
+          visit.helper_id == user.id
+            and now <= visit.time + 24 * 60
+            and not saved.lapsed_visits.has(visit.slot)
         }))
   }
 
   trip = @trip(user, trip_id)
   is_helper = trip.rota.visits.any(visit => {
-    visit.helper_id == user.id and now <= visit.time + minutes_of_grace
+    visit.helper_id == user.id
+      and now <= visit.time + minutes_of_grace
+      and not trip.lapsed_visits.has(visit.slot)
   })
 
   if not (is_owner(user, trip) or is_helper) { return none }

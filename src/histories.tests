@@ -129,7 +129,7 @@ fn World.take_step(edit self, step: Step) {
   match step {
     :offer(friend, half, start, length) => {
       // A friend who has left joins again. The longest windows run past the end of an evening.
-      @trip.add_friend(friend.name, "")
+      if not @trip.includes(friend.name) { @trip.add_friend(friend.name, "") }
       from = @minute(half, start)
       window = Window { from, until: from + length * 15 }
       @trip.rota.offer(friend.name, @season.slot(half), window, @now)

@@ -29,7 +29,9 @@ spec fn may_enter(db: State, user_id: Str, trip_id: Str, now: Minute) -> Bool {
   trip = db.saved_trip(trip_id) else return false
   trip.owner_id == user_id
     or (trip.friends.has(user_id) and any visit in trip.rota.visits {
-      visit.helper_id == user_id and now <= visit.time + 24 * 60
+      visit.helper_id == user_id
+        and now <= visit.time + 24 * 60
+        and not trip.lapsed_visits.has(visit.slot)
     })
 }
 

@@ -104,6 +104,15 @@ pub State is saved_state.Stored {
     kept_only_own_joining = tx.keeps_rule("nobody puts someone else on a trip", only_own_joining)
     proved require kept_only_own_joining
 
+    nobody_is_let_back_in = trips.all_changes(before.trips, (_, old_trip, new_trip) => {
+      (some(was), some(trip)) = (old_trip, new_trip) else return true
+      trip_rules.lets_nobody_back_in(tx.user_id, was, trip)
+    })
+
+    kept_nobody_is_let_back_in =
+      tx.keeps_rule("joining again ends the access that earlier visits gave", nobody_is_let_back_in)
+    proved require kept_nobody_is_let_back_in
+
     bookings_stand = trips.all_changes(before.trips, (_, old_trip, new_trip) => {
       trip = new_trip else return true
       trip_rules.keeps_bookings(tx.user_id, old_trip, trip, minute_of(tx.now))

@@ -1,5 +1,6 @@
 // A trip, as it's saved.
 import calls
+import ../share/slots { Slot }
 import ./home_clock { HomeClock }
 import ./rota { Rota }
 import ./spacing { Minute }
@@ -20,6 +21,9 @@ pub data Trip {
   invite_code: Text,
   friends: Map<Text, Text> = Map(),  // Their email addresses, by user id.
   rota: Rota,
+
+  // Visits whose helper has since left and joined again. They stay as a record, but let nobody in.
+  lapsed_visits: List<Slot> = [],
 }
 
 pub fn Trip.clock(self) -> HomeClock {
@@ -37,6 +41,9 @@ pub fn Trip.add_friend(edit self, id: Str, email: Str) {
   }
 
   @friends[id] = email
+  earlier =
+    @rota.visits.filter(visit => visit.helper_id == id and not @lapsed_visits.has(visit.slot))
+  @lapsed_visits += earlier.map(visit => visit.slot)
 }
 
 pub fn Trip.remove_friend(edit self, id: Str, now: Minute) {

@@ -12,6 +12,7 @@ test "no history breaks a rule, or changes a visit that has been made" (history:
     expect keeps_windows_and_gaps(after.rota) and invents_no_offers(actor, before, after)
     expect actor == "ann" or is_own_part(actor, before, after)
     expect invents_no_friends(actor, before, after) and keeps_ticks(actor, before, after)
+    expect lets_nobody_back_in(actor, before, after)
     expect keeps_bookings(actor, before, after, world.now)
       and forgets_no_tick(before.rota, after.rota)
     for visit in after.rota.visits {
