@@ -3,7 +3,11 @@
 ## Open questions
 - **Is it always two visits a day?** The brief speaks of mornings and evenings, so a trip has one visit in each. Gaps that can't keep to that, such as 23 to 25 hours, are refused when the trip is posted.
 - **What should follow a late or missed visit?** That's for the vet. The gaps are kept between planned times, and an uncovered visit keeps its planned time until someone takes it. The app shows that a visit is overdue or was missed, and never moves the later ones by itself.
-- **Who counts as a friend?** A trip says when a home is empty, so there's no public board. A friend is anyone who has signed in and accepted the trip's private link.
+- **Who counts as a friend?** A trip says when a home is empty, so there's no public board. A friend is anyone who has signed in and accepted the trip's private link. Anyone can take any name, and offers show only that, so the owner can't tell two Sams apart when picking. Should an offer show its maker's address too, or should the owner approve who joins?
+- **Should a change to the care notes or the entry instructions be emailed?** It isn't, so a helper who doesn't open the trip again may give the old dose.
+- **Should an email name a visit that its reader has lost?** It lists the ones that they still have, so a replaced helper who skims it may come anyway.
+- **Should the first screen mention a missed visit?** It counts only visits that aren't over, so it can say "All covered" the morning after one. The trip's own screen shows it.
+- **Should calls and mail be rationed?** Anyone can create accounts, and each can store 100 trips. An owner can also email their friends without limit, by changing the plan back and forth, until they leave.
 
 ## Rules that must always hold
 1. Every confirmed time lies inside the window that its helper offered.
@@ -28,7 +32,7 @@
 Nobody is in charge of the site, and no account can see other people's trips.
 
 ## Other rules
-- A morning is from midnight to noon, and an evening from noon to 11:59 PM. The first visit is in the half day after the owner's last one.
+- A morning is from midnight to noon, and an evening from noon to 11:59 PM. The first visit is in the half day after the owner's last one, and a last visit at noon counts as the evening's.
 - Every time is shown by the clocks at the cat's home, whose zone is fixed when the trip is posted. A gap is the time that really passes, even when the clocks change. A typed time that the clocks skip is refused, and one that they repeat means the first.
 - Gaps are 1 to 24 hours, in quarter hours. Among the times that fit, each visit gets the one nearest to 12 hours after the one before, or once a plan is confirmed, the one nearest to the time that it had.
 - A friend has one window for each visit. A confirmed helper can change theirs only if it still includes their time.

@@ -2,7 +2,7 @@
 
 A cat sitting board that turns friends' free hours into a run of visits, spaced the way a diabetic cat's vet has asked.
 
-An owner posts a trip and sends its link to friends, who offer a window for any morning or evening. The owner picks one offer for each visit, and the app finds exact times or names the first visit that can't work. Confirming shows helpers their times and how to get in. They tick off each visit, and are emailed when anything changes. [NOTES.md](NOTES.md) has the rules.
+An owner posts a trip and sends its link to friends, who offer a window for any morning or evening. The owner picks one offer for each visit, and the app finds exact times or names the first visit that can't work. Confirming shows helpers their times and how to get in. They tick off each visit, and are emailed when their visits change or one needs someone. [NOTES.md](NOTES.md) has the rules.
 
     stet run --watch    # serves it at http://127.0.0.1:8081, and prints the code that it would mail you
     stet test           # runs the tests, which need Node 22.15 or later
@@ -11,14 +11,16 @@ An owner posts a trip and sends its link to friends, who offer a window for any 
 ## What's proved
 **Times**
 - Every confirmed time lies inside its helper's saved window, and within the owner's limits from the visit before. If that visit is uncovered, the gap is from the time that it's planned for.
-- If the picked offers can fit around the confirmed times, the app finds times. If they can't, the visit that it names is the first that can't work. The reason that it gives, and which of the times that fit it chooses, are only tested.
+- The first gap is never measured from before a visit that was ticked off, whatever the owner enters as their last visit. That leaves out a tick that an earlier release dropped from the trip, whose time wasn't kept.
+- If the picked offers can fit around the confirmed times and the planned times that have passed, the app finds times. If they can't, the visit that it names is the first that can't work. The reason that it gives, and which of the times that fit it chooses, are only tested.
+- An uncovered visit shows as missed just when its planned time has passed and no time that's left would fit around those same times. Picks make no difference.
 
 **What each step does to a trip's visits**
 - Confirming gives each picked friend their visit at the proposed time, unless it's too late for them, and changes no other helper or confirmed time. The visits refuse it only if no times would fit, or if a first plan lacks a pick. So a replacement who fits is accepted while other visits stay uncovered.
 - Offering changes only that friend's window, picking only that pick, and ticking off only that tick. These and withdrawing are accepted just when NOTES.md says.
 - Withdrawing takes that friend off that visit. Leaving or being removed takes them off every visit that isn't over, and off no other. Neither moves a time or affects anyone else, and the visit's status becomes uncovered or missed.
-- Reopening takes back just the confirmed times that are still ahead. It keeps the owner's picks, and makes the helper the pick where there was none.
-- Editing keeps the offers, pick, helper, confirmed time and tick of every visit that stays in the trip. Which edits are accepted is only tested.
+- Reopening takes back just the confirmed times that are still ahead. It keeps the owner's picks who can still come, and otherwise makes the helper the pick.
+- Editing keeps the offers, pick, helper, confirmed time and tick of every visit that stays in the trip, and if any stays, a confirmed plan stays confirmed. Which edits are accepted is only tested.
 
 These are about src/rota.stet. That each mutation passes it the right arguments and saves its answer is only tested, except as follows.
 
@@ -27,23 +29,24 @@ These are about src/rota.stet. That each mutation passes it the right arguments 
 - Only its helper ticks off a visit. It's then never planned again, even if an edit drops it and another would bring it back.
 - Anyone but the owner changes only their own part of a trip, and moves no time. Only the owner changes its entry instructions.
 - Nobody posts a trip, joins one, makes an offer or sets a name for someone else. That joining takes the link, and that only a friend can offer, is only tested.
+- When someone joins a trip again, their earlier visits lapse for good.
 
 **Who sees what**
-- Only two exports can read the saved entry instructions. Their replies and refusals don't depend on them, except for the owner and for a friend with a confirmed visit that's ahead or within the last day. That those people do get them is only tested.
+- Only two exports can read the saved entry instructions. Their replies and refusals don't depend on them, except for the owner and for a friend with a confirmed visit that's ahead or within the last day, and hasn't lapsed. That those people do get them is only tested.
 - A stranger who asks for a trip's board, friends, details or instructions is told just what they would be if it had been deleted. The list that the first screen is made from has only trips that the user is part of.
 - These proofs say nothing of how long a reply takes, or of a new query until it's added to src/privacy.stet. That a link shows only two names, that a stranger's mutations tell them nothing, and that friends don't see picks, the link or addresses, are only tested.
 
 **Mail**
-- Each friend whose coming visits or times are changed by someone else is among those to be emailed. So is everyone else on the trip when a helper gives up a visit. Queueing the mail, its words and its delivery are only tested.
+- Each friend whose coming visits or times are changed by someone else is among those to be emailed. So is everyone else on the trip when a visit becomes uncovered. Queueing the mail, its words, its order and its delivery are only tested.
 
 The proofs cover calls that return, and take the store's word for what it saves.
 
 ## What's only checked or tested
 As it runs, the server also checks each change against `State.rules`, and the windows and gaps of every saved trip when a new build starts. Each time that a trip is posted or edited, it checks that the half days follow one another.
 
-Generated histories are compared with a plain model, which says what's refused and what every time should be. They have up to five visits and two friends, edit the trip, and cross both changes of the clocks in New York.
+Generated histories are compared with a plain model, which says what's refused and what every time should be. They have up to five visits and two friends, edit the trip, and cross both changes of the clocks in New York. They also try each end of the times that "would fit".
 
-Everything else is only tested, including turning what's typed into saved times and limits, time zones, the times that "would fit", signing in, races, crashes and all of the page. The leak tests can't call the starter's reset/set_password, which reads no trip.
+Everything else is only tested, including turning what's typed into saved times and limits, time zones, the times that "would fit", the warning before a second visit, signing in, races, crashes and all of the page. The leak tests can't call the starter's reset/set_password, which reads no trip.
 
 ## Finding your way
 | Where | What |
