@@ -1,7 +1,8 @@
 import test_tabs { css }
-import server/scenarios { wait }
+import server/scenarios { TestClient, wait }
 import ./cast { Cast }
-import ./examples { biscuit, evening, march }
+import ./diary
+import ./examples { biscuit, evening, march, morning }
 import ./friends
 import ./main { play }
 import ./trip_details { Details }
@@ -56,5 +57,51 @@ test "a helper's visits for two cats are listed together, soonest first" {
     other.offer_and_pick("Bo", evening(2), "20:00-21:00")
     other.confirm()
     expect cast.bo.send(Server.home.visits()).map(it => it.cat) == ["Biscuit", "Pickle", "Biscuit"]
+  })
+}
+
+fn badges_for(person: TestClient) -> List<Text> {
+  tab = person.open_tab("/")
+  badges = tab.texts(css(".standing .badge"))
+  tab.close()
+  badges
+}
+
+test "a card says that a visit was missed, until a later one is ticked off" with test_tabs {
+  play(() => {
+    cast = Cast.confirmed()
+    cast.withdraw(cast.bo, evening(2))
+    wait(34h + 45m)  // It's now 19:45 on Tuesday.
+    expect badges_for(cast.ann) == ["1 uncovered"] and badges_for(cast.cy) == ["1 uncovered"]
+    wait(1h + 15m)
+    expect badges_for(cast.ann) == ["1 missed"] and badges_for(cast.cy) == ["1 missed"]
+    wait(10h)  // It's now 07:00 on Wednesday.
+    expect badges_for(cast.ann) == ["1 missed"] and badges_for(cast.cy) == ["1 missed"]
+    wait(1h + 30m)
+    cast.cy.send(Server.diary.tick_off(cast.trip_id, morning(3), ""))
+    expect badges_for(cast.ann) == ["All covered"] and badges_for(cast.cy) == ["All covered"]
+  })
+}
+
+test "a card says that a visit isn't ticked off, beside any that are uncovered" with test_tabs {
+  play(() => {
+    cast = Cast.confirmed()
+    wait(35h)  // It's now 20:00 on Tuesday, and Bo was due at 19:30.
+    expect badges_for(cast.ann) == ["All covered"]
+    wait(1m)
+    expect badges_for(cast.ann) == ["1 not ticked off"]
+    cast.withdraw(cast.cy, morning(4))
+    expect badges_for(cast.ann) == ["1 not ticked off", "1 uncovered"]
+  })
+}
+
+test "a first screen that's left open stops saying that all is covered" with test_tabs {
+  play(() => {
+    cast = Cast.confirmed()
+    wait(34h + 59m)  // It's now 19:59 on Tuesday, and Bo was due at 19:30.
+    tab = cast.ann.open_tab("/")
+    expect tab.texts(css(".standing .badge")) == ["All covered"]
+    wait(3m)
+    expect tab.texts(css(".standing .badge")) == ["1 not ticked off"]
   })
 }
