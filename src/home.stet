@@ -6,6 +6,7 @@ import ./home_clock { minute_of, WallTime }
 import ./rota { Rota }
 import ./spacing { Minute }
 import ./state { State }
+import ./status
 import ./trip { Trip }
 
 pub data TripCard {
@@ -38,6 +39,13 @@ fn card(db: State, user: User, id: Str, trip: Trip, now: Minute) -> TripCard {
 }
 
 fn standing(rota: Rota, now: Minute) -> Standing {
+  // A plan that isn't over is called covered just when it's confirmed and there's nothing to warn
+  // of.
+  claim (result is :covered)
+    == (rota.is_confirmed
+      and (any visit in rota.visits { not visit.is_over(now) })
+      and every i in 0..rota.visits.size { not status.needs_attention(rota, i, now) })
+
   visits = rota.visits
   if visits.all(visit => visit.is_over(now)) { return :over }
   if not rota.is_confirmed {

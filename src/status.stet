@@ -31,3 +31,13 @@ pub fn of_visit(rota: Rota, index: Int, now: Minute) -> Status {
   if not rota.is_confirmed { return :open }
   if visit.time < now and not rota.can_still_be_made(index, now) { :missed } else { :uncovered }
 }
+
+// Whether people have to be warned of this visit. Once a later one has been made, a lapse is only
+// history.
+pub spec fn needs_attention(rota: Rota, index: Int, now: Minute) -> Bool {
+  match of_visit(rota, index, now) {
+    :uncovered => true
+    :missed | :overdue => every i, later in rota.visits { i <= index or later.report is none }
+    :open | :covered | :done => false
+  }
+}
