@@ -6,7 +6,6 @@
 - **Who counts as a friend?** A trip says when a home is empty, so there's no public board. A friend is anyone who has signed in and accepted the trip's private link. Anyone can take any name, and offers show only that, so the owner can't tell two Sams apart when picking. Should an offer show its maker's address too, or should the owner approve who joins?
 - **Should a change to the care notes or the entry instructions be emailed?** It isn't, so a helper who doesn't open the trip again may give the old dose.
 - **Should an email name a visit that its reader has lost?** It lists the ones that they still have, so a replaced helper who skims it may come anyway.
-- **Should the first screen mention a missed visit?** It counts only visits that aren't over, so it can say "All covered" the morning after one. The trip's own screen shows it.
 - **Should calls and mail be rationed?** Anyone can create accounts, and each can store 100 trips. An owner can also email their friends without limit, by changing the plan back and forth, until they leave.
 
 ## Rules that must always hold
@@ -19,6 +18,7 @@
 7. Only the owner changes a trip, picks offers and confirms the plan.
 8. Nobody makes or changes an offer in someone else's name.
 9. A trip is seen only by its owner and its friends.
+10. The first screen never says "All covered" while the trip's screen warns of a visit.
 
 ## Who may see and do what
 | Who | Sees | Does |
@@ -43,6 +43,7 @@ Nobody is in charge of the site, and no account can see other people's trips.
 - A helper can tick off a visit from an hour before its time, once. It's flagged if they haven't 30 minutes after.
 - Before the owner gives someone a visit whose time has passed, they're told to check that nobody has been.
 - An uncovered visit is missed once no time that's left would keep to the limits around the confirmed times. Picks make no difference to that.
+- A trip's screen warns of each visit that's uncovered, and of each that's missed or flagged until a later one is ticked off. A confirmed trip's card counts the same visits, as "1 missed", "1 not ticked off" and "1 uncovered", until every visit is over and it says "Over".
 - A helper sees the entry instructions until 24 hours after their last confirmed visit, or until they have none or leave the trip. Joining again doesn't bring them back. Emails never have them.
 - Editing a trip is refused if a confirmed time would break the new limits. Added visits have nobody, and dropped ones lose their offers and notes. One that was ticked off and then dropped can't be added again.
 - The owner's last visit can't be moved to before a ticked-off visit that the trip now follows. That visit counts as made at its confirmed time, or when it was ticked off if that's earlier.

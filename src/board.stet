@@ -8,7 +8,7 @@ import ./plans { Proposal }
 import ./rota { Rota, Visit }
 import ./spacing { exactly, Limits, Minute, Window }
 import ./state { State }
-import ./status { Status }
+import ./status { Status, Warnings }
 
 pub data Board {
   id: Text,
@@ -21,6 +21,7 @@ pub data Board {
   limits: Limits,
   is_confirmed: Bool,
   rows: List<Row>,
+  warnings: Warnings,
   // When the owner's first visit back is due, once the final one has a time.
   homecoming: WallWindow?,
   proposal: Proposal?,  // Only the owner gets one.
@@ -79,6 +80,7 @@ export query show(user: User, db: State, now: Now, trip_id: Text) -> Board {
     limits: trip.rota.limits,
     is_confirmed: trip.rota.is_confirmed,
     rows: List.filled_by(trip.rota.visits.size, index => viewing.row(index)),
+    warnings: status.warnings(trip.rota, minute),
     homecoming: viewing.homecoming(),
     proposal: if is_owner { plans.proposal(db, trip, minute) } else { none },
   }

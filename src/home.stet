@@ -18,7 +18,11 @@ pub data TripCard {
   standing: Standing,
 }
 
-pub type Standing = gathering(offered: Int, total: Int) | covered | uncovered(count: Int) | over
+pub type Standing =
+  | gathering(offered: Int, total: Int)
+  | covered
+  | needs_attention(missed: Int, overdue: Int, uncovered: Int)
+  | over
 
 // The trips that start soonest come first, and those that are over come last.
 export query trips(user: User, db: State, now: Now) -> List<TripCard> {
@@ -52,8 +56,9 @@ fn standing(rota: Rota, now: Minute) -> Standing {
     return :gathering(visits.count(visit => visit.offers.size > 0), visits.size)
   }
 
-  uncovered = rota.uncovered(now).size
-  if uncovered == 0 { :covered } else { :uncovered(uncovered) }
+  warnings = status.warnings(rota, now)
+  if warnings.is_empty() { return :covered }
+  :needs_attention(warnings.missed.size, warnings.overdue.size, warnings.uncovered.size)
 }
 
 pub data NextVisit { trip_id: Text, cat: Text, owner: Text, time: WallTime }

@@ -4,6 +4,7 @@ import ./cast { Cast }
 import ./diary
 import ./examples { biscuit, evening, march, morning }
 import ./friends
+import ./histories { History, World }
 import ./main { play }
 import ./trip_details { Details }
 import ./trips
@@ -39,12 +40,13 @@ test "a helper's next visits are listed, and those that are over aren't" with te
   })
 }
 
-test "a trip that's under way counts only the uncovered visits that aren't over" {
+test "a trip that's under way counts a visit as missed or as uncovered, and not as both" {
   play(() => {
     cast = Cast.confirmed()
     for slot in [evening(2), evening(3)] { cast.withdraw(cast.bo, slot) }
     wait(39h)
-    expect cast.ann.send(Server.home.trips()).map(it => it.standing) == [Standing.uncovered(1)]
+    expect cast.ann.send(Server.home.trips()).map(it => it.standing)
+      == [Standing.needs_attention(missed: 1, overdue: 0, uncovered: 1)]
   })
 }
 
@@ -104,4 +106,20 @@ test "a first screen that's left open stops saying that all is covered" with tes
     wait(3m)
     expect tab.texts(css(".standing .badge")) == ["1 not ticked off"]
   })
+}
+
+test "a card counts each visit that needs attention once, and a lapse until a later tick" (
+  history: History,
+) {
+  var world = World(history.season)
+  for step in history.steps() {
+    world = world.after(step) else continue
+    (rota, now) = (world.trip.rota, world.now)
+    :needs_attention(missed, overdue, uncovered) = standing(rota, now) else continue
+    statuses = List.filled_by(rota.visits.size, i => status.of_visit(rota, i, now))
+    recent = statuses[(statuses.find_last_where(it => it is :done) else 0)..]
+    expect missed == recent.count(it => it is :missed)
+    expect overdue == recent.count(it => it is :overdue)
+    expect uncovered == statuses.count(it => it is :uncovered)
+  }
 }

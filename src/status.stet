@@ -1,4 +1,5 @@
 // How a visit stands, in the words that the screens use.
+import ../share/slots { Slot }
 import ./rota { Rota }
 import ./spacing { Minute }
 
@@ -40,4 +41,28 @@ pub spec fn needs_attention(rota: Rota, index: Int, now: Minute) -> Bool {
     :missed | :overdue => every i, later in rota.visits { i <= index or later.report is none }
     :open | :covered | :done => false
   }
+}
+
+// What a trip's screen lists, and its card on the first screen counts.
+pub data Warnings { missed: List<Slot>, overdue: List<Slot>, uncovered: List<Slot> }
+
+pub fn Warnings.is_empty(self) -> Bool {
+  @missed.is_empty() and @overdue.is_empty() and @uncovered.is_empty()
+}
+
+pub fn warnings(rota: Rota, now: Minute) -> Warnings {
+  claim result.is_empty() == every i in 0..rota.visits.size { not needs_attention(rota, i, now) }
+
+  latest_made = rota.visits.find_last_where(visit => visit.report is not none) else -1
+  var found = Warnings { missed: [], overdue: [], uncovered: [] }
+  for i, visit in rota.visits {
+    match of_visit(rota, i, now) {
+      :uncovered => found.uncovered.push(visit.slot)
+      :missed if latest_made < i => found.missed.push(visit.slot)
+      :overdue if latest_made < i => found.overdue.push(visit.slot)
+      else => {}
+    }
+  }
+
+  found
 }

@@ -26,7 +26,7 @@ pub view HelperPanel(trip: Board) {
         }
       </ul>
     }
-    <Alerts trip={trip}/>
+    <Alerts warnings={trip.warnings}/>
   </section>
 }
 

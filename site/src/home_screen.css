@@ -4,4 +4,5 @@
 .trip-cards a { color: inherit; text-decoration: none }
 .trip-cards a::after { content: ""; position: absolute; inset: 0 }
 .standing { grid-column: 1 / -1; display: flex; flex-wrap: wrap; gap: .5rem; justify-content: space-between; align-items: center }
+.badges { display: flex; flex-wrap: wrap; gap: .375rem }
 .over { opacity: .7 }

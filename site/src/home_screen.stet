@@ -53,18 +53,24 @@ view Card(trip: TripCard) {
       <span class="muted">
         if trip.owner is some(owner) { "Helping {owner}" } else { "Your trip" }
       </span>
-      <StandingBadge standing={trip.standing}/>
+      <span class="badges"><StandingBadges standing={trip.standing}/></span>
     </p>
   </li>
 }
 
-view StandingBadge(standing: Standing) {
+view StandingBadges(standing: Standing) {
   match standing {
     :gathering(offered, total) => {
       <span class="badge primary">"{offered} of {total.with_noun("visit", "visits")} offered"</span>
     }
     :covered => <span class="badge success">"All covered"</span>
-    :uncovered(count) => <span class="badge danger">"{count} uncovered"</span>
+    :needs_attention(missed, overdue, uncovered) => {
+      if missed > 0 { <span class="badge danger">"{missed} missed"</span> }
+      if overdue > 0 {
+        <span class="badge warning">"{overdue} not ticked off"</span>
+      }
+      if uncovered > 0 { <span class="badge danger">"{uncovered} uncovered"</span> }
+    }
     :over => <span class="badge">"Over"</span>
   }
 }

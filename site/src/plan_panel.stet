@@ -22,7 +22,7 @@ pub view PlanPanel(trip: Board, proposal: Proposal) {
     } else {
       <Confirmed trip={trip}/>
     }
-    <Alerts trip={trip}/>
+    <Alerts warnings={trip.warnings}/>
   </section>
 }
 
