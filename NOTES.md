@@ -1,12 +1,7 @@
 # Notes
 
 ## Open questions
-- **Is it always two visits a day?** The brief speaks of mornings and evenings, so a trip has one visit in each. Gaps that can't keep to that, such as 23 to 25 hours, are refused when the trip is posted.
 - **What should follow a late or missed visit?** That's for the vet. The gaps are kept between planned times, and an uncovered visit keeps its planned time until someone takes it. The app shows that a visit is overdue or was missed, and never moves the later ones by itself.
-- **Who counts as a friend?** A trip says when a home is empty, so there's no public board. A friend is anyone who has signed in and accepted the trip's private link. Anyone can take any name, and offers show only that, so the owner can't tell two Sams apart when picking. Should an offer show its maker's address too, or should the owner approve who joins?
-- **Should a change to the care notes or the entry instructions be emailed?** It isn't, so a helper who doesn't open the trip again may give the old dose.
-- **Should an email name a visit that its reader has lost?** It lists the ones that they still have, so a replaced helper who skims it may come anyway.
-- **Should calls and mail be rationed?** Anyone can create accounts, and each can store 100 trips. An owner can also email their friends without limit, by changing the plan back and forth, until they leave.
 
 ## Rules that must always hold
 1. Every confirmed time lies inside the window that its helper offered.
@@ -19,6 +14,8 @@
 8. Nobody makes or changes an offer in someone else's name.
 9. A trip is seen only by its owner and its friends.
 10. The first screen never says "All covered" while the trip's screen warns of a visit.
+11. A helper who loses a coming visit to the owner's change is told which, and no email tells anyone to stay away from a visit that's theirs when it's sent.
+12. Only the owner sees friends' addresses, and no email has the entry instructions.
 
 ## Who may see and do what
 | Who | Sees | Does |
@@ -32,6 +29,9 @@
 Nobody is in charge of the site, and no account can see other people's trips.
 
 ## Other rules
+- There's no public board. A friend is anyone who has signed in and accepted the trip's private link, and the owner doesn't approve who joins.
+- Anyone can take any name, so the owner is shown the friend's address with each offer, and with whoever a change would give a visit to.
+- A trip always has two visits a day. Gaps that can't keep to that, such as 23 to 25 hours, are refused when it's posted.
 - A morning is from midnight to noon, and an evening from noon to 11:59 PM. The first visit is in the half day after the owner's last one, and a last visit at noon counts as the evening's.
 - Every time is shown by the clocks at the cat's home, whose zone is fixed when the trip is posted. A gap is the time that really passes, even when the clocks change. A typed time that the clocks skip is refused, and one that they repeat means the first.
 - Gaps are 1 to 24 hours, in quarter hours. Among the times that fit, each visit gets the one nearest to 12 hours after the one before, or once a plan is confirmed, the one nearest to the time that it had.
@@ -44,11 +44,15 @@ Nobody is in charge of the site, and no account can see other people's trips.
 - Before the owner gives someone a visit whose time has passed, they're told to check that nobody has been.
 - An uncovered visit is missed once no time that's left would keep to the limits around the confirmed times. Picks make no difference to that.
 - A trip's screen warns of each visit that's uncovered, and of each that's missed or flagged until a later one is ticked off. A confirmed trip's card counts the same visits, as "1 missed", "1 not ticked off" and "1 uncovered", until every visit is over and it says "Over".
-- A helper sees the entry instructions until 24 hours after their last confirmed visit, or until they have none or leave the trip. Joining again doesn't bring them back. Emails never have them.
+- A helper sees the entry instructions until 24 hours after their last confirmed visit, or until they have none or leave the trip. Joining again doesn't bring them back.
 - Editing a trip is refused if a confirmed time would break the new limits. Added visits have nobody, and dropped ones lose their offers and notes. One that was ticked off and then dropped can't be added again.
-- The owner's last visit can't be moved to before a ticked-off visit that the trip now follows. That visit counts as made at its confirmed time, or when it was ticked off if that's earlier.
+- The owner's last visit can't be moved to before a ticked-off visit that the trip now follows. That visit counts as made at its confirmed time, or when it was ticked off if that's earlier. Within these rules, its time is taken on the owner's word.
 - An edit leaves a plan confirmed, even with no helpers, unless the new dates keep none of its visits. It's then a first plan again.
 - Reopening a plan takes back every confirmed time that's still ahead, and keeps those helpers as picks, unless the owner has picked someone else whose window hasn't passed.
 - Leaving or being removed withdraws a friend from every visit that isn't over. Removing someone also replaces the link.
 - A helper is emailed when the owner changes their visits. Everyone else on the trip is emailed when a visit becomes uncovered, whether a helper goes, a confirmed trip gets longer or a plan that's under way is reopened.
+- If a swap, a reopening or a shorter trip takes a visit that isn't over from its helper, their email begins by naming it and saying not to come. A visit whose time has moved is marked as changed. Either way, the subject says that their visits have changed, even if another visit needs someone.
+- Someone who is removed, or whose trip is deleted, is just told not to visit the cat.
+- Saving different care notes or entry instructions emails each friend with a confirmed visit that isn't over, and nobody else. The subject and the top say which has changed, and to read it on the trip. Neither text is quoted. Visits not to come to go first, if there are any.
+- An email is written as it's sent, and each change gets its own. A late one leaves out a lost visit that's the reader's again, and marks it as changed if its time differs. It still names a lost visit that has since passed, and still tells of new notes or instructions if its reader has since lost their visits.
 - A trip has up to 60 days and 30 friends, and an account owns up to 100 trips.
