@@ -54,5 +54,5 @@ Nobody is in charge of the site, and no account can see other people's trips.
 - If a swap, a reopening or a shorter trip takes a visit that isn't over from its helper, their email begins by naming it and saying not to come. A visit whose time has moved is marked as changed. Either way, the subject says that their visits have changed, even if another visit needs someone.
 - Someone who is removed, or whose trip is deleted, is just told not to visit the cat.
 - Saving different care notes or entry instructions emails each friend with a confirmed visit that isn't over, and nobody else. The subject and the top say which has changed, and to read it on the trip. Neither text is quoted. Visits not to come to go first, if there are any.
-- An email is written as it's sent, and each change gets its own. A late one leaves out a lost visit that's the reader's again, and marks it as changed if its time differs. It still names a lost visit that has since passed, and still tells of new notes or instructions if its reader has since lost their visits.
+- An email is written as it's sent, each change gets its own, and it waits up to 60 days for a relay that's down. A late one leaves out a lost visit that's the reader's again, and marks it as changed if its time differs. It still names a lost visit that has since passed, and still tells of new notes or instructions if its reader has since lost their visits.
 - A trip has up to 60 days and 30 friends, and an account owns up to 100 trips.

@@ -1,6 +1,9 @@
 // The words of the emails about a trip. They never have the entry instructions, since an email
 // can't be taken back when its reader withdraws.
+import ../share/slots { Slot }
 import ./home_clock { WallTime }
+import ./news { News }
+import ./rota { Visit }
 import ./spacing { Minute }
 import ./trip { Trip }
 
@@ -13,34 +16,40 @@ pub fn cancellation(cat: Str) -> Letter {
   }
 }
 
-// How the trip stands for this person.
-pub fn update(trip: Trip, user_id: Str, link: Href, now: Minute) -> Letter {
-  uncovered = trip.rota.uncovered(now)
-  var text = ""
-  if not uncovered.is_empty() {
-    text.add("Nobody is coming on:\n")
-    for slot in uncovered { text.add("- {slot.label()}\n") }
-    text.add("\n")
-  }
-
-  text.add(own_times(trip, user_id, now))
+// How the trip stands for this person. What would do harm if they skimmed past it comes first.
+pub fn update(trip: Trip, user_id: Str, news: News, link: Href, now: Minute) -> Letter {
+  own = trip.rota.visits.filter(visit => visit.helper_id == user_id and not visit.is_over(now))
+  (lost, uncovered) = (news.lost_visits(trip.rota, user_id), trip.rota.uncovered(now))
+  var text = slot_list("Please don't come on:", lost)
+  text.add(slot_list("Nobody is coming on:", uncovered))
+  if user_id != trip.owner_id { text.add(own_times(trip, own, news)) }
   text.add("The plan as it stands:\n{link}\n")
-  subject = if uncovered.is_empty() {
-    "Visits for {trip.cat}"
-  } else {
+  subject = if not lost.is_empty() or own.any(visit => news.has_moved(visit)) {
+    "Your visits for {trip.cat} have changed"
+  } else if not uncovered.is_empty() {
     "{trip.cat} needs a visitor"
+  } else {
+    "Visits for {trip.cat}"
   }
 
   Letter { subject, text }
 }
 
-fn own_times(trip: Trip, user_id: Str, now: Minute) -> Text {
-  if user_id == trip.owner_id { return "" }
-  own = trip.rota.visits.filter(visit => visit.helper_id == user_id and not visit.is_over(now))
+fn slot_list(heading: Str, slots: [Slot]) -> Text {
+  if slots.is_empty() { return "" }
+  lines = slots.map(slot => "- {slot.label()}\n")
+  "{heading}\n{lines.join("")}\n"
+}
+
+fn own_times(trip: Trip, own: [Visit], news: News) -> Text {
   if own.is_empty() { return "You have no confirmed visits ahead.\n\n" }
 
   clock = trip.clock()
-  lines = own.map(visit => "- {visit.slot.label()}, at {time_text(clock.wall_time(visit.time))}\n")
+  lines = own.map(visit => {
+    mark = if news.has_moved(visit) { " (changed)" } else { "" }
+    "- {visit.slot.label()}, at {time_text(clock.wall_time(visit.time))}{mark}\n"
+  })
+
   "Your visits, by the clocks in {trip.zone}:\n{lines.join("")}\n"
 }
 

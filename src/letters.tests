@@ -13,7 +13,7 @@ fn letter_to(user_id: Str, steps: List<Step>) -> Letter {
     world = world.after(step) else panic("the step was refused")
   }
 
-  update(world.trip, user_id, "https://app.example/trip", world.now)
+  update(world.trip, user_id, News {}, "https://app.example/trip", world.now)
 }
 
 fn list_in(letter: Letter) -> List<Text> {

@@ -1,5 +1,5 @@
-// Emails people when their visits change, or when one becomes uncovered. A job only names the
-// person and the trip, and the letter is written as it's sent, so a late one never has old times.
+// Emails people when their visits change, or when one becomes uncovered. A job holds no words,
+// and the letter is written as it's sent, so a late one is still true.
 import error
 import json { Json }
 import logging
@@ -11,12 +11,13 @@ import ../share/slots { Slot }
 import ./home_clock { minute_of }
 import ./letters
 import ./mail_settings { Mailer }
+import ./news { News }
 import ./spacing { Minute }
 import ./state { database }
 import ./trip { Trip }
 
 // The cat's name is kept for a trip that has been deleted by then.
-data Notice { trip_id: Text, cat: Text, user_id: Text }
+data Notice { trip_id: Text, cat: Text, user_id: Text, news: News = News {} }
 Notice is Json { is_saved = true }
 
 data Notices {}
@@ -28,8 +29,10 @@ Notices is jobs.Queue {
 
 // This is called for every change to a saved trip. `after` is none if it has been deleted.
 pub fn queue(edit tx: Tx, trip_id: Str, before: Trip, after: Trip?) {
-  for user_id in recipients(tx.user_id, before, after, minute_of(tx.now)) {
-    Notices {}.add(edit tx, user_id, Notice { trip_id, cat: before.cat, user_id })
+  now = minute_of(tx.now)
+  for user_id in recipients(tx.user_id, before, after, now) {
+    news = news_for(before, after, user_id, now)
+    Notices {}.add(edit tx, user_id, Notice { trip_id, cat: before.cat, user_id, news })
   }
 }
 
@@ -57,6 +60,21 @@ fn recipients(actor_id: Str, before: Trip, after: Trip?, now: Minute) -> List<Te
   (before.friends.keys() + [before.owner_id]).filter(id => {
     id != actor_id and (is_help_wanted or has_news(before, after, id, now))
   })
+}
+
+fn news_for(before: Trip, after: Trip?, id: Str, now: Minute) -> News {
+  // It has each coming visit that was theirs, and now isn't or is at another time.
+  claim every visit in before.rota.visits {
+    if visit.helper_id == id and not visit.is_over(now) {
+      is_booked(after, id, visit.slot, visit.time)
+        or result.old_bookings.has((visit.slot, visit.time))
+    }
+  }
+
+  claim every (slot, time) in result.old_bookings { is_booked(before, id, slot, time) }
+
+  kept = bookings(after, id, now)
+  News { old_bookings: bookings(before, id, now).filter(booking => not kept.has(booking)) }
 }
 
 spec fn needs_visitor(trip: Trip?, slot: Slot, now: Minute) -> Bool {
@@ -118,8 +136,9 @@ pub fn send_all() {
     return
   }
 
-  // A person gets one letter at a time, so that a newer one can't overtake an older.
-  options = jobs.Options { max_concurrent_per_owner: 1 }
+  // A person gets one letter at a time, so that a newer one can't overtake an older. No later
+  // letter repeats a notice's news, so it waits for the relay for as long as a trip can last.
+  options = jobs.Options { max_concurrent_per_owner: 1, give_up: :after(24h * 60) }
   Notices {}.run_calls(
     database,
     :one_peer,
@@ -136,7 +155,7 @@ fn send(mailer: Mailer, site_url: Href, notice: Notice) {
 
   link: Href = "{site_url}/trips/{notice.trip_id}"
   letter = match database.state().trip_for(notice.user_id, notice.trip_id) {
-    some(trip) => letters.update(trip, notice.user_id, link, minute_of(Clock.now()))
+    some(trip) => letters.update(trip, notice.user_id, notice.news, link, minute_of(Clock.now()))
     none => letters.cancellation(notice.cat)
   }
 

@@ -1,9 +1,12 @@
 import calls { Edit, Seen }
-import server/scenarios { Checkpoint, checkpoint, kill, set_peer, start, wait }
+import server/scenarios { Checkpoint, checkpoint, kill, set_peer, start, TestClient, wait }
+import ./account { joined }
 import ./cast { Cast, key_place }
 import ./diary
-import ./examples { biscuit, evening, morning }
+import ./examples { biscuit, evening, march, morning }
 import ./friends
+import ./histories { History, World }
+import ./letters { Letter }
 import ./main { play }
 import ./plans
 import ./trip_details { Details }
@@ -14,6 +17,31 @@ with scenarios
 fn mail_to(name: Str, since: Checkpoint) -> List<Text> {
   wait(30s)
   since.outgoing_calls("MAIL {name}@example.com").map(call => call.body.replace("\r", ""))
+}
+
+// Each ends before its link.
+fn letters_to(name: Str, since: Checkpoint) -> List<Letter> {
+  wait(30s)
+  since.outgoing_calls("MAIL {name}@example.com").map(call => Letter {
+    subject: call.header("subject"),
+    text: call.body.replace("\r", "").cut_text("\n\nThe plan as it stands:").0,
+  })
+}
+
+fn listed(letter: Letter) -> List<Text> {
+  letter.text.lines().filter_map(line => line.strip_prefix("- ").map(it => Text(it)))
+}
+
+// The visits that a letter begins by saying not to come to.
+fn forbidden(letter: Letter) -> List<Text> {
+  rest = letter.text.strip_prefix("Please don't come on:\n") else return []
+  listed(Letter { ..letter, text: rest.cut_text("\n\n").0 })
+}
+
+fn joined_di(cast: Cast) -> TestClient {
+  di = joined("Di")
+  _ = di.send(Server.friends.accept(cast.code()))
+  di
 }
 
 // Waits for the mail about the confirmation to have gone.
@@ -91,7 +119,8 @@ test "a swap is mailed to both helpers, and a deleted trip to all of them" {
     cast.offer_and_pick("Bo", morning(4), "07:00-09:00")
     cast.confirm()
     expect mail_to("bo", since).map(it => it.contains("Thursday morning")) == [true]
-    expect mail_to("cy", since).map(it => it.contains("Thursday morning")) == [false]
+    expect letters_to("cy", since).map(listed)
+      == [["Thursday morning, March 4", "Wednesday morning, March 3, at 8:30 AM"]]
 
     later = checkpoint()
     cast.ann.send(Server.trips.delete(cast.trip_id, Seen.of(4)))
@@ -117,8 +146,10 @@ test "a helper whose time moves is mailed the new one" {
     cast.confirm()
     expect cast.bookings() == ["Bo 19:30", "Cy 06:45", "Bo 19:45", "Cy 07:45"]
     [letter] = mail_to("bo", later) else panic("Bo gets one letter")
-    expect letter.lines().filter(line => line.starts_with("- "))
-      == ["- Tuesday evening, March 2, at 7:30 PM", "- Wednesday evening, March 3, at 7:45 PM"]
+    expect letter.lines().filter(line => line.starts_with("- ")) == [
+      "- Tuesday evening, March 2, at 7:30 PM",
+      "- Wednesday evening, March 3, at 7:45 PM (changed)",
+    ]
     expect mail_to("ann", later).is_empty()
   })
 }
@@ -160,4 +191,166 @@ test "a newer letter waits until the relay has taken the older one" {
     expect since.outgoing_calls("MAIL bo@example.com").size == 1
     expect mail_to("bo", since).map(it => it.contains("at 7:30 PM")) == [false, true]
   })
+}
+
+// ## Visits that are lost or moved
+
+const visits_changed = "Your visits for Biscuit have changed"
+
+test "a replaced helper is first told not to come, and a time that moved is marked" {
+  play(() => {
+    (cast, _) = settled_cast()
+    cast.offer(joined_di(cast), morning(4), "06:00-06:30")
+    since = checkpoint()
+    cast.pick("Di", morning(4))
+    cast.pick("Bo", evening(3))
+    cast.confirm()
+    expect letters_to("cy", since) == [
+      Letter {
+        subject: visits_changed,
+        text: """
+          Please don't come on:
+          - Thursday morning, March 4
+
+          Your visits, by the clocks in UTC:
+          - Wednesday morning, March 3, at 8:30 AM
+          """,
+      },
+    ]
+
+    expect letters_to("bo", since) == [
+      Letter {
+        subject: visits_changed,
+        text: """
+          Your visits, by the clocks in UTC:
+          - Tuesday evening, March 2, at 7:30 PM
+          - Wednesday evening, March 3, at 7:30 PM (changed)
+          """,
+      },
+    ]
+
+    expect letters_to("di", since) == [
+      Letter {
+        subject: "Visits for Biscuit",
+        text: "Your visits, by the clocks in UTC:\n- Thursday morning, March 4, at 6:30 AM",
+      },
+    ]
+  })
+}
+
+test "reopening names every visit that each helper has lost" {
+  play(() => {
+    (cast, since) = settled_cast()
+    cast.ann.send(Server.plans.reopen(cast.trip_id))
+    expect letters_to("bo", since).map(forbidden)
+      == [["Tuesday evening, March 2", "Wednesday evening, March 3"]]
+    expect letters_to("cy", since).map(forbidden)
+      == [["Wednesday morning, March 3", "Thursday morning, March 4"]]
+  })
+}
+
+test "a shorter trip names the visit that it drops, ahead of one that needs someone" {
+  play(() => {
+    cast = Cast.confirmed()
+    cast.withdraw(cast.bo, evening(2))
+    wait(30s)
+    since = checkpoint()
+    shorter = Details { ..biscuit(), final_date: march(3), final_part: :evening }
+    _ = cast.ann.send(Server.trips.update(cast.trip_id, Edit.of(biscuit(), shorter)))
+    [letter] = letters_to("cy", since) else panic("Cy gets one letter")
+    expect letter.subject == visits_changed and forbidden(letter) == ["Thursday morning, March 4"]
+    expect letter.text.contains("Nobody is coming on:\n- Tuesday evening, March 2")
+    expect letters_to("bo", since).is_empty()
+  })
+}
+
+// Ann gives Bo's Wednesday evening to Cy while the relay is down.
+fn swapped_in_outage() -> (Cast, Checkpoint) {
+  (cast, since) = settled_cast()
+  set_peer("smtp", :down)
+  cast.offer_and_pick("Cy", evening(3), "19:00-21:00")
+  cast.confirm()
+  (cast, since)
+}
+
+fn restart_with_relay() {
+  wait(1s)
+  kill()
+  set_peer("smtp", :ok)
+  start([])
+  wait(15m)
+}
+
+test "a visit that's given back before the mail goes is only forbidden to whoever lost it last" {
+  (hours, line) = each(
+    ("18:00-20:00", "Wednesday evening, March 3, at 8:00 PM"),
+    ("18:00-19:45", "Wednesday evening, March 3, at 7:45 PM (changed)"),
+  )
+
+  play(() => {
+    (cast, since) = swapped_in_outage()
+    cast.offer_and_pick("Bo", evening(3), hours)
+    cast.confirm()
+    restart_with_relay()
+    letters = letters_to("bo", since)
+    expect letters.all(it => not it.text.contains("don't"))
+      and letters.any(it => listed(it).has(line))
+    expect letters_to("cy", since).flat_map(forbidden) == ["Wednesday evening, March 3"]
+  })
+}
+
+test "a replaced helper is still told not to come once their replacement has been" {
+  play(() => {
+    (cast, since) = swapped_in_outage()
+    wait(58h)  // It's now 19:00 on Wednesday, and Bo thinks that they're due at 20:00.
+    cast.cy.send(Server.diary.tick_off(cast.trip_id, evening(3), ""))
+    restart_with_relay()
+    expect letters_to("bo", since).map(forbidden) == [["Wednesday evening, March 3"]]
+  })
+}
+
+test "the news of a lost visit outlasts a relay that's down for days" {
+  play(() => {
+    (_, since) = swapped_in_outage()
+    wait(100h)
+    restart_with_relay()
+    expect letters_to("bo", since).map(forbidden) == [["Wednesday evening, March 3"]]
+  })
+}
+
+test "a notice that an earlier release queued is read as having no news" {
+  saved = `{"trip_id":"trip","cat":"Biscuit","user_id":"bo"}`
+  expect json.decode_saved<Notice>(saved).news == News {}
+}
+
+// After each step, this writes every letter that has been queued so far, as if the relay had been
+// down until then.
+test "however late the mail is, it names each visit that was taken, and none that's theirs" (
+  history: History,
+) {
+  id = each("bo", "cy")
+  var world = World(history.season), queued = List<News>(), taken = Set<Slot>()
+  for step in history.steps() {
+    next = world.after(step) else continue
+    if recipients(step.actor(), world.trip, next.trip, next.now).has(id) {
+      queued.push(news_for(world.trip, next.trip, id, next.now))
+    }
+
+    own = next.trip.rota.visits.filter(visit => visit.helper_id == id).map(visit => visit.slot)
+    for was in world.trip.rota.visits {
+      is_lost = was.helper_id == id and not was.is_over(next.now) and not own.has(was.slot)
+      if is_lost and step.actor() == "ann" { taken.add(was.slot) }
+    }
+
+    world = next
+    var named = List<Text>()
+    for news in queued {
+      letter = letters.update(world.trip, id, news, "https://app.example/trip", world.now)
+      expect forbidden(letter).is_empty() or letter.subject == visits_changed
+      named += forbidden(letter)
+    }
+
+    for slot in own { expect not named.has(slot.label()) }
+    for slot in taken { expect own.has(slot) or named.has(slot.label()) }
+  }
 }
