@@ -1,5 +1,5 @@
-// The words of the emails about a trip. They never have the entry instructions, since an email
-// can't be taken back when its reader withdraws.
+// The words of the emails about a trip. They never have the entry instructions or the care notes,
+// since an email can't be taken back when its reader withdraws or the dose changes.
 import ../share/slots { Slot }
 import ./home_clock { WallTime }
 import ./news { News }
@@ -21,15 +21,20 @@ pub fn update(trip: Trip, user_id: Str, news: News, link: Href, now: Minute) -> 
   own = trip.rota.visits.filter(visit => visit.helper_id == user_id and not visit.is_over(now))
   (lost, uncovered) = (news.lost_visits(trip.rota, user_id), trip.rota.uncovered(now))
   var text = slot_list("Please don't come on:", lost)
+  if news.rewritten is some(topic) {
+    text.add("The {topic.label} have changed. Read them on the trip before your next visit.\n\n")
+  }
+
   text.add(slot_list("Nobody is coming on:", uncovered))
   if user_id != trip.owner_id { text.add(own_times(trip, own, news)) }
   text.add("The plan as it stands:\n{link}\n")
-  subject = if not lost.is_empty() or own.any(visit => news.has_moved(visit)) {
-    "Your visits for {trip.cat} have changed"
-  } else if not uncovered.is_empty() {
-    "{trip.cat} needs a visitor"
-  } else {
-    "Visits for {trip.cat}"
+  are_visits_changed = not lost.is_empty() or own.any(visit => news.has_moved(visit))
+  subject = match (are_visits_changed, news.rewritten) {
+    (true, some(topic)) => "Your visits and the {topic.label} for {trip.cat} have changed"
+    (true, none) => "Your visits for {trip.cat} have changed"
+    (false, some(topic)) => "The {topic.label} for {trip.cat} have changed"
+    (false, none) if uncovered.is_empty() => "Visits for {trip.cat}"
+    (false, none) => "{trip.cat} needs a visitor"
   }
 
   Letter { subject, text }

@@ -5,9 +5,18 @@ import ../share/slots { Slot }
 import ./rota { Rota, Visit }
 import ./spacing { Minute }
 
+// The texts that a helper goes by. A letter says that one has changed, and never quotes it.
+pub table Topic | label: Str {
+  care_notes | "care notes"
+  entry_instructions | "entry instructions"
+}
+
+pub Topic is Json
+
 pub data News {
   // The visits that were taken from them or moved, each with the time that it had.
   old_bookings: List<(Slot, Minute)> = [],
+  rewritten: Topic? = none,
 }
 
 pub News is Json

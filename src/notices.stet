@@ -1,5 +1,5 @@
-// Emails people when their visits change, or when one becomes uncovered. A job holds no words,
-// and the letter is written as it's sent, so a late one is still true.
+// Emails people when their visits or their instructions change, or when a visit becomes uncovered.
+// A job holds no words, and the letter is written as it's sent, so a late one is still true.
 import error
 import json { Json }
 import logging
@@ -11,7 +11,7 @@ import ../share/slots { Slot }
 import ./home_clock { minute_of }
 import ./letters
 import ./mail_settings { Mailer }
-import ./news { News }
+import ./news { News, Topic }
 import ./spacing { Minute }
 import ./state { database }
 import ./trip { Trip }
@@ -29,15 +29,31 @@ Notices is jobs.Queue {
 
 // This is called for every change to a saved trip. `after` is none if it has been deleted.
 pub fn queue(edit tx: Tx, trip_id: Str, before: Trip, after: Trip?) {
+  has_new_notes = after is some(trip) and trip.care_notes != before.care_notes
+  add_notices(edit tx, trip_id, before, after, if has_new_notes { :care_notes } else { none })
+}
+
+// The entry instructions are saved apart from their trip, so this is called when they change.
+pub fn queue_new_entry(edit tx: Tx, trip_id: Str, trip: Trip) {
+  add_notices(edit tx, trip_id, trip, trip, :entry_instructions)
+}
+
+fn add_notices(edit tx: Tx, trip_id: Str, before: Trip, after: Trip?, rewritten: Topic?) {
   now = minute_of(tx.now)
-  for user_id in recipients(tx.user_id, before, after, now) {
-    news = news_for(before, after, user_id, now)
+  for user_id in recipients(tx.user_id, before, after, rewritten, now) {
+    news = news_for(before, after, rewritten, user_id, now)
     Notices {}.add(edit tx, user_id, Notice { trip_id, cat: before.cat, user_id, news })
   }
 }
 
 // Who has to be told of a change that `actor_id` has made.
-fn recipients(actor_id: Str, before: Trip, after: Trip?, now: Minute) -> List<Text> {
+fn recipients(
+  actor_id: Str,
+  before: Trip,
+  after: Trip?,
+  rewritten: Topic?,
+  now: Minute,
+) -> List<Text> {
   // Nobody comes at an old time, or fails to come at a new one, for want of being told.
   claim every id, _ in before.friends {
     id == actor_id
@@ -53,16 +69,26 @@ fn recipients(actor_id: Str, before: Trip, after: Trip?, now: Minute) -> List<Te
     }
   }
 
+  // Nobody who is still to come is left with an old dose or an old door code.
+  claim every id, _ in before.friends {
+    if rewritten is not none and is_expected(after, id, now) { id == actor_id or result.has(id) }
+  }
+
+  // A change that leaves the visits alone is mailed to nobody else.
+  claim if after is some(trip) and identical(trip.rota, before.rota) {
+    every id in result { rewritten is not none and is_expected(after, id, now) }
+  }
+
   claim every id in result { id == before.owner_id or before.friends.has(id) }
 
   were_uncovered = uncovered(before, now)
   is_help_wanted = uncovered(after, now).any(slot => not were_uncovered.has(slot))
   (before.friends.keys() + [before.owner_id]).filter(id => {
-    id != actor_id and (is_help_wanted or has_news(before, after, id, now))
+    id != actor_id and (is_help_wanted or has_news(before, after, rewritten, id, now))
   })
 }
 
-fn news_for(before: Trip, after: Trip?, id: Str, now: Minute) -> News {
+fn news_for(before: Trip, after: Trip?, rewritten: Topic?, id: Str, now: Minute) -> News {
   // It has each coming visit that was theirs, and now isn't or is at another time.
   claim every visit in before.rota.visits {
     if visit.helper_id == id and not visit.is_over(now) {
@@ -72,9 +98,18 @@ fn news_for(before: Trip, after: Trip?, id: Str, now: Minute) -> News {
   }
 
   claim every (slot, time) in result.old_bookings { is_booked(before, id, slot, time) }
+  claim result.rewritten == if is_expected(after, id, now) { rewritten } else { none }
 
   kept = bookings(after, id, now)
-  News { old_bookings: bookings(before, id, now).filter(booking => not kept.has(booking)) }
+  News {
+    old_bookings: bookings(before, id, now).filter(booking => not kept.has(booking)),
+    rewritten: if kept.is_empty() { none } else { rewritten },
+  }
+}
+
+spec fn is_expected(trip: Trip?, id: Str, now: Minute) -> Bool {
+  trip is some(it)
+    and any visit in it.rota.visits { visit.helper_id == id and not visit.is_over(now) }
 }
 
 spec fn needs_visitor(trip: Trip?, slot: Slot, now: Minute) -> Bool {
@@ -83,10 +118,11 @@ spec fn needs_visitor(trip: Trip?, slot: Slot, now: Minute) -> Bool {
   }
 }
 
-fn has_news(before: Trip, after: Trip?, id: Str, now: Minute) -> Bool {
+fn has_news(before: Trip, after: Trip?, rewritten: Topic?, id: Str, now: Minute) -> Bool {
   claim result or (is_within(before, after, id, now) and is_within(after, before, id, now))
 
-  bookings(before, id, now) != bookings(after, id, now)
+  coming = bookings(after, id, now)
+  coming != bookings(before, id, now) or (rewritten is not none and not coming.is_empty())
 }
 
 // Whether each visit that's still to be made by this helper in `part` is theirs in `whole` too, at
@@ -116,6 +152,7 @@ fn bookings(trip: Trip?, user_id: Str, now: Minute) -> List<(Slot, Minute)> {
   }
 
   claim every (slot, time) in result { is_booked(trip, user_id, slot, time) }
+  claim result.is_empty() == not is_expected(trip, user_id, now)
 
   found = trip else return []
   own = found.rota.visits.filter(visit => visit.helper_id == user_id and not visit.is_over(now))

@@ -1,8 +1,10 @@
 import calls { Edit, Seen }
+import tasks
 import server/scenarios { Checkpoint, checkpoint, kill, set_peer, start, TestClient, wait }
 import ./account { joined }
 import ./cast { Cast, key_place }
 import ./diary
+import ./entry
 import ./examples { biscuit, evening, march, morning }
 import ./friends
 import ./histories { History, World }
@@ -42,6 +44,11 @@ fn joined_di(cast: Cast) -> TestClient {
   di = joined("Di")
   _ = di.send(Server.friends.accept(cast.code()))
   di
+}
+
+fn save_details(cast: Cast, details: Details) {
+  saved = cast.ann.send(Server.trips.for_editing(cast.trip_id))
+  _ = cast.ann.send(Server.trips.update(cast.trip_id, Edit.of(saved, details)))
 }
 
 // Waits for the mail about the confirmation to have gone.
@@ -256,7 +263,7 @@ test "a shorter trip names the visit that it drops, ahead of one that needs some
     wait(30s)
     since = checkpoint()
     shorter = Details { ..biscuit(), final_date: march(3), final_part: :evening }
-    _ = cast.ann.send(Server.trips.update(cast.trip_id, Edit.of(biscuit(), shorter)))
+    save_details(cast, shorter)
     [letter] = letters_to("cy", since) else panic("Cy gets one letter")
     expect letter.subject == visits_changed and forbidden(letter) == ["Thursday morning, March 4"]
     expect letter.text.contains("Nobody is coming on:\n- Tuesday evening, March 2")
@@ -332,8 +339,8 @@ test "however late the mail is, it names each visit that was taken, and none tha
   var world = World(history.season), queued = List<News>(), taken = Set<Slot>()
   for step in history.steps() {
     next = world.after(step) else continue
-    if recipients(step.actor(), world.trip, next.trip, next.now).has(id) {
-      queued.push(news_for(world.trip, next.trip, id, next.now))
+    if recipients(step.actor(), world.trip, next.trip, none, next.now).has(id) {
+      queued.push(news_for(world.trip, next.trip, none, id, next.now))
     }
 
     own = next.trip.rota.visits.filter(visit => visit.helper_id == id).map(visit => visit.slot)
@@ -353,4 +360,127 @@ test "however late the mail is, it names each visit that was taken, and none tha
     for slot in own { expect not named.has(slot.label()) }
     for slot in taken { expect own.has(slot) or named.has(slot.label()) }
   }
+}
+
+// ## Care notes and entry instructions
+
+const notes_changed = "The care notes have changed. Read them on the trip before your next visit."
+
+fn with_new_dose() -> Details {
+  Details { ..biscuit(), care_notes: "Half a tin, then 1 unit." }
+}
+
+test "new care notes are mailed to the helpers alone, with neither dose, and only once" {
+  play(() => {
+    (cast, _) = settled_cast()
+    cast.offer(joined_di(cast), morning(4), "06:00-08:00")
+    since = checkpoint()
+    save_details(cast, with_new_dose())
+    for name in ["bo", "cy"] {
+      [letter] = letters_to(name, since) else panic("each helper gets one letter")
+      expect letter.subject == "The care notes for Biscuit have changed"
+      expect letter.text.starts_with(notes_changed)
+    }
+
+    expect since.places_reached("unit").is_empty()
+    save_details(cast, with_new_dose())
+    wait(30s)
+    expect since.outgoing_calls("MAIL").size == 2
+  })
+}
+
+test "new entry instructions are mailed only to a helper who is still to come, with neither text" {
+  play(() => {
+    cast = Cast.confirmed()
+    wait(59h)  // It's now 20:00 on Wednesday.
+    for slot in [evening(2), evening(3)] {
+      cast.bo.send(Server.diary.tick_off(cast.trip_id, slot, ""))
+    }
+
+    since = checkpoint()
+    _ = cast.ann.send(Server.entry.write(cast.trip_id, Edit.of(key_place, "Lockbox 2580")))
+    expect letters_to("cy", since) == [
+      Letter {
+        subject: "The entry instructions for Biscuit have changed",
+        text: """
+          The entry instructions have changed. Read them on the trip before your next visit.
+
+          Your visits, by the clocks in UTC:
+          - Thursday morning, March 4, at 7:45 AM
+          """,
+      },
+    ]
+
+    expect since.places_reached(key_place).is_empty() and since.places_reached("Lockbox").is_empty()
+    _ = cast.ann.send(Server.entry.write(cast.trip_id, Edit.of("Lockbox 2580", "Lockbox 2580")))
+    wait(30s)
+    expect since.outgoing_calls("MAIL").size == 1
+  })
+}
+
+test "one edit that drops a visit and changes the dose says both, with the visit first" {
+  play(() => {
+    (cast, since) = settled_cast()
+    save_details(cast, Details { ..with_new_dose(), final_date: march(3) })
+    [letter] = letters_to("bo", since) else panic("Bo gets one letter")
+    expect letter.subject == "Your visits and the care notes for Biscuit have changed"
+    expect letter.text.starts_with(
+      "Please don't come on:\n- Wednesday evening, March 3\n\n{notes_changed}"
+    )
+  })
+}
+
+test "a friend with no visit hears of a longer trip, but not of its new dose" {
+  play(() => {
+    (cast, _) = settled_cast()
+    _ = joined_di(cast)
+    since = checkpoint()
+    save_details(cast, Details { ..with_new_dose(), final_part: :evening })
+    expect letters_to("di", since).map(it => it.subject) == ["Biscuit needs a visitor"]
+    expect letters_to("bo", since).map(it => it.text.starts_with("{notes_changed}\n\nNobody"))
+      == [true]
+  })
+}
+
+test "a lost visit and new care notes both outlast an outage and a restart" {
+  play(() => {
+    (cast, since) = swapped_in_outage()
+    save_details(cast, with_new_dose())
+    restart_with_relay()
+    letters = letters_to("bo", since)
+    expect letters.flat_map(forbidden) == ["Wednesday evening, March 3"]
+    expect letters.count(it => it.text.starts_with(notes_changed)) == 1
+  })
+}
+
+test "new care notes are still told of if the plan is reopened before the mail goes" {
+  play(() => {
+    (cast, since) = settled_cast()
+    set_peer("smtp", :down)
+    save_details(cast, with_new_dose())
+    cast.ann.send(Server.plans.reopen(cast.trip_id))
+    restart_with_relay()
+    expect letters_to("bo", since).count(it => it.text.starts_with(notes_changed)) == 1
+  })
+}
+
+test "a swap, new notes and a new door code at the same moment are each told of" {
+  play(() => {
+    (cast, since) = settled_cast()
+    cast.offer_and_pick("Cy", evening(3), "19:00-21:00")
+    racers = [
+      cast.ann.new_call(Server.plans.confirm(cast.trip_id, Seen.of(cast.proposal().changes))),
+      cast.ann.new_call(Server.trips.update(cast.trip_id, Edit.of(biscuit(), with_new_dose()))),
+      cast.ann.new_call(Server.entry.write(cast.trip_id, Edit.of(key_place, "Lockbox 2580"))),
+    ]
+
+    simulate(only: [], () => {
+      expect tasks.map_index(3, i => racers[i].send().status() < 300) == [true, true, true]
+      expect letters_to("bo", since).map(it => it.subject).sorted() == [
+        "The care notes for Biscuit have changed",
+        "The entry instructions for Biscuit have changed",
+        visits_changed,
+      ]
+    })
+  })
 }

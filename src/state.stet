@@ -54,10 +54,18 @@ pub State is saved_state.Stored {
   keeps_members = true
   keeps_jobs = true
 
-  // Notices are queued here, so that no mutation can change a visit and tell nobody.
+  // Notices are queued here, so that no mutation can change a visit or a text and tell nobody.
   fn add_to_change(before: State, edit after: State, edit tx: saved_state.Tx) {
     _ = after.trips.all_changes(before.trips, (id, old_trip, new_trip) => {
       if old_trip is some(was) { notices.queue(edit tx, id, was, new_trip) }
+      true
+    })
+
+    _ = after.entries.all_changes(before.entries, (id, old_entry, new_entry) => {
+      if old_entry != new_entry and after.trips.get(id) is some(trip) {
+        notices.queue_new_entry(edit tx, id, trip)
+      }
+
       true
     })
   }
