@@ -7,14 +7,17 @@ import ./main { play }
 
 // `Server.FILE.NAME(…)` makes the call that the page would. A client's `send` sends it and returns
 // the result, or fails as it would on the page. `post_call` returns the whole reply.
-pub fn joined(name: Str) -> TestClient {
+pub fn joined(name: Str) -> TestClient { joined_as(name, name) }
+
+// `mailbox` is the part of their address before the @.
+pub fn joined_as(name: Str, mailbox: Str) -> TestClient {
   since = checkpoint()
-  _ = post_join(name, none)
-  as_user(name).with_login(post_join(name, mailed_code(name, since)))
+  _ = post_join(name, mailbox, none)
+  as_user(mailbox).with_login(post_join(name, mailbox, mailed_code(mailbox, since)))
 }
 
-fn post_join(name: Str, code: Text?) -> Reply {
-  address: Text = "{name.lower_ascii()}@example.com"
+fn post_join(name: Str, mailbox: Str, code: Text?) -> Reply {
+  address: Text = "{mailbox.lower_ascii()}@example.com"
   anonymous().post_call(Server.account.join(name, address, "a-password", code))
 }
 
@@ -61,8 +64,8 @@ test "signing in takes the right password, which its owner can change" with scen
 test "nobody joins without the code that was mailed to their address" with scenarios {
   play(() => {
     since = checkpoint()
-    _ = post_join("ann", none)
-    expect post_join("bo", mailed_code("ann", since)).contains("That code is wrong")
+    _ = post_join("Ann", "ann", none)
+    expect post_join("Bo", "bo", mailed_code("ann", since)).contains("That code is wrong")
     expect anonymous().send(Server.account.sign_in("bo@example.com", "a-password")) fails _
   })
 }

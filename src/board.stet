@@ -48,6 +48,7 @@ pub data ShownReport { at: WallTime, note: Text }
 pub data Offer {
   key friend_id: Text,
   name: Text,
+  email: Text?,  // Only for the owner, and only while the friend is on the trip.
   window: WallWindow,
   is_own: Bool,
   may_pick: Bool,
@@ -57,12 +58,20 @@ pub data Offer {
 }
 
 export query show(user: User, db: State, now: Now, trip_id: Text) -> Board {
+  // A friend is sent nobody's address, with an offer or with a change.
+  claim if succeeds and db.saved_trip(trip_id)?.owner_id != user.id {
+    result.proposal is none and every row in result.rows {
+      every offer in row.offers { offer.email is none }
+    }
+  }
+
   trip = db.trip(user, trip_id)
   (is_owner, minute) = (state.is_owner(user, trip), minute_of(now))
   viewing = Viewing {
     user,
     db,
     rota: trip.rota,
+    friends: trip.friends,
     clock: trip.clock(),
     now: minute,
     is_owner,
@@ -92,6 +101,7 @@ type Viewing {
   user: read User,
   db: read State,
   rota: read Rota,
+  friends: read Map<Text, Text>,
   clock: HomeClock,
   now: Minute,
   is_owner: Bool,
@@ -99,6 +109,8 @@ type Viewing {
 }
 
 fn Viewing.row(self, index: Int) -> Row {
+  claim @is_owner or every offer in result.offers { offer.email is none }
+
   visit = @rota.visits[index]
   room = @rota.room_for(index, @now)
   Row {
@@ -146,6 +158,7 @@ fn Viewing.offers(self, visit: Visit, room: Window?) -> List<Offer> {
   offers = visit.offers.map((id, window) => Offer {
     friend_id: id,
     name: account.name_of(@db, id),
+    email: if @is_owner { @friends.get(id) } else { none },
     window: @clock.wall_window(window),
     is_own: id == @user.id,
     may_pick: @is_owner and visit.can_go_to(id, @now),

@@ -79,7 +79,10 @@ test "before replacing a helper who was already due, the owner is told to check"
     expect tab.is_visible("Let Cy's time move on Wednesday morning, March 3")
     expect not tab.is_visible("Let Bo's time move on Tuesday evening, March 2")
     tab.click("Pick Cy for Tuesday evening, March 2")
-    expect tab.has_text(css(".changes"), "Cy at 7:45 PM, in place of Bo, who was due at 7:30 PM.")
+    expect tab.has_text(
+      css(".changes"),
+      "Cy (cy@example.com) at 7:45 PM, in place of Bo, who was due at 7:30 PM.",
+    )
   })
 }
 
@@ -96,7 +99,7 @@ test "a helper who leaves after their time is asked to tick off, and the owner t
     tab = cast.ann.open_tab(cast.path())
     tab.click("Pick Cy for Tuesday evening, March 2")
     expect tab.texts(css(".changes li")) == [
-      "Tuesday evening, March 2: Cy at 7:45 PM. It was due earlier. Check first that nobody has been.",
+      "Tuesday evening, March 2: Cy (cy@example.com) at 7:45 PM. It was due earlier. Check first that nobody has been.",
     ]
     expect question.contains("If you've made a visit, tick it off first.")
   })

@@ -1,9 +1,11 @@
 import test_tabs { css, open_tab }
-import server/scenarios { anonymous, becomes_true }
-import ./account { join_by_form, joined }
+import server/scenarios { anonymous, becomes_true, checkpoint, TestClient, wait }
+import ./account { join_by_form, joined, joined_as }
 import ./board
 import ./cast { Cast }
+import ./examples { evening }
 import ./main { play }
+import ./plans
 
 with scenarios
 
@@ -85,5 +87,77 @@ test "a helper's page is sent neither the link nor anyone else's address" with t
       expect received.contains("Biscuit") and not received.contains(cast.code())
       expect not received.contains("ann@example.com") and not received.contains("cy@example.com")
     }
+  })
+}
+
+// ## Addresses
+
+// The second makes an address of 60 characters, with nowhere to break it.
+const sam_mailboxes: List<Text> = ["sam", "sam{"w".repeat(45)}"]
+
+fn offering_sams(cast: Cast) -> List<TestClient> {
+  sam_mailboxes.map(mailbox => {
+    sam = joined_as("Sam", mailbox)
+    _ = sam.send(Server.friends.accept(cast.code()))
+    cast.offer(sam, evening(3), "19:30-20:30")
+    sam
+  })
+}
+
+test "the owner can tell two Sams apart by their addresses, which no friend is sent"
+    with test_tabs {
+  play(() => {
+    cast = Cast.confirmed()
+    sams = offering_sams(cast)
+    since = checkpoint()
+    addresses = sam_mailboxes.map(it => "{it}@example.com")
+    tab = cast.ann.open_tab(cast.path())
+    lanes = "[aria-label^='Wednesday evening'] .lane"
+    expect tab.texts(css("{lanes} .name")) == ["Bo", "Sam", "Sam"]
+    shown = tab.texts(css("{lanes} .address"))
+    expect shown[0] == "bo@example.com" and shown[1..].sorted() == addresses
+
+    tab.click(css("{lanes}:last-child .pick"))
+    expect tab.texts(css(".changes li"))
+      == ["Wednesday evening, March 3: Sam ({shown[2]}) at 8:00 PM, in place of Bo"]
+    tabs = (sams + [copy cast.bo]).map(friend => friend.open_tab(cast.path()))
+    tab.click("Confirm the changes")
+    wait(30s)
+    expect sams.map(sam => cast.row(sam, evening(3)).own_offer?.confirmed_time is not none)
+      == addresses.map(address => address == shown[2])
+    for friend in tabs {
+      expect friend.has_text(css(".timeline"), "Sam at 8:00 PM")
+      expect not friend.received_text().contains("@example.com")
+    }
+
+    expect since.places_reached(shown[2]) == [:mail(shown[2])]
+    expect since.outgoing_calls("MAIL").all(mail => not mail.body.contains("@"))
+  })
+}
+
+test "an old offer from someone who has left has no address" {
+  play(() => {
+    cast = Cast.confirmed()
+    wait(39h)  // It's now midnight, and Tuesday evening has just ended.
+    cast.bo.send(Server.friends.leave(cast.trip_id))
+    expect cast.row(cast.ann, evening(2)).offers.map(it => it.email is none) == [true]
+  })
+}
+
+test "a long address leaves each window and button in view on a phone" with test_tabs {
+  set_time_limit(3m)
+  play(() => {
+    cast = Cast.confirmed()
+    _ = offering_sams(cast)
+    longest = cast.ann.send(Server.friends.circle(cast.trip_id)).friends[3]
+    expect longest.email.size == 60
+    cast.ann.send(Server.plans.pick(cast.trip_id, evening(3), longest.id))
+    tab = cast.ann.open_tab(cast.path())
+    tab.resize(390, 800)
+    expect not tab.overflows_horizontally(css("html"))
+    expect not tab.overflows_horizontally(css(".changes"))
+    expect not tab.overflows_horizontally(css(".address", text: longest.email))
+    boxes = tab.bounding_boxes(css(".lane .hours, .lane .pick, .lane .address"))
+    expect boxes.size == 18 and boxes.all(box => 0 <= box.x and box.x + box.width <= 390)
   })
 }

@@ -1,13 +1,14 @@
 // What one change means for one person, which the trip no longer shows afterwards. It's saved with
-// their notice, and compared with the trip when the letter is written, since that may be much later.
+// their notice, and compared with the trip when the letter is written, since that may be much
+// later.
 import json { Json }
 import ../share/slots { Slot }
 import ./rota { Rota, Visit }
 import ./spacing { Minute }
 
 // The texts that a helper goes by. A letter says that one has changed, and never quotes it.
-pub table Topic | label: Str {
-  care_notes | "care notes"
+pub table Topic      | label: Str {
+  care_notes         | "care notes"
   entry_instructions | "entry instructions"
 }
 
@@ -25,11 +26,14 @@ pub News is Json
 // because its new helper has just given the dose.
 pub fn News.lost_visits(self, rota: Rota, user_id: Str) -> List<Slot> {
   // Nobody is told to stay away from a visit that's theirs.
-  claim every visit in rota.visits { if visit.helper_id == user_id { not result.has(visit.slot) } }
+  claim every visit in rota.visits {
+    if visit.helper_id == user_id { not result.has(visit.slot) }
+  }
 
   // Only getting a visit back keeps it off the list.
   claim every (slot, _) in @old_bookings {
-    result.has(slot) or any visit in rota.visits { visit.slot == slot and visit.helper_id == user_id }
+    result.has(slot)
+      or any visit in rota.visits { visit.slot == slot and visit.helper_id == user_id }
   }
 
   own = rota.visits.filter(visit => visit.helper_id == user_id).map(visit => visit.slot)

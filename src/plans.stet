@@ -48,7 +48,8 @@ export mutation reopen(user: User, edit db: State, edit tx: Tx, trip_id: Text) {
 
 // What confirming would do to one visit. `before` is who is confirmed for it now. `was_due` says
 // that its time has come, so they, or a helper who has since gone, may have made it without a tick.
-pub data Change { key slot: Slot, booking: Booking, before: Booking?, was_due: Bool }
+// `email` is the address of whoever would get it, since anyone can take any name.
+pub data Change { key slot: Slot, booking: Booking, email: Text?, before: Booking?, was_due: Bool }
 
 pub data Booking { friend_id: Text, name: Text, time: WallTime }
 
@@ -80,6 +81,7 @@ fn changes(db: State, trip: Trip, now: Minute) -> List<Change> {
     found.push(Change {
       slot: visit.slot,
       booking: booking(db, friend_id, clock.wall_time(time)),
+      email: trip.friends.get(friend_id),
       before: visit.helper_id.map(id => booking(db, id, clock.wall_time(visit.time))),
       was_due: visit.time < now,
     })

@@ -36,7 +36,8 @@ test "a replacement is fitted between the confirmed times, while another visit s
     cast.offer(cast.bo, morning(3), "05:00-07:10")
     tab = cast.ann.open_tab(cast.path())
     tab.click("Pick Bo for Wednesday morning, March 3")
-    expect tab.texts(css(".changes li")) == ["Wednesday morning, March 3: Bo at 7:10 AM"]
+    expect tab.texts(css(".changes li"))
+      == ["Wednesday morning, March 3: Bo (bo@example.com) at 7:10 AM"]
     tab.click("Confirm the changes")
     expect cast.bookings() == ["Bo 19:30", "Bo 07:10", "Bo 20:00", "- 07:45"]
   })
@@ -53,7 +54,7 @@ test "a replacement who doesn't fit moves nobody, until the owner lets a time mo
 
     tab.click("Let Bo's time move on Wednesday evening, March 3")
     expect tab.texts(css(".changes li"))[1]
-      == "Wednesday evening, March 3: Bo at 7:45 PM, moved from 8:00 PM"
+      == "Wednesday evening, March 3: Bo (bo@example.com) at 7:45 PM, moved from 8:00 PM"
     expect cast.bookings() == ["Bo 19:30", "- 08:30", "Bo 20:00", "Cy 07:45"]
     tab.click("Confirm the changes")
     expect cast.bookings() == ["Bo 19:30", "Bo 06:45", "Bo 19:45", "Cy 07:45"]

@@ -18,6 +18,9 @@ pub view Lanes(trip: Board, row: Row, axis: Axis) {
             if offer.is_own { "You" } else { {offer.name} }
           </span>
         </span>
+        if offer.email is some(email) {
+          <small class="address muted" id={address_id(row, offer)}>{email}</small>
+        }
         <Track axis={axis} row={row} offer={offer}/>
         <span class="when">
           <span class="hours">{window_text(offer.window)}</span>
@@ -43,6 +46,7 @@ view PickButton(trip_id: Text, row: Row, offer: Offer) {
     class="small pick"
     class.ghost={row.helper is not none and not offer.is_picked}
     aria-label={@label}
+    aria-describedby={address_id(row, offer)}
     aria-pressed={offer.is_picked}
     on.click={
       friend_id = if offer.is_picked { none } else { some(offer.friend_id) }
@@ -53,6 +57,9 @@ view PickButton(trip_id: Text, row: Row, offer: Offer) {
     {button_text(offer, is_covered: row.helper is not none)}
   </button>
 }
+
+// Two friends with one name have buttons with one label, which only their addresses tell apart.
+fn address_id(row: Row, offer: Offer) -> HtmlName { "address-{row.number}-{offer.friend_id}" }
 
 fn button_text(offer: Offer, is_covered: Bool) -> Str {
   if offer.is_confirmed {

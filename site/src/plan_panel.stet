@@ -55,7 +55,8 @@ view ReadyToConfirm(trip: Board, changes: List<Change>) {
 
 fn change_text(change: Change) -> Text {
   booking = change.booking
-  text = "{change.slot.label()}: {booking.name} at {time_text(booking.time)}"
+  person = if change.email is some(email) { "{booking.name} ({email})" } else { booking.name }
+  text = "{change.slot.label()}: {person} at {time_text(booking.time)}"
   before = change.before else {
     if not change.was_due { return text }
     return "{text}. It was due earlier. Check first that nobody has been."
