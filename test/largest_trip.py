@@ -23,6 +23,11 @@ def eventually(attempt):
     return attempt()
 
 
+def logged(text):
+    with open("server.log") as log:
+        return [line for line in log if text in line]
+
+
 class Person:
     def __init__(self, number):
         self.number, self.cookie = number, ""
@@ -89,6 +94,11 @@ def plan_largest_trip():
     assert [row["status"] for row in rows] == ["covered"] * 120
     assert all(660 <= row["gap"] <= 780 for row in rows)
     assert friend.call("entry/instructions", trip_id=trip_id) == "Side door"
+    assert not any("email" in offer for row in rows for offer in row["offers"])
+    assert [card["standing"] for card in friend.call("home/trips")] == ["covered"]
+
+    owner.call("plans/reopen", trip_id=trip_id)
+    eventually(lambda: logged("Please don't come on:")[29])
 
 
 with open("server.log", "w") as log:
