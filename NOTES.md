@@ -2,6 +2,8 @@
 
 ## Open questions
 - **What should follow a late or missed visit?** That's for the vet. The gaps are kept between planned times, and an uncovered visit keeps its planned time until someone takes it. The app shows that a visit is overdue or was missed, and never moves the later ones by itself.
+- **Should a helper hear of a dose that changed while the plan was reopened?** They had no confirmed visit then, so they aren't emailed, and the email that confirms them again doesn't mention it.
+- **Should the email for a removal or a deleted trip name the trip's dates?** It says "Please don't visit Biscuit", which could mislead someone who also has visits on another trip for the same cat. Rule 11 is kept within each trip.
 
 ## Rules that must always hold
 1. Every confirmed time lies inside the window that its helper offered.

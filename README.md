@@ -2,7 +2,7 @@
 
 A cat sitting board that turns friends' free hours into a run of visits, spaced the way a diabetic cat's vet has asked.
 
-An owner posts a trip and sends its link to friends, who offer a window for any morning or evening. The owner picks one offer for each visit, and the app finds exact times or names the first visit that can't work. Confirming shows helpers their times and how to get in. They tick off each visit, and are emailed when their visits change or one needs someone. [NOTES.md](NOTES.md) has the rules.
+An owner posts a trip and sends its link to friends, who offer a window for any morning or evening. The owner picks one offer for each visit, and the app finds exact times or names the first visit that can't work. Confirming shows helpers their times and how to get in. They tick off each visit, and are emailed when their visits, the care notes or the entry instructions change, or a visit needs someone. [NOTES.md](NOTES.md) has the rules.
 
     stet run --watch    # serves it at http://127.0.0.1:8081, and prints the code that it would mail you
     stet test           # runs the tests, which need Node 22.15 or later
@@ -14,6 +14,9 @@ An owner posts a trip and sends its link to friends, who offer a window for any 
 - The first gap is never measured from before a visit that was ticked off, whatever the owner enters as their last visit. That leaves out a tick that an earlier release dropped from the trip, whose time wasn't kept.
 - If the picked offers can fit around the confirmed times and the planned times that have passed, the app finds times. If they can't, the visit that it names is the first that can't work. The reason that it gives, and which of the times that fit it chooses, are only tested.
 - An uncovered visit shows as missed just when its planned time has passed and no time that's left would fit around those same times. Picks make no difference.
+
+**Warnings**
+- A confirmed trip that isn't over is called "All covered" just when no visit is uncovered, and none is missed or overdue since the latest tick. The trip's list of warnings is empty just then too. Whether a visit is overdue, the counts on a card, and what each screen draws are only tested.
 
 **What each step does to a trip's visits**
 - Confirming gives each picked friend their visit at the proposed time, unless it's too late for them, and changes no other helper or confirmed time. The visits refuse it only if no times would fit, or if a first plan lacks a pick. So a replacement who fits is accepted while other visits stay uncovered.
@@ -34,17 +37,21 @@ These are about src/rota.stet. That each mutation passes it the right arguments 
 **Who sees what**
 - Only two exports can read the saved entry instructions. Their replies and refusals don't depend on them, except for the owner and for a friend with a confirmed visit that's ahead or within the last day, and hasn't lapsed. That those people do get them is only tested.
 - A stranger who asks for a trip's board, friends, details or instructions is told just what they would be if it had been deleted. The list that the first screen is made from has only trips that the user is part of.
-- These proofs say nothing of how long a reply takes, or of a new query until it's added to src/privacy.stet. That a link shows only two names, that a stranger's mutations tell them nothing, and that friends don't see picks, the link or addresses, are only tested.
+- A friend's copy of a trip's board has no address with any offer, and no list of changes to confirm.
+- These proofs say nothing of how long a reply takes, or of a new query until it's added to src/privacy.stet. That a link shows only two names, that a stranger's mutations tell them nothing, that friends don't see picks or the link, and that no other reply or email gives them an address, are only tested.
 
 **Mail**
-- Each friend whose coming visits or times are changed by someone else is among those to be emailed. So is everyone else on the trip when a visit becomes uncovered. Queueing the mail, its words, its order and its delivery are only tested.
+- Each friend whose coming visits or times are changed by someone else is among those to be emailed. So is everyone else on the trip when a visit becomes uncovered.
+- New care notes or entry instructions are news for each friend with a confirmed visit that isn't over. If the visits haven't changed too, nobody else is among those to be emailed. Noticing that a text has changed is only tested.
+- A person's news has every coming visit that the change took from them or moved. However the trip has changed by the time it's sent, the list of visits not to come to has each of those that isn't theirs, and none that is.
+- Queueing the mail, its words, its order and its delivery are only tested. That includes putting that list first, marking a time as changed, and leaving out the care notes and the entry instructions.
 
 The proofs cover calls that return, and take the store's word for what it saves.
 
 ## What's only checked or tested
 As it runs, the server also checks each change against `State.rules`, and the windows and gaps of every saved trip when a new build starts. Each time that a trip is posted or edited, it checks that the half days follow one another.
 
-Generated histories are compared with a plain model, which says what's refused and what every time should be. They have up to five visits and two friends, edit the trip, and cross both changes of the clocks in New York. They also try each end of the times that "would fit".
+Generated histories are compared with a plain model, which says what's refused and what every time should be. They have up to five visits and two friends, edit the trip, and cross both changes of the clocks in New York. They also try each end of the times that "would fit", check a card's counts, and write every waiting email again after each later step.
 
 Everything else is only tested, including turning what's typed into saved times and limits, time zones, the times that "would fit", the warning before a second visit, signing in, races, crashes and all of the page. The leak tests can't call the starter's reset/set_password, which reads no trip.
 
@@ -55,8 +62,10 @@ Everything else is only tested, including turning what's typed into saved times 
 | src/rota.stet, and its parts offering, planning and revising | A trip's visits, and all that can happen to them |
 | src/state.stet, access.stet and trip_rules.stet | What's saved, who may see it, and what a change may do |
 | src/privacy.stet | The proofs that replies give nothing away |
+| src/status.stet | How each visit stands, and the warnings that both screens show |
+| src/notices.stet, news.stet and letters.stet | Who is emailed, what a change means for them, and the words |
 | src/histories.tests and model.tests | Generated histories of a trip, and the plain model |
-| The rest of src/ | The queries and mutations, the mail and the accounts |
+| The rest of src/ | The queries and mutations, and the accounts |
 | site/src/ | The page, which starts in app.stet |
 
 The page uses Stet's look, dialogs, toasts, menus, combobox, avatars and icons. It leaves out extra/data_table, since visits are a drawn timeline with one fixed order, and widgets/range_slider, since a window is typed to the minute.
