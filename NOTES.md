@@ -1,13 +1,13 @@
 # Notes
 
 ## Open questions
-- **What should follow a late or missed visit?** That's for the vet. The gaps are kept between planned times, and an uncovered visit keeps its planned time until someone takes it. The app shows that a visit is overdue or was missed, and never moves the later ones by itself.
-- **Should a helper hear of a dose that changed while the plan was reopened?** They had no confirmed visit then, so they aren't emailed, and the email that confirms them again doesn't mention it.
-- **Should the email for a removal or a deleted trip name the trip's dates?** It says "Please don't visit Biscuit", which could mislead someone who also has visits on another trip for the same cat. Rule 11 is kept within each trip.
+- **Should the owner be able to let a "Too soon" time move after that time has passed?** As before, a helper whose time has come can't be given a second one, since they may have been. So if Cy was confirmed for 8:30 and is due from 10:00, the owner can only swap Cy out after 8:30.
+- **Should a "Too late" visit be tickable from the start of its due hours?** As before, ticking off opens an hour before the confirmed time. A helper who comes earlier has to wait until then, and change the time that's filled in.
+- **Should a visit that was made after its half day ended be allowed as the last visit?** The first visit is still in the half day after the last one. So entering Tuesday evening's 12:30 AM as the last visit drops Wednesday morning.
 
 ## Rules that must always hold
 1. Every confirmed time lies inside the window that its helper offered.
-2. Every confirmed time is within the owner's shortest and longest gap from the visit before. For the first visit, that's the owner's last one before leaving.
+2. Whenever a visit is given a confirmed time, it's within the owner's shortest and longest gap from the visit before, going by that one's real time if it has one. For the first visit, that's the owner's last one before leaving.
 3. If the picked offers can fit, the app finds times. If they can't, it names the first visit that can't work.
 4. Only the owner and their confirmed helpers see the entry instructions.
 5. A withdrawal shows as an uncovered visit, and moves nobody else's time.
@@ -18,15 +18,17 @@
 10. The first screen never says "All covered" while the trip's screen warns of a visit.
 11. A helper who loses a coming visit to the owner's change is told which, and no email tells anyone to stay away from a visit that's theirs when it's sent.
 12. Only the owner sees friends' addresses, and no email has the entry instructions.
+13. Only a real time can put a confirmed time outside the limits, and a coming visit that's outside them is always warned of.
+14. Only its helper ticks off a visit, and only they or the owner correct its real time. Neither changes anyone's confirmed time.
 
 ## Who may see and do what
 | Who | Sees | Does |
 |-|-|-|
 | A visitor | The sign-in form | Creates an account |
 | Anyone signed in | With a trip's link, the names of its owner and cat | Posts a trip, or joins one by its link |
-| A friend | The trip's dates, gaps, care notes, offers, confirmed times and helpers' notes | Offers windows, changes or withdraws them, and leaves |
-| A confirmed helper | Also the entry instructions | Also ticks off their own visits |
-| The owner | All of their trip, with their picks, the link and their friends' email addresses | Edits or deletes it, picks, confirms, reopens the plan, and removes friends |
+| A friend | The trip's dates, gaps, care notes, offers, confirmed and real times, and helpers' notes | Offers windows, changes or withdraws them, and leaves |
+| A confirmed helper | Also the entry instructions | Also ticks off their own visits, and corrects their real times |
+| The owner | All of their trip, with their picks, the link and their friends' email addresses | Edits or deletes it, picks, confirms, reopens the plan, corrects real times, and removes friends |
 
 Nobody is in charge of the site, and no account can see other people's trips.
 
@@ -35,26 +37,36 @@ Nobody is in charge of the site, and no account can see other people's trips.
 - Anyone can take any name, so the owner is shown the friend's address with each offer, and with whoever a change would give a visit to.
 - A trip always has two visits a day. Gaps that can't keep to that, such as 23 to 25 hours, are refused when it's posted.
 - A morning is from midnight to noon, and an evening from noon to 11:59 PM. The first visit is in the half day after the owner's last one, and a last visit at noon counts as the evening's.
-- Every time is shown by the clocks at the cat's home, whose zone is fixed when the trip is posted. A gap is the time that really passes, even when the clocks change. A typed time that the clocks skip is refused, and one that they repeat means the first.
+- Every time is shown by the clocks at the cat's home, whose zone is fixed when the trip is posted. A gap is the time that really passes, even when the clocks change. A typed time that the clocks skip is refused, and one that they repeat means the first. The exception is a real time that's given while the hour is repeating, which means the latest that has come.
 - Gaps are 1 to 24 hours, in quarter hours. Among the times that fit, each visit gets the one nearest to 12 hours after the one before, or once a plan is confirmed, the one nearest to the time that it had.
 - A friend has one window for each visit. A confirmed helper can change theirs only if it still includes their time.
 - A first plan needs a pick for every visit. Later changes can be confirmed while other visits stay uncovered.
 - Friends aren't shown picks or proposed times, though the hours that "would fit" take picks into account.
-- An uncovered visit's planned time may shift when another change is confirmed.
+- An uncovered visit's planned time may shift when another change is confirmed. If a real time has put it outside the limits, it then moves back inside them if it can, and never further out.
 - A visit is over once it's ticked off or its half day has ended. Nobody can then offer, withdraw or be picked for it.
-- A helper can tick off a visit from an hour before its time, once. It's flagged if they haven't 30 minutes after.
+- A helper can tick off a visit from an hour before its confirmed time, once, and gives its real time: the date and time that they came. That's filled in with now, and is blank once the visit is overdue.
+- A real time can't be in the future, or over six hours before the confirmed time. It has to be after the owner's last visit and every earlier visit that was made, and before every later one, so no two share a minute. A correction follows the same rules.
+- A tick from before real times were asked for counts at its confirmed time, or when it was ticked if that's earlier.
+- A visit that was made counts at its real time in the gaps that are shown, proposed times, "would fit", "missed" and the owner's first visit back. Any other counts at its planned time, so a missed visit moves nothing.
+- A visit's due hours run from the shortest to the longest gap after the visit before. A confirmed time outside them is marked "Too soon" or "Too late", with those hours, wherever it's given. That lasts until it fits, is ticked off or is overdue, even past the end of its half day. The warning says to ask the vet if nothing fits.
+- A gap that a real time has broken never blocks an edit, or confirming other visits. A pick for the visit at either end of it has to mend it.
+- A visit falls due at its planned time, or at the start of its due hours if that's later. It's overdue, and flagged as not ticked off, once 30 more minutes have passed.
 - Before the owner gives someone a visit whose time has passed, they're told to check that nobody has been.
-- An uncovered visit is missed once no time that's left would keep to the limits around the confirmed times. Picks make no difference to that.
-- A trip's screen warns of each visit that's uncovered, and of each that's missed or flagged until a later one is ticked off. A confirmed trip's card counts the same visits, as "1 missed", "1 not ticked off" and "1 uncovered", until every visit is over and it says "Over".
+- An uncovered visit is missed once it has fallen due and no time that's left would keep to the limits around the confirmed times. Picks make no difference to that.
+- A trip's screen warns of each visit that's uncovered or off schedule, and of each that's missed or flagged until a later one is ticked off. A confirmed trip's card counts the same visits, as "1 missed", "1 not ticked off", "1 off schedule" and "1 uncovered". It says "Over" once every visit is over and none is off schedule.
 - A helper sees the entry instructions until 24 hours after their last confirmed visit, or until they have none or leave the trip. Joining again doesn't bring them back.
-- Editing a trip is refused if a confirmed time would break the new limits. Added visits have nobody, and dropped ones lose their offers and notes. One that was ticked off and then dropped can't be added again.
-- The owner's last visit can't be moved to before a ticked-off visit that the trip now follows. That visit counts as made at its confirmed time, or when it was ticked off if that's earlier. Within these rules, its time is taken on the owner's word.
+- Editing a trip is refused if it would put a gap outside the new limits, unless a real time had already broken that gap. A gap that ends at a visit that was made is also let through if its two planned times would fit. Added visits have nobody, and dropped ones lose their offers and notes. One that was ticked off and then dropped can't be added again.
+- The owner's last visit can't be moved to before a ticked-off visit that the trip now follows. That goes by its real time. Nor can it be moved to or past the real time of a visit that's still in the trip. Within these rules, its time is taken on the owner's word.
 - An edit leaves a plan confirmed, even with no helpers, unless the new dates keep none of its visits. It's then a first plan again.
 - Reopening a plan takes back every confirmed time that's still ahead, and keeps those helpers as picks, unless the owner has picked someone else whose window hasn't passed.
 - Leaving or being removed withdraws a friend from every visit that isn't over. Removing someone also replaces the link.
 - A helper is emailed when the owner changes their visits. Everyone else on the trip is emailed when a visit becomes uncovered, whether a helper goes, a confirmed trip gets longer or a plan that's under way is reopened.
 - If a swap, a reopening or a shorter trip takes a visit that isn't over from its helper, their email begins by naming it and saying not to come. A visit whose time has moved is marked as changed. Either way, the subject says that their visits have changed, even if another visit needs someone.
-- Someone who is removed, or whose trip is deleted, is just told not to visit the cat.
+- Someone who is removed, or whose trip is deleted, is told that trip's dates, and not to come for its visits.
+- Every email that lists its reader's visits says to read the current care notes and entry instructions first.
+- When a visit is marked too soon or too late, its helper and the owner are emailed, whoever gave the time. They're emailed again if a correction or an edit of the trip changes its due hours or clears the mark.
+- When a visit becomes overdue, its helper and the owner are emailed, and when one becomes missed, the owner is. Each goes once, within five minutes. A replacement who's overdue in turn causes a new one, and so does a visit that stops being overdue or missed and then is again.
+- After an outage, such an email is dropped if the visit fell due over 24 hours ago, or the trip no longer gives that same warning. So nobody is called overdue for a visit that's now too soon, or someone else's.
 - Saving different care notes or entry instructions emails each friend with a confirmed visit that isn't over, and nobody else. The subject and the top say which has changed, and to read it on the trip. Neither text is quoted. Visits not to come to go first, if there are any.
 - An email is written as it's sent, each change gets its own, and it waits up to 60 days for a relay that's down. A late one leaves out a lost visit that's the reader's again, and marks it as changed if its time differs. It still names a lost visit that has since passed, and still tells of new notes or instructions if its reader has since lost their visits.
 - A trip has up to 60 days and 30 friends, and an account owns up to 100 trips.
