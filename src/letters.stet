@@ -55,8 +55,11 @@ fn own_times(trip: Trip, own: [Visit], news: News) -> Text {
     "- {visit.slot.label()}, at {time_text(clock.wall_time(visit.time))}{mark}\n"
   })
 
-  "Your visits, by the clocks in {trip.zone}:\n{lines.join("")}\n"
+  "Your visits, by the clocks in {trip.zone}:\n{lines.join("")}\n{read_first}\n\n"
 }
+
+// Any letter that lists a visit may be the first to give it, since each is written as it's sent.
+const read_first = "Read the current care notes and entry instructions on the trip first."
 
 // Such as "7:30 PM".
 fn time_text(wall: WallTime) -> Text {

@@ -203,6 +203,7 @@ test "a newer letter waits until the relay has taken the older one" {
 // ## Visits that are lost or moved
 
 const visits_changed = "Your visits for Biscuit have changed"
+const read_first = "Read the current care notes and entry instructions on the trip first."
 
 test "a replaced helper is first told not to come, and a time that moved is marked" {
   play(() => {
@@ -221,6 +222,8 @@ test "a replaced helper is first told not to come, and a time that moved is mark
 
           Your visits, by the clocks in UTC:
           - Wednesday morning, March 3, at 8:30 AM
+
+          Read the current care notes and entry instructions on the trip first.
           """,
       },
     ]
@@ -232,6 +235,8 @@ test "a replaced helper is first told not to come, and a time that moved is mark
           Your visits, by the clocks in UTC:
           - Tuesday evening, March 2, at 7:30 PM
           - Wednesday evening, March 3, at 7:30 PM (changed)
+
+          Read the current care notes and entry instructions on the trip first.
           """,
       },
     ]
@@ -239,7 +244,7 @@ test "a replaced helper is first told not to come, and a time that moved is mark
     expect letters_to("di", since) == [
       Letter {
         subject: "Visits for Biscuit",
-        text: "Your visits, by the clocks in UTC:\n- Thursday morning, March 4, at 6:30 AM",
+        text: "Your visits, by the clocks in UTC:\n- Thursday morning, March 4, at 6:30 AM\n\n{read_first}",
       },
     ]
   })
@@ -407,6 +412,8 @@ test "new entry instructions are mailed only to a helper who is still to come, w
 
           Your visits, by the clocks in UTC:
           - Thursday morning, March 4, at 7:45 AM
+
+          Read the current care notes and entry instructions on the trip first.
           """,
       },
     ]
@@ -461,6 +468,22 @@ test "new care notes are still told of if the plan is reopened before the mail g
     cast.ann.send(Server.plans.reopen(cast.trip_id))
     restart_with_relay()
     expect letters_to("bo", since).count(it => it.text.starts_with(notes_changed)) == 1
+  })
+}
+
+test "whoever is given a visit is told to read the notes first, which may have changed unannounced" {
+  play(() => {
+    cast = Cast.confirmed()
+    cast.ann.send(Server.plans.reopen(cast.trip_id))
+    save_details(cast, with_new_dose())
+    wait(30s)
+    since = checkpoint()
+    cast.confirm()
+    for name in ["bo", "cy"] {
+      expect letters_to(name, since).map(it => it.text.ends_with(read_first)) == [true]
+    }
+
+    expect since.places_reached("unit").is_empty() and since.places_reached(key_place).is_empty()
   })
 }
 
