@@ -22,6 +22,8 @@ const weekdays: [Str; 7] = [
 
 // Such as "Tuesday morning, March 9".
 pub fn Slot.label(self) -> Text {
-  month = time.month_names[@date.month - 1]
-  "{weekdays[@date.weekday() - 1]} {@part.name}, {month} {@date.day}"
+  "{weekdays[@date.weekday() - 1]} {@part.name}, {day_label(@date)}"
 }
+
+// Such as "March 9".
+pub fn day_label(date: time.Date) -> Text { "{time.month_names[date.month - 1]} {date.day}" }

@@ -31,13 +31,13 @@ export query trips(user: User, db: State, now: Now) -> List<TripCard> {
 }
 
 fn card(db: State, user: User, id: Str, trip: Trip, now: Minute) -> TripCard {
-  visits = trip.rota.visits
+  (first_day, final_day) = trip.days()
   TripCard {
     id,
     cat: trip.cat,
     owner: if state.is_owner(user, trip) { none } else { account.name_of(db, trip.owner_id) },
-    first_day: visits[0].slot.date,
-    final_day: visits[visits.size - 1].slot.date,
+    first_day,
+    final_day,
     standing: standing(trip.rota, now),
   }
 }

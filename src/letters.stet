@@ -1,6 +1,7 @@
 // The words of the emails about a trip. They never have the entry instructions or the care notes,
 // since an email can't be taken back when its reader withdraws or the dose changes.
-import ../share/slots { Slot }
+import time
+import ../share/slots { day_label, Slot }
 import ./home_clock { WallTime }
 import ./news { News }
 import ./rota { Visit }
@@ -9,10 +10,22 @@ import ./trip { Trip }
 
 pub data Letter { subject: Text, text: Text }
 
-pub fn cancellation(cat: Str) -> Letter {
+// Its reader may have visits on another trip for the same cat.
+pub fn cancellation(cat: Str, days: (time.Date, time.Date)?) -> Letter {
+  trip = match days {
+    some((first, final)) if first == final => "the trip of {day_label(first)}"
+    some((first, final)) => "the trip of {day_label(first)} to {day_label(final)}"
+    none => "one trip"
+  }
+
   Letter {
-    subject: "Your visits for {cat} are canceled",
-    text: "The trip has been deleted, or you're no longer part of it. Please don't visit {cat}.\n",
+    subject: "Your visits for {cat} on {trip} are canceled",
+    text: """
+      Please don't come for your visits to {cat} on {trip}. It has been deleted, or you're no longer part of it.
+
+      This doesn't change any visits that you have on other trips.
+
+      """,
   }
 }
 

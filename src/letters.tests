@@ -37,3 +37,15 @@ test "a letter about a reopened plan doesn't call its visits uncovered" {
   letter = letter_to("bo", [:reopen])
   expect letter.subject == "Visits for Biscuit" and list_in(letter).is_empty()
 }
+
+test "a cancellation names its trip as well as it can, and calls off no other" {
+  known = [some((march(2), march(4))), some((march(2), march(2))), none]
+  expect known.map(days => cancellation("Biscuit", days).subject) == [
+    "Your visits for Biscuit on the trip of March 2 to March 4 are canceled",
+    "Your visits for Biscuit on the trip of March 2 are canceled",
+    "Your visits for Biscuit on one trip are canceled",
+  ]
+
+  expect cancellation("Biscuit", none).text
+    .ends_with("This doesn't change any visits that you have on other trips.\n")
+}

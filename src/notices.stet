@@ -4,6 +4,7 @@ import error
 import json { Json }
 import logging
 import smtp
+import time
 import server/jobs
 import server/mail
 import server/saved_state { Tx }
@@ -16,8 +17,16 @@ import ./spacing { Minute }
 import ./state { database }
 import ./trip { Trip }
 
-// The cat's name is kept for a trip that has been deleted by then.
-data Notice { trip_id: Text, cat: Text, user_id: Text, news: News = News {} }
+// The cat's name and the days are kept for a trip that has been deleted by then. Earlier releases
+// didn't save the days.
+data Notice {
+  trip_id: Text,
+  cat: Text,
+  days: (time.Date, time.Date)? = none,
+  user_id: Text,
+  news: News = News {},
+}
+
 Notice is Json { is_saved = true }
 
 data Notices {}
@@ -42,7 +51,8 @@ fn add_notices(edit tx: Tx, trip_id: Str, before: Trip, after: Trip?, rewritten:
   now = minute_of(tx.now)
   for user_id in recipients(tx.user_id, before, after, rewritten, now) {
     news = news_for(before, after, rewritten, user_id, now)
-    Notices {}.add(edit tx, user_id, Notice { trip_id, cat: before.cat, user_id, news })
+    notice = Notice { trip_id, cat: before.cat, days: before.days(), user_id, news }
+    Notices {}.add(edit tx, user_id, notice)
   }
 }
 
@@ -193,7 +203,7 @@ fn send(mailer: Mailer, site_url: Href, notice: Notice) {
   link: Href = "{site_url}/trips/{notice.trip_id}"
   letter = match database.state().trip_for(notice.user_id, notice.trip_id) {
     some(trip) => letters.update(trip, notice.user_id, notice.news, link, minute_of(Clock.now()))
-    none => letters.cancellation(notice.cat)
+    none => letters.cancellation(notice.cat, notice.days)
   }
 
   message = smtp.Mail {

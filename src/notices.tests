@@ -91,6 +91,8 @@ test "a withdrawal is mailed to everyone else, even if the server crashes first"
   })
 }
 
+const called_off = "Please don't come for your visits to Biscuit on the trip of March 2 to March 4."
+
 test "friends are told of the visits that a removal or a longer trip leaves uncovered" {
   play(() => {
     (cast, since) = settled_cast()
@@ -98,7 +100,7 @@ test "friends are told of the visits that a removal or a longer trip leaves unco
     expect mail_to("bo", since)
         .map(it => it.starts_with("Nobody is coming on:\n- Wednesday morning"))
       == [true]
-    expect mail_to("cy", since).map(it => it.contains("Please don't visit Biscuit.")) == [true]
+    expect mail_to("cy", since).map(it => it.starts_with(called_off)) == [true]
 
     later = checkpoint()
     longer = Edit.of(biscuit(), Details { ..biscuit(), final_part: :evening })
@@ -132,7 +134,7 @@ test "a swap is mailed to both helpers, and a deleted trip to all of them" {
     later = checkpoint()
     cast.ann.send(Server.trips.delete(cast.trip_id, Seen.of(4)))
     for name in ["bo", "cy"] {
-      expect mail_to(name, later).map(it => it.contains("Please don't visit Biscuit.")) == [true]
+      expect mail_to(name, later).map(it => it.starts_with(called_off)) == [true]
     }
   })
 }
@@ -330,9 +332,10 @@ test "the news of a lost visit outlasts a relay that's down for days" {
   })
 }
 
-test "a notice that an earlier release queued is read as having no news" {
+test "a notice that an earlier release queued is read as having no news and no days" {
   saved = `{"trip_id":"trip","cat":"Biscuit","user_id":"bo"}`
-  expect json.decode_saved<Notice>(saved).news == News {}
+  notice = json.decode_saved<Notice>(saved)
+  expect notice.news == News {} and notice.days is none
 }
 
 // After each step, this writes every letter that has been queued so far, as if the relay had been

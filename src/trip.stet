@@ -1,5 +1,6 @@
 // A trip, as it's saved.
 import calls
+import time
 import ../share/slots { Slot }
 import ./home_clock { HomeClock }
 import ./rota { Rota }
@@ -28,6 +29,11 @@ pub data Trip {
 
 pub fn Trip.clock(self) -> HomeClock {
   HomeClock(@zone) catch _ { panic("the zone was found when the trip was posted") }
+}
+
+// The days of its first and final visits.
+pub fn Trip.days(self) -> (time.Date, time.Date) {
+  (@rota.visits[0].slot.date, @rota.visits[@rota.visits.size - 1].slot.date)
 }
 
 pub fn Trip.includes(self, user_id: Str) -> Bool { @owner_id == user_id or @friends.has(user_id) }
