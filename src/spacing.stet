@@ -24,17 +24,33 @@ fn Window.nearest(self, time: Minute) -> Minute { max(@from, min(time, @until)) 
 
 pub data Limits { shortest: Gap, longest: Gap } where shortest <= longest
 
-// When a visit is due, if the one before it is somewhere in `window`.
-pub fn Limits.after(self, window: Window) -> Window {
-  Window { from: window.from + @shortest, until: window.until + @longest }
+pub fn Limits.allow(self, gap: Int) -> Bool { @shortest <= gap <= @longest }
+
+// Whether a gap is within the limits, or is no further outside them than one that's excused.
+pub spec fn Limits.tolerate(self, gap: Int, excused_gap: Int?) -> Bool {
+  (@shortest <= gap or (excused_gap is some(excused) and excused <= gap))
+    and (gap <= @longest or (excused_gap is some(excused) and gap <= excused))
 }
 
-fn Limits.before(self, window: Window) -> Window {
-  Window { from: window.from - @longest, until: window.until - @shortest }
+fn Limits.stretched_to(self, excused_gap: Int?) -> (Int, Int) {
+  excused = excused_gap else return (@shortest, @longest)
+  (min(excused, @shortest), max(excused, @longest))
+}
+
+// When a visit is due, if the one before it is somewhere in `window`.
+pub fn Limits.after(self, window: Window, excused_gap: Int? = none) -> Window {
+  (shortest, longest) = @stretched_to(excused_gap)
+  Window { from: window.from + shortest, until: window.until + longest }
+}
+
+fn Limits.before(self, window: Window, excused_gap: Int?) -> Window {
+  (shortest, longest) = @stretched_to(excused_gap)
+  Window { from: window.from - longest, until: window.until - shortest }
 }
 
 // `wish` is a time to keep if that's possible, such as the one that a visit already has.
-pub data Need { window: Window, wish: Minute? = none }
+// `excused_gap` is a gap before the visit that may stay, even if it's outside the limits.
+pub data Need { window: Window, wish: Minute? = none, excused_gap: Int? = none }
 
 // `start` is the time of the visit before the first one.
 pub data Run { start: Minute, limits: Limits, needs: List<Need> }
@@ -45,7 +61,7 @@ pub spec fn Run.accepts(self, times: [Minute]) -> Bool {
   times.size <= @needs.size and every i in 0..times.size {
     gap = times[i] - if i == 0 { @start } else { times[i - 1] }
     @needs[i].window.from <= times[i] <= @needs[i].window.until
-      and @limits.shortest <= gap <= @limits.longest
+      and @limits.tolerate(gap, @needs[i].excused_gap)
   }
 }
 
@@ -66,7 +82,13 @@ pub fn Run.find_times(self) -> List<Minute> {
     invariant if i > 0 { workable[i - 1].has(times[i - 1]) }
 
     previous = times.last() else @start
-    open = range.overlap(@limits.after(exactly(previous)))
+
+    // An excuse is only used if no time would be within the limits.
+    var open = range.overlap(@limits.after(exactly(previous)))
+    if open.is_empty() {
+      open = range.overlap(@limits.after(exactly(previous), @needs[i].excused_gap))
+    }
+
     times.push(open.nearest(@needs[i].wish else (previous + 12 * 60)))
   }
 
@@ -103,7 +125,8 @@ fn Run.step(self, ranges: [Window], index: Int) -> Window {
 
 // When the limits let a visit be, given the ranges of those before it.
 pub fn Run.due(self, ranges: [Window], index: Int) -> Window {
-  @limits.after(if index == 0 { exactly(@start) } else { ranges[index - 1] })
+  previous = if index == 0 { exactly(@start) } else { ranges[index - 1] }
+  @limits.after(previous, @needs[index].excused_gap)
 }
 
 // Narrows each reachable range to the times from which the later visits can still be reached.
@@ -114,17 +137,20 @@ pub fn Run.workable(self) -> List<Window> {
     reachable[i].from <= result[i].from <= result[i].until <= reachable[i].until
   }
 
-  claim every i in 1..result.size { @limits.leads_into(result[i - 1], result[i]) }
+  claim every i in 1..result.size {
+    @limits.leads_into(result[i - 1], result[i], @needs[i].excused_gap)
+  }
 
   var ranges = @reachable()
   for i in reverse 1..ranges.size {
-    ranges[i - 1] = ranges[i - 1].overlap(@limits.before(ranges[i]))
+    ranges[i - 1] = ranges[i - 1].overlap(@limits.before(ranges[i], @needs[i].excused_gap))
   }
 
   ranges
 }
 
 // Whether every time in `earlier` has some time in `later` that may follow it.
-spec fn Limits.leads_into(self, earlier: Window, later: Window) -> Bool {
-  later.from <= earlier.from + @longest and earlier.until + @shortest <= later.until
+spec fn Limits.leads_into(self, earlier: Window, later: Window, excused_gap: Int?) -> Bool {
+  (shortest, longest) = @stretched_to(excused_gap)
+  later.from <= earlier.from + longest and earlier.until + shortest <= later.until
 }

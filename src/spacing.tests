@@ -37,17 +37,25 @@ test "a wish is granted if it fits, and otherwise is missed by as little as poss
   expect run_of([Need { window, wish: at(21) }]).find_times() == [at(20)]
 }
 
+test "an excused gap is mended if it can be, and otherwise may stay but not get worse" {
+  early = Need { window: Window { from: at(12), until: at(23) }, wish: at(16), excused_gap: at(9) }
+  expect run_of([early]).find_times() == [at(18)]
+  expect run_of([early, between(at(28), at(28))]).find_times() == [at(16), at(28)]
+  expect run_of([early, between(at(26, 59), at(26, 59))]).find_times() == [at(18)]
+}
+
 type Small = Int where 0 <= it <= 6
 
 // Tries every minute of every window.
 fn times_by_brute_force(run: Run) -> Int {
   var possible: List<Minute> = [run.start]
   for i, need in run.needs {
+    bounds =
+      [run.limits.shortest, run.limits.longest, need.excused_gap else run.limits.longest].sorted()
+    (shortest, longest) = (bounds[0], bounds[2])
     var next = List<Minute>()
     for time in need.window.from..=need.window.until {
-      if possible.any(earlier => run.limits.shortest <= time - earlier <= run.limits.longest) {
-        next.push(time)
-      }
+      if possible.any(earlier => shortest <= time - earlier <= longest) { next.push(time) }
     }
 
     if next.is_empty() { return i }
@@ -57,11 +65,14 @@ fn times_by_brute_force(run: Run) -> Int {
   run.needs.size
 }
 
-test "it times as many visits as brute force does" (slack: Small, drawn: List<(Small, Small)>) {
+test "it times as many visits as brute force does" (
+  slack: Small,
+  drawn: List<(Small, Small, Small?)>,
+) {
   var needs = List<Need>()
-  for i, (offset, length) in drawn {
+  for i, (offset, length, excuse) in drawn {
     from = (i + 1) * 720 + offset - 4
-    needs.push(between(from, from + length))
+    needs.push(Need { ..between(from, from + length), excused_gap: excuse.map(it => 714 + 2 * it) })
   }
 
   run = Run { start: 0, limits: Limits { shortest: 719, longest: 719 + slack }, needs }
