@@ -141,7 +141,7 @@ fn Viewing.proposed_time(self, index: Int) -> Minute? {
 fn Viewing.shown_time(self, index: Int) -> Minute? {
   visit = @rota.visits[index]
   if @picked_id(visit) is not none { return @proposed_time(index) }
-  if visit.helper_id is none { none } else { visit.time }
+  if visit.helper_id is none { none } else { visit.counted_time() }
 }
 
 fn Viewing.gap_before(self, index: Int) -> Int? {

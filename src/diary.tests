@@ -57,7 +57,7 @@ test "a visit that has been made is never given to anyone again" {
   play(() => {
     cast = Cast.confirmed()
     cast.offer_and_pick("Cy", evening(2), "19:00-20:00")
-    wait(34h)
+    wait(34h + 30m)
     cast.bo.send(Server.diary.tick_off(cast.trip_id, evening(2), ""))
     over = "The visit on Tuesday evening, March 2 is over."
     expect cast.pick("Cy", evening(2)) fails e and e.message == over

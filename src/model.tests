@@ -10,8 +10,10 @@ data Call {
   offers: Map<Text, (Int, Int)> = Map(),
   picked: Text? = none,
   helper: Text? = none,
-  is_ticked: Bool = false,
+  came: Int? = none,  // Its real time, once it's ticked off.
 }
+
+fn Call.counts_at(self) -> Int { @came else @time }
 
 data Agreed { last_half: Int, last_time: Int, final_half: Int, shortest: Int, longest: Int }
 
@@ -21,7 +23,7 @@ data Model {
   agreed: Agreed,
   calls: List<Call>,
   is_confirmed: Bool = false,
-  made: Map<Int, Int> = Map(),  // The time of each half day's visit, once it's ticked off.
+  made: Map<Int, Int> = Map(),  // Each half day's real time, even if its visit has been dropped.
 }
 
 data Refused {}
@@ -54,7 +56,7 @@ fn Model.end_of(self, half: Int) -> Int {
   @at(half, if half % 2 == 0 { 720 } else { 719 })
 }
 
-fn Model.is_over(self, call: Call) -> Bool { call.is_ticked or @now > @end_of(call.half) }
+fn Model.is_over(self, call: Call) -> Bool { call.came is not none or @now > @end_of(call.half) }
 
 fn Model.index_of(self, half: Int) -> Int {
   @calls.find_where(call => call.half == half) else fail Refused {}
@@ -86,7 +88,7 @@ fn Model.times_in(self, from: Int, until: Int) -> List<Int> {
 }
 
 fn Model.choices_without_pick(self, call: Call) -> List<Int> {
-  if call.helper is not none or (@is_confirmed and call.time < @now) { return [call.time] }
+  if call.helper is not none or (@is_confirmed and call.time < @now) { return [call.counts_at()] }
   @times_in(@at(call.half, 0), @end_of(call.half))
 }
 
@@ -97,14 +99,31 @@ fn Model.choices(self) -> List<List<Int>> {
   })
 }
 
-fn Agreed.allows(self, earlier: Int, later: Int) -> Bool {
-  @shortest <= later - earlier <= @longest
+fn Agreed.allows(self, gap: Int, excuse: Int? = none) -> Bool {
+  if @shortest <= gap <= @longest { return true }
+  broken = excuse else return false
+  broken <= gap < @shortest or @longest < gap <= broken
+}
+
+fn Model.gap_before(self, index: Int) -> Int {
+  @calls[index].counts_at()
+    - if index == 0 { @agreed.last_time } else { @calls[index - 1].counts_at() }
+}
+
+// The broken gaps that don't block confirming, since neither end has a pick.
+fn Model.excuses(self) -> List<Int?> {
+  List.filled_by(@calls.size, i => {
+    is_picked = @calls[max(i - 1, 0)..i + 1].any(call => @picked_window(call) is not none)
+    if is_picked or @agreed.allows(@gap_before(i)) { none } else { some(@gap_before(i)) }
+  })
 }
 
 fn Model.first_stuck(self) -> Int? {
   var reached: List<Int> = [@agreed.last_time]
+  excuses = @excuses()
   for i, times in @choices() {
-    reached = times.filter(time => reached.any(earlier => @agreed.allows(earlier, time)))
+    reached =
+      times.filter(time => reached.any(earlier => @agreed.allows(time - earlier, excuses[i])))
     if reached.is_empty() { return i }
   }
 
@@ -112,18 +131,20 @@ fn Model.first_stuck(self) -> Int? {
 }
 
 // Of the choices that let the later visits be made, each gets the nearest to its wish.
-fn Model.set_times(edit self, take choices: List<List<Int>>, wishes: [Int?]) {
+fn Model.set_times(edit self, take choices: List<List<Int>>, wishes: [Int?], excuses: [Int?]) {
   for i in reverse 1..choices.size {
-    choices[i - 1] =
-      choices[i - 1].filter(time => choices[i].any(later => @agreed.allows(time, later)))
+    choices[i - 1] = choices[i - 1].filter(
+      time => choices[i].any(later => @agreed.allows(later - time, excuses[i]))
+    )
   }
 
   var previous = @agreed.last_time
   for i, times in choices {
     wish = wishes[i] else (previous + 720)
-    allowed = times.filter(time => @agreed.allows(previous, time))
-    previous = allowed.min_by(time => (time - wish).abs()) else fail Refused {}
-    @calls[i].time = previous
+    allowed = times.filter(time => @agreed.allows(time - previous, excuses[i]))
+    previous = allowed.min_by(time => (not @agreed.allows(time - previous), (time - wish).abs()))
+      else fail Refused {}
+    if @calls[i].came is none { @calls[i].time = previous }
   }
 }
 
@@ -181,14 +202,18 @@ fn Model.tick_off(edit self, friend: Friend, half: Int) {
   index = @index_of(half)
   refuse_if(@calls[index].helper != friend.name or @made.has(half))
   refuse_if(@now < @calls[index].time - 60)
-  @calls[index].is_ticked = true
+  @calls[index].came = min(@calls[index].time, @now)
   @made[half] = min(@calls[index].time, @now)
 }
 
 fn Model.confirm(edit self) {
   is_picked = @calls.map(call => @picked_window(call) is not none)
   refuse_if(not @is_confirmed and is_picked.has(false))
-  @set_times(@choices(), @calls.map(call => if @is_confirmed { call.time } else { none }))
+  @set_times(
+    @choices(),
+    @calls.map(call => if @is_confirmed { call.time } else { none }),
+    @excuses(),
+  )
   for i in 0..@calls.size {
     if is_picked[i] { @calls[i].helper = @calls[i].picked }
     @calls[i].picked = none
@@ -201,7 +226,7 @@ fn Model.reopen(edit self) {
   refuse_if(not @is_confirmed)
   @is_confirmed = false
   for i, call in copy @calls {
-    if call.is_ticked or call.time <= @now {
+    if call.came is not none or call.time <= @now {
       @is_confirmed = true
     } else {
       if @picked_window(call) is none { @calls[i].picked = call.helper }
@@ -228,8 +253,19 @@ fn Model.revise(edit self, agreed: Agreed) {
     }
   }
 
-  self = Model { ..self, agreed, calls, is_confirmed: @is_confirmed and keeps_any }
-  @set_times(choices, wishes)
+  next = Model { ..self, agreed, calls, is_confirmed: @is_confirmed and keeps_any }
+  excuses = List.filled_by(next.calls.size, i => {
+    was = try @calls.find_where(it => it.half == next.calls[i].half)
+    if i > 0 and was == 0 { return none }
+    planned_gap = next.calls[i].time
+      - if i == 0 { agreed.last_time } else { next.calls[i - 1].time }
+    is_excused = not @agreed.allows(@gap_before(was))
+      or (@calls[was].came is not none and agreed.allows(planned_gap))
+    if is_excused { some(next.gap_before(i)) } else { none }
+  })
+
+  self = next
+  @set_times(choices, wishes, excuses)
 }
 
 // ## Comparing
@@ -245,7 +281,7 @@ fn calls_of(rota: Rota, season: Season, origin: Int) -> List<Call> {
     ),
     picked: visit.picked_id,
     helper: visit.helper_id,
-    is_ticked: visit.report is not none,
+    came: visit.real_time().map(time => time - origin),
   })
 }
 

@@ -47,25 +47,32 @@ pub fn Visit.can_go_to(self, friend_id: Str, now: Minute) -> Bool {
   not @is_over(now) and now <= window.until and (@helper_id != friend_id or now <= @time)
 }
 
-// Whether the first `times.size` visits could be given these times. This is the brief's rule, in
+// Whether the first `times.size` visits could count at these times. This is the brief's rule, in
 // terms of offers and picks, and shares no code with the search or with the needs below.
 pub spec fn Rota.fits(self, times: [Minute], now: Minute) -> Bool {
-  @keeps_gaps(times) and every i, time in times {
+  times.size <= @visits.size and every i, time in times {
     visit = @visits[i]
-    if visit.pick(now) is some((_, offer)) {
-      offer.from <= time <= offer.until and now <= time
-    } else if visit.helper_id is not none or (@is_confirmed and visit.time < now) {
-      time == visit.time
-    } else {
-      visit.hours.from <= time <= visit.hours.until and now <= time
-    }
+    is_beside_pick = visit.pick(now) is not none or (i > 0 and @visits[i - 1].pick(now) is not none)
+    @keeps_gap(times, i, is_beside_pick)
+      and if visit.pick(now) is some((_, offer)) {
+        offer.from <= time <= offer.until and now <= time
+      } else if visit.helper_id is not none or (@is_confirmed and visit.time < now) {
+        time == visit.counted_time()
+      } else {
+        visit.hours.from <= time <= visit.hours.until and now <= time
+      }
   }
 }
 
-pub spec fn Rota.keeps_gaps(self, times: [Minute]) -> Bool {
-  times.size <= @visits.size and every i, time in times {
-    @limits.shortest <= time - (if i == 0 { @last_visit } else { times[i - 1] }) <= @limits.longest
-  }
+// A gap has to be within the limits if either end of it is being given to someone. Any other may
+// stay as far outside them as a real time has put it.
+pub spec fn Rota.keeps_gap(self, times: [Minute], index: Int, is_strict: Bool) -> Bool {
+  gap = times[index] - if index == 0 { @last_visit } else { times[index - 1] }
+  @limits.shortest <= gap <= @limits.longest
+    or (not is_strict
+      and min(@gap_before(index), @limits.shortest)
+        <= gap
+        <= max(@gap_before(index), @limits.longest))
 }
 
 pub spec fn Rota.can_time(self, count: Int, now: Minute) -> Bool {
@@ -77,13 +84,22 @@ fn Rota.is_held(self, visit: Visit, now: Minute) -> Bool {
   visit.helper_id is not none or (@is_confirmed and visit.time < now)
 }
 
-fn Rota.need(self, visit: Visit, now: Minute) -> Need {
-  (_, window) = visit.pick(now) else return @need_without_pick(visit, now)
-  Need { window: still_ahead(window, now), wish: @wish(visit) }
+fn Rota.need(self, index: Int, now: Minute) -> Need {
+  visit = @visits[index]
+  if visit.pick(now) is some((_, window)) {
+    return Need { window: still_ahead(window, now), wish: @wish(visit) }
+  }
+
+  follows_pick = index > 0 and @visits[index - 1].pick(now) is not none
+  if follows_pick { @need_without_pick(visit, now) } else { @need_as_it_stands(index, now) }
+}
+
+fn Rota.need_as_it_stands(self, index: Int, now: Minute) -> Need {
+  Need { ..@need_without_pick(@visits[index], now), excused_gap: @gap_before(index) }
 }
 
 fn Rota.need_without_pick(self, visit: Visit, now: Minute) -> Need {
-  if @is_held(visit, now) { return Need { window: exactly(visit.time) } }
+  if @is_held(visit, now) { return Need { window: exactly(visit.counted_time()) } }
   Need { window: still_ahead(visit.hours, now), wish: @wish(visit) }
 }
 
@@ -95,7 +111,18 @@ fn Rota.wish(self, visit: Visit) -> Minute? {
 fn Rota.run(self, now: Minute) -> Run {
   claim every times: List<Minute> { result.accepts(times) == @fits(times, now) }
 
-  Run { start: @last_visit, limits: @limits, needs: @visits.map(visit => @need(visit, now)) }
+  Run {
+    start: @last_visit,
+    limits: @limits,
+    needs: List.filled_by(@visits.size, i => @need(i, now)),
+  }
+}
+
+// The same needs, if this visit went to someone who could come at any time that's left.
+fn Rota.run_with_open_visit(self, take needs: List<Need>, index: Int, now: Minute) -> Run {
+  needs[index] = Need { window: still_ahead(@visits[index].hours, now) }
+  if index + 1 < needs.size { needs[index + 1].excused_gap = none }
+  Run { start: @last_visit, limits: @limits, needs }
 }
 
 // The times that confirming would give. The list stops short at the first visit that can't work.
@@ -125,10 +152,9 @@ pub fn Rota.first_snag(self, now: Minute) -> Snag? {
 
 // The times at which this visit would fit in with the others, whoever made it.
 pub fn Rota.room_for(self, index: Int, now: Minute) -> Window? {
-  var run = @run(now)
+  run = @run(now)
   reached = run.reachable().size
-  run.needs[index] = Need { window: still_ahead(@visits[index].hours, now) }
-  ranges = run.workable()
+  ranges = @run_with_open_visit(run.needs, index, now).workable()
 
   // A snag that's further on already is another visit's trouble. But this has no room if there's
   // one at the next visit, or if making it late would cause one.
@@ -143,22 +169,23 @@ pub spec fn Rota.has_time_left(self, index: Int, now: Minute) -> Bool {
 }
 
 spec fn Rota.fits_late(self, index: Int, times: [Minute], now: Minute) -> Bool {
-  @keeps_gaps(times) and every i, time in times {
+  times.size <= @visits.size and every i, time in times {
     visit = @visits[i]
-    if i != index and (visit.helper_id is not none or (@is_confirmed and visit.time < now)) {
-      time == visit.time
-    } else {
-      visit.hours.from <= time <= visit.hours.until and now <= time
-    }
+    is_held = i != index and (visit.helper_id is not none or (@is_confirmed and visit.time < now))
+    @keeps_gap(times, i, i == index or i == index + 1)
+      and if is_held {
+        time == visit.counted_time()
+      } else {
+        visit.hours.from <= time <= visit.hours.until and now <= time
+      }
   }
 }
 
 pub fn Rota.can_still_be_made(self, index: Int, now: Minute) -> Bool {
   claim result == @has_time_left(index, now)
 
-  var needs = @visits.map(visit => @need_without_pick(visit, now))
-  needs[index] = Need { window: still_ahead(@visits[index].hours, now) }
-  run = Run { start: @last_visit, limits: @limits, needs }
+  needs = List.filled_by(@visits.size, i => @need_as_it_stands(i, now))
+  run = @run_with_open_visit(needs, index, now)
   prove every times: List<Minute> { run.accepts(times) == @fits_late(index, times, now) }
   run.find_times().size == @visits.size
 }
@@ -173,7 +200,14 @@ pub fn Rota.confirm(edit self, now: Minute) {
   claim if succeeds {
     every i, was in old @visits {
       @visits[i].is_confirmed_from(was, now)
-        and @visits[i].time == (old self).proposed_times(now)[i]
+        and @visits[i].counted_time() == (old self).proposed_times(now)[i]
+    }
+  }
+
+  // Whoever is given a time gets one that's within the limits from the visit before.
+  claim every i, was in old @visits {
+    if succeeds and was.pick(now) is not none {
+      @limits.shortest <= @gap_before(i) <= @limits.longest
     }
   }
 
@@ -207,7 +241,8 @@ pub fn Rota.confirm(edit self, now: Minute) {
     == (old @can_time(@visits.size, now)
       and (old @is_confirmed or every was in old @visits { was.pick(now) is not none }))
 
-  // Replacements who fit between the times as they stand are accepted, whatever stays uncovered.
+  // Replacements who fit between the times as they stand are accepted, whatever stays uncovered,
+  // and whatever other gaps a real time has broken.
   claim every times: List<Minute> {
     if old @is_confirmed and (old self).moves_only_picks(times, now) { succeeds }
   }
@@ -237,10 +272,11 @@ pub spec fn Visit.is_confirmed_from(self, was: Visit, now: Minute) -> Bool {
 }
 
 spec fn Rota.moves_only_picks(self, times: [Minute], now: Minute) -> Bool {
-  times.size == @visits.size and @keeps_gaps(times) and every i, visit in @visits {
-    match visit.pick(now) {
+  times.size == @visits.size and every i, visit in @visits {
+    is_beside_pick = visit.pick(now) is not none or (i > 0 and @visits[i - 1].pick(now) is not none)
+    (not is_beside_pick or @keeps_gap(times, i, true)) and match visit.pick(now) {
       some((_, offer)) => offer.from <= times[i] <= offer.until and now <= times[i]
-      none => times[i] == visit.time
+      none => times[i] == visit.counted_time()
     }
   }
 }
@@ -249,9 +285,14 @@ fn Visit.confirmed_at(self, time: Minute, now: Minute) -> Visit {
   proved require if @pick(now) is some((_, window)) {
     window.has(time)
   } else {
-    time == @time or (@helper_id is none and @hours.has(time))
+    time == @counted_time() or (@helper_id is none and @hours.has(time))
   }
 
   helper_id = if @pick(now) is some((id, _)) { some(id) } else { copy @helper_id }
-  Visit { ..self, time, helper_id, picked_id: none }
+  Visit { ..self, time: @planned_time_for(time), helper_id, picked_id: none }
+}
+
+// The search has a visit that was made at its real time, which mustn't replace the confirmed one.
+fn Visit.planned_time_for(self, found: Minute) -> Minute {
+  if @report is none { found } else { @time }
 }

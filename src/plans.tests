@@ -1,6 +1,7 @@
 import test_tabs { css }
 import server/scenarios { becomes_true, kill, start, wait }
 import ./cast { Cast }
+import ./diary
 import ./examples { evening, morning }
 import ./main { play }
 
@@ -178,5 +179,25 @@ test "a plan is confirmed whole and outlasts a restart, whatever fails on the wa
     kill()
     start([])
     expect cast.bookings() == ["Bo 19:30", "Cy 08:30", "Bo 20:00", "Cy 07:45"]
+  })
+}
+
+// ## After a visit that has been made
+
+test "gaps and proposed times run from a visit that was ticked off early" {
+  play(() => {
+    cast = Cast.confirmed()
+    wait(34h)  // It's now 19:00 on Tuesday, and Bo is due at 19:30.
+    cast.bo.send(Server.diary.tick_off(cast.trip_id, evening(2), ""))
+    expect cast.board(cast.cy).rows.map(row => row.gap) == [some(720), 810, 690, 705]
+
+    // Cy's 8:30 is now outside the limits, which holds up no other visit.
+    cast.offer_and_pick("Bo", morning(4), "07:00-07:30")
+    cast.confirm()
+    cast.pick("Cy", morning(3))
+    expect cast.proposal().problem?.slot == morning(3)
+    cast.offer(cast.cy, morning(3), "06:00-10:00")
+    cast.confirm()
+    expect cast.bookings() == ["Bo 19:30", "Cy 08:00", "Bo 20:00", "Bo 07:30"]
   })
 }

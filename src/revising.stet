@@ -37,9 +37,7 @@ pub fn Rota.revise(edit self, terms: Terms, now: Minute) {
 
   // The first gap isn't measured from before a visit that has been made.
   claim every was in old @visits {
-    if was.report is some(report) and @starts_after(was.slot) {
-      was.time <= @last_visit or report.at <= @last_visit
-    }
+    if was.real_time() is some(made) and @starts_after(was.slot) { made <= @last_visit }
   }
 
   // A visit that showed as uncovered still does, and one of a first plan still doesn't.
@@ -58,14 +56,20 @@ pub fn Rota.revise(edit self, terms: Terms, now: Minute) {
 
   if dropped_ticks.first_where(tick => terms.backdates(tick)) is some(made) {
     fail calls.invalid(
-      "The visit on {made.slot.label()} was made later than that. Enter the time that it was confirmed for, or a later one.",
+      "The visit on {made.slot.label()} was made later than that. Enter the time that it was really made, or a later one.",
       field: "last_visit_time",
     )
   }
 
-  needs = terms.slots.map(((slot, hours)) => match @find(slot) {
-    some(visit) => @need_without_pick(visit, now)
-    none => Need { window: still_ahead(hours, now) }
+  needs = List.filled_by(terms.slots.size, i => {
+    (slot, hours) = terms.slots[i]
+    match @visits.find_where(visit => visit.slot == slot) {
+      some(index) => Need {
+        ..@need_without_pick(@visits[index], now),
+        excused_gap: @excused_gap(index, terms, i == 0),
+      }
+      none => Need { window: still_ahead(hours, now) }
+    }
   })
 
   times = Run { start: terms.last_visit, limits: terms.limits, needs }.find_times()
@@ -74,7 +78,7 @@ pub fn Rota.revise(edit self, terms: Terms, now: Minute) {
   visits = List.filled_by(times.size, i => {
     (slot, hours) = terms.slots[i]
     match @find(slot) {
-      some(visit) => Visit { ..visit, time: times[i] }
+      some(visit) => Visit { ..visit, time: visit.planned_time_for(times[i]) }
       none => Visit { slot, hours, time: times[i] }
     }
   })
@@ -87,6 +91,18 @@ pub fn Rota.revise(edit self, terms: Terms, now: Minute) {
     visits,
     dropped_ticks,
   }
+}
+
+// The gap that a visit would have before it under these terms, if only a real time is to blame for
+// its breaking them. `is_first` says that the visit would follow the owner's last one.
+fn Rota.excused_gap(self, index: Int, terms: Terms, is_first: Bool) -> Int? {
+  if index == 0 and not is_first { return none }  // The visit before it is new.
+
+  visit = @visits[index]
+  planned_gap = visit.time - if is_first { terms.last_visit } else { @visits[index - 1].time }
+  was_planned_well = visit.report is not none and terms.limits.allow(planned_gap)
+  if @limits.allow(@gap_before(index)) and not was_planned_well { return none }
+  visit.counted_time() - if is_first { terms.last_visit } else { @time_before(index) }
 }
 
 fn Terms.includes(self, slot: Slot) -> Bool { @slots.any(((other, _)) => other == slot) }
@@ -136,9 +152,7 @@ fn Rota.ticks_outside(self, terms: Terms) -> List<DroppedTick> {
   dropped.map(visit => visit.as_dropped())
 }
 
-fn Visit.as_dropped(self) -> DroppedTick {
-  DroppedTick { slot: @slot, time: @report.map(report => min(@time, report.at)) }
-}
+fn Visit.as_dropped(self) -> DroppedTick { DroppedTick { slot: @slot, time: @real_time() } }
 
 fn Rota.why_not(self, stuck: Slot) -> Text {
   if @find(stuck)?.helper_id is none {

@@ -36,7 +36,7 @@ pub type Visit {
   claim if @report is not none { @helper_id is not none }
 
 // A visit that was ticked off, and that an edit has since dropped from the trip. `time` is its
-// confirmed time, or that of its tick if that came first. Earlier releases didn't save it.
+// real time. Earlier releases didn't save it.
 pub data DroppedTick { slot: Slot, time: Minute? }
 
 pub DroppedTick is store.Row {
@@ -51,10 +51,18 @@ pub type Rota {
   pub readonly is_confirmed: Bool = false,
   pub readonly dropped_ticks: List<DroppedTick> = [],
 }
-  // Every time is within the owner's limits from the visit before.
-  claim every i in 0..@visits.size {
-    gap = @visits[i].time - if i == 0 { @last_visit } else { @visits[i - 1].time }
-    @limits.shortest <= gap <= @limits.longest
+  // Every time is within the owner's limits from the visit before, unless one of the two has been
+  // made. The one before may have been dropped from the trip since.
+  // allow(slow-guard): The inner loop only runs for the first visit.
+  claim every i, visit in @visits {
+    gap = visit.time - if i == 0 { @last_visit } else { @visits[i - 1].time }
+    follows_tick = if i == 0 {
+      any tick in @dropped_ticks { tick.slot.number() + 1 == visit.slot.number() }
+    } else {
+      @visits[i - 1].report is not none
+    }
+
+    @limits.shortest <= gap <= @limits.longest or visit.report is not none or follows_tick
   }
   // Each half day has one visit.
   claim every i, visit in @visits { visit.slot.number() == @visits[0].slot.number() + i }
@@ -87,6 +95,20 @@ pub fn Visit.is_over(self, now: Minute) -> Bool {
   claim result == not (@report is none and now <= @hours.until)
 
   @report is not none or @hours.until < now
+}
+
+// When it was really made: at its confirmed time, or when it was ticked off if that's earlier.
+pub fn Visit.real_time(self) -> Minute? { @report.map(report => min(@time, report.at)) }
+
+// The time that the gaps on either side of it run from.
+pub fn Visit.counted_time(self) -> Minute { @real_time() else @time }
+
+fn Rota.time_before(self, index: Int) -> Minute {
+  if index == 0 { @last_visit } else { @visits[index - 1].counted_time() }
+}
+
+pub fn Rota.gap_before(self, index: Int) -> Int {
+  @visits[index].counted_time() - @time_before(index)
 }
 
 // What a helper has been promised, and whether they've come.

@@ -167,7 +167,10 @@ pub State is saved_state.Stored {
       trip => copy trip.rota,
       trip_rules.keeps_windows_and_gaps,
     )
-    checks.guard_rule("every confirmed time is inside its window and the limits", all_fit)
+    checks.guard_rule(
+      "every confirmed time is inside its window, and the limits unless a tick is beside it",
+      all_fit,
+    )
   }
 }
 

@@ -4,16 +4,39 @@ import ./rota { DroppedTick, Rota, Visit }
 import ./spacing { Minute }
 import ./trip { Trip }
 
+// A real time may have broken a gap beside it.
 pub fn keeps_windows_and_gaps(rota: Rota) -> Bool {
   for i, visit in rota.visits {
-    gap = visit.time - if i == 0 { rota.last_visit } else { rota.visits[i - 1].time }
-    if gap < rota.limits.shortest or gap > rota.limits.longest { return false }
+    follows_tick = if i == 0 {
+      rota.dropped_ticks.any(tick => tick.slot.number() + 1 == visit.slot.number())
+    } else {
+      rota.visits[i - 1].report is not none
+    }
+
+    if not (is_within_limits(rota, i) or follows_tick or visit.report is not none) { return false }
     id = visit.helper_id else continue
     window = visit.offers.get(id) else return false
     if visit.time < window.from or visit.time > window.until { return false }
   }
 
   true
+}
+
+// Whether a visit's planned time is within the limits from the real time of the one before, or its
+// planned time if it has none.
+fn is_within_limits(rota: Rota, index: Int) -> Bool {
+  previous = if index == 0 {
+    rota.last_visit
+  } else {
+    made_at(rota.visits[index - 1]) else rota.visits[index - 1].time
+  }
+
+  rota.limits.shortest <= rota.visits[index].time - previous <= rota.limits.longest
+}
+
+fn made_at(visit: Visit) -> Minute? {
+  report = try visit.report
+  min(visit.time, report.at)
 }
 
 // Whether all that has changed is this friend's own part. In particular, no time has moved.
@@ -104,8 +127,8 @@ pub fn forgets_no_tick(before: Rota, after: Rota) -> Bool {
   before.dropped_ticks.all(tick => after.dropped_ticks.has(tick))
     and after.dropped_ticks.all(tick => after.visits.all(visit => visit.slot != tick.slot))
     and before.visits.all(was => {
-      report = was.report else return true
-      after.dropped_ticks.has(DroppedTick { slot: was.slot, time: min(was.time, report.at) })
+      was.report is none
+        or after.dropped_ticks.has(DroppedTick { slot: was.slot, time: made_at(was) })
         or after.visits.any(visit => visit.slot == was.slot)
     })
 }

@@ -26,14 +26,21 @@ test "no history breaks a rule, or changes a visit that has been made" (history:
 }
 
 // The visit that was made may have been dropped from the trip, any number of edits ago.
-test "no history plans a visit too soon after one that has been made" (history: History) {
+test "no history gives anyone a time too soon after a visit that has been made" (history: History) {
   var world = World(history.season)
   var made = Map<Slot, Minute>()
   for step in history.steps() {
+    before = copy world.trip
     world = world.after(step) else continue
     rota = world.trip.rota
     for visit in rota.visits {
-      if visit.report is some(report) { made[visit.slot] = min(visit.time, report.at) }
+      if made_at(visit) is some(time) { made[visit.slot] = time }
+      was = earlier(before, visit)
+      if visit.helper_id is none
+          or (was?.helper_id == visit.helper_id and was?.time == visit.time) {
+        continue
+      }
+
       for slot, time in made {
         expect visit.slot.number() <= slot.number() or visit.time - time >= rota.limits.shortest
       }
