@@ -1,6 +1,7 @@
 # Notes
 
 ## Open questions
+- **Should a very late visit also hold back the one after next?** A visit that isn't made counts at its planned time. So if Bo makes Tuesday evening's visit at 8:45 AM on Wednesday, after Cy's 8:30, Cy's is marked "Too soon". But Wednesday evening is still timed from 8:30 and has no mark, so at 7:30 PM it would be 10 h 45 min after Bo's dose.
 - **Should the owner be able to let a "Too soon" time move after that time has passed?** As before, a helper whose time has come can't be given a second one, since they may have been. So if Cy was confirmed for 8:30 and is due from 10:00, the owner can only swap Cy out after 8:30.
 - **Should a "Too late" visit be tickable from the start of its due hours?** As before, ticking off opens an hour before the confirmed time. A helper who comes earlier has to wait until then, and change the time that's filled in.
 - **Should a visit that was made after its half day ended be allowed as the last visit?** The first visit is still in the half day after the last one. So entering Tuesday evening's 12:30 AM as the last visit drops Wednesday morning.

@@ -2,7 +2,7 @@ import calls { Edit, Seen }
 import server/access_test { Customer }
 import server/scenarios { TestClient }
 import ./account { joined }
-import ./cast { Cast }
+import ./cast { arrival, Cast }
 import ./diary
 import ./examples { biscuit, clock_time, evening, four_slots, march, morning }
 import ./friends
@@ -92,6 +92,8 @@ fn tick_off_and_delete(name: Str, owner: TestClient, helper: TestClient) {
   cast.offer(helper, morning(1), "09:00-11:00")
   cast.pick("helper-{name}", morning(1))
   cast.confirm()
-  helper.send(Server.diary.tick_off(cast.trip_id, morning(1), "{name}'s cat ate well"))
+  helper.send(
+    Server.diary.tick_off(cast.trip_id, morning(1), arrival(1, "09:00"), "{name}'s cat ate well")
+  )
   owner.send(Server.trips.delete(post_for(name, owner, []), Seen.of(0)))
 }

@@ -40,10 +40,11 @@ pub data Row {
   offers: List<Offer>,
   own_offer: OwnOffer?,
   may_tick_off: Bool,
+  likely_arrival: WallTime?,  // What the form for ticking off is filled in with.
   report: ShownReport?,
 }
 
-pub data ShownReport { at: WallTime, note: Text }
+pub data ShownReport { came: WallTime, at: WallTime, note: Text }
 
 pub data Offer {
   key friend_id: Text,
@@ -113,10 +114,12 @@ fn Viewing.row(self, index: Int) -> Row {
 
   visit = @rota.visits[index]
   room = @rota.room_for(index, @now)
+  (standing, may_tick_off) =
+    (status.of_visit(@rota, index, @now), visit.can_be_ticked_off(@user.id, @now))
   Row {
     number: visit.slot.number(),
     slot: visit.slot,
-    status: status.of_visit(@rota, index, @now),
+    status: standing,
     is_over: visit.is_over(@now),
     helper: visit.helper_id.map(id => account.name_of(@db, id)),
     time: if @rota.is_confirmed { @clock.wall_time(visit.time) } else { none },
@@ -125,8 +128,17 @@ fn Viewing.row(self, index: Int) -> Row {
     room: room.map(window => @clock.wall_window(window)),
     offers: @offers(visit, room),
     own_offer: own_offer(@user, visit, @clock),
-    may_tick_off: visit.can_be_ticked_off(@user.id, @now),
-    report: visit.report.map(it => ShownReport { at: @clock.wall_time(it.at), note: it.note }),
+    may_tick_off,
+    likely_arrival: if may_tick_off and standing is not :overdue {
+      @clock.wall_time(@now)
+    } else {
+      none
+    },
+    report: visit.report.map(it => ShownReport {
+      came: @clock.wall_time(visit.counted_time()),
+      at: @clock.wall_time(it.at),
+      note: it.note,
+    }),
   }
 }
 

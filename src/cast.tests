@@ -4,7 +4,8 @@ import server/scenarios { TestClient }
 import ../share/slots { Slot }
 import ./account { joined }
 import ./board { Board }
-import ./examples { biscuit, clock_time, evening, morning }
+import ./diary { Arrival }
+import ./examples { biscuit, clock_time, evening, march, morning }
 import ./friends
 import ./offers
 import ./plans { Proposal }
@@ -64,6 +65,20 @@ pub fn Cast.proposal(self) -> Proposal { @board(@ann).proposal else panic("the o
 
 pub fn Cast.confirm(self) {
   @ann.send(Server.plans.confirm(@trip_id, Seen.of(@proposal().changes)))
+}
+
+pub fn arrival(day: Int, time: Str) -> Arrival {
+  Arrival { date: march(day), time: clock_time(time) }
+}
+
+pub fn Cast.tick_off(self, friend: TestClient, slot: Slot, came: Arrival) {
+  friend.send(Server.diary.tick_off(@trip_id, slot, came, ""))
+}
+
+// The friend says that they came at their confirmed time.
+pub fn Cast.tick_off_on_time(self, friend: TestClient, slot: Slot) {
+  confirmed = @row(friend, slot).time else panic("it has no time")
+  @tick_off(friend, slot, Arrival { date: confirmed.date, time: confirmed.time })
 }
 
 // This gives Bo 7:30 PM, Cy 8:30 AM, Bo 8:00 PM and Cy 7:45 AM.

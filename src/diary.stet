@@ -1,9 +1,13 @@
 // Ticking off a visit, so that an owner who is away can see that it was made.
+import time
 import server/backend { Tx, User }
 import ../share/slots { Slot }
-import ./home_clock { minute_of }
+import ./home_clock { ClockTime, minute_of }
 import ./rota { ReportNote }
 import ./state { State }
+
+// When a helper came, by the clocks at the cat's home.
+pub data Arrival { date: time.Date, time: ClockTime }
 
 export mutation tick_off(
   user: User,
@@ -11,9 +15,12 @@ export mutation tick_off(
   edit tx: Tx,
   trip_id: Text,
   slot: Slot,
+  arrival: Arrival,
   note: ReportNote,
 ) {
   var trip = db.friends_trip(user, trip_id)
-  trip.rota.tick_off(user.id, slot, note, minute_of(tx.now))
+  now = minute_of(tx.now)
+  came = trip.clock().recent_minute(arrival.date, arrival.time, now)
+  trip.rota.tick_off(user.id, slot, came, note, now)
   db.save_trip(trip_id, trip)
 }

@@ -1,7 +1,7 @@
 import calls { Seen }
 import test_tabs { css }
 import server/scenarios { becomes_true, wait }
-import ./cast { Cast }
+import ./cast { arrival, Cast }
 import ./examples { evening, morning }
 import ./friends
 import ./main { play }
@@ -17,6 +17,8 @@ test "a late visit is flagged until its helper ticks it off, with a note" with t
     expect owner.texts(css(".overdue li")) == ["Tuesday evening, March 2"]
     expect not bo.is_visible("Tick off Wednesday evening, March 3")
     bo.click("Tick off Tuesday evening, March 2")
+    bo.type("Day you came", "2027-03-02")
+    bo.type("Time you came", "19:30")
     bo.type("Note, if you like", "Ate it all.")
     bo.click("Mark as done")
     expect becomes_true(3s, () => owner.is_visible("Ate it all."))
@@ -39,7 +41,7 @@ test "a visit isn't flagged until 30 minutes after its time" {
 test "only its helper ticks off a visit, once, and at most an hour early" {
   play(() => {
     cast = Cast.confirmed()
-    ticking = Server.diary.tick_off(cast.trip_id, evening(2), "")
+    ticking = Server.diary.tick_off(cast.trip_id, evening(2), arrival(2, "18:30"), "")
     wait(33h + 29m)
     expect cast.bo.send(ticking) fails e and e.message.starts_with("It's too early")
     wait(1m)
@@ -58,7 +60,7 @@ test "a visit that has been made is never given to anyone again" {
     cast = Cast.confirmed()
     cast.offer_and_pick("Cy", evening(2), "19:00-20:00")
     wait(34h + 30m)
-    cast.bo.send(Server.diary.tick_off(cast.trip_id, evening(2), ""))
+    cast.tick_off_on_time(cast.bo, evening(2))
     over = "The visit on Tuesday evening, March 2 is over."
     expect cast.pick("Cy", evening(2)) fails e and e.message == over
     expect cast.withdraw(cast.bo, evening(2)) fails e and e.message == over
@@ -134,7 +136,102 @@ test "a lapse stays at the top of the screen until a later visit is made" with t
     tab = cast.ann.open_tab(cast.path())
     expect tab.texts(css(".overdue li")) == ["Tuesday evening, March 2"]
     expect tab.texts(css(".missed li")) == ["Wednesday morning, March 3"]
-    cast.bo.send(Server.diary.tick_off(cast.trip_id, evening(3), ""))
+    cast.tick_off(cast.bo, evening(3), arrival(3, "19:30"))
     expect becomes_true(3s, () => tab.count(css(".alert")) == 0)
+  })
+}
+
+// ## Real times
+
+test "the time is filled in with now, and everyone sees it and the gaps that run from it"
+    with test_tabs {
+  play(() => {
+    cast = Cast.confirmed()
+    wait(34h + 40m)  // It's now 19:40 on Tuesday.
+    (bo, since) = (cast.bo.open_tab(cast.path()), scenarios.checkpoint())
+    bo.click("Tick off Tuesday evening, March 2")
+    bo.click("Mark as done")
+    expect bo.texts(css(".own-visits li div span")) == ["7:30 PM, came at 7:40 PM", "8:00 PM"]
+    bo.close()
+    for person in [copy cast.ann, copy cast.bo, copy cast.cy] {
+      tab = person.open_tab(cast.path())
+      expect tab.texts(css(".booking"))[0] == "Bo at 7:30 PM"
+        and tab.texts(css(".came")) == ["came at 7:40 PM"]
+      expect tab.texts(css(".gap span"))[..2] == ["12 h 40 min later", "12 h 50 min later"]
+      tab.visit("/")
+      expect tab.texts(css(".standing .badge")) == ["All covered"]
+      tab.close()
+    }
+
+    wait(5m)
+    expect since.outgoing_calls("MAIL").is_empty()
+    wait(36h + 30m)  // It's now 08:15 on Thursday.
+    cast.tick_off(cast.cy, morning(4), arrival(4, "08:15"))
+    expect cast.ann.open_tab(cast.path())
+      .is_visible("Ann's first visit back is due Thu, Mar 4, 7:15–9:15 PM")
+  })
+}
+
+test "an overdue visit has no time filled in, and takes none that's to come or far too early"
+    with test_tabs {
+  play(() => {
+    cast = Cast.confirmed()
+    wait(38h)  // It's now 23:00 on Tuesday.
+    bo = cast.bo.open_tab(cast.path())
+    bo.click("Tick off Tuesday evening, March 2")
+    expect bo.value("Day you came") == "" and bo.value("Time you came") == ""
+    bo.click("Mark as done")
+    bo.type("Day you came", "2027-03-02")
+    for (time, reason) in [("23:01", "is in the future"), ("13:29", "over 6 hours before")] {
+      bo.type("Time you came", time)
+      bo.click("Mark as done")
+      expect bo.has_text(css(".form-error"), reason)
+      expect cast.row(cast.ann, evening(2)).status is :overdue
+    }
+
+    bo.type("Time you came", "13:30")
+    bo.click("Mark as done")
+    expect bo.texts(css(".came")) == ["came at 1:30 PM"]
+  })
+}
+
+test "the visits that were made stay in order, and a gap between two of them holds up nothing"
+    with test_tabs {
+  play(() => {
+    cast = Cast.confirmed()
+    wait(48h)  // It's now 09:00 on Wednesday.
+    cast.tick_off_on_time(cast.cy, morning(3))
+    since = scenarios.checkpoint()
+    for too_late in ["08:45", "08:30"] {
+      expect cast.tick_off(cast.bo, evening(2), arrival(3, too_late)) fails e
+        and e.message
+          == "That has to be before the visit that was made on Wednesday morning, March 3."
+    }
+
+    cast.tick_off(cast.bo, evening(2), arrival(3, "00:30"))
+    tab = cast.ann.open_tab(cast.path())
+    expect tab.texts(css(".came")) == ["came Wed, Mar 3, 12:30 AM", "came at 8:30 AM"]
+    expect tab.texts(css(".gap span"))[1] == "8 h later" and tab.count(css(".alert")) == 0
+    wait(5m)
+    expect since.outgoing_calls("MAIL").is_empty()
+    cast.offer_and_pick("Bo", morning(4), "07:00-07:30")
+    cast.confirm()
+    expect cast.bookings() == ["Bo 19:30", "Cy 08:30", "Bo 20:00", "Bo 07:30"]
+  })
+}
+
+test "a visit that's made after the next one's time shows that, and the next has to follow it"
+    with test_tabs {
+  play(() => {
+    cast = Cast.confirmed()
+    wait(48h)  // It's now 09:00 on Wednesday.
+    cast.tick_off(cast.bo, evening(2), arrival(3, "08:45"))
+    expect cast.ann.open_tab(cast.path()).texts(css(".gap span"))[1] == "15 min earlier"
+    expect cast.tick_off_on_time(cast.cy, morning(3)) fails e
+      and e.message == "That has to be after the visit that was made on Tuesday evening, March 2."
+
+    // Until it's made, Wednesday morning counts at 8:30, so this is 10 h 45 min after Bo's visit.
+    cast.offer_and_pick("Cy", evening(3), "19:30-19:30")
+    cast.confirm()
   })
 }

@@ -4,7 +4,6 @@ import server/scenarios { anonymous, becomes_true, TestClient, wait }
 import server/two_worlds
 import ./account { joined }
 import ./cast { Cast, key_place }
-import ./diary
 import ./examples { evening, morning }
 import ./friends
 import ./main { play }
@@ -71,7 +70,7 @@ test "a removed helper who gets hold of the new link isn't shown the new door co
   play(() => {
     cast = Cast.confirmed()
     wait(34h + 30m)
-    cast.bo.send(Server.diary.tick_off(cast.trip_id, evening(2), ""))
+    cast.tick_off_on_time(cast.bo, evening(2))
     cast.ann.send(Server.friends.remove(cast.trip_id, Seen.of(cast.friend("Bo"))))
     _ = cast.ann.send(Server.entry.write(cast.trip_id, Edit.of(key_place, "Code 1234")))
     _ = cast.bo.send(Server.friends.accept(cast.code()))
@@ -84,9 +83,7 @@ test "however a helper went, only being confirmed again brings the instructions 
   play(() => {
     cast = Cast.confirmed()
     wait(39h)  // It's now midnight, and Bo's visit on Tuesday evening is over.
-    if is_ticked_off {
-      cast.bo.send(Server.diary.tick_off(cast.trip_id, evening(2), ""))
-    }
+    if is_ticked_off { cast.tick_off_on_time(cast.bo, evening(2)) }
 
     if is_removed {
       cast.ann.send(Server.friends.remove(cast.trip_id, Seen.of(cast.friend("Bo"))))

@@ -22,11 +22,14 @@ pub type Friend = bo | cy
 pub type Half = Int where 0 <= it <= 5
 pub type Quarters = Int where 0 <= it <= 12
 
+// How many quarter hours ago a helper says that they came.
+pub type Ago = Int where -1 <= it <= 52
+
 // A time of day is so many quarter hours after 6 o'clock.
 pub type Step =
   | offer(friend: Friend, half: Half, start: Quarters, length: Quarters)
   | withdraw(friend: Friend, half: Half)
-  | tick_off(friend: Friend, half: Half)
+  | tick_off(friend: Friend, half: Half, ago: Ago)
   | leave(friend: Friend)
   | remove(friend: Friend)
   | pick(friend: Friend?, half: Half)
@@ -40,7 +43,7 @@ pub type Step =
 
 pub fn Step.actor(self) -> Str {
   match self {
-    :offer(friend, _, _, _) | :withdraw(friend, _) | :tick_off(friend, _) | :leave(friend) =>
+    :offer(friend, _, _, _) | :withdraw(friend, _) | :tick_off(friend, _, _) | :leave(friend) =>
       friend.name
     else => "ann"
   }
@@ -51,6 +54,7 @@ pub type Episode =
   | single(Step)
   | replace(friend: Friend, half: Half, start: Quarters, length: Quarters, is_confirmed: Bool)
   | make_visit(half: Half, at: Quarters)
+  | tick_off_later(half: Half, next_at: Quarters, ago: Ago)
   | drop_and_restore(half: Half, at: Quarters, is_from_start: Bool)
   | start_from_made_visit(half: Half, at: Quarters, entered: Quarters, corrected: Quarters)
 
@@ -61,7 +65,16 @@ fn Episode.steps(self) -> List<Step> {
       picking: List<Step> = [:offer(friend, half, start, length), :pick(friend, half)]
       if is_confirmed { picking + [Step.confirm] } else { picking }
     }
-    :make_visit(half, at) => [:wait_until(half, at), :tick_off(:bo, half), :tick_off(:cy, half)]
+    :make_visit(half, at) => [
+      :wait_until(half, at),
+      :tick_off(:bo, half, 0),
+      :tick_off(:cy, half, 0),
+    ]
+    :tick_off_later(half, next_at, ago) => [
+      :wait_until(min(half + 1, 5), next_at),
+      :tick_off(:bo, half, ago),
+      :tick_off(:cy, half, ago),
+    ]
     :drop_and_restore(half, at, true) => [:set_last_visit(half, at), :set_last_visit(0, 4)]
     :drop_and_restore(half, _, false) => [:set_final(half), :set_final(4)]
     :start_from_made_visit(half, at, entered, corrected) => Episode.make_visit(half, at).steps()
@@ -135,7 +148,8 @@ fn World.take_step(edit self, step: Step) {
       @trip.rota.offer(friend.name, @season.slot(half), window, @now)
     }
     :withdraw(friend, half) => @trip.rota.withdraw(friend.name, @season.slot(half), @now)
-    :tick_off(friend, half) => @trip.rota.tick_off(friend.name, @season.slot(half), "", @now)
+    :tick_off(friend, half, ago) =>
+      @trip.rota.tick_off(friend.name, @season.slot(half), @now - ago * 15, "", @now)
     :leave(friend) | :remove(friend) => @trip.remove_friend(friend.name, @now)
     :pick(friend, half) =>
       @trip.rota.pick(@season.slot(half), friend.map(it => Text(it.name)), @now)

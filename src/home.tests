@@ -1,7 +1,6 @@
 import test_tabs { css }
 import server/scenarios { TestClient, wait }
 import ./cast { Cast }
-import ./diary
 import ./examples { biscuit, evening, march, morning }
 import ./friends
 import ./histories { History, World }
@@ -80,7 +79,7 @@ test "a card says that a visit was missed, until a later one is ticked off" with
     wait(10h)  // It's now 07:00 on Wednesday.
     expect badges_for(cast.ann) == ["1 missed"] and badges_for(cast.cy) == ["1 missed"]
     wait(1h + 30m)
-    cast.cy.send(Server.diary.tick_off(cast.trip_id, morning(3), ""))
+    cast.tick_off_on_time(cast.cy, morning(3))
     expect badges_for(cast.ann) == ["All covered"] and badges_for(cast.cy) == ["All covered"]
   })
 }

@@ -39,6 +39,23 @@ pub fn HomeClock.typed_minute(self, date: time.Date, of_day: time.TimeOfDay) -> 
   @minute_at(date, of_day)
 }
 
+// The same for a time that has just been read off the clock. While an hour is repeating, that means
+// the latest time that it has shown, since the first would make the next dose an hour early.
+pub fn HomeClock.recent_minute(
+  self,
+  date: time.Date,
+  of_day: time.TimeOfDay,
+  now: Minute,
+) -> Minute {
+  if @home.to_moment(zone.LocalTime { date, time: of_day }) is :ambiguous(first, second) {
+    repeat = minute_of(second) - minute_of(first)
+    is_repeating = not @wall_time(now).zone_hint.is_empty()
+    if is_repeating and 0 <= now - minute_of(second) < repeat { return minute_of(second) }
+  }
+
+  @typed_minute(date, of_day)
+}
+
 pub fn HomeClock.wall_time(self, minute: Minute) -> WallTime {
   moment = Moment.from_seconds(minute * 60)
   local = @home.to_local(moment)

@@ -28,3 +28,12 @@ test "a time that the clocks repeat says which one it is" {
 test "a slot's number leads back to it" (slot: Slot) {
   expect Slot.from_number(slot.number()) == slot
 }
+
+test "a real time in the hour that repeats means the latest, but only while it's repeating" {
+  (clock, day) = (HomeClock("America/New_York"), time.Date { year: 2027, month: 11, day: 7 })
+  first = clock.typed_minute(day, o_clock(1, 30))
+  later_by = [0, 59, 60, 89, 90, 1440].map(
+    wait => clock.recent_minute(day, o_clock(1, 30), first + wait) - first
+  )
+  expect later_by == [0, 0, 60, 60, 0, 0]
+}

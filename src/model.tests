@@ -161,7 +161,7 @@ fn Model.take_step(edit self, step: Step) {
   match step {
     :offer(friend, half, start, length) => @offer(friend, half, start, length)
     :withdraw(friend, half) => @calls[@open_index(half)].drop(friend)
-    :tick_off(friend, half) => @tick_off(friend, half)
+    :tick_off(friend, half, ago) => @tick_off(friend, half, @now - ago * 15)
     :leave(friend) | :remove(friend) => for i in 0..@calls.size {
       if not @is_over(@calls[i]) { @calls[i].drop(friend) }
     }
@@ -198,12 +198,20 @@ fn Call.drop(edit self, friend: Friend) {
   if @helper == friend.name { @helper = none }
 }
 
-fn Model.tick_off(edit self, friend: Friend, half: Int) {
+fn Model.tick_off(edit self, friend: Friend, half: Int, came: Int) {
   index = @index_of(half)
   refuse_if(@calls[index].helper != friend.name or @made.has(half))
   refuse_if(@now < @calls[index].time - 60)
-  @calls[index].came = min(@calls[index].time, @now)
-  @made[half] = min(@calls[index].time, @now)
+  @set_real_time(half, came)
+}
+
+fn Model.set_real_time(edit self, half: Int, came: Int) {
+  index = @index_of(half)
+  refuse_if(came > @now or @calls[index].time - came > 360 or came <= @agreed.last_time)
+  @calls[index].came = came
+  @made[half] = came
+  times = @made.keys().sorted().map(it => @made[it])
+  for i in 1..times.size { refuse_if(times[i] <= times[i - 1]) }
 }
 
 fn Model.confirm(edit self) {
@@ -238,6 +246,11 @@ fn Model.reopen(edit self) {
 fn Model.revise(edit self, agreed: Agreed) {
   refuse_if(agreed.final_half <= agreed.last_half)
   refuse_if(@made.any((half, time) => half <= agreed.last_half and agreed.last_time < time))
+  refuse_if(
+    @made.any(
+      (half, time) => agreed.last_half < half <= agreed.final_half and time <= agreed.last_time
+    )
+  )
   var calls = List<Call>(), choices = List<List<Int>>(), wishes = List<Int?>(), keeps_any = false
   for half in agreed.last_half + 1..=agreed.final_half {
     if @calls.first_where(it => it.half == half) is some(call) {

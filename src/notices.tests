@@ -2,8 +2,7 @@ import calls { Edit, Seen }
 import tasks
 import server/scenarios { Checkpoint, checkpoint, kill, set_peer, start, TestClient, wait }
 import ./account { joined }
-import ./cast { Cast, key_place }
-import ./diary
+import ./cast { arrival, Cast, key_place }
 import ./entry
 import ./examples { biscuit, evening, march, morning }
 import ./friends
@@ -179,7 +178,7 @@ test "reopening tells the helpers, while offers and ticks mail nobody" {
     cast.offer(cast.cy, evening(2), "18:00-20:00")
     cast.withdraw(cast.cy, evening(2))
     wait(34h + 30m)
-    cast.bo.send(Server.diary.tick_off(cast.trip_id, evening(2), ""))
+    cast.tick_off_on_time(cast.bo, evening(2))
     wait(30s)
     expect since.outgoing_calls("MAIL").is_empty()
     cast.ann.send(Server.plans.reopen(cast.trip_id))
@@ -317,7 +316,7 @@ test "a replaced helper is still told not to come once their replacement has bee
   play(() => {
     (cast, since) = swapped_in_outage()
     wait(58h)  // It's now 19:00 on Wednesday, and Bo thinks that they're due at 20:00.
-    cast.cy.send(Server.diary.tick_off(cast.trip_id, evening(3), ""))
+    cast.tick_off(cast.cy, evening(3), arrival(3, "19:00"))
     restart_with_relay()
     expect letters_to("bo", since).map(forbidden) == [["Wednesday evening, March 3"]]
   })
@@ -401,9 +400,7 @@ test "new entry instructions are mailed only to a helper who is still to come, w
   play(() => {
     cast = Cast.confirmed()
     wait(59h)  // It's now 20:00 on Wednesday.
-    for slot in [evening(2), evening(3)] {
-      cast.bo.send(Server.diary.tick_off(cast.trip_id, slot, ""))
-    }
+    for slot in [evening(2), evening(3)] { cast.tick_off_on_time(cast.bo, slot) }
 
     since = checkpoint()
     _ = cast.ann.send(Server.entry.write(cast.trip_id, Edit.of(key_place, "Lockbox 2580")))

@@ -1,4 +1,4 @@
-// What friends do to a rota: offer a window, change it, withdraw, or tick off a visit.
+// What friends do to a rota: offer a window, change it or withdraw.
 part of rota
 
 // Adds this friend's offer, or replaces the one that they had made.
@@ -117,35 +117,4 @@ fn Visit.withdraw(edit self, friend_id: Str) {
   if @helper_id == friend_id { @helper_id = none }
   if @picked_id == friend_id { @picked_id = none }
   _ = @offers.swap_remove(friend_id)
-}
-
-// A tick that's any earlier is more likely to be on the wrong visit.
-const minutes_early = 60
-
-pub fn Visit.can_be_ticked_off(self, friend_id: Str, now: Minute) -> Bool {
-  @helper_id == friend_id and @report is none and @time - minutes_early <= now
-}
-
-pub fn Rota.tick_off(edit self, friend_id: Str, slot: Slot, note: ReportNote, now: Minute) {
-  claim succeeds == any was in old @visits {
-    was.slot == slot and was.helper_id == friend_id and was.report is none and was.time - 60 <= now
-  }
-
-  claim @has_frame_of(old self)
-  claim every i, was in old @visits {
-    report = if succeeds and was.slot == slot { some(Report { at: now, note }) } else { was.report }
-    identical(@visits[i], Visit { ..was, report })
-  }
-
-  @visits[@index_of(slot)].tick_off(friend_id, note, now)
-}
-
-fn Visit.tick_off(edit self, friend_id: Str, note: ReportNote, now: Minute) {
-  if @helper_id != friend_id { fail calls.forbidden("That visit isn't yours.") }
-  if @report is not none { fail calls.invalid("You've already ticked off that visit.") }
-  if not @can_be_ticked_off(friend_id, now) {
-    fail calls.invalid("It's too early. You can tick off a visit from an hour before its time.")
-  }
-
-  @report = Report { at: now, note }
 }

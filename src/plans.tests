@@ -1,7 +1,6 @@
 import test_tabs { css }
 import server/scenarios { becomes_true, kill, start, wait }
-import ./cast { Cast }
-import ./diary
+import ./cast { arrival, Cast }
 import ./examples { evening, morning }
 import ./main { play }
 
@@ -188,7 +187,7 @@ test "gaps and proposed times run from a visit that was ticked off early" {
   play(() => {
     cast = Cast.confirmed()
     wait(34h)  // It's now 19:00 on Tuesday, and Bo is due at 19:30.
-    cast.bo.send(Server.diary.tick_off(cast.trip_id, evening(2), ""))
+    cast.tick_off(cast.bo, evening(2), arrival(2, "19:00"))
     expect cast.board(cast.cy).rows.map(row => row.gap) == [some(720), 810, 690, 705]
 
     // Cy's 8:30 is now outside the limits, which holds up no other visit.

@@ -40,6 +40,11 @@ pub fn Rota.revise(edit self, terms: Terms, now: Minute) {
     if was.real_time() is some(made) and @starts_after(was.slot) { made <= @last_visit }
   }
 
+  // Nor is the last visit moved past one that follows it and has been made.
+  claim every visit in @visits {
+    if @last_visit != old @last_visit and visit.real_time() is some(made) { @last_visit < made }
+  }
+
   // A visit that showed as uncovered still does, and one of a first plan still doesn't.
   claim every visit in @visits {
     every was in old @visits {
@@ -57,6 +62,14 @@ pub fn Rota.revise(edit self, terms: Terms, now: Minute) {
   if dropped_ticks.first_where(tick => terms.backdates(tick)) is some(made) {
     fail calls.invalid(
       "The visit on {made.slot.label()} was made later than that. Enter the time that it was really made, or a later one.",
+      field: "last_visit_time",
+    )
+  }
+
+  if terms.last_visit != @last_visit
+      and @visits.first_where(visit => terms.overtakes(visit)) is some(made) {
+    fail calls.invalid(
+      "Your last visit has to be before the one that was made on {made.slot.label()}.",
       field: "last_visit_time",
     )
   }
@@ -111,6 +124,11 @@ fn Terms.includes(self, slot: Slot) -> Bool { @slots.any(((other, _)) => other =
 fn Terms.backdates(self, tick: DroppedTick) -> Bool {
   (first, _) = @slots.first() else return false
   tick.slot.number() < first.number() and tick.time is some(time) and @last_visit < time
+}
+
+// Whether the trip would keep this visit, but with a last visit that isn't before it was made.
+fn Terms.overtakes(self, visit: Visit) -> Bool {
+  visit.real_time() is some(time) and time <= @last_visit and @includes(visit.slot)
 }
 
 // It has these limits, and a visit for just these slots.

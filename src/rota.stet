@@ -2,6 +2,7 @@
 // rota, and each of its functions is proved to keep the claims on these two types.
 part offering
 part planning
+part reporting
 part revising
 
 import calls
@@ -11,8 +12,9 @@ import ./spacing { exactly, Limits, Minute, Need, Run, Window }
 
 pub type ReportNote = Text where it.char_count() <= 500, "Keep the note to 500 characters."
 
-// A helper's word that they've made a visit. `at` is when they said so.
-pub data Report { at: Minute, note: ReportNote }
+// A helper's word that they've made a visit. `at` is when they said so, and `came` is when they
+// were there, which earlier releases didn't ask.
+pub data Report { at: Minute, note: ReportNote, came: Minute? = none }
 
 pub type Visit {
   pub readonly slot: Slot,
@@ -97,8 +99,11 @@ pub fn Visit.is_over(self, now: Minute) -> Bool {
   @report is not none or @hours.until < now
 }
 
-// When it was really made: at its confirmed time, or when it was ticked off if that's earlier.
-pub fn Visit.real_time(self) -> Minute? { @report.map(report => min(@time, report.at)) }
+// When it was really made. A tick that doesn't say counts at the confirmed time, or when it was
+// ticked if that's earlier.
+pub fn Visit.real_time(self) -> Minute? {
+  @report.map(report => report.came else min(@time, report.at))
+}
 
 // The time that the gaps on either side of it run from.
 pub fn Visit.counted_time(self) -> Minute { @real_time() else @time }

@@ -36,7 +36,8 @@ fn trip_with_pick(friend_id: Text) -> Trip {
 
 fn ticked_trip() -> Trip {
   var trip = trip_with_pick("cy")
-  trip.rota.tick_off("bo", evening(2), "", trip.rota.visits[0].time)
+  now = trip.rota.visits[0].time
+  trip.rota.tick_off("bo", evening(2), now, "", now)
   trip
 }
 
@@ -90,7 +91,7 @@ test "only its helper withdraws from a visit or ticks it off" {
   user_id = each("ann", "bo", "cy")
   now = sample_trip().rota.visits[0].time
   expect may_change(user_id, trip => trip.rota.withdraw("bo", evening(2), 0)) == (user_id == "bo")
-  expect may_change(user_id, trip => trip.rota.tick_off("bo", evening(2), "", now))
+  expect may_change(user_id, trip => trip.rota.tick_off("bo", evening(2), now, "", now))
     == (user_id == "bo")
 }
 

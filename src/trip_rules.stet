@@ -36,7 +36,7 @@ fn is_within_limits(rota: Rota, index: Int) -> Bool {
 
 fn made_at(visit: Visit) -> Minute? {
   report = try visit.report
-  min(visit.time, report.at)
+  report.came else min(visit.time, report.at)
 }
 
 // Whether all that has changed is this friend's own part. In particular, no time has moved.

@@ -42,6 +42,14 @@ test "no history gives anyone a time too soon after a visit that has been made" 
       }
 
       for slot, time in made {
+        // A visit in between counts at its planned time, even if that's before this one was made.
+        is_overtaken = rota.visits.any(it => {
+          slot.number() < it.slot.number() < visit.slot.number()
+            and it.report is none
+            and it.time < time
+        })
+
+        if is_overtaken { continue }
         expect visit.slot.number() <= slot.number() or visit.time - time >= rota.limits.shortest
       }
     }

@@ -2,8 +2,7 @@ import test_tabs { BrowserTab, css }
 import time
 import server/scenarios
 import ./account { joined }
-import ./cast { Cast }
-import ./diary
+import ./cast { arrival, Cast }
 import ./entry
 import ./examples { biscuit, clock_time, evening, march, morning }
 import ./main { play }
@@ -203,7 +202,7 @@ test "a visit that was ticked off and then dropped from the trip can't be added 
   play(() => {
     cast = Cast.confirmed()
     scenarios.wait(34h + 30m)  // It's now 19:30 on Tuesday.
-    cast.bo.send(Server.diary.tick_off(cast.trip_id, evening(2), ""))
+    cast.tick_off_on_time(cast.bo, evening(2))
     from_then = Details { ..biscuit(), last_visit_time: clock_time("19:30") }
     revise(cast, from_then)
     revise(cast, Details { ..from_then, final_part: :evening })
@@ -221,7 +220,7 @@ test "the last visit can't be put before a visit that was ticked off, in one edi
   play(() => {
     cast = Cast.confirmed()
     scenarios.wait(34h + 45m)  // It's now 19:45 on Tuesday, and Bo was due at 19:30.
-    cast.bo.send(Server.diary.tick_off(cast.trip_id, evening(2), ""))
+    cast.tick_off_on_time(cast.bo, evening(2))
     cast.ann.send(Server.plans.reopen(cast.trip_id))
     from_then = Details { ..biscuit(), last_visit_time: clock_time("19:30") }
     if is_dropped_first { revise(cast, from_then) }
@@ -239,7 +238,7 @@ test "a visit that was ticked off early can be entered as the last visit at that
   play(() => {
     cast = Cast.confirmed()
     scenarios.wait(33h + 45m)  // It's now 18:45 on Tuesday, and Bo is due at 19:30.
-    cast.bo.send(Server.diary.tick_off(cast.trip_id, evening(2), ""))
+    cast.tick_off(cast.bo, evening(2), arrival(2, "18:45"))
     cast.ann.send(Server.plans.reopen(cast.trip_id))
     revise(cast, Details { ..biscuit(), last_visit_time: clock_time("18:45") })
     expect cast.row(cast.ann, morning(3)).room?.from.time == clock_time("05:45")
@@ -297,5 +296,51 @@ test "only the owner edits, reopens or deletes a trip" with test_tabs {
     tab.click("Delete")
     expect tab.is_visible("No trips yet")
     expect cast.board(cast.bo) fails e and e.kind is :not_found
+  })
+}
+
+// ## Real times
+
+test "the last visit goes back as far as a visit's real time, and a broken gap blocks no edit" {
+  play(() => {
+    cast = Cast.confirmed()
+    scenarios.wait(38h)  // It's now 23:00 on Tuesday.
+    cast.tick_off(cast.bo, evening(2), arrival(2, "23:00"))
+    revise(cast, Details { ..biscuit(), shortest_gap: 11.5, final_part: :evening })
+    expect revise(cast, Details { ..biscuit(), last_visit_time: clock_time("22:59") }) fails e
+      and e.message.starts_with("The visit on Tuesday evening, March 2 was made later")
+    from_then = Details { ..biscuit(), last_visit_time: clock_time("23:00") }
+    revise(cast, from_then)
+    revise(cast, Details { ..from_then, longest_gap: 14 })
+    expect cast.bookings() == ["Cy 08:30", "Bo 20:00", "Cy 07:45"]
+  })
+}
+
+test "new limits can't break the gap to a coming visit, but needn't cover a real time that's past" {
+  play(() => {
+    cast = Cast.confirmed()
+    scenarios.wait(38h)
+    cast.tick_off(cast.bo, evening(2), arrival(2, "20:00"))
+
+    // Bo's gap was planned as 12 h 30 min, and came to 13 h.
+    revise(cast, Details { ..biscuit(), longest_gap: 12.5 })
+    expect revise(cast, Details { ..biscuit(), longest_gap: 12.25 }) fails e
+      and e.message.starts_with("The confirmed time on Wednesday morning, March 3 wouldn't be")
+  })
+}
+
+test "the owner's last visit stays before the first that was made, whichever is entered later" {
+  play(() => {
+    details = Details { ..biscuit(), final_date: march(2), final_part: :evening, shortest_gap: 4 }
+    cast = Cast.of_trip(details, "UTC")
+    cast.offer_and_pick("Bo", evening(2), "13:00-13:00")
+    cast.confirm()
+    scenarios.wait(28h)  // It's now 13:00 on Tuesday.
+    expect cast.tick_off(cast.bo, evening(2), arrival(2, "07:00")) fails e
+      and e.message == "That has to be after the owner's last visit."
+    cast.tick_off(cast.bo, evening(2), arrival(2, "08:00"))
+    expect revise(cast, Details { ..details, last_visit_time: clock_time("08:00") }) fails e
+      and e.message.starts_with("Your last visit has to be before the one that was made")
+    revise(cast, Details { ..details, last_visit_time: clock_time("07:59") })
   })
 }

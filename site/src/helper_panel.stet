@@ -3,7 +3,7 @@ import icons { Icon }
 import ../../src/board { Board }
 import ./alerts { Alerts }
 import ./tick_off { TickOffButton }
-import ./wording { time_text }
+import ./wording { arrival_text, time_text }
 
 pub view HelperPanel(trip: Board) {
   live own_rows = trip.rows.filter(row => row.own_offer?.confirmed_time is not none)
@@ -17,7 +17,13 @@ pub view HelperPanel(trip: Board) {
         for row in @own_rows {
           time = row.own_offer?.confirmed_time else continue
           <li>
-            <div><strong>{time_text(time)}</strong> <small>{row.slot.label()}</small></div>
+            <div>
+              <span>
+                <strong>{time_text(time)}</strong>
+                if row.report is some(report) { ", {arrival_text(report.came, row.slot)}" }
+              </span>
+              <small>{row.slot.label()}</small>
+            </div>
             if row.may_tick_off { <TickOffButton trip={trip} row={row}/> }
             if row.status is :done {
               <span class="badge success"><Icon name={icons.check}/>"Done"</span>

@@ -3,6 +3,7 @@ import icons { Icon }
 import widgets/dialog
 import ../../src/board { Board, Row }
 import ../../src/diary
+import ./layout { Field }
 
 pub view TickOffButton(trip: Board, row: Row) {
   var is_open = false
@@ -17,11 +18,28 @@ pub view TickOffButton(trip: Board, row: Row) {
         <hgroup>
           <h2>"How was {trip.cat}?"</h2>
           <p>
-            "This tells {trip.owner} and the other friends that the visit on {row.slot.label()} has been made."
+            "This tells {trip.owner} and the other friends that the visit on {row.slot.label()} has been made. The next gap runs from the time that you give."
           </p>
         </hgroup>
+        <div class="pair">
+          <Field
+            label="Day you came"
+            name="date"
+            type="date"
+            value={row.likely_arrival?.date}
+            required
+          />
+          <Field
+            label="Time you came"
+            name="time"
+            type="time"
+            value={row.likely_arrival?.time}
+            required
+            autofocus
+          />
+        </div>
         <div>
-          <label>"Note, if you like" <textarea name="note" rows="3" autofocus></textarea></label>
+          <label>"Note, if you like" <textarea name="note" rows="3"></textarea></label>
         </div>
         <footer>
           <button class="primary">"Mark as done"</button>

@@ -5,7 +5,7 @@ import ./axis { Axis }
 import ./lanes { Lanes }
 import ./offer_controls { OfferControls }
 import ./status_badge { StatusBadge }
-import ./wording { day_text, gap_text, time_text, window_text }
+import ./wording { arrival_text, day_text, gap_text, time_text, window_text }
 
 pub view Timeline(trip: Board) {
   live axis = Axis.around(trip.rows)
@@ -37,7 +37,10 @@ pub view Timeline(trip: Board) {
 view VisitCard(trip: Board, row: Row, axis: Axis) {
   <li id="visit-{row.number}">
     <p class="gap" class.known={row.gap is not none}>
-      if row.gap is some(minutes) { <span>"{gap_text(minutes)} later"</span> }
+      if row.gap is some(minutes) {
+        // A visit can be made so late that it's after the next one's planned time.
+        <span>"{gap_text(minutes.abs())} {if minutes < 0 { "earlier" } else { "later" }}"</span>
+      }
     </p>
     <article
       class="card visit"
@@ -82,6 +85,9 @@ view Times(row: Row) {
     } else {
       <span class="muted">"Planned for {time_text(time)}"</span>
     }
+  }
+  if row.report is some(report) {
+    <strong class="came">{arrival_text(report.came, row.slot)}</strong>
   }
   if row.proposed is some(time) {
     if row.time is not none { <Icon name={icons.arrow_right} aria-label="changing to"/> }

@@ -1,6 +1,7 @@
 // How times are written on the page.
 import locale
 import time
+import ../../share/slots { Slot }
 import ../../src/home_clock { WallTime, WallWindow }
 
 pub fn time_text(wall: WallTime) -> Text {
@@ -26,7 +27,17 @@ pub fn days_text(first: time.Date, final: time.Date) -> Text {
   if first == final { day_text(first) } else { "{day_text(first)} to {day_text(final)}" }
 }
 
+// Such as "came at 7:40 PM". It has the day too, if that isn't the visit's own.
+pub fn arrival_text(came: WallTime, slot: Slot) -> Text {
+  if came.date == slot.date {
+    "came at {time_text(came)}"
+  } else {
+    "came {day_text(came.date)}, {time_text(came)}"
+  }
+}
+
 // Such as "12 h" or "11 h 30 min".
 pub fn gap_text(minutes: Int) -> Text {
+  if minutes < 60 { return "{minutes} min" }
   if minutes % 60 == 0 { "{minutes / 60} h" } else { "{minutes / 60} h {minutes % 60} min" }
 }

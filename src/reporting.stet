@@ -1,0 +1,101 @@
+// Saying that a visit has been made, and when.
+part of rota
+
+// A tick that's any earlier is more likely to be on the wrong visit.
+const minutes_early = 60
+
+// And a real time that's any earlier is more likely to be a slip of AM for PM.
+const hours_early = 6
+
+pub fn Visit.can_be_ticked_off(self, friend_id: Str, now: Minute) -> Bool {
+  @helper_id == friend_id and @report is none and @time - minutes_early <= now
+}
+
+pub fn Rota.tick_off(
+  edit self,
+  friend_id: Str,
+  slot: Slot,
+  came: Minute,
+  note: ReportNote,
+  now: Minute,
+) {
+  claim succeeds == any i, was in old @visits {
+    was.slot == slot
+      and was.helper_id == friend_id
+      and was.report is none
+      and was.time - 60 <= now
+      and (old self).could_be_real_time(i, came, now)
+  }
+
+  claim @has_frame_of(old self)
+  claim every i, was in old @visits {
+    report = if succeeds and was.slot == slot {
+      some(Report { at: now, note, came })
+    } else {
+      was.report
+    }
+
+    identical(@visits[i], Visit { ..was, report })
+  }
+
+  index = @index_of(slot)
+  visit = @visits[index]
+  if visit.helper_id != friend_id { fail calls.forbidden("That visit isn't yours.") }
+  if visit.report is not none { fail calls.invalid("You've already ticked off that visit.") }
+  if not visit.can_be_ticked_off(friend_id, now) {
+    fail calls.invalid("It's too early. You can tick off a visit from an hour before its time.")
+  }
+
+  @check_real_time(index, came, now)
+  @visits[index].report = Report { at: now, note, came }
+}
+
+// It isn't in the future or over six hours early, and the visits that were made stay in order.
+pub spec fn Rota.could_be_real_time(self, index: Int, came: Minute, now: Minute) -> Bool {
+  @visits[index].time - 6 * 60 <= came <= now
+    and @last_visit < came
+    and (every i, other in @visits {
+      if other.real_time() is some(time) {
+        (i >= index or time < came) and (i <= index or came < time)
+      }
+    })
+    and every tick in @dropped_ticks {
+      if @visits[index].slot.number() < tick.slot.number() and tick.time is some(time) {
+        came < time
+      }
+    }
+}
+
+fn Rota.check_real_time(self, index: Int, came: Minute, now: Minute) {
+  claim succeeds == @could_be_real_time(index, came, now)
+
+  visit = @visits[index]
+  if now < came { fail calls.invalid("That time is in the future.") }
+  if came < visit.time - hours_early * 60 {
+    fail calls.invalid(
+      "That's over {hours_early} hours before the confirmed time. Check the day, and AM or PM."
+    )
+  }
+
+  if came <= @last_visit {
+    fail calls.invalid("That has to be after the owner's last visit.")
+  }
+
+  for other in @visits { check_order(visit.slot, came, other.slot, other.real_time()) }
+  for tick in @dropped_ticks {
+    if visit.slot.number() < tick.slot.number() {
+      check_order(visit.slot, came, tick.slot, tick.time)
+    }
+  }
+}
+
+fn check_order(slot: Slot, came: Minute, other: Slot, others_time: Minute?) {
+  time = others_time else return
+  if other.number() < slot.number() and came <= time {
+    fail calls.invalid("That has to be after the visit that was made on {other.label()}.")
+  }
+
+  if slot.number() < other.number() and time <= came {
+    fail calls.invalid("That has to be before the visit that was made on {other.label()}.")
+  }
+}
