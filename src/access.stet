@@ -38,6 +38,20 @@ pub fn State.friends_trip(self, user: User, id: Str) -> Trip {
   trip
 }
 
+// Whether the user may correct the time that this visit was really made.
+pub fn may_correct(user: User, trip: Trip, visit: Visit) -> Bool {
+  is_owner(user, trip) or visit.helper_id == user.id
+}
+
+pub fn State.trip_to_correct(self, user: User, id: Str, slot: Slot) -> Trip {
+  trip = @trip(user, id)
+  if not may_correct(user, trip, trip.rota.visit(slot)) {
+    fail calls.forbidden("Only its helper or the cat's owner can correct a visit's time.")
+  }
+
+  trip
+}
+
 // The trips that the user owns or has joined, each with its id.
 pub fn State.trips_of(self, user: User) -> List<(Text, Trip)> {
   claim every (_, trip) in result { trip.owner_id == user.id or trip.friends.has(user.id) }

@@ -95,5 +95,6 @@ fn tick_off_and_delete(name: Str, owner: TestClient, helper: TestClient) {
   helper.send(
     Server.diary.tick_off(cast.trip_id, morning(1), arrival(1, "09:00"), "{name}'s cat ate well")
   )
+  cast.correct(owner, morning(1), arrival(1, "08:55"))
   owner.send(Server.trips.delete(post_for(name, owner, []), Seen.of(0)))
 }

@@ -9,6 +9,7 @@ import ./rota { Rota, Visit }
 import ./spacing { exactly, Limits, Minute, Window }
 import ./state { State }
 import ./status { Status, Warnings }
+import ./trip { Trip }
 
 pub data Board {
   id: Text,
@@ -44,7 +45,7 @@ pub data Row {
   report: ShownReport?,
 }
 
-pub data ShownReport { came: WallTime, at: WallTime, note: Text }
+pub data ShownReport { came: WallTime, at: WallTime, note: Text, may_correct: Bool }
 
 pub data Offer {
   key friend_id: Text,
@@ -71,8 +72,8 @@ export query show(user: User, db: State, now: Now, trip_id: Text) -> Board {
   viewing = Viewing {
     user,
     db,
+    trip,
     rota: trip.rota,
-    friends: trip.friends,
     clock: trip.clock(),
     now: minute,
     is_owner,
@@ -101,8 +102,8 @@ export query show(user: User, db: State, now: Now, trip_id: Text) -> Board {
 type Viewing {
   user: read User,
   db: read State,
+  trip: read Trip,
   rota: read Rota,
-  friends: read Map<Text, Text>,
   clock: HomeClock,
   now: Minute,
   is_owner: Bool,
@@ -138,6 +139,7 @@ fn Viewing.row(self, index: Int) -> Row {
       came: @clock.wall_time(visit.counted_time()),
       at: @clock.wall_time(it.at),
       note: it.note,
+      may_correct: state.may_correct(@user, @trip, visit),
     }),
   }
 }
@@ -170,7 +172,7 @@ fn Viewing.offers(self, visit: Visit, room: Window?) -> List<Offer> {
   offers = visit.offers.map((id, window) => Offer {
     friend_id: id,
     name: account.name_of(@db, id),
-    email: if @is_owner { @friends.get(id) } else { none },
+    email: if @is_owner { @trip.friends.get(id) } else { none },
     window: @clock.wall_window(window),
     is_own: id == @user.id,
     may_pick: @is_owner and visit.can_go_to(id, @now),

@@ -1,5 +1,5 @@
 // The people in most scenes: Ann, who has posted the trip in examples.tests, and two friends.
-import calls { Seen }
+import calls { Edit, Seen }
 import server/scenarios { TestClient }
 import ../share/slots { Slot }
 import ./account { joined }
@@ -79,6 +79,12 @@ pub fn Cast.tick_off(self, friend: TestClient, slot: Slot, came: Arrival) {
 pub fn Cast.tick_off_on_time(self, friend: TestClient, slot: Slot) {
   confirmed = @row(friend, slot).time else panic("it has no time")
   @tick_off(friend, slot, Arrival { date: confirmed.date, time: confirmed.time })
+}
+
+pub fn Cast.correct(self, person: TestClient, slot: Slot, came: Arrival) {
+  saved = @row(person, slot).report?.came else panic("it hasn't been ticked off")
+  change = Edit.of(Arrival { date: saved.date, time: saved.time }, came)
+  _ = person.send(Server.diary.correct(@trip_id, slot, change))
 }
 
 // This gives Bo 7:30 PM, Cy 8:30 AM, Bo 8:00 PM and Cy 7:45 AM.

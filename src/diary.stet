@@ -1,4 +1,5 @@
-// Ticking off a visit, so that an owner who is away can see that it was made.
+// Ticking off a visit, so that an owner who is away can see that it was made, and when.
+import calls { Edit }
 import time
 import server/backend { Tx, User }
 import ../share/slots { Slot }
@@ -23,4 +24,26 @@ export mutation tick_off(
   came = trip.clock().recent_minute(arrival.date, arrival.time, now)
   trip.rota.tick_off(user.id, slot, came, note, now)
   db.save_trip(trip_id, trip)
+}
+
+export mutation correct(
+  user: User,
+  edit db: State,
+  edit tx: Tx,
+  trip_id: Text,
+  slot: Slot,
+  change: Edit<Arrival>,
+) -> Arrival {
+  var trip = db.trip_to_correct(user, trip_id, slot)
+  (clock, now) = (trip.clock(), minute_of(tx.now))
+  saved = trip.rota.visit(slot).counted_time()
+  wall = clock.wall_time(saved)
+  shown = Arrival { date: wall.date, time: wall.time }
+  typed = change.over(shown)
+
+  // In the hour that repeats, reading an unchanged time again could move it.
+  came = if typed == shown { saved } else { clock.recent_minute(typed.date, typed.time, now) }
+  trip.rota.correct(slot, came, now)
+  db.save_trip(trip_id, trip)
+  typed
 }

@@ -1,4 +1,5 @@
-import calls { Seen }
+import calls { Edit, Seen }
+import tasks
 import test_tabs { css }
 import server/scenarios { becomes_true, wait }
 import ./cast { arrival, Cast }
@@ -233,5 +234,68 @@ test "a visit that's made after the next one's time shows that, and the next has
     // Until it's made, Wednesday morning counts at 8:30, so this is 10 h 45 min after Bo's visit.
     cast.offer_and_pick("Cy", evening(3), "19:30-19:30")
     cast.confirm()
+  })
+}
+
+test "its helper or the owner corrects a real time, by the same rules, and nobody else can"
+    with test_tabs {
+  play(() => {
+    cast = Cast.confirmed()
+    wait(38h)  // It's now 23:00 on Tuesday.
+    cast.tick_off(cast.bo, evening(2), arrival(2, "21:30"))
+    button = "Correct the time of Tuesday evening, March 2"
+    expect not cast.cy.open_tab(cast.path()).is_visible(button)
+    expect cast.correct(cast.cy, evening(2), arrival(2, "20:00")) fails e and e.kind is :forbidden
+    for person in [copy cast.ann, copy cast.bo] {
+      for refused in ["23:01", "13:29"] {
+        expect cast.correct(person, evening(2), arrival(2, refused)) fails e and e.kind is :invalid
+      }
+    }
+
+    for (person, saved, typed) in [
+      (copy cast.bo, "21:30", "21:31"),
+      (copy cast.ann, "21:31", "19:29"),
+    ] {
+      tab = person.open_tab(cast.path())
+      tab.click(button)
+      expect tab.value("Day of the visit") == "2027-03-02"
+        and tab.value("Time of the visit") == saved
+      tab.type("Time of the visit", typed)
+      tab.click("Save")
+    }
+
+    expect cast.cy.open_tab(cast.path()).texts(css(".came")) == ["came at 7:29 PM"]
+    expect cast.bookings() == ["Bo 19:30", "Cy 08:30", "Bo 20:00", "Cy 07:45"]
+  })
+}
+
+test "a correction doesn't tick off a visit" {
+  play(() => {
+    cast = Cast.confirmed()
+    wait(38h)
+    change = Edit.of(arrival(2, "19:30"), arrival(2, "19:40"))
+    expect cast.ann.send(Server.diary.correct(cast.trip_id, evening(2), change)) fails e
+      and e.message == "That visit hasn't been ticked off."
+  })
+}
+
+test "of two corrections at the same moment, just one goes through" {
+  play(() => {
+    cast = Cast.confirmed()
+    wait(38h)
+    cast.tick_off_on_time(cast.bo, evening(2))
+    typed = [arrival(2, "20:00"), arrival(2, "22:00")]
+    racers = List.filled_by(2, i => {
+      correcting =
+        Server.diary.correct(cast.trip_id, evening(2), Edit.of(arrival(2, "19:30"), typed[i]))
+      if i == 0 { cast.ann.new_call(correcting) } else { cast.bo.new_call(correcting) }
+    })
+
+    simulate(only: [], () => {
+      is_saved = tasks.map_index(2, i => racers[i].send().status() < 300)
+      expect is_saved[0] != is_saved[1]
+      expect cast.row(cast.cy, evening(2)).report?.came.time
+        == typed[if is_saved[0] { 0 } else { 1 }].time
+    })
   })
 }

@@ -30,6 +30,7 @@ pub type Step =
   | offer(friend: Friend, half: Half, start: Quarters, length: Quarters)
   | withdraw(friend: Friend, half: Half)
   | tick_off(friend: Friend, half: Half, ago: Ago)
+  | correct(half: Half, ago: Ago)
   | leave(friend: Friend)
   | remove(friend: Friend)
   | pick(friend: Friend?, half: Half)
@@ -150,6 +151,7 @@ fn World.take_step(edit self, step: Step) {
     :withdraw(friend, half) => @trip.rota.withdraw(friend.name, @season.slot(half), @now)
     :tick_off(friend, half, ago) =>
       @trip.rota.tick_off(friend.name, @season.slot(half), @now - ago * 15, "", @now)
+    :correct(half, ago) => @trip.rota.correct(@season.slot(half), @now - ago * 15, @now)
     :leave(friend) | :remove(friend) => @trip.remove_friend(friend.name, @now)
     :pick(friend, half) =>
       @trip.rota.pick(@season.slot(half), friend.map(it => Text(it.name)), @now)

@@ -162,6 +162,10 @@ fn Model.take_step(edit self, step: Step) {
     :offer(friend, half, start, length) => @offer(friend, half, start, length)
     :withdraw(friend, half) => @calls[@open_index(half)].drop(friend)
     :tick_off(friend, half, ago) => @tick_off(friend, half, @now - ago * 15)
+    :correct(half, ago) => {
+      refuse_if(not @made.has(half))
+      @set_real_time(half, @now - ago * 15)
+    }
     :leave(friend) | :remove(friend) => for i in 0..@calls.size {
       if not @is_over(@calls[i]) { @calls[i].drop(friend) }
     }

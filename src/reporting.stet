@@ -50,6 +50,27 @@ pub fn Rota.tick_off(
   @visits[index].report = Report { at: now, note, came }
 }
 
+// access.stet says who may do this.
+pub fn Rota.correct(edit self, slot: Slot, came: Minute, now: Minute) {
+  claim succeeds == any i, was in old @visits {
+    was.slot == slot and was.report is not none and (old self).could_be_real_time(i, came, now)
+  }
+
+  claim @has_frame_of(old self)
+  claim every i, was in old @visits {
+    if succeeds and was.slot == slot and was.report is some(report) {
+      identical(@visits[i], Visit { ..was, report: Report { ..report, came } })
+    } else {
+      identical(@visits[i], was)
+    }
+  }
+
+  index = @index_of(slot)
+  report = @visits[index].report else fail calls.invalid("That visit hasn't been ticked off.")
+  @check_real_time(index, came, now)
+  @visits[index].report = Report { ..report, came }
+}
+
 // It isn't in the future or over six hours early, and the visits that were made stay in order.
 pub spec fn Rota.could_be_real_time(self, index: Int, came: Minute, now: Minute) -> Bool {
   @visits[index].time - 6 * 60 <= came <= now

@@ -5,7 +5,17 @@ pub fn with_first_time(rota: Rota, shift: Int) -> Rota {
   shifted
 }
 
-// These make other changes that no mutation would, to the first visit or to the whole rota.
+// These make other changes that no mutation would, to one visit or to the whole rota.
+pub fn with_second_time(rota: Rota, shift: Int) -> Rota {
+  var shifted = copy rota
+  shifted.visits[1].time += shift
+  shifted
+}
+
+pub fn with_shortest_gap(rota: Rota, shortest: Int) -> Rota {
+  Rota { ..rota, limits: Limits { ..rota.limits, shortest } }
+}
+
 pub fn with_first_helper(rota: Rota, helper_id: Text?) -> Rota {
   var changed = copy rota
   changed.visits[0].helper_id = helper_id

@@ -8,8 +8,10 @@ import server/members
 import server/private_rows { Private }
 import server/saved_state
 import server/store
+import ../share/slots { Slot }
 import ./home_clock { minute_of }
 import ./notices
+import ./rota { Visit }
 import ./spacing { Minute }
 import ./trip { LongText, Trip }
 import ./trip_rules
@@ -132,13 +134,24 @@ pub State is saved_state.Stored {
     )
     proved require kept_bookings_stand
 
+    limits_stand = trips.all_changes(before.trips, (_, old_trip, new_trip) => {
+      trip = new_trip else return true
+      trip_rules.keeps_limits(old_trip, trip)
+    })
+
+    kept_limits_stand =
+      tx.keeps_rule("only a real time puts a confirmed time outside the limits", limits_stand)
+    proved require kept_limits_stand
+
     ticks_stand = trips.all_changes(before.trips, (_, old_trip, new_trip) => {
       trip = new_trip else return true
       trip_rules.keeps_ticks(tx.user_id, old_trip, trip)
     })
 
-    kept_ticks_stand =
-      tx.keeps_rule("only its helper ticks off a visit, which then stays as it is", ticks_stand)
+    kept_ticks_stand = tx.keeps_rule(
+      "only its helper ticks off a visit, and only they or the owner correct it",
+      ticks_stand,
+    )
     proved require kept_ticks_stand
 
     ticks_are_remembered = trips.all_changes(before.trips, (_, old_trip, new_trip) => {

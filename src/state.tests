@@ -1,10 +1,10 @@
 // These tests break each rule on purpose. The mutations never do, so nothing else would notice if
 // one were weakened.
-import ./examples { biscuit, clock_time, evening, saved_trip }
+import ./examples { biscuit, clock_time, evening, morning, saved_trip }
 import ./home_clock { HomeClock }
 import ./rota {
   DroppedTick, Report, Rota, with_dropped_ticks, with_first_helper, with_first_report,
-  with_first_time,
+  with_first_time, with_second_time, with_shortest_gap,
 }
 import ./spacing { Window }
 import ./trip_details { Details }
@@ -131,6 +131,31 @@ test "nobody changes a visit that has been ticked off" {
   expect not may_save(user_id, trip, with_first_helper(trip.rota, "cy"))
   expect not may_save(user_id, trip, with_first_report(trip.rota, none))
   expect not may_save(user_id, trip, with_first_report(trip.rota, Report { at: 0, note: "Edited" }))
+}
+
+test "only its helper or the owner corrects a real time" {
+  (user_id, trip) = (each("ann", "bo", "cy"), ticked_trip())
+  var corrected = copy trip.rota
+  due = trip.rota.visits[0].time
+  corrected.correct(evening(2), due - 120, due)
+  expect may_save(user_id, trip, corrected) == (user_id != "cy")
+}
+
+test "after a real time, the owner can neither give a time outside the limits nor put one there" {
+  var trip = sample_trip()
+  due = trip.rota.visits[0].time
+  trip.rota.tick_off("bo", evening(2), due + 60, "", due + 60)
+  trip.rota.pick(morning(3), "bo", 0)
+
+  // The next visit is now exactly the shortest gap later.
+  expect may_save("ann", trip, with_second_time(trip.rota, 1))
+  expect not may_save("ann", trip, with_second_time(trip.rota, -1))
+  expect not may_save("ann", trip, with_shortest_gap(trip.rota, 11 * 60 + 1))
+
+  trip.rota.correct(evening(2), due + 90, due + 90)
+  expect may_save("ann", trip, with_shortest_gap(trip.rota, 11 * 60 + 1))
+  expect not may_save("ann", trip, with_second_time(trip.rota, 29))
+  expect may_save("ann", trip, with_second_time(trip.rota, 30))
 }
 
 test "a tick that's dropped from the trip can't be forgotten" {

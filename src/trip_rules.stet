@@ -106,12 +106,38 @@ pub fn keeps_bookings(user_id: Str, before: Trip?, after: Trip, now: Minute) -> 
   })
 }
 
-// Whether each new tick is its helper's own, and every visit that had one is as it was.
+// Whether each confirmed time that's outside the limits, and is still to be kept, was already its
+// helper's. It must also have been outside them already, unless the real time before it is new.
+pub fn keeps_limits(before: Trip?, after: Trip) -> Bool {
+  for i, visit in after.rota.visits {
+    if visit.helper_id is none or visit.report is not none or is_within_limits(after.rota, i) {
+      continue
+    }
+
+    trip = before else return false
+    index = trip.rota.visits.find_where(it => it.slot == visit.slot) else return false
+    was = trip.rota.visits[index]
+    if (was.helper_id, was.time) != (visit.helper_id, visit.time) { return false }
+    follows_new_time = i > 0
+      and index > 0
+      and made_at(after.rota.visits[i - 1]) != made_at(trip.rota.visits[index - 1])
+    if is_within_limits(trip.rota, index) and not follows_new_time { return false }
+  }
+
+  true
+}
+
+// Whether each new tick is its helper's own, and every visit that had one is as it was. Its helper
+// or the owner may still correct its real time.
 pub fn keeps_ticks(user_id: Str, before: Trip?, after: Trip) -> Bool {
   after.rota.visits.all(visit => {
     was = earlier(before, visit) else return visit.report is none
-    if was.report is none { return visit.report is none or was.helper_id == user_id }
-    (visit.time, visit.helper_id, visit.report) == (was.time, was.helper_id, was.report)
+    old_report = was.report else return visit.report is none or was.helper_id == user_id
+    report = visit.report else return false
+    may_correct = was.helper_id == user_id or after.owner_id == user_id
+    (visit.time, visit.helper_id) == (was.time, was.helper_id)
+      and (report.at, report.note) == (old_report.at, old_report.note)
+      and (report.came == old_report.came or may_correct)
   })
 }
 

@@ -5,20 +5,25 @@ import ./histories { History, World }
 
 test "no history breaks a rule, or changes a visit that has been made" (history: History) {
   var world = World(history.season)
-  var made = Map<Slot, Visit>()  // Each visit as it was when it was ticked off.
+  var made = Map<Slot, Visit>()  // Each visit as it was when it was ticked off or corrected.
   for step in history.steps() {
     next = world.after(step) else continue
     (actor, before, after) = (step.actor(), world.trip, next.trip)
     expect keeps_windows_and_gaps(after.rota) and invents_no_offers(actor, before, after)
     expect actor == "ann" or is_own_part(actor, before, after)
     expect invents_no_friends(actor, before, after) and keeps_ticks(actor, before, after)
-    expect lets_nobody_back_in(actor, before, after)
+    expect lets_nobody_back_in(actor, before, after) and keeps_limits(before, after)
     expect keeps_bookings(actor, before, after, world.now)
       and forgets_no_tick(before.rota, after.rota)
     for visit in after.rota.visits {
       if visit.report is not none and not made.has(visit.slot) { made[visit.slot] = visit }
       was = made.get(visit.slot) else continue
-      expect (visit.time, visit.helper_id, visit.report) == (was.time, was.helper_id, was.report)
+      expect (visit.time, visit.helper_id) == (was.time, was.helper_id)
+      if step is :correct(half, _) and history.season.slot(half) == visit.slot {
+        made[visit.slot] = visit
+      } else {
+        expect visit.report == was.report
+      }
     }
 
     world = next

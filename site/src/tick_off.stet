@@ -1,8 +1,10 @@
-// A helper says that they've made a visit.
+// A helper says that they've made a visit, and they or the owner can correct when.
+import editing { Draft }
 import icons { Icon }
 import widgets/dialog
 import ../../src/board { Board, Row }
-import ../../src/diary
+import ../../src/diary { Arrival }
+import ../../src/home_clock { WallTime }
 import ./layout { Field }
 
 pub view TickOffButton(trip: Board, row: Row) {
@@ -48,4 +50,50 @@ pub view TickOffButton(trip: Board, row: Row) {
       </form>
     </dialog.Dialog>
   }
+}
+
+pub view CorrectButton(trip_id: Text, row: Row, came: WallTime) {
+  var is_open = false
+
+  <button
+    class="small ghost"
+    aria-label="Correct the time of {row.slot.label()}"
+    on.click={@is_open = true}
+  >
+    <Icon name={icons.pencil}/>
+    "Correct the time"
+  </button>
+  if @is_open {
+    <CorrectionDialog trip_id={trip_id} row={row} came={came} on.close={@is_open = false}/>
+  }
+}
+
+view CorrectionDialog(trip_id: Text, row: Row, came: WallTime, on.close) {
+  var draft = Draft.of(Arrival { date: came.date, time: came.time })
+
+  <dialog.Dialog aria-label="Correct the time" on.close={on.close()}>
+    <form
+      edits={edit @draft}
+      key={row.number}
+      on.submit={
+        await Server.diary.correct(trip_id, row.slot, form)
+        on.close()
+      }
+    >
+      <hgroup>
+        <h2>{row.slot.label()}</h2>
+        <p>
+          "When was this visit really made? The next gap runs from then, but no confirmed time will move."
+        </p>
+      </hgroup>
+      <div class="pair">
+        <Field label="Day of the visit" type="date" value={edit @draft.date} required/>
+        <Field label="Time of the visit" type="time" value={edit @draft.time} required autofocus/>
+      </div>
+      <footer>
+        <button class="primary">"Save"</button>
+        <button type="button" class="ghost" on.click={on.close()}>"Cancel"</button>
+      </footer>
+    </form>
+  </dialog.Dialog>
 }

@@ -5,6 +5,7 @@ import ./axis { Axis }
 import ./lanes { Lanes }
 import ./offer_controls { OfferControls }
 import ./status_badge { StatusBadge }
+import ./tick_off { CorrectButton }
 import ./wording { arrival_text, day_text, gap_text, time_text, window_text }
 
 pub view Timeline(trip: Board) {
@@ -65,9 +66,14 @@ view VisitCard(trip: Board, row: Row, axis: Axis) {
       if row.report is some(report) {
         <div class="report">
           if not report.note.is_blank() { <p class="typed">{report.note}</p> }
-          <small class="muted">
-            "Ticked off {day_text(report.at.date)}, {time_text(report.at)}"
-          </small>
+          <div class="row">
+            <small class="muted">
+              "Ticked off {day_text(report.at.date)}, {time_text(report.at)}"
+            </small>
+            if report.may_correct {
+              <CorrectButton trip_id={trip.id} row={row} came={report.came}/>
+            }
+          </div>
         </div>
       }
       if not row.is_over {
