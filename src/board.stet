@@ -8,7 +8,7 @@ import ./plans { Proposal }
 import ./rota { Rota, Visit }
 import ./spacing { exactly, Limits, Minute, Window }
 import ./state { State }
-import ./status { Status, Warnings }
+import ./status { ShownMark, Status, Warnings }
 import ./trip { Trip }
 
 pub data Board {
@@ -35,6 +35,7 @@ pub data Row {
   is_over: Bool,
   helper: Text?,
   time: WallTime?,      // The confirmed time, or the one that an uncovered visit was to have.
+  mark: ShownMark?,     // Why that time is off schedule, if it is.
   proposed: WallTime?,  // The time that the owner's pick would get.
   gap: Int?,            // Minutes since the visit before, if both show a time.
   room: WallWindow?,    // The times that would fit in with the other visits.
@@ -124,6 +125,7 @@ fn Viewing.row(self, index: Int) -> Row {
     is_over: visit.is_over(@now),
     helper: visit.helper_id.map(id => account.name_of(@db, id)),
     time: if @rota.is_confirmed { @clock.wall_time(visit.time) } else { none },
+    mark: status.mark(@rota, index, @now).map(it => it.shown(@clock)),
     proposed: @proposed_time(index).map(time => @clock.wall_time(time)),
     gap: @gap_before(index),
     room: room.map(window => @clock.wall_window(window)),

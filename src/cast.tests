@@ -26,6 +26,12 @@ pub fn Cast.of_trip(details: Details, zone: Str) -> Cast {
   cast
 }
 
+pub fn Cast.joined_di(self) -> TestClient {
+  di = joined("Di")
+  _ = di.send(Server.friends.accept(@code()))
+  di
+}
+
 pub fn Cast.path(self) -> Text { "/trips/{@trip_id}" }
 
 pub fn Cast.code(self) -> Text { @ann.send(Server.friends.circle(@trip_id)).invite_code }

@@ -6,7 +6,7 @@ import ./home_clock { minute_of, WallTime }
 import ./rota { Rota }
 import ./spacing { Minute }
 import ./state { State }
-import ./status
+import ./status { ShownMark }
 import ./trip { Trip }
 
 pub data TripCard {
@@ -21,7 +21,7 @@ pub data TripCard {
 pub type Standing =
   | gathering(offered: Int, total: Int)
   | covered
-  | needs_attention(missed: Int, overdue: Int, uncovered: Int)
+  | needs_attention(missed: Int, overdue: Int, off_schedule: Int, uncovered: Int)
   | over
 
 // The trips that start soonest come first, and those that are over come last.
@@ -51,27 +51,34 @@ fn standing(rota: Rota, now: Minute) -> Standing {
       and every i in 0..rota.visits.size { not status.needs_attention(rota, i, now) })
 
   visits = rota.visits
-  if visits.all(visit => visit.is_over(now)) { return :over }
+  warnings = status.warnings(rota, now)
+  if visits.all(visit => visit.is_over(now)) and warnings.off_schedule.is_empty() { return :over }
   if not rota.is_confirmed {
     return :gathering(visits.count(visit => visit.offers.size > 0), visits.size)
   }
 
-  warnings = status.warnings(rota, now)
   if warnings.is_empty() { return :covered }
-  :needs_attention(warnings.missed.size, warnings.overdue.size, warnings.uncovered.size)
+  :needs_attention(
+    warnings.missed.size, warnings.overdue.size, warnings.off_schedule.size,
+    warnings.uncovered.size,
+  )
 }
 
-pub data NextVisit { trip_id: Text, cat: Text, owner: Text, time: WallTime }
+pub data NextVisit { trip_id: Text, cat: Text, owner: Text, time: WallTime, mark: ShownMark? }
 
-// The user's own confirmed visits that aren't over, soonest first.
+// The user's own confirmed visits that are still to come, soonest first.
 export query visits(user: User, db: State, now: Now) -> List<NextVisit> {
   var found = List<(Minute, NextVisit)>()
   for (trip_id, trip) in db.trips_of(user) {
     (owner, clock) = (account.name_of(db, trip.owner_id), trip.clock())
-    for visit in trip.rota.visits {
-      if visit.helper_id != user.id or visit.is_over(minute_of(now)) { continue }
+    for i, visit in trip.rota.visits {
+      if visit.helper_id != user.id or not status.is_to_come(trip.rota, i, minute_of(now)) {
+        continue
+      }
+
+      mark = status.mark(trip.rota, i, minute_of(now)).map(it => it.shown(clock))
       time = clock.wall_time(visit.time)
-      found.push((visit.time, NextVisit { trip_id, cat: trip.cat, owner, time }))
+      found.push((visit.time, NextVisit { trip_id, cat: trip.cat, owner, time, mark }))
     }
   }
 

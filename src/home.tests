@@ -45,7 +45,7 @@ test "a trip that's under way counts a visit as missed or as uncovered, and not 
     for slot in [evening(2), evening(3)] { cast.withdraw(cast.bo, slot) }
     wait(39h)
     expect cast.ann.send(Server.home.trips()).map(it => it.standing)
-      == [Standing.needs_attention(missed: 1, overdue: 0, uncovered: 1)]
+      == [Standing.needs_attention(missed: 1, overdue: 0, off_schedule: 0, uncovered: 1)]
   })
 }
 
@@ -61,7 +61,7 @@ test "a helper's visits for two cats are listed together, soonest first" {
   })
 }
 
-fn badges_for(person: TestClient) -> List<Text> {
+pub fn badges_for(person: TestClient) -> List<Text> {
   tab = person.open_tab("/")
   badges = tab.texts(css(".standing .badge"))
   tab.close()
@@ -114,11 +114,12 @@ test "a card counts each visit that needs attention once, and a lapse until a la
   for step in history.steps() {
     world = world.after(step) else continue
     (rota, now) = (world.trip.rota, world.now)
-    :needs_attention(missed, overdue, uncovered) = standing(rota, now) else continue
+    :needs_attention(missed, overdue, off_schedule, uncovered) = standing(rota, now) else continue
     statuses = List.filled_by(rota.visits.size, i => status.of_visit(rota, i, now))
     recent = statuses[(statuses.find_last_where(it => it is :done) else 0)..]
     expect missed == recent.count(it => it is :missed)
     expect overdue == recent.count(it => it is :overdue)
+    expect off_schedule == statuses.count(it => it is :off_schedule)
     expect uncovered == statuses.count(it => it is :uncovered)
   }
 }

@@ -1,7 +1,6 @@
 import calls { Edit, Seen }
 import tasks
 import server/scenarios { Checkpoint, checkpoint, kill, set_peer, start, TestClient, wait }
-import ./account { joined }
 import ./cast { arrival, Cast, key_place }
 import ./entry
 import ./examples { biscuit, evening, march, morning }
@@ -37,12 +36,6 @@ fn listed(letter: Letter) -> List<Text> {
 fn forbidden(letter: Letter) -> List<Text> {
   rest = letter.text.strip_prefix("Please don't come on:\n") else return []
   listed(Letter { ..letter, text: rest.cut_text("\n\n").0 })
-}
-
-fn joined_di(cast: Cast) -> TestClient {
-  di = joined("Di")
-  _ = di.send(Server.friends.accept(cast.code()))
-  di
 }
 
 fn save_details(cast: Cast, details: Details) {
@@ -209,7 +202,7 @@ const read_first = "Read the current care notes and entry instructions on the tr
 test "a replaced helper is first told not to come, and a time that moved is marked" {
   play(() => {
     (cast, _) = settled_cast()
-    cast.offer(joined_di(cast), morning(4), "06:00-06:30")
+    cast.offer(cast.joined_di(), morning(4), "06:00-06:30")
     since = checkpoint()
     cast.pick("Di", morning(4))
     cast.pick("Bo", evening(3))
@@ -380,7 +373,7 @@ fn with_new_dose() -> Details {
 test "new care notes are mailed to the helpers alone, with neither dose, and only once" {
   play(() => {
     (cast, _) = settled_cast()
-    cast.offer(joined_di(cast), morning(4), "06:00-08:00")
+    cast.offer(cast.joined_di(), morning(4), "06:00-08:00")
     since = checkpoint()
     save_details(cast, with_new_dose())
     for name in ["bo", "cy"] {
@@ -440,7 +433,7 @@ test "one edit that drops a visit and changes the dose says both, with the visit
 test "a friend with no visit hears of a longer trip, but not of its new dose" {
   play(() => {
     (cast, _) = settled_cast()
-    _ = joined_di(cast)
+    _ = cast.joined_di()
     since = checkpoint()
     save_details(cast, Details { ..with_new_dose(), final_part: :evening })
     expect letters_to("di", since).map(it => it.subject) == ["Biscuit needs a visitor"]

@@ -108,13 +108,16 @@ pub fn Visit.real_time(self) -> Minute? {
 // The time that the gaps on either side of it run from.
 pub fn Visit.counted_time(self) -> Minute { @real_time() else @time }
 
-fn Rota.time_before(self, index: Int) -> Minute {
+pub fn Rota.time_before(self, index: Int) -> Minute {
   if index == 0 { @last_visit } else { @visits[index - 1].counted_time() }
 }
 
 pub fn Rota.gap_before(self, index: Int) -> Int {
   @visits[index].counted_time() - @time_before(index)
 }
+
+// When the limits let a visit be, going by the one before it.
+pub fn Rota.due_hours(self, index: Int) -> Window { @limits.after(exactly(@time_before(index))) }
 
 // What a helper has been promised, and whether they've come.
 pub spec fn Visit.booking(self) -> (Slot, Window, Minute, Text?, Report?) {

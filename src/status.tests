@@ -1,11 +1,13 @@
-// What happens to a confirmed plan when someone drops out.
+// What happens to a confirmed plan when someone drops out, or comes at another time.
 import calls { Seen }
 import tasks
 import test_tabs { css }
 import server/scenarios { becomes_true, wait }
-import ./cast { Cast }
+import ./cast { arrival, Cast }
 import ./examples { evening, morning }
 import ./friends
+import ./histories { History, World }
+import ./home { badges_for }
 import ./main { play }
 import ./offers
 import ./plans
@@ -162,4 +164,169 @@ test "no time is said to fit a late visit if it would leave a later helper out o
     row = cast.row(cast.cy, evening(2))
     expect row.status == :missed and row.room is none
   })
+}
+
+// ## Too soon and too late
+
+// It's 23:00 on Tuesday, and Bo has just said when they came for 19:30.
+pub fn after_bo_came(time: Str) -> Cast {
+  cast = Cast.confirmed()
+  wait(38h)
+  cast.tick_off(cast.bo, evening(2), arrival(2, time))
+  cast
+}
+
+test "a mark follows each correction, to the minute, and moves no time" with test_tabs {
+  play(() => {
+    cast = after_bo_came("21:30")
+    expect cast.row(cast.ann, morning(3)).mark is none
+    corrections: List<(Text, List<Text>)> = [
+      ("21:31", ["Too soon due 8:31–10:31 AM"]),
+      ("19:29", ["Too late due 6:29–8:29 AM"]),
+      ("19:30", []),
+    ]
+
+    for (time, marks) in corrections {
+      cast.correct(cast.bo, evening(2), arrival(2, time))
+      expect cast.ann.open_tab(cast.path()).texts(css(".visit .mark")) == marks
+      expect cast.bookings() == ["Bo 19:30", "Cy 08:30", "Bo 20:00", "Cy 07:45"]
+    }
+  })
+}
+
+test "a visit that's too soon says so wherever its time is, until the owner lets it move"
+    with test_tabs {
+  play(() => {
+    cast = after_bo_came("22:00")
+    (cy, mark) = (cast.cy.open_tab("/"), "Too soon due 9:00–11:00 AM")
+    expect cy.texts(css(".next-visits .mark")) == [mark]
+    expect cy.texts(css(".standing .badge")) == ["1 off schedule"]
+      and badges_for(cast.ann) == ["1 off schedule"]
+    cy.click("Biscuit")
+    expect cy.texts(css(".own-visits .mark")) == [mark] and cy.texts(css(".visit .mark")) == [mark]
+    expect cy.texts(css(".gap span"))[1] == "10 h 30 min later"
+    cy.click("Withdraw from Wednesday morning, March 3")
+    expect cy.screen().contains("You're expected at 8:30 AM (Too soon, due 9:00–11:00 AM).")
+
+    ann = cast.ann.open_tab(cast.path())
+    expect ann.texts(css(".off-schedule li"))
+      == ["Wednesday morning, March 3 (Too soon, due 9:00–11:00 AM)"]
+    expect ann.texts(css(".plan h2")) == ["The plan needs mending"]
+    expect ann.has_text(css(".off-schedule"), "If nothing fits, ask the vet.")
+    ann.click("Let Cy's time move on Wednesday morning, March 3")
+    expect ann.texts(css(".changes li")) == [
+      "Wednesday morning, March 3: Cy (cy@example.com) at 9:00 AM, moved from 8:30 AM (Too soon, due 9:00–11:00 AM)",
+    ]
+    ann.click("Confirm the changes")
+    expect cast.bookings() == ["Bo 19:30", "Cy 09:00", "Bo 20:00", "Cy 07:45"]
+    expect badges_for(cast.ann) == ["All covered"] and ann.count(css(".mark")) == 0
+  })
+}
+
+test "a mark and a real time fit on a phone" with test_tabs {
+  set_time_limit(3m)
+  play(() => {
+    cast = after_bo_came("22:00")
+    for (person, path) in [
+      (copy cast.ann, cast.path()),
+      (copy cast.cy, cast.path()),
+      (copy cast.cy, Text("/")),
+    ] {
+      tab = person.open_tab(path)
+      tab.resize(390, 800)
+      expect tab.count(css(".mark")) > 0 and not tab.overflows_horizontally(css("html"))
+    }
+  })
+}
+
+test "a very late visit is mended by letting every later time move" {
+  play(() => {
+    cast = after_bo_came("23:00")
+    cast.pick("Cy", morning(3))
+    expect cast.proposal().problem?.slot == evening(3)
+    cast.offer_and_pick("Bo", evening(3), "18:00-22:00")
+    cast.offer_and_pick("Cy", morning(4), "06:00-09:00")
+    cast.confirm()
+    expect cast.bookings() == ["Bo 19:30", "Cy 10:00", "Bo 21:00", "Cy 08:00"]
+  })
+}
+
+fn confirm_di_for_thursday(cast: Cast) {
+  cast.offer(cast.joined_di(), morning(4), "07:00-07:30")
+  cast.pick("Di", morning(4))
+  cast.confirm()
+}
+
+test "a visit that's too soon holds up no other, and is overdue from the start of its due hours"
+    with test_tabs {
+  play(() => {
+    cast = after_bo_came("23:00")
+    confirm_di_for_thursday(cast)
+    expect cast.bookings() == ["Bo 19:30", "Cy 08:30", "Bo 20:00", "Di 07:30"]
+    wait(11h + 30m)
+    expect badges_for(cast.ann) == ["1 off schedule"]
+    wait(1m)
+    expect badges_for(cast.ann) == ["1 not ticked off"]
+      and cast.row(cast.cy, morning(3)).mark is none
+  })
+}
+
+test "an uncovered visit that's too soon holds up no other, and isn't missed before it's due"
+    with test_tabs {
+  play(() => {
+    cast = after_bo_came("23:00")
+    cast.withdraw(cast.cy, morning(3))
+    confirm_di_for_thursday(cast)
+    expect cast.bookings() == ["Bo 19:30", "- 08:30", "Bo 20:00", "Di 07:30"]
+    wait(10h + 30m)
+    expect badges_for(cast.ann) == ["1 uncovered"]
+    wait(30m)
+    expect badges_for(cast.ann) == ["1 uncovered"]
+    wait(1m)
+    expect badges_for(cast.ann) == ["1 missed"]
+  })
+}
+
+test "an uncovered visit that's too soon would fit from the real time, and moves there if it can"
+    with test_tabs {
+  play(() => {
+    cast = after_bo_came("22:00")
+    cast.withdraw(cast.cy, morning(3))
+    expect cast.cy.open_tab(cast.path()).texts(css(".room strong")) == ["9:00 AM"]
+    confirm_di_for_thursday(cast)
+    expect cast.bookings() == ["Bo 19:30", "- 09:00", "Bo 20:00", "Di 07:30"]
+  })
+}
+
+test "a final visit that's due after its half day is still listed, and its trip isn't over"
+    with test_tabs {
+  play(() => {
+    cast = Cast.confirmed()
+    wait(75h + 15m)  // It's now 12:15 on Thursday.
+    cast.tick_off(cast.bo, evening(3), arrival(4, "02:00"))
+    cy = cast.cy.open_tab("/")
+    expect cy.texts(css(".next-visits .mark")) == ["Too soon due 1:00–3:00 PM"]
+    expect cy.texts(css(".standing .badge")) == ["1 off schedule"]
+  })
+}
+
+test "due hours that are on another day say which" with test_tabs {
+  play(() => {
+    cast = Cast.confirmed()
+    wait(53h)  // It's now 14:00 on Wednesday.
+    cast.tick_off(cast.cy, morning(3), arrival(3, "14:00"))
+    expect cast.bo.open_tab("/").texts(css(".mark")) == ["Too soon due Thu, Mar 4, 1:00–3:00 AM"]
+  })
+}
+
+test "a tick from before real times counts at its confirmed time, or when it was ticked if earlier" {
+  (minutes_late, counted) = each((210, 0), (-45, -45))
+  var world = World(:winter)
+  for step in History { season: :winter, start: :confirmed, episodes: [] }.steps() {
+    world = world.after(step) else panic("the step was refused")
+  }
+
+  due = world.trip.rota.visits[0].time
+  saved = rota.with_first_report(world.trip.rota, rota.Report { at: due + minutes_late, note: "" })
+  expect saved.visits[0].real_time() == due + counted and mark(saved, 1, due + 240) is none
 }

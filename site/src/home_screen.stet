@@ -2,6 +2,7 @@
 import icons { Icon }
 import ../../src/home { NextVisit, Standing, TripCard }
 import ./layout { Shell }
+import ./status_badge { MarkBadge }
 import ./wording { day_text, days_text, time_text }
 
 view HomeScreen() at "/" in Shell {
@@ -34,6 +35,7 @@ view NextVisits(visits: List<NextVisit>) {
           <div>
             <strong>"{day_text(visit.time.date)}, {time_text(visit.time)}"</strong>
             <small>"{visit.cat}, at {visit.owner}'s"</small>
+            <MarkBadge mark={visit.mark} day={visit.time.date}/>
           </div>
           <a href="/trips/{visit.trip_id}">"How to get in"</a>
         </li>
@@ -64,10 +66,13 @@ view StandingBadges(standing: Standing) {
       <span class="badge primary">"{offered} of {total.with_noun("visit", "visits")} offered"</span>
     }
     :covered => <span class="badge success">"All covered"</span>
-    :needs_attention(missed, overdue, uncovered) => {
+    :needs_attention(missed, overdue, off_schedule, uncovered) => {
       if missed > 0 { <span class="badge danger">"{missed} missed"</span> }
       if overdue > 0 {
         <span class="badge warning">"{overdue} not ticked off"</span>
+      }
+      if off_schedule > 0 {
+        <span class="badge danger">"{off_schedule} off schedule"</span>
       }
       if uncovered > 0 { <span class="badge danger">"{uncovered} uncovered"</span> }
     }

@@ -4,8 +4,9 @@ import icons { Icon }
 import widgets/dialog
 import ../../src/board { Board, Row }
 import ../../src/offers { OwnOffer }
+import ../../src/status { ShownMark }
 import ./layout { Field }
-import ./wording { day_text, time_text, window_text }
+import ./wording { day_text, mark_aside, time_text, window_text }
 
 pub view OfferControls(trip: Board, row: Row) {
   var is_open = false
@@ -19,7 +20,7 @@ pub view OfferControls(trip: Board, row: Row) {
       >
         "Change my window"
       </button>
-      <WithdrawButton trip={trip} offer={offer}/>
+      <WithdrawButton trip={trip} offer={offer} mark={row.mark}/>
     } else {
       <button
         class="small"
@@ -36,13 +37,13 @@ pub view OfferControls(trip: Board, row: Row) {
   }
 }
 
-view WithdrawButton(trip: Board, offer: OwnOffer) {
+view WithdrawButton(trip: Board, offer: OwnOffer, mark: ShownMark?) {
   live decision = calls.deciding_on(offer)
 
   fn withdraw() {
     if offer.confirmed_time is some(time) {
       question = "Withdraw from {offer.slot.label()}?"
-      detail = "You're expected at {time_text(time)}. The visit will be uncovered until {trip.owner} finds someone else."
+      detail = "You're expected at {time_text(time)}{mark_aside(mark, time.date)}. The visit will be uncovered until {trip.owner} finds someone else."
       if not await dialog.confirm(
         question,
         detail: detail,

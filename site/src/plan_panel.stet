@@ -4,8 +4,9 @@ import icons { Icon }
 import widgets/toasts
 import ../../src/board { Board }
 import ../../src/plans { Change, Problem, Proposal }
+import ../../src/status { ShownMark }
 import ./alerts { Alerts }
-import ./wording { time_text, window_text }
+import ./wording { mark_aside, time_text, window_text }
 
 pub view PlanPanel(trip: Board, proposal: Proposal) {
   <section
@@ -22,7 +23,7 @@ pub view PlanPanel(trip: Board, proposal: Proposal) {
     } else {
       <Confirmed trip={trip}/>
     }
-    <Alerts warnings={trip.warnings}/>
+    <Alerts trip={trip}/>
   </section>
 }
 
@@ -37,7 +38,9 @@ view ReadyToConfirm(trip: Board, changes: List<Change>) {
   if trip.is_confirmed {
     <h2>"{changes.size.with_noun("change", "changes")} to confirm"</h2>
     <ul class="changes">
-      for change in changes { <li>{change_text(change)}</li> }
+      for change in changes {
+        <li>{change_text(change, trip.rows.first_where(it => it.slot == change.slot)?.mark)}</li>
+      }
     </ul>
     <p class="muted">"Everyone else's time stays as it is."</p>
   } else {
@@ -53,7 +56,8 @@ view ReadyToConfirm(trip: Board, changes: List<Change>) {
   </div>
 }
 
-fn change_text(change: Change) -> Text {
+// `mark` is that of the time that the visit has now.
+fn change_text(change: Change, mark: ShownMark?) -> Text {
   booking = change.booking
   person = if change.email is some(email) { "{booking.name} ({email})" } else { booking.name }
   text = "{change.slot.label()}: {person} at {time_text(booking.time)}"
@@ -63,16 +67,19 @@ fn change_text(change: Change) -> Text {
   }
 
   if before == booking { return "{text}, as before" }
-  if before.friend_id == booking.friend_id { return "{text}, moved from {time_text(before.time)}" }
+  old_time = time_text(before.time) + mark_aside(mark, change.slot.date)
+  if before.friend_id == booking.friend_id { return "{text}, moved from {old_time}" }
   if not change.was_due { return "{text}, in place of {before.name}" }
-  "{text}, in place of {before.name}, who was due at {time_text(before.time)}. Check first that they haven't been."
+  "{text}, in place of {before.name}, who was due at {old_time}. Check first that they haven't been."
 }
 
 view Confirmed(trip: Board) {
   live covered = trip.rows.count(row => row.helper is not none)
   live done = trip.rows.count(row => row.status is :done)
 
-  if @covered == trip.rows.size {
+  if not trip.warnings.off_schedule.is_empty() {
+    <h2><Icon name={icons.triangle_alert}/>"The plan needs mending"</h2>
+  } else if @covered == trip.rows.size {
     <h2><Icon name={icons.circle_check}/>"Every visit is covered"</h2>
   } else {
     <h2>"{@covered} of {trip.rows.size.with_noun("visit", "visits")} covered"</h2>

@@ -1,5 +1,8 @@
 import icons { Icon }
+import time
 import ../../src/board { Row }
+import ../../src/status { ShownMark }
+import ./wording { due_text }
 
 pub view StatusBadge(row: Row) {
   match row.status {
@@ -7,9 +10,19 @@ pub view StatusBadge(row: Row) {
       if row.offers.is_empty() { <span class="badge">"No offers yet"</span> }
     }
     :covered => <span class="badge success">"Confirmed"</span>
+    :off_schedule => {}  // Its mark goes beside the confirmed time, so it isn't read as a proposed one's.
     :overdue => <span class="badge warning">"Not ticked off"</span>
     :done => <span class="badge success"><Icon name={icons.check}/>"Done"</span>
     :uncovered => <span class="badge danger">"Uncovered"</span>
     :missed => <span class="badge danger">"Missed"</span>
+  }
+}
+
+// This goes wherever a confirmed time is given. `day` is that time's.
+pub view MarkBadge(mark: ShownMark?, day: time.Date) {
+  if mark is some(found) {
+    <span class="mark">
+      <span class="badge danger">{found.miss.label}</span> " " <span>{due_text(found, day)}</span>
+    </span>
   }
 }

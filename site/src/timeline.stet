@@ -4,7 +4,7 @@ import ../../src/board { Board, Row }
 import ./axis { Axis }
 import ./lanes { Lanes }
 import ./offer_controls { OfferControls }
-import ./status_badge { StatusBadge }
+import ./status_badge { MarkBadge, StatusBadge }
 import ./tick_off { CorrectButton }
 import ./wording { arrival_text, day_text, gap_text, time_text, window_text }
 
@@ -88,6 +88,7 @@ view Times(row: Row) {
   if row.time is some(time) {
     if row.helper is some(helper) {
       <span class="booking">"{helper} at " <strong class="time">{time_text(time)}</strong></span>
+      <MarkBadge mark={row.mark} day={row.slot.date}/>
     } else {
       <span class="muted">"Planned for {time_text(time)}"</span>
     }

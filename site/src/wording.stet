@@ -3,6 +3,7 @@ import locale
 import time
 import ../../share/slots { Slot }
 import ../../src/home_clock { WallTime, WallWindow }
+import ../../src/status { ShownMark }
 
 pub fn time_text(wall: WallTime) -> Text {
   text = locale.time(wall.time)
@@ -34,6 +35,18 @@ pub fn arrival_text(came: WallTime, slot: Slot) -> Text {
   } else {
     "came {day_text(came.date)}, {time_text(came)}"
   }
+}
+
+// Such as "due 9:00–11:00 AM". It has the day too, if that isn't the visit's own.
+pub fn due_text(mark: ShownMark, day: time.Date) -> Text {
+  (due_day, hours) = (mark.due.from.date, window_text(mark.due))
+  if due_day == day { "due {hours}" } else { "due {day_text(due_day)}, {hours}" }
+}
+
+// What follows a visit's time in a sentence, such as " (Too soon, due 9:00–11:00 AM)".
+pub fn mark_aside(mark: ShownMark?, day: time.Date) -> Text {
+  found = mark else return ""
+  " ({found.miss.label}, {due_text(found, day)})"
 }
 
 // Such as "12 h" or "11 h 30 min".
