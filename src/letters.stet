@@ -4,8 +4,8 @@ import time
 import ../share/slots { day_label, Slot }
 import ./home_clock { WallTime }
 import ./news { News }
-import ./rota { Visit }
 import ./spacing { Minute }
+import ./status { ShownMark }
 import ./trip { Trip }
 
 pub data Letter { subject: Text, text: Text }
@@ -31,26 +31,55 @@ pub fn cancellation(cat: Str, days: (time.Date, time.Date)?) -> Letter {
 
 // How the trip stands for this person. What would do harm if they skimmed past it comes first.
 pub fn update(trip: Trip, user_id: Str, news: News, link: Href, now: Minute) -> Letter {
-  own = trip.rota.visits.filter(visit => visit.helper_id == user_id and not visit.is_over(now))
-  (lost, uncovered) = (news.lost_visits(trip.rota, user_id), trip.rota.uncovered(now))
+  (rota, is_owner) = (trip.rota, user_id == trip.owner_id)
+  coming = coming_visits(trip, user_id, now)
+  marked = coming.filter(i => status.mark(rota, i, now) is not none)
+  mended = coming.filter(
+    i => news.remarked.has(rota.visits[i].slot) and rota.due_hours(i).has(rota.visits[i].time)
+  )
+  (lost, uncovered) = (news.lost_visits(rota, user_id), rota.uncovered(now))
   var text = slot_list("Please don't come on:", lost)
   if news.rewritten is some(topic) {
     text.add("The {topic.label} have changed. Read them on the trip before your next visit.\n\n")
   }
 
+  text.add(time_list(off_schedule_heading, trip, marked, news, now))
+  if not marked.is_empty() {
+    text.add("{how_to_mend(is_owner)} If nothing fits, ask the vet.\n\n")
+  }
+
+  text.add(time_list("Back within the vet's limits:", trip, mended, news, now))
   text.add(slot_list("Nobody is coming on:", uncovered))
-  if user_id != trip.owner_id { text.add(own_times(trip, own, news)) }
+  if not is_owner { text.add(own_times(trip, coming, news, now)) }
   text.add("The plan as it stands:\n{link}\n")
-  are_visits_changed = not lost.is_empty() or own.any(visit => news.has_moved(visit))
+  are_visits_changed = not lost.is_empty() or coming.any(i => news.has_moved(rota.visits[i]))
+  is_newly_marked = marked.any(i => news.remarked.has(rota.visits[i].slot))
   subject = match (are_visits_changed, news.rewritten) {
     (true, some(topic)) => "Your visits and the {topic.label} for {trip.cat} have changed"
     (true, none) => "Your visits for {trip.cat} have changed"
     (false, some(topic)) => "The {topic.label} for {trip.cat} have changed"
+    (false, none) if is_newly_marked => "A visit to {trip.cat} is off schedule"
+    (false, none) if not mended.is_empty() => "A visit to {trip.cat} is back on schedule"
     (false, none) if uncovered.is_empty() => "Visits for {trip.cat}"
     (false, none) => "{trip.cat} needs a visitor"
   }
 
   Letter { subject, text }
+}
+
+// The indexes of the confirmed visits to come that concern this person. For the owner, they all do.
+fn coming_visits(trip: Trip, user_id: Str, now: Minute) -> List<Int> {
+  List.filled_by(trip.rota.visits.size, i => i).filter(i => {
+    helper_id = trip.rota.visits[i].helper_id else return false
+    (user_id == helper_id or user_id == trip.owner_id) and status.is_to_come(trip.rota, i, now)
+  })
+}
+
+const off_schedule_heading = "Off schedule, going by when the visit before was really made:"
+
+table how_to_mend(is_owner: Bool) -> Str {
+  true  => "Let times move or swap helpers, and confirm."
+  false => "The owner can move times or swap helpers."
 }
 
 fn slot_list(heading: Str, slots: [Slot]) -> Text {
@@ -59,16 +88,32 @@ fn slot_list(heading: Str, slots: [Slot]) -> Text {
   "{heading}\n{lines.join("")}\n"
 }
 
-fn own_times(trip: Trip, own: [Visit], news: News) -> Text {
-  if own.is_empty() { return "You have no confirmed visits ahead.\n\n" }
+// A letter gives a coming visit's time only through this, so that none goes without its mark.
+fn time_list(heading: Str, trip: Trip, indexes: [Int], news: News, now: Minute) -> Text {
+  if indexes.is_empty() { return "" }
 
   clock = trip.clock()
-  lines = own.map(visit => {
-    mark = if news.has_moved(visit) { " (changed)" } else { "" }
-    "- {visit.slot.label()}, at {time_text(clock.wall_time(visit.time))}{mark}\n"
+  lines = indexes.map(i => {
+    visit = trip.rota.visits[i]
+    changed = if news.has_moved(visit) { " (changed)" } else { "" }
+    mark = status.mark(trip.rota, i, now).map(it => mark_text(it.shown(clock), visit.slot)) else ""
+    "- {visit.slot.label()}, at {time_text(clock.wall_time(visit.time))}{changed}{mark}\n"
   })
 
-  "Your visits, by the clocks in {trip.zone}:\n{lines.join("")}\n{read_first}\n\n"
+  "{heading}\n{lines.join("")}\n"
+}
+
+// Such as " (Too soon, due from 9:00 AM to 11:00 AM)". It has the day too, if that isn't the
+// visit's.
+fn mark_text(mark: ShownMark, slot: Slot) -> Text {
+  (from, until) = (mark.due.from, mark.due.until)
+  day = if from.date == slot.date { "" } else { "on {day_label(from.date)} " }
+  " ({mark.miss.label}, due {day}from {time_text(from)} to {time_text(until)})"
+}
+
+fn own_times(trip: Trip, own: [Int], news: News, now: Minute) -> Text {
+  if own.is_empty() { return "You have no confirmed visits ahead.\n\n" }
+  time_list("Your visits, by the clocks in {trip.zone}:", trip, own, news, now) + "{read_first}\n\n"
 }
 
 // Any letter that lists a visit may be the first to give it, since each is written as it's sent.

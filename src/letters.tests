@@ -1,5 +1,6 @@
-import ./examples { clock_time, march }
+import ./examples { clock_time, evening, march }
 import ./histories { History, Step, World }
+import ./home_clock { WallWindow }
 
 test "midnight and noon are both 12" {
   times = ["00:05", "12:00", "23:59"].map(it => WallTime { date: march(2), time: clock_time(it) })
@@ -48,4 +49,13 @@ test "a cancellation names its trip as well as it can, and calls off no other" {
 
   expect cancellation("Biscuit", none).text
     .ends_with("This doesn't change any visits that you have on other trips.\n")
+}
+
+test "due hours that are on another day say which" {
+  (from, until) = (
+    WallTime { date: march(4), time: clock_time("01:00") },
+    WallTime { date: march(4), time: clock_time("03:00") },
+  )
+  mark = ShownMark { miss: :too_soon, due: WallWindow { from, until } }
+  expect mark_text(mark, evening(3)) == " (Too soon, due on March 4 from 1:00 AM to 3:00 AM)"
 }

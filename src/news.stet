@@ -18,6 +18,9 @@ pub data News {
   // The visits that were taken from them or moved, each with the time that it had.
   old_bookings: List<(Slot, Minute)> = [],
   rewritten: Topic? = none,
+
+  // The visits whose mark of too soon or too late was set, changed or cleared.
+  remarked: List<Slot> = [],
 }
 
 pub News is Json

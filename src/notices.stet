@@ -1,5 +1,6 @@
-// Emails people when their visits or their instructions change, or when a visit becomes uncovered.
-// A job holds no words, and the letter is written as it's sent, so a late one is still true.
+// Emails people when their visits or their instructions change, or when a visit becomes uncovered
+// or goes off schedule. A job holds no words, and the letter is written as it's sent, so a late one
+// is still true.
 import error
 import json { Json }
 import logging
@@ -15,6 +16,7 @@ import ./mail_settings { Mailer }
 import ./news { News, Topic }
 import ./spacing { Minute }
 import ./state { database }
+import ./status
 import ./trip { Trip }
 
 // The cat's name and the days are kept for a trip that has been deleted by then. Earlier releases
@@ -84,6 +86,16 @@ fn recipients(
     if rewritten is not none and is_expected(after, id, now) { id == actor_id or result.has(id) }
   }
 
+  // Nobody comes too soon for want of being told. Even whoever gave the time may not have noticed.
+  claim if after is some(trip) {
+    every i, visit in trip.rota.visits {
+      if has_new_mark(before, trip, i, now) {
+        result.has(before.owner_id)
+          and every id, _ in before.friends { visit.helper_id != id or result.has(id) }
+      }
+    }
+  }
+
   // A change that leaves the visits alone is mailed to nobody else.
   claim if after is some(trip) and identical(trip.rota, before.rota) {
     every id in result { rewritten is not none and is_expected(after, id, now) }
@@ -94,8 +106,33 @@ fn recipients(
   were_uncovered = uncovered(before, now)
   is_help_wanted = uncovered(after, now).any(slot => not were_uncovered.has(slot))
   (before.friends.keys() + [before.owner_id]).filter(id => {
-    id != actor_id and (is_help_wanted or has_news(before, after, rewritten, id, now))
+    not remarked(before, after, id, now).is_empty()
+      or (id != actor_id and (is_help_wanted or has_news(before, after, rewritten, id, now)))
   })
+}
+
+// The visits whose mark this person has to hear of, as their helper or as the owner.
+fn remarked(before: Trip, after: Trip?, id: Str, now: Minute) -> List<Slot> {
+  trip = after else return []
+  var slots = List<Slot>()
+  for i, visit in trip.rota.visits {
+    if (id == before.owner_id or visit.helper_id == id) and has_new_mark(before, trip, i, now) {
+      slots.push(visit.slot)
+    }
+  }
+
+  slots
+}
+
+// Whether a visit's mark has been set, changed or cleared. One that has been moved, given up or
+// ticked off loses its mark too, but that's no news.
+fn has_new_mark(before: Trip, after: Trip, index: Int, now: Minute) -> Bool {
+  visit = after.rota.visits[index]
+  old_index = before.rota.visits.find_where(it => it.slot == visit.slot) else return false
+  was = before.rota.visits[old_index]
+  visit.report is none
+    and (visit.helper_id, visit.time) == (was.helper_id, was.time)
+    and status.mark(after.rota, index, now) != status.mark(before.rota, old_index, now)
 }
 
 fn news_for(before: Trip, after: Trip?, rewritten: Topic?, id: Str, now: Minute) -> News {
@@ -114,6 +151,7 @@ fn news_for(before: Trip, after: Trip?, rewritten: Topic?, id: Str, now: Minute)
   News {
     old_bookings: bookings(before, id, now).filter(booking => not kept.has(booking)),
     rewritten: if kept.is_empty() { none } else { rewritten },
+    remarked: remarked(before, after, id, now),
   }
 }
 

@@ -9,6 +9,7 @@ import ./histories { History, World }
 import ./letters { Letter }
 import ./main { play }
 import ./plans
+import ./status { after_bo_came }
 import ./trip_details { Details }
 import ./trips
 
@@ -498,5 +499,119 @@ test "a swap, new notes and a new door code at the same moment are each told of"
         visits_changed,
       ]
     })
+  })
+}
+
+// ## Too soon and too late
+
+const off_schedule = "A visit to Biscuit is off schedule"
+
+test "a visit that becomes too soon is mailed to its helper and the owner, and then its new time" {
+  play(() => {
+    (cast, since) = settled_cast()
+    wait(34h + 29m)  // It's now just before 19:30 on Tuesday.
+    set_peer("smtp", :down)
+    wait(2h + 31m)
+    cast.tick_off(cast.bo, evening(2), arrival(2, "22:00"))
+    restart_with_relay()
+    too_soon = "Wednesday morning, March 3, at 8:30 AM (Too soon, due from 9:00 AM to 11:00 AM)"
+    expect letters_to("ann", since) == [
+      Letter {
+        subject: off_schedule,
+        text: """
+          Off schedule, going by when the visit before was really made:
+          - {too_soon}
+
+          Let times move or swap helpers, and confirm. If nothing fits, ask the vet.
+          """,
+      },
+    ]
+
+    expect letters_to("cy", since).map(it => (it.subject, listed(it)))
+      == [(Text(off_schedule), [too_soon, too_soon, "Thursday morning, March 4, at 7:45 AM"])]
+    expect letters_to("bo", since).is_empty()
+
+    later = checkpoint()
+    cast.pick("Cy", morning(3))
+    cast.confirm()
+    expect letters_to("cy", later).map(listed) == [
+      ["Wednesday morning, March 3, at 9:00 AM (changed)", "Thursday morning, March 4, at 7:45 AM"],
+    ]
+    expect later.outgoing_calls("MAIL").size == 1
+  })
+}
+
+test "each correction that sets, changes or clears a mark is mailed, even to whoever made it" {
+  play(() => {
+    cast = after_bo_came("21:30")
+    corrections: List<(Text, Text, Text)> = [
+      ("21:31", off_schedule, " (Too soon, due from 8:31 AM to 10:31 AM)"),
+      ("21:45", off_schedule, " (Too soon, due from 8:45 AM to 10:45 AM)"),
+      ("19:29", off_schedule, " (Too late, due from 6:29 AM to 8:29 AM)"),
+      ("19:30", "A visit to Biscuit is back on schedule", ""),
+    ]
+
+    for (time, subject, mark) in corrections {
+      since = checkpoint()
+      cast.correct(
+        if mark.is_empty() { copy cast.ann } else { copy cast.bo },
+        evening(2),
+        arrival(2, time),
+      )
+      for name in ["ann", "cy"] {
+        expect letters_to(name, since).map(it => (it.subject, listed(it)[0]))
+          == [(subject, "Wednesday morning, March 3, at 8:30 AM{mark}")]
+      }
+
+      expect since.outgoing_calls("MAIL").size == 2
+    }
+
+    last = checkpoint()
+    cast.correct(cast.bo, evening(2), arrival(2, "20:00"))
+    expect letters_to("cy", last).is_empty() and last.outgoing_calls("MAIL").is_empty()
+  })
+}
+
+test "an email about new care notes marks a visit that's too soon, and its tick mails nobody" {
+  play(() => {
+    cast = after_bo_came("23:00")
+    wait(30s)
+    since = checkpoint()
+    save_details(cast, with_new_dose())
+    [letter] = letters_to("cy", since) else panic("Cy gets one letter")
+    expect letter.subject == "The care notes for Biscuit have changed"
+      and letter.text.starts_with(notes_changed)
+    expect listed(letter)
+        .filter(it => it.contains("8:30"))
+        .map(it => it.ends_with("(Too soon, due from 10:00 AM to 12:00 PM)"))
+      == [true, true]
+    expect letters_to("ann", since).is_empty()
+
+    wait(10h)
+    later = checkpoint()
+    cast.tick_off_on_time(cast.cy, morning(3))
+    expect letters_to("ann", later).is_empty() and later.outgoing_calls("MAIL").is_empty()
+  })
+}
+
+test "a helper who was told to come later hears if new limits clear the mark" {
+  play(() => {
+    cast = after_bo_came("22:00")
+    wait(30s)
+    since = checkpoint()
+    save_details(cast, Details { ..biscuit(), shortest_gap: 10 })
+    expect letters_to("cy", since).map(it => it.subject)
+      == ["A visit to Biscuit is back on schedule"]
+  })
+}
+
+test "a mark that's cleared before its mail goes isn't in it" {
+  play(() => {
+    cast = after_bo_came("19:30")
+    since = checkpoint()
+    set_peer("smtp", :down)
+    for time in ["23:00", "19:30"] { cast.correct(cast.bo, evening(2), arrival(2, time)) }
+    restart_with_relay()
+    expect letters_to("cy", since).map(it => it.text.contains("Too soon")) == [false, false]
   })
 }
