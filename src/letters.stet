@@ -3,6 +3,7 @@
 import time
 import ../share/slots { day_label, Slot }
 import ./home_clock { WallTime }
+import ./lapses { Lapse }
 import ./news { News }
 import ./spacing { Minute }
 import ./status { ShownMark }
@@ -27,6 +28,29 @@ pub fn cancellation(cat: Str, days: (time.Date, time.Date)?) -> Letter {
 
       """,
   }
+}
+
+// Whoever reads this may be about to give a dose, so it asks them to check before they do.
+pub fn lapse(trip: Trip, user_id: Str, lapsed: Lapse, link: Href) -> Letter {
+  (label, time) = (lapsed.slot.label(), time_text(trip.clock().wall_time(lapsed.time)))
+  (subject, text) = if lapsed.helper_id is none {
+    (
+      "A visit to {trip.cat} was missed",
+      "The visit on {label} was missed. It had no helper, and no time that's left would keep to the vet's limits.\n\nAsk the vet about the next visit.",
+    )
+  } else if user_id == trip.owner_id {
+    (
+      "A visit to {trip.cat} is overdue",
+      "The visit on {label}, confirmed for {time}, hasn't been ticked off.\n\nBefore you send anyone else, check that its helper hasn't been.",
+    )
+  } else {
+    (
+      "Your visit to {trip.cat} is overdue",
+      "Your visit on {label}, confirmed for {time}, hasn't been ticked off.\n\nIf you've been, tick it off with the time that you came. If not, tell the owner, and check the trip before you go.",
+    )
+  }
+
+  Letter { subject, text: "{text}\n\nThe plan as it stands:\n{link}\n" }
 }
 
 // How the trip stands for this person. What would do harm if they skimmed past it comes first.

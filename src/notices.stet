@@ -1,6 +1,6 @@
-// Emails people when their visits or their instructions change, or when a visit becomes uncovered
-// or goes off schedule. A job holds no words, and the letter is written as it's sent, so a late one
-// is still true.
+// Emails people when their visits or their instructions change, or when a visit becomes uncovered,
+// off schedule, overdue or missed. A job holds no words, and the letter is written as it's sent, so
+// a late one is still true.
 import error
 import json { Json }
 import logging
@@ -11,11 +11,12 @@ import server/mail
 import server/saved_state { Tx }
 import ../share/slots { Slot }
 import ./home_clock { minute_of }
-import ./letters
+import ./lapses { Lapse }
+import ./letters { Letter }
 import ./mail_settings { Mailer }
 import ./news { News, Topic }
 import ./spacing { Minute }
-import ./state { database }
+import ./state { database, State }
 import ./status
 import ./trip { Trip }
 
@@ -27,6 +28,7 @@ data Notice {
   days: (time.Date, time.Date)? = none,
   user_id: Text,
   news: News = News {},
+  lapse: Lapse? = none,  // If there's one, the letter is about that alone.
 }
 
 Notice is Json { is_saved = true }
@@ -47,6 +49,12 @@ pub fn queue(edit tx: Tx, trip_id: Str, before: Trip, after: Trip?) {
 // The entry instructions are saved apart from their trip, so this is called when they change.
 pub fn queue_new_entry(edit tx: Tx, trip_id: Str, trip: Trip) {
   add_notices(edit tx, trip_id, trip, trip, :entry_instructions)
+}
+
+pub fn queue_lapse(edit tx: Tx, trip_id: Str, trip: Trip, lapse: Lapse) {
+  for user_id in [some(trip.owner_id), lapse.helper_id].filter_map(it => it) {
+    Notices {}.add(edit tx, user_id, Notice { trip_id, cat: trip.cat, user_id, lapse })
+  }
 }
 
 fn add_notices(edit tx: Tx, trip_id: Str, before: Trip, after: Trip?, rewritten: Topic?) {
@@ -239,11 +247,7 @@ fn send(mailer: Mailer, site_url: Href, notice: Notice) {
     smtp.Address.parse_international(member.name) else fail jobs.give_up(error.other("bad address"))
 
   link: Href = "{site_url}/trips/{notice.trip_id}"
-  letter = match database.state().trip_for(notice.user_id, notice.trip_id) {
-    some(trip) => letters.update(trip, notice.user_id, notice.news, link, minute_of(Clock.now()))
-    none => letters.cancellation(notice.cat, notice.days)
-  }
-
+  letter = write(database.state(), notice, link, minute_of(Clock.now())) else return
   message = smtp.Mail {
     sender: smtp.Mailbox { name: "", address: mailer.sender },
     to: [smtp.Mailbox { name: "", address }],
@@ -252,4 +256,17 @@ fn send(mailer: Mailer, site_url: Href, notice: Notice) {
   }
 
   with mail.Transport = mailer.relay { jobs.require_sent(mail.try_send("", message)) }
+}
+
+// Returns none if it's about a lapse that has ended, or that its reader no longer has a part in.
+fn write(db: State, notice: Notice, link: Href, now: Minute) -> Letter? {
+  found = db.trip_for(notice.user_id, notice.trip_id)
+  lapse = notice.lapse else {
+    trip = found else return letters.cancellation(notice.cat, notice.days)
+    return letters.update(trip, notice.user_id, notice.news, link, now)
+  }
+
+  trip = try found
+  if not db.still_has(notice.trip_id, trip.rota, lapse, now) { return none }
+  letters.lapse(trip, notice.user_id, lapse, link)
 }

@@ -21,7 +21,7 @@ fn mail_to(name: Str, since: Checkpoint) -> List<Text> {
 }
 
 // Each ends before its link.
-fn letters_to(name: Str, since: Checkpoint) -> List<Letter> {
+pub fn letters_to(name: Str, since: Checkpoint) -> List<Letter> {
   wait(30s)
   since.outgoing_calls("MAIL {name}@example.com").map(call => Letter {
     subject: call.header("subject"),
@@ -45,7 +45,7 @@ fn save_details(cast: Cast, details: Details) {
 }
 
 // Waits for the mail about the confirmation to have gone.
-fn settled_cast() -> (Cast, Checkpoint) {
+pub fn settled_cast() -> (Cast, Checkpoint) {
   cast = Cast.confirmed()
   wait(30s)
   (cast, checkpoint())
@@ -280,7 +280,7 @@ fn swapped_in_outage() -> (Cast, Checkpoint) {
   (cast, since)
 }
 
-fn restart_with_relay() {
+pub fn restart_with_relay() {
   wait(1s)
   kill()
   set_peer("smtp", :ok)
@@ -328,7 +328,7 @@ test "the news of a lost visit outlasts a relay that's down for days" {
 test "a notice that an earlier release queued is read as having no news and no days" {
   saved = `{"trip_id":"trip","cat":"Biscuit","user_id":"bo"}`
   notice = json.decode_saved<Notice>(saved)
-  expect notice.news == News {} and notice.days is none
+  expect notice.news == News {} and notice.days is none and notice.lapse is none
 }
 
 // After each step, this writes every letter that has been queued so far, as if the relay had been

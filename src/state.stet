@@ -4,14 +4,17 @@ part access
 
 import calls
 import server/backend { User }
+import server/jobs
 import server/members
 import server/private_rows { Private }
+import server/rules
 import server/saved_state
 import server/store
 import ../share/slots { Slot }
 import ./home_clock { minute_of }
+import ./lapses { Lapse, Watch, WatchIndexes }
 import ./notices
-import ./rota { Visit }
+import ./rota { Rota, Visit }
 import ./spacing { Minute }
 import ./trip { LongText, Trip }
 import ./trip_rules
@@ -41,6 +44,8 @@ pub type State {
   // A trip says when a home is empty, so other modules can only get one from access.stet.
   trips: store.Table<Text, Trip, store.InMemory, TripIndexes> = store.Table(),  // by id
   entries: store.Table<Text, Private<Entry>> = store.Table(),                   // by trip id
+  // by trip id
+  watches: store.Table<Text, Watch, store.InMemory, WatchIndexes> = store.Table(),
 }
 
 pub State is store.Tables
@@ -58,10 +63,14 @@ pub State is saved_state.Stored {
 
   // Notices are queued here, so that no mutation can change a visit or a text and tell nobody.
   fn add_to_change(before: State, edit after: State, edit tx: saved_state.Tx) {
+    var changed = List<Text>()
     _ = after.trips.all_changes(before.trips, (id, old_trip, new_trip) => {
       if old_trip is some(was) { notices.queue(edit tx, id, was, new_trip) }
+      changed.push(id)
       true
     })
+
+    for id in changed { after.look_for_lapses(edit tx, id) }
 
     _ = after.entries.all_changes(before.entries, (id, old_entry, new_entry) => {
       if old_entry != new_entry and after.trips.get(id) is some(trip) {
@@ -74,7 +83,7 @@ pub State is saved_state.Stored {
 
   // This runs after every change. If a rule is broken, nothing is saved.
   fn rules(before: State, after: State, edit tx: saved_state.Tx) {
-    State { names, trips, entries } = after
+    State { names, trips, entries, watches: _ } = after  // A watch holds nothing that anyone typed.
 
     only_own_name = names.all_changes(before.names, (id, _, _) => id == tx.user_id)
     kept_only_own_name = tx.keeps_rule("nobody sets someone else's name", only_own_name)
@@ -185,6 +194,45 @@ pub State is saved_state.Stored {
       all_fit,
     )
   }
+}
+
+// This runs after each change to a trip, and again whenever its watch says to.
+pub fn State.look_for_lapses(edit self, edit tx: saved_state.Tx, trip_id: Str) {
+  trip = @trips.get(trip_id) else {
+    @watches.remove(trip_id)
+    return
+  }
+
+  was = @watches.get(trip_id) else Watch {}
+  watch = was.after_looking(trip.rota, minute_of(tx.now))
+  for lapse in watch.told {
+    if not was.told.has(lapse) { notices.queue_lapse(edit tx, trip_id, trip, lapse) }
+  }
+
+  @watches.put(trip_id, watch)
+}
+
+// Whether a lapse that was noticed on this trip has lasted until now.
+pub fn State.still_has(self, trip_id: Str, rota: Rota, lapse: Lapse, now: Minute) -> Bool {
+  @watches.get(trip_id) is some(watch) and watch.after_looking(rota, now).told.has(lapse)
+}
+
+// An earlier release may have saved trips and kept no watch on them. This has each of those looked
+// at.
+fn State.watch_all_trips(edit self, now: Minute) {
+  for id in @trips.all().keys() {
+    if not @watches.has(id) { @watches.insert(id, Watch { next_look: now }) }
+  }
+}
+
+// Emails people about overdue and missed visits until the server stops.
+pub fn keep_watch() {
+  database.change(rules.no_caller(), (db, tx) => db.watch_all_trips(minute_of(tx.now)))
+  jobs.when_due(
+    database,
+    db => db.watches.times(it => it.looks),
+    (db, tx, id) => db.look_for_lapses(edit tx, id),
+  )
 }
 
 // For claims, which have to speak of a trip whoever may see it.

@@ -214,3 +214,19 @@ test "only a trip's owner changes its entry instructions" {
   expect is_allowed("ann", db => db.entries.put("trip", entry))
   expect not is_allowed("bo", db => db.entries.put("trip", entry))
 }
+
+test "a trip that an earlier release saved is watched, and a deleted one isn't" {
+  var db = State {}
+  db.trips.put("trip", sample_trip())
+  overdue_at = sample_trip().rota.visits[0].time + 31
+  db.watch_all_trips(overdue_at)
+  expect db.watches.get("trip")?.next_look == overdue_at
+
+  var tx = saved_state.fake_tx("", Moment.from_seconds(overdue_at * 60))
+  db.look_for_lapses(edit tx, "trip")
+  db.watch_all_trips(overdue_at)
+  expect db.watches.get("trip")?.told.map(it => it.slot) == [evening(2)]
+  db.delete_trip("trip")
+  db.look_for_lapses(edit tx, "trip")
+  expect not db.watches.has("trip")
+}

@@ -10,7 +10,8 @@ pub view StatusBadge(row: Row) {
       if row.offers.is_empty() { <span class="badge">"No offers yet"</span> }
     }
     :covered => <span class="badge success">"Confirmed"</span>
-    :off_schedule => {}  // Its mark goes beside the confirmed time, so it isn't read as a proposed one's.
+    // Its mark goes beside the confirmed time, so it isn't read as a proposed one's.
+    :off_schedule => {}
     :overdue => <span class="badge warning">"Not ticked off"</span>
     :done => <span class="badge success"><Icon name={icons.check}/>"Done"</span>
     :uncovered => <span class="badge danger">"Uncovered"</span>
