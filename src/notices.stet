@@ -145,8 +145,8 @@ fn has_new_mark(before: Trip, after: Trip, index: Int, now: Minute) -> Bool {
 
 fn news_for(before: Trip, after: Trip?, rewritten: Topic?, id: Str, now: Minute) -> News {
   // It has each coming visit that was theirs, and now isn't or is at another time.
-  claim every visit in before.rota.visits {
-    if visit.helper_id == id and not visit.is_over(now) {
+  claim every i, visit in before.rota.visits {
+    if visit.helper_id == id and status.is_to_come(before.rota, i, now) {
       is_booked(after, id, visit.slot, visit.time)
         or result.old_bookings.has((visit.slot, visit.time))
     }
@@ -164,8 +164,9 @@ fn news_for(before: Trip, after: Trip?, rewritten: Topic?, id: Str, now: Minute)
 }
 
 spec fn is_expected(trip: Trip?, id: Str, now: Minute) -> Bool {
-  trip is some(it)
-    and any visit in it.rota.visits { visit.helper_id == id and not visit.is_over(now) }
+  trip is some(it) and any i, visit in it.rota.visits {
+    visit.helper_id == id and status.is_to_come(it.rota, i, now)
+  }
 }
 
 spec fn needs_visitor(trip: Trip?, slot: Slot, now: Minute) -> Bool {
@@ -185,8 +186,8 @@ fn has_news(before: Trip, after: Trip?, rewritten: Topic?, id: Str, now: Minute)
 // the same time.
 spec fn is_within(part: Trip?, whole: Trip?, id: Str, now: Minute) -> Bool {
   trip = part else return true
-  every visit in trip.rota.visits {
-    if visit.helper_id == id and not visit.is_over(now) {
+  every i, visit in trip.rota.visits {
+    if visit.helper_id == id and status.is_to_come(trip.rota, i, now) {
       is_booked(whole, id, visit.slot, visit.time)
     }
   }
@@ -200,8 +201,8 @@ spec fn is_booked(trip: Trip?, id: Str, slot: Slot, time: Minute) -> Bool {
 
 fn bookings(trip: Trip?, user_id: Str, now: Minute) -> List<(Slot, Minute)> {
   claim if trip is some(it) {
-    every visit in it.rota.visits {
-      if visit.helper_id == user_id and not visit.is_over(now) {
+    every i, visit in it.rota.visits {
+      if visit.helper_id == user_id and status.is_to_come(it.rota, i, now) {
         result.has((visit.slot, visit.time))
       }
     }
@@ -211,8 +212,14 @@ fn bookings(trip: Trip?, user_id: Str, now: Minute) -> List<(Slot, Minute)> {
   claim result.is_empty() == not is_expected(trip, user_id, now)
 
   found = trip else return []
-  own = found.rota.visits.filter(visit => visit.helper_id == user_id and not visit.is_over(now))
-  own.map(visit => (visit.slot, visit.time))
+  var own = List<(Slot, Minute)>()
+  for i, visit in found.rota.visits {
+    if visit.helper_id == user_id and status.is_to_come(found.rota, i, now) {
+      own.push((visit.slot, visit.time))
+    }
+  }
+
+  own
 }
 
 fn uncovered(trip: Trip?, now: Minute) -> List<Slot> {

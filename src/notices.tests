@@ -615,3 +615,18 @@ test "a mark that's cleared before its mail goes isn't in it" {
     expect letters_to("cy", since).map(it => it.text.contains("Too soon")) == [false, false]
   })
 }
+
+test "a helper who is due after their half day still hears of a new dose and of losing the visit" {
+  play(() => {
+    cast = Cast.confirmed()
+    wait(75h + 15m)  // It's now 12:15 on Thursday, and this makes Cy due from 13:00.
+    cast.tick_off(cast.bo, evening(3), arrival(4, "02:00"))
+    wait(30s)
+    since = checkpoint()
+    save_details(cast, with_new_dose())
+    expect letters_to("cy", since).map(it => it.text.starts_with(notes_changed)) == [true]
+    later = checkpoint()
+    save_details(cast, Details { ..with_new_dose(), final_date: march(3), final_part: :evening })
+    expect letters_to("cy", later).map(forbidden) == [["Thursday morning, March 4"]]
+  })
+}

@@ -61,6 +61,8 @@ pub fn Mark.shown(self, clock: HomeClock) -> ShownMark {
 
 // A visit that's too soon may be due after its half day has ended.
 pub fn is_to_come(rota: Rota, index: Int, now: Minute) -> Bool {
+  claim result or rota.visits[index].is_over(now)
+
   not rota.visits[index].is_over(now) or mark(rota, index, now) is not none
 }
 
