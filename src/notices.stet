@@ -121,6 +121,13 @@ fn recipients(
 
 // The visits whose mark this person has to hear of, as their helper or as the owner.
 fn remarked(before: Trip, after: Trip?, id: Str, now: Minute) -> List<Slot> {
+  claim result.is_empty()
+    == not (after is some(it) and any i, visit in it.rota.visits {
+      (id == before.owner_id or visit.helper_id == id) and has_new_mark(before, it, i, now)
+    })
+
+  claim if after is some(it) and identical(it.rota, before.rota) { result.is_empty() }
+
   trip = after else return []
   var slots = List<Slot>()
   for i, visit in trip.rota.visits {
@@ -135,6 +142,15 @@ fn remarked(before: Trip, after: Trip?, id: Str, now: Minute) -> List<Slot> {
 // Whether a visit's mark has been set, changed or cleared. One that has been moved, given up or
 // ticked off loses its mark too, but that's no news.
 fn has_new_mark(before: Trip, after: Trip, index: Int, now: Minute) -> Bool {
+  spec shown = after.rota.visits[index]
+  claim result
+    == (shown.report is none and any i, earlier in before.rota.visits {
+      (earlier.slot, earlier.helper_id, earlier.time) == (shown.slot, shown.helper_id, shown.time)
+        and status.mark(before.rota, i, now) != status.mark(after.rota, index, now)
+    })
+
+  claim if identical(before.rota, after.rota) { not result }
+
   visit = after.rota.visits[index]
   old_index = before.rota.visits.find_where(it => it.slot == visit.slot) else return false
   was = before.rota.visits[old_index]
@@ -212,14 +228,11 @@ fn bookings(trip: Trip?, user_id: Str, now: Minute) -> List<(Slot, Minute)> {
   claim result.is_empty() == not is_expected(trip, user_id, now)
 
   found = trip else return []
-  var own = List<(Slot, Minute)>()
-  for i, visit in found.rota.visits {
-    if visit.helper_id == user_id and status.is_to_come(found.rota, i, now) {
-      own.push((visit.slot, visit.time))
-    }
-  }
-
-  own
+  visits = found.rota.visits
+  List
+    .filled_by(visits.size, i => i)
+    .filter(i => visits[i].helper_id == user_id and status.is_to_come(found.rota, i, now))
+    .map(i => (visits[i].slot, visits[i].time))
 }
 
 fn uncovered(trip: Trip?, now: Minute) -> List<Slot> {

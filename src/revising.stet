@@ -45,6 +45,8 @@ pub fn Rota.revise(edit self, terms: Terms, now: Minute) {
     if @last_visit != old @last_visit and visit.real_time() is some(made) { @last_visit < made }
   }
 
+  claim @breaks_no_more_gaps_than(old self)
+
   // A visit that showed as uncovered still does, and one of a first plan still doesn't.
   claim every visit in @visits {
     every was in old @visits {
@@ -74,6 +76,46 @@ pub fn Rota.revise(edit self, terms: Terms, now: Minute) {
     )
   }
 
+  visits = @visits_under(terms, now)
+
+  // A gap to a visit that isn't made can only have been broken by a tick on the one before it.
+  prove every i in 1..visits.size {
+    terms.keeps_gap(visits, i) or visits[i].report is not none or visits[i - 1].report is not none
+  }
+
+  prove if visits.size > 0 and not terms.keeps_gap(visits, 0) and visits[0].report is none {
+    any tick in dropped_ticks { tick.slot.number() + 1 == visits[0].slot.number() }
+  }
+
+  self = Rota {
+    last_visit: terms.last_visit,
+    limits: terms.limits,
+    is_confirmed: @is_confirmed and visits.any(visit => @find(visit.slot) is not none),
+    visits,
+    dropped_ticks,
+  }
+}
+
+// The visits for these terms' slots, with times that fit their limits.
+fn Rota.visits_under(self, terms: Terms, now: Minute) -> List<Visit> {
+  claim if succeeds {
+    result.size == terms.slots.size and every i, visit in result {
+      visit.slot == terms.slots[i].0
+        and (visit.is_blank() or any was in @visits { was.slot == visit.slot })
+        and every was in @visits { was.slot != visit.slot or visit.is_carried_over_from(was) }
+    }
+  }
+
+  claim if succeeds {
+    every i, visit in result {
+      terms.keeps_gap(result, i) or visit.report is not none or any j, was in @visits {
+        was.slot == visit.slot
+          and (j > 0 or i == 0)
+          and not (@limits.shortest <= @gap_before(j) <= @limits.longest)
+      }
+    }
+  }
+
   needs = List.filled_by(terms.slots.size, i => {
     (slot, hours) = terms.slots[i]
     match @visits.find_where(visit => visit.slot == slot) {
@@ -97,18 +139,23 @@ pub fn Rota.revise(edit self, terms: Terms, now: Minute) {
   })
 
   prove every i, (slot, _) in terms.slots { visits[i].slot == slot }
-  self = Rota {
-    last_visit: terms.last_visit,
-    limits: terms.limits,
-    is_confirmed: @is_confirmed and visits.any(visit => @find(visit.slot) is not none),
-    visits,
-    dropped_ticks,
-  }
+  prove every i, visit in visits { visit.counted_time() == times[i] }
+  visits
+}
+
+spec fn Terms.keeps_gap(self, visits: [Visit], index: Int) -> Bool {
+  gap = visits[index].counted_time()
+    - if index == 0 { @last_visit } else { visits[index - 1].counted_time() }
+  @limits.shortest <= gap <= @limits.longest
 }
 
 // The gap that a visit would have before it under these terms, if only a real time is to blame for
 // its breaking them. `is_first` says that the visit would follow the owner's last one.
 fn Rota.excused_gap(self, index: Int, terms: Terms, is_first: Bool) -> Int? {
+  claim if result is not none and @visits[index].report is none {
+    (index > 0 or is_first) and not (@limits.shortest <= @gap_before(index) <= @limits.longest)
+  }
+
   if index == 0 and not is_first { return none }  // The visit before it is new.
 
   visit = @visits[index]
@@ -135,6 +182,21 @@ fn Terms.overtakes(self, visit: Visit) -> Bool {
 pub spec fn Rota.follows(self, terms: Terms) -> Bool {
   (@last_visit, @limits, @visits.size) == (terms.last_visit, terms.limits, terms.slots.size)
     and every i, visit in @visits { visit.slot == terms.slots[i].0 }
+}
+
+// Each confirmed time that's still to be kept, and is outside the limits, already was.
+pub spec fn Rota.breaks_no_more_gaps_than(self, before: Rota) -> Bool {
+  every i, visit in @visits {
+    if visit.helper_id is not none
+        and visit.report is none
+        and not (@limits.shortest <= @gap_before(i) <= @limits.longest) {
+      any j, was in before.visits {
+        (was.slot, was.helper_id, was.time, was.report)
+            == (visit.slot, visit.helper_id, visit.time, visit.report)
+          and not (before.limits.shortest <= before.gap_before(j) <= before.limits.longest)
+      }
+    }
+  }
 }
 
 spec fn Rota.starts_after(self, slot: Slot) -> Bool {

@@ -102,11 +102,22 @@ pub fn Visit.is_over(self, now: Minute) -> Bool {
 // When it was really made. A tick that doesn't say counts at the confirmed time, or when it was
 // ticked if that's earlier.
 pub fn Visit.real_time(self) -> Minute? {
+  // The other claims rely on this and the next, so only their own would notice a mistake.
+  claim match @report {
+    some(report) if report.came is not none => result == report.came
+    some(report) => result == if report.at < @time { report.at } else { @time }
+    none => result is none
+  }
+
   @report.map(report => report.came else min(@time, report.at))
 }
 
 // The time that the gaps on either side of it run from.
-pub fn Visit.counted_time(self) -> Minute { @real_time() else @time }
+pub fn Visit.counted_time(self) -> Minute {
+  claim if @report is none { result == @time } else { @real_time() == result }
+
+  @real_time() else @time
+}
 
 pub fn Rota.time_before(self, index: Int) -> Minute {
   if index == 0 { @last_visit } else { @visits[index - 1].counted_time() }

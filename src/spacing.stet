@@ -32,20 +32,17 @@ pub spec fn Limits.tolerate(self, gap: Int, excused_gap: Int?) -> Bool {
     and (gap <= @longest or (excused_gap is some(excused) and gap <= excused))
 }
 
-fn Limits.stretched_to(self, excused_gap: Int?) -> (Int, Int) {
-  excused = excused_gap else return (@shortest, @longest)
-  (min(excused, @shortest), max(excused, @longest))
-}
+fn Limits.least(self, excused_gap: Int?) -> Int { min(excused_gap else @shortest, @shortest) }
+
+fn Limits.most(self, excused_gap: Int?) -> Int { max(excused_gap else @longest, @longest) }
 
 // When a visit is due, if the one before it is somewhere in `window`.
 pub fn Limits.after(self, window: Window, excused_gap: Int? = none) -> Window {
-  (shortest, longest) = @stretched_to(excused_gap)
-  Window { from: window.from + shortest, until: window.until + longest }
+  Window { from: window.from + @least(excused_gap), until: window.until + @most(excused_gap) }
 }
 
 fn Limits.before(self, window: Window, excused_gap: Int?) -> Window {
-  (shortest, longest) = @stretched_to(excused_gap)
-  Window { from: window.from - longest, until: window.until - shortest }
+  Window { from: window.from - @most(excused_gap), until: window.until - @least(excused_gap) }
 }
 
 // `wish` is a time to keep if that's possible, such as the one that a visit already has.
@@ -99,7 +96,7 @@ pub fn Run.find_times(self) -> List<Minute> {
 // first visit that has none.
 pub fn Run.reachable(self) -> List<Window> {
   claim result.size <= @needs.size
-  claim every i in 0..result.size { result[i] == @step(result, i) and not result[i].is_empty() }
+  claim every i in 0..result.size { @is_step(result, i) and not result[i].is_empty() }
   claim every times: List<Minute> {
     if @accepts(times) { times.size <= result.size }
   }
@@ -111,7 +108,7 @@ pub fn Run.reachable(self) -> List<Window> {
       if @accepts(times) and 0 < i <= times.size { ranges[i - 1].has(times[i - 1]) }
     }
 
-    range = @step(ranges, i)
+    range = @needs[i].window.overlap(@due(ranges, i))
     if range.is_empty() { break }
     ranges.push(range)
   }
@@ -119,8 +116,17 @@ pub fn Run.reachable(self) -> List<Window> {
   ranges
 }
 
-fn Run.step(self, ranges: [Window], index: Int) -> Window {
-  @needs[index].window.overlap(@due(ranges, index))
+// Whether a range has just the times in its window that may follow some time in the one before.
+spec fn Run.is_step(self, ranges: [Window], index: Int) -> Bool {
+  need = @needs[index]
+  (from, until) = if index == 0 {
+    (@start, @start)
+  } else {
+    (ranges[index - 1].from, ranges[index - 1].until)
+  }
+
+  ranges[index].from == max(need.window.from, from + @limits.least(need.excused_gap))
+    and ranges[index].until == min(need.window.until, until + @limits.most(need.excused_gap))
 }
 
 // When the limits let a visit be, given the ranges of those before it.
@@ -151,6 +157,6 @@ pub fn Run.workable(self) -> List<Window> {
 
 // Whether every time in `earlier` has some time in `later` that may follow it.
 spec fn Limits.leads_into(self, earlier: Window, later: Window, excused_gap: Int?) -> Bool {
-  (shortest, longest) = @stretched_to(excused_gap)
-  later.from <= earlier.from + longest and earlier.until + shortest <= later.until
+  later.from <= earlier.from + @most(excused_gap)
+    and earlier.until + @least(excused_gap) <= later.until
 }

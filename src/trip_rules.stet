@@ -109,6 +109,18 @@ pub fn keeps_bookings(user_id: Str, before: Trip?, after: Trip, now: Minute) -> 
 // Whether each confirmed time that's outside the limits, and is still to be kept, was already its
 // helper's. It must also have been outside them already, unless the real time before it is new.
 pub fn keeps_limits(before: Trip?, after: Trip) -> Bool {
+  // These are for the proofs of an edit, and of the changes that move no time.
+  claim if before is some(it) and after.rota.breaks_no_more_gaps_than(it.rota) { result }
+  claim if before is some(it)
+      and after.rota.has_terms_of(it.rota)
+      and every i, was in it.rota.visits {
+        visit = after.rota.visits[i]
+        (visit.slot, visit.time) == (was.slot, was.time)
+          and (visit.helper_id is none or visit.helper_id == was.helper_id)
+      } {
+    result
+  }
+
   for i, visit in after.rota.visits {
     if visit.helper_id is none or visit.report is not none or is_within_limits(after.rota, i) {
       continue

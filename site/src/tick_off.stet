@@ -16,6 +16,7 @@ pub view TickOffButton(trip: Board, row: Row) {
   </button>
   if @is_open {
     <dialog.Dialog aria-label="Tick off the visit" on.close={@is_open = false}>
+      // allow(unchecked-edit): The fields only suggest the time now, and a visit is ticked off once.
       <form key={row.number} on.submit={await Server.diary.tick_off(trip.id, row.slot, form)}>
         <hgroup>
           <h2>"How was {trip.cat}?"</h2>
