@@ -272,7 +272,12 @@ fn Model.revise(edit self, agreed: Agreed) {
 
   next = Model { ..self, agreed, calls, is_confirmed: @is_confirmed and keeps_any }
   excuses = List.filled_by(next.calls.size, i => {
-    was = try @calls.find_where(it => it.half == next.calls[i].half)
+    was = @calls.find_where(it => it.half == next.calls[i].half) else {
+      previous = try next.calls.get(i - 1)
+      late_by = (try previous.came) - previous.time
+      return if late_by > 0 { agreed.shortest - late_by } else { agreed.longest - late_by }
+    }
+
     if i > 0 and was == 0 { return none }
     planned_gap = next.calls[i].time
       - if i == 0 { agreed.last_time } else { next.calls[i - 1].time }

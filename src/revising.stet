@@ -108,7 +108,8 @@ fn Rota.visits_under(self, terms: Terms, now: Minute) -> List<Visit> {
 
   claim if succeeds {
     every i, visit in result {
-      terms.keeps_gap(result, i) or visit.report is not none or any j, was in @visits {
+      is_added_after_tick = i > 0 and visit.is_blank() and result[i - 1].report is not none
+      terms.keeps_gap(result, i) or visit.report is not none or is_added_after_tick or any j, was in @visits {
         was.slot == visit.slot
           and (j > 0 or i == 0)
           and not (@limits.shortest <= @gap_before(j) <= @limits.longest)
@@ -123,7 +124,10 @@ fn Rota.visits_under(self, terms: Terms, now: Minute) -> List<Visit> {
         ..@need_without_pick(@visits[index], now),
         excused_gap: @excused_gap(index, terms, i == 0),
       }
-      none => Need { window: still_ahead(hours, now) }
+      none => {
+        previous = if i == 0 { none } else { @find(terms.slots[i - 1].0) }
+        Need { window: still_ahead(hours, now), excused_gap: previous?.gap_as_planned(terms.limits) }
+      }
     }
   })
 
@@ -163,6 +167,13 @@ fn Rota.excused_gap(self, index: Int, terms: Terms, is_first: Bool) -> Int? {
   was_planned_well = visit.report is not none and terms.limits.allow(planned_gap)
   if @limits.allow(@gap_before(index)) and not was_planned_well { return none }
   visit.counted_time() - if is_first { terms.last_visit } else { @time_before(index) }
+}
+
+// The furthest from the limits that a visit added after this one would be, if it were timed from
+// this one's confirmed time. Excusing that keeps a real time from stopping a trip getting longer.
+fn Visit.gap_as_planned(self, limits: Limits) -> Int? {
+  made = try @real_time()
+  @time - made + if @time < made { limits.shortest } else { limits.longest }
 }
 
 fn Terms.includes(self, slot: Slot) -> Bool { @slots.any(((other, _)) => other == slot) }

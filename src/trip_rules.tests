@@ -2,6 +2,7 @@
 // place of a saved change or a reason.
 import ../share/slots { Slot }
 import ./histories { History, World }
+import ./trip_details { Details }
 
 test "no history breaks a rule, or changes a visit that has been made" (history: History) {
   var world = World(history.season)
@@ -57,6 +58,26 @@ test "no history gives anyone a time too soon after a visit that has been made" 
         if is_overtaken { continue }
         expect visit.slot.number() <= slot.number() or visit.time - time >= rota.limits.shortest
       }
+    }
+  }
+}
+
+test "no real time stops the owner from confirming with no picks, or from widening the limits" (
+  history: History,
+) {
+  var world = World(history.season)
+  for step in history.steps() {
+    world = world.after(step) else continue
+    if not world.trip.rota.is_confirmed { continue }
+    saved = Details.of_trip(world.trip)
+    wider = Details { ..saved, shortest_gap: 10, longest_gap: 16 }
+    for details in [saved, wider] {
+      var edited = copy world.trip.rota
+      edited.revise(details.terms(world.trip.clock()), world.now)
+    }
+
+    if world.trip.rota.visits.all(it => it.picked_id is none) {
+      expect world.after(:confirm) is not none
     }
   }
 }

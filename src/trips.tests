@@ -344,3 +344,14 @@ test "the owner's last visit stays before the first that was made, whichever is 
     revise(cast, Details { ..details, last_visit_time: clock_time("07:59") })
   })
 }
+
+test "a final visit that was made very late doesn't stop the trip from getting longer" {
+  (time, added) = each(("09:00", "- 21:00"), ("13:30", "- 23:59"))
+  play(() => {
+    cast = Cast.confirmed()
+    scenarios.wait(77h)  // It's now 14:00 on Thursday.
+    cast.tick_off(cast.cy, morning(4), arrival(4, time))
+    revise(cast, Details { ..biscuit(), final_part: :evening })
+    expect cast.bookings()[4] == added
+  })
+}
