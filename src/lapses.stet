@@ -12,6 +12,10 @@ pub data Lapse { slot: Slot, helper_id: Text?, time: Minute, noticed_at: Minute 
 
 pub Lapse is Json
 
+pub spec fn Lapse.is_of(self, visit: Visit) -> Bool {
+  (@slot, @helper_id, @time) == (visit.slot, visit.helper_id, visit.time)
+}
+
 // What's saved beside each trip: the lapses that people have been told of, for as long as each
 // lasts, and when to look for more.
 pub data Watch { told: List<Lapse> = [], next_look: Minute? = none }
@@ -41,6 +45,20 @@ pub fn is_lapsed(rota: Rota, index: Int, now: Minute) -> Bool {
 
 // Any lapse in the result that isn't in this watch is new.
 pub fn Watch.after_looking(self, rota: Rota, now: Minute) -> Watch {
+  // It has every visit that has lapsed, and no other.
+  claim every i, visit in rota.visits {
+    if is_lapsed(rota, i, now) { any lapse in result.told { lapse.is_of(visit) } }
+  }
+
+  claim every lapse in result.told {
+    any i, visit in rota.visits { lapse.is_of(visit) and is_lapsed(rota, i, now) }
+  }
+
+  // One that people have been told of doesn't come back as a new one.
+  claim every lapse in result.told {
+    @told.has(lapse) or every known in @told { (known.slot, known.helper_id, known.time) != (lapse.slot, lapse.helper_id, lapse.time) }
+  }
+
   var told = List<Lapse>(), looks = List<Minute>()
   for i, visit in rota.visits {
     if is_lapsed(rota, i, now) { told.push(@lapse_of(visit, now)) }
