@@ -11,7 +11,10 @@ import uuid
 
 URL = os.environ["URL"]
 FIRST_DAY = datetime.date.today() + datetime.timedelta(days=7)
-DAYS = [str(FIRST_DAY + datetime.timedelta(days=n)) for n in range(60)]
+
+
+def days_from(first_day):
+    return [str(first_day + datetime.timedelta(days=n)) for n in range(60)]
 
 
 def eventually(attempt):
@@ -54,32 +57,30 @@ class Person:
             return json.loads(reply.read() or "null")
 
 
-def post_trip(owner):
+def post_trip(owner, first_day, zone):
     details = {
         "cat": "Biscuit",
-        "last_visit_date": str(FIRST_DAY - datetime.timedelta(days=1)),
+        "last_visit_date": str(first_day - datetime.timedelta(days=1)),
         "last_visit_time": "19:00",
-        "final_date": DAYS[-1],
+        "final_date": days_from(first_day)[-1],
         "shortest_gap": 11,
         "longest_gap": 13,
     }
-    return owner.call("trips/post", details=details, zone="Europe/London", entry="Side door")
+    return owner.call("trips/post", details=details, zone=zone, entry="Side door")
 
 
-def offer_everything(friend, trip_id):
+def offer_everything(friend, trip_id, first_day):
     for part, start, end in [("morning", "06:00", "09:00"), ("evening", "18:00", "21:00")]:
         window = {"from": start, "until": end}
-        friend.call("offers/make", trip_id=trip_id, part=part, dates=DAYS, **window)
+        friend.call("offers/make", trip_id=trip_id, part=part, dates=days_from(first_day), **window)
 
 
-def plan_largest_trip():
-    owner = Person(0)
-    trip_id = post_trip(owner)
+def confirm_trip(owner, friends, first_day, zone):
+    trip_id = post_trip(owner, first_day, zone)
     code = owner.call("friends/circle", trip_id=trip_id)["invite_code"]
-    for number in range(1, 31):
-        friend = Person(number)
+    for friend in friends:
         friend.call("friends/accept", code=code)
-        offer_everything(friend, trip_id)
+        offer_everything(friend, trip_id, first_day)
 
     for i, row in enumerate(owner.call("board/show", trip_id=trip_id)["rows"]):
         friend_id = row["offers"][i % 30]["friend_id"]
@@ -87,7 +88,11 @@ def plan_largest_trip():
 
     changes = owner.call("board/show", trip_id=trip_id)["proposal"]["changes"]
     owner.call("plans/confirm", trip_id=trip_id, seen=changes)
+    return trip_id
 
+
+def plan_largest_trip(owner, friends):
+    trip_id, friend = confirm_trip(owner, friends, FIRST_DAY, "Europe/London"), friends[-1]
     started = time.monotonic()
     rows = friend.call("board/show", trip_id=trip_id)["rows"]
     print(f"The board took {time.monotonic() - started:.3f} s.")
@@ -101,12 +106,40 @@ def plan_largest_trip():
     eventually(lambda: logged("Please don't come on:")[29])
 
 
+def make_first_visit_early(owner, friends):
+    # In this zone it's now between 6 and 7 AM, so the first visit, at 7:00, can be ticked off.
+    now = datetime.datetime.now(datetime.timezone.utc)
+    hours_ahead = (6 - now.hour + 12) % 24 - 12
+    ahead = datetime.timedelta(hours=hours_ahead)
+    today = (now + ahead).date()
+    trip_id = confirm_trip(owner, friends, today, f"Etc/GMT{-hours_ahead:+d}")
+    first = owner.call("board/show", trip_id=trip_id)["rows"][0]
+    [helper] = [friend for friend in friends if f"Person {friend.number}" == first["helper"]]
+    local_now = datetime.datetime.now(datetime.timezone(ahead))
+    early, corrected = ({"date": str(today), "time": at} for at in ["05:00", f"{local_now:%H:%M}"])
+
+    started = time.monotonic()
+    helper.call("diary/tick_off", trip_id=trip_id, slot=first["slot"], arrival=early, note="")
+    print(f"Ticking off took {time.monotonic() - started:.3f} s.")
+    rows = owner.call("board/show", trip_id=trip_id)["rows"]
+    assert [row["status"] for row in rows] == ["done", "off_schedule"] + ["covered"] * 118
+    eventually(lambda: logged("Off schedule, going by")[1])
+
+    started = time.monotonic()
+    change = {"was": early, "now": corrected}
+    owner.call("diary/correct", trip_id=trip_id, slot=first["slot"], change=change)
+    print(f"Correcting took {time.monotonic() - started:.3f} s.")
+    eventually(lambda: logged("Back within the vet's limits")[1])
+
+
 with open("server.log", "w") as log:
     settings = {**os.environ, "SMTP": "log"}
     server = subprocess.Popen([os.environ["PROGRAM"]], env=settings, stdout=log, stderr=log)
 try:
     eventually(lambda: urllib.request.urlopen(f"{URL}/healthz").close())
-    plan_largest_trip()
+    everyone = [Person(number) for number in range(31)]
+    plan_largest_trip(everyone[0], everyone[1:])
+    make_first_visit_early(everyone[0], everyone[1:])
 finally:
     server.terminate()
     server.wait()
