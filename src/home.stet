@@ -51,12 +51,15 @@ fn standing(rota: Rota, now: Minute) -> Standing {
       and every i in 0..rota.visits.size { not status.needs_attention(rota, i, now) })
 
   visits = rota.visits
-  warnings = status.warnings(rota, now)
-  if visits.all(visit => visit.is_over(now)) and warnings.off_schedule.is_empty() { return :over }
+  if List.filled_by(visits.size, i => i).all(i => not status.is_to_come(rota, i, now)) {
+    return :over
+  }
+
   if not rota.is_confirmed {
     return :gathering(visits.count(visit => visit.offers.size > 0), visits.size)
   }
 
+  warnings = status.warnings(rota, now)
   if warnings.is_empty() { return :covered }
   :needs_attention(
     warnings.missed.size, warnings.overdue.size, warnings.off_schedule.size,

@@ -47,7 +47,9 @@ pub fn is_lapsed(rota: Rota, index: Int, now: Minute) -> Bool {
 pub fn Watch.after_looking(self, rota: Rota, now: Minute) -> Watch {
   // It has every visit that has lapsed, and no other.
   claim every i, visit in rota.visits {
-    if is_lapsed(rota, i, now) { any lapse in result.told { lapse.is_of(visit) } }
+    if is_lapsed(rota, i, now) {
+      any lapse in result.told { lapse.is_of(visit) }
+    }
   }
 
   claim every lapse in result.told {
@@ -56,7 +58,9 @@ pub fn Watch.after_looking(self, rota: Rota, now: Minute) -> Watch {
 
   // One that people have been told of doesn't come back as a new one.
   claim every lapse in result.told {
-    @told.has(lapse) or every known in @told { (known.slot, known.helper_id, known.time) != (lapse.slot, lapse.helper_id, lapse.time) }
+    @told.has(lapse) or every known in @told {
+      (known.slot, known.helper_id, known.time) != (lapse.slot, lapse.helper_id, lapse.time)
+    }
   }
 
   var told = List<Lapse>(), looks = List<Minute>()

@@ -109,11 +109,14 @@ fn Rota.visits_under(self, terms: Terms, now: Minute) -> List<Visit> {
   claim if succeeds {
     every i, visit in result {
       is_added_after_tick = i > 0 and visit.is_blank() and result[i - 1].report is not none
-      terms.keeps_gap(result, i) or visit.report is not none or is_added_after_tick or any j, was in @visits {
-        was.slot == visit.slot
-          and (j > 0 or i == 0)
-          and not (@limits.shortest <= @gap_before(j) <= @limits.longest)
-      }
+      terms.keeps_gap(result, i)
+        or visit.report is not none
+        or is_added_after_tick
+        or any j, was in @visits {
+          was.slot == visit.slot
+            and (j > 0 or i == 0)
+            and not (@limits.shortest <= @gap_before(j) <= @limits.longest)
+        }
     }
   }
 
@@ -126,7 +129,10 @@ fn Rota.visits_under(self, terms: Terms, now: Minute) -> List<Visit> {
       }
       none => {
         previous = if i == 0 { none } else { @find(terms.slots[i - 1].0) }
-        Need { window: still_ahead(hours, now), excused_gap: previous?.gap_as_planned(terms.limits) }
+        Need {
+          window: still_ahead(hours, now),
+          excused_gap: previous?.gap_as_planned(terms.limits),
+        }
       }
     }
   })
