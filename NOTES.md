@@ -69,6 +69,6 @@ Nobody is in charge of the site, and no account can see other people's trips.
 - When a visit becomes overdue, its helper and the owner are emailed, and when one becomes missed, the owner is. Each goes once, within five minutes. A replacement who's overdue in turn causes a new one, and so does a visit that stops being overdue or missed and then is again.
 - After an outage, such an email is dropped if the visit fell due over 24 hours ago, or the trip no longer gives that same warning. So nobody is called overdue for a visit that's now too soon, or someone else's.
 - Saving different care notes or entry instructions emails each friend with a confirmed visit that isn't over, and nobody else. The subject and the top say which has changed, and to read it on the trip. Neither text is quoted. Visits not to come to go first, if there are any.
-- For these emails, and a helper's first screen, a visit that's marked "Too soon" isn't over until the mark goes.
+- For every email to a helper, and on their first screen, a visit that's marked "Too soon" is still to come until the mark goes, even if it's over.
 - An email is written as it's sent, each change gets its own, and it waits up to 60 days for a relay that's down. A late one leaves out a lost visit that's the reader's again, and marks it as changed if its time differs. It still names a lost visit that has since passed, and still tells of new notes or instructions if its reader has since lost their visits.
 - A trip has up to 60 days and 30 friends, and an account owns up to 100 trips.
