@@ -18,7 +18,7 @@ An owner posts a trip and sends its link to friends, who offer a window for any 
 
 **Warnings**
 - A visit is overdue just when it has a helper and no tick, over 30 minutes after the later of its confirmed time and the start of its due hours.
-- Until then it has a mark just when its time is outside the limits, with the right word and hours. One whose time is still to come is always in the trip's list of warnings.
+- Until then it has a mark just when its time is outside the limits, with the right word and hours. A marked visit whose time is still to come is always in the trip's list of warnings.
 - A confirmed trip that isn't over is called "All covered" just when no visit is uncovered or off schedule, and none is missed or overdue since the latest tick. The trip's list of warnings is empty just then too. The counts on a card, and what each screen draws, are only tested.
 
 **What each step does to a trip's visits**

@@ -3,10 +3,12 @@ import test_tabs { css }
 import server/scenarios { anonymous, becomes_true, TestClient, wait }
 import server/two_worlds
 import ./account { joined }
-import ./cast { Cast, key_place }
-import ./examples { evening, morning }
+import ./cast { arrival, Cast, key_place }
+import ./examples { biscuit, clock_time, evening, march, morning }
 import ./friends
 import ./main { play }
+import ./trip_details { Details }
+import ./trips
 
 with scenarios
 
@@ -104,6 +106,23 @@ test "however a helper went, only being confirmed again brings the instructions 
   })
 }
 
+// The test below copies this correction, which it couldn't make up.
+fn correct_own_cats_visit(owner: TestClient, bo: TestClient) {
+  today = Details {
+    ..biscuit(),
+    last_visit_date: march(1).plus_days(-1) else never,
+    last_visit_time: clock_time("21:45"),
+    final_date: march(1),
+  }
+
+  cast = Cast { trip_id: owner.send(Server.trips.post(today, "UTC")), ann: owner, bo, cy: bo }
+  _ = bo.send(Server.friends.accept(cast.code()))
+  cast.offer_and_pick("Bo", morning(1), "09:00-11:00")
+  cast.confirm()
+  cast.tick_off(bo, morning(1), arrival(1, "09:00"))
+  cast.correct(owner, morning(1), arrival(1, "08:55"))
+}
+
 // This plays the scene twice, changing only the instructions, and then has the outsiders try every
 // export. It fails if they're sent anything different.
 test "nothing gives the instructions away to a picked friend, a former helper or a stranger" {
@@ -113,6 +132,7 @@ test "nothing gives the instructions away to a picked friend, a former helper or
     cast.withdraw(cast.cy, morning(3))
     cast.withdraw(cast.cy, morning(4))
     cast.offer_and_pick("Cy", morning(3), "07:00-09:00")
+    correct_own_cats_visit(cast.cy, cast.bo)
     _ = worlds.secretly_either(
       owner: cast.ann,
       outsiders: [copy cast.cy, joined("Mal"), anonymous()],
