@@ -211,6 +211,11 @@ pub fn Rota.confirm(edit self, now: Minute) {
     }
   }
 
+  // Nor is it too soon after any dose, whatever visits lie between.
+  claim every i, was in old @visits {
+    if succeeds and was.pick(now) is not none { @is_clear_of_doses(i) }
+  }
+
   // Nobody's time moves unless the owner has picked again for their visit.
   claim every i, was in old @visits {
     if was.helper_id is not none and was.picked_id is none {

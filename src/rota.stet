@@ -130,6 +130,15 @@ pub fn Rota.gap_before(self, index: Int) -> Int {
 // When the limits let a visit be, going by the one before it.
 pub fn Rota.due_hours(self, index: Int) -> Window { @limits.after(exactly(@time_before(index))) }
 
+// Whether a visit's time is at least the shortest gap after every earlier visit that was made,
+// including the owner's last.
+pub spec fn Rota.is_clear_of_doses(self, index: Int) -> Bool {
+  latest = @visits[index].time - @limits.shortest
+  @last_visit <= latest and every i in 0..index {
+    if @visits[i].real_time() is some(dose) { dose <= latest }
+  }
+}
+
 // What a helper has been promised, and whether they've come.
 pub spec fn Visit.booking(self) -> (Slot, Window, Minute, Text?, Report?) {
   (@slot, @hours, @time, @helper_id, @report)

@@ -47,6 +47,11 @@ pub fn mark(rota: Rota, index: Int, now: Minute) -> Mark? {
       and (found.miss is :too_soon) == (shown.time < earliest)
   }
 
+  // A coming time that's too soon after any dose is marked, whatever visits lie between.
+  claim if shown.helper_id is not none and shown.report is none and now <= shown.time {
+    rota.is_clear_of_doses(index) or result is not none
+  }
+
   (visit, due) = (rota.visits[index], rota.due_hours(index))
   if visit.helper_id is none or visit.report is not none { return none }
   if due.has(visit.time) or end_of_grace(rota, index) < now { return none }

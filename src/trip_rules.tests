@@ -2,6 +2,7 @@
 // place of a saved change or a reason.
 import ../share/slots { Slot }
 import ./histories { History, World }
+import ./status
 import ./trip_details { Details }
 
 test "no history breaks a rule, or changes a visit that has been made" (history: History) {
@@ -32,31 +33,26 @@ test "no history breaks a rule, or changes a visit that has been made" (history:
 }
 
 // The visit that was made may have been dropped from the trip, any number of edits ago.
-test "no history gives anyone a time too soon after a visit that has been made" (history: History) {
+test "no time is given too soon after a visit that was made, and any that becomes so is marked" (
+  history: History,
+) {
   var world = World(history.season)
   var made = Map<Slot, Minute>()
   for step in history.steps() {
     before = copy world.trip
     world = world.after(step) else continue
     rota = world.trip.rota
-    for visit in rota.visits {
+    for i, visit in rota.visits {
       if made_at(visit) is some(time) { made[visit.slot] = time }
+      is_too_soon = made.any((slot, time) => {
+        slot.number() < visit.slot.number() and visit.time - time < rota.limits.shortest
+      })
+
+      if visit.helper_id is none or not is_too_soon { continue }
       was = earlier(before, visit)
-      if visit.helper_id is none
-          or (was?.helper_id == visit.helper_id and was?.time == visit.time) {
-        continue
-      }
-
-      for slot, time in made {
-        // A visit in between counts at its planned time, even if that's before this one was made.
-        is_overtaken = rota.visits.any(it => {
-          slot.number() < it.slot.number() < visit.slot.number()
-            and it.report is none
-            and it.time < time
-        })
-
-        if is_overtaken { continue }
-        expect visit.slot.number() <= slot.number() or visit.time - time >= rota.limits.shortest
+      expect was?.helper_id == visit.helper_id and was?.time == visit.time
+      if visit.report is none and world.now <= visit.time {
+        expect status.mark(rota, i, world.now) is not none
       }
     }
   }
