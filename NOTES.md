@@ -1,14 +1,14 @@
 # Notes
 
 ## Open questions
-- **Should a very late visit also hold back the one after next?** A visit that isn't made counts at its planned time. So if Bo makes Tuesday evening's visit at 8:45 AM on Wednesday, after Cy's 8:30, Cy's is marked "Too soon". But Wednesday evening is still timed from 8:30 and has no mark, so at 7:30 PM it would be 10 h 45 min after Bo's dose.
+- **Should an edit go through if a new shortest gap changes which visits are displaced, and so puts a confirmed time outside the limits?** It's refused, by rule 13, until that visit is ticked off or the plan is reopened. Say that Bo's dose at 3:31 AM has displaced Cy's 8:30, and Di is then confirmed for 3:00 PM. A shortest gap of 10 hours would bring Cy's visit back, 6 h 30 min before Di's.
 - **Should the owner be able to let a "Too soon" time move after that time has passed?** As before, a helper whose time has come can't be given a second one, since they may have been. So if Cy was confirmed for 8:30 and is due from 10:00, the owner can only swap Cy out after 8:30.
 - **Should a "Too late" visit be tickable from the start of its due hours?** As before, ticking off opens an hour before the confirmed time. A helper who comes earlier has to wait until then, and change the time that's filled in.
 - **Should a visit that was made after its half day ended be allowed as the last visit?** The first visit is still in the half day after the last one. So entering Tuesday evening's 12:30 AM as the last visit drops Wednesday morning.
 
 ## Rules that must always hold
 1. Every confirmed time lies inside the window that its helper offered.
-2. Whenever a visit is given a confirmed time, it's within the owner's shortest and longest gap from the visit before, going by that one's real time if it has one. For the first visit, that's the owner's last one before leaving.
+2. Whenever a visit is given a confirmed time, it's within the owner's shortest and longest gap from the visit before, going by the time that one counts at. For the first visit, that's the owner's last one before leaving.
 3. If the picked offers can fit, the app finds times. If they can't, it names the first visit that can't work.
 4. Only the owner and their confirmed helpers see the entry instructions.
 5. A withdrawal shows as an uncovered visit, and moves nobody else's time.
@@ -21,6 +21,7 @@
 12. Only the owner sees friends' addresses, and no email has the entry instructions.
 13. Only a real time can put a confirmed time outside the limits, and a coming visit that's outside them is always warned of.
 14. Only its helper ticks off a visit, and only they or the owner correct its real time. Neither changes anyone's confirmed time.
+15. Nobody is given a time that's under the shortest gap after any earlier visit that was made, and a coming time that's under it is always marked.
 
 ## Who may see and do what
 | Who | Sees | Does |
@@ -43,12 +44,13 @@ Nobody is in charge of the site, and no account can see other people's trips.
 - A friend has one window for each visit. A confirmed helper can change theirs only if it still includes their time.
 - A first plan needs a pick for every visit. Later changes can be confirmed while other visits stay uncovered.
 - Friends aren't shown picks or proposed times, though the hours that "would fit" take picks into account.
-- An uncovered visit's planned time may shift when another change is confirmed. If a real time has put it outside the limits, it then moves back inside them if it can, and never further out.
+- An uncovered visit's planned time may shift when another change is confirmed. If a real time has put it outside the limits, it then moves back inside them if it can, and never further out. A displaced one stays where it is, unless someone is picked for it.
 - A visit is over once it's ticked off or its half day has ended. Nobody can then offer, withdraw or be picked for it.
 - A helper can tick off a visit from an hour before its confirmed time, once, and gives its real time: the date and time that they came. That's filled in with now, and is blank once the visit is overdue.
 - A real time can't be in the future, or over six hours before the confirmed time. It has to be after the owner's last visit and every earlier visit that was made, and before every later one, so no two share a minute. A correction follows the same rules.
 - A tick from before real times were asked for counts at its confirmed time, or when it was ticked if that's earlier.
-- A visit that was made counts at its real time in the gaps that are shown, proposed times, "would fit", "missed" and the owner's first visit back. Any other counts at its planned time, so a missed visit moves nothing.
+- A visit that was made counts at its real time in the gaps that are shown, proposed times, "would fit", "missed" and the owner's first visit back. Any other counts at its planned time, so a missed visit moves nothing, unless it's displaced.
+- A visit that isn't made is *displaced* by the latest real time before it, which may be the owner's last visit, if that dose was after its planned time, or the shortest gap from the dose ends over six hours after it. It then counts at that dose's time, with or without a helper, and no gap is shown before it.
 - A visit's due hours run from the shortest to the longest gap after the visit before. A confirmed time outside them is marked "Too soon" or "Too late", with those hours, wherever it's given. That lasts until it fits, is ticked off or is overdue, even past the end of its half day. The warning says to ask the vet if nothing fits.
 - A gap that a real time has broken never blocks an edit, or confirming other visits. A pick for the visit at either end of it has to mend it.
 - A visit falls due at its planned time, or at the start of its due hours if that's later. It's overdue, and flagged as not ticked off, once 30 more minutes have passed.
@@ -56,7 +58,7 @@ Nobody is in charge of the site, and no account can see other people's trips.
 - An uncovered visit is missed once it has fallen due and no time that's left would keep to the limits around the confirmed times. Picks make no difference to that.
 - A trip's screen warns of each visit that's uncovered or off schedule, and of each that's missed or flagged until a later one is ticked off. A confirmed trip's card counts the same visits, as "1 missed", "1 not ticked off", "1 off schedule" and "1 uncovered". It says "Over" once every visit is over and none is off schedule.
 - A helper sees the entry instructions until 24 hours after their last confirmed visit, or until they have none or leave the trip. Joining again doesn't bring them back.
-- Editing a trip is refused if it would put a gap outside the new limits, unless a real time had already broken that gap. A gap that ends at a visit that was made is also let through if its two planned times would fit, and so is one to an added visit if it would fit the confirmed time before it. Added visits have nobody, and dropped ones lose their offers and notes. One that was ticked off and then dropped can't be added again.
+- Editing a trip is refused if it would put a gap outside the new limits, unless a real time had already broken that gap. A gap that ends at a visit that was made is also let through if its two planned times would fit, and so is one to an added visit if it would fit the confirmed time before it. If the edit displaces a visit or brings it back, the next gap is let through too, unless it ends at a confirmed visit with no tick. Added visits have nobody, and dropped ones lose their offers and notes. One that was ticked off and then dropped can't be added again.
 - The owner's last visit can't be moved to before a ticked-off visit that the trip now follows. That goes by its real time. Nor can it be moved to or past the real time of a visit that's still in the trip. Within these rules, its time is taken on the owner's word.
 - An edit leaves a plan confirmed, even with no helpers, unless the new dates keep none of its visits. It's then a first plan again.
 - Reopening a plan takes back every confirmed time that's still ahead, and keeps those helpers as picks, unless the owner has picked someone else whose window hasn't passed.

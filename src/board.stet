@@ -138,7 +138,7 @@ fn Viewing.row(self, index: Int) -> Row {
       none
     },
     report: visit.report.map(it => ShownReport {
-      came: @clock.wall_time(visit.counted_time()),
+      came: @clock.wall_time(visit.real_time() else panic("it has a tick")),
       at: @clock.wall_time(it.at),
       note: it.note,
       may_correct: state.may_correct(@user, @trip, visit),
@@ -157,10 +157,13 @@ fn Viewing.proposed_time(self, index: Int) -> Minute? {
 fn Viewing.shown_time(self, index: Int) -> Minute? {
   visit = @rota.visits[index]
   if @picked_id(visit) is not none { return @proposed_time(index) }
-  if visit.helper_id is none { none } else { visit.counted_time() }
+  if visit.helper_id is none and not @rota.is_displaced(index) { return none }
+  @rota.counted_time(index)
 }
 
 fn Viewing.gap_before(self, index: Int) -> Int? {
+  // A displaced visit has no gap of its own, unless a pick would move it.
+  if @rota.is_displaced(index) and @proposed_time(index) is none { return none }
   previous = if index == 0 { @rota.last_visit } else { try @shown_time(index - 1) }
   (try @shown_time(index)) - previous
 }

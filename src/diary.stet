@@ -36,7 +36,8 @@ export mutation correct(
 ) -> Arrival {
   var trip = db.trip_to_correct(user, trip_id, slot)
   (clock, now) = (trip.clock(), minute_of(tx.now))
-  saved = trip.rota.visit(slot).counted_time()
+  visit = trip.rota.visit(slot)
+  saved = visit.real_time() else visit.time
   wall = clock.wall_time(saved)
   shown = Arrival { date: wall.date, time: wall.time }
   typed = change.over(shown)

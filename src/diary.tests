@@ -227,13 +227,14 @@ test "a visit that's made after the next one's time shows that, and the next has
     cast = Cast.confirmed()
     wait(48h)  // It's now 09:00 on Wednesday.
     cast.tick_off(cast.bo, evening(2), arrival(3, "08:45"))
-    expect cast.ann.open_tab(cast.path()).texts(css(".gap span"))[1] == "15 min earlier"
+    expect cast.ann.open_tab(cast.path()).texts(css(".gap span"))
+      == ["25 h 45 min later", "11 h 15 min later", "11 h 45 min later"]
     expect cast.tick_off_on_time(cast.cy, morning(3)) fails e
       and e.message == "That has to be after the visit that was made on Tuesday evening, March 2."
 
-    // Until it's made, Wednesday morning counts at 8:30, so this is 10 h 45 min after Bo's visit.
+    // This would be 10 h 45 min after Bo's visit.
     cast.offer_and_pick("Cy", evening(3), "19:30-19:30")
-    cast.confirm()
+    expect cast.confirm() fails e and e.message.ends_with("can't work with these picks.")
   })
 }
 

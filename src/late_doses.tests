@@ -1,8 +1,11 @@
 // What happens when a dose is given so late that it takes the place of the next visit.
+import calls { Edit }
 import server/scenarios { wait }
 import ./cast { arrival, Cast }
-import ./examples { clock_time, evening, morning }
+import ./examples { biscuit, clock_time, evening, march, morning }
 import ./main { play }
+import ./trip_details { Details }
+import ./trips
 
 with scenarios
 
@@ -25,5 +28,95 @@ test "nobody is confirmed too soon after a dose that was given after the next vi
     expect cast.row(di, evening(3)).room?.from.time == clock_time("20:30")
     cast.confirm()
     expect cast.bookings()[2..] == ["Di 20:30", "Cy 07:45"]
+  })
+}
+
+// It's 07:30 on Wednesday, and Bo has just said when that morning they made Tuesday's visit.
+fn after_dose_at(time: Str) -> Cast {
+  cast = Cast.confirmed()
+  wait(46h + 30m)
+  cast.tick_off(cast.bo, evening(2), arrival(3, time))
+  cast
+}
+
+fn gaps(cast: Cast) -> List<Int?> { cast.board(cast.ann).rows.map(row => row.gap) }
+
+fn revise(cast: Cast, details: Details) {
+  saved = cast.ann.send(Server.trips.for_editing(cast.trip_id))
+  _ = cast.ann.send(Server.trips.update(cast.trip_id, Edit.of(saved, details)))
+}
+
+test "an uncovered visit that's still ahead can't be moved to stretch the gap from the dose" {
+  play(() => {
+    cast = after_dose_at("07:30")
+    cast.withdraw(cast.cy, morning(3))
+    cast.offer_and_pick("Cy", evening(3), "20:31-20:45")
+    expect cast.proposal().problem?.slot == evening(3)
+    cast.offer_and_pick("Cy", evening(3), "20:30-20:45")
+    cast.confirm()
+    expect cast.bookings() == ["Bo 19:30", "- 08:30", "Cy 20:30", "Cy 07:45"]
+  })
+}
+
+test "with short gaps, a dose takes a visit's place once it's after that visit's time" {
+  (time, gap) = each(("08:30", 11 * 60 + 30), ("08:31", 11 * 60 + 29))
+  play(() => {
+    cast = Cast.confirmed()
+    revise(cast, Details { ..biscuit(), shortest_gap: 4 })
+    wait(48h)
+    cast.tick_off(cast.bo, evening(2), arrival(3, time))
+    expect gaps(cast)[1..3] == [if time == "08:30" { some(0) } else { none }, some(gap)]
+  })
+}
+
+test "the gap runs from the dose however many visits it has taken the place of" {
+  play(() => {
+    cast = Cast.confirmed()
+    wait(59h + 15m)  // It's now 20:15 on Wednesday.
+    cast.tick_off(cast.bo, evening(2), arrival(3, "20:15"))
+    expect gaps(cast)[1..] == [none, none, some(11 * 60 + 30)]
+  })
+}
+
+test "a dose that has taken a visit's place blocks no other edit, and can be the last visit" {
+  play(() => {
+    cast = after_dose_at("07:30")
+    revise(cast, Details { ..biscuit(), shortest_gap: 11.5, final_part: :evening })
+    revise(cast, Details { ..biscuit(), final_date: march(3), final_part: :morning })
+    revise(cast, biscuit())
+    expect cast.bookings() == ["Bo 19:30", "Cy 08:30", "- 19:30", "- 07:30"]
+    revise(cast, Details {
+      ..biscuit(),
+      last_visit_date: march(3),
+      last_visit_time: clock_time("07:30"),
+    })
+  })
+}
+
+test "a visit that's added in the same half day as a late dose is timed around" {
+  play(() => {
+    cast = after_dose_at("07:30")
+    revise(cast, Details { ..biscuit(), final_date: march(2), final_part: :evening })
+    revise(cast, biscuit())
+    expect cast.bookings() == ["Bo 19:30", "- 12:00", "- 19:30", "- 07:30"]
+  })
+}
+
+test "a new shortest gap can't put a confirmed time outside the limits by what it runs from" {
+  play(() => {
+    cast = after_dose_at("03:30")
+    refusal = "The confirmed time on Wednesday evening, March 3 wouldn't be"
+    expect revise(cast, Details { ..biscuit(), shortest_gap: 11.25 }) fails e
+      and e.message.starts_with(refusal)
+
+    cast.correct(cast.bo, evening(2), arrival(3, "03:31"))
+    cast.offer_and_pick("Bo", evening(3), "15:00-20:00")
+    cast.offer_and_pick("Bo", morning(4), "02:00-02:00")
+    cast.confirm()
+    wider = Details { ..biscuit(), shortest_gap: 10 }
+    expect revise(cast, wider) fails e and e.message.starts_with(refusal)
+    wait(7h + 30m)
+    cast.tick_off_on_time(cast.bo, evening(3))
+    revise(cast, wider)
   })
 }

@@ -13,8 +13,6 @@ data Call {
   came: Int? = none,  // Its real time, once it's ticked off.
 }
 
-fn Call.counts_at(self) -> Int { @came else @time }
-
 data Agreed { last_half: Int, last_time: Int, final_half: Int, shortest: Int, longest: Int }
 
 data Model {
@@ -75,6 +73,25 @@ fn Model.picked_window(self, call: Call) -> (Int, Int)? {
   if @is_over(call) or until < @now or was_due { none } else { (from, until) }
 }
 
+fn Model.latest_dose(self, index: Int) -> Int {
+  @calls[..index].filter_map(call => call.came).max() else @agreed.last_time
+}
+
+// Whether that dose would take this visit's place, if it were planned for this time.
+fn Model.would_replace(self, index: Int, time: Int) -> Bool {
+  @latest_dose(index) > time or @latest_dose(index) + @agreed.shortest - time > 360
+}
+
+fn Model.is_replaced(self, index: Int) -> Bool {
+  @calls[index].came is none and @would_replace(index, @calls[index].time)
+}
+
+fn Model.counts_at(self, index: Int) -> Int {
+  if index < 0 { return @agreed.last_time }
+  @calls[index].came
+    else (if @is_replaced(index) { @latest_dose(index) } else { @calls[index].time })
+}
+
 // ## Finding times
 
 // Every bound in a history is on a quarter hour or a minute before one, and so is every best time.
@@ -87,15 +104,16 @@ fn Model.times_in(self, from: Int, until: Int) -> List<Int> {
   times
 }
 
-fn Model.choices_without_pick(self, call: Call) -> List<Int> {
-  if call.helper is not none or (@is_confirmed and call.time < @now) { return [call.counts_at()] }
-  @times_in(@at(call.half, 0), @end_of(call.half))
+fn Model.is_held(self, call: Call) -> Bool {
+  call.helper is not none or (@is_confirmed and call.time < @now)
 }
 
-fn Model.choices(self) -> List<List<Int>> {
-  @calls.map(call => match @picked_window(call) {
-    some((from, until)) => @times_in(from, until)
-    none => @choices_without_pick(call)
+// The times that each visit could be given. None says that it stays as it is.
+fn Model.choices(self) -> List<List<Int>?> {
+  List.filled_by(@calls.size, i => match @picked_window(@calls[i]) {
+    some((from, until)) => some(@times_in(from, until))
+    none if @is_held(@calls[i]) or @is_replaced(i) => none
+    none => some(@times_in(@at(@calls[i].half, 0), @end_of(@calls[i].half)))
   })
 }
 
@@ -105,10 +123,7 @@ fn Agreed.allows(self, gap: Int, excuse: Int? = none) -> Bool {
   broken <= gap < @shortest or @longest < gap <= broken
 }
 
-fn Model.gap_before(self, index: Int) -> Int {
-  @calls[index].counts_at()
-    - if index == 0 { @agreed.last_time } else { @calls[index - 1].counts_at() }
-}
+fn Model.gap_before(self, index: Int) -> Int { @counts_at(index) - @counts_at(index - 1) }
 
 // The broken gaps that don't block confirming, since neither end has a pick.
 fn Model.excuses(self) -> List<Int?> {
@@ -121,7 +136,8 @@ fn Model.excuses(self) -> List<Int?> {
 fn Model.first_stuck(self) -> Int? {
   var reached: List<Int> = [@agreed.last_time]
   excuses = @excuses()
-  for i, times in @choices() {
+  for i, choice in @choices() {
+    times = choice else [@counts_at(i)]
     reached =
       times.filter(time => reached.any(earlier => @agreed.allows(time - earlier, excuses[i])))
     if reached.is_empty() { return i }
@@ -131,7 +147,8 @@ fn Model.first_stuck(self) -> Int? {
 }
 
 // Of the choices that let the later visits be made, each gets the nearest to its wish.
-fn Model.set_times(edit self, take choices: List<List<Int>>, wishes: [Int?], excuses: [Int?]) {
+fn Model.set_times(edit self, open: [List<Int>?], wishes: [Int?], excuses: [Int?]) {
+  var choices = List.filled_by(open.size, i => open[i] else [@counts_at(i)])
   for i in reverse 1..choices.size {
     choices[i - 1] = choices[i - 1].filter(
       time => choices[i].any(later => @agreed.allows(later - time, excuses[i]))
@@ -144,7 +161,7 @@ fn Model.set_times(edit self, take choices: List<List<Int>>, wishes: [Int?], exc
     allowed = times.filter(time => @agreed.allows(time - previous, excuses[i]))
     previous = allowed.min_by(time => (not @agreed.allows(time - previous), (time - wish).abs()))
       else fail Refused {}
-    if @calls[i].came is none { @calls[i].time = previous }
+    if open[i] is not none { @calls[i].time = previous }
   }
 }
 
@@ -255,39 +272,51 @@ fn Model.revise(edit self, agreed: Agreed) {
       (half, time) => agreed.last_half < half <= agreed.final_half and time <= agreed.last_time
     )
   )
-  var calls = List<Call>(), choices = List<List<Int>>(), wishes = List<Int?>(), keeps_any = false
+  var calls = List<Call>()
   for half in agreed.last_half + 1..=agreed.final_half {
-    if @calls.first_where(it => it.half == half) is some(call) {
-      calls.push(call)
-      choices.push(@choices_without_pick(call))
-      wishes.push(if @is_confirmed { call.time } else { none })
-      keeps_any = true
-    } else {
-      refuse_if(@made.has(half))
-      calls.push(Call { half, time: 0 })
-      choices.push(@times_in(@at(half, 0), @end_of(half)))
-      wishes.push(none)
-    }
+    kept = @calls.first_where(it => it.half == half)
+    refuse_if(kept is none and @made.has(half))
+    calls.push(kept else Call { half, time: @end_of(half) })
   }
 
+  keeps_any = calls.any(call => @calls.any(it => it.half == call.half))
   next = Model { ..self, agreed, calls, is_confirmed: @is_confirmed and keeps_any }
-  excuses = List.filled_by(next.calls.size, i => {
-    was = @calls.find_where(it => it.half == next.calls[i].half) else {
-      previous = try next.calls.get(i - 1)
-      late_by = (try previous.came) - previous.time
-      return if late_by > 0 { agreed.shortest - late_by } else { agreed.longest - late_by }
-    }
-
-    if i > 0 and was == 0 { return none }
-    planned_gap = next.calls[i].time
-      - if i == 0 { agreed.last_time } else { next.calls[i - 1].time }
-    is_excused = not @agreed.allows(@gap_before(was))
-      or (@calls[was].came is not none and agreed.allows(planned_gap))
-    if is_excused { some(next.gap_before(i)) } else { none }
-  })
+  var choices = List<List<Int>?>(), wishes = List<Int?>(), excuses = List<Int?>()
+  for i, call in next.calls {
+    (is_kept, excuse) = (@calls.any(it => it.half == call.half), @excuse_in(next, i))
+    is_left_replaced = next.is_replaced(i) and excuse is not none and @now <= call.time
+    times =
+      @times_in(@at(call.half, 0), @end_of(call.half)).filter(it => not next.would_replace(i, it))
+    choices.push(if (is_kept and @is_held(call)) or is_left_replaced { none } else { some(times) })
+    wishes.push(if is_kept and @is_confirmed { call.time } else { none })
+    excuses.push(excuse)
+  }
 
   self = next
   @set_times(choices, wishes, excuses)
+}
+
+// The gap that an edit lets through before one of the visits that it leaves.
+fn Model.excuse_in(self, next: Model, i: Int) -> Int? {
+  (call, agreed) = (next.calls[i], next.agreed)
+  was = @calls.find_where(it => it.half == call.half) else {
+    previous = try next.calls.get(i - 1)
+    is_after_tick = next.calls[..i].any(it => it.came is not none)
+    if previous.came is none and not (is_after_tick and next.is_replaced(i - 1)) { return none }
+    if next.is_replaced(i) { return 0 }
+    late_by = next.counts_at(i - 1) - previous.time
+    return if late_by > 0 { agreed.shortest - late_by } else { agreed.longest - late_by }
+  }
+
+  if i > 0 and was == 0 { return none }
+  planned_gap = call.time - if i == 0 { agreed.last_time } else { next.calls[i - 1].time }
+  is_start_moved = i > 0
+    and not @agreed.allows(@gap_before(was - 1))
+    and next.counts_at(i - 1) != @counts_at(was - 1)
+  is_excused = not @agreed.allows(@gap_before(was))
+    or (call.came is not none and agreed.allows(planned_gap))
+    or (is_start_moved and (call.helper is none or call.came is not none))
+  if is_excused { some(next.gap_before(i)) } else { none }
 }
 
 // ## Comparing

@@ -56,11 +56,22 @@ pub spec fn Rota.fits(self, times: [Minute], now: Minute) -> Bool {
     @keeps_gap(times, i, is_beside_pick)
       and if visit.pick(now) is some((_, offer)) {
         offer.from <= time <= offer.until and now <= time
-      } else if visit.helper_id is not none or (@is_confirmed and visit.time < now) {
-        time == visit.counted_time()
       } else {
-        visit.hours.from <= time <= visit.hours.until and now <= time
+        @could_count_at(i, time, now)
       }
+  }
+}
+
+// A visit that isn't being given to anyone stays as it is if it has a helper, has passed or is
+// displaced. Any other may move within its half day, but not to where it would be displaced.
+spec fn Rota.could_count_at(self, index: Int, time: Minute, now: Minute) -> Bool {
+  visit = @visits[index]
+  if visit.helper_id is not none or (@is_confirmed and visit.time < now) or @is_displaced(index) {
+    time == @counted_time(index)
+  } else {
+    visit.hours.from <= time <= visit.hours.until
+      and now <= time
+      and @schedule().earliest_place(index) <= time
   }
 }
 
@@ -91,16 +102,26 @@ fn Rota.need(self, index: Int, now: Minute) -> Need {
   }
 
   follows_pick = index > 0 and @visits[index - 1].pick(now) is not none
-  if follows_pick { @need_without_pick(visit, now) } else { @need_as_it_stands(index, now) }
+  if follows_pick { @need_without_pick(index, now) } else { @need_as_it_stands(index, now) }
 }
 
 fn Rota.need_as_it_stands(self, index: Int, now: Minute) -> Need {
-  Need { ..@need_without_pick(@visits[index], now), excused_gap: @gap_before(index) }
+  Need { ..@need_without_pick(index, now), excused_gap: @gap_before(index) }
 }
 
-fn Rota.need_without_pick(self, visit: Visit, now: Minute) -> Need {
-  if @is_held(visit, now) { return Need { window: exactly(visit.counted_time()) } }
-  Need { window: still_ahead(visit.hours, now), wish: @wish(visit) }
+fn Rota.need_without_pick(self, index: Int, now: Minute) -> Need {
+  if @stays_put(index, now) { return Need { window: exactly(@counted_time(index)) } }
+  Need { window: @schedule().open_hours(index, now), wish: @wish(@visits[index]) }
+}
+
+// Moving a displaced visit would change what the next gap runs from, so only a pick does that.
+fn Rota.stays_put(self, index: Int, now: Minute) -> Bool {
+  @is_held(@visits[index], now) or @is_displaced(index)
+}
+
+// Where the planned time of a visit with no helper may move to.
+fn Schedule.open_hours(self, index: Int, now: Minute) -> Window {
+  still_ahead(@visits[index].hours, max(now, @earliest_place(index)))
 }
 
 // Once people have seen a visit's time, it moves as little as it can.
@@ -170,13 +191,11 @@ pub spec fn Rota.has_time_left(self, index: Int, now: Minute) -> Bool {
 
 spec fn Rota.fits_late(self, index: Int, times: [Minute], now: Minute) -> Bool {
   times.size <= @visits.size and every i, time in times {
-    visit = @visits[i]
-    is_held = i != index and (visit.helper_id is not none or (@is_confirmed and visit.time < now))
     @keeps_gap(times, i, i == index or i == index + 1)
-      and if is_held {
-        time == visit.counted_time()
+      and if i == index {
+        @visits[i].hours.from <= time <= @visits[i].hours.until and now <= time
       } else {
-        visit.hours.from <= time <= visit.hours.until and now <= time
+        @could_count_at(i, time, now)
       }
   }
 }
@@ -200,7 +219,7 @@ pub fn Rota.confirm(edit self, now: Minute) {
   claim if succeeds {
     every i, was in old @visits {
       @visits[i].is_confirmed_from(was, now)
-        and @visits[i].counted_time() == (old self).proposed_times(now)[i]
+        and @counted_time(i) == (old self).proposed_times(now)[i]
     }
   }
 
@@ -261,7 +280,7 @@ pub fn Rota.confirm(edit self, now: Minute) {
     fail calls.invalid("{stuck.slot.label()} can't work with these picks.")
   }
 
-  @visits = List.filled_by(times.size, i => @visits[i].confirmed_at(times[i], now))
+  @visits = List.filled_by(times.size, i => @confirmed_at(i, times[i], now))
   @is_confirmed = true
 }
 
@@ -281,23 +300,24 @@ spec fn Rota.moves_only_picks(self, times: [Minute], now: Minute) -> Bool {
     is_beside_pick = visit.pick(now) is not none or (i > 0 and @visits[i - 1].pick(now) is not none)
     (not is_beside_pick or @keeps_gap(times, i, true)) and match visit.pick(now) {
       some((_, offer)) => offer.from <= times[i] <= offer.until and now <= times[i]
-      none => times[i] == visit.counted_time()
+      none => times[i] == @counted_time(i)
     }
   }
 }
 
-fn Visit.confirmed_at(self, time: Minute, now: Minute) -> Visit {
-  proved require if @pick(now) is some((_, window)) {
+// `time` is what the search found. For a visit that stays put, that may be a real time, which
+// mustn't replace the planned one.
+fn Rota.confirmed_at(self, index: Int, time: Minute, now: Minute) -> Visit {
+  proved require if @visits[index].pick(now) is some((_, window)) {
     window.has(time)
   } else {
-    time == @counted_time() or (@helper_id is none and @hours.has(time))
+    @stays_put(index, now) or @visits[index].hours.has(time)
   }
 
-  helper_id = if @pick(now) is some((id, _)) { some(id) } else { copy @helper_id }
-  Visit { ..self, time: @planned_time_for(time), helper_id, picked_id: none }
-}
+  visit = @visits[index]
+  if visit.pick(now) is some((id, _)) {
+    return Visit { ..visit, time, helper_id: id, picked_id: none }
+  }
 
-// The search has a visit that was made at its real time, which mustn't replace the confirmed one.
-fn Visit.planned_time_for(self, found: Minute) -> Minute {
-  if @report is none { found } else { @time }
+  Visit { ..visit, time: if @stays_put(index, now) { visit.time } else { time }, picked_id: none }
 }

@@ -77,16 +77,6 @@ pub fn Rota.revise(edit self, terms: Terms, now: Minute) {
   }
 
   visits = @visits_under(terms, now)
-
-  // A gap to a visit that isn't made can only have been broken by a tick on the one before it.
-  prove every i in 1..visits.size {
-    terms.keeps_gap(visits, i) or visits[i].report is not none or visits[i - 1].report is not none
-  }
-
-  prove if visits.size > 0 and not terms.keeps_gap(visits, 0) and visits[0].report is none {
-    any tick in dropped_ticks { tick.slot.number() + 1 == visits[0].slot.number() }
-  }
-
   self = Rota {
     last_visit: terms.last_visit,
     limits: terms.limits,
@@ -106,80 +96,74 @@ fn Rota.visits_under(self, terms: Terms, now: Minute) -> List<Visit> {
     }
   }
 
-  claim if succeeds {
-    every i, visit in result {
-      is_added_after_tick = i > 0 and visit.is_blank() and result[i - 1].report is not none
-      terms.keeps_gap(result, i)
-        or visit.report is not none
-        or is_added_after_tick
-        or any j, was in @visits {
-          was.slot == visit.slot
-            and (j > 0 or i == 0)
-            and not (@limits.shortest <= @gap_before(j) <= @limits.longest)
-        }
-    }
-  }
-
-  needs = List.filled_by(terms.slots.size, i => {
-    (slot, hours) = terms.slots[i]
-    match @visits.find_where(visit => visit.slot == slot) {
-      some(index) => Need {
-        ..@need_without_pick(@visits[index], now),
-        excused_gap: @excused_gap(index, terms, i == 0),
-      }
-      none => {
-        previous = if i == 0 { none } else { @find(terms.slots[i - 1].0) }
-        Need {
-          window: still_ahead(hours, now),
-          excused_gap: previous?.gap_as_planned(terms.limits),
-        }
-      }
-    }
-  })
-
+  // A visit that's added starts at the end of its half day, where it's least likely to be
+  // displaced.
+  drafted =
+    terms.slots.map(((slot, hours)) => @find(slot) else Visit { slot, hours, time: hours.until })
+  draft = Schedule { last_visit: terms.last_visit, limits: terms.limits, visits: drafted }
+  needs = List.filled_by(drafted.size, i => @need_in(draft, i, now))
   times = Run { start: terms.last_visit, limits: terms.limits, needs }.find_times()
   if terms.slots.get(times.size) is some((stuck, _)) { fail calls.invalid(@why_not(stuck)) }
 
-  visits = List.filled_by(times.size, i => {
-    (slot, hours) = terms.slots[i]
-    match @find(slot) {
-      some(visit) => Visit { ..visit, time: visit.planned_time_for(times[i]) }
-      none => Visit { slot, hours, time: times[i] }
-    }
+  List.filled_by(times.size, i => {
+    time = if @stays_put_in(draft, i, now) { drafted[i].time } else { times[i] }
+    Visit { ..drafted[i], time }
   })
-
-  prove every i, (slot, _) in terms.slots { visits[i].slot == slot }
-  prove every i, visit in visits { visit.counted_time() == times[i] }
-  visits
 }
 
-spec fn Terms.keeps_gap(self, visits: [Visit], index: Int) -> Bool {
-  gap = visits[index].counted_time()
-    - if index == 0 { @last_visit } else { visits[index - 1].counted_time() }
-  @limits.shortest <= gap <= @limits.longest
-}
-
-// The gap that a visit would have before it under these terms, if only a real time is to blame for
-// its breaking them. `is_first` says that the visit would follow the owner's last one.
-fn Rota.excused_gap(self, index: Int, terms: Terms, is_first: Bool) -> Int? {
-  claim if result is not none and @visits[index].report is none {
-    (index > 0 or is_first) and not (@limits.shortest <= @gap_before(index) <= @limits.longest)
+fn Rota.need_in(self, draft: Schedule, index: Int, now: Minute) -> Need {
+  excused_gap = @excused_gap(draft, index)
+  if @stays_put_in(draft, index, now) {
+    return Need { window: exactly(draft.counted_time(index)), excused_gap }
   }
 
-  if index == 0 and not is_first { return none }  // The visit before it is new.
-
-  visit = @visits[index]
-  planned_gap = visit.time - if is_first { terms.last_visit } else { @visits[index - 1].time }
-  was_planned_well = visit.report is not none and terms.limits.allow(planned_gap)
-  if @limits.allow(@gap_before(index)) and not was_planned_well { return none }
-  visit.counted_time() - if is_first { terms.last_visit } else { @time_before(index) }
+  wish = if @find(draft.visits[index].slot) is some(kept) { @wish(kept) } else { none }
+  Need { window: draft.open_hours(index, now), wish, excused_gap }
 }
 
-// The furthest from the limits that a visit added after this one would be, if it were timed from
-// this one's confirmed time. Excusing that keeps a real time from stopping a trip getting longer.
-fn Visit.gap_as_planned(self, limits: Limits) -> Int? {
-  made = try @real_time()
-  @time - made + if @time < made { limits.shortest } else { limits.longest }
+// A visit that only the new terms would displace has to move, unless its gap is excused.
+fn Rota.stays_put_in(self, draft: Schedule, index: Int, now: Minute) -> Bool {
+  visit = draft.visits[index]
+  (@find(visit.slot) is not none and @is_held(visit, now))
+    or (draft.is_displaced(index) and now <= visit.time and @excused_gap(draft, index) is not none)
+}
+
+// The gap that a visit of the draft may have before it, if only a real time is to blame for its
+// breaking the new limits.
+fn Rota.excused_gap(self, draft: Schedule, index: Int) -> Int? {
+  visit = draft.visits[index]
+  was = @visits.find_where(it => it.slot == visit.slot) else return draft.gap_as_planned(index)
+  if was == 0 and index > 0 { return none }  // The visit before it is new.
+
+  planned_gap = visit.time
+    - if index == 0 { draft.last_visit } else { draft.visits[index - 1].time }
+  was_planned_well = visit.report is not none and draft.limits.allow(planned_gap)
+
+  // A new shortest gap can displace the visit before, or bring it back. That mustn't put anyone who
+  // is expected outside the limits, but any other gap may change with it.
+  has_new_start = index > 0
+    and not @limits.allow(@gap_before(was - 1))
+    and draft.is_displaced(index - 1) != @is_displaced(was - 1)
+  is_expected = visit.helper_id is not none and visit.report is none
+  if not @limits.allow(@gap_before(was))
+      or was_planned_well
+      or (has_new_start and not is_expected) {
+    draft.gap_before(index)
+  } else {
+    none
+  }
+}
+
+// The furthest from the limits that an added visit would be, if it were timed from the planned time
+// of the one before. Excusing that keeps a real time from stopping a trip getting longer.
+fn Schedule.gap_as_planned(self, index: Int) -> Int? {
+  if @visits[..index].all(visit => visit.report is none) { return none }
+  previous = @visits[index - 1]
+  if previous.report is none and not @is_displaced(index - 1) { return none }
+  if @is_displaced(index) { return @gap_before(index) }
+
+  early_by = previous.time - @time_before(index)
+  early_by + if early_by < 0 { @limits.shortest } else { @limits.longest }
 }
 
 fn Terms.includes(self, slot: Slot) -> Bool { @slots.any(((other, _)) => other == slot) }

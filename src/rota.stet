@@ -1,5 +1,6 @@
 // A trip's visits, with who has offered what and who is coming when. Only this module can change a
 // rota, and each of its functions is proved to keep the claims on these two types.
+part counting
 part offering
 part planning
 part reporting
@@ -53,18 +54,14 @@ pub type Rota {
   pub readonly is_confirmed: Bool = false,
   pub readonly dropped_ticks: List<DroppedTick> = [],
 }
-  // Every time is within the owner's limits from the visit before, unless one of the two has been
-  // made. The one before may have been dropped from the trip since.
-  // allow(slow-guard): The inner loop only runs for the first visit.
+  // Every gap is within the owner's limits, up to the first visit that has been made. That one may
+  // have been dropped from the trip since.
+  // allow(slow-guard): A trip has up to 120 visits.
   claim every i, visit in @visits {
     gap = visit.time - if i == 0 { @last_visit } else { @visits[i - 1].time }
-    follows_tick = if i == 0 {
-      any tick in @dropped_ticks { tick.slot.number() + 1 == visit.slot.number() }
-    } else {
-      @visits[i - 1].report is not none
-    }
-
-    @limits.shortest <= gap <= @limits.longest or visit.report is not none or follows_tick
+    @limits.shortest <= gap <= @limits.longest
+      or (any j in 0..=i { @visits[j].report is not none })
+      or any tick in @dropped_ticks { tick.slot.number() < visit.slot.number() }
   }
   // Each half day has one visit.
   claim every i, visit in @visits { visit.slot.number() == @visits[0].slot.number() + i }
@@ -102,7 +99,7 @@ pub fn Visit.is_over(self, now: Minute) -> Bool {
 // When it was really made. A tick that doesn't say counts at the confirmed time, or when it was
 // ticked if that's earlier.
 pub fn Visit.real_time(self) -> Minute? {
-  // The other claims rely on this and the next, so only their own would notice a mistake.
+  // The other claims rely on this, so only this one would notice a mistake in it.
   claim match @report {
     some(report) if report.came is not none => result == report.came
     some(report) => result == if report.at < @time { report.at } else { @time }
@@ -110,33 +107,6 @@ pub fn Visit.real_time(self) -> Minute? {
   }
 
   @report.map(report => report.came else min(@time, report.at))
-}
-
-// The time that the gaps on either side of it run from.
-pub fn Visit.counted_time(self) -> Minute {
-  claim if @report is none { result == @time } else { @real_time() == result }
-
-  @real_time() else @time
-}
-
-pub fn Rota.time_before(self, index: Int) -> Minute {
-  if index == 0 { @last_visit } else { @visits[index - 1].counted_time() }
-}
-
-pub fn Rota.gap_before(self, index: Int) -> Int {
-  @visits[index].counted_time() - @time_before(index)
-}
-
-// When the limits let a visit be, going by the one before it.
-pub fn Rota.due_hours(self, index: Int) -> Window { @limits.after(exactly(@time_before(index))) }
-
-// Whether a visit's time is at least the shortest gap after every earlier visit that was made,
-// including the owner's last.
-pub spec fn Rota.is_clear_of_doses(self, index: Int) -> Bool {
-  latest = @visits[index].time - @limits.shortest
-  @last_visit <= latest and every i in 0..index {
-    if @visits[i].real_time() is some(dose) { dose <= latest }
-  }
 }
 
 // What a helper has been promised, and whether they've come.

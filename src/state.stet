@@ -190,7 +190,7 @@ pub State is saved_state.Stored {
       trip_rules.keeps_windows_and_gaps,
     )
     checks.guard_rule(
-      "every confirmed time is inside its window, and the limits unless a tick is beside it",
+      "every confirmed time is inside its window, and the limits unless it follows a tick",
       all_fit,
     )
   }

@@ -4,16 +4,12 @@ import ./rota { DroppedTick, Rota, Visit }
 import ./spacing { Minute }
 import ./trip { Trip }
 
-// A real time may have broken a gap beside it.
+// A real time may have broken the gap before it, or any later one.
 pub fn keeps_windows_and_gaps(rota: Rota) -> Bool {
   for i, visit in rota.visits {
-    follows_tick = if i == 0 {
-      rota.dropped_ticks.any(tick => tick.slot.number() + 1 == visit.slot.number())
-    } else {
-      rota.visits[i - 1].report is not none
-    }
-
-    if not (is_within_limits(rota, i) or follows_tick or visit.report is not none) { return false }
+    follows_tick = rota.visits[..i + 1].any(it => it.report is not none)
+      or rota.dropped_ticks.any(tick => tick.slot.number() < visit.slot.number())
+    if not (follows_tick or is_within_limits(rota, i)) { return false }
     id = visit.helper_id else continue
     window = visit.offers.get(id) else return false
     if visit.time < window.from or visit.time > window.until { return false }
@@ -22,16 +18,19 @@ pub fn keeps_windows_and_gaps(rota: Rota) -> Bool {
   true
 }
 
-// Whether a visit's planned time is within the limits from the real time of the one before, or its
-// planned time if it has none.
+// Whether a visit's planned time is within the limits from the one before.
 fn is_within_limits(rota: Rota, index: Int) -> Bool {
-  previous = if index == 0 {
-    rota.last_visit
-  } else {
-    made_at(rota.visits[index - 1]) else rota.visits[index - 1].time
-  }
-
+  previous = if index == 0 { rota.last_visit } else { counts_at(rota, index - 1) }
   rota.limits.shortest <= rota.visits[index].time - previous <= rota.limits.longest
+}
+
+// A visit's real time, or else that of a dose that has taken its place, or else its planned time.
+fn counts_at(rota: Rota, index: Int) -> Minute {
+  var dose = rota.last_visit
+  for i in 0..=index { dose = max(dose, made_at(rota.visits[i]) else dose) }
+  visit = rota.visits[index]
+  is_replaced = visit.time < dose or visit.time + 6 * 60 < dose + rota.limits.shortest
+  if visit.report is not none or is_replaced { dose } else { visit.time }
 }
 
 fn made_at(visit: Visit) -> Minute? {
@@ -107,7 +106,7 @@ pub fn keeps_bookings(user_id: Str, before: Trip?, after: Trip, now: Minute) -> 
 }
 
 // Whether each confirmed time that's outside the limits, and is still to be kept, was already its
-// helper's. It must also have been outside them already, unless the real time before it is new.
+// helper's. It must also have been outside them already, unless a real time before it is new.
 pub fn keeps_limits(before: Trip?, after: Trip) -> Bool {
   // These are for the proofs of an edit, and of the changes that move no time.
   claim if before is some(it) and after.rota.breaks_no_more_gaps_than(it.rota) { result }
@@ -130,9 +129,7 @@ pub fn keeps_limits(before: Trip?, after: Trip) -> Bool {
     index = trip.rota.visits.find_where(it => it.slot == visit.slot) else return false
     was = trip.rota.visits[index]
     if (was.helper_id, was.time) != (visit.helper_id, visit.time) { return false }
-    follows_new_time = i > 0
-      and index > 0
-      and made_at(after.rota.visits[i - 1]) != made_at(trip.rota.visits[index - 1])
+    follows_new_time = after.rota.visits[..i].any(it => it.report != earlier(before, it)?.report)
     if is_within_limits(trip.rota, index) and not follows_new_time { return false }
   }
 

@@ -66,9 +66,16 @@ test "no real time stops the owner from confirming with no picks, or from wideni
     world = world.after(step) else continue
     if not world.trip.rota.is_confirmed { continue }
     saved = Details.of_trip(world.trip)
-    wider = Details { ..saved, shortest_gap: 10, longest_gap: 16 }
-    for details in [saved, wider] {
-      var edited = copy world.trip.rota
+    rota = copy world.trip.rota
+
+    // Bringing a visit back can put the next one outside the limits, which no edit may do.
+    would_bring_back = List.filled_by(rota.visits.size, i => i).any(i => {
+      rota.is_displaced(i) and rota.counted_time(i) + 4 * 60 <= rota.visits[i].time
+    })
+
+    shortest_gap = if would_bring_back { saved.shortest_gap } else { 10 }
+    for details in [saved, Details { ..saved, shortest_gap, longest_gap: 16 }] {
+      var edited = copy rota
       edited.revise(details.terms(world.trip.clock()), world.now)
     }
 
