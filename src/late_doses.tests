@@ -1,9 +1,12 @@
 // What happens when a dose is given so late that it takes the place of the next visit.
 import calls { Edit }
-import server/scenarios { wait }
+import test_tabs { css }
+import server/scenarios { checkpoint, wait }
 import ./cast { arrival, Cast }
 import ./examples { biscuit, clock_time, evening, march, morning }
+import ./home { badges_for }
 import ./main { play }
+import ./notices { letters_to }
 import ./trip_details { Details }
 import ./trips
 
@@ -118,5 +121,57 @@ test "a new shortest gap can't put a confirmed time outside the limits by what i
     wait(7h + 30m)
     cast.tick_off_on_time(cast.bo, evening(3))
     revise(cast, wider)
+  })
+}
+
+// ## Calling a visit off
+
+test "a helper whose visit a dose has replaced is called off, and is never overdue" with test_tabs {
+  play(() => {
+    cast = after_dose_at("07:30")
+    since = checkpoint()
+    cy = cast.cy.open_tab("/")
+    expect cy.texts(css(".next-visits .mark")) == ["Called off"]
+    cy.click("Biscuit")
+    expect cy.texts(css(".own-visits .mark")) == ["Called off"]
+      and cy.texts(css(".visit .mark")) == ["Called off"]
+    expect cy.texts(css(".gap span"))
+      == ["24 h 30 min later", "12 h 30 min later", "11 h 45 min later"]
+    cy.close()
+
+    wait(11h + 35m)  // It's now 19:05.
+    expect badges_for(cast.ann) == ["1 off schedule"] and badges_for(cast.cy) == ["1 off schedule"]
+    wait(55m)
+    cast.tick_off_on_time(cast.bo, evening(3))
+    expect badges_for(cast.ann) == ["All covered"] and badges_for(cast.cy) == ["All covered"]
+    for name in ["ann", "cy"] {
+      expect letters_to(name, since).all(it => not it.subject.contains("overdue"))
+    }
+
+    expect cast.bookings() == ["Bo 19:30", "Cy 08:30", "Bo 20:00", "Cy 07:45"]
+  })
+}
+
+test "a final visit that's called off leaves the next dose to the owner, and the trip ends at noon"
+    with test_tabs {
+  play(() => {
+    cast = Cast.confirmed()
+    wait(69h)  // It's now 06:00 on Thursday.
+    cast.tick_off(cast.bo, evening(3), arrival(4, "06:00"))
+    since = checkpoint()
+    ann = cast.ann.open_tab(cast.path())
+    expect ann.texts(css(".visit .mark")) == ["Called off"]
+    expect ann.is_visible("Ann's first visit back is due Thu, Mar 4, 5:00–7:00 PM")
+    ann.close()
+
+    wait(6h)
+    expect badges_for(cast.ann) == ["1 off schedule"]
+    wait(1m)
+    expect badges_for(cast.ann) == ["Over"] and badges_for(cast.cy) == ["Over"]
+    expect cast.board(cast.ann).warnings.is_empty()
+    wait(6h)
+    for name in ["ann", "cy"] {
+      expect letters_to(name, since).all(it => not it.subject.contains("overdue"))
+    }
   })
 }
