@@ -91,6 +91,12 @@ pub fn of_visit(rota: Rota, index: Int, now: Minute) -> Status {
     rota.limits.shortest <= rota.gap_before(index) <= rota.limits.longest
   }
 
+  // Whoever is asked to come, or chased, is giving the dose that the next gap runs from. Otherwise
+  // the next person would be sent for the same one.
+  claim if result is :covered | :off_schedule | :overdue {
+    rota.time_before(index + 1) == shown.time
+  }
+
   visit = rota.visits[index]
   if visit.report is not none { return :done }
   if visit.helper_id is not none {

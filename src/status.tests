@@ -330,3 +330,23 @@ test "a tick from before real times counts at its confirmed time, or when it was
   saved = rota.with_first_report(world.trip.rota, rota.Report { at: due + minutes_late, note: "" })
   expect saved.visits[0].real_time() == due + counted and mark(saved, 1, due + 240) is none
 }
+
+// The ticket lets a visit be up to six hours too soon, so the next may be due that much closer.
+test "whatever happens to a trip, nobody is asked to come for the same dose as the next person" (
+  history: History,
+) {
+  var world = World(history.season)
+  for step in history.steps() {
+    world = world.after(step) else continue
+    rota = world.trip.rota
+    for i, visit in rota.visits {
+      if of_visit(rota, i, world.now) is not :covered | :off_schedule | :overdue { continue }
+      next_due = rota.due_hours(i + 1).from  // After the final visit, it's the owner's.
+      expect next_due - visit.time >= rota.limits.shortest
+      for earlier in rota.visits[..i] {
+        dose = earlier.real_time() else continue
+        expect next_due - (dose + rota.limits.shortest) >= rota.limits.shortest - 6 * 60
+      }
+    }
+  }
+}
