@@ -22,6 +22,8 @@
 13. Only a real time can put a confirmed time outside the limits, and a coming visit that's outside them is always warned of.
 14. Only its helper ticks off a visit, and only they or the owner correct its real time. Neither changes anyone's confirmed time.
 15. Nobody is given a time that's under the shortest gap after any earlier visit that was made, and a coming time that's under it is always marked.
+16. While a visit is called off, no screen or email asks its helper to come to it, or calls it overdue.
+17. Calling a visit off changes nobody's confirmed time.
 
 ## Who may see and do what
 | Who | Sees | Does |
@@ -46,17 +48,19 @@ Nobody is in charge of the site, and no account can see other people's trips.
 - Friends aren't shown picks or proposed times, though the hours that "would fit" take picks into account.
 - An uncovered visit's planned time may shift when another change is confirmed. If a real time has put it outside the limits, it then moves back inside them if it can, and never further out. A displaced one stays where it is, unless someone is picked for it.
 - A visit is over once it's ticked off or its half day has ended. Nobody can then offer, withdraw or be picked for it.
-- A helper can tick off a visit from an hour before its confirmed time, once, and gives its real time: the date and time that they came. That's filled in with now, and is blank once the visit is overdue.
+- A helper can tick off a visit from an hour before its confirmed time, once, and gives its real time: the date and time that they came. That's filled in with now, and is blank once the visit is overdue, or if it's called off, from 30 minutes after its confirmed time.
 - A real time can't be in the future, or over six hours before the confirmed time. It has to be after the owner's last visit and every earlier visit that was made, and before every later one, so no two share a minute. A correction follows the same rules.
 - A tick from before real times were asked for counts at its confirmed time, or when it was ticked if that's earlier.
 - A visit that was made counts at its real time in the gaps that are shown, proposed times, "would fit", "missed" and the owner's first visit back. Any other counts at its planned time, so a missed visit moves nothing, unless it's displaced.
 - A visit that isn't made is *displaced* by the latest real time before it, which may be the owner's last visit, if that dose was after its planned time, or the shortest gap from the dose ends over six hours after it. It then counts at that dose's time, with or without a helper, and no gap is shown before it.
 - A visit's due hours run from the shortest to the longest gap after the visit before. A confirmed time outside them is marked "Too soon" or "Too late", with those hours, wherever it's given. That lasts until it fits, is ticked off or is overdue, even past the end of its half day. The warning says to ask the vet if nothing fits.
+- A displaced visit that has a helper is marked "Called off" wherever its time is given, with no due hours, and is never overdue. Its helper is told not to come, and which dose has taken its place. The owner is told to ask the vet. One with no helper is uncovered or missed like any other.
+- A helper who is called off can still tick off, and the visit then counts at its own real time. A correction, an edit or a confirmed pick can also bring it back. Their first screen lists it for as long as it isn't over or the trip warns of it.
 - A gap that a real time has broken never blocks an edit, or confirming other visits. A pick for the visit at either end of it has to mend it.
 - A visit falls due at its planned time, or at the start of its due hours if that's later. It's overdue, and flagged as not ticked off, once 30 more minutes have passed.
 - Before the owner gives someone a visit whose time has passed, they're told to check that nobody has been.
 - An uncovered visit is missed once it has fallen due and no time that's left would keep to the limits around the confirmed times. Picks make no difference to that.
-- A trip's screen warns of each visit that's uncovered or off schedule, and of each that's missed or flagged until a later one is ticked off. A confirmed trip's card counts the same visits, as "1 missed", "1 not ticked off", "1 off schedule" and "1 uncovered". It says "Over" once every visit is over and none is off schedule.
+- A trip's screen warns of each visit that's uncovered or off schedule, and of each that's missed or flagged until a later one is ticked off. It warns of one that's called off until a later one is ticked off or every visit is over, and always while its time is ahead. A confirmed trip's card counts the same visits, as "1 missed", "1 not ticked off", "1 off schedule" and "1 uncovered", and one that's called off is off schedule. It says "Over" once every visit is over and none is too soon or too late.
 - A helper sees the entry instructions until 24 hours after their last confirmed visit, or until they have none or leave the trip. Joining again doesn't bring them back.
 - Editing a trip is refused if it would put a gap outside the new limits, unless a real time had already broken that gap. A gap that ends at a visit that was made is also let through if its two planned times would fit, and so is one to an added visit if it would fit the confirmed time before it. If the edit displaces a visit or brings it back, the next gap is let through too, unless it ends at a confirmed visit with no tick. Added visits have nobody, and dropped ones lose their offers and notes. One that was ticked off and then dropped can't be added again.
 - The owner's last visit can't be moved to before a ticked-off visit that the trip now follows. That goes by its real time. Nor can it be moved to or past the real time of a visit that's still in the trip. Within these rules, its time is taken on the owner's word.

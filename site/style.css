@@ -30,5 +30,6 @@ fieldset[name=code] { display: contents }
 /* The card at the top of a trip, which says what to do next. */
 .panel { border-color: color-mix(in oklab, var(--primary) 45%, var(--border)) }
 
-/* "Too soon" or "Too late", with the hours when the visit is due. */
+/* "Called off", or "Too soon" or "Too late" with the hours when the visit is due. */
 .mark { display: flex; flex-wrap: wrap; gap: .125rem .375rem; align-items: center; font-size: .875rem }
+.stay-away { font-size: .875rem }

@@ -35,7 +35,7 @@ pub data Row {
   is_over: Bool,
   helper: Text?,
   time: WallTime?,      // The confirmed time, or the one that an uncovered visit was to have.
-  mark: ShownMark?,     // Why that time is off schedule, if it is.
+  mark: ShownMark?,     // Why that time is off schedule or called off, if it is.
   proposed: WallTime?,  // The time that the owner's pick would get.
   gap: Int?,            // Minutes since the visit before, if both show a time.
   room: WallWindow?,    // The times that would fit in with the other visits.
@@ -125,14 +125,14 @@ fn Viewing.row(self, index: Int) -> Row {
     is_over: visit.is_over(@now),
     helper: visit.helper_id.map(id => account.name_of(@db, id)),
     time: if @rota.is_confirmed { @clock.wall_time(visit.time) } else { none },
-    mark: status.mark(@rota, index, @now).map(it => it.shown(@clock)),
+    mark: status.shown_mark(@rota, index, @clock, @now),
     proposed: @proposed_time(index).map(time => @clock.wall_time(time)),
     gap: @gap_before(index),
     room: room.map(window => @clock.wall_window(window)),
     offers: @offers(visit, room),
     own_offer: own_offer(@user, visit, @clock),
     may_tick_off,
-    likely_arrival: if may_tick_off and standing is not :overdue {
+    likely_arrival: if may_tick_off and @now <= status.end_of_grace(@rota, index) {
       @clock.wall_time(@now)
     } else {
       none

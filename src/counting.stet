@@ -53,6 +53,7 @@ fn Rota.schedule(self) -> Schedule {
   Schedule { last_visit: @last_visit, limits: @limits, visits: @visits }
 }
 
+pub fn Rota.dose_before(self, index: Int) -> Minute { @schedule().dose_before(index) }
 pub fn Rota.is_displaced(self, index: Int) -> Bool { @schedule().is_displaced(index) }
 pub fn Rota.counted_time(self, index: Int) -> Minute { @schedule().counted_time(index) }
 pub fn Rota.time_before(self, index: Int) -> Minute { @schedule().time_before(index) }

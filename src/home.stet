@@ -62,24 +62,27 @@ fn standing(rota: Rota, now: Minute) -> Standing {
   warnings = status.warnings(rota, now)
   if warnings.is_empty() { return :covered }
   :needs_attention(
-    warnings.missed.size, warnings.overdue.size, warnings.off_schedule.size,
+    warnings.missed.size,
+    warnings.overdue.size,
+    warnings.off_schedule.size + warnings.called_off.size,
     warnings.uncovered.size,
   )
 }
 
 pub data NextVisit { trip_id: Text, cat: Text, owner: Text, time: WallTime, mark: ShownMark? }
 
-// The user's own confirmed visits that are still to come, soonest first.
+// The user's own confirmed visits that are still to come or have just been called off, soonest
+// first.
 export query visits(user: User, db: State, now: Now) -> List<NextVisit> {
   var found = List<(Minute, NextVisit)>()
   for (trip_id, trip) in db.trips_of(user) {
     (owner, clock) = (account.name_of(db, trip.owner_id), trip.clock())
     for i, visit in trip.rota.visits {
-      if visit.helper_id != user.id or not status.is_to_come(trip.rota, i, minute_of(now)) {
+      if visit.helper_id != user.id or not status.is_current(trip.rota, i, minute_of(now)) {
         continue
       }
 
-      mark = status.mark(trip.rota, i, minute_of(now)).map(it => it.shown(clock))
+      mark = status.shown_mark(trip.rota, i, clock, minute_of(now))
       time = clock.wall_time(visit.time)
       found.push((visit.time, NextVisit { trip_id, cat: trip.cat, owner, time, mark }))
     }

@@ -119,7 +119,9 @@ test "a card counts each visit that needs attention once, and a lapse until a la
     recent = statuses[(statuses.find_last_where(it => it is :done) else 0)..]
     expect missed == recent.count(it => it is :missed)
     expect overdue == recent.count(it => it is :overdue)
-    expect off_schedule == statuses.count(it => it is :off_schedule)
+    is_under_way = rota.visits.any(visit => not visit.is_over(now))
+    called_off = if is_under_way { recent.count(it => it is :called_off) } else { 0 }
+    expect off_schedule == statuses.count(it => it is :off_schedule) + called_off
     expect uncovered == statuses.count(it => it is :uncovered)
   }
 }

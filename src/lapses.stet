@@ -93,6 +93,6 @@ fn next_look(rota: Rota, index: Int, now: Minute) -> Minute? {
   match status.of_visit(rota, index, now) {
     :covered | :off_schedule => status.end_of_grace(rota, index) + 1
     :uncovered => max(status.falls_due(rota, index), now) + 1
-    :open | :overdue | :done | :missed => none
+    :open | :called_off | :overdue | :done | :missed => none
   }
 }

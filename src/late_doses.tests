@@ -22,6 +22,10 @@ test "nobody is confirmed too soon after a dose that was given after the next vi
     cast.tick_off(cast.bo, evening(2), arrival(3, "09:30"))
     row = cast.row(cast.bo, evening(3))
     expect row.status == :off_schedule and row.gap == 10 * 60 + 30
+    expect row.mark is some(:due(:too_soon, hours))
+      and (hours.from.time, hours.until.time) == (clock_time("20:30"), clock_time("22:30"))
+    expect cast.row(cast.ann, morning(3)).status
+      == if has_cy_withdrawn { :uncovered } else { :called_off }
 
     cast.offer(di, evening(3), "19:00-20:00")
     cast.pick("Di", evening(3))
@@ -126,20 +130,28 @@ test "a new shortest gap can't put a confirmed time outside the limits by what i
 
 // ## Calling a visit off
 
+const stay_away = "Please don't come. The dose at 7:30 AM has taken its place."
+
 test "a helper whose visit a dose has replaced is called off, and is never overdue" with test_tabs {
   play(() => {
     cast = after_dose_at("07:30")
     since = checkpoint()
     cy = cast.cy.open_tab("/")
     expect cy.texts(css(".next-visits .mark")) == ["Called off"]
+    expect cy.texts(css(".stay-away")) == [stay_away]
+    expect cy.texts(css(".next-visits a")) == ["See the trip", "How to get in"]
     cy.click("Biscuit")
+    expect cy.texts(css(".stay-away")) == [stay_away]
     expect cy.texts(css(".own-visits .mark")) == ["Called off"]
       and cy.texts(css(".visit .mark")) == ["Called off"]
     expect cy.texts(css(".gap span"))
       == ["24 h 30 min later", "12 h 30 min later", "11 h 45 min later"]
+    cy.click("Withdraw from Wednesday morning, March 3")
+    expect cy.screen().contains("You were to come at 8:30 AM (Called off).")
     cy.close()
 
     wait(11h + 35m)  // It's now 19:05.
+    expect cast.cy.send(Server.home.visits())[0].mark is some(:called_off(_))
     expect badges_for(cast.ann) == ["1 off schedule"] and badges_for(cast.cy) == ["1 off schedule"]
     wait(55m)
     cast.tick_off_on_time(cast.bo, evening(3))
@@ -161,6 +173,10 @@ test "a final visit that's called off leaves the next dose to the owner, and the
     since = checkpoint()
     ann = cast.ann.open_tab(cast.path())
     expect ann.texts(css(".visit .mark")) == ["Called off"]
+    expect ann.texts(css(".called-off li"))
+      == ["Thursday morning, March 4. The dose at 6:00 AM has taken its place."]
+    expect ann.has_text(css(".called-off"), "Ask the vet")
+    expect ann.texts(css(".plan h2")) == ["A dose was very late"]
     expect ann.is_visible("Ann's first visit back is due Thu, Mar 4, 5:00–7:00 PM")
     ann.close()
 
@@ -172,6 +188,81 @@ test "a final visit that's called off leaves the next dose to the owner, and the
     wait(6h)
     for name in ["ann", "cy"] {
       expect letters_to(name, since).all(it => not it.subject.contains("overdue"))
+    }
+  })
+}
+
+test "a helper who came anyway can tick off, and the next gap then runs from their time"
+    with test_tabs {
+  play(() => {
+    cast = after_dose_at("07:30")
+    wait(1h)
+    cy = cast.cy.open_tab(cast.path())
+    cy.click("Tick off Wednesday morning, March 3")
+    cy.click("Mark as done")
+    expect cy.texts(css(".gap span"))[1..3] == ["1 h later", "11 h 30 min later"]
+    expect cy.count(css(".mark")) == 0 and badges_for(cast.ann) == ["All covered"]
+  })
+}
+
+// A time that was filled in hours later would be taken for a second dose.
+test "a helper who is called off has no time filled in from 30 minutes after their own" {
+  play(() => {
+    cast = after_dose_at("07:30")
+    wait(1h + 30m)
+    expect cast.row(cast.cy, morning(3)).likely_arrival is not none
+    wait(1m)
+    row = cast.row(cast.cy, morning(3))
+    expect row.may_tick_off and row.likely_arrival is none
+  })
+}
+
+test "a displaced visit with no helper is uncovered until it falls due, and is then missed" {
+  play(() => {
+    cast = after_dose_at("07:30")
+    cast.withdraw(cast.cy, morning(3))
+    wait(11h)  // It's now 18:30.
+    row = cast.row(cast.ann, morning(3))
+    expect row.status == :uncovered and row.mark is none
+    wait(1m)
+    expect cast.row(cast.ann, morning(3)).status == :missed
+  })
+}
+
+test "a visit stays called off when the dose is entered as the owner's last visit" {
+  play(() => {
+    early = Details {
+      ..biscuit(),
+      last_visit_time: clock_time("04:00"),
+      final_date: march(3),
+      final_part: :evening,
+    }
+
+    cast = Cast.of_trip(early, "UTC")
+    cast.offer_and_pick("Bo", evening(2), "16:00-16:00")
+    cast.offer_and_pick("Cy", morning(3), "04:00-04:00")
+    cast.offer_and_pick("Bo", evening(3), "16:00-16:00")
+    cast.confirm()
+    wait(39h)  // It's now midnight.
+    cast.tick_off(cast.bo, evening(2), arrival(2, "23:59"))
+    revise(cast, Details { ..early, last_visit_time: clock_time("23:59") })
+    expect cast.row(cast.cy, morning(3)).status == :called_off
+    expect gaps(cast) == [none, some(16 * 60 + 1)]
+  })
+}
+
+test "a visit that's called off fits on a phone" with test_tabs {
+  set_time_limit(3m)
+  play(() => {
+    cast = after_dose_at("07:30")
+    for (person, path) in [
+      (copy cast.ann, cast.path()),
+      (copy cast.cy, cast.path()),
+      (copy cast.cy, Text("/")),
+    ] {
+      tab = person.open_tab(path)
+      tab.resize(390, 800)
+      expect tab.count(css(".mark")) > 0 and not tab.overflows_horizontally(css("html"))
     }
   })
 }

@@ -2,7 +2,7 @@
 // since an email can't be taken back when its reader withdraws or the dose changes.
 import time
 import ../share/slots { day_label, Slot }
-import ./home_clock { WallTime }
+import ./home_clock { WallTime, WallWindow }
 import ./lapses { Lapse }
 import ./news { News }
 import ./spacing { Minute }
@@ -120,7 +120,7 @@ fn time_list(heading: Str, trip: Trip, indexes: [Int], news: News, now: Minute) 
   lines = indexes.map(i => {
     visit = trip.rota.visits[i]
     changed = if news.has_moved(visit) { " (changed)" } else { "" }
-    mark = status.mark(trip.rota, i, now).map(it => mark_text(it.shown(clock), visit.slot)) else ""
+    mark = status.shown_mark(trip.rota, i, clock, now).map(it => mark_text(it, visit.slot)) else ""
     "- {visit.slot.label()}, at {time_text(clock.wall_time(visit.time))}{changed}{mark}\n"
   })
 
@@ -130,9 +130,13 @@ fn time_list(heading: Str, trip: Trip, indexes: [Int], news: News, now: Minute) 
 // Such as " (Too soon, due from 9:00 AM to 11:00 AM)". It has the day too, if that isn't the
 // visit's.
 fn mark_text(mark: ShownMark, slot: Slot) -> Text {
-  (from, until) = (mark.due.from, mark.due.until)
-  day = if from.date == slot.date { "" } else { "on {day_label(from.date)} " }
-  " ({mark.miss.label}, due {day}from {time_text(from)} to {time_text(until)})"
+  match mark {
+    :due(miss, WallWindow { from, until }) => {
+      day = if from.date == slot.date { "" } else { "on {day_label(from.date)} " }
+      " ({miss.label}, due {day}from {time_text(from)} to {time_text(until)})"
+    }
+    :called_off(dose) => " (Called off, since the dose at {time_text(dose)} on {day_label(dose.date)} has taken its place)"
+  }
 }
 
 fn own_times(trip: Trip, own: [Int], news: News, now: Minute) -> Text {

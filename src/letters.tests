@@ -1,6 +1,5 @@
 import ./examples { clock_time, evening, march }
 import ./histories { History, Step, World }
-import ./home_clock { WallWindow }
 
 test "midnight and noon are both 12" {
   times = ["00:05", "12:00", "23:59"].map(it => WallTime { date: march(2), time: clock_time(it) })
@@ -56,6 +55,6 @@ test "due hours that are on another day say which" {
     WallTime { date: march(4), time: clock_time("01:00") },
     WallTime { date: march(4), time: clock_time("03:00") },
   )
-  mark = ShownMark { miss: :too_soon, due: WallWindow { from, until } }
+  mark = ShownMark.due(:too_soon, WallWindow { from, until })
   expect mark_text(mark, evening(3)) == " (Too soon, due on March 4 from 1:00 AM to 3:00 AM)"
 }

@@ -1,6 +1,6 @@
 // How a visit stands, in the words that the screens use.
 import ../share/slots { Slot }
-import ./home_clock { HomeClock, WallWindow }
+import ./home_clock { HomeClock, WallTime, WallWindow }
 import ./rota { Rota }
 import ./spacing { Minute, Window }
 
@@ -8,6 +8,7 @@ pub type Status =
   | open  // The plan hasn't been confirmed yet.
   | covered
   | off_schedule  // A real time has put its confirmed time outside the limits.
+  | called_off    // A late dose has taken its place, so its helper mustn't come.
   | overdue       // Its helper hasn't ticked it off, and should have by now.
   | done
   | uncovered  // The plan has been confirmed, and nobody is coming.
@@ -20,9 +21,10 @@ pub fn falls_due(rota: Rota, index: Int) -> Minute {
 
 const minutes_until_overdue = 30
 
-// The last minute at which its helper isn't called overdue.
+// The last minute at which its helper could be on time. One who is called off has no due hours.
 pub fn end_of_grace(rota: Rota, index: Int) -> Minute {
-  falls_due(rota, index) + minutes_until_overdue
+  due = if is_called_off(rota, index) { rota.visits[index].time } else { falls_due(rota, index) }
+  due + minutes_until_overdue
 }
 
 pub table Miss | label: Str {
@@ -30,21 +32,35 @@ pub table Miss | label: Str {
   too_late     | "Too late"
 }
 
-// What's said wherever the time of a visit that's off schedule is given.
-pub data Mark { miss: Miss, due: Window }
+// What's said wherever the time of a visit that's off schedule or called off is given.
+pub type Mark = due(miss: Miss, hours: Window) | called_off
+
+pub fn is_called_off(rota: Rota, index: Int) -> Bool {
+  // The other claims rely on this, so only this one would notice a mistake in it.
+  spec shown = rota.visits[index]
+  spec dose = rota.dose_before(index)
+  claim result
+    == (shown.helper_id is not none
+      and shown.report is none
+      and (dose > shown.time or dose + rota.limits.shortest > shown.time + 6 * 60))
+
+  rota.visits[index].helper_id is not none and rota.is_displaced(index)
+}
 
 pub fn mark(rota: Rota, index: Int, now: Minute) -> Mark? {
   spec shown = rota.visits[index]
   spec earliest = rota.time_before(index) + rota.limits.shortest
   spec latest = rota.time_before(index) + rota.limits.longest
-  claim (result is not none)
+  claim (result is some(:called_off)) == is_called_off(rota, index)
+  claim (result is some(:due(_, _)))
     == (shown.helper_id is not none
       and shown.report is none
+      and not is_called_off(rota, index)
       and not (earliest <= shown.time <= latest)
       and now <= max(shown.time, earliest) + 30)
-  claim if result is some(found) {
-    (found.due.from, found.due.until) == (earliest, latest)
-      and (found.miss is :too_soon) == (shown.time < earliest)
+  claim if result is some(:due(miss, hours)) {
+    (hours.from, hours.until) == (earliest, latest)
+      and (miss is :too_soon) == (shown.time < earliest)
   }
 
   // A coming time that's too soon after any dose is marked, whatever visits lie between.
@@ -54,21 +70,38 @@ pub fn mark(rota: Rota, index: Int, now: Minute) -> Mark? {
 
   (visit, due) = (rota.visits[index], rota.due_hours(index))
   if visit.helper_id is none or visit.report is not none { return none }
+  if is_called_off(rota, index) { return :called_off }
   if due.has(visit.time) or end_of_grace(rota, index) < now { return none }
-  Mark { miss: if visit.time < due.from { :too_soon } else { :too_late }, due }
+  :due(if visit.time < due.from { :too_soon } else { :too_late }, due)
 }
 
-pub data ShownMark { miss: Miss, due: WallWindow }
+// `dose` is the real time that has taken the visit's place.
+pub type ShownMark = due(miss: Miss, hours: WallWindow) | called_off(dose: WallTime)
 
-pub fn Mark.shown(self, clock: HomeClock) -> ShownMark {
-  ShownMark { miss: @miss, due: clock.wall_window(@due) }
+pub fn shown_mark(rota: Rota, index: Int, clock: HomeClock, now: Minute) -> ShownMark? {
+  match try mark(rota, index, now) {
+    :due(miss, hours) => :due(miss, clock.wall_window(hours))
+    :called_off => :called_off(clock.wall_time(rota.dose_before(index)))
+  }
 }
 
 // A visit that's too soon may be due after its half day has ended.
 pub fn is_to_come(rota: Rota, index: Int, now: Minute) -> Bool {
   claim result or rota.visits[index].is_over(now)
 
-  not rota.visits[index].is_over(now) or mark(rota, index, now) is not none
+  not rota.visits[index].is_over(now) or mark(rota, index, now) is some(:due(_, _))
+}
+
+// Whether its helper has to be reminded of it. One who has been called off might still come late.
+pub fn is_current(rota: Rota, index: Int, now: Minute) -> Bool {
+  is_to_come(rota, index, now) or (is_called_off(rota, index) and is_recent(rota, index, now))
+}
+
+// Whether a visit that's called off is still worth a warning.
+fn is_recent(rota: Rota, index: Int, now: Minute) -> Bool {
+  now <= rota.visits[index].time
+    or (rota.visits[index + 1..].all(later => later.report is none)
+      and rota.visits.any(visit => not visit.is_over(now)))
 }
 
 pub fn of_visit(rota: Rota, index: Int, now: Minute) -> Status {
@@ -78,8 +111,12 @@ pub fn of_visit(rota: Rota, index: Int, now: Minute) -> Status {
 
   // Lateness counts from its planned time, and never from before the shortest gap has passed.
   spec due = max(shown.time, rota.time_before(index) + rota.limits.shortest)
+  claim (result is :called_off) == is_called_off(rota, index)
   claim (result is :overdue)
-    == (shown.helper_id is not none and shown.report is none and due + 30 < now)
+    == (shown.helper_id is not none
+      and shown.report is none
+      and result is not :called_off
+      and due + 30 < now)
 
   // Nobody is told to give up on a visit that can still be made, or asked to make one that can't.
   claim if result is :uncovered | :missed {
@@ -99,6 +136,7 @@ pub fn of_visit(rota: Rota, index: Int, now: Minute) -> Status {
 
   visit = rota.visits[index]
   if visit.report is not none { return :done }
+  if is_called_off(rota, index) { return :called_off }
   if visit.helper_id is not none {
     if end_of_grace(rota, index) < now { return :overdue }
     return if mark(rota, index, now) is none { :covered } else { :off_schedule }
@@ -115,9 +153,12 @@ pub fn of_visit(rota: Rota, index: Int, now: Minute) -> Status {
 // Whether people have to be warned of this visit. Once a later one has been made, a lapse is only
 // history.
 pub spec fn needs_attention(rota: Rota, index: Int, now: Minute) -> Bool {
+  is_latest = every i, later in rota.visits { i <= index or later.report is none }
   match of_visit(rota, index, now) {
     :uncovered | :off_schedule => true
-    :missed | :overdue => every i, later in rota.visits { i <= index or later.report is none }
+    :missed | :overdue => is_latest
+    :called_off => now <= rota.visits[index].time
+      or (is_latest and any visit in rota.visits { not visit.is_over(now) })
     :open | :covered | :done => false
   }
 }
@@ -127,11 +168,16 @@ pub data Warnings {
   missed: List<Slot>,
   overdue: List<Slot>,
   off_schedule: List<Slot>,
+  called_off: List<Slot>,
   uncovered: List<Slot>,
 }
 
 pub fn Warnings.is_empty(self) -> Bool {
-  @missed.is_empty() and @overdue.is_empty() and @off_schedule.is_empty() and @uncovered.is_empty()
+  @missed.is_empty()
+    and @overdue.is_empty()
+    and @off_schedule.is_empty()
+    and @called_off.is_empty()
+    and @uncovered.is_empty()
 }
 
 pub fn warnings(rota: Rota, now: Minute) -> Warnings {
@@ -142,15 +188,17 @@ pub fn warnings(rota: Rota, now: Minute) -> Warnings {
     if visit.helper_id is not none and visit.report is none and now <= visit.time {
       rota.limits.shortest <= rota.gap_before(i) <= rota.limits.longest
         or result.off_schedule.has(visit.slot)
+        or result.called_off.has(visit.slot)
     }
   }
 
   latest_made = rota.visits.find_last_where(visit => visit.report is not none) else -1
-  var found = Warnings { missed: [], overdue: [], off_schedule: [], uncovered: [] }
+  var found = Warnings { missed: [], overdue: [], off_schedule: [], called_off: [], uncovered: [] }
   for i, visit in rota.visits {
     match of_visit(rota, i, now) {
       :uncovered => found.uncovered.push(visit.slot)
       :off_schedule => found.off_schedule.push(visit.slot)
+      :called_off if is_recent(rota, i, now) => found.called_off.push(visit.slot)
       :missed if latest_made < i => found.missed.push(visit.slot)
       :overdue if latest_made < i => found.overdue.push(visit.slot)
       else => {}

@@ -1,11 +1,12 @@
 // Links to the visits that need attention.
 import ../../share/slots { Slot }
 import ../../src/board { Board }
-import ./wording { mark_aside }
+import ./wording { called_off_text, mark_aside }
 
 pub view Alerts(trip: Board) {
   live warnings = trip.warnings
 
+  if not @warnings.called_off.is_empty() { <CalledOffAlert trip={trip}/> }
   if not @warnings.off_schedule.is_empty() { <OffScheduleAlert trip={trip}/> }
   <Alert
     class="danger uncovered"
@@ -18,6 +19,24 @@ pub view Alerts(trip: Board) {
     slots={@warnings.missed}
   />
   <Alert class="warning overdue" title="Not ticked off yet" slots={@warnings.overdue}/>
+}
+
+view CalledOffAlert(trip: Board) {
+  <div class="alert danger called-off">
+    <div>
+      <strong>"Called off"</strong>
+      <ul>
+        for row in trip.rows if trip.warnings.called_off.has(row.slot) {
+          some(:called_off(dose)) = row.mark else continue
+          <li>
+            <a href="#visit-{row.number}">{row.slot.label()}</a>
+            ". {called_off_text(dose, row.slot.date)}"
+          </li>
+        }
+      </ul>
+      if trip.is_owner { <p>"Ask the vet about the next dose."</p> }
+    </div>
+  </div>
 }
 
 view OffScheduleAlert(trip: Board) {

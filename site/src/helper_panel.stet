@@ -2,7 +2,7 @@
 import icons { Icon }
 import ../../src/board { Board }
 import ./alerts { Alerts }
-import ./status_badge { MarkBadge }
+import ./status_badge { OwnMark }
 import ./tick_off { TickOffButton }
 import ./wording { arrival_text, time_text }
 
@@ -24,7 +24,7 @@ pub view HelperPanel(trip: Board) {
                 if row.report is some(report) { ", {arrival_text(report.came, row.slot)}" }
               </span>
               <small>{row.slot.label()}</small>
-              <MarkBadge mark={row.mark} day={row.slot.date}/>
+              <OwnMark mark={row.mark} day={row.slot.date}/>
             </div>
             if row.may_tick_off { <TickOffButton trip={trip} row={row}/> }
             if row.status is :done {

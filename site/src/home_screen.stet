@@ -2,7 +2,7 @@
 import icons { Icon }
 import ../../src/home { NextVisit, Standing, TripCard }
 import ./layout { Shell }
-import ./status_badge { MarkBadge }
+import ./status_badge { OwnMark }
 import ./wording { day_text, days_text, time_text }
 
 view HomeScreen() at "/" in Shell {
@@ -35,9 +35,11 @@ view NextVisits(visits: List<NextVisit>) {
           <div>
             <strong>"{day_text(visit.time.date)}, {time_text(visit.time)}"</strong>
             <small>"{visit.cat}, at {visit.owner}'s"</small>
-            <MarkBadge mark={visit.mark} day={visit.time.date}/>
+            <OwnMark mark={visit.mark} day={visit.time.date}/>
           </div>
-          <a href="/trips/{visit.trip_id}">"How to get in"</a>
+          <a href="/trips/{visit.trip_id}">
+            if visit.mark is some(:called_off(_)) { "See the trip" } else { "How to get in" }
+          </a>
         </li>
       }
     </ul>

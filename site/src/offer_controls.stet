@@ -43,7 +43,8 @@ view WithdrawButton(trip: Board, offer: OwnOffer, mark: ShownMark?) {
   fn withdraw() {
     if offer.confirmed_time is some(time) {
       question = "Withdraw from {offer.slot.label()}?"
-      detail = "You're expected at {time_text(time)}{mark_aside(mark, time.date)}. The visit will be uncovered until {trip.owner} finds someone else."
+      opening = if mark is some(:called_off(_)) { "You were to come" } else { "You're expected" }
+      detail = "{opening} at {time_text(time)}{mark_aside(mark, time.date)}. The visit will be uncovered until {trip.owner} finds someone else."
       if not await dialog.confirm(
         question,
         detail: detail,

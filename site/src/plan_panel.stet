@@ -79,6 +79,8 @@ view Confirmed(trip: Board) {
 
   if not trip.warnings.off_schedule.is_empty() {
     <h2><Icon name={icons.triangle_alert}/>"The plan needs mending"</h2>
+  } else if not trip.warnings.called_off.is_empty() {
+    <h2><Icon name={icons.triangle_alert}/>"A dose was very late"</h2>
   } else if @covered == trip.rows.size {
     <h2><Icon name={icons.circle_check}/>"Every visit is covered"</h2>
   } else {

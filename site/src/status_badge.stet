@@ -2,7 +2,7 @@ import icons { Icon }
 import time
 import ../../src/board { Row }
 import ../../src/status { ShownMark }
-import ./wording { due_text }
+import ./wording { called_off_text, due_text }
 
 pub view StatusBadge(row: Row) {
   match row.status {
@@ -11,7 +11,7 @@ pub view StatusBadge(row: Row) {
     }
     :covered => <span class="badge success">"Confirmed"</span>
     // Its mark goes beside the confirmed time, so it isn't read as a proposed one's.
-    :off_schedule => {}
+    :off_schedule | :called_off => {}
     :overdue => <span class="badge warning">"Not ticked off"</span>
     :done => <span class="badge success"><Icon name={icons.check}/>"Done"</span>
     :uncovered => <span class="badge danger">"Uncovered"</span>
@@ -23,7 +23,20 @@ pub view StatusBadge(row: Row) {
 pub view MarkBadge(mark: ShownMark?, day: time.Date) {
   if mark is some(found) {
     <span class="mark">
-      <span class="badge danger">{found.miss.label}</span> " " <span>{due_text(found, day)}</span>
+      match found {
+        :due(miss, hours) => {
+          <span class="badge danger">{miss.label}</span> " " <span>{due_text(hours, day)}</span>
+        }
+        :called_off(_) => <span class="badge danger">"Called off"</span>
+      }
     </span>
+  }
+}
+
+// The same, for the visit's own helper.
+pub view OwnMark(mark: ShownMark?, day: time.Date) {
+  <MarkBadge mark={mark} day={day}/>
+  if mark is some(:called_off(dose)) {
+    <span class="stay-away"><b>"Please don't come."</b> " {called_off_text(dose, day)}"</span>
   }
 }

@@ -38,15 +38,24 @@ pub fn arrival_text(came: WallTime, slot: Slot) -> Text {
 }
 
 // Such as "due 9:00–11:00 AM". It has the day too, if that isn't the visit's own.
-pub fn due_text(mark: ShownMark, day: time.Date) -> Text {
-  (due_day, hours) = (mark.due.from.date, window_text(mark.due))
-  if due_day == day { "due {hours}" } else { "due {day_text(due_day)}, {hours}" }
+pub fn due_text(hours: WallWindow, day: time.Date) -> Text {
+  (due_day, text) = (hours.from.date, window_text(hours))
+  if due_day == day { "due {text}" } else { "due {day_text(due_day)}, {text}" }
 }
 
 // What follows a visit's time in a sentence, such as " (Too soon, due 9:00–11:00 AM)".
 pub fn mark_aside(mark: ShownMark?, day: time.Date) -> Text {
-  found = mark else return ""
-  " ({found.miss.label}, {due_text(found, day)})"
+  match mark {
+    some(:due(miss, hours)) => " ({miss.label}, {due_text(hours, day)})"
+    some(:called_off(_)) => " (Called off)"
+    none => ""
+  }
+}
+
+// Why a visit is called off. It has the dose's day too, if that isn't the visit's own.
+pub fn called_off_text(dose: WallTime, day: time.Date) -> Text {
+  on_day = if dose.date == day { "" } else { " on {day_text(dose.date)}" }
+  "The dose at {time_text(dose)}{on_day} has taken its place."
 }
 
 // Such as "12 h" or "11 h 30 min".
