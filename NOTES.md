@@ -17,7 +17,7 @@
 8. Nobody makes or changes an offer in someone else's name.
 9. A trip is seen only by its owner and its friends.
 10. The first screen never says "All covered" while the trip's screen warns of a visit.
-11. A helper who loses a coming visit to the owner's change is told which, and no email tells anyone to stay away from a visit that's theirs when it's sent.
+11. A helper who loses a coming visit to the owner's change is told which, and no email tells anyone to stay away from a visit that's theirs when it's sent, unless it's called off.
 12. Only the owner sees friends' addresses, and no email has the entry instructions.
 13. Only a real time can put a confirmed time outside the limits, and a coming visit that's outside them is always warned of.
 14. Only its helper ticks off a visit, and only they or the owner correct its real time. Neither changes anyone's confirmed time.
@@ -72,6 +72,8 @@ Nobody is in charge of the site, and no account can see other people's trips.
 - Someone who is removed, or whose trip is deleted, is told that trip's dates, and not to come for its visits.
 - Every email that lists its reader's visits says to read the current care notes and entry instructions first.
 - When a visit is marked too soon or too late, its helper and the owner are emailed, whoever gave the time. They're emailed again if a correction or an edit of the trip changes its due hours or clears the mark.
+- When a visit is called off or brought back, its helper and the owner are emailed, even if it's over. A correction that leaves it called off is no news to its helper. Every email to them begins by saying not to come, for as long as their first screen lists it, and leaves it out of their visits.
+- A helper who is brought back is asked to come after all, unless their time is then marked or overdue. They're then told that it's no longer called off, with its due hours or that its time has passed.
 - When a visit becomes overdue, its helper and the owner are emailed, and when one becomes missed, the owner is. Each goes once, within five minutes. A replacement who's overdue in turn causes a new one, and so does a visit that stops being overdue or missed and then is again.
 - After an outage, such an email is dropped if the visit fell due over 24 hours ago, or the trip no longer gives that same warning. So nobody is called overdue for a visit that's now too soon, or someone else's.
 - Saving different care notes or entry instructions emails each friend with a confirmed visit that isn't over, and nobody else. The subject and the top say which has changed, and to read it on the trip. Neither text is quoted. Visits not to come to go first, if there are any.

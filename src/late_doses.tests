@@ -39,7 +39,7 @@ test "nobody is confirmed too soon after a dose that was given after the next vi
 }
 
 // It's 07:30 on Wednesday, and Bo has just said when that morning they made Tuesday's visit.
-fn after_dose_at(time: Str) -> Cast {
+pub fn after_dose_at(time: Str) -> Cast {
   cast = Cast.confirmed()
   wait(46h + 30m)
   cast.tick_off(cast.bo, evening(2), arrival(3, time))

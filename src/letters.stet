@@ -56,32 +56,52 @@ pub fn lapse(trip: Trip, user_id: Str, lapsed: Lapse, link: Href) -> Letter {
 // How the trip stands for this person. What would do harm if they skimmed past it comes first.
 pub fn update(trip: Trip, user_id: Str, news: News, link: Href, now: Minute) -> Letter {
   (rota, is_owner) = (trip.rota, user_id == trip.owner_id)
-  coming = coming_visits(trip, user_id, now)
-  marked = coming.filter(i => status.mark(rota, i, now) is not none)
-  mended = coming.filter(
-    i => news.remarked.has(rota.visits[i].slot) and rota.due_hours(i).has(rota.visits[i].time)
-  )
+  Mentions { called_off, recalled, coming, marked, mended } = mentions(trip, user_id, news, now)
   (lost, uncovered) = (news.lost_visits(rota, user_id), rota.uncovered(now))
-  var text = slot_list("Please don't come on:", lost)
+  var text = list(
+    if is_owner { "Called off:" } else { "Please don't come on:" },
+    slot_lines(lost) + time_lines(trip, called_off, news, now),
+  )
+
+  if not called_off.is_empty() { text.add("{once_called_off(is_owner)}\n\n") }
   if news.rewritten is some(topic) {
     text.add("The {topic.label} have changed. Read them on the trip before your next visit.\n\n")
   }
 
-  text.add(time_list(off_schedule_heading, trip, marked, news, now))
+  // A helper is only asked to come at a time that's right, and hasn't long passed.
+  is_as_planned = recalled.all(i => status.of_visit(rota, i, now) is :covered)
+  heading = if is_as_planned and not is_owner {
+    "Please come after all on:"
+  } else {
+    "No longer called off:"
+  }
+
+  text.add(list(heading, time_lines(trip, recalled, news, now)))
+  if recalled.any(i => status.of_visit(rota, i, now) is :overdue) {
+    text.add("That time has passed, so check the trip before anyone goes.\n\n")
+  }
+
+  text.add(list(off_schedule_heading, time_lines(trip, marked, news, now)))
   if not marked.is_empty() {
     text.add("{how_to_mend(is_owner)} If nothing fits, ask the vet.\n\n")
   }
 
-  text.add(time_list("Back within the vet's limits:", trip, mended, news, now))
-  text.add(slot_list("Nobody is coming on:", uncovered))
+  text.add(list("Back within the vet's limits:", time_lines(trip, mended, news, now)))
+  text.add(list("Nobody is coming on:", slot_lines(uncovered)))
   if not is_owner { text.add(own_times(trip, coming, news, now)) }
   text.add("The plan as it stands:\n{link}\n")
-  are_visits_changed = not lost.is_empty() or coming.any(i => news.has_moved(rota.visits[i]))
+  is_newly_called_off = called_off.any(i => news.remarked.has(rota.visits[i].slot))
   is_newly_marked = marked.any(i => news.remarked.has(rota.visits[i].slot))
+  are_visits_changed = not lost.is_empty()
+    or coming.any(i => news.has_moved(rota.visits[i]))
+    or (news.rewritten is not none and (is_newly_called_off or not recalled.is_empty()))
+  visit = "{if is_owner { "A" } else { "Your" }} visit to {trip.cat}"
   subject = match (are_visits_changed, news.rewritten) {
     (true, some(topic)) => "Your visits and the {topic.label} for {trip.cat} have changed"
     (true, none) => "Your visits for {trip.cat} have changed"
     (false, some(topic)) => "The {topic.label} for {trip.cat} have changed"
+    (false, none) if is_newly_called_off => "{visit} is called off"
+    (false, none) if not recalled.is_empty() => "{visit} is no longer called off"
     (false, none) if is_newly_marked => "A visit to {trip.cat} is off schedule"
     (false, none) if not mended.is_empty() => "A visit to {trip.cat} is back on schedule"
     (false, none) if uncovered.is_empty() => "Visits for {trip.cat}"
@@ -91,12 +111,55 @@ pub fn update(trip: Trip, user_id: Str, news: News, link: Href, now: Minute) -> 
   Letter { subject, text }
 }
 
-// The indexes of the confirmed visits to come that concern this person. For the owner, they all do.
-fn coming_visits(trip: Trip, user_id: Str, now: Minute) -> List<Int> {
-  List.filled_by(trip.rota.visits.size, i => i).filter(i => {
-    helper_id = trip.rota.visits[i].helper_id else return false
-    (user_id == helper_id or user_id == trip.owner_id) and status.is_to_come(trip.rota, i, now)
-  })
+// The indexes of the confirmed visits that a letter has something to say about.
+data Mentions {
+  called_off: List<Int>,  // These are in no other list, so nothing asks anyone to come to them.
+  recalled: List<Int>,    // These were called off, and no longer are.
+  coming: List<Int>,
+  marked: List<Int>,  // These are too soon or too late.
+  mended: List<Int>,  // These were, and no longer are.
+}
+
+fn mentions(trip: Trip, user_id: Str, news: News, now: Minute) -> Mentions {
+  spec shown = trip.rota
+  claim every i in result.recalled + result.coming + result.marked + result.mended {
+    not status.is_called_off(shown, i)
+  }
+
+  // Only a visit that's called off is said to be, and it is whenever that's news or it's current.
+  claim every i in result.called_off { status.is_called_off(shown, i) }
+  claim every i, visit in shown.visits {
+    if status.is_called_off(shown, i)
+        and (visit.helper_id == user_id or trip.owner_id == user_id)
+        and (news.remarked.has(visit.slot) or status.is_current(shown, i, now)) {
+      result.called_off.has(i)
+    }
+  }
+
+  rota = trip.rota
+  unmade = trip.visits_concerning(user_id).filter(i => rota.visits[i].report is none)
+  standing = unmade.filter(i => not status.is_called_off(rota, i))
+  recalled = standing.filter(i => news.were_called_off.has(rota.visits[i].slot))
+  coming = standing.filter(i => status.is_to_come(rota, i, now))
+  Mentions {
+    called_off: unmade.filter(i => {
+      status.is_called_off(rota, i)
+        and (news.remarked.has(rota.visits[i].slot) or status.is_current(rota, i, now))
+    }),
+    recalled,
+    marked: coming.filter(i => status.mark(rota, i, now) is not none),
+    mended: coming.filter(i => {
+      news.remarked.has(rota.visits[i].slot)
+        and rota.due_hours(i).has(rota.visits[i].time)
+        and not recalled.has(i)
+    }),
+    coming,
+  }
+}
+
+table once_called_off(is_owner: Bool) -> Str {
+  true  => "Ask the vet about the next dose."
+  false => "Another dose would be too soon. If you've already been, tick it off with the time that you came."
 }
 
 const off_schedule_heading = "Off schedule, going by when the visit before was really made:"
@@ -106,25 +169,23 @@ table how_to_mend(is_owner: Bool) -> Str {
   false => "The owner can move times or swap helpers."
 }
 
-fn slot_list(heading: Str, slots: [Slot]) -> Text {
-  if slots.is_empty() { return "" }
-  lines = slots.map(slot => "- {slot.label()}\n")
-  "{heading}\n{lines.join("")}\n"
+fn list(heading: Str, lines: [Text]) -> Text {
+  if lines.is_empty() { "" } else { "{heading}\n{lines.join("")}\n" }
 }
 
+fn slot_lines(slots: [Slot]) -> List<Text> { slots.map(slot => "- {slot.label()}\n") }
+
 // A letter gives a coming visit's time only through this, so that none goes without its mark.
-fn time_list(heading: Str, trip: Trip, indexes: [Int], news: News, now: Minute) -> Text {
-  if indexes.is_empty() { return "" }
+fn time_lines(trip: Trip, indexes: [Int], news: News, now: Minute) -> List<Text> {
+  if indexes.is_empty() { return [] }
 
   clock = trip.clock()
-  lines = indexes.map(i => {
+  indexes.map(i => {
     visit = trip.rota.visits[i]
     changed = if news.has_moved(visit) { " (changed)" } else { "" }
     mark = status.shown_mark(trip.rota, i, clock, now).map(it => mark_text(it, visit.slot)) else ""
     "- {visit.slot.label()}, at {time_text(clock.wall_time(visit.time))}{changed}{mark}\n"
   })
-
-  "{heading}\n{lines.join("")}\n"
 }
 
 // Such as " (Too soon, due from 9:00 AM to 11:00 AM)". It has the day too, if that isn't the
@@ -141,7 +202,8 @@ fn mark_text(mark: ShownMark, slot: Slot) -> Text {
 
 fn own_times(trip: Trip, own: [Int], news: News, now: Minute) -> Text {
   if own.is_empty() { return "You have no confirmed visits ahead.\n\n" }
-  time_list("Your visits, by the clocks in {trip.zone}:", trip, own, news, now) + "{read_first}\n\n"
+  list("Your visits, by the clocks in {trip.zone}:", time_lines(trip, own, news, now))
+    + "{read_first}\n\n"
 }
 
 // Any letter that lists a visit may be the first to give it, since each is written as it's sent.

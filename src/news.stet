@@ -19,13 +19,16 @@ pub data News {
   old_bookings: List<(Slot, Minute)> = [],
   rewritten: Topic? = none,
 
-  // The visits whose mark of too soon or too late was set, changed or cleared.
+  // The visits whose mark was set, changed or cleared.
   remarked: List<Slot> = [],
+
+  // The visits that were called off just before the change. They may have to come after all.
+  were_called_off: List<Slot> = [],
 }
 
 pub News is Json
 
-// The visits that they mustn't come to. One that's over still counts, since it may be over only
+// The visits that aren't theirs any more. One that's over still counts, since it may be over only
 // because its new helper has just given the dose.
 pub fn News.lost_visits(self, rota: Rota, user_id: Str) -> List<Slot> {
   // Nobody is told to stay away from a visit that's theirs.

@@ -1,6 +1,6 @@
 // Emails people when their visits or their instructions change, or when a visit becomes uncovered,
-// off schedule, overdue or missed. A job holds no words, and the letter is written as it's sent, so
-// a late one is still true.
+// off schedule, called off, overdue or missed. A job holds no words, and the letter is written as
+// it's sent, so a late one is still true.
 import error
 import json { Json }
 import logging
@@ -176,7 +176,13 @@ fn news_for(before: Trip, after: Trip?, rewritten: Topic?, id: Str, now: Minute)
     old_bookings: bookings(before, id, now).filter(booking => not kept.has(booking)),
     rewritten: if kept.is_empty() { none } else { rewritten },
     remarked: remarked(before, after, id, now),
+    were_called_off: called_off_slots(before, id),
   }
+}
+
+fn called_off_slots(trip: Trip, id: Str) -> List<Slot> {
+  indexes = trip.visits_concerning(id).filter(i => status.is_called_off(trip.rota, i))
+  indexes.map(i => trip.rota.visits[i].slot)
 }
 
 spec fn is_expected(trip: Trip?, id: Str, now: Minute) -> Bool {

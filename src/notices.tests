@@ -3,15 +3,17 @@ import tasks
 import server/scenarios { Checkpoint, checkpoint, kill, set_peer, start, TestClient, wait }
 import ./cast { arrival, Cast, key_place }
 import ./entry
-import ./examples { biscuit, evening, march, morning }
+import ./examples { biscuit, clock_time, evening, march, morning }
 import ./friends
 import ./histories { History, World }
+import ./late_doses { after_dose_at }
 import ./letters { Letter }
 import ./main { play }
 import ./plans
 import ./status { after_bo_came }
 import ./trip_details { Details }
 import ./trips
+import ./diary
 
 with scenarios
 
@@ -333,7 +335,7 @@ test "a notice that an earlier release queued is read as having no news and no d
 
 // After each step, this writes every letter that has been queued so far, as if the relay had been
 // down until then.
-test "however late the mail is, it names each visit that was taken, and none that's theirs" (
+test "however late the mail is, it names each visit that was taken, and none that's to be made" (
   history: History,
 ) {
   id = each("bo", "cy")
@@ -354,8 +356,9 @@ test "however late the mail is, it names each visit that was taken, and none tha
     var named = List<Text>()
     for news in queued {
       letter = letters.update(world.trip, id, news, "https://app.example/trip", world.now)
-      expect forbidden(letter).is_empty() or letter.subject == visits_changed
-      named += forbidden(letter)
+      lost = forbidden(letter).filter(line => not line.contains("(Called off"))
+      expect lost.is_empty() or letter.subject == visits_changed
+      named += lost
     }
 
     for slot in own { expect not named.has(slot.label()) }
@@ -629,4 +632,171 @@ test "a helper who is due after their half day still hears of a new dose and of 
     save_details(cast, Details { ..with_new_dose(), final_date: march(3), final_part: :evening })
     expect letters_to("cy", later).map(forbidden) == [["Thursday morning, March 4"]]
   })
+}
+
+// ## Visits that are called off
+
+const cys_time = "Wednesday morning, March 3, at 8:30 AM"
+
+fn called_off_by(dose: Str) -> Text {
+  "{cys_time} (Called off, since the dose at {dose} on March 3 has taken its place)"
+}
+
+test "a visit that's called off is mailed once to its helper and the owner, and to nobody else" {
+  play(() => {
+    cast = Cast.confirmed()
+    _ = cast.joined_di()
+    wait(46h + 30m)  // It's now 07:30 on Wednesday.
+    since = checkpoint()
+    cast.tick_off(cast.bo, evening(2), arrival(3, "07:30"))
+    expect letters_to("cy", since) == [
+      Letter {
+        subject: "Your visit to Biscuit is called off",
+        text: """
+          Please don't come on:
+          - {called_off_by("7:30 AM")}
+
+          Another dose would be too soon. If you've already been, tick it off with the time that you came.
+
+          Your visits, by the clocks in UTC:
+          - Thursday morning, March 4, at 7:45 AM
+
+          {read_first}
+          """,
+      },
+    ]
+
+    expect letters_to("ann", since) == [
+      Letter {
+        subject: "A visit to Biscuit is called off",
+        text: "Called off:\n- {called_off_by("7:30 AM")}\n\nAsk the vet about the next dose.",
+      },
+    ]
+
+    // It stays called off, so that's no news.
+    cast.correct(cast.bo, evening(2), arrival(3, "07:15"))
+    wait(12h)
+    expect since.outgoing_calls("MAIL").size == 2
+  })
+}
+
+test "corrections call a visit off at over six hours too soon, and bring it back" {
+  play(() => {
+    cast = after_dose_at("03:30")
+    expect cast.row(cast.ann, evening(3)).mark is none
+    expect cast.row(cast.ann, morning(3)).mark is some(:due(:too_soon, hours))
+      and (hours.from.time, hours.until.time) == (clock_time("14:30"), clock_time("16:30"))
+    wait(30s)
+    since = checkpoint()
+    cast.correct(cast.bo, evening(2), arrival(3, "03:31"))
+    bos_time = "Wednesday evening, March 3, at 8:00 PM"
+    too_late = "{bos_time} (Too late, due from 2:31 PM to 4:31 PM)"
+    expect letters_to("ann", since).map(listed) == [[called_off_by("3:31 AM"), too_late]]
+    expect letters_to("bo", since).map(it => (it.subject, listed(it)[0]))
+      == [(Text(off_schedule), too_late)]
+    expect letters_to("cy", since).map(forbidden) == [[called_off_by("3:31 AM")]]
+
+    later = checkpoint()
+    cast.correct(cast.ann, evening(2), arrival(2, "19:30"))
+    expect cast.board(cast.ann).rows.all(row => row.mark is none)
+    [letter] = letters_to("cy", later) else panic("Cy gets one letter")
+    expect letter.subject == "Your visit to Biscuit is no longer called off"
+    expect letter.text.starts_with("Please come after all on:\n- {cys_time}\n\nYour visits")
+    expect letters_to("ann", later).map(it => it.text)
+      == ["No longer called off:\n- {cys_time}\n\nBack within the vet's limits:\n- {bos_time}"]
+    expect letters_to("bo", later).map(it => it.subject)
+      == ["A visit to Biscuit is back on schedule"]
+  })
+}
+
+test "a helper who is brought back isn't asked to come at a time that's too soon or long past" {
+  (day, time, rest) = each(
+    (3, "03:30", " (Too soon, due from 2:30 PM to 4:30 PM)\n\nOff schedule"),
+    (2, "19:30", "\n\nThat time has passed"),
+  )
+
+  play(() => {
+    cast = after_dose_at("07:30")
+    wait(5h)  // It's now 12:30, and Wednesday morning has ended.
+    since = checkpoint()
+    cast.correct(cast.bo, evening(2), arrival(day, time))
+    expect letters_to("cy", since)
+      .any(it => it.text.starts_with("No longer called off:\n- {cys_time}{rest}"))
+  })
+}
+
+test "a helper whose overdue visit is called off after its half day is told, and isn't chased" {
+  play(() => {
+    cast = Cast.confirmed()
+    wait(47h)
+    set_peer("smtp", :down)
+    since = checkpoint()
+    wait(5h)  // It's now 13:00 on Wednesday, and the email that calls Cy overdue is waiting.
+    cast.tick_off(cast.bo, evening(2), arrival(3, "07:30"))
+    restart_with_relay()
+    expect letters_to("cy", since).map(forbidden) == [[called_off_by("7:30 AM")]]
+  })
+}
+
+test "an edit that changes the dose and calls a visit off says both, with the visit first" {
+  play(() => {
+    cast = after_dose_at("03:30")
+    cast.withdraw(cast.bo, evening(3))
+    wait(30s)
+    since = checkpoint()
+    save_details(cast, Details { ..with_new_dose(), shortest_gap: 11.25 })
+    expect letters_to("cy", since).map(it => (it.subject, forbidden(it))) == [
+      (Text("Your visits and the care notes for Biscuit have changed"), [called_off_by("3:30 AM")]),
+    ]
+  })
+}
+
+test "a late tick and the next helper's at the same moment both stand, and leave nothing called off" {
+  play(() => {
+    cast = Cast.confirmed()
+    wait(47h + 30m)  // It's now 08:30 on Wednesday.
+    since = checkpoint()
+    racers = [
+      cast.bo.new_call(Server.diary.tick_off(cast.trip_id, evening(2), arrival(3, "07:30"), "")),
+      cast.cy.new_call(Server.diary.tick_off(cast.trip_id, morning(3), arrival(3, "08:30"), "")),
+    ]
+
+    simulate(only: [], () => {
+      expect tasks.map_index(2, i => racers[i].send().status() < 300) == [true, true]
+      expect cast.board(cast.ann).rows.map(row => row.status) == [:done, :done, :covered, :covered]
+      expect letters_to("bo", since).is_empty()
+    })
+  })
+}
+
+// As above, this writes every letter that has been queued so far after each step.
+test "however late the mail is, a helper is told to stay away just while they're called off" (
+  history: History,
+) {
+  id = each("bo", "cy")
+  var world = World(history.season), queued = List<News>()
+  for step in history.steps() {
+    next = world.after(step) else continue
+    if recipients(step.actor(), world.trip, next.trip, none, next.now).has(id) {
+      queued.push(news_for(world.trip, next.trip, none, id, next.now))
+    }
+
+    world = next
+    mail = queued.map(
+      news => letters.update(world.trip, id, news, "https://app.example/trip", world.now)
+    )
+    for i, visit in world.trip.rota.visits {
+      if visit.helper_id != id { continue }
+      label = visit.slot.label()
+      mentions = mail.flat_map(listed).filter(line => line.starts_with("{label}, at"))
+      warnings = mail.flat_map(forbidden).filter(line => line.starts_with(label))
+      if status.of_visit(world.trip.rota, i, world.now) is :called_off {
+        // Someone who leaves stays on a visit that's over, but gets no mail while they're away.
+        has_left = not world.trip.friends.has(id) or world.trip.lapsed_visits.has(visit.slot)
+        expect mentions == warnings and (has_left or not warnings.is_empty())
+      } else {
+        expect warnings.is_empty()
+      }
+    }
+  }
 }

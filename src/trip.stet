@@ -38,6 +38,13 @@ pub fn Trip.days(self) -> (time.Date, time.Date) {
 
 pub fn Trip.includes(self, user_id: Str) -> Bool { @owner_id == user_id or @friends.has(user_id) }
 
+// The indexes of this person's confirmed visits. For the owner, that's everyone's.
+pub fn Trip.visits_concerning(self, user_id: Str) -> List<Int> {
+  List.filled_by(@rota.visits.size, i => i).filter(i => {
+    @rota.visits[i].helper_id is some(id) and (user_id == id or user_id == @owner_id)
+  })
+}
+
 // A trip is saved and sent whole, so its size needs a limit.
 const max_friends = 30
 
