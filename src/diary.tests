@@ -300,3 +300,39 @@ test "of two corrections at the same moment, just one goes through" {
     })
   })
 }
+
+// ## Coming in the due hours
+
+test "a helper who comes at the start of their due hours can tick off then" with test_tabs {
+  play(() => {
+    cast = Cast.confirmed()
+    wait(33h + 30m)  // It's now 18:30 on Tuesday.
+    cast.tick_off(cast.bo, evening(2), arrival(2, "18:00"))
+    wait(10h + 29m)  // It's now 04:59, and Cy is due from 05:00.
+    expect not cast.row(cast.cy, morning(3)).may_tick_off
+    expect cast.tick_off(cast.cy, morning(3), arrival(3, "04:59")) fails e
+      and e.message.starts_with("It's too early")
+    wait(1m)
+    expect cast.row(cast.cy, morning(3)).may_tick_off
+    cy = cast.cy.open_tab(cast.path())
+    cy.click("Tick off Wednesday morning, March 3")
+    expect cy.value("Day you came") == "2027-03-03" and cy.value("Time you came") == "05:00"
+    cy.click("Mark as done")
+    expect cy.texts(css(".came")) == ["came at 6:00 PM", "came at 5:00 AM"]
+  })
+}
+
+test "a real time in the due hours is taken, even over six hours before the confirmed time" {
+  play(() => {
+    cast = Cast.confirmed()
+    wait(33h + 30m)  // It's now 18:30 on Tuesday.
+    cast.tick_off(cast.bo, evening(2), arrival(2, "13:30"))
+    wait(13h)
+    expect cast.tick_off(cast.cy, morning(3), arrival(3, "00:29")) fails e
+      and e.message.starts_with("That's over 6 hours before")
+    cast.tick_off(cast.cy, morning(3), arrival(3, "00:30"))
+    cast.correct(cast.ann, morning(3), arrival(3, "00:45"))
+    expect cast.correct(cast.ann, morning(3), arrival(3, "00:29")) fails e
+      and e.message.starts_with("That's over 6 hours before")
+  })
+}
