@@ -27,6 +27,19 @@ pub fn Rota.tick_off(
       and (old self).could_be_real_time(i, came, now)
   }
 
+  // A helper who has come in their due hours can say so at once, unless a later visit has been
+  // made.
+  claim every i, was in old @visits {
+    if (was.slot, was.report) == (slot, none)
+        and was.helper_id == friend_id
+        and (old self).due_hours(i).has(came)
+        and came <= now
+        and (every j, later in old @visits { j <= i or later.report is none })
+        and every tick in old @dropped_ticks { tick.slot.number() < slot.number() } {
+      succeeds
+    }
+  }
+
   claim @has_frame_of(old self)
   claim every i, was in old @visits {
     report = if succeeds and was.slot == slot {
