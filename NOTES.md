@@ -2,9 +2,8 @@
 
 ## Open questions
 - **Should an edit go through if a new shortest gap changes which visits are displaced, and so puts a confirmed time outside the limits?** It's refused, by rule 13, until that visit is ticked off or the plan is reopened. Say that Bo's dose at 3:31 AM has displaced Cy's 8:30, and Di is then confirmed for 3:00 PM. A shortest gap of 10 hours would bring Cy's visit back, 6 h 30 min before Di's.
-- **Should the owner be able to let a "Too soon" time move after that time has passed?** As before, a helper whose time has come can't be given a second one, since they may have been. So if Cy was confirmed for 8:30 and is due from 10:00, the owner can only swap Cy out after 8:30.
-- **Should a "Too late" visit be tickable from the start of its due hours?** As before, ticking off opens an hour before the confirmed time. A helper who comes earlier has to wait until then, and change the time that's filled in.
-- **Should a visit that was made after its half day ended be allowed as the last visit?** The first visit is still in the half day after the last one. So entering Tuesday evening's 12:30 AM as the last visit drops Wednesday morning.
+- **Should a helper who is called off be able to give a time from before the late dose?** Visits that were made still have to be in order. So if Cy came at 8:30 AM without ticking off, and Bo then came at 9:30 for Tuesday, Cy's 8:30 is refused, and the trip doesn't show that two doses were given.
+- **Should ticking off open at the start of the due hours for a visit that has no mark?** It does, since the ticket's rule makes no exception. So Bo, confirmed for 7:30 PM and due from 6:00, can tick off from 6:00 and not only from 6:30.
 
 ## Rules that must always hold
 1. Every confirmed time lies inside the window that its helper offered.
@@ -48,8 +47,8 @@ Nobody is in charge of the site, and no account can see other people's trips.
 - Friends aren't shown picks or proposed times, though the hours that "would fit" take picks into account.
 - An uncovered visit's planned time may shift when another change is confirmed. If a real time has put it outside the limits, it then moves back inside them if it can, and never further out. A displaced one stays where it is, unless someone is picked for it.
 - A visit is over once it's ticked off or its half day has ended. Nobody can then offer, withdraw or be picked for it.
-- A helper can tick off a visit from an hour before its confirmed time, once, and gives its real time: the date and time that they came. That's filled in with now, and is blank once the visit is overdue, or if it's called off, from 30 minutes after its confirmed time.
-- A real time can't be in the future, or over six hours before the confirmed time. It has to be after the owner's last visit and every earlier visit that was made, and before every later one, so no two share a minute. A correction follows the same rules.
+- A helper can tick off a visit once, from an hour before its confirmed time or the start of its due hours, whichever is earlier, and gives its real time: the date and time that they came. That's filled in with now, and is blank once the visit is overdue, or if it's called off, from 30 minutes after its confirmed time.
+- A real time can't be in the future, or over six hours before the confirmed time unless the due hours had started by then. It has to be after the owner's last visit and every earlier visit that was made, and before every later one, so no two share a minute. A correction follows the same rules.
 - A tick from before real times were asked for counts at its confirmed time, or when it was ticked if that's earlier.
 - A visit that was made counts at its real time in the gaps that are shown, proposed times, "would fit", "missed" and the owner's first visit back. Any other counts at its planned time, so a missed visit moves nothing, unless it's displaced.
 - A visit that isn't made is *displaced* by the latest real time before it, which may be the owner's last visit, if that dose was after its planned time, or the shortest gap from the dose ends over six hours after it. It then counts at that dose's time, with or without a helper, and no gap is shown before it.

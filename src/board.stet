@@ -116,12 +116,11 @@ fn Viewing.row(self, index: Int) -> Row {
 
   visit = @rota.visits[index]
   room = @rota.room_for(index, @now)
-  (standing, may_tick_off) =
-    (status.of_visit(@rota, index, @now), visit.can_be_ticked_off(@user.id, @now))
+  may_tick_off = @rota.can_be_ticked_off(index, @user.id, @now)
   Row {
     number: visit.slot.number(),
     slot: visit.slot,
-    status: standing,
+    status: status.of_visit(@rota, index, @now),
     is_over: visit.is_over(@now),
     helper: visit.helper_id.map(id => account.name_of(@db, id)),
     time: if @rota.is_confirmed { @clock.wall_time(visit.time) } else { none },

@@ -3,10 +3,11 @@ import tasks
 import test_tabs { css }
 import server/scenarios { becomes_true, wait }
 import ./cast { arrival, Cast }
-import ./examples { evening, morning }
+import ./examples { biscuit, evening, march, morning }
 import ./friends
 import ./main { play }
 import ./plans
+import ./trip_details { Details }
 
 with scenarios
 
@@ -39,11 +40,16 @@ test "a visit isn't flagged until 30 minutes after its time" {
   })
 }
 
-test "only its helper ticks off a visit, once, and at most an hour early" {
+test "only its helper ticks off a visit, once, from an hour early or the start of its due hours" {
+  // The due hours start at 18:00, and Bo is confirmed for the start of this window.
+  (hours, opening, until_then) =
+    each(("18:15-18:15", "17:15", 32h + 15m), ("19:30-19:30", "18:00", 33h))
   play(() => {
-    cast = Cast.confirmed()
-    ticking = Server.diary.tick_off(cast.trip_id, evening(2), arrival(2, "18:30"), "")
-    wait(33h + 29m)
+    cast = Cast.of_trip(Details { ..biscuit(), final_date: march(2), final_part: :evening }, "UTC")
+    cast.offer_and_pick("Bo", evening(2), hours)
+    cast.confirm()
+    ticking = Server.diary.tick_off(cast.trip_id, evening(2), arrival(2, opening), "")
+    wait(until_then - 1m)
     expect cast.bo.send(ticking) fails e and e.message.starts_with("It's too early")
     wait(1m)
     for other in [copy cast.ann, copy cast.cy] {

@@ -219,16 +219,19 @@ fn Call.drop(edit self, friend: Friend) {
   if @helper == friend.name { @helper = none }
 }
 
+fn Model.due_from(self, index: Int) -> Int { @counts_at(index - 1) + @agreed.shortest }
+
 fn Model.tick_off(edit self, friend: Friend, half: Int, came: Int) {
   index = @index_of(half)
   refuse_if(@calls[index].helper != friend.name or @made.has(half))
-  refuse_if(@now < @calls[index].time - 60)
+  refuse_if(@now < @calls[index].time - 60 and @now < @due_from(index))
   @set_real_time(half, came)
 }
 
 fn Model.set_real_time(edit self, half: Int, came: Int) {
   index = @index_of(half)
-  refuse_if(came > @now or @calls[index].time - came > 360 or came <= @agreed.last_time)
+  refuse_if(came > @now or came <= @agreed.last_time)
+  refuse_if(@calls[index].time - came > 360 and came < @due_from(index))
   @calls[index].came = came
   @made[half] = came
   times = @made.keys().sorted().map(it => @made[it])

@@ -7,8 +7,16 @@ const minutes_early = 60
 // And a real time that's any earlier is more likely to be a slip of AM for PM.
 const hours_early = 6
 
-pub fn Visit.can_be_ticked_off(self, friend_id: Str, now: Minute) -> Bool {
-  @helper_id == friend_id and @report is none and @time - minutes_early <= now
+// Neither of those limits turns away a helper who comes once their visit is due.
+fn Rota.earliest_allowed(self, index: Int, minutes_before: Int) -> Minute {
+  min(@visits[index].time - minutes_before, @due_hours(index).from)
+}
+
+pub fn Rota.can_be_ticked_off(self, index: Int, friend_id: Str, now: Minute) -> Bool {
+  visit = @visits[index]
+  visit.helper_id == friend_id
+    and visit.report is none
+    and @earliest_allowed(index, minutes_early) <= now
 }
 
 pub fn Rota.tick_off(
@@ -23,7 +31,7 @@ pub fn Rota.tick_off(
     was.slot == slot
       and was.helper_id == friend_id
       and was.report is none
-      and was.time - 60 <= now
+      and (was.time - 60 <= now or (old self).time_before(i) + old @limits.shortest <= now)
       and (old self).could_be_real_time(i, came, now)
   }
 
@@ -55,8 +63,10 @@ pub fn Rota.tick_off(
   visit = @visits[index]
   if visit.helper_id != friend_id { fail calls.forbidden("That visit isn't yours.") }
   if visit.report is not none { fail calls.invalid("You've already ticked off that visit.") }
-  if not visit.can_be_ticked_off(friend_id, now) {
-    fail calls.invalid("It's too early. You can tick off a visit from an hour before its time.")
+  if not @can_be_ticked_off(index, friend_id, now) {
+    fail calls.invalid(
+      "It's too early. You can tick off a visit from an hour before its time, or once the shortest gap has passed."
+    )
   }
 
   @check_real_time(index, came, now)
@@ -84,9 +94,11 @@ pub fn Rota.correct(edit self, slot: Slot, came: Minute, now: Minute) {
   @visits[index].report = Report { ..report, came }
 }
 
-// It isn't in the future or over six hours early, and the visits that were made stay in order.
+// It isn't in the future, or both over six hours early and before the due hours. And the visits
+// that were made stay in order.
 pub spec fn Rota.could_be_real_time(self, index: Int, came: Minute, now: Minute) -> Bool {
-  @visits[index].time - 6 * 60 <= came <= now
+  (@visits[index].time - 6 * 60 <= came or @time_before(index) + @limits.shortest <= came)
+    and came <= now
     and @last_visit < came
     and (every i, other in @visits {
       if other.real_time() is some(time) {
@@ -105,7 +117,7 @@ fn Rota.check_real_time(self, index: Int, came: Minute, now: Minute) {
 
   visit = @visits[index]
   if now < came { fail calls.invalid("That time is in the future.") }
-  if came < visit.time - hours_early * 60 {
+  if came < @earliest_allowed(index, hours_early * 60) {
     fail calls.invalid(
       "That's over {hours_early} hours before the confirmed time. Check the day, and AM or PM."
     )
