@@ -79,6 +79,7 @@ export query show(user: User, db: State, now: Now, trip_id: Text) -> Board {
     now: minute,
     is_owner,
     proposed_times: if is_owner { trip.rota.proposed_times(minute) } else { [] },
+    rooms: trip.rota.rooms(minute),
   }
 
   Board {
@@ -109,13 +110,14 @@ type Viewing {
   now: Minute,
   is_owner: Bool,
   proposed_times: List<Minute>,
+  rooms: List<Window?>,
 }
 
 fn Viewing.row(self, index: Int) -> Row {
   claim @is_owner or every offer in result.offers { offer.email is none }
 
   visit = @rota.visits[index]
-  room = @rota.room_for(index, @now)
+  room = @rooms[index]
   may_tick_off = @rota.can_be_ticked_off(index, @user.id, @now)
   Row {
     number: visit.slot.number(),

@@ -123,9 +123,9 @@ test "while the picks fit, the times that are said to fit a visit are just those
     world = world.after(step) else continue
     (rota, now) = (world.trip.rota, world.now)
     if rota.first_snag(now) is not none { continue }
-    for i, visit in rota.visits {
+    for i, room in rota.rooms(now) {
+      visit = rota.visits[i]
       if visit.is_over(now) { continue }
-      room = rota.room_for(i, now)
       expect (room is not none) == would_fit(rota, visit.slot, visit.hours, now)
       fitting = room else continue
       for time in [fitting.from - 1, fitting.from, fitting.until, fitting.until + 1] {

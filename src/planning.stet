@@ -171,16 +171,17 @@ pub fn Rota.first_snag(self, now: Minute) -> Snag? {
   Snag { index, due: run.due(run.reachable(), index), possible: need.window }
 }
 
-// The times at which this visit would fit in with the others, whoever made it.
-pub fn Rota.room_for(self, index: Int, now: Minute) -> Window? {
+// For each visit, the times at which it would fit in with the others, whoever made it.
+pub fn Rota.rooms(self, now: Minute) -> List<Window?> {
   run = @run(now)
   reached = run.reachable().size
-  ranges = @run_with_open_visit(run.needs, index, now).workable()
+  List.filled_by(@visits.size, index => {
+    ranges = @run_with_open_visit(run.needs, index, now).workable()
 
-  // A snag that's further on already is another visit's trouble. But this has no room if there's
-  // one at the next visit, or if making it late would cause one.
-  if ranges.size < max(reached, min(index + 2, @visits.size)) { return none }
-  ranges[index]
+    // A snag that's further on already is another visit's trouble. But this has no room if there's
+    // one at the next visit, or if making it late would cause one.
+    if ranges.size < max(reached, min(index + 2, @visits.size)) { none } else { some(ranges[index]) }
+  })
 }
 
 // Whether this visit could be given a time from now on, if no other helper's time moved. Picks
