@@ -10,6 +10,8 @@ data Schedule { last_visit: Minute, limits: Limits, visits: [Visit] }
 
 // The latest real time of any visit before this one, including the owner's last.
 fn Schedule.dose_before(self, index: Int) -> Minute {
+  require 0 <= index <= @visits.size
+  claim never panics
   claim @last_visit <= result and every i in 0..index {
     if @visits[i].real_time() is some(time) { time <= result }
   }
@@ -24,9 +26,10 @@ fn Schedule.dose_before(self, index: Int) -> Minute {
   latest
 }
 
-// The earliest planned time at which this visit would keep its place.
-fn Schedule.earliest_place(self, index: Int) -> Minute {
-  @dose_before(index) + max(0, @limits.shortest - hours_too_soon * 60)
+// The earliest planned time at which this visit would keep its place. It's wide so that it can't
+// overflow, which lets claims call it.
+fn Schedule.earliest_place(self, index: Int) -> i128 {
+  i128(@dose_before(index)) + max(0, @limits.shortest - hours_too_soon * 60)
 }
 
 fn Schedule.is_displaced(self, index: Int) -> Bool {
@@ -68,5 +71,92 @@ pub spec fn Rota.is_clear_of_doses(self, index: Int) -> Bool {
   latest = @visits[index].time - @limits.shortest
   @last_visit <= latest and every i in 0..index {
     if @visits[i].real_time() is some(dose) { dose <= latest }
+  }
+}
+
+// The other claims rely on the counted time, so only this one would notice a mistake in it.
+pub proof fn Rota.counts_by_the_rule(self, index: Int) {
+  require 0 <= index < @visits.size
+
+  spec visit = @visits[index]
+  spec dose = @dose_before(index)
+  claim match visit.real_time() {
+    some(made) => made < dose or @counted_time(index) == made
+    none if dose > visit.time or dose + @limits.shortest > visit.time + 6 * 60 =>
+      @counted_time(index) == dose
+    none => @counted_time(index) == visit.time
+  }
+}
+
+// ## Lemmas for the changes that give visits new times
+
+// Whether this is `before` with new planned times, for which a search found `times`. A visit that
+// kept its time was found where it counts, and any other is clear of the dose or of the one before.
+spec fn Schedule.is_retimed_from(self, before: Schedule, times: [Minute]) -> Bool {
+  (@last_visit, @limits) == (before.last_visit, before.limits)
+    and @visits.size == before.visits.size == times.size
+    and every i, was in before.visits {
+      visit = @visits[i]
+      gap = times[i] - if i == 0 { @last_visit } else { times[i - 1] }
+      visit.report == was.report
+        and ((visit.time == was.time and times[i] == before.counted_time(i))
+          or (visit.report is none
+            and visit.time == times[i]
+            and (before.earliest_place(i) <= times[i] or @limits.shortest <= gap)))
+    }
+}
+
+proof fn Schedule.counts_as_found(self, before: Schedule, times: [Minute], index: Int) {
+  require @is_retimed_from(before, times) and 0 <= index < times.size
+  claim @counted_time(index) == times[index]
+
+  prove every i, was in before.visits { @visits[i].real_time() == was.real_time() }
+  prove @dose_before(index) == before.dose_before(index)
+  prove @dose_before(index + 1) == before.dose_before(index + 1)
+
+  if index > 0 { @counts_as_found(before, times, index - 1) }
+  @follows_doses(index)
+}
+
+proof fn Schedule.follows_doses(self, index: Int) {
+  require 0 <= index <= @visits.size
+  claim @dose_before(index) <= @time_before(index)
+}
+
+// A gap that's within the limits doesn't end at a displaced visit.
+proof fn Schedule.keeps_its_place(self, index: Int) {
+  require 0 <= index < @visits.size
+  claim if @is_displaced(index) {
+    @gap_before(index) <= 0 and @visits[index].time - @time_before(index) < @limits.shortest
+  }
+
+  @follows_doses(index)
+}
+
+// Whether this visit or an earlier one has been made, even if it has since been dropped.
+spec fn Rota.has_tick_by(self, slot: Slot) -> Bool {
+  (any visit in @visits {
+    visit.report is not none and (visit.slot == slot or visit.slot.number() < slot.number())
+  }) or any tick in @dropped_ticks { tick.slot.number() < slot.number() }
+}
+
+proof fn Rota.is_on_schedule(self, index: Int) {
+  require 0 <= index < @visits.size
+  claim if not @has_tick_by(@visits[index].slot) {
+    @last_visit + @limits.shortest <= @visits[index].time
+      and @counted_time(index) == @visits[index].time
+      and @limits.allow(@gap_before(index))
+  }
+
+  if index > 0 { @is_on_schedule(index - 1) }
+}
+
+// A visit's gap runs from the same time for as long as nothing before it changes.
+pub proof fn Rota.counts_like(self, before: Rota, index: Int) {
+  require 0 <= index < @visits.size
+  claim if @has_terms_of(before) and every i in 0..index {
+    (@visits[i].time, @visits[i].report) == (before.visits[i].time, before.visits[i].report)
+  } {
+    @time_before(index) == before.time_before(index)
   }
 }

@@ -121,7 +121,7 @@ fn Rota.stays_put(self, index: Int, now: Minute) -> Bool {
 
 // Where the planned time of a visit with no helper may move to.
 fn Schedule.open_hours(self, index: Int, now: Minute) -> Window {
-  still_ahead(@visits[index].hours, max(now, @earliest_place(index)))
+  still_ahead(@visits[index].hours, max(now, Int(@earliest_place(index))))
 }
 
 // Once people have seen a visit's time, it moves as little as it can.
@@ -176,11 +176,16 @@ pub fn Rota.rooms(self, now: Minute) -> List<Window?> {
   run = @run(now)
   reached = run.reachable().size
   List.filled_by(@visits.size, index => {
+    // allow(repeated-copy): Each visit changes its own copy, and the search reads all of it anyway.
     ranges = @run_with_open_visit(run.needs, index, now).workable()
 
     // A snag that's further on already is another visit's trouble. But this has no room if there's
     // one at the next visit, or if making it late would cause one.
-    if ranges.size < max(reached, min(index + 2, @visits.size)) { none } else { some(ranges[index]) }
+    if ranges.size < max(reached, min(index + 2, @visits.size)) {
+      none
+    } else {
+      some(ranges[index])
+    }
   })
 }
 
@@ -218,10 +223,11 @@ pub fn Rota.confirm(edit self, now: Minute) {
 
   // Each picked friend gets their visit, at the time that was proposed.
   claim if succeeds {
-    every i, was in old @visits {
-      @visits[i].is_confirmed_from(was, now)
-        and @counted_time(i) == (old self).proposed_times(now)[i]
-    }
+    every i, was in old @visits { @visits[i].is_confirmed_from(was, now) }
+  }
+
+  claim if succeeds {
+    every i in 0..@visits.size { @counted_time(i) == (old self).proposed_times(now)[i] }
   }
 
   // Whoever is given a time gets one that's within the limits from the visit before.
@@ -235,6 +241,8 @@ pub fn Rota.confirm(edit self, now: Minute) {
   claim every i, was in old @visits {
     if succeeds and was.pick(now) is not none { @is_clear_of_doses(i) }
   }
+
+  claim @breaks_no_more_gaps_than(old self)
 
   // Nobody's time moves unless the owner has picked again for their visit.
   claim every i, was in old @visits {
@@ -281,7 +289,24 @@ pub fn Rota.confirm(edit self, now: Minute) {
     fail calls.invalid("{stuck.slot.label()} can't work with these picks.")
   }
 
-  @visits = List.filled_by(times.size, i => @confirmed_at(i, times[i], now))
+  visits = List.filled_by(times.size, i => @confirmed_at(i, times[i], now))
+  spec planned = Schedule { ..@schedule(), visits }
+  prove planned.is_retimed_from(@schedule(), times)
+  prove every i in 0..times.size { planned.counted_time(i) == times[i] } by {
+    planned.counts_as_found(@schedule(), times, i)
+  }
+
+  prove every i in 0..times.size { planned.dose_before(i) <= planned.time_before(i) } by {
+    planned.follows_doses(i)
+  }
+
+  prove every i in 0..times.size {
+    @has_tick_by(visits[i].slot) or (visits[i].time == times[i] and @keeps_gap(times, i, true))
+  } by {
+    @is_on_schedule(i)
+  }
+
+  @visits = visits
   @is_confirmed = true
 }
 

@@ -77,6 +77,21 @@ pub fn Rota.revise(edit self, terms: Terms, now: Minute) {
   }
 
   visits = @visits_under(terms, now)
+
+  // Each tick that excuses a gap is still in the trip, or is listed as dropped.
+  prove every was in @visits {
+    was.report is none
+      or dropped_ticks.has(was.as_dropped())
+      or any visit in visits { visit.slot == was.slot and visit.report is not none }
+  }
+
+  prove every i, visit in visits {
+    if @has_tick_by(visit.slot) {
+      (any j in 0..=i { visits[j].report is not none })
+        or any tick in dropped_ticks { tick.slot.number() < visit.slot.number() }
+    }
+  }
+
   self = Rota {
     last_visit: terms.last_visit,
     limits: terms.limits,
@@ -96,19 +111,59 @@ fn Rota.visits_under(self, terms: Terms, now: Minute) -> List<Visit> {
     }
   }
 
+  claim if succeeds {
+    timed = Schedule { last_visit: terms.last_visit, limits: terms.limits, visits: result }
+    every i, visit in result {
+      if visit.helper_id is not none and visit.report is none {
+        terms.limits.allow(timed.gap_before(i)) or @has_broken_gap_before(visit.slot)
+      }
+    }
+  }
+
+  claim if succeeds {
+    every i, visit in result {
+      gap = visit.time - if i == 0 { terms.last_visit } else { result[i - 1].time }
+      terms.limits.shortest <= gap <= terms.limits.longest or @has_tick_by(visit.slot)
+    }
+  }
+
   // A visit that's added starts at the end of its half day, where it's least likely to be
   // displaced.
   drafted =
     terms.slots.map(((slot, hours)) => @find(slot) else Visit { slot, hours, time: hours.until })
   draft = Schedule { last_visit: terms.last_visit, limits: terms.limits, visits: drafted }
   needs = List.filled_by(drafted.size, i => @need_in(draft, i, now))
-  times = Run { start: terms.last_visit, limits: terms.limits, needs }.find_times()
+  run = Run { start: terms.last_visit, limits: terms.limits, needs }
+  times = run.find_times()
   if terms.slots.get(times.size) is some((stuck, _)) { fail calls.invalid(@why_not(stuck)) }
 
-  List.filled_by(times.size, i => {
+  visits = List.filled_by(times.size, i => {
     time = if @stays_put_in(draft, i, now) { drafted[i].time } else { times[i] }
     Visit { ..drafted[i], time }
   })
+
+  prove every i, (slot, _) in terms.slots { drafted[i].slot == slot and visits[i].slot == slot }
+  spec planned = Schedule { ..draft, visits }
+  prove planned.is_retimed_from(draft, times)
+  prove every i in 0..times.size { planned.counted_time(i) == times[i] } by {
+    planned.counts_as_found(draft, times, i)
+  }
+
+  prove every visit in drafted { visit.report is none or @has_tick_by(visit.slot) }
+  prove every i, visit in drafted {
+    @has_tick_by(visit.slot) or every j in 0..=i { drafted[j].report is none }
+  }
+
+  prove every i, visit in drafted { @has_tick_by(visit.slot) or run.needs[i].excused_gap is none }
+  prove every i, visit in visits { @has_tick_by(visit.slot) or visit.time == times[i] } by {
+    planned.keeps_its_place(i)
+  }
+
+  visits
+}
+
+spec fn Rota.has_broken_gap_before(self, slot: Slot) -> Bool {
+  any i, visit in @visits { visit.slot == slot and not @limits.allow(@gap_before(i)) }
 }
 
 fn Rota.need_in(self, draft: Schedule, index: Int, now: Minute) -> Need {
@@ -131,9 +186,25 @@ fn Rota.stays_put_in(self, draft: Schedule, index: Int, now: Minute) -> Bool {
 // The gap that a visit of the draft may have before it, if only a real time is to blame for its
 // breaking the new limits.
 fn Rota.excused_gap(self, draft: Schedule, index: Int) -> Int? {
+  spec shown = draft.visits[index]
+  claim if result is not none {
+    @has_tick_by(shown.slot) or any i in 0..=index { draft.visits[i].report is not none }
+  }
+
+  claim if result is not none and shown.helper_id is not none and shown.report is none {
+    @has_broken_gap_before(shown.slot) or every kept in @visits { kept.slot != shown.slot }
+  }
+
   visit = draft.visits[index]
   was = @visits.find_where(it => it.slot == visit.slot) else return draft.gap_as_planned(index)
   if was == 0 and index > 0 { return none }  // The visit before it is new.
+
+  proof @is_on_schedule(was)
+  prove if was > 0 {
+    @has_tick_by(visit.slot) or @limits.allow(@gap_before(was - 1))
+  } by {
+    @is_on_schedule(was - 1)
+  }
 
   planned_gap = visit.time
     - if index == 0 { draft.last_visit } else { draft.visits[index - 1].time }

@@ -86,7 +86,9 @@ pub Rota is store.Row
 
 // What the owner asks for. Each slot comes with its hours.
 pub data Terms { last_visit: Minute, limits: Limits, slots: List<(Slot, Window)> }
-  where every i, (slot, _) in slots { slot.number() == slots[0].0.number() + i }
+  where every i, (slot, hours) in slots {
+    slot.number() == slots[0].0.number() + i and hours.from <= hours.until
+  }
 
 // Nobody can offer, withdraw or be picked for a visit that's over.
 pub fn Visit.is_over(self, now: Minute) -> Bool {

@@ -26,8 +26,16 @@ fn is_within_limits(rota: Rota, index: Int) -> Bool {
 
 // A visit's real time, or else that of a dose that has taken its place, or else its planned time.
 fn counts_at(rota: Rota, index: Int) -> Minute {
+  require 0 <= index < rota.visits.size
+  claim result == rota.counted_time(index)
+
   var dose = rota.last_visit
-  for i in 0..=index { dose = max(dose, made_at(rota.visits[i]) else dose) }
+  for i in 0..index + 1 {
+    invariant dose == rota.dose_before(i)
+
+    dose = max(dose, made_at(rota.visits[i]) else dose)
+  }
+
   visit = rota.visits[index]
   is_replaced = visit.time < dose or visit.time + 6 * 60 < dose + rota.limits.shortest
   if visit.report is not none or is_replaced { dose } else { visit.time }
@@ -130,6 +138,7 @@ pub fn keeps_limits(before: Trip?, after: Trip) -> Bool {
     was = trip.rota.visits[index]
     if (was.helper_id, was.time) != (visit.helper_id, visit.time) { return false }
     follows_new_time = after.rota.visits[..i].any(it => it.report != earlier(before, it)?.report)
+    proof after.rota.counts_like(trip.rota, i)
     if is_within_limits(trip.rota, index) and not follows_new_time { return false }
   }
 
@@ -139,6 +148,21 @@ pub fn keeps_limits(before: Trip?, after: Trip) -> Bool {
 // Whether each new tick is its helper's own, and every visit that had one is as it was. Its helper
 // or the owner may still correct its real time.
 pub fn keeps_ticks(user_id: Str, before: Trip?, after: Trip) -> Bool {
+  // This is for the proofs of confirming and ticking off.
+  claim if before is some(it)
+      and after.rota.has_terms_of(it.rota)
+      and every i, was in it.rota.visits {
+        visit = after.rota.visits[i]
+        visit.slot == was.slot
+          and if was.report is none {
+            visit.report is none or was.helper_id == user_id
+          } else {
+            (visit.time, visit.helper_id, visit.report) == (was.time, was.helper_id, was.report)
+          }
+      } {
+    result
+  }
+
   after.rota.visits.all(visit => {
     was = earlier(before, visit) else return visit.report is none
     old_report = was.report else return visit.report is none or was.helper_id == user_id
