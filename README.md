@@ -2,28 +2,36 @@
 
 A cat sitting board that turns friends' free hours into a run of visits, spaced the way a diabetic cat's vet has asked.
 
-An owner posts a trip and sends its link to friends, who offer a window for any morning or evening. The owner picks one offer for each visit, and the app finds exact times or names the first visit that can't work. Confirming shows helpers their times and how to get in. They tick off each visit with the time that they came, and the next gap runs from then. People are emailed when their visits, the care notes or the entry instructions change, or a visit needs someone, goes off schedule, is overdue or is missed. [NOTES.md](NOTES.md) has the rules.
+An owner posts a trip and sends its link to friends, who offer a window for any morning or evening. The owner picks one offer for each visit, and the app finds exact times or names the first visit that can't work. Confirming shows helpers their times and how to get in. They tick off each visit with the time that they came, and the next gap runs from then. A dose that's late enough to take the next visit's place calls that visit off. People are emailed when their visits, the care notes or the entry instructions change, or a visit needs someone, goes off schedule, is called off, is overdue or is missed. [NOTES.md](NOTES.md) has the rules.
 
     stet run --watch    # serves it at http://127.0.0.1:8081, and prints the code that it would mail you
     stet test           # runs the tests, which need Node 22.15 or later
     stet prove          # proves the claims
 
+## Limits
+- Once a "Too soon" visit's confirmed time has passed, the owner can swap its helper but can't let their time move, since they may have been. If Cy was confirmed for 8:30 and is due from 10:00, then after 8:30 Cy can only be swapped out.
+- The trip's first visit is always in the half day after the owner's last one. So if Tuesday evening's visit was made at 12:30 AM, entering that as the last visit drops Wednesday morning.
+
 ## What's proved
 **Times**
-- Every confirmed time lies inside its helper's saved window. When it's given, it's within the owner's limits from the visit before. That gap is from the real time of a visit that was made, and from the planned time of any other.
-- A real time is accepted just when it isn't in the future or over six hours early, and keeps the visits that were made in order. An edit can't move the owner's last visit up to or past one of those that it keeps.
+- Every confirmed time lies inside its helper's saved window. When it's given, it's within the owner's limits from the visit before. That gap is from the real time of a visit that was made, from the dose that has taken a visit's place by the rule in NOTES.md, and from the planned time of any other.
+- Nobody is given a time that's under the shortest gap after any earlier visit that was made, or the owner's last.
+- A real time is accepted just when it isn't in the future, isn't both over six hours early and before the due hours, and keeps the visits that were made in order. An edit can't move the owner's last visit up to or past one of those that it keeps.
+- A helper who has come in their due hours can tick off at once with that time, unless a later visit has been made.
 - The first gap is never measured from before a visit that was ticked off, whatever the owner enters as their last visit. That leaves out a tick that an earlier release dropped from the trip, whose time wasn't kept.
-- If the picked offers can fit around the real times, the confirmed times and the planned times that have passed, the app finds times. A gap that's already outside the limits may stay as it is, unless either end has a pick. If they can't, the visit that it names is the first that can't work. The reason that it gives, and which of the times that fit it chooses, are only tested.
+- If the picked offers can fit around the real times, the confirmed times, the planned times that have passed and the visits whose place a dose has taken, the app finds times. A gap that's already outside the limits may stay as it is, unless either end has a pick. If they can't, the visit that it names is the first that can't work. The reason that it gives, and which of the times that fit it chooses, are only tested.
 - An uncovered visit shows as missed just when its planned time and the start of its due hours have both passed, and no time that's left would fit around those same times. Picks make no difference.
 
 **Warnings**
-- A visit is overdue just when it has a helper and no tick, over 30 minutes after the later of its confirmed time and the start of its due hours.
+- A visit is called off just when it has a helper and no tick, and the latest dose before it was after its time or makes it over six hours too soon. It then has that mark, with no due hours, and is never overdue. The next gap runs from the time of any visit that shows as confirmed, too soon, too late or overdue.
+- Any other visit is overdue just when it has a helper and no tick, over 30 minutes after the later of its confirmed time and the start of its due hours.
 - Until then it has a mark just when its time is outside the limits, with the right word and hours. A marked visit whose time is still to come is always in the trip's list of warnings.
-- A confirmed trip that isn't over is called "All covered" just when no visit is uncovered or off schedule, and none is missed or overdue since the latest tick. The trip's list of warnings is empty just then too. The counts on a card, and what each screen draws, are only tested.
+- A coming time that's under the shortest gap after any earlier visit that was made always has a mark.
+- A confirmed trip that isn't over is called "All covered" just when no visit is uncovered, too soon or too late, none is called off with its time still ahead, and none is called off, missed or overdue since the latest tick. The trip's list of warnings is empty just then too. The counts on a card, and what each screen draws, are only tested.
 
 **What each step does to a trip's visits**
 - Confirming gives each picked friend their visit at the proposed time, unless it's too late for them, and changes no other helper or confirmed time. The visits refuse it only if no times would fit, or if a first plan lacks a pick. So a replacement who fits is accepted while other visits stay uncovered or off schedule.
-- Offering changes only that friend's window, picking only that pick, ticking off only that tick, and correcting only that real time. These and withdrawing are accepted just when NOTES.md says.
+- Offering changes only that friend's window, picking only that pick, ticking off only that tick, and correcting only that real time, so calling a visit off moves no time. These and withdrawing are accepted just when NOTES.md says.
 - Withdrawing takes that friend off that visit. Leaving or being removed takes them off every visit that isn't over, and off no other. Neither moves a time or affects anyone else, and the visit's status becomes uncovered or missed.
 - Reopening takes back just the confirmed times that are still ahead. It keeps the owner's picks who can still come, and otherwise makes the helper the pick.
 - Editing keeps the offers, pick, helper, confirmed time and tick of every visit that stays in the trip, and if any stays, a confirmed plan stays confirmed. Which edits are accepted is only tested, including that a broken gap blocks none.
@@ -32,7 +40,7 @@ These are about src/rota.stet. That each mutation passes it the right arguments 
 
 **Every change that's saved,** by any mutation, including one that's added later
 - A visit gets a new helper, or its helper a new time, only if the owner had picked them for it. A helper is taken off only by withdrawing, leaving, being removed or a reopening, or when the owner drops the visit or deletes the trip.
-- A visit that isn't ticked off has its confirmed time outside the limits only if it already did, or the real time before it has just been given or corrected. Its helper and its time are then as they were.
+- A visit that isn't ticked off has its confirmed time outside the limits only if it already did, or an earlier visit has just been ticked off or corrected. Its helper and its time are then as they were.
 - Only its helper ticks off a visit, and only they or the owner correct its real time. It's then never planned again, even if an edit drops it and another would bring it back.
 - Anyone but the owner changes only their own part of a trip, and moves no time. Only the owner changes its entry instructions.
 - Nobody posts a trip, joins one, makes an offer or sets a name for someone else. That joining takes the link, and that only a friend can offer, is only tested.
@@ -47,17 +55,18 @@ These are about src/rota.stet. That each mutation passes it the right arguments 
 **Mail**
 - Each friend whose coming visits or times are changed by someone else is among those to be emailed. So is everyone else on the trip when a visit becomes uncovered.
 - New care notes or entry instructions are news for each friend with a confirmed visit that's still to come. If the visits haven't changed too, nobody else is among those to be emailed. Noticing that a text has changed is only tested.
-- A person's news has every coming visit that the change took from them or moved. However the trip has changed by the time it's sent, the list of visits not to come to has each of those that isn't theirs, and none that is.
+- A person's news has every coming visit that the change took from them or moved. However the trip has changed by the time it's sent, the list of visits that they've lost has each of those that isn't theirs, and none that is.
 - When a change sets, changes or clears the mark on a visit that keeps its helper and time and isn't ticked off, the owner is among those to be emailed, and so is its helper if they're still on the trip.
+- Calling a visit off and bringing it back count as such changes. When a letter's visits are sorted into lists, one that's called off is in no list of visits to come, and no other is listed as called off. It's listed for its helper and the owner if that's the news, or if it isn't over or the trip warns of it.
 - Each look at a trip finds just the visits that it warns of as overdue or missed, and that fell due within a day. One that the last look found isn't taken for new. Looking at the right times, who is then emailed, and dropping a late email are only tested.
-- Queueing the mail, its words, its order and its delivery are only tested. That includes putting the visits not to come to first, marking a time as changed, too soon or too late, and leaving out the care notes and the entry instructions.
+- Queueing the mail, its words, its order and its delivery are only tested. That includes putting the visits not to come to first, marking a time as changed, too soon, too late or called off, saying to come after all, and leaving out the care notes and the entry instructions.
 
 The proofs cover calls that return, and take the store's word for what it saves.
 
 ## What's only checked or tested
-As it runs, the server also checks each change against `State.rules`, and every saved trip's windows, and its gaps that have no tick beside them, when a new build starts. Each time that a trip is posted or edited, it checks that the half days follow one another.
+As it runs, the server also checks each change against `State.rules`, and every saved trip's windows, and its gaps up to the first tick, when a new build starts. Each time that a trip is posted or edited, it checks that the half days follow one another and aren't empty.
 
-Generated histories are compared with a plain model, which says what's refused and what every time should be. They have up to five visits and two friends, edit the trip, give and correct real times, and cross both changes of the clocks in New York. They also try each end of the times that "would fit", check a card's counts, check that nothing lapses between two looks, and write every waiting email again after each later step.
+Generated histories are compared with a plain model, which says what's refused and what every time should be. They have up to five visits and two friends, edit the trip, give and correct real times, and cross both changes of the clocks in New York. They also try each end of the times that "would fit", check a card's counts, check that no two people are asked to come for one dose, check that nothing lapses between two looks, and write every waiting email again after each later step.
 
 Everything else is only tested, including turning what's typed into saved times and limits, time zones, the times that "would fit", the warning before a second visit, signing in, races, crashes and all of the page. The leak tests can't call the starter's reset/set_password, which reads no trip.
 
@@ -66,6 +75,7 @@ Everything else is only tested, including turning what's typed into saved times 
 |-|-|
 | src/spacing.stet | The search for times, which knows nothing of dates or people |
 | src/rota.stet, and its parts offering, planning, reporting and revising | A trip's visits, and all that can happen to them |
+| src/counting.stet, which is another part | The time that each visit counts at, and when a dose takes a visit's place |
 | src/state.stet, access.stet and trip_rules.stet | What's saved, who may see it, and what a change may do |
 | src/privacy.stet | The proofs that replies give nothing away |
 | src/status.stet | How each visit stands, its mark, and the warnings that both screens show |
