@@ -12,6 +12,12 @@ pub fn with_second_time(rota: Rota, shift: Int) -> Rota {
   shifted
 }
 
+pub fn with_third_time(rota: Rota, shift: Int) -> Rota {
+  var shifted = copy rota
+  shifted.visits[2].time += shift
+  shifted
+}
+
 pub fn with_shortest_gap(rota: Rota, shortest: Int) -> Rota {
   Rota { ..rota, limits: Limits { ..rota.limits, shortest } }
 }

@@ -4,7 +4,7 @@ import ./examples { biscuit, clock_time, evening, morning, saved_trip }
 import ./home_clock { HomeClock }
 import ./rota {
   DroppedTick, Report, Rota, with_dropped_ticks, with_first_helper, with_first_report,
-  with_first_time, with_second_time, with_shortest_gap,
+  with_first_time, with_second_time, with_shortest_gap, with_third_time,
 }
 import ./spacing { Window }
 import ./trip_details { Details }
@@ -156,6 +156,17 @@ test "after a real time, the owner can neither give a time outside the limits no
   expect may_save("ann", trip, with_shortest_gap(trip.rota, 11 * 60 + 1))
   expect not may_save("ann", trip, with_second_time(trip.rota, 29))
   expect may_save("ann", trip, with_second_time(trip.rota, 30))
+}
+
+test "nor can the owner give a time too soon after a dose that has displaced the visit before" {
+  var trip = sample_trip()
+  late = trip.rota.visits[1].time + 90
+  trip.rota.tick_off("bo", evening(2), late, "", late)
+  trip.rota.pick(evening(3), "bo", 0)
+
+  // The third visit is now 30 minutes too soon after that dose.
+  expect not may_save("ann", trip, with_third_time(trip.rota, 29))
+  expect may_save("ann", trip, with_third_time(trip.rota, 30))
 }
 
 test "a tick that's dropped from the trip can't be forgotten" {
