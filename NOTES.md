@@ -1,9 +1,8 @@
 # Notes
 
 ## Open questions
-- **Should an edit go through if a new shortest gap changes which visits are displaced, and so puts a confirmed time outside the limits?** It's refused, by rule 13, until that visit is ticked off or the plan is reopened. Say that Bo's dose at 3:31 AM has displaced Cy's 8:30, and Di is then confirmed for 3:00 PM. A shortest gap of 10 hours would bring Cy's visit back, 6 h 30 min before Di's.
-- **Should a helper who is called off be able to give a time from before the late dose?** Visits that were made still have to be in order. So if Cy came at 8:30 AM without ticking off, and Bo then came at 9:30 for Tuesday, Cy's 8:30 is refused, and the trip doesn't show that two doses were given.
-- **Should ticking off open at the start of the due hours for a visit that has no mark?** It does, since the ticket's rule makes no exception. So Bo, confirmed for 7:30 PM and due from 6:00, can tick off from 6:00 and not only from 6:30.
+- **Should a reminder have the entry instructions?** The ticket asks for what a helper needs to get in, but by rule 12 no email has them, since an email can't be taken back from someone who withdraws. So a reminder links to the trip, where its helper can read them once signed in.
+- **Is a lost reminder better than a second copy?** By rule 19 it is. So if the server stops just as it hands one to the relay, or the relay never says whether it took it, it isn't sent again, and may not arrive.
 
 ## Rules that must always hold
 1. Every confirmed time lies inside the window that its helper offered.
@@ -23,6 +22,8 @@
 15. Nobody is given a time that's under the shortest gap after any earlier visit that was made, and a coming time that's under it is always marked.
 16. While a visit is called off, no screen or email asks its helper to come to it, or calls it overdue.
 17. Calling a visit off changes nobody's confirmed time.
+18. A reminder goes only to the visit's confirmed helper, and all that it says is true when it's sent.
+19. Nobody gets two reminders for one visit at one confirmed time.
 
 ## Who may see and do what
 | Who | Sees | Does |
@@ -47,8 +48,9 @@ Nobody is in charge of the site, and no account can see other people's trips.
 - Friends aren't shown picks or proposed times, though the hours that "would fit" take picks into account.
 - An uncovered visit's planned time may shift when another change is confirmed. If a real time has put it outside the limits, it then moves back inside them if it can, and never further out. A displaced one stays where it is, unless someone is picked for it.
 - A visit is over once it's ticked off or its half day has ended. Nobody can then offer, withdraw or be picked for it.
-- A helper can tick off a visit once, from an hour before its confirmed time or the start of its due hours, whichever is earlier, and gives its real time: the date and time that they came. That's filled in with now, and is blank once the visit is overdue, or if it's called off, from 30 minutes after its confirmed time.
+- A helper can tick off a visit once, from an hour before its confirmed time or the start of its due hours, whichever is earlier, with or without a mark, and gives its real time: the date and time that they came. That's filled in with now, and is blank once the visit is overdue, or if it's called off, from 30 minutes after its confirmed time.
 - A real time can't be in the future, or over six hours before the confirmed time unless the due hours had started by then. It has to be after the owner's last visit and every earlier visit that was made, and before every later one, so no two share a minute. A correction follows the same rules.
+- A helper who is called off, and whose tick is refused with a time from before the late dose or in that same minute, is also told: "If you did come then, tell the owner now. There may have been two doses."
 - A tick from before real times were asked for counts at its confirmed time, or when it was ticked if that's earlier.
 - A visit that was made counts at its real time in the gaps that are shown, proposed times, "would fit", "missed" and the owner's first visit back. Any other counts at its planned time, so a missed visit moves nothing, unless it's displaced.
 - A visit that isn't made is *displaced* by the latest real time before it, which may be the owner's last visit, if that dose was after its planned time, or the shortest gap from the dose ends over six hours after it. It then counts at that dose's time, with or without a helper, and no gap is shown before it.
@@ -77,5 +79,8 @@ Nobody is in charge of the site, and no account can see other people's trips.
 - After an outage, such an email is dropped if the visit fell due over 24 hours ago, or the trip no longer gives that same warning. So nobody is called overdue for a visit that's now too soon, or someone else's.
 - Saving different care notes or entry instructions emails each friend with a confirmed visit that isn't over, and nobody else. The subject and the top say which has changed, and to read it on the trip. Neither text is quoted. Visits not to come to go first, if there are any.
 - For every email to a helper, and on their first screen, a visit that's marked "Too soon" is still to come until the mark goes, even if it's over.
-- An email is written as it's sent, each change gets its own, and it waits up to 60 days for a relay that's down. A late one leaves out a lost visit that's the reader's again, and marks it as changed if its time differs. It still names a lost visit that has since passed, and still tells of new notes or instructions if its reader has since lost their visits.
+- A helper is emailed a reminder an hour before their confirmed time, within five minutes, or at once if less is left when they're confirmed or brought back. After an outage it goes late, until the minute of the confirmed time has ended. None goes for a visit that's ticked off, called off, or no longer theirs at that time.
+- A new helper or a new confirmed time gets a new reminder. Someone who has had one, and then loses the visit and gets it back at the same time, gets no other.
+- A reminder's subject is like "Reminder: Biscuit at 7:30 PM", followed by any mark with its due hours. It gives the day, that mark, and the care notes as they stand, which no other email quotes. It says when the latest visit before theirs was really made, which may be the owner's last, and whether the visit just before is overdue or missed.
+- An email is written as it's sent, and each change gets its own. Any but a reminder waits up to 60 days for a relay that's down. A late one leaves out a lost visit that's the reader's again, and marks it as changed if its time differs. It still names a lost visit that has since passed, and still tells of new notes or instructions if its reader has since lost their visits.
 - A trip has up to 60 days and 30 friends, and an account owns up to 100 trips.
