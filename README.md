@@ -11,6 +11,8 @@ An owner posts a trip and sends its link to friends, who offer a window for any 
 ## Limits
 - Once a "Too soon" visit's confirmed time has passed, the owner can swap its helper but can't let their time move, since they may have been. If Cy was confirmed for 8:30 and is due from 10:00, then after 8:30 Cy can only be swapped out.
 - The trip's first visit is always in the half day after the owner's last one. So if Tuesday evening's visit was made at 12:30 AM, entering that as the last visit drops Wednesday morning.
+- An edit is refused if a new shortest gap would call a visit off or bring one back, and so put the next confirmed time outside the limits. Say that Bo's dose at 3:31 AM has called off Cy's 8:30, and Di is then confirmed for 3:00 PM. A shortest gap of 10 hours would bring Cy back, 6 h 30 min before Di. The edit has to wait until Di's visit is ticked off or the plan is reopened.
+- Real times have to be in order, so a double dose can go unrecorded. If Cy came at 8:30 AM without ticking off, and Bo then came at 9:30 for the evening before, Cy's 8:30 is refused. Cy is told to tell the owner, and the trip doesn't show that dose.
 
 ## What's proved
 **Times**

@@ -236,7 +236,8 @@ test "a visit that's made after the next one's time shows that, and the next has
     expect cast.ann.open_tab(cast.path()).texts(css(".gap span"))
       == ["25 h 45 min later", "11 h 15 min later", "11 h 45 min later"]
     expect cast.tick_off_on_time(cast.cy, morning(3)) fails e
-      and e.message == "That has to be after the visit that was made on Tuesday evening, March 2."
+      and e.message
+        == "That has to be after the visit that was made on Tuesday evening, March 2. If you did come then, tell the owner now. There may have been two doses."
 
     // This would be 10 h 45 min after Bo's visit.
     cast.offer_and_pick("Cy", evening(3), "19:30-19:30")

@@ -205,6 +205,44 @@ test "a helper who came anyway can tick off, and the next gap then runs from the
   })
 }
 
+const two_doses = "If you did come then, tell the owner now. There may have been two doses."
+const after_bos = "That has to be after the visit that was made on Tuesday evening, March 2."
+
+test "a helper who is called off, and came before the late dose, is told to tell the owner"
+    with test_tabs {
+  play(() => {
+    cast = Cast.confirmed()
+    wait(48h + 30m)  // It's now 09:30 on Wednesday.
+    cast.tick_off(cast.bo, evening(2), arrival(3, "09:30"))
+    wait(15m)
+    cy = cast.cy.open_tab(cast.path())
+    cy.click("Tick off Wednesday morning, March 3")
+    cy.type("Day you came", "2027-03-03")
+    cy.type("Time you came", "08:30")
+    cy.click("Mark as done")
+    expect cy.is_visible("{after_bos} {two_doses}")
+    expect cast.row(cast.ann, morning(3)).status == :called_off
+  })
+}
+
+fn refusal_of_cy(cast: Cast, time: Str) -> Text {
+  cast.tick_off(cast.cy, morning(3), arrival(3, time)) catch e { return e.message }
+  panic("it was accepted")
+}
+
+test "two doses are spoken of just when a called-off helper's time isn't after the late one" {
+  play(() => {
+    cast = after_dose_at("07:30")
+    expect refusal_of_cy(cast, "07:30") == "{after_bos} {two_doses}"
+    expect refusal_of_cy(cast, "02:00").ends_with("Check the day, and AM or PM. {two_doses}")
+    expect refusal_of_cy(cast, "07:45") == "That time is in the future."
+
+    // This leaves Cy too soon, and no longer called off.
+    cast.correct(cast.bo, evening(2), arrival(3, "03:30"))
+    expect refusal_of_cy(cast, "03:00") == after_bos
+  })
+}
+
 // A time that was filled in hours later would be taken for a second dose.
 test "a helper who is called off has no time filled in from 30 minutes after their own" {
   play(() => {

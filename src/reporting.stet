@@ -63,6 +63,19 @@ pub fn Rota.tick_off(
   visit = @visits[index]
   if visit.helper_id != friend_id { fail calls.forbidden("That visit isn't yours.") }
   if visit.report is not none { fail calls.invalid("You've already ticked off that visit.") }
+  @check_tick(index, friend_id, came, now) catch refusal {
+    if not (@is_displaced(index) and came <= @dose_before(index)) { fail refusal }
+
+    // The trip can't record a dose from before the late one, so only they can let the owner know.
+    fail calls.invalid(
+      "{refusal.message} If you did come then, tell the owner now. There may have been two doses."
+    )
+  }
+
+  @visits[index].report = Report { at: now, note, came }
+}
+
+fn Rota.check_tick(self, index: Int, friend_id: Str, came: Minute, now: Minute) {
   if not @can_be_ticked_off(index, friend_id, now) {
     fail calls.invalid(
       "It's too early. You can tick off a visit from an hour before its time, or once the shortest gap has passed."
@@ -70,7 +83,6 @@ pub fn Rota.tick_off(
   }
 
   @check_real_time(index, came, now)
-  @visits[index].report = Report { at: now, note, came }
 }
 
 // access.stet says who may do this.
