@@ -1,10 +1,12 @@
-// The words of the emails about a trip. They never have the entry instructions or the care notes,
-// since an email can't be taken back when its reader withdraws or the dose changes.
+// The words of the emails about a trip. They never have the entry instructions, and only a reminder
+// has the care notes, since an email can't be taken back when its reader withdraws or the dose
+// changes.
 import time
-import ../share/slots { day_label, Slot }
-import ./home_clock { WallTime, WallWindow }
+import ../share/slots { day_label, Slot, weekday_label }
+import ./home_clock { HomeClock, WallTime, WallWindow }
 import ./lapses { Lapse }
 import ./news { News }
+import ./rota { Rota }
 import ./spacing { Minute }
 import ./status { ShownMark }
 import ./trip { Trip }
@@ -53,13 +55,56 @@ pub fn lapse(trip: Trip, user_id: Str, lapsed: Lapse, link: Href) -> Letter {
   Letter { subject, text: "{text}\n\nThe plan as it stands:\n{link}\n" }
 }
 
+// For the helper of the visit at `index`, who may be reading it on the doorstep.
+pub fn reminder(trip: Trip, user_id: Str, index: Int, link: Href, now: Minute) -> Letter {
+  (clock, no_news) = (trip.clock(), News {})
+  called_off = mentions(trip, user_id, no_news, now).called_off
+  var text = list(stay_away_heading, time_lines(trip, called_off, no_news, now))
+  text.add(
+    list("Your visit, by the clocks in {trip.zone}:", time_lines(trip, [index], no_news, now))
+  )
+  if status.mark(trip.rota, index, now) is not none { text.add(how_to_mend(false)) }
+  text.add("{latest_dose(trip.rota, index, clock, now)}\n{lapse_before(trip.rota, index, now)}\n")
+  if not trip.care_notes.is_blank() { text.add("Care notes:\n{trip.care_notes}\n\n") }
+  text.add("How to get in is never emailed. {read_first}\n\nThe plan as it stands:\n{link}\n")
+  Letter {
+    subject: "Reminder: {trip.cat} at {marked_time(trip.rota, index, clock, no_news, now)}",
+    text,
+  }
+}
+
+// It says "recorded", since someone may have come without ticking off.
+fn latest_dose(rota: Rota, index: Int, clock: HomeClock, now: Minute) -> Text {
+  dose = rota.dose_before(index)
+  wall = clock.wall_time(dose)
+  when = "{time_text(wall)} on {weekday_label(wall.date)}"
+  if dose != rota.last_visit {
+    "The latest recorded visit before yours was made at {when}."
+  } else if dose <= now {
+    "The latest recorded visit before yours was the owner's last, at {when}."
+  } else {
+    "The owner's last visit is still to come, at {when}."
+  }
+}
+
+fn lapse_before(rota: Rota, index: Int, now: Minute) -> Text {
+  if index == 0 { return "" }
+
+  visit = "The visit just before yours, on {rota.visits[index - 1].slot.label()},"
+  match status.of_visit(rota, index - 1, now) {
+    :overdue => "{visit} is overdue and hasn't been ticked off.\n"
+    :missed => "{visit} was missed.\n"
+    :open | :covered | :off_schedule | :called_off | :done | :uncovered => ""
+  }
+}
+
 // How the trip stands for this person. What would do harm if they skimmed past it comes first.
 pub fn update(trip: Trip, user_id: Str, news: News, link: Href, now: Minute) -> Letter {
   (rota, is_owner) = (trip.rota, user_id == trip.owner_id)
   Mentions { called_off, recalled, coming, marked, mended } = mentions(trip, user_id, news, now)
   (lost, uncovered) = (news.lost_visits(rota, user_id), rota.uncovered(now))
   var text = list(
-    if is_owner { "Called off:" } else { "Please don't come on:" },
+    if is_owner { "Called off:" } else { stay_away_heading },
     slot_lines(lost) + time_lines(trip, called_off, news, now),
   )
 
@@ -82,10 +127,7 @@ pub fn update(trip: Trip, user_id: Str, news: News, link: Href, now: Minute) -> 
   }
 
   text.add(list(off_schedule_heading, time_lines(trip, marked, news, now)))
-  if not marked.is_empty() {
-    text.add("{how_to_mend(is_owner)} If nothing fits, ask the vet.\n\n")
-  }
-
+  if not marked.is_empty() { text.add(how_to_mend(is_owner)) }
   text.add(list("Back within the vet's limits:", time_lines(trip, mended, news, now)))
   text.add(list("Nobody is coming on:", slot_lines(uncovered)))
   if not is_owner { text.add(own_times(trip, coming, news, now)) }
@@ -162,11 +204,12 @@ table once_called_off(is_owner: Bool) -> Str {
   false => "Another dose would be too soon. If you've already been, tick it off with the time that you came."
 }
 
+const stay_away_heading = "Please don't come on:"
 const off_schedule_heading = "Off schedule, going by when the visit before was really made:"
 
 table how_to_mend(is_owner: Bool) -> Str {
-  true  => "Let times move or swap helpers, and confirm."
-  false => "The owner can move times or swap helpers."
+  true  => "Let times move or swap helpers, and confirm. If nothing fits, ask the vet.\n\n"
+  false => "The owner can move times or swap helpers. If nothing fits, ask the vet.\n\n"
 }
 
 fn list(heading: Str, lines: [Text]) -> Text {
@@ -175,17 +218,21 @@ fn list(heading: Str, lines: [Text]) -> Text {
 
 fn slot_lines(slots: [Slot]) -> List<Text> { slots.map(slot => "- {slot.label()}\n") }
 
-// A letter gives a coming visit's time only through this, so that none goes without its mark.
 fn time_lines(trip: Trip, indexes: [Int], news: News, now: Minute) -> List<Text> {
   if indexes.is_empty() { return [] }
 
   clock = trip.clock()
   indexes.map(i => {
-    visit = trip.rota.visits[i]
-    changed = if news.has_moved(visit) { " (changed)" } else { "" }
-    mark = status.shown_mark(trip.rota, i, clock, now).map(it => mark_text(it, visit.slot)) else ""
-    "- {visit.slot.label()}, at {time_text(clock.wall_time(visit.time))}{changed}{mark}\n"
+    "- {trip.rota.visits[i].slot.label()}, at {marked_time(trip.rota, i, clock, news, now)}\n"
   })
+}
+
+// A letter gives a coming visit's time only through this, so that none goes without its mark.
+fn marked_time(rota: Rota, index: Int, clock: HomeClock, news: News, now: Minute) -> Text {
+  visit = rota.visits[index]
+  changed = if news.has_moved(visit) { " (changed)" } else { "" }
+  mark = status.shown_mark(rota, index, clock, now).map(it => mark_text(it, visit.slot)) else ""
+  "{time_text(clock.wall_time(visit.time))}{changed}{mark}"
 }
 
 // Such as " (Too soon, due from 9:00 AM to 11:00 AM)". It has the day too, if that isn't the
