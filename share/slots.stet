@@ -29,4 +29,6 @@ pub fn Slot.label(self) -> Text {
 pub fn day_label(date: time.Date) -> Text { "{time.month_names[date.month - 1]} {date.day}" }
 
 // Such as "Tuesday, March 9".
-pub fn weekday_label(date: time.Date) -> Text { "{weekdays[date.weekday() - 1]}, {day_label(date)}" }
+pub fn weekday_label(date: time.Date) -> Text {
+  "{weekdays[date.weekday() - 1]}, {day_label(date)}"
+}

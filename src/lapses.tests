@@ -4,7 +4,7 @@ import ./cast { arrival, Cast }
 import ./examples { evening, morning }
 import ./histories { History, World }
 import ./main { play }
-import ./notices { letters_to, restart_with_relay, settled_cast }
+import ./notices { letters_to, notices_since, restart_with_relay, settled_cast }
 import ./status { after_bo_came }
 import ./trips
 
@@ -134,7 +134,7 @@ test "nobody is called overdue until 30 minutes into the due hours" {
     wait(30s)
     since = checkpoint()
     wait(11h + 30m)  // It's now 10:30 on Wednesday.
-    expect since.outgoing_calls("MAIL").is_empty()
+    expect notices_since(since).is_empty()
     wait(1m)
     expect subjects("cy", since) == [to_helper]
 

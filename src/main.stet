@@ -15,6 +15,7 @@ import server/saved_state
 import ./entry
 import ./notices
 import ./privacy
+import ./reminder_mail
 import ./routes
 import ./state { database }
 
@@ -25,7 +26,11 @@ claim never uses private_rows.read_as except [state.State.entry_instructions]
 claim never uses state.State.entry_instructions except [entry.instructions, entry.write]
 
 // Only mail gets a trip on someone's behalf. Everything else has to be given the signed-in user.
-claim never uses state.State.trip_for except [state.State.trip, notices.send_all]
+claim never uses state.State.trip_for except [
+  state.State.trip,
+  notices.send_all,
+  reminder_mail.send_all,
+]
 
 fn main() {
   system.private_file_modes()  // so that this machine's other users can't read what it saves

@@ -268,20 +268,24 @@ pub fn send_all() {
 
 // If this fails, it's called again later.
 fn send(mailer: Mailer, site_url: Href, notice: Notice) {
-  member = database.members().get(notice.user_id) else return
+  link: Href = "{site_url}/trips/{notice.trip_id}"
+  letter = write(database.state(), notice, link, minute_of(Clock.now())) else return
+  message = addressed(mailer, notice.user_id, letter) else return
+  with mail.Transport = mailer.relay { jobs.require_sent(mail.try_send("", message)) }
+}
+
+// The mail that takes a letter to this person alone, or none if their account has gone.
+pub fn addressed(mailer: Mailer, user_id: Str, letter: Letter) -> smtp.Mail? {
+  member = try database.members().get(user_id)
   address =
     smtp.Address.parse_international(member.name) else fail jobs.give_up(error.other("bad address"))
 
-  link: Href = "{site_url}/trips/{notice.trip_id}"
-  letter = write(database.state(), notice, link, minute_of(Clock.now())) else return
-  message = smtp.Mail {
+  smtp.Mail {
     sender: smtp.Mailbox { name: "", address: mailer.sender },
     to: [smtp.Mailbox { name: "", address }],
     subject: letter.subject,
     text: letter.text,
   }
-
-  with mail.Transport = mailer.relay { jobs.require_sent(mail.try_send("", message)) }
 }
 
 // Returns none if it's about a lapse that has ended, or that its reader no longer has a part in.

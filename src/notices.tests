@@ -1,6 +1,8 @@
 import calls { Edit, Seen }
 import tasks
-import server/scenarios { Checkpoint, checkpoint, kill, set_peer, start, TestClient, wait }
+import server/scenarios {
+  Checkpoint, checkpoint, kill, OutgoingCall, set_peer, start, TestClient, wait,
+}
 import ./cast { arrival, Cast, key_place }
 import ./entry
 import ./examples { biscuit, clock_time, evening, march, morning }
@@ -17,15 +19,21 @@ import ./diary
 
 with scenarios
 
+// All the mail but the reminders, which reminder_mail.tests counts. `to` narrows it to one address.
+pub fn notices_since(since: Checkpoint, to: Str = "") -> List<OutgoingCall> {
+  since.outgoing_calls("MAIL {to}")
+    .filter(call => not call.header("subject").starts_with("Reminder: "))
+}
+
 fn mail_to(name: Str, since: Checkpoint) -> List<Text> {
   wait(30s)
-  since.outgoing_calls("MAIL {name}@example.com").map(call => call.body.replace("\r", ""))
+  notices_since(since, to: "{name}@example.com").map(call => call.body.replace("\r", ""))
 }
 
 // Each ends before its link.
 pub fn letters_to(name: Str, since: Checkpoint) -> List<Letter> {
   wait(30s)
-  since.outgoing_calls("MAIL {name}@example.com").map(call => Letter {
+  notices_since(since, to: "{name}@example.com").map(call => Letter {
     subject: call.header("subject"),
     text: call.body.replace("\r", "").cut_text("\n\nThe plan as it stands:").0,
   })
@@ -176,7 +184,7 @@ test "reopening tells the helpers, while offers and ticks mail nobody" {
     wait(34h + 30m)
     cast.tick_off_on_time(cast.bo, evening(2))
     wait(30s)
-    expect since.outgoing_calls("MAIL").is_empty()
+    expect notices_since(since).is_empty()
     cast.ann.send(Server.plans.reopen(cast.trip_id))
     expect mail_to("cy", since).map(it => it.contains("You have no confirmed visits ahead."))
       == [true]
@@ -676,7 +684,7 @@ test "a visit that's called off is mailed once to its helper and the owner, and 
     // It stays called off, so that's no news.
     cast.correct(cast.bo, evening(2), arrival(3, "07:15"))
     wait(12h)
-    expect since.outgoing_calls("MAIL").size == 2
+    expect notices_since(since).size == 2
   })
 }
 

@@ -11,6 +11,7 @@ import ./home
 import ./notices
 import ./offers
 import ./plans
+import ./reminder_mail
 import ./reset
 import ./state { database }
 import ./trips
@@ -38,7 +39,9 @@ pub fn add(edit router: backend.Router) {
   router.background(() => account_mail.send_codes(database))
   router.background(() => account_mail.send_links(database))
   router.background(() => notices.send_all())
+  router.background(() => reminder_mail.send_all())
   router.background(() => state.keep_watch())
+  router.background(() => state.keep_reminding())
 }
 
 // Says who sent each request.

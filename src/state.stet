@@ -14,6 +14,8 @@ import ../share/slots { Slot }
 import ./home_clock { minute_of }
 import ./lapses { Lapse, Watch, WatchIndexes }
 import ./notices
+import ./reminder_mail
+import ./reminders { Reminder, ReminderIndexes, ReminderLog }
 import ./rota { Rota, Visit }
 import ./spacing { Minute }
 import ./trip { LongText, Trip }
@@ -46,6 +48,8 @@ pub type State {
   entries: store.Table<Text, Private<Entry>> = store.Table(),                   // by trip id
   // by trip id
   watches: store.Table<Text, Watch, store.InMemory, WatchIndexes> = store.Table(),
+  // by trip id
+  reminder_logs: store.Table<Text, ReminderLog, store.InMemory, ReminderIndexes> = store.Table(),
 }
 
 pub State is store.Tables
@@ -70,7 +74,10 @@ pub State is saved_state.Stored {
       true
     })
 
-    for id in changed { after.look_for_lapses(edit tx, id) }
+    for id in changed {
+      after.look_for_lapses(edit tx, id)
+      after.look_for_reminders(edit tx, id)
+    }
 
     _ = after.entries.all_changes(before.entries, (id, old_entry, new_entry) => {
       if old_entry != new_entry and after.trips.get(id) is some(trip) {
@@ -83,7 +90,8 @@ pub State is saved_state.Stored {
 
   // This runs after every change. If a rule is broken, nothing is saved.
   fn rules(before: State, after: State, edit tx: saved_state.Tx) {
-    State { names, trips, entries, watches: _ } = after  // A watch holds nothing that anyone typed.
+    // A watch or a log holds nothing that anyone typed.
+    State { names, trips, entries, watches: _, reminder_logs: _ } = after
 
     only_own_name = names.all_changes(before.names, (id, _, _) => id == tx.user_id)
     kept_only_own_name = tx.keeps_rule("nobody sets someone else's name", only_own_name)
@@ -217,11 +225,12 @@ pub fn State.still_has(self, trip_id: Str, rota: Rota, lapse: Lapse, now: Minute
   @watches.get(trip_id) is some(watch) and watch.after_looking(rota, now).told.has(lapse)
 }
 
-// An earlier release may have saved trips and kept no watch on them. This has each of those looked
-// at.
+// An earlier release may have saved trips and kept no watch or log for them. This has each of those
+// looked at.
 fn State.watch_all_trips(edit self, now: Minute) {
   for id in @trips.all().keys() {
     if not @watches.has(id) { @watches.insert(id, Watch { next_look: now }) }
+    if not @reminder_logs.has(id) { @reminder_logs.insert(id, ReminderLog { next_look: now }) }
   }
 }
 
@@ -233,6 +242,45 @@ pub fn keep_watch() {
     db => db.watches.times(it => it.looks),
     (db, tx, id) => db.look_for_lapses(edit tx, id),
   )
+}
+
+// This runs after each change to a trip, and again whenever its log says to.
+fn State.look_for_reminders(edit self, edit tx: saved_state.Tx, trip_id: Str) {
+  trip = @trips.get(trip_id) else {
+    @reminder_logs.remove(trip_id)
+    return
+  }
+
+  was = @reminder_log(trip_id)
+  log = was.after_looking(trip.rota, minute_of(tx.now))
+  for reminder in log.due {
+    if not was.due.has(reminder) { reminder_mail.queue(edit tx, trip_id, reminder) }
+  }
+
+  @reminder_logs.put(trip_id, log)
+}
+
+// Queues each reminder as it falls due, until the server stops.
+pub fn keep_reminding() {
+  jobs.when_due(
+    database,
+    db => db.reminder_logs.times(it => it.looks),
+    (db, tx, id) => db.look_for_reminders(edit tx, id),
+  )
+}
+
+pub fn State.reminder_log(self, trip_id: Str) -> ReminderLog {
+  @reminder_logs.get(trip_id) else ReminderLog {}
+}
+
+pub fn State.mark_sent(edit self, trip_id: Str, reminder: Reminder) {
+  var log = @reminder_log(trip_id)
+  log.sent.push(reminder)
+  @reminder_logs.put(trip_id, log)
+}
+
+pub fn State.unmark_sent(edit self, trip_id: Str, reminder: Reminder) {
+  _ = @reminder_logs.update(trip_id, log => log.sent.retain(other => other != reminder))
 }
 
 // For claims, which have to speak of a trip whoever may see it.

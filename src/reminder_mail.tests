@@ -1,0 +1,180 @@
+import calls { Edit }
+import time
+import server/scenarios { Checkpoint, checkpoint, kill, set_peer, start, TestClient, wait }
+import ./cast { arrival, Cast, key_place }
+import ./examples { biscuit, evening, morning }
+import ./main { play }
+import ./trip_details { Details }
+import ./trips
+import ./plans
+
+with scenarios
+
+// The ticket's trip: Cast.confirmed, which Di has joined with no visit.
+data Scene { cast: Cast, di: TestClient, since: Checkpoint }
+
+fn Scene.new() -> Scene {
+  cast = Cast.confirmed()
+  Scene { di: cast.joined_di(), cast, since: checkpoint() }
+}
+
+fn Scene.reminders_to(self, name: Str) -> List<Letter> {
+  @since.outgoing_calls("MAIL {name}@example.com")
+    .map(call => Letter { subject: call.header("subject"), text: call.body.replace("\r", "") })
+    .filter(letter => letter.subject.starts_with("Reminder"))
+}
+
+fn Scene.subjects(self, name: Str) -> List<Text> { @reminders_to(name).map(it => it.subject) }
+
+// How many Ann, Bo, Cy and Di have had.
+fn Scene.counts(self) -> List<Int> { ["ann", "bo", "cy", "di"].map(it => @reminders_to(it).size) }
+
+fn Scene.change_dose(self) {
+  change = Edit.of(biscuit(), Details { ..biscuit(), care_notes: "Half a tin, then 1 unit." })
+  _ = @cast.ann.send(Server.trips.update(@cast.trip_id, change))
+}
+
+// March 2 is the Tuesday. The clock moves in short jumps, so that it skips no reminder's hour.
+fn wait_until(day: Int, of_day: Str) {
+  moment = time.parse("2027-03-{day.zero_pad(2)}T{of_day}:00Z") else panic("not a time")
+  span = moment - Clock.now()
+  wait(span, jumps: span.ms() / 5m.ms() + 1)
+}
+
+const bos_first = "Reminder: Biscuit at 7:30 PM"
+const anns_last = "was the owner's last, at 7:00 AM on Tuesday, March 2."
+
+test "a helper alone is reminded an hour ahead, once, with a link in place of the way in" {
+  play(() => {
+    scene = Scene()
+    wait_until(2, "18:29")
+    wait(59s)
+    expect scene.counts() == [0, 0, 0, 0]
+    wait_until(2, "18:31")
+    [letter] = scene.reminders_to("bo") else panic("Bo gets one reminder")
+    expect letter.subject == bos_first and letter.text.contains("Tuesday evening, March 2")
+    expect letter.text.contains("Half a tin, then 2 units.") and letter.text.contains(anns_last)
+    expect letter.text.contains("https://app.example{scene.cast.path()}")
+    expect scene.since.places_reached(key_place).is_empty()
+
+    wait_until(2, "18:45")
+    kill()
+    start([])
+    scene.change_dose()
+    wait_until(2, "23:00")
+    expect scene.counts() == [0, 1, 0, 0]
+  })
+}
+
+test "a reminder has the notes, the real time and the mark as they stand, and a new time gets another" {
+  play(() => {
+    scene = Scene()
+    wait_until(2, "22:00")
+    scene.cast.tick_off(scene.cast.bo, evening(2), arrival(2, "22:00"))
+    scene.change_dose()
+    wait_until(3, "07:35")
+    [first] = scene.reminders_to("cy") else panic("Cy gets one reminder")
+    marked = "8:30 AM (Too soon, due from 9:00 AM to 11:00 AM)"
+    expect first.subject == "Reminder: Biscuit at {marked}" and first.text.contains(marked)
+    expect first.text.contains("then 1 unit.") and not first.text.contains("2 units")
+    expect first.text.contains("was made at 10:00 PM on Tuesday, March 2.")
+
+    wait_until(3, "07:45")
+    scene.cast.pick("Cy", morning(3))
+    scene.cast.confirm()
+    wait_until(3, "07:59")
+    expect scene.counts() == [0, 1, 1, 0]
+    wait_until(3, "08:05")
+    [_, second] = scene.reminders_to("cy") else panic("Cy gets a second one")
+    expect second.subject == "Reminder: Biscuit at 9:00 AM" and not second.text.contains("Too soon")
+  })
+}
+
+test "a reminder says that the visit just before is overdue, or was missed" {
+  (has_withdrawn, lapse) = each((false, "is overdue"), (true, "was missed"))
+  play(() => {
+    scene = Scene()
+    if has_withdrawn { scene.cast.withdraw(scene.cast.bo, evening(2)) }
+    wait_until(3, "07:35")
+    [letter] = scene.reminders_to("cy") else panic("Cy gets one reminder")
+    expect letter.text.contains("on Tuesday evening, March 2, {lapse}")
+      and letter.text.contains(anns_last)
+  })
+}
+
+test "a helper who has withdrawn gets none, and a replacement gets one at once" {
+  play(() => {
+    scene = Scene()
+    wait_until(2, "18:00")
+    scene.cast.withdraw(scene.cast.bo, evening(2))
+    wait_until(2, "19:00")
+    scene.cast.offer(scene.di, evening(2), "19:00-20:00")
+    scene.cast.pick("Di", evening(2))
+    scene.cast.confirm()
+    wait_until(2, "19:01")
+    expect scene.subjects("di") == [bos_first] and scene.counts() == [0, 0, 0, 1]
+  })
+}
+
+test "a helper who is called off gets none, unless they're brought back before their time" {
+  is_brought_back = each(false, true)
+  play(() => {
+    scene = Scene()
+    wait_until(3, "07:00")
+    scene.cast.tick_off(scene.cast.bo, evening(2), arrival(3, "07:00"))
+    wait_until(3, "08:00")
+    expect scene.subjects("cy").is_empty()
+    if is_brought_back {
+      scene.cast.correct(scene.cast.ann, evening(2), arrival(2, "19:30"))
+      wait_until(3, "08:05")
+      expect scene.subjects("cy") == ["Reminder: Biscuit at 8:30 AM"]
+      return
+    }
+
+    wait_until(3, "19:05")
+    [_, letter] = scene.reminders_to("bo") else panic("Bo gets one for each visit")
+    expect letter.subject == "Reminder: Biscuit at 8:00 PM" and scene.subjects("cy").is_empty()
+    expect letter.text.contains("was made at 7:00 AM on Wednesday, March 3.")
+    expect not letter.text.contains("overdue") and not letter.text.contains("missed")
+  })
+}
+
+test "a reopened plan reminds nobody, and confirming it again gives one reminder" {
+  is_confirmed_again = each(false, true)
+  play(() => {
+    scene = Scene()
+    scene.cast.ann.send(Server.plans.reopen(scene.cast.trip_id))
+    if is_confirmed_again { scene.cast.confirm() }
+    wait_until(2, "23:59")
+    expect scene.counts() == [0, if is_confirmed_again { 1 } else { 0 }, 0, 0]
+  })
+}
+
+test "after an outage it goes late, unless the confirmed time has passed" {
+  is_server_down = each(true, false)
+  (back_at, checked_at, count) =
+    each(("19:00", "19:05", 1), ("19:28", "19:31", 1), ("19:31", "23:00", 0))
+  play(() => {
+    scene = Scene()
+    wait_until(2, "18:00")
+    if is_server_down { kill() } else { set_peer("smtp", :down) }
+    wait_until(2, back_at)
+    if is_server_down { start([]) } else { set_peer("smtp", :ok) }
+    wait_until(2, checked_at)
+    expect scene.counts() == [0, count, 0, 0]
+  })
+}
+
+test "a reminder that's waiting for the relay doesn't go once the visit is ticked off" {
+  play(() => {
+    scene = Scene()
+    wait_until(2, "18:00")
+    set_peer("smtp", :down)
+    wait_until(2, "18:45")
+    scene.cast.tick_off(scene.cast.bo, evening(2), arrival(2, "18:45"))
+    wait_until(2, "19:00")
+    set_peer("smtp", :ok)
+    wait_until(2, "23:00")
+    expect scene.counts() == [0, 0, 0, 0]
+  })
+}
