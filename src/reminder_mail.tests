@@ -1,9 +1,14 @@
 import calls { Edit }
+import tasks
 import time
-import server/scenarios { Checkpoint, checkpoint, kill, set_peer, start, TestClient, wait }
+import server/scenarios {
+  Checkpoint, checkpoint, close, kill, listen_at, set_peer, start, TestClient, wait, write_bytes,
+}
 import ./cast { arrival, Cast, key_place }
-import ./examples { biscuit, evening, morning }
+import ./diary
+import ./examples { biscuit, evening, march, morning }
 import ./main { play }
+import ./trip { LongText }
 import ./trip_details { Details }
 import ./trips
 import ./plans
@@ -29,15 +34,19 @@ fn Scene.subjects(self, name: Str) -> List<Text> { @reminders_to(name).map(it =>
 // How many Ann, Bo, Cy and Di have had.
 fn Scene.counts(self) -> List<Int> { ["ann", "bo", "cy", "di"].map(it => @reminders_to(it).size) }
 
-fn Scene.change_dose(self) {
-  change = Edit.of(biscuit(), Details { ..biscuit(), care_notes: "Half a tin, then 1 unit." })
+fn Scene.change_notes(self, care_notes: LongText) {
+  change = Edit.of(biscuit(), Details { ..biscuit(), care_notes })
   _ = @cast.ann.send(Server.trips.update(@cast.trip_id, change))
 }
 
-// March 2 is the Tuesday. The clock moves in short jumps, so that it skips no reminder's hour.
+// March 2 is the Tuesday.
+fn moment_at(day: Int, of_day: Str) -> Moment {
+  time.parse("2027-03-{day.zero_pad(2)}T{of_day}:00Z") else panic("not a time")
+}
+
+// The clock moves in short jumps, so that it skips no reminder's hour.
 fn wait_until(day: Int, of_day: Str) {
-  moment = time.parse("2027-03-{day.zero_pad(2)}T{of_day}:00Z") else panic("not a time")
-  span = moment - Clock.now()
+  span = moment_at(day, of_day) - Clock.now()
   wait(span, jumps: span.ms() / 5m.ms() + 1)
 }
 
@@ -60,7 +69,7 @@ test "a helper alone is reminded an hour ahead, once, with a link in place of th
     wait_until(2, "18:45")
     kill()
     start([])
-    scene.change_dose()
+    scene.change_notes("Half a tin, then 1 unit.")
     wait_until(2, "23:00")
     expect scene.counts() == [0, 1, 0, 0]
   })
@@ -71,7 +80,7 @@ test "a reminder has the notes, the real time and the mark as they stand, and a 
     scene = Scene()
     wait_until(2, "22:00")
     scene.cast.tick_off(scene.cast.bo, evening(2), arrival(2, "22:00"))
-    scene.change_dose()
+    scene.change_notes("Half a tin, then 1 unit.")
     wait_until(3, "07:35")
     [first] = scene.reminders_to("cy") else panic("Cy gets one reminder")
     marked = "8:30 AM (Too soon, due from 9:00 AM to 11:00 AM)"
@@ -176,5 +185,158 @@ test "a reminder that's waiting for the relay doesn't go once the visit is ticke
     set_peer("smtp", :ok)
     wait_until(2, "23:00")
     expect scene.counts() == [0, 0, 0, 0]
+  })
+}
+
+test "care notes reach the helper whole, whatever was typed" {
+  notes: LongText = each("é".repeat(2_000), "One\n.\n.Two\rThree\u{0}\u{1b} 🐈")
+  play(() => {
+    scene = Scene()
+    scene.change_notes(notes)
+    wait_until(2, "18:35")
+    expect scene.reminders_to("bo")
+        .map(it => it.text.replace("\n", "").contains(notes.replace("\r", "").replace("\n", "")))
+      == [true]
+  })
+}
+
+// ## Never twice
+
+type Loss = swapped | reopened | dropped | called_off
+
+// Cy loses Thursday morning, and gets it back at the same time.
+fn lose_and_get_back(scene: Scene, loss: Loss) {
+  cast = scene.cast
+  match loss {
+    :swapped => {
+      cast.offer_and_pick("Bo", morning(4), "07:45-07:45")
+      cast.confirm()
+      wait(1m)
+      cast.pick("Cy", morning(4))
+    }
+    :reopened => cast.ann.send(Server.plans.reopen(cast.trip_id))
+    :dropped => {
+      shorter = Details { ..biscuit(), final_date: march(3), final_part: :evening }
+      _ = cast.ann.send(Server.trips.update(cast.trip_id, Edit.of(biscuit(), shorter)))
+      _ = cast.ann.send(Server.trips.update(cast.trip_id, Edit.of(shorter, biscuit())))
+      cast.offer_and_pick("Cy", morning(4), "07:45-07:45")
+    }
+    :called_off => {
+      cast.tick_off(cast.bo, evening(3), arrival(4, "06:00"))
+      wait(1m)
+      cast.correct(cast.bo, evening(3), arrival(3, "20:00"))
+      return
+    }
+  }
+
+  cast.confirm()
+}
+
+test "a helper who loses a visit and gets it back has had one reminder, whenever the first could go" {
+  (loss, is_relay_down) = (each(Loss.swapped, :reopened, :dropped, :called_off), each(false, true))
+  play(() => {
+    scene = Scene()
+    wait_until(4, "06:00")
+    if is_relay_down { set_peer("smtp", :down) }
+    wait_until(4, "07:00")
+    lose_and_get_back(scene, loss)
+    if is_relay_down { set_peer("smtp", :ok) }
+    wait_until(4, "07:05")
+    expect scene.cast.bookings()[3] == "Cy 07:45"
+    expect scene.subjects("cy") == ["Reminder: Biscuit at 8:30 AM", "Reminder: Biscuit at 7:45 AM"]
+    expect scene.subjects("bo").size == if loss is :swapped and not is_relay_down { 3 } else { 2 }
+  })
+}
+
+test "a reminder that the relay may have taken isn't sent again" {
+  trouble = each(scenarios.PeerResponse.drop, :stall)
+  play(() => {
+    scene = Scene()
+    wait_until(2, "18:29")
+    set_peer("smtp", trouble)
+    wait_until(2, "18:45")
+    set_peer("smtp", :ok)
+    wait_until(2, "19:30")
+    expect scene.counts() == [0, 1, 0, 0]
+  })
+}
+
+test "whatever fails as a reminder goes, nobody gets two" {
+  set_time_limit(3m)
+  play(() => {
+    scene = Scene()
+    wait(33h + 28m)
+    wait_until(2, "18:29")
+    wait(59s)
+    simulate(() => wait(3s))
+    wait(15m)
+    expect scene.counts() is [0, 0 | 1, 0, 0]
+  })
+}
+
+test "a correction and new notes, just as a reminder goes, leave it one reminder" {
+  play(() => {
+    scene = Scene()
+    cast = scene.cast
+    wait(46h)
+    cast.tick_off(cast.bo, evening(2), arrival(3, "07:00"))
+    wait_until(3, "08:00")
+    correction = Edit.of(arrival(3, "07:00"), arrival(2, "19:30"))
+    new_notes = Edit.of(biscuit(), Details { ..biscuit(), care_notes: "1 unit." })
+    racers = [
+      cast.bo.new_call(Server.diary.correct(cast.trip_id, evening(2), correction)),
+      cast.ann.new_call(Server.trips.update(cast.trip_id, new_notes)),
+    ]
+
+    simulate(only: [], () => {
+      expect tasks.map_index(2, i => racers[i].send().status() < 300) == [true, true]
+      wait(5m)
+      expect scene.subjects("cy") == ["Reminder: Biscuit at 8:30 AM"]
+    })
+  })
+}
+
+// ## A relay that the test plays, to act in the middle of a mail
+
+// It's 07:29 on Wednesday. Bo is overdue, and Cy's reminder is the next mail.
+fn before_cys_reminder() -> Cast {
+  scene = Scene()
+  wait_until(3, "07:29")
+  start(["SMTP=127.0.0.1:2525"])
+  scene.cast
+}
+
+fn say(line: Str) -> Text { write_bytes("relay", "{line}\r\n", 5m).bytes().utf8_lossy() }
+
+// Returns the mail, or none if the server broke off before its end.
+fn receive(answer: Str, meanwhile: fn()) -> Text? {
+  listen_at("relay", 2525)
+  for line in ["220 relay", "250 relay", "250 ok", "250 ok"] { _ = say(line) }
+  meanwhile()
+  text = say("354 go on")
+  if not text.ends_with("\r\n.\r\n") { return none }
+  _ = say(answer)
+  close("relay")
+  text.replace("=\r\n", "")
+}
+
+test "a reminder that stops being true while the relay is being reached is written again" {
+  play(() => {
+    cast = before_cys_reminder()
+    expect receive("250 ok", () => cast.tick_off_on_time(cast.bo, evening(2))) is none
+    expect receive("250 ok", () => {}) is some(text)
+      and text.contains("was made at 7:30 PM")
+      and not text.contains("overdue")
+    expect Clock.now() < moment_at(3, "07:31")
+  })
+}
+
+test "a reminder that the relay puts off at the very end is sent again" {
+  play(() => {
+    _ = before_cys_reminder()
+    for answer in ["451 try later", "250 ok"] {
+      expect receive(answer, () => {}) is some(text)
+        and text.contains("Reminder: Biscuit at 8:30 AM")
+    }
   })
 }

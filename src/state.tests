@@ -241,3 +241,19 @@ test "a trip that an earlier release saved is watched, and a deleted one isn't" 
   db.look_for_lapses(edit tx, "trip")
   expect not db.watches.has("trip")
 }
+
+test "a trip that an earlier release watched gets its reminders, and a deleted one keeps no log" {
+  var db = State {}
+  db.trips.put("trip", sample_trip())
+  time = sample_trip().rota.visits[0].time
+  db.watches.put("trip", Watch { next_look: time + 31 })
+  db.watch_all_trips(time - 90)
+  expect db.reminder_log("trip").next_look == time - 90
+
+  var tx = saved_state.fake_tx("", Moment.from_seconds((time - 90) * 60))
+  db.look_for_reminders(edit tx, "trip")
+  expect db.reminder_log("trip").next_look == time - 60
+  db.delete_trip("trip")
+  db.look_for_reminders(edit tx, "trip")
+  expect not db.reminder_logs.has("trip")
+}
