@@ -2,7 +2,7 @@
 
 A cat sitting board that turns friends' free hours into a run of visits, spaced the way a diabetic cat's vet has asked.
 
-An owner posts a trip and sends its link to friends, who offer a window for any morning or evening. The owner picks one offer for each visit, and the app finds exact times or names the first visit that can't work. Confirming shows helpers their times and how to get in. They tick off each visit with the time that they came, and the next gap runs from then. A dose that's late enough to take the next visit's place calls that visit off. People are emailed when their visits, the care notes or the entry instructions change, or a visit needs someone, goes off schedule, is called off, is overdue or is missed. [NOTES.md](NOTES.md) has the rules.
+An owner posts a trip and sends its link to friends, who offer a window for any morning or evening. The owner picks one offer for each visit, and the app finds exact times or names the first visit that can't work. Confirming shows helpers their times and how to get in. They tick off each visit with the time that they came, and the next gap runs from then. A dose that's late enough to take the next visit's place calls that visit off. People are emailed when their visits, the care notes or the entry instructions change, or a visit needs someone, goes off schedule, is called off, is overdue or is missed. Each helper gets a reminder an hour before their visit. [NOTES.md](NOTES.md) has the rules.
 
     stet run --watch    # serves it at http://127.0.0.1:8081, and prints the code that it would mail you
     stet test           # runs the tests, which need Node 22.15 or later
@@ -13,6 +13,8 @@ An owner posts a trip and sends its link to friends, who offer a window for any 
 - The trip's first visit is always in the half day after the owner's last one. So if Tuesday evening's visit was made at 12:30 AM, entering that as the last visit drops Wednesday morning.
 - An edit is refused if a new shortest gap would call a visit off or bring one back, and so put the next confirmed time outside the limits. Say that Bo's dose at 3:31 AM has called off Cy's 8:30, and Di is then confirmed for 3:00 PM. A shortest gap of 10 hours would bring Cy back, 6 h 30 min before Di. The edit has to wait until Di's visit is ticked off or the plan is reopened.
 - Real times have to be in order, so a double dose can go unrecorded. If Cy came at 8:30 AM without ticking off, and Bo then came at 9:30 for the evening before, Cy's 8:30 is refused. Cy is told to tell the owner, and the trip doesn't show that dose.
+- A reminder doesn't have the entry instructions, so its helper has to follow its link and be signed in. Its care notes are those of when it was sent.
+- A reminder is never sent twice, so one can be lost if the server or the relay fails just as it's handed over.
 
 ## What's proved
 **Times**
@@ -61,14 +63,16 @@ These are about src/rota.stet. That each mutation passes it the right arguments 
 - When a change sets, changes or clears the mark on a visit that keeps its helper and time and isn't ticked off, the owner is among those to be emailed, and so is its helper if they're still on the trip.
 - Calling a visit off and bringing it back count as such changes. When a letter's visits are sorted into lists, one that's called off is in no list of visits to come, and no other is listed as called off. It's listed for its helper and the owner if that's the news, or if it isn't over or the trip warns of it.
 - Each look at a trip finds just the visits that it warns of as overdue or missed, and that fell due within a day. One that the last look found isn't taken for new. Looking at the right times, who is then emailed, and dropping a late email are only tested.
-- Queueing the mail, its words, its order and its delivery are only tested. That includes putting the visits not to come to first, marking a time as changed, too soon, too late or called off, saying to come after all, and leaving out the care notes and the entry instructions.
+- Each look at a trip finds just the reminders whose confirmed time is within the next hour, for visits that have a helper and aren't ticked off or called off. It asks for another look by the time that the next is due, and forgets none that was sent.
+- The last check before a reminder goes lets it through only if its reader is on the trip, that visit is still theirs at that time, it isn't ticked off or called off, the time hasn't passed, and it isn't marked as sent. That check then marks it. That no reminder goes without the check, that a mark comes off only when the relay has declined the mail, and that its words are still true then, are only tested.
+- Queueing the mail, its words, its order and its delivery are only tested. That includes putting the visits not to come to first, marking a time as changed, too soon, too late or called off, saying to come after all, and leaving the care notes out of all but reminders, and the entry instructions out of all.
 
 The proofs cover calls that return, and take the store's word for what it saves.
 
 ## What's only checked or tested
 As it runs, the server also checks each change against `State.rules`, and every saved trip's windows, and its gaps up to the first tick, when a new build starts. Each time that a trip is posted or edited, it checks that the half days follow one another and aren't empty.
 
-Generated histories are compared with a plain model, which says what's refused and what every time should be. They have up to five visits and two friends, edit the trip, give and correct real times, and cross both changes of the clocks in New York. They also try each end of the times that "would fit", check a card's counts, check that no two people are asked to come for one dose, check that nothing lapses between two looks, and write every waiting email again after each later step.
+Generated histories are compared with a plain model, which says what's refused and what every time should be. They have up to five visits and two friends, edit the trip, give and correct real times, and cross both changes of the clocks in New York. They also try each end of the times that "would fit", check a card's counts, check that no two people are asked to come for one dose, check that nothing lapses between two looks, check that each reminder goes once and on time, and write every waiting email again after each later step.
 
 Everything else is only tested, including turning what's typed into saved times and limits, time zones, the times that "would fit", the warning before a second visit, signing in, races, crashes and all of the page. The leak tests can't call the starter's reset/set_password, which reads no trip.
 
@@ -82,6 +86,7 @@ Everything else is only tested, including turning what's typed into saved times 
 | src/privacy.stet | The proofs that replies give nothing away |
 | src/status.stet | How each visit stands, its mark, and the warnings that both screens show |
 | src/lapses.stet | Which visits are overdue or missed, and when to look again |
+| src/reminders.stet and reminder_mail.stet | Which reminders are due, and sending each at most once |
 | src/notices.stet, news.stet and letters.stet | Who is emailed, what a change means for them, and the words |
 | src/histories.tests and model.tests | Generated histories of a trip, and the plain model |
 | The rest of src/ | The queries and mutations, and the accounts |

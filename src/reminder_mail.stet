@@ -82,6 +82,22 @@ fn mark_if_current(
   link: Href,
   now: Minute,
 ) -> Bool {
+  spec reminder = queued.reminder
+  spec was_sent = (old db).reminder_log(queued.trip_id).sent
+
+  // It's only let through to someone on the trip who is expected then, and hasn't had it.
+  claim if result {
+    (old db).saved_trip(queued.trip_id) is some(trip)
+      and trip.includes(reminder.helper_id)
+      and any i in 0..trip.rota.visits.size { reminder.is_wanted_for(trip.rota, i, now) }
+  }
+
+  claim if result {
+    not was_sent.has(reminder) and db.reminder_log(queued.trip_id).sent.has(reminder)
+  }
+
+  claim every other in was_sent { db.reminder_log(queued.trip_id).sent.has(other) }
+
   if write(db, queued, link, now) != letter { return false }
   db.mark_sent(queued.trip_id, queued.reminder)
   true
