@@ -60,6 +60,7 @@ class Person:
 def post_trip(owner, first_day, zone):
     details = {
         "cat": "Biscuit",
+        "care_notes": "Half a tin, 2 units." * 100,
         "last_visit_date": str(first_day - datetime.timedelta(days=1)),
         "last_visit_time": "19:00",
         "final_date": days_from(first_day)[-1],
@@ -107,7 +108,8 @@ def plan_largest_trip(owner, friends):
 
 
 def make_first_visit_early(owner, friends):
-    # In this zone it's now between 6 and 7 AM, so the first visit, at 7:00, can be ticked off.
+    # In this zone it's now between 6 and 7 AM, so the first visit, at 7:00, has its reminder at
+    # once, and can be ticked off.
     now = datetime.datetime.now(datetime.timezone.utc)
     hours_ahead = (6 - now.hour + 12) % 24 - 12
     ahead = datetime.timedelta(hours=hours_ahead)
@@ -115,6 +117,8 @@ def make_first_visit_early(owner, friends):
     trip_id = confirm_trip(owner, friends, today, f"Etc/GMT{-hours_ahead:+d}")
     first = owner.call("board/show", trip_id=trip_id)["rows"][0]
     [helper] = [friend for friend in friends if f"Person {friend.number}" == first["helper"]]
+    reminder = eventually(lambda: logged("Reminder: Biscuit at 7:")[0])
+    assert f"p{helper.number}@example.com" in reminder
     local_now = datetime.datetime.now(datetime.timezone(ahead))
     early, corrected = ({"date": str(today), "time": at} for at in ["05:00", f"{local_now:%H:%M}"])
 
@@ -130,6 +134,7 @@ def make_first_visit_early(owner, friends):
     owner.call("diary/correct", trip_id=trip_id, slot=first["slot"], change=change)
     print(f"Correcting took {time.monotonic() - started:.3f} s.")
     eventually(lambda: logged("Back within the vet's limits")[1])
+    assert len(logged("Reminder:")) == 1 and not logged("Side door")
 
 
 with open("server.log", "w") as log:
