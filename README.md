@@ -17,55 +17,64 @@ An owner posts a trip and sends its link to friends, who offer a window for any 
 - A reminder is never sent twice, so one can be lost if the server or the relay fails just as it's handed over.
 
 ## What's proved
+A visit's *real time* is when its helper says that they came. Its *due hours* run from the shortest to the longest gap after the visit before. Its *mark* is "Too soon", "Too late" or "Called off". It's *over* once it's ticked off or its half day has ended, even if its due hours are still ahead.
+
 **Times**
-- Every confirmed time lies inside its helper's saved window. When it's given, it's within the owner's limits from the visit before. That gap is from the real time of a visit that was made, from the dose that has taken a visit's place by the rule in NOTES.md, and from the planned time of any other.
+- Every confirmed time lies inside its helper's saved window. When it's given, it's within the owner's limits from the visit before.
+- A gap runs from a visit's real time if it was made, or from the late dose if one has taken its place. Otherwise it runs from the planned time, even if the helper has been told to come hours later.
 - Nobody is given a time that's under the shortest gap after any earlier visit that was made, or the owner's last.
-- A real time is accepted just when it isn't in the future, isn't both over six hours early and before the due hours, and keeps the visits that were made in order. An edit can't move the owner's last visit up to or past one of those that it keeps.
+- A real time is accepted just when it isn't in the future, isn't both over six hours early and before the due hours, and keeps the visits that were made in order.
 - A helper who has come in their due hours can tick off at once with that time, unless a later visit has been made.
-- The first gap is never measured from before a visit that was ticked off, whatever the owner enters as their last visit. That leaves out a tick that an earlier release dropped from the trip, whose time wasn't kept.
-- If the picked offers can fit around the real times, the confirmed times, the planned times that have passed and the visits whose place a dose has taken, the app finds times. A gap that's already outside the limits may stay as it is, unless either end has a pick. If they can't, the visit that it names is the first that can't work. The reason that it gives, and which of the times that fit it chooses, are only tested.
-- An uncovered visit shows as missed just when its planned time and the start of its due hours have both passed, and no time that's left would fit around those same times. Picks make no difference.
+- An edit can't move the owner's last visit up to or past a real time that stays in the trip, or put it before one that it drops from the start. That leaves out a tick that an earlier release dropped, whose time wasn't kept.
+- If the picked offers can fit, the app finds times. If they can't, it names the first visit that can't work. The reason that it gives, and which of the times that fit it chooses, are only tested.
+- Picks have to fit around real times, other confirmed times, planned times that have passed, and visits whose place a dose has taken. A gap that's already outside the limits may stay, unless either end has a pick.
+- An uncovered visit shows as missed just when its planned time and the start of its due hours have both passed, and no time that's left would fit. Picks make no difference.
 
 **Warnings**
-- A visit is called off just when it has a helper and no tick, and the latest dose before it was after its time or makes it over six hours too soon. It then has that mark, with no due hours, and is never overdue. The next gap runs from the time of any visit that shows as confirmed, too soon, too late or overdue.
+- A visit is called off just when it has a helper and no tick, and the latest dose before it was after its time or makes it over six hours too soon. It then has that mark, with no due hours, and is never overdue.
 - Any other visit is overdue just when it has a helper and no tick, over 30 minutes after the later of its confirmed time and the start of its due hours.
-- Until then it has a mark just when its time is outside the limits, with the right word and hours. A marked visit whose time is still to come is always in the trip's list of warnings.
+- Until then it has a mark just when its time is outside the limits, with the right word and hours. A marked visit whose time is still ahead is always in the trip's list of warnings.
 - A coming time that's under the shortest gap after any earlier visit that was made always has a mark.
-- A confirmed trip that isn't over is called "All covered" just when no visit is uncovered, too soon or too late, none is called off with its time still ahead, and none is called off, missed or overdue since the latest tick. The trip's list of warnings is empty just then too. The counts on a card, and what each screen draws, are only tested.
+- While a confirmed trip has a visit that isn't over, it's called "All covered" just when its list of warnings is empty. That list is empty just when no visit is uncovered, too soon or too late, none whose time is ahead is called off, and none since the latest tick is missed, overdue or called off.
+
+A visit that has been ticked off is never warned of, so "All covered" doesn't mean that the doses so far were safely spaced. The counts on a card, and what each screen draws, are only tested.
 
 **What each step does to a trip's visits**
-- Confirming gives each picked friend their visit at the proposed time, unless it's too late for them, and changes no other helper or confirmed time. The visits refuse it only if no times would fit, or if a first plan lacks a pick. So a replacement who fits is accepted while other visits stay uncovered or off schedule.
-- Offering changes only that friend's window, picking only that pick, ticking off only that tick, and correcting only that real time, so calling a visit off moves no time. These and withdrawing are accepted just when NOTES.md says.
-- Withdrawing takes that friend off that visit. Leaving or being removed takes them off every visit that isn't over, and off no other. Neither moves a time or affects anyone else, and the visit's status becomes uncovered or missed.
+- Confirming gives each picked friend their visit at the proposed time, unless it's too late for them, and changes no other helper or confirmed time. A plan is refused only if no times would fit, or if it's the first and lacks a pick. So a replacement who fits is accepted while other visits stay uncovered or off schedule.
+- Offering changes only that friend's window, picking only that pick, ticking off only that tick, and correcting only that real time. So calling a visit off moves no time. These and withdrawing are accepted just when NOTES.md says.
+- Withdrawing takes that friend off that visit, which then shows as uncovered or missed. Leaving or being removed does that for each of their visits that isn't over, and for no other. None of these moves a time or affects anyone else.
 - Reopening takes back just the confirmed times that are still ahead. It keeps the owner's picks who can still come, and otherwise makes the helper the pick.
 - Editing keeps the offers, pick, helper, confirmed time and tick of every visit that stays in the trip, and if any stays, a confirmed plan stays confirmed. Which edits are accepted is only tested, including that a broken gap blocks none.
 
-These are about src/rota.stet. That each mutation passes it the right arguments and saves its answer is only tested, except as follows.
+That each request runs the right step, with what was typed, and saves the result is only tested. But the next rules hold for any request, including one that's added later.
 
-**Every change that's saved,** by any mutation, including one that's added later
+**Every change that's saved**
 - A visit gets a new helper, or its helper a new time, only if the owner had picked them for it. A helper is taken off only by withdrawing, leaving, being removed or a reopening, or when the owner drops the visit or deletes the trip.
-- A visit that isn't ticked off has its confirmed time outside the limits only if it already did, or an earlier visit has just been ticked off or corrected. Its helper and its time are then as they were.
+- Only ticking off or correcting an earlier visit can put a confirmed time outside the limits. That changes neither its helper nor its time.
 - Only its helper ticks off a visit, and only they or the owner correct its real time. It's then never planned again, even if an edit drops it and another would bring it back.
 - Anyone but the owner changes only their own part of a trip, and moves no time. Only the owner changes its entry instructions.
 - Nobody posts a trip, joins one, makes an offer or sets a name for someone else. That joining takes the link, and that only a friend can offer, is only tested.
-- When someone joins a trip again, their earlier visits lapse for good.
+- When someone joins a trip again, their earlier visits no longer let them see the entry instructions.
 
 **Who sees what**
-- Only two exports can read the saved entry instructions. Their replies and refusals don't depend on them, except for the owner and for a friend with a confirmed visit that's ahead or within the last day, and hasn't lapsed. That those people do get them is only tested.
+- No reply or refusal gives away the saved entry instructions, except to the owner, and to a friend on the trip with a confirmed visit that's ahead or within the last day. That those people do get them is only tested.
 - A stranger who asks for a trip's board, friends, details or instructions is told just what they would be if it had been deleted. The list that the first screen is made from has only trips that the user is part of.
 - A friend's copy of a trip's board has no address with any offer, and no list of changes to confirm.
-- These proofs say nothing of how long a reply takes, or of a new query until it's added to src/privacy.stet. That a link shows only two names, that a stranger's mutations tell them nothing, that friends don't see picks or the link, and that no other reply or email gives them an address, are only tested.
+
+These say nothing of how long a reply takes, and the stranger's rule covers a new query only once it's added to src/privacy.stet. It's only tested that a link shows just two names, that a stranger who tries to change a trip learns nothing, that friends don't see picks or the link, and that no other reply or email gives them an address.
 
 **Mail**
-- Each friend whose coming visits or times are changed by someone else is among those to be emailed. So is everyone else on the trip when a visit becomes uncovered.
-- New care notes or entry instructions are news for each friend with a confirmed visit that's still to come. If the visits haven't changed too, nobody else is among those to be emailed. Noticing that a text has changed is only tested.
-- A person's news has every coming visit that the change took from them or moved. However the trip has changed by the time it's sent, the list of visits that they've lost has each of those that isn't theirs, and none that is.
-- When a change sets, changes or clears the mark on a visit that keeps its helper and time and isn't ticked off, the owner is among those to be emailed, and so is its helper if they're still on the trip.
-- Calling a visit off and bringing it back count as such changes. When a letter's visits are sorted into lists, one that's called off is in no list of visits to come, and no other is listed as called off. It's listed for its helper and the owner if that's the news, or if it isn't over or the trip warns of it.
-- Each look at a trip finds just the visits that it warns of as overdue or missed, and that fell due within a day. One that the last look found isn't taken for new. Looking at the right times, who is then emailed, and dropping a late email are only tested.
-- Each look at a trip finds just the reminders whose confirmed time is within the next hour, for visits that have a helper and aren't ticked off or called off. It asks for another look by the time that the next is due, and forgets none that was sent.
-- The last check before a reminder goes lets it through only if its reader is on the trip, that visit is still theirs at that time, it isn't ticked off or called off, the time hasn't passed, and it isn't marked as sent. That check then marks it. That no reminder goes without the check, that a mark comes off only when the relay has declined the mail, and that its words are still true then, are only tested.
-- Queueing the mail, its words, its order and its delivery are only tested. That includes putting the visits not to come to first, marking a time as changed, too soon, too late or called off, saying to come after all, and leaving the care notes out of all but reminders, and the entry instructions out of all.
+
+The proofs cover who is chosen for an email, and which visits it's about. That it's then queued and delivered, to the right address and in order, is only tested. So are all of its words, including that it's true when it's sent and leaves out the entry instructions.
+- A friend is chosen when someone else gives them a visit that isn't over, takes one away or moves it. When such a visit becomes uncovered, so is everyone else on the trip.
+- New care notes or entry instructions go to each friend with a confirmed visit that isn't over. If the visits haven't changed too, they go to nobody who has no visit to come. Noticing that a text has changed is only tested.
+- Telling a helper who is due after their half day has ended is only tested, for both of those rules. One who is removed then gets no email, which is a bug in [REVIEWS.md](REVIEWS.md).
+- However late an email is, the visits that it lists as lost include each coming one that the change took from its reader, unless it's theirs again. None that's theirs is listed.
+- When a visit's mark is set, changed or cleared, and it keeps its helper and time and isn't ticked off, the owner is chosen. So is its helper, if they're still on the trip.
+- An email about a change never lists a called-off visit as one to come to, or any other visit as called off. It lists a called-off visit for its helper and the owner if that's the news, or if it isn't over. That it goes on doing so while the trip warns of it is only tested. This leaves out the emails about overdue and missed visits, which never mention one that's called off.
+- Each time that the server checks a trip, it finds just the overdue and missed visits that the trip warns of and that fell due within a day. One that the last check found isn't taken for new. Checking at the right times, who is then emailed, and dropping a late email are only tested.
+- Each check also finds just the reminders that are due: those for a confirmed time in the next hour, unless the visit is ticked off or called off. It asks for another check by the time that the next is due, and forgets none that was sent.
+- Just before a reminder goes, it's let through only if its reader is on the trip, the visit is still theirs at that time, it isn't ticked off or called off, the time hasn't passed, and it isn't recorded as sent. It's then recorded. That no reminder skips this step, that each one that's due does go, and that nobody gets two are only tested.
 
 The proofs cover calls that return, and take the store's word for what it saves.
 
