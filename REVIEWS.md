@@ -3,7 +3,7 @@
 ## 2027-01-09, after reminders
 **Tried in scenes:** very late doses with removals, leaving, corrections and edits on both sides of noon; a page and a form left open from the reminder's link; a reminder on the night that the clocks go forward; and a relay that's down or answers 421, 450 or 451, and is back from 43 to 4 minutes before the visit.
 
-**Tried on the built server, with a relay of my own:** addresses that are refused, put off, hung on or dropped among good ones; stopping it in the middle of a mail, and then killing it; odd text in the cat's name and care notes; a stranger; and the largest trip. Two callers at once were left to the project's tests. No reminder came twice, went to the wrong person or said anything untrue.
+**Tried on the built server, with a relay of my own:** addresses that are refused, put off, hung on or dropped among good ones; stopping it in the middle of a mail, and then killing it; odd text in the cat's name and care notes; a stranger; a tick at the same moment as another, a withdrawal or a reopening; and the largest trip. No reminder came twice, went to the wrong person or said anything untrue.
 
 Unless it says otherwise, each case starts from this plan. Ann's last visit is on Tuesday, March 2, at 7:00 AM, with gaps of 11 to 13 hours. Bo has Tuesday at 7:30 PM and Wednesday at 8:00 PM. Cy has Wednesday at 8:30 AM and Thursday at 7:45 AM.
 
