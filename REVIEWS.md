@@ -34,3 +34,35 @@ Each of these follows NOTES.md or README.md, and could still hurt.
 7. **Entering a late dose as the last visit can drop the next visit.** With Tuesday evening made at 12:30 AM, Ann is told to reopen the plan first, and the edit then drops Wednesday morning. README.md gives this as a limit.
 8. **Both open questions in NOTES.md stand.** A reminder has no entry instructions. And if the relay hangs up without saying whether it took one, it isn't tried again, and the trip doesn't say so.
 9. **Mail isn't rationed.** Sixty quick edits of the care notes sent Bo sixty emails.
+
+## 2027-01-09, a second look: edits, reopening, accounts and upgrades
+**Tried in scenes:** shortening, extending and changing the gaps of a trip that's under way; reopening before and during a trip; forms left open while the trip or the clock changes; a canceled edit, and one from two tabs; a replacement for a visit that's due, missed or called off; and corrections after a visit's time.
+
+**Tried on the built server, and in Chromium:** data from three earlier releases; a data file cut short, and two servers on one folder; 99 trips of 60 days; changes of the clocks at midnight, by half an hour and by two hours; 14 browser languages, and old names for time zones; long and right-to-left text, and a screen 320 pixels wide; and joining twice, wrong passwords, changing and resetting one, Back after signing out, and calls from another site. Only gap 6 came of those.
+
+Each case starts from the plan in the review above.
+
+### Bugs
+**1. Shortening a trip can erase a dose that has just been given, and tell the owner to give another now.**
+- **Input:** Bo ticks off Tuesday on time. At 8:15 AM on Wednesday, Ann is home early, opens "Edit trip", and ends the trip on Tuesday evening. At 8:18, Cy ticks off Wednesday morning with 8:15 AM and the note "Gave 2 units". At 8:20, Ann presses Save.
+- **Right answer:** Ann isn't told to come before 7:15 PM, which is the shortest gap after Cy's dose. NOTES.md says that a visit that was made counts at its real time in the owner's first visit back. Stopping the edit to tell her of the tick would do too.
+- **What it did:** It saved with no warning, and said "Ann's first visit back is due Wed, Mar 3, 6:30–8:30 AM", five minutes after the insulin. Cy's visit and note are gone from the trip, Ann gets no email, and putting the dates back is refused. The hours are just as wrong if the tick comes before she opens the form.
+
+**2. The dialog for reopening says that helpers lose the entry instructions, and some don't.**
+- **Input:** At 7:35 PM on Tuesday, Bo ticks off. Ann reopens the plan, and is told "Helpers lose their upcoming times, and the entry instructions, until you confirm again." She then saves a new door code.
+- **Right answer:** The dialog is true. By NOTES.md, Bo keeps the instructions for 24 hours after his visit, so Ann has to be told that.
+- **What it did:** Cy lost the instructions, but Bo's open page showed the new code within seconds.
+
+**3. A correction can send the owner an email with nothing in it.** Little harm is likely, since an overdue email follows.
+- **Input:** Bo ticks off Tuesday with 11:00 PM, so Cy is "Too soon", due from 10:00 AM to noon. At 9:30 AM on Wednesday, Bo corrects that to 9:45 PM, so Cy has been due since 8:45.
+- **Right answer:** The emails to Ann and Cy say what has changed. NOTES.md has them sent because a correction has changed the due hours or cleared the mark.
+- **What it did:** Ann's whole email, "Visits for Biscuit", is "The plan as it stands:" and the link. Cy's lists 8:30 AM as an ordinary visit. No email gives the new hours, or says that the old ones are wrong.
+
+### For the owner to decide
+Each of these could be meant, and could still hurt.
+1. **Reopening before the first visit can leave the cat with nobody, and no email says so.** Cy withdraws from Thursday. Ann's last visit slips to 8:45 AM, and that edit tells her to reopen the plan first. Bo and Cy are told not to come. It's now a first plan again, so she can't confirm anyone until Thursday has an offer, which neither the dialog nor NOTES.md says. Tuesday evening passes with no "missed" email, and her card says only "3 of 4 visits offered". Confirming such a plan again also works its times out afresh, and one that moved from 7:50 to 7:30 PM wasn't marked as changed.
+2. **If a called-off helper withdraws, everyone is asked to make that visit.** Bo's dose at 7:00 AM on Wednesday calls Cy off, and Cy withdraws. Ann, Bo and Di are emailed "Biscuit needs a visitor", with "Nobody is coming on: Wednesday morning", and no word of the dose. The "Called off" warning becomes "1 visit needs someone". Ann can't confirm anyone for it, but Bo knows how to get in.
+3. **Swapping out a "Too late" helper doesn't ask whether they've been.** Bo's dose at 6:00 PM makes Cy due from 5:00 to 7:00 AM. Cy comes at 6:30, and hasn't ticked off when Ann swaps in Di for 7:00. She isn't told to check, since 8:30 hasn't passed. Cy's tick then gets only "That visit isn't yours."
+4. **A stranded owner can't extend the trip once a dose has been missed.** All four visits are made. At 9:00 PM on Thursday, Ann's edit to add Friday and Saturday is refused, since Thursday evening was due by 8:45. Entering Cy's real 7:45 AM as the last visit is refused too.
+5. **Nobody can be sent for a missed dose, even if the vet says to.** Bo has withdrawn from Tuesday. At 8:05 PM, Di offers 8:10, which is 13 h 10 min after the last dose. Ann can't confirm Di, so Di can't see how to get in or record the dose.
+6. **A name can pass for someone else's address in the list of changes.** A friend named "Bo (bo@example.com) at 7:30 PM", followed by U+202E, is listed with just those words, and then their real address and time written backwards. Their offer and the list of friends do show the real address.
