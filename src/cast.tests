@@ -1,6 +1,7 @@
 // The people in most scenes: Ann, who has posted the trip in examples.tests, and two friends.
 import calls { Edit, Seen }
-import server/scenarios { TestClient }
+import time
+import server/scenarios { TestClient, wait }
 import ../share/slots { Slot }
 import ./account { joined }
 import ./board { Board }
@@ -71,6 +72,17 @@ pub fn Cast.proposal(self) -> Proposal { @board(@ann).proposal else panic("the o
 
 pub fn Cast.confirm(self) {
   @ann.send(Server.plans.confirm(@trip_id, Seen.of(@proposal().changes)))
+}
+
+// March 2 is the Tuesday.
+pub fn moment_at(day: Int, of_day: Str) -> Moment {
+  time.parse("2027-03-{day.zero_pad(2)}T{of_day}:00Z") else panic("not a time")
+}
+
+// The clock moves in short jumps, so that it skips no reminder's hour.
+pub fn wait_until(day: Int, of_day: Str) {
+  span = moment_at(day, of_day) - Clock.now()
+  wait(span, jumps: span.ms() / 5m.ms() + 1)
 }
 
 pub fn arrival(day: Int, time: Str) -> Arrival {

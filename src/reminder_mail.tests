@@ -1,10 +1,9 @@
 import calls { Edit }
 import tasks
-import time
 import server/scenarios {
   Checkpoint, checkpoint, close, kill, listen_at, set_peer, start, TestClient, wait, write_bytes,
 }
-import ./cast { arrival, Cast, key_place }
+import ./cast { arrival, Cast, key_place, moment_at, wait_until }
 import ./diary
 import ./examples { biscuit, evening, march, morning }
 import ./main { play }
@@ -37,17 +36,6 @@ fn Scene.counts(self) -> List<Int> { ["ann", "bo", "cy", "di"].map(it => @remind
 fn Scene.change_notes(self, care_notes: LongText) {
   change = Edit.of(biscuit(), Details { ..biscuit(), care_notes })
   _ = @cast.ann.send(Server.trips.update(@cast.trip_id, change))
-}
-
-// March 2 is the Tuesday.
-fn moment_at(day: Int, of_day: Str) -> Moment {
-  time.parse("2027-03-{day.zero_pad(2)}T{of_day}:00Z") else panic("not a time")
-}
-
-// The clock moves in short jumps, so that it skips no reminder's hour.
-fn wait_until(day: Int, of_day: Str) {
-  span = moment_at(day, of_day) - Clock.now()
-  wait(span, jumps: span.ms() / 5m.ms() + 1)
 }
 
 const bos_first = "Reminder: Biscuit at 7:30 PM"

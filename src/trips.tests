@@ -2,7 +2,7 @@ import test_tabs { BrowserTab, css }
 import time
 import server/scenarios
 import ./account { joined }
-import ./cast { arrival, Cast }
+import ./cast { arrival, Cast, wait_until }
 import ./entry
 import ./examples { biscuit, clock_time, evening, march, morning }
 import ./main { play }
@@ -353,5 +353,35 @@ test "a final visit that was made very late doesn't stop the trip from getting l
     cast.tick_off(cast.cy, morning(4), arrival(4, time))
     revise(cast, Details { ..biscuit(), final_part: :evening })
     expect cast.bookings()[4] == added
+  })
+}
+
+// ## Ending early
+
+test "a trip can't be ended before a visit that was ticked off while the form was open"
+    with test_tabs {
+  play(() => {
+    cast = Cast.confirmed()
+    wait_until(2, "19:30")
+    cast.tick_off_on_time(cast.bo, evening(2))
+    wait_until(3, "08:15")
+    tab = cast.ann.open_tab("{cast.path()}/edit")
+    tab.type("Need help through", "2027-03-02")
+    tab.type("Final visit that day", "evening")
+    wait_until(3, "08:18")
+    cast.tick_off(cast.cy, morning(3), arrival(3, "08:15"))
+    wait_until(3, "08:20")
+    (before, since) = (cast.board(cast.ann), scenarios.checkpoint())
+    tab.click("Save")
+    expect tab.texts(css(".field-error")) == [
+      "The visit on Wednesday morning, March 3 was made at 8:15 AM, so the trip can't end before it.",
+    ]
+
+    scenarios.wait(1m)
+    expect cast.board(cast.ann) == before and since.outgoing_calls("MAIL").is_empty()
+    tab.type("Need help through", "2027-03-03")
+    tab.type("Final visit that day", "morning")
+    tab.click("Save")
+    expect tab.is_visible("Ann's first visit back is due Wed, Mar 3, 7:15–9:15 PM")
   })
 }
