@@ -94,7 +94,7 @@ export query show(user: User, db: State, now: Now, trip_id: Text) -> Board {
     is_confirmed: trip.rota.is_confirmed,
     rows: List.filled_by(trip.rota.visits.size, index => viewing.row(index)),
     warnings: status.warnings(trip.rota, minute),
-    homecoming: viewing.homecoming(),
+    homecoming: viewing.homecoming().map(due => viewing.clock.wall_window(due)),
     proposal: if is_owner { plans.proposal(db, trip, minute) } else { none },
   }
 }
@@ -169,9 +169,21 @@ fn Viewing.gap_before(self, index: Int) -> Int? {
   (try @shown_time(index)) - previous
 }
 
-fn Viewing.homecoming(self) -> WallWindow? {
+fn Viewing.homecoming(self) -> Window? {
+  // The owner is never sent in too soon after a dose, even one that's no longer in the trip.
+  claim if result is some(due) {
+    latest = due.from - @rota.limits.shortest
+    @rota.last_visit <= latest
+      and (every visit in @rota.visits {
+        if visit.real_time() is some(dose) { dose <= latest }
+      })
+      and every tick in @rota.dropped_ticks {
+        if tick.time is some(dose) { dose <= latest }
+      }
+  }
+
   final_time = try @shown_time(@rota.visits.size - 1)
-  @clock.wall_window(@rota.limits.after(exactly(final_time)))
+  @rota.limits.after(exactly(final_time))
 }
 
 fn Viewing.offers(self, visit: Visit, room: Window?) -> List<Offer> {

@@ -269,6 +269,7 @@ fn Model.reopen(edit self) {
 
 fn Model.revise(edit self, agreed: Agreed) {
   refuse_if(agreed.final_half <= agreed.last_half)
+  refuse_if(@made.any((half, _) => agreed.final_half < half))
   refuse_if(@made.any((half, time) => half <= agreed.last_half and agreed.last_time < time))
   refuse_if(
     @made.any(

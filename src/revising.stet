@@ -35,6 +35,11 @@ pub fn Rota.revise(edit self, terms: Terms, now: Minute) {
 
   claim @remembers_ticks_of(old self)
 
+  // No visit that has been made is left off the end. Earlier releases may have left some there.
+  claim every tick in @dropped_ticks {
+    if @ends_before(tick.slot) { (old self).ends_before(tick.slot) }
+  }
+
   // The first gap isn't measured from before a visit that has been made.
   claim every was in old @visits {
     if was.real_time() is some(made) and @starts_after(was.slot) { made <= @last_visit }
@@ -273,6 +278,10 @@ pub spec fn Rota.breaks_no_more_gaps_than(self, before: Rota) -> Bool {
 
 spec fn Rota.starts_after(self, slot: Slot) -> Bool {
   @visits.size > 0 and slot.number() < @visits[0].slot.number()
+}
+
+fn Rota.ends_before(self, slot: Slot) -> Bool {
+  @visits.last() is some(final) and final.slot.number() < slot.number()
 }
 
 // Nothing has changed, except perhaps a time that nobody was confirmed for.
