@@ -24,6 +24,7 @@
 17. Calling a visit off changes nobody's confirmed time.
 18. A reminder goes only to the visit's confirmed helper, and all that it says is true when it's sent.
 19. Nobody gets two reminders for one visit at one confirmed time.
+20. The owner's first visit back is never shown as due under the shortest gap after a dose that was recorded.
 
 ## Who may see and do what
 | Who | Sees | Does |
@@ -64,6 +65,7 @@ Nobody is in charge of the site, and no account can see other people's trips.
 - A trip's screen warns of each visit that's uncovered or off schedule, and of each that's missed or flagged until a later one is ticked off. It warns of one that's called off until a later one is ticked off or every visit is over, and always while its time is ahead. A confirmed trip's card counts the same visits, as "1 missed", "1 not ticked off", "1 off schedule" and "1 uncovered", and one that's called off is off schedule. It says "Over" once every visit is over and none is too soon or too late.
 - A helper sees the entry instructions until 24 hours after their last confirmed visit, or until they have none or leave the trip. Joining again doesn't bring them back.
 - Editing a trip is refused if it would put a gap outside the new limits, unless a real time had already broken that gap. A gap that ends at a visit that was made is also let through if its two planned times would fit, and so is one to an added visit if it would fit the confirmed time before it. If the edit displaces a visit or brings it back, the next gap is let through too, unless it ends at a confirmed visit with no tick. Added visits have nobody, and dropped ones lose their offers and notes. One that was ticked off and then dropped can't be added again.
+- An edit can't end the trip before a visit that's ticked off. The refusal names the latest such visit, and when it was made. One that an earlier release left off the end still counts in the owner's first visit back, which isn't shown if its time wasn't kept.
 - The owner's last visit can't be moved to before a ticked-off visit that the trip now follows. That goes by its real time. Nor can it be moved to or past the real time of a visit that's still in the trip. Within these rules, its time is taken on the owner's word.
 - An edit leaves a plan confirmed, even with no helpers, unless the new dates keep none of its visits. It's then a first plan again.
 - Reopening a plan takes back every confirmed time that's still ahead, and keeps those helpers as picks, unless the owner has picked someone else whose window hasn't passed.

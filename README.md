@@ -26,6 +26,7 @@ A visit's *real time* is when its helper says that they came. Its *due hours* ru
 - A real time is accepted just when it isn't in the future, isn't both over six hours early and before the due hours, and keeps the visits that were made in order.
 - A helper who has come in their due hours can tick off at once with that time, unless a later visit has been made.
 - An edit can't move the owner's last visit up to or past a real time that stays in the trip, or put it before one that it drops from the start. That leaves out a tick that an earlier release dropped, whose time wasn't kept.
+- An edit can't end the trip before a visit that's ticked off. The owner's first visit back is never due under the shortest gap after a real time, even one that an earlier release dropped. Showing no hours if that time wasn't kept is only tested.
 - If the picked offers can fit, the app finds times. If they can't, it names the first visit that can't work. The reason that it gives, and which of the times that fit it chooses, are only tested.
 - Picks have to fit around real times, other confirmed times, planned times that have passed, and visits whose place a dose has taken. A gap that's already outside the limits may stay, unless either end has a pick.
 - An uncovered visit shows as missed just when its planned time and the start of its due hours have both passed, and no time that's left would fit. Picks make no difference.

@@ -6,7 +6,7 @@ import ./home_clock { HomeClock, minute_of, WallTime, WallWindow }
 import ./offers { own_offer, OwnOffer }
 import ./plans { Proposal }
 import ./rota { Rota, Visit }
-import ./spacing { exactly, Limits, Minute, Window }
+import ./spacing { Limits, Minute, Window }
 import ./state { State }
 import ./status { ShownMark, Status, Warnings }
 import ./trip { Trip }
@@ -182,8 +182,7 @@ fn Viewing.homecoming(self) -> Window? {
       }
   }
 
-  final_time = try @shown_time(@rota.visits.size - 1)
-  @rota.limits.after(exactly(final_time))
+  @rota.due_back(try @shown_time(@rota.visits.size - 1))
 }
 
 fn Viewing.offers(self, visit: Visit, room: Window?) -> List<Offer> {

@@ -6,6 +6,7 @@ import ./examples { biscuit, clock_time, evening, march, morning }
 import ./friends
 import ./histories { History, World }
 import ./main { play }
+import ./spacing { exactly }
 import ./trip_details { Details }
 import ./trips
 

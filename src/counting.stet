@@ -65,6 +65,17 @@ pub fn Rota.gap_before(self, index: Int) -> Int { @schedule().gap_before(index) 
 // When the limits let a visit be, going by the one before it.
 pub fn Rota.due_hours(self, index: Int) -> Window { @limits.after(exactly(@time_before(index))) }
 
+// When the owner's first visit back is due, if the final visit counts at this time. Earlier
+// releases let a trip be ended before a dose, and the earliest didn't keep its time, so this may be
+// unknown.
+pub fn Rota.due_back(self, final_time: Minute) -> Window? {
+  if @dropped_ticks.any(tick => tick.time is none and @ends_before(tick.slot)) { return none }
+
+  var latest = max(final_time, @dose_before(@visits.size))
+  for tick in @dropped_ticks { latest = max(latest, tick.time else latest) }
+  @limits.after(exactly(latest))
+}
+
 // Whether a visit's time is at least the shortest gap after every earlier visit that was made,
 // including the owner's last.
 pub spec fn Rota.is_clear_of_doses(self, index: Int) -> Bool {

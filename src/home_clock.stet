@@ -14,6 +14,13 @@ pub data WallTime { date: time.Date, time: time.TimeOfDay, zone_hint: Text = "" 
 
 pub data WallWindow { from: WallTime, until: WallTime }
 
+// Such as "7:30 PM", for an email or a refusal.
+pub fn time_text(wall: WallTime) -> Text {
+  (hour, minute) = (wall.time.hour, wall.time.minute)
+  text = "{(hour + 11) % 12 + 1}:{minute.zero_pad(2)} {if hour < 12 { "AM" } else { "PM" }} {wall.zone_hint}"
+  text.trim()
+}
+
 pub type HomeClock { home: zone.Zone }
 
 pub fn HomeClock.new(zone_name: Str) -> HomeClock {

@@ -3,7 +3,7 @@
 // changes.
 import time
 import ../share/slots { day_label, Slot, weekday_label }
-import ./home_clock { HomeClock, WallTime, WallWindow }
+import ./home_clock { HomeClock, time_text, WallWindow }
 import ./lapses { Lapse }
 import ./news { News }
 import ./rota { Rota }
@@ -255,10 +255,3 @@ fn own_times(trip: Trip, own: [Int], news: News, now: Minute) -> Text {
 
 // Any letter that lists a visit may be the first to give it, since each is written as it's sent.
 const read_first = "Read the current care notes and entry instructions on the trip first."
-
-// Such as "7:30 PM".
-fn time_text(wall: WallTime) -> Text {
-  (hour, minute) = (wall.time.hour, wall.time.minute)
-  text = "{(hour + 11) % 12 + 1}:{minute.zero_pad(2)} {if hour < 12 { "AM" } else { "PM" }} {wall.zone_hint}"
-  text.trim()
-}

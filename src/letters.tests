@@ -1,5 +1,6 @@
 import ./examples { clock_time, evening, march }
 import ./histories { History, Step, World }
+import ./home_clock { WallTime }
 import ./trip { LongText }
 
 test "midnight and noon are both 12" {

@@ -8,9 +8,12 @@ pub fn Rota.new(terms: Terms, now: Minute) -> Rota {
   }
 
   var rota = Rota { last_visit: terms.last_visit, limits: terms.limits, visits: [] }
-  rota.revise(terms, now)
+  rota.revise(terms, now) catch EndsBeforeTick(_) { panic("a new trip has no ticks") }
   rota
 }
+
+// An edit would end the trip before this visit. It takes the home's clock to say so in words.
+pub data EndsBeforeTick { tick: DroppedTick }
 
 // Takes new dates or limits. A visit that's still in the trip keeps its offers, its pick and its
 // helper, and one that's added has none.
@@ -60,6 +63,9 @@ pub fn Rota.revise(edit self, terms: Terms, now: Minute) {
   }
 
   dropped_ticks = @dropped_ticks + @ticks_outside(terms)
+  cut_off = dropped_ticks.filter(it => terms.ends_before(it.slot) and not @ends_before(it.slot))
+  if cut_off.max_by(it => it.slot.number()) is some(tick) { fail EndsBeforeTick { tick } }
+
   if dropped_ticks.first_where(tick => terms.includes(tick.slot)) is some(made) {
     fail calls.invalid(
       "The visit on {made.slot.label()} has been made, so it can't be planned again. Enter it as the last visit."
@@ -243,6 +249,10 @@ fn Schedule.gap_as_planned(self, index: Int) -> Int? {
 }
 
 fn Terms.includes(self, slot: Slot) -> Bool { @slots.any(((other, _)) => other == slot) }
+
+fn Terms.ends_before(self, slot: Slot) -> Bool {
+  @slots.last() is some((final, _)) and final.number() < slot.number()
+}
 
 // Whether the trip would start after this visit, but with a last visit that's earlier than it.
 fn Terms.backdates(self, tick: DroppedTick) -> Bool {

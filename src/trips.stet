@@ -3,8 +3,9 @@ import calls { Edit, Seen }
 import text_search
 import tzdata
 import server/backend { Now, Tx, User }
-import ./home_clock { HomeClock, minute_of }
-import ./rota { Rota }
+import ../share/slots { day_label }
+import ./home_clock { HomeClock, minute_of, time_text }
+import ./rota { DroppedTick, EndsBeforeTick, Rota }
 import ./state { State }
 import ./trip { LongText, Trip }
 import ./trip_details { Details }
@@ -53,9 +54,25 @@ export mutation update(
 
   // The notes can still be corrected when it's too late for the dates to be planned again.
   terms = typed.terms(trip.clock())
-  if terms != saved.terms(trip.clock()) { trip.rota.revise(terms, minute_of(tx.now)) }
+  if terms != saved.terms(trip.clock()) {
+    trip.rota.revise(terms, minute_of(tx.now)) catch EndsBeforeTick(refusal) {
+      fail calls.invalid(why_not_end(refusal.tick, trip.clock()), field: "final_date")
+    }
+  }
+
   db.save_trip(trip_id, trip)
   Details.of_trip(trip)
+}
+
+// It has the day of the dose too, if that isn't the visit's own.
+fn why_not_end(tick: DroppedTick, clock: HomeClock) -> Text {
+  when = match tick.time.map(time => clock.wall_time(time)) {
+    some(made) if made.date == tick.slot.date => " at {time_text(made)}"
+    some(made) => " at {time_text(made)} on {day_label(made.date)}"
+    none => ""
+  }
+
+  "The visit on {tick.slot.label()} was made{when}, so the trip can't end before it."
 }
 
 // `seen` is how many visits had a helper, since deleting the trip cancels those.

@@ -1,12 +1,15 @@
+import tasks
 import test_tabs { BrowserTab, css }
 import time
 import server/scenarios
 import ./account { joined }
 import ./cast { arrival, Cast, wait_until }
+import ./diary
 import ./entry
-import ./examples { biscuit, clock_time, evening, march, morning }
+import ./examples { biscuit, clock_time, evening, march, morning, saved_trip }
 import ./main { play }
 import ./plans
+import ./rota { with_dropped_ticks }
 
 with scenarios
 
@@ -377,11 +380,52 @@ test "a trip can't be ended before a visit that was ticked off while the form wa
       "The visit on Wednesday morning, March 3 was made at 8:15 AM, so the trip can't end before it.",
     ]
 
+    expect cast.board(cast.ann) == before
     scenarios.wait(1m)
-    expect cast.board(cast.ann) == before and since.outgoing_calls("MAIL").is_empty()
+    expect since.outgoing_calls("MAIL").is_empty()
     tab.type("Need help through", "2027-03-03")
     tab.type("Final visit that day", "morning")
     tab.click("Save")
     expect tab.is_visible("Ann's first visit back is due Wed, Mar 3, 7:15–9:15 PM")
   })
+}
+
+test "the refusal names the latest visit that was made, and its day if that's another" {
+  play(() => {
+    cast = Cast.confirmed()
+    wait_until(4, "00:30")
+    cast.tick_off_on_time(cast.cy, morning(3))
+    cast.tick_off(cast.bo, evening(3), arrival(4, "00:30"))
+    expect revise(cast, Details { ..biscuit(), final_date: march(2), final_part: :evening }) fails e
+      and e.message.starts_with(
+        "The visit on Wednesday evening, March 3 was made at 12:30 AM on March 4,"
+      )
+  })
+}
+
+test "of a tick and a shorter trip at the same moment, just one goes through" {
+  play(() => {
+    cast = Cast.confirmed()
+    wait_until(3, "08:15")
+    shorter =
+      Edit.of(biscuit(), Details { ..biscuit(), final_date: march(2), final_part: :evening })
+    racers = [
+      cast.ann.new_call(Server.trips.update(cast.trip_id, shorter)),
+      cast.cy.new_call(Server.diary.tick_off(cast.trip_id, morning(3), arrival(3, "08:15"), "")),
+    ]
+
+    simulate(only: [], () => {
+      is_saved = tasks.map_index(2, i => racers[i].send().status() < 300)
+      expect is_saved[0] != is_saved[1] and cast.bookings().size == if is_saved[0] { 1 } else { 4 }
+    })
+  })
+}
+
+test "a dose that an earlier release left off the end still counts, and blocks no other edit" {
+  rota = saved_trip("ann").rota
+  final = rota.visits[3].time
+  (dose, due_from) = each((some(final + 700), some(final + 700 + 660)), (none, none))
+  var saved = with_dropped_ticks(rota, [DroppedTick { slot: evening(4), time: dose }])
+  saved.revise(Details { ..biscuit(), longest_gap: 14 }.terms(HomeClock("UTC")), 0)
+  expect saved.due_back(final)?.from == due_from
 }
