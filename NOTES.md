@@ -1,9 +1,5 @@
 # Notes
 
-## Open questions
-- **Should a reminder have the entry instructions?** The ticket asks for what a helper needs to get in, but by rule 12 no email has them, since an email can't be taken back from someone who withdraws. So a reminder links to the trip, where its helper can read them once signed in.
-- **Is a lost reminder better than a second copy?** By rule 19 it is. So if the server stops just as it hands one to the relay, or the relay never says whether it took it, it isn't sent again, and may not arrive.
-
 ## Rules that must always hold
 1. Every confirmed time lies inside the window that its helper offered.
 2. Whenever a visit is given a confirmed time, it's within the owner's shortest and longest gap from the visit before, going by the time that one counts at. For the first visit, that's the owner's last one before leaving.
