@@ -120,6 +120,19 @@ pub fn Cast.confirmed() -> Cast {
   cast
 }
 
+// The same, once Di has joined with no visit and the mail about the confirmation has gone.
+pub fn Cast.with_di() -> (Cast, TestClient) {
+  cast = Cast.confirmed()
+  di = cast.joined_di()
+  wait(30s)
+  (cast, di)
+}
+
+pub fn Cast.revise(self, details: Details) {
+  saved = @ann.send(Server.trips.for_editing(@trip_id))
+  _ = @ann.send(Server.trips.update(@trip_id, Edit.of(saved, details)))
+}
+
 // Each visit, as in "Bo 19:30", or "- 19:30" if it's uncovered.
 pub fn Cast.bookings(self) -> List<Text> {
   @board(@ann).rows.map(row => {

@@ -44,7 +44,7 @@ fn listed(letter: Letter) -> List<Text> {
 }
 
 // The visits that a letter begins by saying not to come to.
-fn forbidden(letter: Letter) -> List<Text> {
+pub fn forbidden(letter: Letter) -> List<Text> {
   rest = letter.text.strip_prefix("Please don't come on:\n") else return []
   listed(Letter { ..letter, text: rest.cut_text("\n\n").0 })
 }

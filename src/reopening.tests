@@ -1,0 +1,55 @@
+// What happens when a plan is reopened before its first visit.
+import test_tabs
+import server/scenarios { Checkpoint, checkpoint }
+import ./cast { Cast, wait_until }
+import ./examples { biscuit, clock_time, morning }
+import ./home { badges_for }
+import ./main { play }
+import ./notices { forbidden, letters_to }
+import ./plans
+import ./trip_details { Details }
+
+with scenarios
+
+// Cy has withdrawn from Thursday, and Ann reopens the plan at 09:00 on Tuesday.
+fn reopened() -> (Cast, Checkpoint) {
+  (cast, _) = Cast.with_di()
+  cast.withdraw(cast.cy, morning(4))
+  wait_until(2, "09:00")
+  since = checkpoint()
+  cast.ann.send(Server.plans.reopen(cast.trip_id))
+  (cast, since)
+}
+
+fn slipped() -> Details {
+  Details { ..biscuit(), last_visit_time: clock_time("08:45") }
+}
+
+test "its visits are uncovered, only its helpers are told, and some can be confirmed again"
+    with test_tabs {
+  play(() => {
+    (cast, since) = reopened()
+    expect letters_to("bo", since).map(forbidden)
+      == [["Tuesday evening, March 2", "Wednesday evening, March 3"]]
+    expect letters_to("cy", since).map(forbidden) == [["Wednesday morning, March 3"]]
+    expect badges_for(cast.ann) == ["4 uncovered"]
+    cast.revise(slipped())
+    expect letters_to("di", since).is_empty() and since.outgoing_calls("MAIL").size == 2
+
+    cast.ann.open_tab(cast.path()).click("Confirm the changes")
+    expect cast.bookings() == ["Bo 19:45", "Cy 08:30", "Bo 20:00", "- 07:45"]
+    expect badges_for(cast.ann) == ["1 uncovered"]
+  })
+}
+
+test "if it's never confirmed again, the owner is emailed once a visit is missed" {
+  play(() => {
+    (cast, since) = reopened()
+    cast.revise(slipped())
+    wait_until(2, "21:45")
+    expect cast.board(cast.ann).rows[0].status == :uncovered and letters_to("ann", since).is_empty()
+    wait_until(2, "21:50")
+    expect letters_to("ann", since).map(it => (it.subject, it.text.contains("Tuesday evening")))
+      == [(Text("A visit to Biscuit was missed"), true)]
+  })
+}
