@@ -256,14 +256,10 @@ fn Model.confirm(edit self) {
 
 fn Model.reopen(edit self) {
   refuse_if(not @is_confirmed)
-  @is_confirmed = false
   for i, call in copy @calls {
-    if call.came is not none or call.time <= @now {
-      @is_confirmed = true
-    } else {
-      if @picked_window(call) is none { @calls[i].picked = call.helper }
-      @calls[i].helper = none
-    }
+    if call.came is not none or call.time <= @now { continue }
+    if @picked_window(call) is none { @calls[i].picked = call.helper }
+    @calls[i].helper = none
   }
 }
 

@@ -37,3 +37,7 @@ pub fn with_first_report(rota: Rota, report: Report?) -> Rota {
 pub fn with_dropped_ticks(rota: Rota, dropped_ticks: List<DroppedTick>) -> Rota {
   Rota { ..rota, dropped_ticks }
 }
+
+pub fn as_first_plan(rota: Rota) -> Rota {
+  Rota { ..rota, is_confirmed: false }
+}

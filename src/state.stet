@@ -151,6 +151,15 @@ pub State is saved_state.Stored {
     )
     proved require kept_bookings_stand
 
+    plans_stand = trips.all_changes(before.trips, (_, old_trip, new_trip) => {
+      (some(was), some(trip)) = (old_trip, new_trip) else return true
+      trip_rules.stays_confirmed(was.rota, trip.rota)
+    })
+
+    kept_plans_stand =
+      tx.keeps_rule("a confirmed plan is a first plan again only on new dates", plans_stand)
+    proved require kept_plans_stand
+
     limits_stand = trips.all_changes(before.trips, (_, old_trip, new_trip) => {
       trip = new_trip else return true
       trip_rules.keeps_limits(old_trip, trip)

@@ -3,8 +3,8 @@
 import ./examples { biscuit, clock_time, evening, morning, saved_trip }
 import ./home_clock { HomeClock }
 import ./rota {
-  DroppedTick, Report, Rota, with_dropped_ticks, with_first_helper, with_first_report,
-  with_first_time, with_second_time, with_shortest_gap, with_third_time,
+  as_first_plan, DroppedTick, Report, Rota, with_dropped_ticks, with_first_helper,
+  with_first_report, with_first_time, with_second_time, with_shortest_gap, with_third_time,
 }
 import ./spacing { Window }
 import ./trip_details { Details }
@@ -118,6 +118,12 @@ test "the owner can't take one helper off a visit, or reopen one whose time has 
   due = trip.rota.visits[0].time
   expect may_save("ann", trip, reopened, now: due - 1)
   expect not may_save("ann", trip, reopened, now: due)
+}
+
+test "a confirmed plan can't be made a first plan again, even once it has no helpers" {
+  var trip = sample_trip()
+  trip.remove_friend("bo", 0)
+  expect may_save("ann", trip, trip.rota) and not may_save("ann", trip, as_first_plan(trip.rota))
 }
 
 test "a helper can't be taken off a visit whose half day has ended, even by themselves" {

@@ -113,6 +113,14 @@ pub fn keeps_bookings(user_id: Str, before: Trip?, after: Trip, now: Minute) -> 
   })
 }
 
+// Whether a plan that was confirmed still is, unless none of its visits is left. A first plan has
+// no uncovered or missed visits, so nobody would be warned.
+pub fn stays_confirmed(before: Rota, after: Rota) -> Bool {
+  after.is_confirmed
+    or not before.is_confirmed
+    or after.visits.all(visit => before.visits.all(was => was.slot != visit.slot))
+}
+
 // Whether each confirmed time that's outside the limits, and is still to be kept, was already its
 // helper's. It must also have been outside them already, unless a real time before it is new.
 pub fn keeps_limits(before: Trip?, after: Trip) -> Bool {

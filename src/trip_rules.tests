@@ -17,6 +17,7 @@ test "no history breaks a rule, or changes a visit that has been made" (history:
     expect lets_nobody_back_in(actor, before, after) and keeps_limits(before, after)
     expect keeps_bookings(actor, before, after, world.now)
       and forgets_no_tick(before.rota, after.rota)
+    expect stays_confirmed(before.rota, after.rota)
     for visit in after.rota.visits {
       if visit.report is not none and not made.has(visit.slot) { made[visit.slot] = visit }
       was = made.get(visit.slot) else continue
