@@ -41,7 +41,7 @@ Nobody is in charge of the site, and no account can see other people's trips.
 - Every time is shown by the clocks at the cat's home, whose zone is fixed when the trip is posted. A gap is the time that really passes, even when the clocks change. A typed time that the clocks skip is refused, and one that they repeat means the first. The exception is a real time that's given while the hour is repeating, which means the latest that has come.
 - Gaps are 1 to 24 hours, in quarter hours. Among the times that fit, each visit gets the one nearest to 12 hours after the one before, or once a plan is confirmed, the one nearest to the time that it had.
 - A friend has one window for each visit. A confirmed helper can change theirs only if it still includes their time.
-- A first plan needs a pick for every visit. Later changes can be confirmed while other visits stay uncovered.
+- A first plan needs a pick for every visit. Later changes can be confirmed while other visits stay uncovered, even after a reopening.
 - Friends aren't shown picks or proposed times, though the hours that "would fit" take picks into account.
 - An uncovered visit's planned time may shift when another change is confirmed. If a real time has put it outside the limits, it then moves back inside them if it can, and never further out. A displaced one stays where it is, unless someone is picked for it.
 - A visit is over once it's ticked off or its half day has ended. Nobody can then offer, withdraw or be picked for it.
@@ -64,9 +64,9 @@ Nobody is in charge of the site, and no account can see other people's trips.
 - An edit can't end the trip before a visit that's ticked off. The refusal names the latest such visit, and when it was made. One that an earlier release left off the end still counts in the owner's first visit back, which isn't shown if its time wasn't kept.
 - The owner's last visit can't be moved to before a ticked-off visit that the trip now follows. That goes by its real time. Nor can it be moved to or past the real time of a visit that's still in the trip. Within these rules, its time is taken on the owner's word.
 - An edit leaves a plan confirmed, even with no helpers, unless the new dates keep none of its visits. It's then a first plan again.
-- Reopening a plan takes back every confirmed time that's still ahead, and keeps those helpers as picks, unless the owner has picked someone else whose window hasn't passed.
+- Reopening a plan takes back every confirmed time that's still ahead, and keeps those helpers as picks, unless the owner has picked someone else whose window hasn't passed. Even before the first visit, the plan stays confirmed: those visits are uncovered and can be missed, and keep their planned times where those fit.
 - Leaving or being removed withdraws a friend from every visit that isn't over. Removing someone also replaces the link.
-- A helper is emailed when the owner changes their visits. Everyone else on the trip is emailed when a visit becomes uncovered, whether a helper goes, a confirmed trip gets longer or a plan that's under way is reopened.
+- A helper is emailed when the owner changes their visits. Everyone else on the trip is emailed when a visit becomes uncovered, whether a helper goes, a confirmed trip gets longer or a plan that's under way is reopened. A reopening before the first visit's time emails only the helpers.
 - If a swap, a reopening or a shorter trip takes a visit that isn't over from its helper, their email begins by naming it and saying not to come. A visit whose time has moved is marked as changed. Either way, the subject says that their visits have changed, even if another visit needs someone.
 - Someone who is removed, or whose trip is deleted, is told that trip's dates, and not to come for its visits.
 - Every email that lists its reader's visits says to read the current care notes and entry instructions first.

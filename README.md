@@ -13,6 +13,7 @@ An owner posts a trip and sends its link to friends, who offer a window for any 
 - The trip's first visit is always in the half day after the owner's last one. So if Tuesday evening's visit was made at 12:30 AM, entering that as the last visit drops Wednesday morning.
 - An edit is refused if a new shortest gap would call a visit off or bring one back, and so put the next confirmed time outside the limits. Say that Bo's dose at 3:31 AM has called off Cy's 8:30, and Di is then confirmed for 3:00 PM. A shortest gap of 10 hours would bring Cy back, 6 h 30 min before Di. The edit has to wait until Di's visit is ticked off or the plan is reopened.
 - Real times have to be in order, so a double dose can go unrecorded. If Cy came at 8:30 AM without ticking off, and Bo then came at 9:30 for the evening before, Cy's 8:30 is refused. Cy is told to tell the owner, and the trip doesn't show that dose.
+- A plan that an earlier release reopened before its first visit was saved as a first plan, so it still needs a pick for every visit.
 - A reminder doesn't have the entry instructions, so its helper has to follow its link and be signed in. Its care notes are those of when it was sent.
 - A reminder is never sent twice, so one can be lost if the server or the relay fails just as it's handed over.
 
@@ -44,13 +45,14 @@ A visit that has been ticked off is never warned of, so "All covered" doesn't me
 - Confirming gives each picked friend their visit at the proposed time, unless it's too late for them, and changes no other helper or confirmed time. A plan is refused only if no times would fit, or if it's the first and lacks a pick. So a replacement who fits is accepted while other visits stay uncovered or off schedule.
 - Offering changes only that friend's window, picking only that pick, ticking off only that tick, and correcting only that real time. So calling a visit off moves no time. These and withdrawing are accepted just when NOTES.md says.
 - Withdrawing takes that friend off that visit, which then shows as uncovered or missed. Leaving or being removed does that for each of their visits that isn't over, and for no other. None of these moves a time or affects anyone else.
-- Reopening takes back just the confirmed times that are still ahead. It keeps the owner's picks who can still come, and otherwise makes the helper the pick.
+- Reopening takes back just the confirmed times that are still ahead. It keeps the owner's picks who can still come, and otherwise makes the helper the pick. The plan stays confirmed, so those visits are uncovered.
 - Editing keeps the offers, pick, helper, confirmed time and tick of every visit that stays in the trip, and if any stays, a confirmed plan stays confirmed. Which edits are accepted is only tested, including that a broken gap blocks none.
 
 That each request runs the right step, with what was typed, and saves the result is only tested. But the next rules hold for any request, including one that's added later.
 
 **Every change that's saved**
 - A visit gets a new helper, or its helper a new time, only if the owner had picked them for it. A helper is taken off only by withdrawing, leaving, being removed or a reopening, or when the owner drops the visit or deletes the trip.
+- A confirmed plan becomes a first plan again only if none of its visits is left.
 - Only ticking off or correcting an earlier visit can put a confirmed time outside the limits. That changes neither its helper nor its time.
 - Only its helper ticks off a visit, and only they or the owner correct its real time. It's then never planned again, even if an edit drops it and another would bring it back.
 - Anyone but the owner changes only their own part of a trip, and moves no time. Only the owner changes its entry instructions.
@@ -67,7 +69,7 @@ These say nothing of how long a reply takes, and the stranger's rule covers a ne
 **Mail**
 
 The proofs cover who is chosen for an email, and which visits it's about. That it's then queued and delivered, to the right address and in order, is only tested. So are all of its words, including that it's true when it's sent and leaves out the entry instructions.
-- A friend is chosen when someone else gives them a visit that isn't over, takes one away or moves it. When such a visit becomes uncovered, so is everyone else on the trip.
+- A friend is chosen when someone else gives them a visit that isn't over, takes one away or moves it. When such a visit becomes uncovered, so is everyone else on the trip, unless the plan was reopened before its first visit. Telling that from any other change, and leaving the others out then, are only tested.
 - New care notes or entry instructions go to each friend with a confirmed visit that isn't over. If the visits haven't changed too, they go to nobody who has no visit to come. Noticing that a text has changed is only tested.
 - Telling a helper who is due after their half day has ended is only tested, for both of those rules. One who is removed then gets no email, which is a bug in [REVIEWS.md](REVIEWS.md).
 - However late an email is, the visits that it lists as lost include each coming one that the change took from its reader, unless it's theirs again. None that's theirs is listed.

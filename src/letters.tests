@@ -40,9 +40,9 @@ test "a letter leaves out the visits that are over, whether or not anyone came" 
   expect list_in(letter) == ["- Monday morning, March 15", "- Sunday evening, March 14, at 8:00 PM"]
 }
 
-test "a letter about a reopened plan doesn't call its visits uncovered" {
+test "a letter about a reopened plan lists its visits as uncovered" {
   letter = letter_to("bo", [:reopen])
-  expect letter.subject == "Visits for Biscuit" and list_in(letter).is_empty()
+  expect letter.text.starts_with("Nobody is coming on:") and list_in(letter).size == 4
 }
 
 test "a cancellation names its trip as well as it can, and calls off no other" {

@@ -81,9 +81,11 @@ fn recipients(
       or (is_within(before, after, id, now) and is_within(after, before, id, now))
   }
 
-  // When a visit is left with nobody, for whatever reason, everyone else on the trip is told.
+  // When a visit is left with nobody, for any reason but one, everyone else on the trip is told.
   claim every slot: Slot {
-    if needs_visitor(after, slot, now) and not needs_visitor(before, slot, now) {
+    if needs_visitor(after, slot, now)
+        and not needs_visitor(before, slot, now)
+        and not is_reopened_early(before, after, now) {
       (actor_id == before.owner_id or result.has(before.owner_id))
         and every id, _ in before.friends { id == actor_id or result.has(id) }
     }
@@ -113,9 +115,21 @@ fn recipients(
 
   were_uncovered = uncovered(before, now)
   is_help_wanted = uncovered(after, now).any(slot => not were_uncovered.has(slot))
+    and not is_reopened_early(before, after, now)
   (before.friends.keys() + [before.owner_id]).filter(id => {
     not remarked(before, after, id, now).is_empty()
       or (id != actor_id and (is_help_wanted or has_news(before, after, rewritten, id, now)))
+  })
+}
+
+// Whether the plan has just been reopened before its first visit, which is only news to its
+// helpers. A helper who goes takes their offer with them, so only a reopening leaves it on an
+// uncovered visit.
+fn is_reopened_early(before: Trip, after: Trip?, now: Minute) -> Bool {
+  trip = after else return false
+  before.rota.visits.all(was => was.is_ahead(now)) and before.rota.visits.any(was => {
+    id = was.helper_id else return false
+    trip.rota.visits.any(it => it.slot == was.slot and it.helper_id is none and it.offers.has(id))
   })
 }
 

@@ -3,6 +3,7 @@ import test_tabs
 import server/scenarios { Checkpoint, checkpoint }
 import ./cast { Cast, wait_until }
 import ./examples { biscuit, clock_time, morning }
+import ./friends
 import ./home { badges_for }
 import ./main { play }
 import ./notices { forbidden, letters_to }
@@ -51,5 +52,28 @@ test "if it's never confirmed again, the owner is emailed once a visit is missed
     wait_until(2, "21:50")
     expect letters_to("ann", since).map(it => (it.subject, it.text.contains("Tuesday evening")))
       == [(Text("A visit to Biscuit was missed"), true)]
+  })
+}
+
+test "from the first visit's time on, a reopening is mailed to every friend" {
+  (time, count) = each(("19:29", 0), ("19:30", 1))
+  play(() => {
+    (cast, _) = Cast.with_di()
+    wait_until(2, time)
+    since = checkpoint()
+    cast.ann.send(Server.plans.reopen(cast.trip_id))
+    expect letters_to("di", since).map(it => it.subject)
+      == List.filled(count, Text("Biscuit needs a visitor"))
+  })
+}
+
+test "the only helper's leaving isn't taken for a reopening" {
+  play(() => {
+    (cast, _) = Cast.with_di()
+    cast.bo.send(Server.friends.leave(cast.trip_id))
+    wait_until(1, "10:00")
+    since = checkpoint()
+    cast.cy.send(Server.friends.leave(cast.trip_id))
+    expect letters_to("di", since).map(it => it.subject) == ["Biscuit needs a visitor"]
   })
 }

@@ -334,10 +334,10 @@ fn Rota.why_not(self, stuck: Slot) -> Text {
 }
 
 // Takes back each confirmed time that's still ahead, and keeps its helper as the pick, unless the
-// owner has picked someone who can still come.
+// owner has picked someone who can still come. Those visits are then uncovered.
 pub fn Rota.reopen(edit self, now: Minute) {
   claim succeeds == old @is_confirmed
-  claim @has_terms_of(old self)
+  claim @has_frame_of(old self)
   claim every i, was in old @visits {
     if succeeds and was.report is none and now < was.time {
       picked_id = if was.pick(now) is none { was.helper_id } else { was.picked_id }
@@ -354,19 +354,13 @@ pub fn Rota.reopen(edit self, now: Minute) {
     }
   }
 
-  // The plan only stays confirmed if it's under way.
-  claim if succeeds {
-    @is_confirmed == any was in old @visits { was.report is not none or was.time <= now }
-  }
-
   if not @is_confirmed { fail calls.invalid("This plan isn't confirmed.") }
-  @is_confirmed = @visits.any(visit => not visit.is_ahead(now))
   for edit visit in @visits {
     if visit.is_ahead(now) { visit.release(now) }
   }
 }
 
-fn Visit.is_ahead(self, now: Minute) -> Bool { now < @time and not @is_over(now) }
+pub fn Visit.is_ahead(self, now: Minute) -> Bool { now < @time and not @is_over(now) }
 
 fn Visit.release(edit self, now: Minute) {
   proved require @report is none

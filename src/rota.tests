@@ -38,6 +38,4 @@ pub fn with_dropped_ticks(rota: Rota, dropped_ticks: List<DroppedTick>) -> Rota 
   Rota { ..rota, dropped_ticks }
 }
 
-pub fn as_first_plan(rota: Rota) -> Rota {
-  Rota { ..rota, is_confirmed: false }
-}
+pub fn as_first_plan(rota: Rota) -> Rota { Rota { ..rota, is_confirmed: false } }

@@ -160,11 +160,11 @@ test "limits that the confirmed times would break need the plan to be reopened" 
     tab.click("More")
     tab.click("Reopen the plan")
     tab.click("Reopen")
-    expect tab.is_visible("Every visit fits")
+    expect tab.is_visible("4 changes to confirm")
     expect cast.bo.send(Server.entry.instructions(cast.trip_id)) is none
     revise(cast, later)
     cast.confirm()
-    expect cast.bookings() == ["Bo 20:45", "Cy 08:45", "Bo 20:00", "Cy 07:45"]
+    expect cast.bookings() == ["Bo 19:45", "Cy 08:30", "Bo 20:00", "Cy 07:45"]
   })
 }
 
