@@ -1,9 +1,10 @@
 // What happens when a dose is given so late that it takes the place of the next visit.
-import calls { Edit }
+import calls { Edit, Seen }
 import test_tabs { css }
 import server/scenarios { checkpoint, wait }
-import ./cast { arrival, Cast }
+import ./cast { arrival, Cast, wait_until }
 import ./examples { biscuit, clock_time, evening, march, morning }
+import ./friends
 import ./home { badges_for }
 import ./main { play }
 import ./notices { letters_to }
@@ -302,5 +303,69 @@ test "a visit that's called off fits on a phone" with test_tabs {
       tab.resize(390, 800)
       expect tab.count(css(".mark")) > 0 and not tab.overflows_horizontally(css("html"))
     }
+  })
+}
+
+// ## When a called-off helper goes
+
+// It's 07:10 on Wednesday, and Bo's dose at 07:00 has called Cy off. Di has joined with no visit.
+fn with_cy_called_off() -> Cast {
+  (cast, _) = Cast.with_di()
+  wait_until(3, "07:00")
+  cast.tick_off(cast.bo, evening(2), arrival(3, "07:00"))
+  wait_until(3, "07:10")
+  cast
+}
+
+const replaced = "The dose at 7:00 AM has taken its place."
+const wednesday_morning = "Wednesday morning, March 3"
+
+test "nobody is asked to make a visit whose place a dose has taken, until it's brought back"
+    with test_tabs {
+  play(() => {
+    cast = with_cy_called_off()
+    since = checkpoint()
+    cast.withdraw(cast.cy, morning(3))
+    wait(1m)
+    expect since.outgoing_calls("MAIL").is_empty() and badges_for(cast.ann) == ["1 uncovered"]
+    for person in [copy cast.ann, copy cast.bo] {
+      tab = person.open_tab(cast.path())
+      expect tab.texts(css(".visit .badge")) == ["Done", "Uncovered", "Confirmed", "Confirmed"]
+      expect tab.texts(css(".alert li")) == ["{wednesday_morning}. {replaced}"]
+      expect tab.texts(css(".visit .replaced")) == [replaced]
+      expect not tab.screen().contains("needs someone")
+      expect not tab.is_visible("Offer a time for {wednesday_morning}")
+      tab.close()
+    }
+
+    wait_until(3, "07:20")
+    cast.correct(cast.ann, evening(2), arrival(2, "19:30"))
+    for name in ["bo", "cy", "di"] {
+      [letter] = letters_to(name, since) else panic("each friend gets one letter")
+      expect letter.subject == "Biscuit needs a visitor"
+      expect letter.text.starts_with("Nobody is coming on:\n- {wednesday_morning}\n\n")
+    }
+
+    tab = cast.bo.open_tab(cast.path())
+    expect tab.texts(css(".alert strong")) == ["1 visit needs someone"]
+    expect tab.count(css(".replaced")) == 0
+      and tab.is_visible("Offer a time for {wednesday_morning}")
+  })
+}
+
+test "removing a called-off helper asks only for their other visits" with test_tabs {
+  play(() => {
+    cast = with_cy_called_off()
+    since = checkpoint()
+    cast.ann.send(Server.friends.remove(cast.trip_id, Seen.of(cast.friend("Cy"))))
+    for name in ["bo", "di"] {
+      expect letters_to(name, since).map(it => it.text.cut_text("\n\n").0)
+        == ["Nobody is coming on:\n- Thursday morning, March 4"]
+    }
+
+    expect badges_for(cast.ann) == ["2 uncovered"]
+    tab = cast.ann.open_tab(cast.path())
+    expect tab.is_visible("1 visit needs someone")
+    expect tab.texts(css(".uncovered li")) == ["Thursday morning, March 4"]
   })
 }
