@@ -808,3 +808,38 @@ test "however late the mail is, a helper is told to stay away just while they're
     }
   }
 }
+
+// The visits that a letter written now would ask for someone to make.
+fn asked_for(world: World) -> List<Text> {
+  letter = letters.update(world.trip, "ann", News {}, "https://app.example/trip", world.now)
+  rest = letter.text.cut_text("Nobody is coming on:\n").1 else return []
+  listed(Letter { ..letter, text: rest.cut_text("\n\n").0 })
+}
+
+test "no letter asks for a dose that has been given, and each new request goes to everyone else" (
+  history: History,
+) {
+  var world = World(history.season)
+  for step in history.steps() {
+    next = world.after(step) else continue
+    (rota, asked) = (next.trip.rota, asked_for(next))
+    for i, visit in rota.visits {
+      dose = rota.visits[..i].filter_map(it => it.real_time()).max() else rota.last_visit
+      is_given = dose > visit.time or dose + rota.limits.shortest > visit.time + 6 * 60
+      is_empty = rota.is_confirmed and visit.helper_id is none
+      if is_given or not is_empty {
+        expect not asked.has(visit.slot.label())
+      } else if not visit.is_over(next.now) {
+        expect asked.has(visit.slot.label())
+      }
+    }
+
+    were_asked = asked_for(World { ..world, now: next.now })
+    if asked.any(it => not were_asked.has(it)) and step is not :reopen {
+      told = recipients(step.actor(), world.trip, next.trip, none, next.now)
+      for id in world.trip.friends.keys() + ["ann"] { expect id == step.actor() or told.has(id) }
+    }
+
+    world = next
+  }
+}

@@ -128,6 +128,11 @@ pub spec fn Rota.has_terms_of(self, before: Rota) -> Bool {
 
 // The visits of a confirmed plan that have nobody and aren't over.
 pub fn Rota.uncovered(self, now: Minute) -> List<Slot> {
+  // Emails ask for someone to make these, which would be a second dose if one has taken its place.
+  claim every i, visit in @visits {
+    if @is_displaced(i) { not result.has(visit.slot) }
+  }
+
   if not @is_confirmed { return [] }
   @visits.filter(visit => visit.helper_id is none and not visit.is_over(now)).map(it => it.slot)
 }

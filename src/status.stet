@@ -192,6 +192,12 @@ pub fn warnings(rota: Rota, now: Minute) -> Warnings {
     }
   }
 
+  // The trip asks for someone to make each uncovered visit, unless a dose has taken its place.
+  claim every i, visit in rota.visits {
+    result.uncovered.has(visit.slot)
+      == (of_visit(rota, i, now) is :uncovered and not rota.is_displaced(i))
+  }
+
   latest_made = rota.visits.find_last_where(visit => visit.report is not none) else -1
   var found = Warnings { missed: [], overdue: [], off_schedule: [], called_off: [], uncovered: [] }
   for i, visit in rota.visits {
