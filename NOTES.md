@@ -21,6 +21,7 @@
 18. A reminder goes only to the visit's confirmed helper, and all that it says is true when it's sent.
 19. Nobody gets two reminders for one visit at one confirmed time.
 20. The owner's first visit back is never shown as due under the shortest gap after a dose that was recorded.
+21. Nobody is asked to make a visit whose place a dose has taken.
 
 ## Who may see and do what
 | Who | Sees | Does |
@@ -52,7 +53,8 @@ Nobody is in charge of the site, and no account can see other people's trips.
 - A visit that was made counts at its real time in the gaps that are shown, proposed times, "would fit", "missed" and the owner's first visit back. Any other counts at its planned time, so a missed visit moves nothing, unless it's displaced.
 - A visit that isn't made is *displaced* by the latest real time before it, which may be the owner's last visit, if that dose was after its planned time, or the shortest gap from the dose ends over six hours after it. It then counts at that dose's time, with or without a helper, and no gap is shown before it.
 - A visit's due hours run from the shortest to the longest gap after the visit before. A confirmed time outside them is marked "Too soon" or "Too late", with those hours, wherever it's given. That lasts until it fits, is ticked off or is overdue, even past the end of its half day. The warning says to ask the vet if nothing fits.
-- A displaced visit that has a helper is marked "Called off" wherever its time is given, with no due hours, and is never overdue. Its helper is told not to come, and which dose has taken its place. The owner is told to ask the vet. One with no helper is uncovered or missed like any other.
+- A displaced visit that has a helper is marked "Called off" wherever its time is given, with no due hours, and is never overdue. Its helper is told not to come, and which dose has taken its place. The owner is told to ask the vet.
+- A displaced visit with no helper shows and counts as uncovered, or later missed, and the trip says which dose has taken its place. It isn't said to need someone, and no hours that "would fit" are listed with it. Friends have a button to offer for a displaced visit only if some later time would fit.
 - A helper who is called off can still tick off, and the visit then counts at its own real time. A correction, an edit or a confirmed pick can also bring it back. Their first screen lists it for as long as it isn't over or the trip warns of it.
 - A gap that a real time has broken never blocks an edit, or confirming other visits. A pick for the visit at either end of it has to mend it.
 - A visit falls due at its planned time, or at the start of its due hours if that's later. It's overdue, and flagged as not ticked off, once 30 more minutes have passed.
@@ -66,7 +68,7 @@ Nobody is in charge of the site, and no account can see other people's trips.
 - An edit leaves a plan confirmed, even with no helpers, unless the new dates keep none of its visits. It's then a first plan again.
 - Reopening a plan takes back every confirmed time that's still ahead, and keeps those helpers as picks, unless the owner has picked someone else whose window hasn't passed. Even before the first visit, the plan stays confirmed: those visits are uncovered and can be missed, and keep their planned times where those fit.
 - Leaving or being removed withdraws a friend from every visit that isn't over. Removing someone also replaces the link.
-- A helper is emailed when the owner changes their visits. Everyone else on the trip is emailed when a visit becomes uncovered, whether a helper goes, a confirmed trip gets longer or a plan that's under way is reopened. A reopening before the first visit's time emails only the helpers.
+- A helper is emailed when the owner changes their visits. Everyone else on the trip is emailed when a visit becomes uncovered, whether a helper goes, a confirmed trip gets longer or a plan that's under way is reopened. A reopening before the first visit's time emails only the helpers. A displaced visit is left out, and everyone else is emailed if it's brought back with no helper before it's over.
 - If a swap, a reopening or a shorter trip takes a visit that isn't over from its helper, their email begins by naming it and saying not to come. A visit whose time has moved is marked as changed. Either way, the subject says that their visits have changed, even if another visit needs someone.
 - Someone who is removed, or whose trip is deleted, is told that trip's dates, and not to come for its visits.
 - Every email that lists its reader's visits says to read the current care notes and entry instructions first.

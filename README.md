@@ -37,6 +37,7 @@ A visit's *real time* is when its helper says that they came. Its *due hours* ru
 - Any other visit is overdue just when it has a helper and no tick, over 30 minutes after the later of its confirmed time and the start of its due hours.
 - Until then it has a mark just when its time is outside the limits, with the right word and hours. A marked visit whose time is still ahead is always in the trip's list of warnings.
 - A coming time that's under the shortest gap after any earlier visit that was made always has a mark.
+- The visits that a trip's warnings say need someone are just the uncovered ones whose place no dose has taken.
 - While a confirmed trip has a visit that isn't over, it's called "All covered" just when its list of warnings is empty. That list is empty just when no visit is uncovered, too soon or too late, none whose time is ahead is called off, and none since the latest tick is missed, overdue or called off.
 
 A visit that has been ticked off is never warned of, so "All covered" doesn't mean that the doses so far were safely spaced. The counts on a card, and what each screen draws, are only tested.
@@ -69,7 +70,8 @@ These say nothing of how long a reply takes, and the stranger's rule covers a ne
 **Mail**
 
 The proofs cover who is chosen for an email, and which visits it's about. That it's then queued and delivered, to the right address and in order, is only tested. So are all of its words, including that it's true when it's sent and leaves out the entry instructions.
-- A friend is chosen when someone else gives them a visit that isn't over, takes one away or moves it. When such a visit becomes uncovered, so is everyone else on the trip, unless the plan was reopened before its first visit. Telling that from any other change, and leaving the others out then, are only tested.
+- A friend is chosen when someone else gives them a visit that isn't over, takes one away or moves it. When such a visit becomes uncovered, or is brought back with no helper, so is everyone else on the trip, unless the plan was reopened before its first visit. Telling that from any other change, and leaving the others out then, are only tested.
+- The visits that an email asks someone to make never include one whose place a dose has taken.
 - New care notes or entry instructions go to each friend with a confirmed visit that isn't over. If the visits haven't changed too, they go to nobody who has no visit to come. Noticing that a text has changed is only tested.
 - Telling a helper who is due after their half day has ended is only tested, for both of those rules. One who is removed then gets no email, which is a bug in [REVIEWS.md](REVIEWS.md).
 - However late an email is, the visits that it lists as lost include each coming one that the change took from its reader, unless it's theirs again. None that's theirs is listed.

@@ -34,11 +34,12 @@ pub data Row {
   status: Status,
   is_over: Bool,
   helper: Text?,
-  time: WallTime?,      // The confirmed time, or the one that an uncovered visit was to have.
-  mark: ShownMark?,     // Why that time is off schedule or called off, if it is.
-  proposed: WallTime?,  // The time that the owner's pick would get.
-  gap: Int?,            // Minutes since the visit before, if both show a time.
-  room: WallWindow?,    // The times that would fit in with the other visits.
+  time: WallTime?,         // The confirmed time, or the one that an uncovered visit was to have.
+  mark: ShownMark?,        // Why that time is off schedule or called off, if it is.
+  replaced_by: WallTime?,  // The dose that has taken its place, whether or not it has a helper.
+  proposed: WallTime?,     // The time that the owner's pick would get.
+  gap: Int?,               // Minutes since the visit before, if both show a time.
+  room: WallWindow?,       // The times that would fit in with the other visits.
   offers: List<Offer>,
   own_offer: OwnOffer?,
   may_tick_off: Bool,
@@ -127,6 +128,11 @@ fn Viewing.row(self, index: Int) -> Row {
     helper: visit.helper_id.map(id => account.name_of(@db, id)),
     time: if @rota.is_confirmed { @clock.wall_time(visit.time) } else { none },
     mark: status.shown_mark(@rota, index, @clock, @now),
+    replaced_by: if @rota.is_displaced(index) {
+      @clock.wall_time(@rota.dose_before(index))
+    } else {
+      none
+    },
     proposed: @proposed_time(index).map(time => @clock.wall_time(time)),
     gap: @gap_before(index),
     room: room.map(window => @clock.wall_window(window)),

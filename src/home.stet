@@ -65,7 +65,7 @@ fn standing(rota: Rota, now: Minute) -> Standing {
     warnings.missed.size,
     warnings.overdue.size,
     warnings.off_schedule.size + warnings.called_off.size,
-    warnings.uncovered.size,
+    warnings.uncovered.size + warnings.replaced.size,
   )
 }
 

@@ -10,6 +10,7 @@ import ./main { play }
 import ./notices { letters_to }
 import ./trip_details { Details }
 import ./trips
+import ./plans
 
 with scenarios
 
@@ -350,6 +351,43 @@ test "nobody is asked to make a visit whose place a dose has taken, until it's b
     expect tab.texts(css(".alert strong")) == ["1 visit needs someone"]
     expect tab.count(css(".replaced")) == 0
       and tab.is_visible("Offer a time for {wednesday_morning}")
+  })
+}
+
+test "the trip still names the dose once the visit is missed" with test_tabs {
+  play(() => {
+    cast = with_cy_called_off()
+    cast.withdraw(cast.cy, morning(3))
+    wait_until(3, "18:01")
+    expect badges_for(cast.ann) == ["1 missed"]
+    expect cast.ann.open_tab(cast.path()).texts(css(".visit .replaced")) == [replaced]
+  })
+}
+
+test "a reopening doesn't ask the owner, or anyone else, to fill a visit that was called off"
+    with test_tabs {
+  play(() => {
+    cast = with_cy_called_off()
+    since = checkpoint()
+    cast.ann.send(Server.plans.reopen(cast.trip_id))
+    expect letters_to("di", since).map(it => it.text.contains("Wednesday morning")) == [false]
+    expect cast.ann.open_tab(cast.path()).is_visible("{replaced} Take back the pick for it.")
+  })
+}
+
+test "a visit that would still fit later isn't asked for, but a pick can bring it back"
+    with test_tabs {
+  play(() => {
+    cast = Cast.confirmed()
+    cast.revise(Details { ..biscuit(), shortest_gap: 2 })
+    wait_until(3, "09:00")
+    cast.tick_off(cast.bo, evening(2), arrival(3, "09:00"))
+    cast.withdraw(cast.cy, morning(3))
+    tab = cast.bo.open_tab(cast.path())
+    expect tab.count(css(".room")) == 0 and tab.is_visible("Offer a time for {wednesday_morning}")
+    cast.offer_and_pick("Bo", morning(3), "09:00-12:00")
+    cast.confirm()
+    expect cast.bookings()[1] == "Bo 11:00"
   })
 }
 

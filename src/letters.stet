@@ -102,7 +102,7 @@ fn lapse_before(rota: Rota, index: Int, now: Minute) -> Text {
 pub fn update(trip: Trip, user_id: Str, news: News, link: Href, now: Minute) -> Letter {
   (rota, is_owner) = (trip.rota, user_id == trip.owner_id)
   Mentions { called_off, recalled, coming, marked, mended } = mentions(trip, user_id, news, now)
-  (lost, uncovered) = (news.lost_visits(rota, user_id), rota.uncovered(now))
+  (lost, wanted) = (news.lost_visits(rota, user_id), rota.wanted(now))
   var text = list(
     if is_owner { "Called off:" } else { stay_away_heading },
     slot_lines(lost) + time_lines(trip, called_off, news, now),
@@ -129,7 +129,7 @@ pub fn update(trip: Trip, user_id: Str, news: News, link: Href, now: Minute) -> 
   text.add(list(off_schedule_heading, time_lines(trip, marked, news, now)))
   if not marked.is_empty() { text.add(how_to_mend(is_owner)) }
   text.add(list("Back within the vet's limits:", time_lines(trip, mended, news, now)))
-  text.add(list("Nobody is coming on:", slot_lines(uncovered)))
+  text.add(list("Nobody is coming on:", slot_lines(wanted)))
   if not is_owner { text.add(own_times(trip, coming, news, now)) }
   text.add("The plan as it stands:\n{link}\n")
   is_newly_called_off = called_off.any(i => news.remarked.has(rota.visits[i].slot))
@@ -146,7 +146,7 @@ pub fn update(trip: Trip, user_id: Str, news: News, link: Href, now: Minute) -> 
     (false, none) if not recalled.is_empty() => "{visit} is no longer called off"
     (false, none) if is_newly_marked => "A visit to {trip.cat} is off schedule"
     (false, none) if not mended.is_empty() => "A visit to {trip.cat} is back on schedule"
-    (false, none) if uncovered.is_empty() => "Visits for {trip.cat}"
+    (false, none) if wanted.is_empty() => "Visits for {trip.cat}"
     (false, none) => "{trip.cat} needs a visitor"
   }
 

@@ -81,7 +81,7 @@ fn recipients(
       or (is_within(before, after, id, now) and is_within(after, before, id, now))
   }
 
-  // When a visit is left with nobody, for any reason but one, everyone else on the trip is told.
+  // When a visit comes to need someone, for any reason but one, everyone else on the trip is told.
   claim every slot: Slot {
     if needs_visitor(after, slot, now)
         and not needs_visitor(before, slot, now)
@@ -113,8 +113,8 @@ fn recipients(
 
   claim every id in result { id == before.owner_id or before.friends.has(id) }
 
-  were_uncovered = uncovered(before, now)
-  is_help_wanted = uncovered(after, now).any(slot => not were_uncovered.has(slot))
+  were_wanted = wanted(before, now)
+  is_help_wanted = wanted(after, now).any(slot => not were_wanted.has(slot))
     and not is_reopened_early(before, after, now)
   (before.friends.keys() + [before.owner_id]).filter(id => {
     not remarked(before, after, id, now).is_empty()
@@ -206,8 +206,11 @@ spec fn is_expected(trip: Trip?, id: Str, now: Minute) -> Bool {
 }
 
 spec fn needs_visitor(trip: Trip?, slot: Slot, now: Minute) -> Bool {
-  trip is some(it) and it.rota.is_confirmed and any visit in it.rota.visits {
-    visit.slot == slot and visit.helper_id is none and not visit.is_over(now)
+  trip is some(it) and it.rota.is_confirmed and any i, visit in it.rota.visits {
+    visit.slot == slot
+      and visit.helper_id is none
+      and not visit.is_over(now)
+      and not it.rota.is_displaced(i)
   }
 }
 
@@ -255,11 +258,11 @@ fn bookings(trip: Trip?, user_id: Str, now: Minute) -> List<(Slot, Minute)> {
     .map(i => (visits[i].slot, visits[i].time))
 }
 
-fn uncovered(trip: Trip?, now: Minute) -> List<Slot> {
+fn wanted(trip: Trip?, now: Minute) -> List<Slot> {
   claim every slot: Slot { result.has(slot) == needs_visitor(trip, slot, now) }
 
   found = trip else return []
-  found.rota.uncovered(now)
+  found.rota.wanted(now)
 }
 
 // Sends notices until the server stops.

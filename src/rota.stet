@@ -126,15 +126,19 @@ pub spec fn Rota.has_terms_of(self, before: Rota) -> Bool {
     and @dropped_ticks == before.dropped_ticks
 }
 
-// The visits of a confirmed plan that have nobody and aren't over.
-pub fn Rota.uncovered(self, now: Minute) -> List<Slot> {
-  // Emails ask for someone to make these, which would be a second dose if one has taken its place.
+// The visits of a confirmed plan that emails ask for someone to make.
+pub fn Rota.wanted(self, now: Minute) -> List<Slot> {
+  // That would be a second dose, if one has taken the visit's place.
   claim every i, visit in @visits {
     if @is_displaced(i) { not result.has(visit.slot) }
   }
 
   if not @is_confirmed { return [] }
-  @visits.filter(visit => visit.helper_id is none and not visit.is_over(now)).map(it => it.slot)
+  List
+    .filled_by(@visits.size, i => i)
+    .filter(i => @visits[i].helper_id is none and not @visits[i].is_over(now))
+    .filter(i => not @is_displaced(i))
+    .map(i => @visits[i].slot)
 }
 
 pub fn Rota.visit(self, slot: Slot) -> read Visit { @visits[@index_of(slot)] }

@@ -170,6 +170,7 @@ pub data Warnings {
   off_schedule: List<Slot>,
   called_off: List<Slot>,
   uncovered: List<Slot>,
+  replaced: List<Slot>,  // These are uncovered too, but a late dose has taken their place.
 }
 
 pub fn Warnings.is_empty(self) -> Bool {
@@ -178,6 +179,7 @@ pub fn Warnings.is_empty(self) -> Bool {
     and @off_schedule.is_empty()
     and @called_off.is_empty()
     and @uncovered.is_empty()
+    and @replaced.is_empty()
 }
 
 pub fn warnings(rota: Rota, now: Minute) -> Warnings {
@@ -199,9 +201,18 @@ pub fn warnings(rota: Rota, now: Minute) -> Warnings {
   }
 
   latest_made = rota.visits.find_last_where(visit => visit.report is not none) else -1
-  var found = Warnings { missed: [], overdue: [], off_schedule: [], called_off: [], uncovered: [] }
+  var found = Warnings {
+    missed: [],
+    overdue: [],
+    off_schedule: [],
+    called_off: [],
+    uncovered: [],
+    replaced: [],
+  }
+
   for i, visit in rota.visits {
     match of_visit(rota, i, now) {
+      :uncovered if rota.is_displaced(i) => found.replaced.push(visit.slot)
       :uncovered => found.uncovered.push(visit.slot)
       :off_schedule => found.off_schedule.push(visit.slot)
       :called_off if is_recent(rota, i, now) => found.called_off.push(visit.slot)

@@ -1,12 +1,18 @@
 // Links to the visits that need attention.
 import ../../share/slots { Slot }
 import ../../src/board { Board }
-import ./wording { called_off_text, mark_aside }
+import ./wording { mark_aside, replaced_text }
 
 pub view Alerts(trip: Board) {
   live warnings = trip.warnings
 
-  if not @warnings.called_off.is_empty() { <CalledOffAlert trip={trip}/> }
+  <ReplacedAlert class="called-off" title="Called off" trip={trip} slots={@warnings.called_off}/>
+  <ReplacedAlert
+    class="not-needed"
+    title="Uncovered, and nobody should come"
+    trip={trip}
+    slots={@warnings.replaced}
+  />
   if not @warnings.off_schedule.is_empty() { <OffScheduleAlert trip={trip}/> }
   <Alert
     class="danger uncovered"
@@ -21,22 +27,25 @@ pub view Alerts(trip: Board) {
   <Alert class="warning overdue" title="Not ticked off yet" slots={@warnings.overdue}/>
 }
 
-view CalledOffAlert(trip: Board) {
-  <div class="alert danger called-off">
-    <div>
-      <strong>"Called off"</strong>
-      <ul>
-        for row in trip.rows if trip.warnings.called_off.has(row.slot) {
-          some(:called_off(dose)) = row.mark else continue
-          <li>
-            <a href="#visit-{row.number}">{row.slot.label()}</a>
-            ". {called_off_text(dose, row.slot.date)}"
-          </li>
-        }
-      </ul>
-      if trip.is_owner { <p>"Ask the vet about the next dose."</p> }
+// Lists visits whose place a late dose has taken.
+view ReplacedAlert(title: Str, trip: Board, slots: List<Slot>, ...div) {
+  if not slots.is_empty() {
+    <div class="alert danger" ...>
+      <div>
+        <strong>{title}</strong>
+        <ul>
+          for row in trip.rows if slots.has(row.slot) {
+            dose = row.replaced_by else continue
+            <li>
+              <a href="#visit-{row.number}">{row.slot.label()}</a>
+              ". {replaced_text(dose, row.slot.date)}"
+            </li>
+          }
+        </ul>
+        if trip.is_owner { <p>"Ask the vet about the next dose."</p> }
+      </div>
     </div>
-  </div>
+  }
 }
 
 view OffScheduleAlert(trip: Board) {

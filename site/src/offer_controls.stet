@@ -21,7 +21,7 @@ pub view OfferControls(trip: Board, row: Row) {
         "Change my window"
       </button>
       <WithdrawButton trip={trip} offer={offer} mark={row.mark}/>
-    } else {
+    } else if takes_offers(row) {
       <button
         class="small"
         aria-label="Offer a time for {row.slot.label()}"
@@ -37,14 +37,24 @@ pub view OfferControls(trip: Board, row: Row) {
   }
 }
 
+// Once a dose has taken a visit's place, only a time that's far enough from it could bring it back.
+fn takes_offers(row: Row) -> Bool {
+  not row.is_over and (row.replaced_by is none or row.room is not none)
+}
+
 view WithdrawButton(trip: Board, offer: OwnOffer, mark: ShownMark?) {
   live decision = calls.deciding_on(offer)
 
   fn withdraw() {
     if offer.confirmed_time is some(time) {
       question = "Withdraw from {offer.slot.label()}?"
-      opening = if mark is some(:called_off(_)) { "You were to come" } else { "You're expected" }
-      detail = "{opening} at {time_text(time)}{mark_aside(mark, time.date)}. The visit will be uncovered until {trip.owner} finds someone else."
+      at = "{time_text(time)}{mark_aside(mark, time.date)}"
+      detail = if mark is some(:called_off(_)) {
+        "You were to come at {at}. The visit will be uncovered, and nobody will be asked to make it."
+      } else {
+        "You're expected at {at}. The visit will be uncovered until {trip.owner} finds someone else."
+      }
+
       if not await dialog.confirm(
         question,
         detail: detail,
@@ -73,6 +83,7 @@ view OfferDialog(trip: Board, row: Row, on.close) {
     other.slot.part == @part
       and other.number != row.number
       and not other.is_over
+      and other.replaced_by is none
       and other.own_offer is none
   })
 

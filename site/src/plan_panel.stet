@@ -6,7 +6,7 @@ import ../../src/board { Board }
 import ../../src/plans { Change, Problem, Proposal }
 import ../../src/status { ShownMark }
 import ./alerts { Alerts }
-import ./wording { mark_aside, time_text, window_text }
+import ./wording { mark_aside, replaced_text, time_text, window_text }
 
 pub view PlanPanel(trip: Board, proposal: Proposal) {
   <section
@@ -15,7 +15,7 @@ pub view PlanPanel(trip: Board, proposal: Proposal) {
     aria-label="The plan"
   >
     if proposal.problem is some(problem) {
-      <ProblemNotice problem={problem}/>
+      <ProblemNotice trip={trip} problem={problem}/>
     } else if not trip.is_confirmed and proposal.pick_count < trip.rows.size {
       <Progress trip={trip} proposal={proposal}/>
     } else if proposal.pick_count > 0 {
@@ -111,9 +111,15 @@ view Progress(trip: Board, proposal: Proposal) {
   </p>
 }
 
-view ProblemNotice(problem: Problem) {
+view ProblemNotice(trip: Board, problem: Problem) {
+  live row = trip.rows.first_where(it => it.slot == problem.slot)
+
   <h2 role="status"><Icon name={icons.triangle_alert}/>"{problem.slot.label()} can't work"</h2>
-  <p>{explanation(problem)}</p>
+  if problem.cause is :offer(_, _) and @row?.replaced_by is some(dose) {
+    <p>"{replaced_text(dose, problem.slot.date)} Take back the pick for it."</p>
+  } else {
+    <p>{explanation(problem)}</p>
+  }
   <a href="#visit-{problem.slot.number()}">"Go to that visit"</a>
 }
 
