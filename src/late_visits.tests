@@ -1,0 +1,95 @@
+// What happens to a visit whose due hours run past the end of its half day.
+import calls { Seen }
+import test_tabs { css }
+import server/scenarios { checkpoint, TestClient }
+import ./cast { arrival, Cast, wait_until }
+import ./examples { biscuit, evening, morning }
+import ./friends
+import ./home { badges_for }
+import ./main { play }
+import ./notices { letters_to }
+import ./trip_details { Details }
+
+with scenarios
+
+// Bo's dose at 02:00 on Thursday makes Cy due from 13:00 to 15:00. The client is Di's.
+fn with_cy_due_after_noon() -> (Cast, TestClient) {
+  (cast, di) = Cast.with_di()
+  wait_until(2, "19:30")
+  cast.tick_off_on_time(cast.bo, evening(2))
+  wait_until(3, "08:30")
+  cast.tick_off_on_time(cast.cy, morning(3))
+  wait_until(4, "02:00")
+  cast.tick_off(cast.bo, evening(3), arrival(4, "02:00"))
+  (cast, di)
+}
+
+const withdraw_button = "Withdraw from Thursday morning, March 4"
+const over = "The visit on Thursday morning, March 4 is over."
+
+type Parting = is_removed | withdraws | leaves
+
+test "however its helper goes, the visit is uncovered and everyone else is told" with test_tabs {
+  parting = each(Parting.is_removed, :withdraws, :leaves)
+  play(() => {
+    (cast, di) = with_cy_due_after_noon()
+    wait_until(4, "12:15")
+    since = checkpoint()
+    match parting {
+      :is_removed => cast.ann.send(Server.friends.remove(cast.trip_id, Seen.of(cast.friend("Cy"))))
+      :leaves => cast.cy.send(Server.friends.leave(cast.trip_id))
+      :withdraws => {
+        tab = cast.cy.open_tab(cast.path())
+        expect tab.texts(css(".controls button")) == ["Withdraw"]
+        tab.click(withdraw_button)
+        tab.click("Yes, withdraw")
+      }
+    }
+
+    expect cast.row(cast.ann, morning(4)).status == :uncovered
+    expect badges_for(cast.ann) == ["1 uncovered"]
+    expect letters_to("cy", since).map(it => it.text.starts_with("Please don't come"))
+      == if parting is :is_removed { [true] } else { [] }
+    request =
+      (Text("Biscuit needs a visitor"), Text("Nobody is coming on:\n- Thursday morning, March 4"))
+    for name in ["ann", "bo", "di"] {
+      expect letters_to(name, since).map(it => (it.subject, Text(it.text.cut_text("\n\n").0)))
+        == if name == "ann" and parting is :is_removed { [] } else { [request] }
+    }
+
+    expect cast.offer(di, morning(4), "11:00-12:00") fails e and e.message == over
+    expect di.open_tab(cast.path()).count(css(".controls button")) == 0
+  })
+}
+
+test "once it's overdue its helper still hears of new care notes, and the trip isn't over"
+    with test_tabs {
+  play(() => {
+    (cast, _) = with_cy_due_after_noon()
+    wait_until(4, "13:45")
+    since = checkpoint()
+    cast.revise(Details { ..biscuit(), care_notes: "Half a tin, then 1 unit." })
+    expect letters_to("cy", since).map(it => it.subject)
+      == ["The care notes for Biscuit have changed"]
+    expect badges_for(cast.ann) == ["1 not ticked off"]
+  })
+}
+
+test "its helper can withdraw until the due hours end" with test_tabs {
+  play(() => {
+    (cast, _) = with_cy_due_after_noon()
+    wait_until(4, "15:00")
+    cast.withdraw(cast.cy, morning(4))
+    expect badges_for(cast.ann) == ["1 missed"]
+  })
+}
+
+test "a minute later they can't, and the trip is over" with test_tabs {
+  play(() => {
+    (cast, _) = with_cy_due_after_noon()
+    wait_until(4, "15:01")
+    expect cast.withdraw(cast.cy, morning(4)) fails e and e.message == over
+    expect not cast.cy.open_tab(cast.path()).is_visible(withdraw_button)
+    expect badges_for(cast.ann) == ["Over"]
+  })
+}
