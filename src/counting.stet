@@ -65,6 +65,14 @@ pub fn Rota.gap_before(self, index: Int) -> Int { @schedule().gap_before(index) 
 // When the limits let a visit be, going by the one before it.
 pub fn Rota.due_hours(self, index: Int) -> Window { @limits.after(exactly(@time_before(index))) }
 
+// Whether someone may yet come to make a visit. Its due hours can run past the end of its half day.
+pub fn Rota.is_to_come(self, index: Int, now: Minute) -> Bool {
+  not @visits[index].is_over(now)
+    or (@visits[index..].all(visit => visit.report is none)
+      and not @is_displaced(index)
+      and now <= @due_hours(index).until)
+}
+
 // When the owner's first visit back is due, if the final visit counts at this time. Earlier
 // releases let a trip be ended before a dose, and the earliest didn't keep its time, so this may be
 // unknown.

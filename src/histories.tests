@@ -50,12 +50,15 @@ pub fn Step.actor(self) -> Str {
   }
 }
 
+pub type Going = withdraws | leaves | is_removed
+
 // Single steps would seldom line up to make a replacement or a tick, or to undo an edit.
 pub type Episode =
   | single(Step)
   | replace(friend: Friend, half: Half, start: Quarters, length: Quarters, is_confirmed: Bool)
   | make_visit(half: Half, at: Quarters)
   | tick_off_later(half: Half, next_at: Quarters, ago: Ago)
+  | go_after_late_dose(half: Half, earlier: Quarters, later: Quarters, going: Going)
   | drop_and_restore(half: Half, at: Quarters, is_from_start: Bool)
   | start_from_made_visit(half: Half, at: Quarters, entered: Quarters, corrected: Quarters)
 
@@ -76,6 +79,18 @@ fn Episode.steps(self) -> List<Step> {
       :tick_off(:bo, half, ago),
       :tick_off(:cy, half, ago),
     ]
+    // The dose is four to seven hours late, and the next helper goes once their half day is ending.
+    :go_after_late_dose(half, earlier, later, going) => {
+      (next, friend) = (min(half + 1, 5), if half % 2 == 0 { Friend.bo } else { Friend.cy })
+      parting: Step = match going {
+        :withdraws => :withdraw(friend, next)
+        :leaves => :leave(friend)
+        :is_removed => :remove(friend)
+      }
+
+      Episode.tick_off_later(half, 0, 15 + earlier).steps()
+        + [Step.wait_until(next, 12), Step.wait(12), Step.wait(later), parting]
+    }
     :drop_and_restore(half, at, true) => [:set_last_visit(half, at), :set_last_visit(0, 4)]
     :drop_and_restore(half, _, false) => [:set_final(half), :set_final(4)]
     :start_from_made_visit(half, at, entered, corrected) => Episode.make_visit(half, at).steps()

@@ -66,6 +66,14 @@ fn Model.open_index(self, half: Int) -> Int {
   index
 }
 
+// Its helper can still give it up after its half day, for as long as it's due.
+fn Model.may_drop(self, index: Int, friend: Friend) -> Bool {
+  call = @calls[index]
+  if not @is_over(call) { return true }
+  if call.helper != friend.name or @is_replaced(index) { return false }
+  not @made.any((half, _) => call.half <= half) and @now <= @counts_at(index - 1) + @agreed.longest
+}
+
 // The picked friend's window, if they can still be given the visit.
 fn Model.picked_window(self, call: Call) -> (Int, Int)? {
   (from, until) = try call.offers.get(try call.picked)
@@ -177,14 +185,18 @@ fn Model.take_step(edit self, step: Step) {
   agreed = copy @agreed
   match step {
     :offer(friend, half, start, length) => @offer(friend, half, start, length)
-    :withdraw(friend, half) => @calls[@open_index(half)].drop(friend)
+    :withdraw(friend, half) => {
+      index = @index_of(half)
+      refuse_if(not @may_drop(index, friend))
+      @calls[index].drop(friend)
+    }
     :tick_off(friend, half, ago) => @tick_off(friend, half, @now - ago * 15)
     :correct(half, ago) => {
       refuse_if(not @made.has(half))
       @set_real_time(half, @now - ago * 15)
     }
     :leave(friend) | :remove(friend) => for i in 0..@calls.size {
-      if not @is_over(@calls[i]) { @calls[i].drop(friend) }
+      if @may_drop(i, friend) { @calls[i].drop(friend) }
     }
     :pick(friend, half) => {
       index = @open_index(half)

@@ -87,7 +87,7 @@ pub fn shown_mark(rota: Rota, index: Int, clock: HomeClock, now: Minute) -> Show
 
 // A visit that's too soon may be due after its half day has ended.
 pub fn is_to_come(rota: Rota, index: Int, now: Minute) -> Bool {
-  claim result or rota.visits[index].is_over(now)
+  claim if rota.is_to_come(index, now) { result }
 
   not rota.visits[index].is_over(now) or mark(rota, index, now) is some(:due(_, _))
 }

@@ -65,6 +65,11 @@ pub fn Trip.remove_friend(edit self, id: Str, now: Minute) {
     visit.is_over(now) or (visit.helper_id != id and not visit.offers.has(id))
   }
 
+  // Nobody waits for someone who has gone.
+  claim every i, visit in @rota.visits {
+    if @rota.is_to_come(i, now) { visit.helper_id != id }
+  }
+
   @friends.retain((other, _) => other != id)
   @rota.withdraw_from_all(id, now)
 }
