@@ -22,6 +22,7 @@
 19. Nobody gets two reminders for one visit at one confirmed time.
 20. The owner's first visit back is never shown as due under the shortest gap after a dose that was recorded.
 21. Nobody is asked to make a visit whose place a dose has taken.
+22. A helper who is taken off a visit that's still to come is told, unless they gave it up themselves.
 
 ## Who may see and do what
 | Who | Sees | Does |
@@ -45,7 +46,8 @@ Nobody is in charge of the site, and no account can see other people's trips.
 - A first plan needs a pick for every visit. Later changes can be confirmed while other visits stay uncovered, even after a reopening.
 - Friends aren't shown picks or proposed times, though the hours that "would fit" take picks into account.
 - An uncovered visit's planned time may shift when another change is confirmed. If a real time has put it outside the limits, it then moves back inside them if it can, and never further out. A displaced one stays where it is, unless someone is picked for it.
-- A visit is over once it's ticked off or its half day has ended. Nobody can then offer, withdraw or be picked for it.
+- A visit is over once it's ticked off or its half day has ended. Nobody can then offer or be picked for it, and only its helper can withdraw, if it's still to come.
+- A visit is *still to come* until it's over. With no tick it stays so until its due hours have ended too, unless it's displaced or a later visit is ticked off.
 - A helper can tick off a visit once, from an hour before its confirmed time or the start of its due hours, whichever is earlier, with or without a mark, and gives its real time: the date and time that they came. That's filled in with now, and is blank once the visit is overdue, or if it's called off, from 30 minutes after its confirmed time.
 - A real time can't be in the future, or over six hours before the confirmed time unless the due hours had started by then. It has to be after the owner's last visit and every earlier visit that was made, and before every later one, so no two share a minute. A correction follows the same rules.
 - A helper who is called off, and whose tick is refused with a time from before the late dose or in that same minute, is also told: "If you did come then, tell the owner now. There may have been two doses."
@@ -60,16 +62,16 @@ Nobody is in charge of the site, and no account can see other people's trips.
 - A visit falls due at its planned time, or at the start of its due hours if that's later. It's overdue, and flagged as not ticked off, once 30 more minutes have passed.
 - Before the owner gives someone a visit whose time has passed, they're told to check that nobody has been.
 - An uncovered visit is missed once it has fallen due and no time that's left would keep to the limits around the confirmed times. Picks make no difference to that.
-- A trip's screen warns of each visit that's uncovered or off schedule, and of each that's missed or flagged until a later one is ticked off. It warns of one that's called off until a later one is ticked off or every visit is over, and always while its time is ahead. A confirmed trip's card counts the same visits, as "1 missed", "1 not ticked off", "1 off schedule" and "1 uncovered", and one that's called off is off schedule. It says "Over" once every visit is over and none is too soon or too late.
+- A trip's screen warns of each visit that's uncovered or off schedule, and of each that's missed or flagged until a later one is ticked off. It warns of one that's called off until a later one is ticked off or every visit is over, and always while its time is ahead. A confirmed trip's card counts the same visits, as "1 missed", "1 not ticked off", "1 off schedule" and "1 uncovered", and one that's called off is off schedule. It says "Over" once no visit is still to come.
 - A helper sees the entry instructions until 24 hours after their last confirmed visit, or until they have none or leave the trip. Joining again doesn't bring them back.
 - Editing a trip is refused if it would put a gap outside the new limits, unless a real time had already broken that gap. A gap that ends at a visit that was made is also let through if its two planned times would fit, and so is one to an added visit if it would fit the confirmed time before it. If the edit displaces a visit or brings it back, the next gap is let through too, unless it ends at a confirmed visit with no tick. Added visits have nobody, and dropped ones lose their offers and notes. One that was ticked off and then dropped can't be added again.
 - An edit can't end the trip before a visit that's ticked off. The refusal names the latest such visit, and when it was made. One that an earlier release left off the end still counts in the owner's first visit back, which isn't shown if its time wasn't kept.
 - The owner's last visit can't be moved to before a ticked-off visit that the trip now follows. That goes by its real time. Nor can it be moved to or past the real time of a visit that's still in the trip. Within these rules, its time is taken on the owner's word.
 - An edit leaves a plan confirmed, even with no helpers, unless the new dates keep none of its visits. It's then a first plan again.
 - Reopening a plan takes back every confirmed time that's still ahead, and keeps those helpers as picks, unless the owner has picked someone else whose window hasn't passed. Even before the first visit, the plan stays confirmed: those visits are uncovered and can be missed, and keep their planned times where those fit.
-- Leaving or being removed withdraws a friend from every visit that isn't over. Removing someone also replaces the link.
-- A helper is emailed when the owner changes their visits. Everyone else on the trip is emailed when a visit becomes uncovered, whether a helper goes, a confirmed trip gets longer or a plan that's under way is reopened. A reopening before the first visit's time emails only the helpers. A displaced visit is left out, and everyone else is emailed if it's brought back with no helper before it's over.
-- If a swap, a reopening or a shorter trip takes a visit that isn't over from its helper, their email begins by naming it and saying not to come. A visit whose time has moved is marked as changed. Either way, the subject says that their visits have changed, even if another visit needs someone.
+- Leaving or being removed withdraws a friend from every visit that isn't over, and from each of their own that's still to come. Removing someone also replaces the link.
+- A helper is emailed when the owner changes their visits. Everyone else on the trip is emailed when a visit becomes uncovered, whether a helper goes, a confirmed trip gets longer or a plan that's under way is reopened. So they are if a real time or an edit makes an uncovered visit still to come again. A reopening before the first visit's time emails only the helpers. A displaced visit is left out, and everyone else is emailed if it's brought back with no helper while it's still to come.
+- If a swap, a reopening or a shorter trip takes a visit that's still to come from its helper, their email begins by naming it and saying not to come. A visit whose time has moved is marked as changed. Either way, the subject says that their visits have changed, even if another visit needs someone.
 - Someone who is removed, or whose trip is deleted, is told that trip's dates, and not to come for its visits.
 - Every email that lists its reader's visits says to read the current care notes and entry instructions first.
 - When a visit is marked too soon or too late, its helper and the owner are emailed, whoever gave the time. They're emailed again if a correction or an edit of the trip changes its due hours or clears the mark.
@@ -77,8 +79,8 @@ Nobody is in charge of the site, and no account can see other people's trips.
 - A helper who is brought back is asked to come after all, unless their time is then marked or overdue. They're then told that it's no longer called off, with its due hours or that its time has passed.
 - When a visit becomes overdue, its helper and the owner are emailed, and when one becomes missed, the owner is. Each goes once, within five minutes. A replacement who's overdue in turn causes a new one, and so does a visit that stops being overdue or missed and then is again.
 - After an outage, such an email is dropped if the visit fell due over 24 hours ago, or the trip no longer gives that same warning. So nobody is called overdue for a visit that's now too soon, or someone else's.
-- Saving different care notes or entry instructions emails each friend with a confirmed visit that isn't over, and nobody else. The subject and the top say which has changed, and to read it on the trip. Neither text is quoted. Visits not to come to go first, if there are any.
-- For every email to a helper, and on their first screen, a visit that's marked "Too soon" is still to come until the mark goes, even if it's over.
+- Saving different care notes or entry instructions emails each friend with a confirmed visit that's still to come, and nobody else. The subject and the top say which has changed, and to read it on the trip. Neither text is quoted. Visits not to come to go first, if there are any.
+- For every email to a helper, and on the first screen, a visit that's marked too soon or too late also counts as still to come until the mark goes or a later visit is ticked off.
 - A helper is emailed a reminder an hour before their confirmed time, within five minutes, or at once if less is left when they're confirmed or brought back. After an outage it goes late, until the minute of the confirmed time has ended. None goes for a visit that's ticked off, called off, or no longer theirs at that time.
 - A new helper or a new confirmed time gets a new reminder. Someone who has had one, and then loses the visit and gets it back at the same time, gets no other.
 - A reminder's subject is like "Reminder: Biscuit at 7:30 PM", followed by any mark with its due hours. It gives the day, that mark, and the care notes as they stand, which no other email quotes. It says when the latest visit before theirs was really made, which may be the owner's last, and whether the visit just before is overdue or missed.

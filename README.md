@@ -10,6 +10,8 @@ An owner posts a trip and sends its link to friends, who offer a window for any 
 
 ## Limits
 - Once a "Too soon" visit's confirmed time has passed, the owner can swap its helper but can't let their time move, since they may have been. If Cy was confirmed for 8:30 and is due from 10:00, then after 8:30 Cy can only be swapped out.
+- Offers and picks close with the half day, even if a visit's due hours run past it. If Cy is due from 1:00 to 3:00 PM for Thursday morning and withdraws at 12:15, everyone is told that it needs a visitor, but nobody can offer or be confirmed for it. The owner has to arrange that outside the app, and it shows as missed from 1:01.
+- A friend who leaves or is removed stays on a visit that's no longer to come. If a real time that's given afterwards makes it due again, it still has their name, and they aren't emailed.
 - The trip's first visit is always in the half day after the owner's last one. So if Tuesday evening's visit was made at 12:30 AM, entering that as the last visit drops Wednesday morning.
 - An edit is refused if a new shortest gap would call a visit off or bring one back, and so put the next confirmed time outside the limits. Say that Bo's dose at 3:31 AM has called off Cy's 8:30, and Di is then confirmed for 3:00 PM. A shortest gap of 10 hours would bring Cy back, 6 h 30 min before Di. The edit has to wait until Di's visit is ticked off or the plan is reopened.
 - Real times have to be in order, so a double dose can go unrecorded. If Cy came at 8:30 AM without ticking off, and Bo then came at 9:30 for the evening before, Cy's 8:30 is refused. Cy is told to tell the owner, and the trip doesn't show that dose.
@@ -18,7 +20,7 @@ An owner posts a trip and sends its link to friends, who offer a window for any 
 - A reminder is never sent twice, so one can be lost if the server or the relay fails just as it's handed over.
 
 ## What's proved
-A visit's *real time* is when its helper says that they came. Its *due hours* run from the shortest to the longest gap after the visit before. Its *mark* is "Too soon", "Too late" or "Called off". It's *over* once it's ticked off or its half day has ended, even if its due hours are still ahead.
+A visit's *real time* is when its helper says that they came. Its *due hours* run from the shortest to the longest gap after the visit before. Its *mark* is "Too soon", "Too late" or "Called off". It's *over* once it's ticked off or its half day has ended, even if its due hours are still ahead. It's *still to come* until it's over, and with no tick until its due hours have ended too, unless a dose has taken its place or a later visit is ticked off.
 
 **Times**
 - Every confirmed time lies inside its helper's saved window. When it's given, it's within the owner's limits from the visit before.
@@ -38,14 +40,14 @@ A visit's *real time* is when its helper says that they came. Its *due hours* ru
 - Until then it has a mark just when its time is outside the limits, with the right word and hours. A marked visit whose time is still ahead is always in the trip's list of warnings.
 - A coming time that's under the shortest gap after any earlier visit that was made always has a mark.
 - The visits that a trip's warnings say need someone are just the uncovered ones whose place no dose has taken.
-- While a confirmed trip has a visit that isn't over, it's called "All covered" just when its list of warnings is empty. That list is empty just when no visit is uncovered, too soon or too late, none whose time is ahead is called off, and none since the latest tick is missed, overdue or called off.
+- While a confirmed trip has a visit that's still to come, it's never called "Over", and is called "All covered" just when its list of warnings is empty. That list is empty just when no visit is uncovered, too soon or too late, none whose time is ahead is called off, and none since the latest tick is missed, overdue or called off.
 
 A visit that has been ticked off is never warned of, so "All covered" doesn't mean that the doses so far were safely spaced. The counts on a card, and what each screen draws, are only tested.
 
 **What each step does to a trip's visits**
 - Confirming gives each picked friend their visit at the proposed time, unless it's too late for them, and changes no other helper or confirmed time. A plan is refused only if no times would fit, or if it's the first and lacks a pick. So a replacement who fits is accepted while other visits stay uncovered or off schedule.
 - Offering changes only that friend's window, picking only that pick, ticking off only that tick, and correcting only that real time. So calling a visit off moves no time. These and withdrawing are accepted just when NOTES.md says.
-- Withdrawing takes that friend off that visit, which then shows as uncovered or missed. Leaving or being removed does that for each of their visits that isn't over, and for no other. None of these moves a time or affects anyone else.
+- Withdrawing takes that friend off that visit, which then shows as uncovered or missed. Leaving or being removed does that for each of their visits that's still to come, and for no other. None of these moves a time or affects anyone else.
 - Reopening takes back just the confirmed times that are still ahead. It keeps the owner's picks who can still come, and otherwise makes the helper the pick. The plan stays confirmed, so those visits are uncovered.
 - Editing keeps the offers, pick, helper, confirmed time and tick of every visit that stays in the trip, and if any stays, a confirmed plan stays confirmed. Which edits are accepted is only tested, including that a broken gap blocks none.
 
@@ -70,10 +72,9 @@ These say nothing of how long a reply takes, and the stranger's rule covers a ne
 **Mail**
 
 The proofs cover who is chosen for an email, and which visits it's about. That it's then queued and delivered, to the right address and in order, is only tested. So are all of its words, including that it's true when it's sent and leaves out the entry instructions.
-- A friend is chosen when someone else gives them a visit that isn't over, takes one away or moves it. When such a visit becomes uncovered, or is brought back with no helper, so is everyone else on the trip, unless the plan was reopened before its first visit. Telling that from any other change, and leaving the others out then, are only tested.
+- A friend is chosen when someone else gives them a visit that's still to come, takes one away or moves it. When such a visit becomes uncovered, or is brought back with no helper, so is everyone else on the trip, unless the plan was reopened before its first visit. Telling that from any other change, and leaving the others out then, are only tested.
 - The visits that an email asks someone to make never include one whose place a dose has taken.
-- New care notes or entry instructions go to each friend with a confirmed visit that isn't over. If the visits haven't changed too, they go to nobody who has no visit to come. Noticing that a text has changed is only tested.
-- Telling a helper who is due after their half day has ended is only tested, for both of those rules. One who is removed then gets no email, which is a bug in [REVIEWS.md](REVIEWS.md).
+- New care notes or entry instructions go to each friend with a confirmed visit that's still to come. If the visits haven't changed too, they go to nobody who has no visit to come. Noticing that a text has changed is only tested.
 - However late an email is, the visits that it lists as lost include each coming one that the change took from its reader, unless it's theirs again. None that's theirs is listed.
 - When a visit's mark is set, changed or cleared, and it keeps its helper and time and isn't ticked off, the owner is chosen. So is its helper, if they're still on the trip.
 - An email about a change never lists a called-off visit as one to come to, or any other visit as called off. It lists a called-off visit for its helper and the owner if that's the news, or if it isn't over. That it goes on doing so while the trip warns of it is only tested. This leaves out the emails about overdue and missed visits, which never mention one that's called off.

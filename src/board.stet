@@ -42,6 +42,7 @@ pub data Row {
   room: WallWindow?,       // The times that would fit in with the other visits.
   offers: List<Offer>,
   own_offer: OwnOffer?,
+  may_withdraw: Bool,
   may_tick_off: Bool,
   likely_arrival: WallTime?,  // What the form for ticking off is filled in with.
   report: ShownReport?,
@@ -138,6 +139,7 @@ fn Viewing.row(self, index: Int) -> Row {
     room: room.map(window => @clock.wall_window(window)),
     offers: @offers(visit, room),
     own_offer: own_offer(@user, visit, @clock),
+    may_withdraw: visit.offers.has(@user.id) and @rota.can_withdraw(index, @user.id, @now),
     may_tick_off,
     likely_arrival: if may_tick_off and @now <= status.end_of_grace(@rota, index) {
       @clock.wall_time(@now)

@@ -47,11 +47,16 @@ fn standing(rota: Rota, now: Minute) -> Standing {
   // of.
   claim (result is :covered)
     == (rota.is_confirmed
-      and (any visit in rota.visits { not visit.is_over(now) })
+      and (any i in 0..rota.visits.size { rota.is_to_come(i, now) })
       and every i in 0..rota.visits.size { not status.needs_attention(rota, i, now) })
 
+  // Nor is it called over while someone may yet come.
+  claim if result is :over {
+    every i in 0..rota.visits.size { not rota.is_to_come(i, now) }
+  }
+
   visits = rota.visits
-  if List.filled_by(visits.size, i => i).all(i => not status.is_to_come(rota, i, now)) {
+  if List.filled_by(visits.size, i => i).all(i => not status.is_expected(rota, i, now)) {
     return :over
   }
 

@@ -3,12 +3,13 @@ import calls { Seen }
 import test_tabs { css }
 import server/scenarios { checkpoint, TestClient }
 import ./cast { arrival, Cast, wait_until }
-import ./examples { biscuit, evening, morning }
+import ./examples { biscuit, evening, march, morning }
 import ./friends
 import ./home { badges_for }
 import ./main { play }
 import ./notices { letters_to }
 import ./trip_details { Details }
+import ./trips
 
 with scenarios
 
@@ -91,5 +92,44 @@ test "a minute later they can't, and the trip is over" with test_tabs {
     expect cast.withdraw(cast.cy, morning(4)) fails e and e.message == over
     expect not cast.cy.open_tab(cast.path()).is_visible(withdraw_button)
     expect badges_for(cast.ann) == ["Over"]
+  })
+}
+
+test "its helper is told if it's dropped or the trip is deleted, even once it's overdue" {
+  is_deleted = each(false, true)
+  play(() => {
+    (cast, _) = with_cy_due_after_noon()
+    wait_until(4, "14:00")
+    since = checkpoint()
+    if is_deleted {
+      cast.ann.send(Server.trips.delete(cast.trip_id, Seen.of(4)))
+    } else {
+      cast.revise(Details { ..biscuit(), final_date: march(3), final_part: :evening })
+    }
+
+    expect letters_to("cy", since).map(it => it.text.starts_with("Please don't come")) == [true]
+  })
+}
+
+test "a later tick ends it, which is no news to its helper" {
+  play(() => {
+    (cast, _) = Cast.with_di()
+    cast.revise(Details { ..biscuit(), shortest_gap: 4, longest_gap: 24 })
+    wait_until(3, "06:00")  // Bo's Tuesday evening is due until 07:00.
+    expect cast.row(cast.bo, evening(2)).may_withdraw
+    since = checkpoint()
+    cast.tick_off(cast.cy, morning(3), arrival(3, "06:00"))
+    expect letters_to("bo", since).is_empty()
+    expect cast.withdraw(cast.bo, evening(2)) fails e and e.message.ends_with("is over.")
+  })
+}
+
+test "a visit whose place a dose has taken ends with its half day" {
+  play(() => {
+    (cast, _) = with_cy_due_after_noon()
+    wait_until(4, "12:15")
+    cast.correct(cast.bo, evening(3), arrival(4, "02:46"))
+    expect cast.withdraw(cast.cy, morning(4)) fails e and e.message == over
+    expect cast.ann.send(Server.home.trips())[0].standing == :over
   })
 }

@@ -182,14 +182,14 @@ fn mentions(trip: Trip, user_id: Str, news: News, now: Minute) -> Mentions {
   unmade = trip.visits_concerning(user_id).filter(i => rota.visits[i].report is none)
   standing = unmade.filter(i => not status.is_called_off(rota, i))
   recalled = standing.filter(i => news.were_called_off.has(rota.visits[i].slot))
-  coming = standing.filter(i => status.is_to_come(rota, i, now))
+  coming = standing.filter(i => status.is_expected(rota, i, now))
   Mentions {
     called_off: unmade.filter(i => {
       status.is_called_off(rota, i)
         and (news.remarked.has(rota.visits[i].slot) or status.is_current(rota, i, now))
     }),
     recalled,
-    marked: coming.filter(i => status.mark(rota, i, now) is not none),
+    marked: standing.filter(i => status.mark(rota, i, now) is not none),
     mended: coming.filter(i => {
       news.remarked.has(rota.visits[i].slot)
         and rota.due_hours(i).has(rota.visits[i].time)

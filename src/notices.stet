@@ -176,7 +176,7 @@ fn has_new_mark(before: Trip, after: Trip, index: Int, now: Minute) -> Bool {
 fn news_for(before: Trip, after: Trip?, rewritten: Topic?, id: Str, now: Minute) -> News {
   // It has each coming visit that was theirs, and now isn't or is at another time.
   claim every i, visit in before.rota.visits {
-    if visit.helper_id == id and status.is_to_come(before.rota, i, now) {
+    if visit.helper_id == id and status.is_expected(before.rota, i, now) {
       is_booked(after, id, visit.slot, visit.time)
         or result.old_bookings.has((visit.slot, visit.time))
     }
@@ -201,7 +201,7 @@ fn called_off_slots(trip: Trip, id: Str) -> List<Slot> {
 
 spec fn is_expected(trip: Trip?, id: Str, now: Minute) -> Bool {
   trip is some(it) and any i, visit in it.rota.visits {
-    visit.helper_id == id and status.is_to_come(it.rota, i, now)
+    visit.helper_id == id and status.is_expected(it.rota, i, now)
   }
 }
 
@@ -209,7 +209,7 @@ spec fn needs_visitor(trip: Trip?, slot: Slot, now: Minute) -> Bool {
   trip is some(it) and it.rota.is_confirmed and any i, visit in it.rota.visits {
     visit.slot == slot
       and visit.helper_id is none
-      and not visit.is_over(now)
+      and it.rota.is_to_come(i, now)
       and not it.rota.is_displaced(i)
   }
 }
@@ -217,8 +217,12 @@ spec fn needs_visitor(trip: Trip?, slot: Slot, now: Minute) -> Bool {
 fn has_news(before: Trip, after: Trip?, rewritten: Topic?, id: Str, now: Minute) -> Bool {
   claim result or (is_within(before, after, id, now) and is_within(after, before, id, now))
 
+  // Someone else's real time can change whether a visit is still to come, and that alone is no
+  // news.
   coming = bookings(after, id, now)
-  coming != bookings(before, id, now) or (rewritten is not none and not coming.is_empty())
+  bookings(before, id, now).any(((slot, time)) => not is_booked(after, id, slot, time))
+    or coming.any(((slot, time)) => not is_booked(before, id, slot, time))
+    or (rewritten is not none and not coming.is_empty())
 }
 
 // Whether each visit that's still to be made by this helper in `part` is theirs in `whole` too, at
@@ -226,22 +230,23 @@ fn has_news(before: Trip, after: Trip?, rewritten: Topic?, id: Str, now: Minute)
 spec fn is_within(part: Trip?, whole: Trip?, id: Str, now: Minute) -> Bool {
   trip = part else return true
   every i, visit in trip.rota.visits {
-    if visit.helper_id == id and status.is_to_come(trip.rota, i, now) {
+    if visit.helper_id == id and status.is_expected(trip.rota, i, now) {
       is_booked(whole, id, visit.slot, visit.time)
     }
   }
 }
 
-spec fn is_booked(trip: Trip?, id: Str, slot: Slot, time: Minute) -> Bool {
-  trip is some(it) and any visit in it.rota.visits {
-    visit.slot == slot and visit.time == time and visit.helper_id == id
-  }
+fn is_booked(trip: Trip?, id: Str, slot: Slot, time: Minute) -> Bool {
+  found = trip else return false
+  found.rota.visits.any(
+    visit => visit.slot == slot and visit.time == time and visit.helper_id == id
+  )
 }
 
 fn bookings(trip: Trip?, user_id: Str, now: Minute) -> List<(Slot, Minute)> {
   claim if trip is some(it) {
     every i, visit in it.rota.visits {
-      if visit.helper_id == user_id and status.is_to_come(it.rota, i, now) {
+      if visit.helper_id == user_id and status.is_expected(it.rota, i, now) {
         result.has((visit.slot, visit.time))
       }
     }
@@ -254,7 +259,7 @@ fn bookings(trip: Trip?, user_id: Str, now: Minute) -> List<(Slot, Minute)> {
   visits = found.rota.visits
   List
     .filled_by(visits.size, i => i)
-    .filter(i => visits[i].helper_id == user_id and status.is_to_come(found.rota, i, now))
+    .filter(i => visits[i].helper_id == user_id and status.is_expected(found.rota, i, now))
     .map(i => (visits[i].slot, visits[i].time))
 }
 

@@ -357,7 +357,9 @@ test "however late the mail is, it names each visit that was taken, and none tha
     own = next.trip.rota.visits.filter(visit => visit.helper_id == id).map(visit => visit.slot)
     for i, was in world.trip.rota.visits {
       is_lost = was.helper_id == id and not own.has(was.slot)
-      if is_lost and world.trip.rota.is_to_come(i, next.now) and step.actor() == "ann" { taken.add(was.slot) }
+      if is_lost and world.trip.rota.is_to_come(i, next.now) and step.actor() == "ann" {
+        taken.add(was.slot)
+      }
     }
 
     world = next

@@ -58,13 +58,23 @@ fn Visit.offer(edit self, friend_id: Str, window: Window, now: Minute) {
   @offers[friend_id] = window
 }
 
+// Offers close with the half day, but a helper can give up their visit while it's still to come.
+pub fn Rota.can_withdraw(self, index: Int, friend_id: Str, now: Minute) -> Bool {
+  visit = @visits[index]
+  not visit.is_over(now) or (visit.helper_id == friend_id and @is_to_come(index, now))
+}
+
 pub fn Rota.withdraw(edit self, friend_id: Str, slot: Slot, now: Minute) {
   claim @keeps_others(old self, friend_id)
   claim if succeeds {
     any visit in @visits { visit.slot == slot and visit.helper_id != friend_id }
   }
 
-  claim succeeds == any was in old @visits { was.slot == slot and not was.is_over(now) }
+  claim succeeds == any i, was in old @visits {
+    was.slot == slot
+      and (not was.is_over(now) or (was.helper_id == friend_id and (old self).is_to_come(i, now)))
+  }
+
   claim @has_frame_of(old self)
   claim every i, was in old @visits {
     if succeeds and was.slot == slot {
@@ -74,23 +84,26 @@ pub fn Rota.withdraw(edit self, friend_id: Str, slot: Slot, now: Minute) {
     }
   }
 
-  @visits[@open_index(slot, now)].withdraw(friend_id)
+  index = @index_of(slot)
+  if not @can_withdraw(index, friend_id, now) { refuse_as_over(slot) }
+  @visits[index].withdraw(friend_id)
 }
 
-// The visits that are over stay as a record of who came.
+// The visits that are no longer to come stay as a record of who came.
 pub fn Rota.withdraw_from_all(edit self, friend_id: Str, now: Minute) {
   claim @keeps_others(old self, friend_id)
   claim @has_frame_of(old self)
   claim every i, was in old @visits {
-    if was.is_over(now) {
-      identical(@visits[i], was)
-    } else {
+    if (old self).can_withdraw(i, friend_id, now) {
       @visits[i].is_without(friend_id, was)
+    } else {
+      identical(@visits[i], was)
     }
   }
 
-  for edit visit in @visits {
-    if not visit.is_over(now) { visit.withdraw(friend_id) }
+  is_open = List.filled_by(@visits.size, i => @can_withdraw(i, friend_id, now))
+  for i in 0..@visits.size {
+    if is_open[i] { @visits[i].withdraw(friend_id) }
   }
 }
 

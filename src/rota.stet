@@ -90,7 +90,7 @@ pub data Terms { last_visit: Minute, limits: Limits, slots: List<(Slot, Window)>
     slot.number() == slots[0].0.number() + i and hours.from <= hours.until
   }
 
-// Nobody can offer, withdraw or be picked for a visit that's over.
+// Nobody can offer or be picked for a visit that's over, though it may be still to come.
 pub fn Visit.is_over(self, now: Minute) -> Bool {
   // The other claims rely on this, so only this one would notice a mistake in it.
   claim result == not (@report is none and now <= @hours.until)
@@ -136,8 +136,7 @@ pub fn Rota.wanted(self, now: Minute) -> List<Slot> {
   if not @is_confirmed { return [] }
   List
     .filled_by(@visits.size, i => i)
-    .filter(i => @visits[i].helper_id is none and not @visits[i].is_over(now))
-    .filter(i => not @is_displaced(i))
+    .filter(i => @visits[i].helper_id is none and @is_to_come(i, now) and not @is_displaced(i))
     .map(i => @visits[i].slot)
 }
 
@@ -153,9 +152,11 @@ fn Rota.index_of(self, slot: Slot) -> Int {
 // The index of a visit that can still be changed.
 fn Rota.open_index(self, slot: Slot, now: Minute) -> Int {
   index = @index_of(slot)
-  if @visits[index].is_over(now) { fail calls.invalid("The visit on {slot.label()} is over.") }
+  if @visits[index].is_over(now) { refuse_as_over(slot) }
   index
 }
+
+fn refuse_as_over(slot: Slot) { fail calls.invalid("The visit on {slot.label()} is over.") }
 
 fn still_ahead(window: Window, now: Minute) -> Window {
   Window { from: max(window.from, now), until: window.until }

@@ -132,6 +132,20 @@ test "a helper can't be taken off a visit whose half day has ended, even by them
   expect may_save("bo", trip, left, now: end) and not may_save("bo", trip, left, now: end + 1)
 }
 
+test "but they can for as long as its due hours run on" {
+  var trip = sample_trip()
+  (late, end) = (trip.rota.visits[0].time + 7 * 60, trip.rota.visits[0].time + 20 * 60)
+  trip.rota.tick_off("bo", evening(2), late, "", late)
+  var left = copy trip.rota
+  left.withdraw("bo", morning(3), late)
+  expect may_save("bo", trip, left, now: end) and not may_save("bo", trip, left, now: end + 1)
+
+  // A minute later, and the dose has taken the visit's place.
+  trip.rota.correct(evening(2), late + 1, end)
+  left.correct(evening(2), late + 1, end)
+  expect not may_save("bo", trip, left, now: end)
+}
+
 test "nobody changes a visit that has been ticked off" {
   (user_id, trip) = (each("ann", "bo"), ticked_trip())
   expect not may_save(user_id, trip, with_first_helper(trip.rota, "cy"))

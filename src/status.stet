@@ -85,16 +85,18 @@ pub fn shown_mark(rota: Rota, index: Int, clock: HomeClock, now: Minute) -> Show
   }
 }
 
-// A visit that's too soon may be due after its half day has ended.
-pub fn is_to_come(rota: Rota, index: Int, now: Minute) -> Bool {
+// Whether mail and the first screen count on a visit. A mark can outlast its due hours by a little.
+pub fn is_expected(rota: Rota, index: Int, now: Minute) -> Bool {
   claim if rota.is_to_come(index, now) { result }
 
-  not rota.visits[index].is_over(now) or mark(rota, index, now) is some(:due(_, _))
+  rota.is_to_come(index, now)
+    or (mark(rota, index, now) is some(:due(_, _))
+      and rota.visits[index + 1..].all(later => later.report is none))
 }
 
 // Whether its helper has to be reminded of it. One who has been called off might still come late.
 pub fn is_current(rota: Rota, index: Int, now: Minute) -> Bool {
-  is_to_come(rota, index, now) or (is_called_off(rota, index) and is_recent(rota, index, now))
+  is_expected(rota, index, now) or (is_called_off(rota, index) and is_recent(rota, index, now))
 }
 
 // Whether a visit that's called off is still worth a warning.

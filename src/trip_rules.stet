@@ -20,8 +20,12 @@ pub fn keeps_windows_and_gaps(rota: Rota) -> Bool {
 
 // Whether a visit's planned time is within the limits from the one before.
 fn is_within_limits(rota: Rota, index: Int) -> Bool {
-  previous = if index == 0 { rota.last_visit } else { counts_at(rota, index - 1) }
-  rota.limits.shortest <= rota.visits[index].time - previous <= rota.limits.longest
+  gap = rota.visits[index].time - counts_before(rota, index)
+  rota.limits.shortest <= gap <= rota.limits.longest
+}
+
+fn counts_before(rota: Rota, index: Int) -> Minute {
+  if index == 0 { rota.last_visit } else { counts_at(rota, index - 1) }
 }
 
 // A visit's real time, or else that of a dose that has taken its place, or else its planned time.
@@ -108,9 +112,18 @@ pub fn keeps_bookings(user_id: Str, before: Trip?, after: Trip, now: Minute) -> 
 
     id = was.helper_id else return true
     has_gone = id == user_id or not after.friends.has(id)
-    visit.time == was.time
-      and ((has_gone and now <= was.hours.until) or (is_reopened and now < was.time))
+    is_in_time =
+      now <= was.hours.until or (before is some(trip) and is_still_due(trip.rota, was, now))
+    visit.time == was.time and ((has_gone and is_in_time) or (is_reopened and now < was.time))
   })
+}
+
+// Whether a visit's due hours haven't ended, and no dose has been given for it or after it.
+fn is_still_due(rota: Rota, visit: Visit, now: Minute) -> Bool {
+  index = rota.visits.find_where(it => it.slot == visit.slot) else return false
+  rota.visits[index..].all(it => it.report is none)
+    and counts_at(rota, index) == visit.time
+    and now <= counts_before(rota, index) + rota.limits.longest
 }
 
 // Whether a plan that was confirmed still is, unless none of its visits is left. A first plan has

@@ -13,15 +13,17 @@ pub view OfferControls(trip: Board, row: Row) {
 
   <div class="row controls">
     if row.own_offer is some(offer) {
-      <button
-        class="small"
-        aria-label="Change my window for {row.slot.label()}"
-        on.click={@is_open = true}
-      >
-        "Change my window"
-      </button>
+      if not row.is_over {
+        <button
+          class="small"
+          aria-label="Change my window for {row.slot.label()}"
+          on.click={@is_open = true}
+        >
+          "Change my window"
+        </button>
+      }
       <WithdrawButton trip={trip} offer={offer} mark={row.mark}/>
-    } else if takes_offers(row) {
+    } else {
       <button
         class="small"
         aria-label="Offer a time for {row.slot.label()}"
@@ -38,7 +40,7 @@ pub view OfferControls(trip: Board, row: Row) {
 }
 
 // Once a dose has taken a visit's place, only a time that's far enough from it could bring it back.
-fn takes_offers(row: Row) -> Bool {
+pub fn takes_offers(row: Row) -> Bool {
   not row.is_over and (row.replaced_by is none or row.room is not none)
 }
 

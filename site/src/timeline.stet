@@ -3,7 +3,7 @@ import icons { Icon }
 import ../../src/board { Board, Row }
 import ./axis { Axis }
 import ./lanes { Lanes }
-import ./offer_controls { OfferControls }
+import ./offer_controls { OfferControls, takes_offers }
 import ./status_badge { MarkBadge, StatusBadge }
 import ./tick_off { CorrectButton }
 import ./wording { arrival_text, day_text, gap_text, replaced_text, time_text, window_text }
@@ -80,9 +80,11 @@ view VisitCard(trip: Board, row: Row, axis: Axis) {
           </div>
         </div>
       }
-      if not row.is_over {
-        if not row.offers.is_empty() { <Lanes trip={trip} row={row} axis={axis}/> }
-        if not trip.is_owner { <OfferControls trip={trip} row={row}/> }
+      if not row.is_over and not row.offers.is_empty() {
+        <Lanes trip={trip} row={row} axis={axis}/>
+      }
+      if row.may_withdraw or (not trip.is_owner and takes_offers(row)) {
+        <OfferControls trip={trip} row={row}/>
       }
     </article>
   </li>
