@@ -39,7 +39,7 @@ pub fn letters_to(name: Str, since: Checkpoint) -> List<Letter> {
   })
 }
 
-fn listed(letter: Letter) -> List<Text> {
+pub fn listed(letter: Letter) -> List<Text> {
   letter.text.lines().filter_map(line => line.strip_prefix("- ").map(it => Text(it)))
 }
 
