@@ -55,6 +55,16 @@ fn standing(rota: Rota, now: Minute) -> Standing {
     every i in 0..rota.visits.size { not rota.is_to_come(i, now) }
   }
 
+  // If the latest dose was over an hour too soon after any other, the card says so, even at the
+  // end.
+  claim every i, visit in rota.visits {
+    if visit.real_time() is some(dose)
+        and (every j, later in rota.visits { j <= i or later.report is none })
+        and dose + 60 < rota.dose_before(i) + rota.limits.shortest {
+      result is :needs_attention(_, _, off_schedule, _) and off_schedule > 0
+    }
+  }
+
   visits = rota.visits
   if List.filled_by(visits.size, i => i).all(i => not status.is_expected(rota, i, now)) {
     return :over

@@ -114,14 +114,21 @@ test "a card counts each visit that needs attention once, and a lapse until a la
   for step in history.steps() {
     world = world.after(step) else continue
     (rota, now) = (world.trip.rota, world.now)
-    :needs_attention(missed, overdue, off_schedule, uncovered) = standing(rota, now) else continue
+    doses = ([rota.last_visit] + rota.visits.filter_map(it => it.real_time())).reversed()
+    is_doubled = doses.size > 1 and doses[0] - doses[1] < rota.limits.shortest - 60
+    :needs_attention(missed, overdue, off_schedule, uncovered) = standing(rota, now) else {
+      expect not is_doubled
+      continue
+    }
+
     statuses = List.filled_by(rota.visits.size, i => status.of_visit(rota, i, now))
     recent = statuses[(statuses.find_last_where(it => it is :done) else 0)..]
     expect missed == recent.count(it => it is :missed)
     expect overdue == recent.count(it => it is :overdue)
     is_under_way = rota.visits.any(visit => not visit.is_over(now))
     called_off = if is_under_way { recent.count(it => it is :called_off) } else { 0 }
-    expect off_schedule == statuses.count(it => it is :off_schedule) + called_off
+    expect off_schedule
+      == statuses.count(it => it is :off_schedule) + called_off + if is_doubled { 1 } else { 0 }
     expect uncovered == statuses.count(it => it is :uncovered)
   }
 }
