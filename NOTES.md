@@ -1,5 +1,8 @@
 # Notes
 
+## Open questions
+- **Should a trip that ends with a double dose ever say "Over"?** The card counts one until a later visit is ticked off or a correction clears it, and after the final visit there's no later one. So that card stays at "1 off schedule" until the trip is deleted, including on trips that ended before this rule.
+
 ## Rules that must always hold
 1. Every confirmed time lies inside the window that its helper offered.
 2. Whenever a visit is given a confirmed time, it's within the owner's shortest and longest gap from the visit before, going by the time that one counts at. For the first visit, that's the owner's last one before leaving.
@@ -62,7 +65,8 @@ Nobody is in charge of the site, and no account can see other people's trips.
 - A visit falls due at its planned time, or at the start of its due hours if that's later. It's overdue, and flagged as not ticked off, once 30 more minutes have passed.
 - Before the owner gives someone a visit whose time has passed, they're told to check that nobody has been.
 - An uncovered visit is missed once it has fallen due and no time that's left would keep to the limits around the confirmed times. Picks make no difference to that.
-- A trip's screen warns of each visit that's uncovered or off schedule, and of each that's missed or flagged until a later one is ticked off. It warns of one that's called off until a later one is ticked off or every visit is over, and always while its time is ahead. A confirmed trip's card counts the same visits, as "1 missed", "1 not ticked off", "1 off schedule" and "1 uncovered", and one that's called off is off schedule. It says "Over" once no visit is still to come.
+- A *double dose* is two real times in a row, of which the first may be the owner's last visit, that are more than an hour short of the shortest gap. The trip warns everyone of it, with both times, until a later visit is ticked off. That goes by the trip as it stands, so a correction or an edit can raise or clear the warning.
+- A trip's screen warns of each visit that's uncovered or off schedule, and of each that's missed or flagged until a later one is ticked off. It warns of one that's called off until a later one is ticked off or every visit is over, and always while its time is ahead. A confirmed trip's card counts the same visits, as "1 missed", "1 not ticked off", "1 off schedule" and "1 uncovered", and one that's called off is off schedule, as is a double dose. It says "Over" once no visit is still to come, unless the trip warns of a double dose.
 - A helper sees the entry instructions until 24 hours after their last confirmed visit, or until they have none or leave the trip. Joining again doesn't bring them back.
 - Editing a trip is refused if it would put a gap outside the new limits, unless a real time had already broken that gap. A gap that ends at a visit that was made is also let through if its two planned times would fit, and so is one to an added visit if it would fit the confirmed time before it. If the edit displaces a visit or brings it back, the next gap is let through too, unless it ends at a confirmed visit with no tick. Added visits have nobody, and dropped ones lose their offers and notes. One that was ticked off and then dropped can't be added again.
 - An edit can't end the trip before a visit that's ticked off. The refusal names the latest such visit, and when it was made. One that an earlier release left off the end still counts in the owner's first visit back, which isn't shown if its time wasn't kept.
@@ -77,6 +81,7 @@ Nobody is in charge of the site, and no account can see other people's trips.
 - When a visit is marked too soon or too late, its helper and the owner are emailed, whoever gave the time. They're emailed again if a correction or an edit of the trip changes its due hours or clears the mark.
 - When a visit is called off or brought back, its helper and the owner are emailed, even if it's over. A correction that leaves it called off is no news to its helper. Every email to them begins by saying not to come, for as long as their first screen lists it, and leaves it out of their visits.
 - A helper who is brought back is asked to come after all, unless their time is then marked or overdue. They're then told that it's no longer called off, with its due hours or that its time has passed.
+- When a tick or a correction makes a double dose, the owner alone is emailed both times and told to ask the vet now, even if they gave the time or a later visit has been made. One that makes two gets one email. A correction that leaves the same two too close is no news, and nor is an edit. A late email has the times as they stand, and is dropped if the trip no longer has that double dose.
 - When a visit becomes overdue, its helper and the owner are emailed, and when one becomes missed, the owner is. Each goes once, within five minutes. A replacement who's overdue in turn causes a new one, and so does a visit that stops being overdue or missed and then is again.
 - After an outage, such an email is dropped if the visit fell due over 24 hours ago, or the trip no longer gives that same warning. So nobody is called overdue for a visit that's now too soon, or someone else's.
 - Saving different care notes or entry instructions emails each friend with a confirmed visit that's still to come, and nobody else. The subject and the top say which has changed, and to read it on the trip. Neither text is quoted. Visits not to come to go first, if there are any.

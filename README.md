@@ -2,7 +2,7 @@
 
 A cat sitting board that turns friends' free hours into a run of visits, spaced the way a diabetic cat's vet has asked.
 
-An owner posts a trip and sends its link to friends, who offer a window for any morning or evening. The owner picks one offer for each visit, and the app finds exact times or names the first visit that can't work. Confirming shows helpers their times and how to get in. They tick off each visit with the time that they came, and the next gap runs from then. A dose that's late enough to take the next visit's place calls that visit off. People are emailed when their visits, the care notes or the entry instructions change, or a visit needs someone, goes off schedule, is called off, is overdue or is missed. Each helper gets a reminder an hour before their visit. [NOTES.md](NOTES.md) has the rules.
+An owner posts a trip and sends its link to friends, who offer a window for any morning or evening. The owner picks one offer for each visit, and the app finds exact times or names the first visit that can't work. Confirming shows helpers their times and how to get in. They tick off each visit with the time that they came, and the next gap runs from then. A dose that's late enough to take the next visit's place calls that visit off. People are emailed when their visits, the care notes or the entry instructions change, or a visit needs someone, goes off schedule, is called off, is overdue or is missed. The owner is told to ask the vet if two doses were much too close. Each helper gets a reminder an hour before their visit. [NOTES.md](NOTES.md) has the rules.
 
     stet run --watch    # serves it at http://127.0.0.1:8081, and prints the code that it would mail you
     stet test           # runs the tests, which need Node 22.15 or later
@@ -14,13 +14,13 @@ An owner posts a trip and sends its link to friends, who offer a window for any 
 - A friend who leaves or is removed stays on a visit that's no longer to come. If a real time that's given afterwards makes it due again, it still has their name, and they aren't emailed.
 - The trip's first visit is always in the half day after the owner's last one. So if Tuesday evening's visit was made at 12:30 AM, entering that as the last visit drops Wednesday morning.
 - An edit is refused if a new shortest gap would call a visit off or bring one back, and so put the next confirmed time outside the limits. Say that Bo's dose at 3:31 AM has called off Cy's 8:30, and Di is then confirmed for 3:00 PM. A shortest gap of 10 hours would bring Cy back, 6 h 30 min before Di. The edit has to wait until Di's visit is ticked off or the plan is reopened.
-- Real times have to be in order, so a double dose can go unrecorded. If Cy came at 8:30 AM without ticking off, and Bo then came at 9:30 for the evening before, Cy's 8:30 is refused. Cy is told to tell the owner, and the trip doesn't show that dose.
+- Real times have to be in order, so a second dose can go unrecorded. If Cy came at 8:30 AM without ticking off, and Bo then came at 9:30 for the evening before, Cy's 8:30 is refused. Cy is told to tell the owner, and the trip doesn't show that dose.
 - A plan that an earlier release reopened before its first visit was saved as a first plan, so it still needs a pick for every visit.
 - A reminder doesn't have the entry instructions, so its helper has to follow its link and be signed in. Its care notes are those of when it was sent.
 - A reminder is never sent twice, so one can be lost if the server or the relay fails just as it's handed over.
 
 ## What's proved
-A visit's *real time* is when its helper says that they came. Its *due hours* run from the shortest to the longest gap after the visit before. Its *mark* is "Too soon", "Too late" or "Called off". It's *over* once it's ticked off or its half day has ended, even if its due hours are still ahead. It's *still to come* until it's over, and with no tick until its due hours have ended too, unless a dose has taken its place or a later visit is ticked off.
+A visit's *real time* is when its helper says that they came. Its *due hours* run from the shortest to the longest gap after the visit before. Its *mark* is "Too soon", "Too late" or "Called off". It's *over* once it's ticked off or its half day has ended, even if its due hours are still ahead. It's *still to come* until it's over, and with no tick until its due hours have ended too, unless a dose has taken its place or a later visit is ticked off. A *double dose* is a real time that's more than an hour short of the shortest gap after the one before, or after the owner's last visit.
 
 **Times**
 - Every confirmed time lies inside its helper's saved window. When it's given, it's within the owner's limits from the visit before.
@@ -40,9 +40,10 @@ A visit's *real time* is when its helper says that they came. Its *due hours* ru
 - Until then it has a mark just when its time is outside the limits, with the right word and hours. A marked visit whose time is still ahead is always in the trip's list of warnings.
 - A coming time that's under the shortest gap after any earlier visit that was made always has a mark.
 - The visits that a trip's warnings say need someone are just the uncovered ones whose place no dose has taken.
-- While a confirmed trip has a visit that's still to come, it's never called "Over", and is called "All covered" just when its list of warnings is empty. That list is empty just when no visit is uncovered, too soon or too late, none whose time is ahead is called off, and none since the latest tick is missed, overdue or called off.
+- While a confirmed trip has a visit that's still to come, it's never called "Over", and is called "All covered" just when its list of warnings is empty. That list is empty just when no visit is uncovered, too soon or too late, none whose time is ahead is called off, none since the latest tick is missed, overdue or called off, and that tick isn't a double dose.
+- If the latest tick is a double dose, the card counts something as off schedule, even once every visit is over.
 
-A visit that has been ticked off is never warned of, so "All covered" doesn't mean that the doses so far were safely spaced. The counts on a card, and what each screen draws, are only tested.
+Only the latest tick is warned of, so "All covered" doesn't mean that all the doses so far were safely spaced. The counts on a card, and what each screen draws, are only tested.
 
 **What each step does to a trip's visits**
 - Confirming gives each picked friend their visit at the proposed time, unless it's too late for them, and changes no other helper or confirmed time. A plan is refused only if no times would fit, or if it's the first and lacks a pick. So a replacement who fits is accepted while other visits stay uncovered or off schedule.
@@ -78,6 +79,7 @@ The proofs cover who is chosen for an email, and which visits it's about. That i
 - However late an email is, the visits that it lists as lost include each coming one that the change took from its reader, unless it's theirs again. None that's theirs is listed.
 - When a visit's mark is set, changed or cleared, and it keeps its helper and time and isn't ticked off, the owner is chosen. So is its helper, if they're still on the trip.
 - An email about a change never lists a called-off visit as one to come to, or any other visit as called off. It lists a called-off visit for its helper and the owner if that's the news, or if it isn't over. That it goes on doing so while the trip warns of it is only tested. This leaves out the emails about overdue and missed visits, which never mention one that's called off.
+- A tick or a correction that turns a visit's dose into a double dose is always found, and only double doses are. That the owner is then emailed once is only tested.
 - Each time that the server checks a trip, it finds just the overdue and missed visits that the trip warns of and that fell due within a day. One that the last check found isn't taken for new. Checking at the right times, who is then emailed, and dropping a late email are only tested.
 - Each check also finds just the reminders that are due: those for a confirmed time in the next hour, unless the visit is ticked off or called off. It asks for another check by the time that the next is due, and forgets none that was sent.
 - Just before a reminder goes, it's let through only if its reader is on the trip, the visit is still theirs at that time, it isn't ticked off or called off, the time hasn't passed, and it isn't recorded as sent. It's then recorded. That no reminder skips this step, that each one that's due does go, and that nobody gets two are only tested.
@@ -100,6 +102,7 @@ Everything else is only tested, including turning what's typed into saved times 
 | src/state.stet, access.stet and trip_rules.stet | What's saved, who may see it, and what a change may do |
 | src/privacy.stet | The proofs that replies give nothing away |
 | src/status.stet | How each visit stands, its mark, and the warnings that both screens show |
+| src/double_doses.stet | Which recorded doses were much too close, and which of those are news |
 | src/lapses.stet | Which visits are overdue or missed, and when to look again |
 | src/reminders.stet and reminder_mail.stet | Which reminders are due, and sending each at most once |
 | src/notices.stet, news.stet and letters.stet | Who is emailed, what a change means for them, and the words |

@@ -2,6 +2,7 @@
 import server/backend { Now, User }
 import ../share/slots { Slot }
 import ./account
+import ./double_doses
 import ./home_clock { HomeClock, minute_of, WallTime, WallWindow }
 import ./offers { own_offer, OwnOffer }
 import ./plans { Proposal }
@@ -48,7 +49,13 @@ pub data Row {
   report: ShownReport?,
 }
 
-pub data ShownReport { came: WallTime, at: WallTime, note: Text, may_correct: Bool }
+pub data ShownReport {
+  came: WallTime,
+  too_close_to: WallTime?,  // The dose before, if the two make a double dose.
+  at: WallTime,
+  note: Text,
+  may_correct: Bool,
+}
 
 pub data Offer {
   key friend_id: Text,
@@ -129,11 +136,7 @@ fn Viewing.row(self, index: Int) -> Row {
     helper: visit.helper_id.map(id => account.name_of(@db, id)),
     time: if @rota.is_confirmed { @clock.wall_time(visit.time) } else { none },
     mark: status.shown_mark(@rota, index, @clock, @now),
-    replaced_by: if @rota.is_displaced(index) {
-      @clock.wall_time(@rota.dose_before(index))
-    } else {
-      none
-    },
+    replaced_by: if @rota.is_displaced(index) { @dose_before(index) } else { none },
     proposed: @proposed_time(index).map(time => @clock.wall_time(time)),
     gap: @gap_before(index),
     room: room.map(window => @clock.wall_window(window)),
@@ -148,12 +151,15 @@ fn Viewing.row(self, index: Int) -> Row {
     },
     report: visit.report.map(it => ShownReport {
       came: @clock.wall_time(visit.real_time() else panic("it has a tick")),
+      too_close_to: if double_doses.ends_at(@rota, index) { @dose_before(index) } else { none },
       at: @clock.wall_time(it.at),
       note: it.note,
       may_correct: state.may_correct(@user, @trip, visit),
     }),
   }
 }
+
+fn Viewing.dose_before(self, index: Int) -> WallTime { @clock.wall_time(@rota.dose_before(index)) }
 
 fn Viewing.picked_id(self, visit: Visit) -> Text? {
   if @is_owner { visit.pick(@now).map(((id, _)) => id) } else { none }

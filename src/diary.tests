@@ -218,9 +218,11 @@ test "the visits that were made stay in order, and a gap between two of them hol
     cast.tick_off(cast.bo, evening(2), arrival(3, "00:30"))
     tab = cast.ann.open_tab(cast.path())
     expect tab.texts(css(".came")) == ["came Wed, Mar 3, 12:30 AM", "came at 8:30 AM"]
-    expect tab.texts(css(".gap span"))[1] == "8 h later" and tab.count(css(".alert")) == 0
+    expect tab.texts(css(".gap span"))[1] == "8 h later"
+    expect tab.texts(css(".alert strong")) == ["Two doses too close together"]
     wait(5m)
-    expect since.outgoing_calls("MAIL").is_empty()
+    expect since.outgoing_calls("MAIL").map(it => it.header("subject"))
+      == ["Two doses for Biscuit were too close together"]
     cast.offer_and_pick("Bo", morning(4), "07:00-07:30")
     cast.confirm()
     expect cast.bookings() == ["Bo 19:30", "Cy 08:30", "Bo 20:00", "Bo 07:30"]

@@ -2,6 +2,7 @@
 import time
 import server/backend { Now, User }
 import ./account
+import ./double_doses
 import ./home_clock { minute_of, WallTime }
 import ./rota { Rota }
 import ./spacing { Minute }
@@ -66,9 +67,8 @@ fn standing(rota: Rota, now: Minute) -> Standing {
   }
 
   visits = rota.visits
-  if List.filled_by(visits.size, i => i).all(i => not status.is_expected(rota, i, now)) {
-    return :over
-  }
+  has_ended = List.filled_by(visits.size, i => i).all(i => not status.is_expected(rota, i, now))
+  if has_ended and double_doses.latest(rota) is none { return :over }
 
   if not rota.is_confirmed {
     return :gathering(visits.count(visit => visit.offers.size > 0), visits.size)
@@ -79,7 +79,9 @@ fn standing(rota: Rota, now: Minute) -> Standing {
   :needs_attention(
     warnings.missed.size,
     warnings.overdue.size,
-    warnings.off_schedule.size + warnings.called_off.size,
+    warnings.off_schedule.size
+      + warnings.called_off.size
+      + if warnings.double_dose is none { 0 } else { 1 },
     warnings.uncovered.size + warnings.replaced.size,
   )
 }

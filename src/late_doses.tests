@@ -203,7 +203,7 @@ test "a helper who came anyway can tick off, and the next gap then runs from the
     cy.click("Tick off Wednesday morning, March 3")
     cy.click("Mark as done")
     expect cy.texts(css(".gap span"))[1..3] == ["1 h later", "11 h 30 min later"]
-    expect cy.count(css(".mark")) == 0 and badges_for(cast.ann) == ["All covered"]
+    expect cy.count(css(".mark")) == 0 and badges_for(cast.ann) == ["1 off schedule"]
   })
 }
 

@@ -3,6 +3,7 @@
 // changes.
 import time
 import ../share/slots { day_label, Slot, weekday_label }
+import ./double_doses
 import ./home_clock { HomeClock, time_text, WallWindow }
 import ./lapses { Lapse }
 import ./news { News }
@@ -55,6 +56,31 @@ pub fn lapse(trip: Trip, user_id: Str, lapsed: Lapse, link: Href) -> Letter {
   Letter { subject, text: "{text}\n\nThe plan as it stands:\n{link}\n" }
 }
 
+// For the owner. It leaves out any of these visits whose dose is no longer too close to the last.
+pub fn double_dose(trip: Trip, slots: [Slot], link: Href) -> Letter? {
+  (rota, clock) = (trip.rota, trip.clock())
+  var lines = List<Text>()
+  for i, visit in rota.visits {
+    dose = visit.real_time() else continue
+    if slots.has(visit.slot) and double_doses.ends_at(rota, i) {
+      lines.push("- {dose_text(rota.dose_before(i), clock)}, and {dose_text(dose, clock)}\n")
+    }
+  }
+
+  if lines.is_empty() { return none }
+  heading = "Ask the vet now. These doses were more than an hour short of the shortest gap:"
+  Letter {
+    subject: "Two doses for {trip.cat} were too close together",
+    text: "{list(heading, lines)}If a time is wrong, correct it on the trip.\n\nThe plan as it stands:\n{link}\n",
+  }
+}
+
+// Such as "7:30 PM on Tuesday, March 9".
+fn dose_text(dose: Minute, clock: HomeClock) -> Text {
+  wall = clock.wall_time(dose)
+  "{time_text(wall)} on {weekday_label(wall.date)}"
+}
+
 // For the helper of the visit at `index`, who may be reading it on the doorstep.
 pub fn reminder(trip: Trip, user_id: Str, index: Int, link: Href, now: Minute) -> Letter {
   (clock, no_news) = (trip.clock(), News {})
@@ -76,8 +102,7 @@ pub fn reminder(trip: Trip, user_id: Str, index: Int, link: Href, now: Minute) -
 // It says "recorded", since someone may have come without ticking off.
 fn latest_dose(rota: Rota, index: Int, clock: HomeClock, now: Minute) -> Text {
   dose = rota.dose_before(index)
-  wall = clock.wall_time(dose)
-  when = "{time_text(wall)} on {weekday_label(wall.date)}"
+  when = dose_text(dose, clock)
   if dose != rota.last_visit {
     "The latest recorded visit before yours was made at {when}."
   } else if dose <= now {

@@ -1,6 +1,6 @@
-// Emails people when their visits or their instructions change, or when a visit becomes uncovered,
-// off schedule, called off, overdue or missed. A job holds no words, and the letter is written as
-// it's sent, so a late one is still true.
+// Emails people when their visits or their instructions change, when a visit becomes uncovered, off
+// schedule, called off, overdue or missed, or when two doses were too close. A job holds no words,
+// and the letter is written as it's sent, so a late one is still true.
 import error
 import json { Json }
 import logging
@@ -10,6 +10,7 @@ import server/jobs
 import server/mail
 import server/saved_state { Tx }
 import ../share/slots { Slot }
+import ./double_doses
 import ./home_clock { minute_of }
 import ./lapses { Lapse }
 import ./letters { Letter }
@@ -28,7 +29,8 @@ data Notice {
   days: (time.Date, time.Date)? = none,
   user_id: Text,
   news: News = News {},
-  lapse: Lapse? = none,  // If there's one, the letter is about that alone.
+  lapse: Lapse? = none,           // If there's one, the letter is about that alone.
+  double_doses: List<Slot> = [],  // The same goes for these. Each is the later of its two visits.
 }
 
 Notice is Json { is_saved = true }
@@ -42,6 +44,7 @@ Notices is jobs.Queue {
 
 // This is called for every change to a saved trip. `after` is none if it has been deleted.
 pub fn queue(edit tx: Tx, trip_id: Str, before: Trip, after: Trip?) {
+  if after is some(trip) { queue_double_doses(edit tx, trip_id, before, trip) }
   has_new_notes = after is some(trip) and trip.care_notes != before.care_notes
   add_notices(edit tx, trip_id, before, after, if has_new_notes { :care_notes } else { none })
 }
@@ -55,6 +58,14 @@ pub fn queue_lapse(edit tx: Tx, trip_id: Str, trip: Trip, lapse: Lapse) {
   for user_id in [some(trip.owner_id), lapse.helper_id].filter_map(it => it) {
     Notices {}.add(edit tx, user_id, Notice { trip_id, cat: trip.cat, user_id, lapse })
   }
+}
+
+// The owner is told even if they gave the time.
+fn queue_double_doses(edit tx: Tx, trip_id: Str, before: Trip, after: Trip) {
+  found = double_doses.newly_found(before.rota, after.rota)
+  if found.is_empty() { return }
+  notice = Notice { trip_id, cat: after.cat, user_id: after.owner_id, double_doses: found }
+  Notices {}.add(edit tx, after.owner_id, notice)
 }
 
 fn add_notices(edit tx: Tx, trip_id: Str, before: Trip, after: Trip?, rewritten: Topic?) {
@@ -310,9 +321,14 @@ pub fn addressed(mailer: Mailer, user_id: Str, letter: Letter) -> smtp.Mail? {
   }
 }
 
-// Returns none if it's about a lapse that has ended, or that its reader no longer has a part in.
+// Returns none if it's about a lapse or a double dose that the trip no longer has, or that its
+// reader no longer has a part in.
 fn write(db: State, notice: Notice, link: Href, now: Minute) -> Letter? {
   found = db.trip_for(notice.user_id, notice.trip_id)
+  if not notice.double_doses.is_empty() {
+    return letters.double_dose(try found, notice.double_doses, link)
+  }
+
   lapse = notice.lapse else {
     trip = found else return letters.cancellation(notice.cat, notice.days)
     return letters.update(trip, notice.user_id, notice.news, link, now)

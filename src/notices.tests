@@ -339,6 +339,7 @@ test "a notice that an earlier release queued is read as having no news and no d
   saved = `{"trip_id":"trip","cat":"Biscuit","user_id":"bo"}`
   notice = json.decode_saved<Notice>(saved)
   expect notice.news == News {} and notice.days is none and notice.lapse is none
+  expect notice.double_doses.is_empty()
 }
 
 // After each step, this writes every letter that has been queued so far, as if the relay had been
@@ -585,7 +586,7 @@ test "each correction that sets, changes or clears a mark is mailed, even to who
   })
 }
 
-test "an email about new care notes marks a visit that's too soon, and its tick mails nobody" {
+test "an email about new care notes marks a visit that's too soon, and losing the mark is no news" {
   play(() => {
     cast = after_bo_came("23:00")
     wait(30s)
@@ -603,7 +604,9 @@ test "an email about new care notes marks a visit that's too soon, and its tick 
     wait(10h)
     later = checkpoint()
     cast.tick_off_on_time(cast.cy, morning(3))
-    expect letters_to("ann", later).is_empty() and later.outgoing_calls("MAIL").is_empty()
+    expect letters_to("ann", later).map(it => it.subject)
+      == ["Two doses for Biscuit were too close together"]
+    expect later.outgoing_calls("MAIL").size == 1
   })
 }
 

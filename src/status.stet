@@ -1,5 +1,6 @@
 // How a visit stands, in the words that the screens use.
 import ../share/slots { Slot }
+import ./double_doses
 import ./home_clock { HomeClock, WallTime, WallWindow }
 import ./rota { Rota }
 import ./spacing { Minute, Window }
@@ -161,12 +162,14 @@ pub spec fn needs_attention(rota: Rota, index: Int, now: Minute) -> Bool {
     :missed | :overdue => is_latest
     :called_off => now <= rota.visits[index].time
       or (is_latest and any visit in rota.visits { not visit.is_over(now) })
-    :open | :covered | :done => false
+    :done => is_latest and double_doses.ends_at(rota, index)
+    :open | :covered => false
   }
 }
 
 // What a trip's screen lists, and its card on the first screen counts.
 pub data Warnings {
+  double_dose: Slot?,  // The later of its two visits.
   missed: List<Slot>,
   overdue: List<Slot>,
   off_schedule: List<Slot>,
@@ -176,7 +179,8 @@ pub data Warnings {
 }
 
 pub fn Warnings.is_empty(self) -> Bool {
-  @missed.is_empty()
+  @double_dose is none
+    and @missed.is_empty()
     and @overdue.is_empty()
     and @off_schedule.is_empty()
     and @called_off.is_empty()
@@ -204,6 +208,7 @@ pub fn warnings(rota: Rota, now: Minute) -> Warnings {
 
   latest_made = rota.visits.find_last_where(visit => visit.report is not none) else -1
   var found = Warnings {
+    double_dose: double_doses.latest(rota),
     missed: [],
     overdue: [],
     off_schedule: [],

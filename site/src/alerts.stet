@@ -1,11 +1,15 @@
 // Links to the visits that need attention.
 import ../../share/slots { Slot }
-import ../../src/board { Board }
-import ./wording { mark_aside, replaced_text }
+import ../../src/board { Board, Row }
+import ../../src/home_clock { WallTime }
+import ./wording { day_text, mark_aside, replaced_text, time_text }
 
 pub view Alerts(trip: Board) {
   live warnings = trip.warnings
 
+  if trip.rows.first_where(it => it.slot == @warnings.double_dose) is some(row) {
+    <DoubleDoseAlert row={row}/>
+  }
   <ReplacedAlert class="called-off" title="Called off" trip={trip} slots={@warnings.called_off}/>
   <ReplacedAlert
     class="not-needed"
@@ -26,6 +30,25 @@ pub view Alerts(trip: Board) {
   />
   <Alert class="warning overdue" title="Not ticked off yet" slots={@warnings.overdue}/>
 }
+
+view DoubleDoseAlert(row: Row) {
+  report = row.report else return
+  earlier = report.too_close_to else return
+
+  <div class="alert danger close-doses">
+    <div>
+      <strong>"Two doses too close together"</strong>
+      <ul>
+        <li>
+          <a href="#visit-{row.number}">"{dose_text(earlier)} and {dose_text(report.came)}"</a>
+        </li>
+      </ul>
+      <p>"Ask the vet now."</p>
+    </div>
+  </div>
+}
+
+fn dose_text(dose: WallTime) -> Text { "{day_text(dose.date)}, {time_text(dose)}" }
 
 // Lists visits whose place a late dose has taken.
 view ReplacedAlert(title: Str, trip: Board, slots: List<Slot>, ...div) {

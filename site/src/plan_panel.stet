@@ -77,7 +77,9 @@ view Confirmed(trip: Board) {
   live covered = trip.rows.count(row => row.helper is not none)
   live done = trip.rows.count(row => row.status is :done)
 
-  if not trip.warnings.off_schedule.is_empty() {
+  if trip.warnings.double_dose is not none {
+    <h2><Icon name={icons.triangle_alert}/>"{trip.cat} may need the vet"</h2>
+  } else if not trip.warnings.off_schedule.is_empty() {
     <h2><Icon name={icons.triangle_alert}/>"The plan needs mending"</h2>
   } else if not trip.warnings.called_off.is_empty() {
     <h2><Icon name={icons.triangle_alert}/>"A dose was very late"</h2>

@@ -1,0 +1,56 @@
+// Finds two recorded doses in a row that were close enough together to need the vet.
+import ../share/slots { Slot }
+import ./rota { Rota, Visit }
+
+// A gap that's this much too short, or less, is let go.
+const minutes_short = 60
+
+// Whether this visit's dose was too close to the one before, which may be the owner's last visit.
+pub fn ends_at(rota: Rota, index: Int) -> Bool {
+  dose = rota.visits[index].real_time() else return false
+  dose - rota.dose_before(index) < rota.limits.shortest - minutes_short
+}
+
+// The visit that the trip warns of, if any. Once a later one has been made, it's only history.
+pub fn latest(rota: Rota) -> Slot? {
+  index = try rota.visits.find_last_where(visit => visit.report is not none)
+  if ends_at(rota, index) { rota.visits[index].slot } else { none }
+}
+
+// The later visit of each pair that a tick or a correction has just put too close together.
+pub fn newly_found(before: Rota, after: Rota) -> List<Slot> {
+  claim every slot in result {
+    any i, visit in after.visits { visit.slot == slot and ends_at(after, i) }
+  }
+
+  // No new real time puts a dose too close to another without its being found.
+  claim every i, visit in after.visits {
+    if ends_at(after, i)
+        and (any made in after.visits { is_new_time(before, made) })
+        and every j, was in before.visits { was.slot != visit.slot or not ends_at(before, j) } {
+      result.has(visit.slot)
+    }
+  }
+
+  if not after.visits.any(visit => is_new_time(before, visit)) { return [] }
+  known = pairs(before)
+  pairs(after).filter(pair => not known.has(pair)).map(pair => pair.later)
+}
+
+fn is_new_time(before: Rota, visit: Visit) -> Bool {
+  visit.report is not none
+    and before.visits.all(was => was.slot != visit.slot or was.real_time() != visit.real_time())
+}
+
+// `earlier` is none for the owner's last visit. A pair stays the same when its times are corrected.
+data Pair { earlier: Slot?, later: Slot }
+
+fn pairs(rota: Rota) -> List<Pair> {
+  var found = List<Pair>(), earlier: Slot? = none
+  for i, visit in rota.visits {
+    if ends_at(rota, i) { found.push(Pair { earlier, later: visit.slot }) }
+    if visit.report is not none { earlier = visit.slot }
+  }
+
+  found
+}
