@@ -66,11 +66,12 @@ pub fn Rota.gap_before(self, index: Int) -> Int { @schedule().gap_before(index) 
 pub fn Rota.due_hours(self, index: Int) -> Window { @limits.after(exactly(@time_before(index))) }
 
 // Whether someone may yet come to make a visit. Its due hours can run past the end of its half day.
+// The sum is wide for the same reason as in `earliest_place`.
 pub fn Rota.is_to_come(self, index: Int, now: Minute) -> Bool {
   not @visits[index].is_over(now)
     or (@visits[index..].all(visit => visit.report is none)
       and not @is_displaced(index)
-      and now <= @due_hours(index).until)
+      and now <= i128(@time_before(index)) + @limits.longest)
 }
 
 // When the owner's first visit back is due, if the final visit counts at this time. Earlier
@@ -178,4 +179,19 @@ pub proof fn Rota.counts_like(self, before: Rota, index: Int) {
   } {
     @time_before(index) == before.time_before(index)
   }
+}
+
+// Whether a visit is still to come doesn't depend on who has it.
+proof fn Rota.comes_like(self, before: Rota, index: Int, now: Minute) {
+  require 0 <= index < @visits.size
+  require @has_terms_of(before) and every i, was in before.visits {
+    (@visits[i].hours, @visits[i].time, @visits[i].report) == (was.hours, was.time, was.report)
+  }
+
+  claim @is_to_come(index, now) == before.is_to_come(index, now)
+
+  prove every i, was in before.visits { @visits[i].real_time() == was.real_time() }
+  prove @dose_before(index) == before.dose_before(index)
+
+  @counts_like(before, index)
 }

@@ -7,12 +7,21 @@ const minutes_short = 60
 
 // Whether this visit's dose was too close to the one before, which may be the owner's last visit.
 pub fn ends_at(rota: Rota, index: Int) -> Bool {
+  // The other claims rely on this, so only this one would notice a mistake in it.
+  claim result
+    == (rota.visits[index].real_time() is some(made)
+      and made + 60 < rota.dose_before(index) + rota.limits.shortest)
+
   dose = rota.visits[index].real_time() else return false
-  dose - rota.dose_before(index) < rota.limits.shortest - minutes_short
+  i128(dose) - rota.dose_before(index) < rota.limits.shortest - minutes_short
 }
 
 // The visit that the trip warns of, if any. Once a later one has been made, it's only history.
 pub fn latest(rota: Rota) -> Slot? {
+  claim (result is not none) == any i in 0..rota.visits.size {
+    ends_at(rota, i) and every j, later in rota.visits { j <= i or later.report is none }
+  }
+
   index = try rota.visits.find_last_where(visit => visit.report is not none)
   if ends_at(rota, index) { rota.visits[index].slot } else { none }
 }
@@ -46,6 +55,16 @@ fn is_new_time(before: Rota, visit: Visit) -> Bool {
 data Pair { earlier: Slot?, later: Slot }
 
 fn pairs(rota: Rota) -> List<Pair> {
+  claim every i, visit in rota.visits {
+    if ends_at(rota, i) {
+      any pair in result { pair.later == visit.slot }
+    }
+  }
+
+  claim every pair in result {
+    any i, visit in rota.visits { visit.slot == pair.later and ends_at(rota, i) }
+  }
+
   var found = List<Pair>(), earlier: Slot? = none
   for i, visit in rota.visits {
     if ends_at(rota, i) { found.push(Pair { earlier, later: visit.slot }) }

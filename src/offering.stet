@@ -101,9 +101,19 @@ pub fn Rota.withdraw_from_all(edit self, friend_id: Str, now: Minute) {
     }
   }
 
+  // Nobody waits for someone who has gone.
+  claim every i, visit in @visits {
+    if @is_to_come(i, now) { visit.helper_id != friend_id }
+  }
+
+  spec before = self
   is_open = List.filled_by(@visits.size, i => @can_withdraw(i, friend_id, now))
-  for i in 0..@visits.size {
-    if is_open[i] { @visits[i].withdraw(friend_id) }
+  for i, edit visit in @visits {
+    if is_open[i] { visit.withdraw(friend_id) }
+  }
+
+  prove every i in 0..@visits.size { @is_to_come(i, now) == before.is_to_come(i, now) } by {
+    @comes_like(before, i, now)
   }
 }
 

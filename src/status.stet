@@ -206,6 +206,8 @@ pub fn warnings(rota: Rota, now: Minute) -> Warnings {
       == (of_visit(rota, i, now) is :uncovered and not rota.is_displaced(i))
   }
 
+  claim result.double_dose == double_doses.latest(rota)
+
   latest_made = rota.visits.find_last_where(visit => visit.report is not none) else -1
   var found = Warnings {
     double_dose: double_doses.latest(rota),

@@ -120,6 +120,11 @@ pub fn keeps_bookings(user_id: Str, before: Trip?, after: Trip, now: Minute) -> 
 
 // Whether a visit's due hours haven't ended, and no dose has been given for it or after it.
 fn is_still_due(rota: Rota, visit: Visit, now: Minute) -> Bool {
+  // This is for the proofs of withdrawing.
+  claim every i, was in rota.visits {
+    if identical(was, visit) and was.hours.until < now and rota.is_to_come(i, now) { result }
+  }
+
   index = rota.visits.find_where(it => it.slot == visit.slot) else return false
   rota.visits[index..].all(it => it.report is none)
     and counts_at(rota, index) == visit.time
