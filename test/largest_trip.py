@@ -134,6 +134,12 @@ def make_first_visit_early(owner, friends):
     owner.call("diary/correct", trip_id=trip_id, slot=first["slot"], change=change)
     print(f"Correcting took {time.monotonic() - started:.3f} s.")
     eventually(lambda: logged("Back within the vet's limits")[1])
+    assert not logged("Ask the vet now")
+
+    change = {"was": corrected, "now": {**early, "time": "04:59"}}
+    helper.call("diary/correct", trip_id=trip_id, slot=first["slot"], change=change)
+    eventually(lambda: logged("Ask the vet now")[0])
+    assert owner.call("board/show", trip_id=trip_id)["warnings"]["double_dose"] == first["slot"]
     assert len(logged("Reminder:")) == 1 and not logged("Side door")
 
 
