@@ -50,11 +50,6 @@ pub fn after_dose_at(time: Str) -> Cast {
 
 fn gaps(cast: Cast) -> List<Int?> { cast.board(cast.ann).rows.map(row => row.gap) }
 
-fn revise(cast: Cast, details: Details) {
-  saved = cast.ann.send(Server.trips.for_editing(cast.trip_id))
-  _ = cast.ann.send(Server.trips.update(cast.trip_id, Edit.of(saved, details)))
-}
-
 test "an uncovered visit that's still ahead can't be moved to stretch the gap from the dose" {
   play(() => {
     cast = after_dose_at("07:30")
@@ -71,7 +66,7 @@ test "with short gaps, a dose takes a visit's place once it's after that visit's
   (time, gap) = each(("08:30", 11 * 60 + 30), ("08:31", 11 * 60 + 29))
   play(() => {
     cast = Cast.confirmed()
-    revise(cast, Details { ..biscuit(), shortest_gap: 4 })
+    cast.revise(Details { ..biscuit(), shortest_gap: 4 })
     wait(48h)
     cast.tick_off(cast.bo, evening(2), arrival(3, time))
     expect gaps(cast)[1..3] == [if time == "08:30" { some(0) } else { none }, some(gap)]
@@ -90,11 +85,11 @@ test "the gap runs from the dose however many visits it has taken the place of" 
 test "a dose that has taken a visit's place blocks no other edit, and can be the last visit" {
   play(() => {
     cast = after_dose_at("07:30")
-    revise(cast, Details { ..biscuit(), shortest_gap: 11.5, final_part: :evening })
-    revise(cast, Details { ..biscuit(), final_date: march(3), final_part: :morning })
-    revise(cast, biscuit())
+    cast.revise(Details { ..biscuit(), shortest_gap: 11.5, final_part: :evening })
+    cast.revise(Details { ..biscuit(), final_date: march(3), final_part: :morning })
+    cast.revise(biscuit())
     expect cast.bookings() == ["Bo 19:30", "Cy 08:30", "- 19:30", "- 07:30"]
-    revise(cast, Details {
+    cast.revise(Details {
       ..biscuit(),
       last_visit_date: march(3),
       last_visit_time: clock_time("07:30"),
@@ -105,8 +100,8 @@ test "a dose that has taken a visit's place blocks no other edit, and can be the
 test "a visit that's added in the same half day as a late dose is timed around" {
   play(() => {
     cast = after_dose_at("07:30")
-    revise(cast, Details { ..biscuit(), final_date: march(2), final_part: :evening })
-    revise(cast, biscuit())
+    cast.revise(Details { ..biscuit(), final_date: march(2), final_part: :evening })
+    cast.revise(biscuit())
     expect cast.bookings() == ["Bo 19:30", "- 12:00", "- 19:30", "- 07:30"]
   })
 }
@@ -115,7 +110,7 @@ test "a new shortest gap can't put a confirmed time outside the limits by what i
   play(() => {
     cast = after_dose_at("03:30")
     refusal = "The confirmed time on Wednesday evening, March 3 wouldn't be"
-    expect revise(cast, Details { ..biscuit(), shortest_gap: 11.25 }) fails e
+    expect cast.revise(Details { ..biscuit(), shortest_gap: 11.25 }) fails e
       and e.message.starts_with(refusal)
 
     cast.correct(cast.bo, evening(2), arrival(3, "03:31"))
@@ -123,10 +118,10 @@ test "a new shortest gap can't put a confirmed time outside the limits by what i
     cast.offer_and_pick("Bo", morning(4), "02:00-02:00")
     cast.confirm()
     wider = Details { ..biscuit(), shortest_gap: 10 }
-    expect revise(cast, wider) fails e and e.message.starts_with(refusal)
+    expect cast.revise(wider) fails e and e.message.starts_with(refusal)
     wait(7h + 30m)
     cast.tick_off_on_time(cast.bo, evening(3))
-    revise(cast, wider)
+    cast.revise(wider)
   })
 }
 
@@ -285,7 +280,7 @@ test "a visit stays called off when the dose is entered as the owner's last visi
     cast.confirm()
     wait(39h)  // It's now midnight.
     cast.tick_off(cast.bo, evening(2), arrival(2, "23:59"))
-    revise(cast, Details { ..early, last_visit_time: clock_time("23:59") })
+    cast.revise(Details { ..early, last_visit_time: clock_time("23:59") })
     expect cast.row(cast.cy, morning(3)).status == :called_off
     expect gaps(cast) == [none, some(16 * 60 + 1)]
   })

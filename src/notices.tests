@@ -49,11 +49,6 @@ pub fn forbidden(letter: Letter) -> List<Text> {
   listed(Letter { ..letter, text: rest.cut_text("\n\n").0 })
 }
 
-fn save_details(cast: Cast, details: Details) {
-  saved = cast.ann.send(Server.trips.for_editing(cast.trip_id))
-  _ = cast.ann.send(Server.trips.update(cast.trip_id, Edit.of(saved, details)))
-}
-
 // Waits for the mail about the confirmation to have gone.
 pub fn settled_cast() -> (Cast, Checkpoint) {
   cast = Cast.confirmed()
@@ -273,7 +268,7 @@ test "a shorter trip names the visit that it drops, ahead of one that needs some
     wait(30s)
     since = checkpoint()
     shorter = Details { ..biscuit(), final_date: march(3), final_part: :evening }
-    save_details(cast, shorter)
+    cast.revise(shorter)
     [letter] = letters_to("cy", since) else panic("Cy gets one letter")
     expect letter.subject == visits_changed and forbidden(letter) == ["Thursday morning, March 4"]
     expect letter.text.contains("Nobody is coming on:\n- Tuesday evening, March 2")
@@ -390,7 +385,7 @@ test "new care notes are mailed to the helpers alone, with neither dose, and onl
     (cast, _) = settled_cast()
     cast.offer(cast.joined_di(), morning(4), "06:00-08:00")
     since = checkpoint()
-    save_details(cast, with_new_dose())
+    cast.revise(with_new_dose())
     for name in ["bo", "cy"] {
       [letter] = letters_to(name, since) else panic("each helper gets one letter")
       expect letter.subject == "The care notes for Biscuit have changed"
@@ -398,7 +393,7 @@ test "new care notes are mailed to the helpers alone, with neither dose, and onl
     }
 
     expect since.places_reached("unit").is_empty()
-    save_details(cast, with_new_dose())
+    cast.revise(with_new_dose())
     wait(30s)
     expect since.outgoing_calls("MAIL").size == 2
   })
@@ -436,7 +431,7 @@ test "new entry instructions are mailed only to a helper who is still to come, w
 test "one edit that drops a visit and changes the dose says both, with the visit first" {
   play(() => {
     (cast, since) = settled_cast()
-    save_details(cast, Details { ..with_new_dose(), final_date: march(3) })
+    cast.revise(Details { ..with_new_dose(), final_date: march(3) })
     [letter] = letters_to("bo", since) else panic("Bo gets one letter")
     expect letter.subject == "Your visits and the care notes for Biscuit have changed"
     expect letter.text.starts_with(
@@ -450,7 +445,7 @@ test "a friend with no visit hears of a longer trip, but not of its new dose" {
     (cast, _) = settled_cast()
     _ = cast.joined_di()
     since = checkpoint()
-    save_details(cast, Details { ..with_new_dose(), final_part: :evening })
+    cast.revise(Details { ..with_new_dose(), final_part: :evening })
     expect letters_to("di", since).map(it => it.subject) == ["Biscuit needs a visitor"]
     expect letters_to("bo", since).map(it => it.text.starts_with("{notes_changed}\n\nNobody"))
       == [true]
@@ -460,7 +455,7 @@ test "a friend with no visit hears of a longer trip, but not of its new dose" {
 test "a lost visit and new care notes both outlast an outage and a restart" {
   play(() => {
     (cast, since) = swapped_in_outage()
-    save_details(cast, with_new_dose())
+    cast.revise(with_new_dose())
     restart_with_relay()
     letters = letters_to("bo", since)
     expect letters.flat_map(forbidden) == ["Wednesday evening, March 3"]
@@ -472,7 +467,7 @@ test "new care notes are still told of if the plan is reopened before the mail g
   play(() => {
     (cast, since) = settled_cast()
     set_peer("smtp", :down)
-    save_details(cast, with_new_dose())
+    cast.revise(with_new_dose())
     cast.ann.send(Server.plans.reopen(cast.trip_id))
     restart_with_relay()
     expect letters_to("bo", since).count(it => it.text.starts_with(notes_changed)) == 1
@@ -483,7 +478,7 @@ test "whoever is given a visit is told to read the notes first, which may have c
   play(() => {
     cast = Cast.confirmed()
     cast.ann.send(Server.plans.reopen(cast.trip_id))
-    save_details(cast, with_new_dose())
+    cast.revise(with_new_dose())
     wait(30s)
     since = checkpoint()
     cast.confirm()
@@ -591,7 +586,7 @@ test "an email about new care notes marks a visit that's too soon, and losing th
     cast = after_bo_came("23:00")
     wait(30s)
     since = checkpoint()
-    save_details(cast, with_new_dose())
+    cast.revise(with_new_dose())
     [letter] = letters_to("cy", since) else panic("Cy gets one letter")
     expect letter.subject == "The care notes for Biscuit have changed"
       and letter.text.starts_with(notes_changed)
@@ -615,7 +610,7 @@ test "a helper who was told to come later hears if new limits clear the mark" {
     cast = after_bo_came("22:00")
     wait(30s)
     since = checkpoint()
-    save_details(cast, Details { ..biscuit(), shortest_gap: 10 })
+    cast.revise(Details { ..biscuit(), shortest_gap: 10 })
     expect letters_to("cy", since).map(it => it.subject)
       == ["A visit to Biscuit is back on schedule"]
   })
@@ -639,10 +634,10 @@ test "a helper who is due after their half day still hears of a new dose and of 
     cast.tick_off(cast.bo, evening(3), arrival(4, "02:00"))
     wait(30s)
     since = checkpoint()
-    save_details(cast, with_new_dose())
+    cast.revise(with_new_dose())
     expect letters_to("cy", since).map(it => it.text.starts_with(notes_changed)) == [true]
     later = checkpoint()
-    save_details(cast, Details { ..with_new_dose(), final_date: march(3), final_part: :evening })
+    cast.revise(Details { ..with_new_dose(), final_date: march(3), final_part: :evening })
     expect letters_to("cy", later).map(forbidden) == [["Thursday morning, March 4"]]
   })
 }
@@ -757,7 +752,7 @@ test "an edit that changes the dose and calls a visit off says both, with the vi
     cast.withdraw(cast.bo, evening(3))
     wait(30s)
     since = checkpoint()
-    save_details(cast, Details { ..with_new_dose(), shortest_gap: 11.25 })
+    cast.revise(Details { ..with_new_dose(), shortest_gap: 11.25 })
     expect letters_to("cy", since).map(it => (it.subject, forbidden(it))) == [
       (Text("Your visits and the care notes for Biscuit have changed"), [called_off_by("3:30 AM")]),
     ]

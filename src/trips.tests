@@ -110,11 +110,6 @@ test "a time zone is found by its city" {
 
 // ## Changing a trip
 
-fn revise(cast: Cast, details: Details) {
-  saved = cast.ann.send(Server.trips.for_editing(cast.trip_id))
-  _ = cast.ann.send(Server.trips.update(cast.trip_id, Edit.of(saved, details)))
-}
-
 test "a longer trip has new uncovered visits, and the confirmed ones stay" with test_tabs {
   play(() => {
     cast = Cast.confirmed()
@@ -133,7 +128,7 @@ test "a plan that has lost every helper stays uncovered after an edit, and can b
     cast = Cast.confirmed()
     for slot in [evening(2), evening(3)] { cast.withdraw(cast.bo, slot) }
     for slot in [morning(3), morning(4)] { cast.withdraw(cast.cy, slot) }
-    revise(cast, Details { ..biscuit(), longest_gap: 14 })
+    cast.revise(Details { ..biscuit(), longest_gap: 14 })
     expect cast.board(cast.bo).rows.all(row => row.status is :uncovered)
     cast.offer_and_pick("Cy", evening(2), "19:00-20:00")
     cast.confirm()
@@ -144,7 +139,7 @@ test "a plan that has lost every helper stays uncovered after an edit, and can b
 test "a trip that moves to other days altogether needs a first plan again" {
   play(() => {
     cast = Cast.confirmed()
-    revise(cast, Details { ..biscuit(), last_visit_date: march(9), final_date: march(11) })
+    cast.revise(Details { ..biscuit(), last_visit_date: march(9), final_date: march(11) })
     expect cast.board(cast.bo).rows.all(row => row.status is :open)
   })
 }
@@ -153,7 +148,7 @@ test "limits that the confirmed times would break need the plan to be reopened" 
   play(() => {
     cast = Cast.confirmed()
     later = Details { ..biscuit(), last_visit_time: clock_time("08:45") }
-    expect revise(cast, later) fails e
+    expect cast.revise(later) fails e
       and e.message.starts_with("The confirmed time on Tuesday evening, March 2 wouldn't be")
 
     tab = cast.ann.open_tab(cast.path())
@@ -162,7 +157,7 @@ test "limits that the confirmed times would break need the plan to be reopened" 
     tab.click("Reopen")
     expect tab.is_visible("4 changes to confirm")
     expect cast.bo.send(Server.entry.instructions(cast.trip_id)) is none
-    revise(cast, later)
+    cast.revise(later)
     cast.confirm()
     expect cast.bookings() == ["Bo 19:45", "Cy 08:30", "Bo 20:00", "Cy 07:45"]
   })
@@ -207,11 +202,11 @@ test "a visit that was ticked off and then dropped from the trip can't be added 
     scenarios.wait(34h + 30m)  // It's now 19:30 on Tuesday.
     cast.tick_off_on_time(cast.bo, evening(2))
     from_then = Details { ..biscuit(), last_visit_time: clock_time("19:30") }
-    revise(cast, from_then)
-    revise(cast, Details { ..from_then, final_part: :evening })
+    cast.revise(from_then)
+    cast.revise(Details { ..from_then, final_part: :evening })
     scenarios.kill()
     scenarios.start([])
-    expect revise(cast, biscuit()) fails e
+    expect cast.revise(biscuit()) fails e
       and e.message.starts_with("The visit on Tuesday evening, March 2 has been made")
     expect cast.bookings() == ["Cy 08:30", "Bo 20:00", "Cy 07:45", "- 19:45"]
   })
@@ -226,14 +221,14 @@ test "the last visit can't be put before a visit that was ticked off, in one edi
     cast.tick_off_on_time(cast.bo, evening(2))
     cast.ann.send(Server.plans.reopen(cast.trip_id))
     from_then = Details { ..biscuit(), last_visit_time: clock_time("19:30") }
-    if is_dropped_first { revise(cast, from_then) }
+    if is_dropped_first { cast.revise(from_then) }
     for too_early in ["12:30", "19:29"] {
-      expect revise(cast, Details { ..biscuit(), last_visit_time: clock_time(too_early) }) fails e
+      expect cast.revise(Details { ..biscuit(), last_visit_time: clock_time(too_early) }) fails e
         and e.message.starts_with("The visit on Tuesday evening, March 2 was made later")
     }
 
-    revise(cast, Details { ..biscuit(), last_visit_time: clock_time("19:45") })
-    revise(cast, from_then)
+    cast.revise(Details { ..biscuit(), last_visit_time: clock_time("19:45") })
+    cast.revise(from_then)
   })
 }
 
@@ -243,7 +238,7 @@ test "a visit that was ticked off early can be entered as the last visit at that
     scenarios.wait(33h + 45m)  // It's now 18:45 on Tuesday, and Bo is due at 19:30.
     cast.tick_off(cast.bo, evening(2), arrival(2, "18:45"))
     cast.ann.send(Server.plans.reopen(cast.trip_id))
-    revise(cast, Details { ..biscuit(), last_visit_time: clock_time("18:45") })
+    cast.revise(Details { ..biscuit(), last_visit_time: clock_time("18:45") })
     expect cast.row(cast.ann, morning(3)).room?.from.time == clock_time("05:45")
   })
 }
@@ -252,8 +247,8 @@ test "a visit that was dropped before anyone had made it can be added again" {
   play(() => {
     cast = Cast.confirmed()
     scenarios.wait(34h + 30m)
-    revise(cast, Details { ..biscuit(), last_visit_time: clock_time("19:30") })
-    revise(cast, biscuit())
+    cast.revise(Details { ..biscuit(), last_visit_time: clock_time("19:30") })
+    cast.revise(biscuit())
     expect cast.bookings() == ["- 19:30", "Cy 08:30", "Bo 20:00", "Cy 07:45"]
   })
 }
@@ -262,7 +257,7 @@ test "the care notes can be changed after an unplanned visit has passed" {
   play(() => {
     cast = Cast()
     scenarios.wait(48h)
-    revise(cast, Details { ..biscuit(), cat: "Biscotti", care_notes: "3 units" })
+    cast.revise(Details { ..biscuit(), cat: "Biscotti", care_notes: "3 units" })
     expect cast.board(cast.bo).care_notes == "3 units" and cast.board(cast.bo).cat == "Biscotti"
   })
 }
@@ -270,7 +265,7 @@ test "the care notes can be changed after an unplanned visit has passed" {
 test "an edit from a screen that's out of date doesn't undo another" {
   play(() => {
     cast = Cast()
-    revise(cast, Details { ..biscuit(), longest_gap: 12.5 })
+    cast.revise(Details { ..biscuit(), longest_gap: 12.5 })
     stale = Edit.of(biscuit(), Details { ..biscuit(), cat: "Sir Biscuit" })
     expect cast.ann.send(Server.trips.update(cast.trip_id, stale)) fails e
       and e.code == "changed_elsewhere"
@@ -309,12 +304,12 @@ test "the last visit goes back as far as a visit's real time, and a broken gap b
     cast = Cast.confirmed()
     scenarios.wait(38h)  // It's now 23:00 on Tuesday.
     cast.tick_off(cast.bo, evening(2), arrival(2, "23:00"))
-    revise(cast, Details { ..biscuit(), shortest_gap: 11.5, final_part: :evening })
-    expect revise(cast, Details { ..biscuit(), last_visit_time: clock_time("22:59") }) fails e
+    cast.revise(Details { ..biscuit(), shortest_gap: 11.5, final_part: :evening })
+    expect cast.revise(Details { ..biscuit(), last_visit_time: clock_time("22:59") }) fails e
       and e.message.starts_with("The visit on Tuesday evening, March 2 was made later")
     from_then = Details { ..biscuit(), last_visit_time: clock_time("23:00") }
-    revise(cast, from_then)
-    revise(cast, Details { ..from_then, longest_gap: 14 })
+    cast.revise(from_then)
+    cast.revise(Details { ..from_then, longest_gap: 14 })
     expect cast.bookings() == ["Cy 08:30", "Bo 20:00", "Cy 07:45"]
   })
 }
@@ -326,8 +321,8 @@ test "new limits can't break the gap to a coming visit, but needn't cover a real
     cast.tick_off(cast.bo, evening(2), arrival(2, "20:00"))
 
     // Bo's gap was planned as 12 h 30 min, and came to 13 h.
-    revise(cast, Details { ..biscuit(), longest_gap: 12.5 })
-    expect revise(cast, Details { ..biscuit(), longest_gap: 12.25 }) fails e
+    cast.revise(Details { ..biscuit(), longest_gap: 12.5 })
+    expect cast.revise(Details { ..biscuit(), longest_gap: 12.25 }) fails e
       and e.message.starts_with("The confirmed time on Wednesday morning, March 3 wouldn't be")
   })
 }
@@ -342,9 +337,9 @@ test "the owner's last visit stays before the first that was made, whichever is 
     expect cast.tick_off(cast.bo, evening(2), arrival(2, "07:00")) fails e
       and e.message == "That has to be after the owner's last visit."
     cast.tick_off(cast.bo, evening(2), arrival(2, "08:00"))
-    expect revise(cast, Details { ..details, last_visit_time: clock_time("08:00") }) fails e
+    expect cast.revise(Details { ..details, last_visit_time: clock_time("08:00") }) fails e
       and e.message.starts_with("Your last visit has to be before the one that was made")
-    revise(cast, Details { ..details, last_visit_time: clock_time("07:59") })
+    cast.revise(Details { ..details, last_visit_time: clock_time("07:59") })
   })
 }
 
@@ -354,7 +349,7 @@ test "a final visit that was made very late doesn't stop the trip from getting l
     cast = Cast.confirmed()
     scenarios.wait(77h)  // It's now 14:00 on Thursday.
     cast.tick_off(cast.cy, morning(4), arrival(4, time))
-    revise(cast, Details { ..biscuit(), final_part: :evening })
+    cast.revise(Details { ..biscuit(), final_part: :evening })
     expect cast.bookings()[4] == added
   })
 }
@@ -396,7 +391,7 @@ test "the refusal names the latest visit that was made, and its day if that's an
     wait_until(4, "00:30")
     cast.tick_off_on_time(cast.cy, morning(3))
     cast.tick_off(cast.bo, evening(3), arrival(4, "00:30"))
-    expect revise(cast, Details { ..biscuit(), final_date: march(2), final_part: :evening }) fails e
+    expect cast.revise(Details { ..biscuit(), final_date: march(2), final_part: :evening }) fails e
       and e.message.starts_with(
         "The visit on Wednesday evening, March 3 was made at 12:30 AM on March 4,"
       )
