@@ -73,9 +73,9 @@ These say nothing of how long a reply takes, and the stranger's rule covers a ne
 **Mail**
 
 The proofs cover who is chosen for an email, and which visits it's about. That it's then queued and delivered, to the right address and in order, is only tested. So are all of its words, including that it's true when it's sent and leaves out the entry instructions.
-- A friend is chosen when someone else gives them a visit that's still to come, takes one away or moves it. When such a visit becomes uncovered, or is brought back with no helper, so is everyone else on the trip, unless the plan was reopened before its first visit. Telling that from any other change, and leaving the others out then, are only tested.
+- A friend is chosen when someone else gives them a visit that's still to come, takes one away or moves it. When such a visit becomes uncovered and no dose has taken its place, or it's brought back with no helper, so is everyone else on the trip. That leaves out a reopening before the first visit. Telling one from any other change, and emailing only its helpers, are only tested.
 - The visits that an email asks someone to make never include one whose place a dose has taken.
-- New care notes or entry instructions go to each friend with a confirmed visit that's still to come. If the visits haven't changed too, they go to nobody who has no visit to come. Noticing that a text has changed is only tested.
+- New care notes or entry instructions go to each friend with a confirmed visit that's still to come. If the visits haven't changed too, they go to nobody else, unless a visit of theirs is still marked too soon or too late. Noticing that a text has changed is only tested.
 - However late an email is, the visits that it lists as lost include each coming one that the change took from its reader, unless it's theirs again. None that's theirs is listed.
 - When a visit's mark is set, changed or cleared, and it keeps its helper and time and isn't ticked off, the owner is chosen. So is its helper, if they're still on the trip.
 - An email about a change never lists a called-off visit as one to come to, or any other visit as called off. It lists a called-off visit for its helper and the owner if that's the news, or if it isn't over. That it goes on doing so while the trip warns of it is only tested. This leaves out the emails about overdue and missed visits, which never mention one that's called off.
@@ -89,7 +89,7 @@ The proofs cover calls that return, and take the store's word for what it saves.
 ## What's only checked or tested
 As it runs, the server also checks each change against `State.rules`, and every saved trip's windows, and its gaps up to the first tick, when a new build starts. Each time that a trip is posted or edited, it checks that the half days follow one another and aren't empty.
 
-Generated histories are compared with a plain model, which says what's refused and what every time should be. They have up to five visits and two friends, edit the trip, give and correct real times, and cross both changes of the clocks in New York. They also try each end of the times that "would fit", check a card's counts, check that no two people are asked to come for one dose, check that nothing lapses between two looks, check that each reminder goes once and on time, and write every waiting email again after each later step.
+Generated histories are compared with a plain model, which says what's refused and what every time should be. They have up to five visits and two friends, edit the trip, give and correct real times, and cross both changes of the clocks in New York. They also try each end of the times that "would fit", check a card's counts, check that no two people are asked to come for one dose, check which visits an email asks for and which double doses are news, check that nothing lapses between two looks, check that each reminder goes once and on time, and write every waiting email again after each later step.
 
 Everything else is only tested, including turning what's typed into saved times and limits, time zones, the times that "would fit", the warning before a second visit, signing in, races, crashes and all of the page. The leak tests can't call the starter's reset/set_password, which reads no trip.
 
@@ -98,7 +98,7 @@ Everything else is only tested, including turning what's typed into saved times 
 |-|-|
 | src/spacing.stet | The search for times, which knows nothing of dates or people |
 | src/rota.stet, and its parts offering, planning, reporting and revising | A trip's visits, and all that can happen to them |
-| src/counting.stet, which is another part | The time that each visit counts at, and when a dose takes a visit's place |
+| src/counting.stet, which is another part | The time that each visit counts at, when a dose takes a visit's place, and whether one is still to come |
 | src/state.stet, access.stet and trip_rules.stet | What's saved, who may see it, and what a change may do |
 | src/privacy.stet | The proofs that replies give nothing away |
 | src/status.stet | How each visit stands, its mark, and the warnings that both screens show |

@@ -68,6 +68,14 @@ pub fn Rota.due_hours(self, index: Int) -> Window { @limits.after(exactly(@time_
 // Whether someone may yet come to make a visit. Its due hours can run past the end of its half day.
 // The sum is wide for the same reason as in `earliest_place`.
 pub fn Rota.is_to_come(self, index: Int, now: Minute) -> Bool {
+  // The other claims rely on this, so only this one would notice a mistake in it.
+  spec shown = @visits[index]
+  spec is_due = now <= @time_before(index) + @limits.longest
+  spec is_latest = every i, later in @visits { i <= index or later.report is none }
+  claim result
+    == (shown.report is none
+      and (now <= shown.hours.until or (is_due and is_latest and not @is_displaced(index))))
+
   not @visits[index].is_over(now)
     or (@visits[index..].all(visit => visit.report is none)
       and not @is_displaced(index)

@@ -9,7 +9,6 @@ import ./home { badges_for }
 import ./main { play }
 import ./notices { letters_to }
 import ./trip_details { Details }
-import ./trips
 import ./plans
 
 with scenarios
