@@ -205,6 +205,12 @@ fn mentions(trip: Trip, user_id: Str, news: News, now: Minute) -> Mentions {
 
   rota = trip.rota
   unmade = trip.visits_concerning(user_id).filter(i => rota.visits[i].report is none)
+  prove every i, visit in rota.visits {
+    if status.is_called_off(rota, i) and (visit.helper_id == user_id or trip.owner_id == user_id) {
+      unmade.has(i)
+    }
+  }
+
   standing = unmade.filter(i => not status.is_called_off(rota, i))
   recalled = standing.filter(i => news.were_called_off.has(rota.visits[i].slot))
   coming = standing.filter(i => status.is_expected(rota, i, now))
