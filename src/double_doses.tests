@@ -100,6 +100,17 @@ test "the owner's last visit counts as a dose" with test_tabs {
   })
 }
 
+test "the owner hears of the two doses before the visit that they put off schedule" {
+  play(() => {
+    (cast, _) = Cast.with_di()
+    wait_until(2, "18:30")
+    since = checkpoint()
+    cast.tick_off(cast.bo, evening(2), arrival(2, "16:30"))
+    expect letters_to("ann", since).map(it => it.subject)
+      == [subject, "A visit to Biscuit is off schedule"]
+  })
+}
+
 test "a correction that leaves the two too close is no news, unless they'd been cleared" {
   play(() => {
     (cast, since) = before_cys_tick()

@@ -3,10 +3,11 @@ import test_tabs { css }
 import server/scenarios { anonymous, becomes_true, TestClient, wait }
 import server/two_worlds
 import ./account { joined }
-import ./cast { arrival, Cast, key_place }
+import ./cast { arrival, Cast, key_place, wait_until }
 import ./examples { biscuit, clock_time, evening, march, morning }
 import ./friends
 import ./main { play }
+import ./plans
 import ./trip_details { Details }
 import ./trips
 
@@ -65,6 +66,16 @@ test "the instructions are hidden again a day after a helper's last visit" {
     wait(1m)
     expect read_by(cast.bo, cast) is none
     expect read_by(cast.cy, cast) == key_place and read_by(cast.ann, cast) == key_place
+  })
+}
+
+test "a reopening leaves the instructions with a helper who has just been, and with no other" {
+  play(() => {
+    (cast, _) = Cast.with_di()
+    wait_until(2, "19:35")
+    cast.tick_off(cast.bo, evening(2), arrival(2, "19:30"))
+    cast.ann.send(Server.plans.reopen(cast.trip_id))
+    expect read_by(cast.bo, cast) == key_place and read_by(cast.cy, cast) is none
   })
 }
 

@@ -348,6 +348,26 @@ test "nobody is asked to make a visit whose place a dose has taken, until it's b
   })
 }
 
+test "an offer can't be repeated for a morning whose place a dose has taken" with test_tabs {
+  play(() => {
+    (cast, di) = Cast.with_di()
+    (button, others) =
+      ("Offer a time for Thursday morning, March 4", "The same hours on other mornings")
+    wait_until(3, "06:00")
+    before = di.open_tab(cast.path())
+    before.click(button)
+    expect before.is_visible(others)
+    before.close()
+
+    wait_until(3, "07:00")
+    cast.tick_off(cast.bo, evening(2), arrival(3, "07:00"))
+    wait_until(3, "07:10")
+    after = di.open_tab(cast.path())
+    after.click(button)
+    expect after.is_visible("Send offer") and not after.is_visible(others)
+  })
+}
+
 test "the trip still names the dose once the visit is missed" with test_tabs {
   play(() => {
     cast = with_cy_called_off()

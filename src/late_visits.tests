@@ -3,11 +3,11 @@ import calls { Seen }
 import test_tabs { css }
 import server/scenarios { checkpoint, TestClient }
 import ./cast { arrival, Cast, wait_until }
-import ./examples { biscuit, evening, march, morning }
+import ./examples { biscuit, clock_time, evening, march, morning }
 import ./friends
 import ./home { badges_for }
 import ./main { play }
-import ./notices { letters_to }
+import ./notices { letters_to, listed }
 import ./trip_details { Details }
 import ./trips
 
@@ -131,5 +131,32 @@ test "a visit whose place a dose has taken ends with its half day" {
     cast.correct(cast.bo, evening(3), arrival(4, "02:46"))
     expect cast.withdraw(cast.cy, morning(4)) fails e and e.message == over
     expect cast.ann.send(Server.home.trips())[0].standing == :over
+  })
+}
+
+test "a mark that outlasts the due hours keeps its helper in the mail, and the trip from ending"
+    with test_tabs {
+  play(() => {
+    details = Details { ..biscuit(), last_visit_time: clock_time("11:45"), final_date: march(3) }
+    cast = Cast.of_trip(details, "UTC")
+    cast.offer_and_pick("Bo", evening(2), "23:45-23:45")
+    cast.offer_and_pick("Cy", morning(3), "11:45-11:45")
+    cast.confirm()
+    wait_until(2, "22:50")
+    cast.tick_off(cast.bo, evening(2), arrival(2, "22:00"))
+    wait_until(3, "12:10")
+    since = checkpoint()
+    cast.revise(Details { ..details, care_notes: "Half a tin, then 1 unit." })
+    [letter] = letters_to("cy", since) else panic("Cy gets one letter")
+    too_late = "Wednesday morning, March 3, at 11:45 AM (Too late, due from 9:00 AM to 11:00 AM)"
+    expect letter.subject == "The care notes for Biscuit have changed"
+    expect listed(letter) == [too_late, too_late]
+    expect cast.withdraw(cast.cy, morning(3)) fails e
+      and e.message == "The visit on Wednesday morning, March 3 is over."
+
+    wait_until(3, "12:15")
+    expect badges_for(cast.ann) == ["1 off schedule"]
+    wait_until(3, "12:16")
+    expect badges_for(cast.ann) == ["Over"]
   })
 }

@@ -3,7 +3,7 @@ import tasks
 import server/scenarios {
   Checkpoint, checkpoint, kill, OutgoingCall, set_peer, start, TestClient, wait,
 }
-import ./cast { arrival, Cast, key_place }
+import ./cast { arrival, Cast, key_place, wait_until }
 import ./entry
 import ./examples { biscuit, clock_time, evening, march, morning }
 import ./friends
@@ -756,6 +756,26 @@ test "an edit that changes the dose and calls a visit off says both, with the vi
     expect letters_to("cy", since).map(it => (it.subject, forbidden(it))) == [
       (Text("Your visits and the care notes for Biscuit have changed"), [called_off_by("3:30 AM")]),
     ]
+  })
+}
+
+test "an edit that changes the dose and brings a visit back has its own subject for each reader" {
+  play(() => {
+    (cast, _) = Cast.with_di()
+    wait_until(3, "03:31")
+    cast.tick_off(cast.bo, evening(2), arrival(3, "03:31"))
+    wait_until(3, "04:00")
+    since = checkpoint()
+    cast.revise(Details { ..with_new_dose(), shortest_gap: 10.75 })
+    expect ["cy", "bo", "ann", "di"].map(name => letters_to(name, since).map(it => it.subject)) == [
+      ["Your visits and the care notes for Biscuit have changed"],
+      ["The care notes for Biscuit have changed"],
+      ["A visit to Biscuit is no longer called off"],
+      [],
+    ]
+
+    expect listed(letters_to("cy", since)[0])[0]
+      == "{cys_time} (Too soon, due from 2:16 PM to 4:31 PM)"
   })
 }
 

@@ -2,7 +2,7 @@
 import test_tabs
 import server/scenarios { Checkpoint, checkpoint }
 import ./cast { Cast, wait_until }
-import ./examples { biscuit, clock_time, morning }
+import ./examples { biscuit, clock_time, evening, morning }
 import ./friends
 import ./home { badges_for }
 import ./main { play }
@@ -75,5 +75,26 @@ test "the only helper's leaving isn't taken for a reopening" {
     since = checkpoint()
     cast.cy.send(Server.friends.leave(cast.trip_id))
     expect letters_to("di", since).map(it => it.subject) == ["Biscuit needs a visitor"]
+  })
+}
+
+test "nor is a replacement's withdrawal, though the first helper's offer is still there"
+    with test_tabs {
+  play(() => {
+    (cast, di) = Cast.with_di()
+    cast.offer(di, evening(2), "19:00-20:00")
+    cast.pick("Di", evening(2))
+    cast.confirm()
+    wait_until(1, "10:00")
+    since = checkpoint()
+    cast.withdraw(di, evening(2))
+    expect cast.row(cast.ann, evening(2)).offers.map(it => it.name) == ["Bo"]
+    for name in ["ann", "bo", "cy"] {
+      [letter] = letters_to(name, since) else panic("everyone else gets one letter")
+      expect letter.subject == "Biscuit needs a visitor"
+      expect letter.text.starts_with("Nobody is coming on:\n- Tuesday evening, March 2")
+    }
+
+    expect badges_for(cast.ann) == ["1 uncovered"]
   })
 }
