@@ -9,15 +9,37 @@ An owner posts a trip and sends its link to friends, who offer a window for any 
     stet prove          # proves the claims
 
 ## Limits
-- Once a "Too soon" visit's confirmed time has passed, the owner can swap its helper but can't let their time move, since they may have been. If Cy was confirmed for 8:30 and is due from 10:00, then after 8:30 Cy can only be swapped out.
-- Offers and picks close with the half day, even if a visit's due hours run past it. If Cy is due from 1:00 to 3:00 PM for Thursday morning and withdraws at 12:15, everyone is told that it needs a visitor, but nobody can offer or be confirmed for it. The owner has to arrange that outside the app, and it shows as missed from 1:01.
-- A friend who leaves or is removed stays on a visit that's no longer to come. If a real time that's given afterwards makes it due again, it still has their name, and they aren't emailed.
+The examples have gaps of 11 to 13 hours. Ann is the owner, Bo has Tuesday at 7:30 PM and Wednesday at 8:00 PM, and Cy has Wednesday at 8:30 AM and Thursday at 7:45 AM.
+
+**Doses that the app may not catch**
+- Real times have to be in order, so a second dose can go unrecorded. If Cy came at 8:30 AM without ticking off, and Bo then came at 9:30 for the evening before, Cy's 8:30 is refused, and Cy is told to tell the owner. If Cy ticked off first, Bo's 9:30 is refused with no word of two doses, and the card can say "All covered".
+- Two helpers can be asked for times that are too close. Bo's dose at 3:30 AM makes Cy due from 2:30 to 4:30 PM, but until Cy ticks off, Bo's 8:00 PM shows as plain "Confirmed".
+- Swapping out a "Too late" helper before their confirmed time doesn't tell the owner to check that they haven't been, though their due hours may have begun.
+- A card says "Over" even if the final visits were never ticked off. The trip's screen still lists them, and the overdue emails do go.
+- A trip that ends with a double dose keeps its warning, since no later visit can be ticked off. Unless a correction or an edit clears it, the card stays at "1 off schedule" and never says "Over".
+
+**Plans that can't be mended in the app**
+- Once a "Too soon" visit's confirmed time has passed, the owner can swap its helper but can't let their time move, since they may have been. If Cy is due from 10:00, then after 8:30 Cy can only be swapped out.
+- Offers and picks close with the half day, even if a visit's due hours run past it, and the trip still says to swap helpers. If Cy is due from 1:00 to 3:00 PM for Thursday morning and withdraws at 12:15, everyone is told that it needs a visitor, but nobody can offer or be confirmed for it. The owner has to arrange that outside the app, and it shows as missed from 1:01.
+- Nobody can be confirmed for a visit once its longest gap has passed, even if the vet says to give the dose. So whoever goes can't be shown the entry instructions for it, or record it.
+- A trip can't be made longer once the first added visit would already be too late. An owner who is stranded has to extend it before the longest gap after the final visit has passed.
 - The trip's first visit is always in the half day after the owner's last one. So if Tuesday evening's visit was made at 12:30 AM, entering that as the last visit drops Wednesday morning.
 - An edit is refused if a new shortest gap would call a visit off or bring one back, and so put the next confirmed time outside the limits. Say that Bo's dose at 3:31 AM has called off Cy's 8:30, and Di is then confirmed for 3:00 PM. A shortest gap of 10 hours would bring Cy back, 6 h 30 min before Di. The edit has to wait until Di's visit is ticked off or the plan is reopened.
-- Real times have to be in order, so a second dose can go unrecorded. If Cy came at 8:30 AM without ticking off, and Bo then came at 9:30 for the evening before, Cy's 8:30 is refused. Cy is told to tell the owner, and the trip doesn't show that dose.
 - A plan that an earlier release reopened before its first visit was saved as a first plan, so it still needs a pick for every visit.
+
+**Screens that can mislead**
+- The dialog for reopening says that helpers lose the entry instructions. But one whose visit was in the last 24 hours keeps them, and sees any new door code.
+- A name can pass for someone else's address in the owner's list of changes, if it has an address in it and then a character that reverses the text (U+202E). Their offer and the list of friends do show the real address.
+
+**Email**
+- A friend who leaves or is removed stays on a visit that's no longer to come. If a real time that's given afterwards makes it due again, it still has their name, and they aren't emailed.
+- An overdue email doesn't remind its reader to stay away from another visit of theirs that's called off.
+- If a visit is brought back just after both its half day and its due hours have ended, one email can say both "Please come after all" and "You have no confirmed visits ahead."
+- If a correction makes a "Too soon" visit overdue at once, the emails about it don't give the new hours, and the owner's has only a link. An overdue email follows.
+- When a reopened plan is confirmed again, a time that has moved isn't marked as changed in its helper's email.
 - A reminder doesn't have the entry instructions, so its helper has to follow its link and be signed in. Its care notes are those of when it was sent.
-- A reminder is never sent twice, so one can be lost if the server or the relay fails just as it's handed over.
+- A reminder is never sent twice, so one can be lost if the server or the relay fails just as it's handed over. The trip doesn't show that.
+- Mail isn't rationed, so sixty quick edits of the care notes send each helper sixty emails.
 
 ## What's proved
 A visit's *real time* is when its helper says that they came. Its *due hours* run from the shortest to the longest gap after the visit before. Its *mark* is "Too soon", "Too late" or "Called off". It's *over* once it's ticked off or its half day has ended, even if its due hours are still ahead. It's *still to come* until it's over, and with no tick until its due hours have ended too, unless a dose has taken its place or a later visit is ticked off. A *double dose* is a real time that's more than an hour short of the shortest gap after the one before, or after the owner's last visit.
