@@ -5,9 +5,9 @@ import ./cast { arrival, Cast, wait_until }
 import ./examples { biscuit, clock_time, evening, morning }
 import ./histories { History, World }
 import ./home { badges_for }
+import ./inbox { letters_to, listed, notices_since, restart_with_relay }
 import ./letters { Letter }
 import ./main { play }
-import ./notices { letters_to, listed, notices_since, restart_with_relay }
 import ./trip_details { Details }
 
 with scenarios

@@ -3,8 +3,9 @@ import server/scenarios { Checkpoint, checkpoint, kill, set_peer, start, wait }
 import ./cast { arrival, Cast }
 import ./examples { evening, morning }
 import ./histories { History, World }
+import ./inbox { letters_to, notices_since, restart_with_relay }
 import ./main { play }
-import ./notices { letters_to, notices_since, restart_with_relay, settled_cast }
+import ./notices { settled_cast }
 import ./status { after_bo_came }
 import ./trips
 

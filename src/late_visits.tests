@@ -6,8 +6,8 @@ import ./cast { arrival, Cast, wait_until }
 import ./examples { biscuit, clock_time, evening, march, morning }
 import ./friends
 import ./home { badges_for }
+import ./inbox { letters_to, listed }
 import ./main { play }
-import ./notices { letters_to, listed }
 import ./trip_details { Details }
 import ./trips
 

@@ -1,6 +1,7 @@
 import ./examples { clock_time, evening, march }
 import ./histories { History, Step, World }
 import ./home_clock { WallTime }
+import ./inbox { listed }
 import ./trip { LongText }
 
 test "midnight and noon are both 12" {
@@ -23,26 +24,22 @@ fn letter_to(user_id: Str, steps: List<Step>) -> Letter {
   update(world.trip, user_id, News {}, "https://app.example/trip", world.now)
 }
 
-fn list_in(letter: Letter) -> List<Text> {
-  letter.text.lines().filter(line => line.starts_with("- ")).map(line => Text(line))
-}
-
 test "a letter gives times by the clocks at the cat's home" {
   letter = letter_to("bo", [])
   expect letter.text.starts_with("Your visits, by the clocks in America/New_York:")
-  expect list_in(letter)
-    == ["- Saturday evening, March 13, at 7:00 PM", "- Sunday evening, March 14, at 8:00 PM"]
+  expect listed(letter)
+    == ["Saturday evening, March 13, at 7:00 PM", "Sunday evening, March 14, at 8:00 PM"]
 }
 
 test "a letter leaves out the visits that are over, whether or not anyone came" {
   letter = letter_to("bo", [:leave(:cy), :wait_until(3, 0)])
   expect letter.subject == "Biscuit needs a visitor"
-  expect list_in(letter) == ["- Monday morning, March 15", "- Sunday evening, March 14, at 8:00 PM"]
+  expect listed(letter) == ["Monday morning, March 15", "Sunday evening, March 14, at 8:00 PM"]
 }
 
 test "a letter about a reopened plan lists its visits as uncovered" {
   letter = letter_to("bo", [:reopen])
-  expect letter.text.starts_with("Nobody is coming on:") and list_in(letter).size == 4
+  expect letter.text.starts_with("Nobody is coming on:") and listed(letter).size == 4
 }
 
 test "a cancellation names its trip as well as it can, and calls off no other" {
@@ -103,7 +100,7 @@ test "a reminder never gives a time without its mark, even in the subject" {
   letter = reminder_of(1, [:wait_until(1, 12), :tick_off(:bo, 1, 0)])
   marked = "8:00 AM (Too soon, due from 9:00 AM to 11:00 AM)"
   expect letter.subject == "Reminder: Biscuit at {marked}"
-  expect list_in(letter) == ["- Sunday morning, March 14, at {marked}"]
+  expect listed(letter) == ["Sunday morning, March 14, at {marked}"]
   expect letter.text.contains("ask the vet.\n\n")
     and letter.text.contains("was made at 9:00 PM on Saturday, March 13.\n\n")
 }
@@ -117,7 +114,7 @@ test "a reminder speaks of a lapse only in the visit just before" {
 test "a reminder begins with any other visit that its reader mustn't come to" {
   letter = reminder_of(3, [:wait_until(2, 8), :tick_off(:bo, 1, 0)])
   expect letter.text.starts_with("Please don't come on:\n- Sunday morning, March 14, at 8:00 AM (")
-  expect list_in(letter)[1..] == ["- Monday morning, March 15, at 8:00 AM"]
+  expect listed(letter)[1..] == ["Monday morning, March 15, at 8:00 AM"]
 }
 
 test "the owner's last visit isn't said to have been made before its time" {

@@ -1,13 +1,12 @@
 import calls { Edit, Seen }
 import tasks
-import server/scenarios {
-  Checkpoint, checkpoint, kill, OutgoingCall, set_peer, start, TestClient, wait,
-}
+import server/scenarios { Checkpoint, checkpoint, kill, set_peer, start, wait }
 import ./cast { arrival, Cast, key_place, wait_until }
 import ./entry
 import ./examples { biscuit, clock_time, evening, march, morning }
 import ./friends
 import ./histories { History, World }
+import ./inbox { forbidden, letters_to, listed, notices_since, restart_with_relay }
 import ./late_doses { after_dose_at }
 import ./letters { Letter }
 import ./main { play }
@@ -18,36 +17,6 @@ import ./trips
 import ./diary
 
 with scenarios
-
-// All the mail but the reminders, which reminder_mail.tests counts. `to` narrows it to one address.
-pub fn notices_since(since: Checkpoint, to: Str = "") -> List<OutgoingCall> {
-  since.outgoing_calls("MAIL {to}")
-    .filter(call => not call.header("subject").starts_with("Reminder: "))
-}
-
-fn mail_to(name: Str, since: Checkpoint) -> List<Text> {
-  wait(30s)
-  notices_since(since, to: "{name}@example.com").map(call => call.body.replace("\r", ""))
-}
-
-// Each ends before its link.
-pub fn letters_to(name: Str, since: Checkpoint) -> List<Letter> {
-  wait(30s)
-  notices_since(since, to: "{name}@example.com").map(call => Letter {
-    subject: call.header("subject"),
-    text: call.body.replace("\r", "").cut_text("\n\nThe plan as it stands:").0,
-  })
-}
-
-pub fn listed(letter: Letter) -> List<Text> {
-  letter.text.lines().filter_map(line => line.strip_prefix("- ").map(it => Text(it)))
-}
-
-// The visits that a letter begins by saying not to come to.
-pub fn forbidden(letter: Letter) -> List<Text> {
-  rest = letter.text.strip_prefix("Please don't come on:\n") else return []
-  listed(Letter { ..letter, text: rest.cut_text("\n\n").0 })
-}
 
 // Waits for the mail about the confirmation to have gone.
 pub fn settled_cast() -> (Cast, Checkpoint) {
@@ -62,11 +31,13 @@ test "confirming mails each helper their own times, but not how to get in" {
     since = checkpoint()
     cast.pick_all()
     cast.confirm()
-    [letter] = mail_to("bo", since) else panic("Bo gets one letter")
-    expect letter.lines().filter(line => line.starts_with("- "))
-      == ["- Tuesday evening, March 2, at 7:30 PM", "- Wednesday evening, March 3, at 8:00 PM"]
-    expect letter.contains("https://app.example{cast.path()}") and not letter.contains(key_place)
-    expect mail_to("ann", since).is_empty()
+    wait(30s)
+    [letter] = notices_since(since, to: "bo") else panic("Bo gets one letter")
+    expect listed(letter)
+      == ["Tuesday evening, March 2, at 7:30 PM", "Wednesday evening, March 3, at 8:00 PM"]
+    expect letter.text.contains("https://app.example{cast.path()}")
+      and not letter.text.contains(key_place)
+    expect letters_to("ann", since).is_empty()
   })
 }
 
@@ -81,11 +52,11 @@ test "a withdrawal is mailed to everyone else, even if the server crashes first"
     start([])
     wait(10m)
     for name in ["ann", "bo"] {
-      expect mail_to(name, since)
-        .any(it => it.starts_with("Nobody is coming on:\n- Wednesday morning"))
+      expect letters_to(name, since)
+        .any(it => it.text.starts_with("Nobody is coming on:\n- Wednesday morning"))
     }
 
-    expect mail_to("cy", since).is_empty()
+    expect letters_to("cy", since).is_empty()
   })
 }
 
@@ -95,16 +66,16 @@ test "friends are told of the visits that a removal or a longer trip leaves unco
   play(() => {
     (cast, since) = settled_cast()
     cast.ann.send(Server.friends.remove(cast.trip_id, Seen.of(cast.friend("Cy"))))
-    expect mail_to("bo", since)
-        .map(it => it.starts_with("Nobody is coming on:\n- Wednesday morning"))
+    expect letters_to("bo", since)
+        .map(it => it.text.starts_with("Nobody is coming on:\n- Wednesday morning"))
       == [true]
-    expect mail_to("cy", since).map(it => it.starts_with(called_off)) == [true]
+    expect letters_to("cy", since).map(it => it.text.starts_with(called_off)) == [true]
 
     later = checkpoint()
     longer = Edit.of(biscuit(), Details { ..biscuit(), final_part: :evening })
     _ = cast.ann.send(Server.trips.update(cast.trip_id, longer))
-    expect mail_to("bo", later).map(it => it.contains("- Thursday evening")) == [true]
-    expect mail_to("ann", since).is_empty()
+    expect letters_to("bo", later).map(it => it.text.contains("- Thursday evening")) == [true]
+    expect letters_to("ann", since).is_empty()
   })
 }
 
@@ -116,7 +87,7 @@ test "an edit that uncovers no more visits mails nobody" {
     since = checkpoint()
     wider = Edit.of(biscuit(), Details { ..biscuit(), longest_gap: 14 })
     _ = cast.ann.send(Server.trips.update(cast.trip_id, wider))
-    expect mail_to("bo", since).is_empty() and mail_to("cy", since).is_empty()
+    expect letters_to("bo", since).is_empty() and letters_to("cy", since).is_empty()
   })
 }
 
@@ -125,14 +96,14 @@ test "a swap is mailed to both helpers, and a deleted trip to all of them" {
     (cast, since) = settled_cast()
     cast.offer_and_pick("Bo", morning(4), "07:00-09:00")
     cast.confirm()
-    expect mail_to("bo", since).map(it => it.contains("Thursday morning")) == [true]
+    expect letters_to("bo", since).map(it => it.text.contains("Thursday morning")) == [true]
     expect letters_to("cy", since).map(listed)
       == [["Thursday morning, March 4", "Wednesday morning, March 3, at 8:30 AM"]]
 
     later = checkpoint()
     cast.ann.send(Server.trips.delete(cast.trip_id, Seen.of(4)))
     for name in ["bo", "cy"] {
-      expect mail_to(name, later).map(it => it.starts_with(called_off)) == [true]
+      expect letters_to(name, later).map(it => it.text.starts_with(called_off)) == [true]
     }
   })
 }
@@ -142,7 +113,7 @@ test "a helper whose time moves is mailed the new one" {
     (cast, since) = settled_cast()
     cast.pick("Bo", evening(3))
     cast.confirm()
-    expect mail_to("bo", since).is_empty()  // Bo was picked again, but kept the time.
+    expect letters_to("bo", since).is_empty()  // Bo was picked again, but kept the time.
 
     // Cy's earlier time on Wednesday brings Bo's evening forward.
     cast.withdraw(cast.cy, morning(3))
@@ -152,12 +123,12 @@ test "a helper whose time moves is mailed the new one" {
     later = checkpoint()
     cast.confirm()
     expect cast.bookings() == ["Bo 19:30", "Cy 06:45", "Bo 19:45", "Cy 07:45"]
-    [letter] = mail_to("bo", later) else panic("Bo gets one letter")
-    expect letter.lines().filter(line => line.starts_with("- ")) == [
-      "- Tuesday evening, March 2, at 7:30 PM",
-      "- Wednesday evening, March 3, at 7:45 PM (changed)",
+    [letter] = letters_to("bo", later) else panic("Bo gets one letter")
+    expect listed(letter) == [
+      "Tuesday evening, March 2, at 7:30 PM",
+      "Wednesday evening, March 3, at 7:45 PM (changed)",
     ]
-    expect mail_to("ann", later).is_empty()
+    expect letters_to("ann", later).is_empty()
   })
 }
 
@@ -167,7 +138,7 @@ test "a helper whose visits are all over isn't told that they're canceled" {
     wait(63h)  // It's now midnight after Wednesday, and only Cy has a visit to come.
     since = checkpoint()
     cast.ann.send(Server.trips.delete(cast.trip_id, Seen.of(4)))
-    expect mail_to("cy", since).size == 1 and mail_to("bo", since).is_empty()
+    expect letters_to("cy", since).size == 1 and letters_to("bo", since).is_empty()
   })
 }
 
@@ -181,7 +152,8 @@ test "reopening tells the helpers, while offers and ticks mail nobody" {
     wait(30s)
     expect notices_since(since).is_empty()
     cast.ann.send(Server.plans.reopen(cast.trip_id))
-    expect mail_to("cy", since).map(it => it.contains("You have no confirmed visits ahead."))
+    expect letters_to("cy", since)
+        .map(it => it.text.contains("You have no confirmed visits ahead."))
       == [true]
   })
 }
@@ -196,7 +168,7 @@ test "a newer letter waits until the relay has taken the older one" {
     cast.confirm()
     wait(10s)
     expect since.outgoing_calls("MAIL bo@example.com").size == 1
-    expect mail_to("bo", since).map(it => it.contains("at 7:30 PM")) == [false, true]
+    expect letters_to("bo", since).map(it => it.text.contains("at 7:30 PM")) == [false, true]
   })
 }
 
@@ -283,14 +255,6 @@ fn swapped_in_outage() -> (Cast, Checkpoint) {
   cast.offer_and_pick("Cy", evening(3), "19:00-21:00")
   cast.confirm()
   (cast, since)
-}
-
-pub fn restart_with_relay() {
-  wait(1s)
-  kill()
-  set_peer("smtp", :ok)
-  start([])
-  wait(15m)
 }
 
 test "a visit that's given back before the mail goes is only forbidden to whoever lost it last" {

@@ -6,6 +6,7 @@ import server/scenarios {
 import ./cast { arrival, Cast, key_place, moment_at, wait_until }
 import ./diary
 import ./examples { biscuit, evening, march, morning }
+import ./inbox { reminders_to }
 import ./main { play }
 import ./trip { LongText }
 import ./trip_details { Details }
@@ -22,16 +23,14 @@ fn Scene.new() -> Scene {
   Scene { di: cast.joined_di(), cast, since: checkpoint() }
 }
 
-fn Scene.reminders_to(self, name: Str) -> List<Letter> {
-  @since.outgoing_calls("MAIL {name}@example.com")
-    .map(call => Letter { subject: call.header("subject"), text: call.body.replace("\r", "") })
-    .filter(letter => letter.subject.starts_with("Reminder"))
+fn Scene.subjects(self, name: Str) -> List<Text> {
+  reminders_to(name, @since).map(it => it.subject)
 }
 
-fn Scene.subjects(self, name: Str) -> List<Text> { @reminders_to(name).map(it => it.subject) }
-
 // How many Ann, Bo, Cy and Di have had.
-fn Scene.counts(self) -> List<Int> { ["ann", "bo", "cy", "di"].map(it => @reminders_to(it).size) }
+fn Scene.counts(self) -> List<Int> {
+  ["ann", "bo", "cy", "di"].map(it => reminders_to(it, @since).size)
+}
 
 fn Scene.change_notes(self, care_notes: LongText) {
   change = Edit.of(biscuit(), Details { ..biscuit(), care_notes })
@@ -48,7 +47,7 @@ test "a helper alone is reminded an hour ahead, once, with a link in place of th
     wait(59s)
     expect scene.counts() == [0, 0, 0, 0]
     wait_until(2, "18:31")
-    [letter] = scene.reminders_to("bo") else panic("Bo gets one reminder")
+    [letter] = reminders_to("bo", scene.since) else panic("Bo gets one reminder")
     expect letter.subject == bos_first and letter.text.contains("Tuesday evening, March 2")
     expect letter.text.contains("Half a tin, then 2 units.") and letter.text.contains(anns_last)
     expect letter.text.contains("https://app.example{scene.cast.path()}")
@@ -70,7 +69,7 @@ test "a reminder has the notes, the real time and the mark as they stand, and a 
     scene.cast.tick_off(scene.cast.bo, evening(2), arrival(2, "22:00"))
     scene.change_notes("Half a tin, then 1 unit.")
     wait_until(3, "07:35")
-    [first] = scene.reminders_to("cy") else panic("Cy gets one reminder")
+    [first] = reminders_to("cy", scene.since) else panic("Cy gets one reminder")
     marked = "8:30 AM (Too soon, due from 9:00 AM to 11:00 AM)"
     expect first.subject == "Reminder: Biscuit at {marked}" and first.text.contains(marked)
     expect first.text.contains("then 1 unit.") and not first.text.contains("2 units")
@@ -82,7 +81,7 @@ test "a reminder has the notes, the real time and the mark as they stand, and a 
     wait_until(3, "07:59")
     expect scene.counts() == [0, 1, 1, 0]
     wait_until(3, "08:05")
-    [_, second] = scene.reminders_to("cy") else panic("Cy gets a second one")
+    [_, second] = reminders_to("cy", scene.since) else panic("Cy gets a second one")
     expect second.subject == "Reminder: Biscuit at 9:00 AM" and not second.text.contains("Too soon")
   })
 }
@@ -93,7 +92,7 @@ test "a reminder says that the visit just before is overdue, or was missed" {
     scene = Scene()
     if has_withdrawn { scene.cast.withdraw(scene.cast.bo, evening(2)) }
     wait_until(3, "07:35")
-    [letter] = scene.reminders_to("cy") else panic("Cy gets one reminder")
+    [letter] = reminders_to("cy", scene.since) else panic("Cy gets one reminder")
     expect letter.text.contains("on Tuesday evening, March 2, {lapse}")
       and letter.text.contains(anns_last)
   })
@@ -129,7 +128,7 @@ test "a helper who is called off gets none, unless they're brought back before t
     }
 
     wait_until(3, "19:05")
-    [_, letter] = scene.reminders_to("bo") else panic("Bo gets one for each visit")
+    [_, letter] = reminders_to("bo", scene.since) else panic("Bo gets one for each visit")
     expect letter.subject == "Reminder: Biscuit at 8:00 PM" and scene.subjects("cy").is_empty()
     expect letter.text.contains("was made at 7:00 AM on Wednesday, March 3.")
     expect not letter.text.contains("overdue") and not letter.text.contains("missed")
@@ -182,7 +181,7 @@ test "care notes reach the helper whole, whatever was typed" {
     scene = Scene()
     scene.change_notes(notes)
     wait_until(2, "18:35")
-    expect scene.reminders_to("bo")
+    expect reminders_to("bo", scene.since)
         .map(it => it.text.replace("\n", "").contains(notes.replace("\r", "").replace("\n", "")))
       == [true]
   })

@@ -5,8 +5,8 @@ import ./cast { Cast, wait_until }
 import ./examples { biscuit, clock_time, evening, morning }
 import ./friends
 import ./home { badges_for }
+import ./inbox { forbidden, letters_to }
 import ./main { play }
-import ./notices { forbidden, letters_to }
 import ./plans
 import ./trip_details { Details }
 
