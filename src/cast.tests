@@ -74,15 +74,15 @@ pub fn Cast.confirm(self) {
   @ann.send(Server.plans.confirm(@trip_id, Seen.of(@proposal().changes)))
 }
 
-// March 2 is the Tuesday.
+// A day is a date in March, so 1 is Monday, 2 is Tuesday, 3 is Wednesday and 4 is Thursday.
 pub fn moment_at(day: Int, of_day: Str) -> Moment {
   time.parse("2027-03-{day.zero_pad(2)}T{of_day}:00Z") else panic("not a time")
 }
 
 // The clock moves in short jumps, so that it skips no reminder's hour.
-pub fn wait_until(day: Int, of_day: Str) {
+pub fn wait_until(day: Int, of_day: Str, jump: Duration = 5m) {
   span = moment_at(day, of_day) - Clock.now()
-  wait(span, jumps: span.ms() / 5m.ms() + 1)
+  wait(span, jumps: span.ms() / jump.ms() + 1)
 }
 
 pub fn arrival(day: Int, time: Str) -> Arrival {

@@ -2,7 +2,7 @@ import calls { Edit, Seen }
 import tasks
 import test_tabs { css }
 import server/scenarios { becomes_true, wait }
-import ./cast { arrival, Cast }
+import ./cast { arrival, Cast, wait_until }
 import ./examples { biscuit, evening, march, morning }
 import ./friends
 import ./main { play }
@@ -14,7 +14,7 @@ with scenarios
 test "a late visit is flagged until its helper ticks it off, with a note" with test_tabs {
   play(() => {
     cast = Cast.confirmed()
-    wait(35h + 1m)  // It's now 20:01 on Tuesday, and Bo was due at 19:30.
+    wait_until(2, "20:01")  // Bo was due at 19:30.
     (owner, bo) = (cast.ann.open_tab(cast.path()), cast.bo.open_tab(cast.path()))
     expect owner.texts(css(".overdue li")) == ["Tuesday evening, March 2"]
     expect not bo.is_visible("Tick off Wednesday evening, March 3")
@@ -33,25 +33,25 @@ test "a late visit is flagged until its helper ticks it off, with a note" with t
 test "a visit isn't flagged until 30 minutes after its time" {
   play(() => {
     cast = Cast.confirmed()
-    wait(35h)
+    wait_until(2, "20:00")
     expect cast.row(cast.ann, evening(2)).status is :covered
-    wait(1m)
+    wait_until(2, "20:01")
     expect cast.row(cast.ann, evening(2)).status is :overdue
   })
 }
 
 test "only its helper ticks off a visit, once, from an hour early or the start of its due hours" {
   // The due hours start at 18:00, and Bo is confirmed for the start of this window.
-  (hours, opening, until_then) =
-    each(("18:15-18:15", "17:15", 32h + 15m), ("19:30-19:30", "18:00", 33h))
+  (hours, just_before, opening) =
+    each(("18:15-18:15", "17:14", "17:15"), ("19:30-19:30", "17:59", "18:00"))
   play(() => {
     cast = Cast.of_trip(Details { ..biscuit(), final_date: march(2), final_part: :evening }, "UTC")
     cast.offer_and_pick("Bo", evening(2), hours)
     cast.confirm()
     ticking = Server.diary.tick_off(cast.trip_id, evening(2), arrival(2, opening), "")
-    wait(until_then - 1m)
+    wait_until(2, just_before)
     expect cast.bo.send(ticking) fails e and e.message.starts_with("It's too early")
-    wait(1m)
+    wait_until(2, opening)
     for other in [copy cast.ann, copy cast.cy] {
       expect other.send(ticking) fails e and e.kind is :forbidden
     }
@@ -66,7 +66,7 @@ test "a visit that has been made is never given to anyone again" {
   play(() => {
     cast = Cast.confirmed()
     cast.offer_and_pick("Cy", evening(2), "19:00-20:00")
-    wait(34h + 30m)
+    wait_until(2, "19:30")
     cast.tick_off_on_time(cast.bo, evening(2))
     over = "The visit on Tuesday evening, March 2 is over."
     expect cast.pick("Cy", evening(2)) fails e and e.message == over
@@ -83,7 +83,7 @@ test "before replacing a helper who was already due, the owner is told to check"
   play(() => {
     cast = Cast.confirmed()
     cast.offer(cast.cy, evening(2), "19:00-21:00")
-    wait(34h + 45m)
+    wait_until(2, "19:45")
     tab = cast.ann.open_tab(cast.path())
     expect tab.is_visible("Let Cy's time move on Wednesday morning, March 3")
     expect not tab.is_visible("Let Bo's time move on Tuesday evening, March 2")
@@ -100,7 +100,7 @@ test "a helper who leaves after their time is asked to tick off, and the owner t
   play(() => {
     cast = Cast.confirmed()
     cast.offer(cast.cy, evening(2), "19:00-21:00")
-    wait(34h + 45m)  // It's now 19:45 on Tuesday, and Bo was due at 19:30.
+    wait_until(2, "19:45")  // Bo was due at 19:30.
     bo = cast.bo.open_tab(cast.path())
     bo.click("Leave this trip")
     question = bo.screen()
@@ -121,7 +121,7 @@ test "however its helper went, the owner is told to check just if a visit was al
   (parting, is_due) = (each(Parting.stays, :withdraws, :leaves, :is_removed), each(false, true))
   play(() => {
     cast = Cast.confirmed()
-    wait(if is_due { 34h + 31m } else { 34h + 29m })  // Bo is due at 19:30.
+    wait_until(2, if is_due { "19:31" } else { "19:29" })  // Bo is due at 19:30.
     match parting {
       :stays => {}
       :withdraws => cast.withdraw(cast.bo, evening(2))
@@ -139,7 +139,7 @@ test "a lapse stays at the top of the screen until a later visit is made" with t
   play(() => {
     cast = Cast.confirmed()
     cast.withdraw(cast.cy, morning(3))
-    wait(58h + 30m)  // It's now 19:30 on Wednesday.
+    wait_until(3, "19:30")
     tab = cast.ann.open_tab(cast.path())
     expect tab.texts(css(".overdue li")) == ["Tuesday evening, March 2"]
     expect tab.texts(css(".missed li")) == ["Wednesday morning, March 3"]
@@ -154,7 +154,7 @@ test "the time is filled in with now, and everyone sees it and the gaps that run
     with test_tabs {
   play(() => {
     cast = Cast.confirmed()
-    wait(34h + 40m)  // It's now 19:40 on Tuesday.
+    wait_until(2, "19:40")
     (bo, since) = (cast.bo.open_tab(cast.path()), scenarios.checkpoint())
     bo.click("Tick off Tuesday evening, March 2")
     bo.click("Mark as done")
@@ -172,7 +172,7 @@ test "the time is filled in with now, and everyone sees it and the gaps that run
 
     wait(5m)
     expect since.outgoing_calls("MAIL").is_empty()
-    wait(36h + 30m)  // It's now 08:15 on Thursday.
+    wait_until(4, "08:15")
     cast.tick_off(cast.cy, morning(4), arrival(4, "08:15"))
     expect cast.ann.open_tab(cast.path())
       .is_visible("Ann's first visit back is due Thu, Mar 4, 7:15–9:15 PM")
@@ -183,7 +183,7 @@ test "an overdue visit has no time filled in, and takes none that's to come or f
     with test_tabs {
   play(() => {
     cast = Cast.confirmed()
-    wait(38h)  // It's now 23:00 on Tuesday.
+    wait_until(2, "23:00")
     bo = cast.bo.open_tab(cast.path())
     bo.click("Tick off Tuesday evening, March 2")
     expect bo.value("Day you came") == "" and bo.value("Time you came") == ""
@@ -206,7 +206,7 @@ test "the visits that were made stay in order, and a gap between two of them hol
     with test_tabs {
   play(() => {
     cast = Cast.confirmed()
-    wait(48h)  // It's now 09:00 on Wednesday.
+    wait_until(3, "09:00")
     cast.tick_off_on_time(cast.cy, morning(3))
     since = scenarios.checkpoint()
     for too_late in ["08:45", "08:30"] {
@@ -233,7 +233,7 @@ test "a visit that's made after the next one's time shows that, and the next has
     with test_tabs {
   play(() => {
     cast = Cast.confirmed()
-    wait(48h)  // It's now 09:00 on Wednesday.
+    wait_until(3, "09:00")
     cast.tick_off(cast.bo, evening(2), arrival(3, "08:45"))
     expect cast.ann.open_tab(cast.path()).texts(css(".gap span"))
       == ["25 h 45 min later", "11 h 15 min later", "11 h 45 min later"]
@@ -251,7 +251,7 @@ test "its helper or the owner corrects a real time, by the same rules, and nobod
     with test_tabs {
   play(() => {
     cast = Cast.confirmed()
-    wait(38h)  // It's now 23:00 on Tuesday.
+    wait_until(2, "23:00")
     cast.tick_off(cast.bo, evening(2), arrival(2, "21:30"))
     button = "Correct the time of Tuesday evening, March 2"
     expect not cast.cy.open_tab(cast.path()).is_visible(button)
@@ -282,7 +282,7 @@ test "its helper or the owner corrects a real time, by the same rules, and nobod
 test "a correction doesn't tick off a visit" {
   play(() => {
     cast = Cast.confirmed()
-    wait(38h)
+    wait_until(2, "23:00")
     change = Edit.of(arrival(2, "19:30"), arrival(2, "19:40"))
     expect cast.ann.send(Server.diary.correct(cast.trip_id, evening(2), change)) fails e
       and e.message == "That visit hasn't been ticked off."
@@ -292,7 +292,7 @@ test "a correction doesn't tick off a visit" {
 test "of two corrections at the same moment, just one goes through" {
   play(() => {
     cast = Cast.confirmed()
-    wait(38h)
+    wait_until(2, "23:00")
     cast.tick_off_on_time(cast.bo, evening(2))
     typed = [arrival(2, "20:00"), arrival(2, "22:00")]
     racers = List.filled_by(2, i => {
@@ -315,13 +315,13 @@ test "of two corrections at the same moment, just one goes through" {
 test "a helper who comes at the start of their due hours can tick off then" with test_tabs {
   play(() => {
     cast = Cast.confirmed()
-    wait(33h + 30m)  // It's now 18:30 on Tuesday.
+    wait_until(2, "18:30")
     cast.tick_off(cast.bo, evening(2), arrival(2, "18:00"))
-    wait(10h + 29m)  // It's now 04:59, and Cy is due from 05:00.
+    wait_until(3, "04:59")  // Cy is due from 05:00.
     expect not cast.row(cast.cy, morning(3)).may_tick_off
     expect cast.tick_off(cast.cy, morning(3), arrival(3, "04:59")) fails e
       and e.message.starts_with("It's too early")
-    wait(1m)
+    wait_until(3, "05:00")
     expect cast.row(cast.cy, morning(3)).may_tick_off
     cy = cast.cy.open_tab(cast.path())
     cy.click("Tick off Wednesday morning, March 3")
@@ -334,9 +334,9 @@ test "a helper who comes at the start of their due hours can tick off then" with
 test "a real time in the due hours is taken, even over six hours before the confirmed time" {
   play(() => {
     cast = Cast.confirmed()
-    wait(33h + 30m)  // It's now 18:30 on Tuesday.
+    wait_until(2, "18:30")
     cast.tick_off(cast.bo, evening(2), arrival(2, "13:30"))
-    wait(13h)
+    wait_until(3, "07:30")
     expect cast.tick_off(cast.cy, morning(3), arrival(3, "00:29")) fails e
       and e.message.starts_with("That's over 6 hours before")
     cast.tick_off(cast.cy, morning(3), arrival(3, "00:30"))

@@ -1,6 +1,6 @@
 import calls { Seen }
 import test_tabs { css }
-import server/scenarios { anonymous, becomes_true, TestClient, wait }
+import server/scenarios { anonymous, becomes_true, TestClient }
 import server/two_worlds
 import ./account { joined }
 import ./cast { arrival, Cast, key_place, wait_until }
@@ -61,9 +61,9 @@ test "a helper keeps the instructions only while they have a visit" {
 test "the instructions are hidden again a day after a helper's last visit" {
   play(() => {
     cast = Cast.confirmed()
-    wait(83h)  // It's now 20:00 on Thursday, and Bo's last visit was at 20:00 on Wednesday.
+    wait_until(4, "20:00")  // Bo's last visit was at 20:00 on Wednesday.
     expect read_by(cast.bo, cast) == key_place
-    wait(1m)
+    wait_until(4, "20:01")
     expect read_by(cast.bo, cast) is none
     expect read_by(cast.cy, cast) == key_place and read_by(cast.ann, cast) == key_place
   })
@@ -82,7 +82,7 @@ test "a reopening leaves the instructions with a helper who has just been, and w
 test "a removed helper who gets hold of the new link isn't shown the new door code" {
   play(() => {
     cast = Cast.confirmed()
-    wait(34h + 30m)
+    wait_until(2, "19:30")
     cast.tick_off_on_time(cast.bo, evening(2))
     cast.ann.send(Server.friends.remove(cast.trip_id, Seen.of(cast.friend("Bo"))))
     _ = cast.ann.send(Server.entry.write(cast.trip_id, Edit.of(key_place, "Code 1234")))
@@ -95,7 +95,7 @@ test "however a helper went, only being confirmed again brings the instructions 
   (is_removed, is_ticked_off) = (each(false, true), each(false, true))
   play(() => {
     cast = Cast.confirmed()
-    wait(39h)  // It's now midnight, and Bo's visit on Tuesday evening is over.
+    wait_until(3, "00:00")  // Bo's visit on Tuesday evening is over.
     if is_ticked_off { cast.tick_off_on_time(cast.bo, evening(2)) }
 
     if is_removed {
@@ -112,7 +112,7 @@ test "however a helper went, only being confirmed again brings the instructions 
     expect read_by(cast.bo, cast) is none and read_by(cast.cy, cast) == key_place
     cast.confirm()
     expect read_by(cast.bo, cast) == key_place
-    wait(44h)  // It's now a day after Bo's new visit.
+    wait_until(4, "20:00")  // This is a day after Bo's new visit.
     expect read_by(cast.bo, cast) == key_place
   })
 }

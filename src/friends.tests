@@ -2,7 +2,7 @@ import test_tabs { css, open_tab }
 import server/scenarios { anonymous, becomes_true, checkpoint, TestClient, wait }
 import ./account { join_by_form, joined, joined_as }
 import ./board
-import ./cast { Cast }
+import ./cast { Cast, wait_until }
 import ./examples { evening }
 import ./main { play }
 import ./plans
@@ -138,7 +138,7 @@ test "the owner can tell two Sams apart by their addresses, which no friend is s
 test "an old offer from someone who has left has no address" {
   play(() => {
     cast = Cast.confirmed()
-    wait(39h)  // It's now midnight, and Tuesday evening has just ended.
+    wait_until(3, "00:00")  // Tuesday evening has just ended.
     cast.bo.send(Server.friends.leave(cast.trip_id))
     expect cast.row(cast.ann, evening(2)).offers.map(it => it.email is none) == [true]
   })

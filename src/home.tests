@@ -1,6 +1,6 @@
 import test_tabs { css }
-import server/scenarios { TestClient, wait }
-import ./cast { Cast }
+import server/scenarios { TestClient }
+import ./cast { Cast, wait_until }
 import ./examples { biscuit, evening, march, morning }
 import ./friends
 import ./histories { History, World }
@@ -20,7 +20,7 @@ test "the first screen says how each trip stands, soonest first" with test_tabs 
     expect tab.texts(css(".trip-cards h2")) == ["Pickle", "Biscuit"]
     expect tab.texts(css(".standing .muted")) == ["Your trip", "Helping Ann"]
     expect tab.texts(css(".standing .badge")) == ["0 of 6 visits offered", "1 uncovered"]
-    wait(76h)
+    wait_until(4, "13:00")
     tab.reload()
     expect tab.texts(css(".standing .badge")) == ["Over", "Over"]
   })
@@ -34,7 +34,7 @@ test "a helper's next visits are listed, and those that are over aren't" with te
     expect tab.texts(css(".next-visits strong")) == ["Wed, Mar 3, 8:30 AM", "Thu, Mar 4, 7:45 AM"]
     expect tab.texts(css(".standing .badge")) == ["All covered"]
     tab.close()
-    wait(52h)
+    wait_until(3, "13:00")
     expect cast.cy.send(Server.home.visits()).map(it => it.time.date) == [march(4)]
   })
 }
@@ -43,7 +43,7 @@ test "a trip that's under way counts a visit as missed or as uncovered, and not 
   play(() => {
     cast = Cast.confirmed()
     for slot in [evening(2), evening(3)] { cast.withdraw(cast.bo, slot) }
-    wait(39h)
+    wait_until(3, "00:00")
     expect cast.ann.send(Server.home.trips()).map(it => it.standing)
       == [Standing.needs_attention(missed: 1, overdue: 0, off_schedule: 0, uncovered: 1)]
   })
@@ -72,13 +72,13 @@ test "a card says that a visit was missed, until a later one is ticked off" with
   play(() => {
     cast = Cast.confirmed()
     cast.withdraw(cast.bo, evening(2))
-    wait(34h + 45m)  // It's now 19:45 on Tuesday.
+    wait_until(2, "19:45")
     expect badges_for(cast.ann) == ["1 uncovered"] and badges_for(cast.cy) == ["1 uncovered"]
-    wait(1h + 15m)
+    wait_until(2, "21:00")
     expect badges_for(cast.ann) == ["1 missed"] and badges_for(cast.cy) == ["1 missed"]
-    wait(10h)  // It's now 07:00 on Wednesday.
+    wait_until(3, "07:00")
     expect badges_for(cast.ann) == ["1 missed"] and badges_for(cast.cy) == ["1 missed"]
-    wait(1h + 30m)
+    wait_until(3, "08:30")
     cast.tick_off_on_time(cast.cy, morning(3))
     expect badges_for(cast.ann) == ["All covered"] and badges_for(cast.cy) == ["All covered"]
   })
@@ -87,9 +87,9 @@ test "a card says that a visit was missed, until a later one is ticked off" with
 test "a card says that a visit isn't ticked off, beside any that are uncovered" with test_tabs {
   play(() => {
     cast = Cast.confirmed()
-    wait(35h)  // It's now 20:00 on Tuesday, and Bo was due at 19:30.
+    wait_until(2, "20:00")  // Bo was due at 19:30.
     expect badges_for(cast.ann) == ["All covered"]
-    wait(1m)
+    wait_until(2, "20:01")
     expect badges_for(cast.ann) == ["1 not ticked off"]
     cast.withdraw(cast.cy, morning(4))
     expect badges_for(cast.ann) == ["1 not ticked off", "1 uncovered"]
@@ -99,10 +99,10 @@ test "a card says that a visit isn't ticked off, beside any that are uncovered" 
 test "a first screen that's left open stops saying that all is covered" with test_tabs {
   play(() => {
     cast = Cast.confirmed()
-    wait(34h + 59m)  // It's now 19:59 on Tuesday, and Bo was due at 19:30.
+    wait_until(2, "19:59")  // Bo was due at 19:30.
     tab = cast.ann.open_tab("/")
     expect tab.texts(css(".standing .badge")) == ["All covered"]
-    wait(3m)
+    wait_until(2, "20:02")
     expect tab.texts(css(".standing .badge")) == ["1 not ticked off"]
   })
 }

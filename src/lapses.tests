@@ -1,6 +1,6 @@
 import calls { Seen }
 import server/scenarios { Checkpoint, checkpoint, kill, set_peer, start, wait }
-import ./cast { arrival, Cast }
+import ./cast { arrival, Cast, wait_until }
 import ./examples { evening, morning }
 import ./histories { History, World }
 import ./inbox { letters_to, notices_since, restart_with_relay }
@@ -23,16 +23,16 @@ fn subjects(name: Str, since: Checkpoint) -> List<Text> {
 fn before_bos_visit() -> (Cast, Checkpoint) {
   (cast, _) = settled_cast()
   _ = cast.joined_di()
-  wait(33h + 59m + 30s)
+  wait_until(2, "19:00")
   (cast, checkpoint())
 }
 
 test "an overdue visit is mailed to its helper and the owner alone, once, with no app open" {
   play(() => {
     (cast, since) = before_bos_visit()
-    wait(1h)
+    wait_until(2, "20:00")
     expect since.outgoing_calls("MAIL").is_empty()
-    wait(2m)
+    wait_until(2, "20:02")
     expect subjects("ann", since) == [to_owner] and subjects("bo", since) == [to_helper]
     for name in ["ann", "bo"] {
       expect letters_to(name, since)[0].text
@@ -42,7 +42,7 @@ test "an overdue visit is mailed to its helper and the owner alone, once, with n
     kill()
     start([])
     cast.offer(cast.cy, evening(3), "18:00-20:00")
-    wait(6h)
+    wait_until(3, "02:04")
     expect since.outgoing_calls("MAIL").size == 2
   })
 }
@@ -52,7 +52,7 @@ test "it goes when the server or the relay is back" {
   play(() => {
     (_, since) = before_bos_visit()
     if is_server_down { kill() } else { set_peer("smtp", :down) }
-    wait(2h)
+    wait_until(2, "21:00")
     if is_server_down { start([]) } else { set_peer("smtp", :ok) }
     wait(if is_server_down { 1m } else { 15m })
     expect subjects("ann", since) == [to_owner] and subjects("bo", since) == [to_helper]
@@ -66,12 +66,13 @@ test "it doesn't go after an outage if the trip no longer gives that warning" {
   play(() => {
     (cast, since) = before_bos_visit()
     set_peer("smtp", :down)
-    wait(1h + 1m + 30s)
+    wait_until(2, "20:01")
+    wait(30s)  // The overdue emails are tried, and have to wait.
     match ending {
       :ticked_off => cast.tick_off_on_time(cast.bo, evening(2))
       :withdrawn => cast.withdraw(cast.bo, evening(2))
       :later_tick => {
-        wait(12h + 29m)
+        wait_until(3, "08:30")
         cast.tick_off_on_time(cast.cy, morning(3))
       }
       :deleted => cast.ann.send(Server.trips.delete(cast.trip_id, Seen.of(4)))
@@ -89,7 +90,7 @@ test "it doesn't go for a visit that was due over 24 hours ago" {
   play(() => {
     (_, since) = before_bos_visit()
     if is_server_down { kill() } else { set_peer("smtp", :down) }
-    wait(if is_too_old { 24h + 31m } else { 24h + 10m })
+    wait_until(3, if is_too_old { "19:31" } else { "19:10" })
     if is_server_down { start([]) } else { set_peer("smtp", :ok) }
     wait(15m)
     expect subjects("cy", since) == [to_helper]
@@ -101,13 +102,13 @@ test "a missed visit is mailed to the owner alone, once no time is left for it" 
   play(() => {
     cast = Cast.confirmed()
     cast.withdraw(cast.bo, evening(2))
-    wait(35h)  // It's now 20:00 on Tuesday, when the longest gap ends.
+    wait_until(2, "20:00")  // This is when the longest gap ends.
     since = checkpoint()
     expect subjects("ann", since).is_empty()
-    wait(1m)
+    wait_until(2, "20:01")
     expect letters_to("ann", since).map(it => (it.subject, it.text.contains("Tuesday evening")))
       == [(Text(missed), true)]
-    wait(6h)
+    wait_until(3, "02:02")
     expect since.outgoing_calls("MAIL").size == 1
   })
 }
@@ -115,15 +116,15 @@ test "a missed visit is mailed to the owner alone, once no time is left for it" 
 test "a replacement who's overdue in turn causes a new email" {
   play(() => {
     cast = after_bo_came("20:00")
-    wait(10h + 5m)  // It's now 09:05 on Wednesday, and Cy was due at 08:30.
+    wait_until(3, "09:05")  // Cy was due at 08:30.
     cast.correct(cast.bo, evening(2), arrival(2, "20:30"))
     cast.offer_and_pick("Bo", morning(3), "09:10-09:10")
     cast.offer_and_pick("Bo", evening(3), "18:00-21:00")
     cast.offer_and_pick("Cy", morning(4), "06:00-09:00")
     cast.confirm()
-    wait(35m)
+    wait_until(3, "09:40")
     since = checkpoint()
-    wait(2m)
+    wait_until(3, "09:42")
     expect subjects("ann", since) == [to_owner] and subjects("bo", since) == [to_helper]
     expect subjects("cy", since).is_empty()
   })
@@ -134,9 +135,9 @@ test "nobody is called overdue until 30 minutes into the due hours" {
     cast = after_bo_came("23:00")
     wait(30s)
     since = checkpoint()
-    wait(11h + 30m)  // It's now 10:30 on Wednesday.
+    wait_until(3, "10:30")
     expect notices_since(since).is_empty()
-    wait(1m)
+    wait_until(3, "10:31")
     expect subjects("cy", since) == [to_helper]
 
     // It stays overdue, so that's no news.
@@ -151,9 +152,9 @@ test "a waiting email doesn't hurry a helper whose visit has since become too so
     cast = after_bo_came("19:30")
     since = checkpoint()
     set_peer("smtp", :down)
-    wait(10h + 5m)  // It's now 09:05 on Wednesday, and Cy is overdue.
+    wait_until(3, "09:05")  // Cy is overdue.
     cast.correct(cast.bo, evening(2), arrival(2, "23:00"))
-    if not is_back_in_time { wait(2h) }
+    if not is_back_in_time { wait_until(3, "11:05") }
     restart_with_relay()
     expect subjects("cy", since).count(it => it == to_helper) == if is_back_in_time { 0 } else { 1 }
   })

@@ -19,7 +19,7 @@ test "nobody is confirmed too soon after a dose that was given after the next vi
     cast = Cast.confirmed()
     di = cast.joined_di()
     if has_cy_withdrawn { cast.withdraw(cast.cy, morning(3)) }
-    wait(48h + 30m)  // It's now 09:30 on Wednesday.
+    wait_until(3, "09:30")
     cast.tick_off(cast.bo, evening(2), arrival(3, "09:30"))
     row = cast.row(cast.bo, evening(3))
     expect row.status == :off_schedule and row.gap == 10 * 60 + 30
@@ -42,7 +42,7 @@ test "nobody is confirmed too soon after a dose that was given after the next vi
 // It's 07:30 on Wednesday, and Bo has just said when that morning they made Tuesday's visit.
 pub fn after_dose_at(time: Str) -> Cast {
   cast = Cast.confirmed()
-  wait(46h + 30m)
+  wait_until(3, "07:30")
   cast.tick_off(cast.bo, evening(2), arrival(3, time))
   cast
 }
@@ -66,7 +66,7 @@ test "with short gaps, a dose takes a visit's place once it's after that visit's
   play(() => {
     cast = Cast.confirmed()
     cast.revise(Details { ..biscuit(), shortest_gap: 4 })
-    wait(48h)
+    wait_until(3, "09:00")
     cast.tick_off(cast.bo, evening(2), arrival(3, time))
     expect gaps(cast)[1..3] == [if time == "08:30" { some(0) } else { none }, some(gap)]
   })
@@ -75,7 +75,7 @@ test "with short gaps, a dose takes a visit's place once it's after that visit's
 test "the gap runs from the dose however many visits it has taken the place of" {
   play(() => {
     cast = Cast.confirmed()
-    wait(59h + 15m)  // It's now 20:15 on Wednesday.
+    wait_until(3, "20:15")
     cast.tick_off(cast.bo, evening(2), arrival(3, "20:15"))
     expect gaps(cast)[1..] == [none, none, some(11 * 60 + 30)]
   })
@@ -118,7 +118,7 @@ test "a new shortest gap can't put a confirmed time outside the limits by what i
     cast.confirm()
     wider = Details { ..biscuit(), shortest_gap: 10 }
     expect cast.revise(wider) fails e and e.message.starts_with(refusal)
-    wait(7h + 30m)
+    wait_until(3, "15:00")
     cast.tick_off_on_time(cast.bo, evening(3))
     cast.revise(wider)
   })
@@ -146,10 +146,10 @@ test "a helper whose visit a dose has replaced is called off, and is never overd
     expect cy.screen().contains("You were to come at 8:30 AM (Called off).")
     cy.close()
 
-    wait(11h + 35m)  // It's now 19:05.
+    wait_until(3, "19:05")
     expect cast.cy.send(Server.home.visits())[0].mark is some(:called_off(_))
     expect badges_for(cast.ann) == ["1 off schedule"] and badges_for(cast.cy) == ["1 off schedule"]
-    wait(55m)
+    wait_until(3, "20:00")
     cast.tick_off_on_time(cast.bo, evening(3))
     expect badges_for(cast.ann) == ["All covered"] and badges_for(cast.cy) == ["All covered"]
     for name in ["ann", "cy"] {
@@ -164,7 +164,7 @@ test "a final visit that's called off leaves the next dose to the owner, and the
     with test_tabs {
   play(() => {
     cast = Cast.confirmed()
-    wait(69h)  // It's now 06:00 on Thursday.
+    wait_until(4, "06:00")
     cast.tick_off(cast.bo, evening(3), arrival(4, "06:00"))
     since = checkpoint()
     ann = cast.ann.open_tab(cast.path())
@@ -176,12 +176,12 @@ test "a final visit that's called off leaves the next dose to the owner, and the
     expect ann.is_visible("Ann's first visit back is due Thu, Mar 4, 5:00–7:00 PM")
     ann.close()
 
-    wait(6h)
+    wait_until(4, "12:00")
     expect badges_for(cast.ann) == ["1 off schedule"]
-    wait(1m)
+    wait_until(4, "12:01")
     expect badges_for(cast.ann) == ["Over"] and badges_for(cast.cy) == ["Over"]
     expect cast.board(cast.ann).warnings.is_empty()
-    wait(6h)
+    wait_until(4, "18:01")
     for name in ["ann", "cy"] {
       expect letters_to(name, since).all(it => not it.subject.contains("overdue"))
     }
@@ -192,7 +192,7 @@ test "a helper who came anyway can tick off, and the next gap then runs from the
     with test_tabs {
   play(() => {
     cast = after_dose_at("07:30")
-    wait(1h)
+    wait_until(3, "08:30")
     cy = cast.cy.open_tab(cast.path())
     cy.click("Tick off Wednesday morning, March 3")
     cy.click("Mark as done")
@@ -208,9 +208,9 @@ test "a helper who is called off, and came before the late dose, is told to tell
     with test_tabs {
   play(() => {
     cast = Cast.confirmed()
-    wait(48h + 30m)  // It's now 09:30 on Wednesday.
+    wait_until(3, "09:30")
     cast.tick_off(cast.bo, evening(2), arrival(3, "09:30"))
-    wait(15m)
+    wait_until(3, "09:45")
     cy = cast.cy.open_tab(cast.path())
     cy.click("Tick off Wednesday morning, March 3")
     cy.type("Day you came", "2027-03-03")
@@ -243,9 +243,9 @@ test "two doses are spoken of just when a called-off helper's time isn't after t
 test "a helper who is called off has no time filled in from 30 minutes after their own" {
   play(() => {
     cast = after_dose_at("07:30")
-    wait(1h + 30m)
+    wait_until(3, "09:00")
     expect cast.row(cast.cy, morning(3)).likely_arrival is not none
-    wait(1m)
+    wait_until(3, "09:01")
     row = cast.row(cast.cy, morning(3))
     expect row.may_tick_off and row.likely_arrival is none
   })
@@ -255,10 +255,10 @@ test "a displaced visit with no helper is uncovered until it falls due, and is t
   play(() => {
     cast = after_dose_at("07:30")
     cast.withdraw(cast.cy, morning(3))
-    wait(11h)  // It's now 18:30.
+    wait_until(3, "18:30")
     row = cast.row(cast.ann, morning(3))
     expect row.status == :uncovered and row.mark is none
-    wait(1m)
+    wait_until(3, "18:31")
     expect cast.row(cast.ann, morning(3)).status == :missed
   })
 }
@@ -277,7 +277,7 @@ test "a visit stays called off when the dose is entered as the owner's last visi
     cast.offer_and_pick("Cy", morning(3), "04:00-04:00")
     cast.offer_and_pick("Bo", evening(3), "16:00-16:00")
     cast.confirm()
-    wait(39h)  // It's now midnight.
+    wait_until(3, "00:00")
     cast.tick_off(cast.bo, evening(2), arrival(2, "23:59"))
     cast.revise(Details { ..early, last_visit_time: clock_time("23:59") })
     expect cast.row(cast.cy, morning(3)).status == :called_off

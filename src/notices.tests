@@ -135,7 +135,7 @@ test "a helper whose time moves is mailed the new one" {
 test "a helper whose visits are all over isn't told that they're canceled" {
   play(() => {
     cast = Cast.confirmed()
-    wait(63h)  // It's now midnight after Wednesday, and only Cy has a visit to come.
+    wait_until(4, "00:00")  // Only Cy has a visit to come.
     since = checkpoint()
     cast.ann.send(Server.trips.delete(cast.trip_id, Seen.of(4)))
     expect letters_to("cy", since).size == 1 and letters_to("bo", since).is_empty()
@@ -147,7 +147,7 @@ test "reopening tells the helpers, while offers and ticks mail nobody" {
     (cast, since) = settled_cast()
     cast.offer(cast.cy, evening(2), "18:00-20:00")
     cast.withdraw(cast.cy, evening(2))
-    wait(34h + 30m)
+    wait_until(2, "19:30")
     cast.tick_off_on_time(cast.bo, evening(2))
     wait(30s)
     expect notices_since(since).is_empty()
@@ -278,7 +278,7 @@ test "a visit that's given back before the mail goes is only forbidden to whoeve
 test "a replaced helper is still told not to come once their replacement has been" {
   play(() => {
     (cast, since) = swapped_in_outage()
-    wait(58h)  // It's now 19:00 on Wednesday, and Bo thinks that they're due at 20:00.
+    wait_until(3, "19:00")  // Bo thinks that they're due at 20:00.
     cast.tick_off(cast.cy, evening(3), arrival(3, "19:00"))
     restart_with_relay()
     expect letters_to("bo", since).map(forbidden) == [["Wednesday evening, March 3"]]
@@ -288,7 +288,7 @@ test "a replaced helper is still told not to come once their replacement has bee
 test "the news of a lost visit outlasts a relay that's down for days" {
   play(() => {
     (_, since) = swapped_in_outage()
-    wait(100h)
+    wait_until(5, "13:00")
     restart_with_relay()
     expect letters_to("bo", since).map(forbidden) == [["Wednesday evening, March 3"]]
   })
@@ -366,7 +366,7 @@ test "new care notes are mailed to the helpers alone, with neither dose, and onl
 test "new entry instructions are mailed only to a helper who is still to come, with neither text" {
   play(() => {
     cast = Cast.confirmed()
-    wait(59h)  // It's now 20:00 on Wednesday.
+    wait_until(3, "20:00")
     for slot in [evening(2), evening(3)] { cast.tick_off_on_time(cast.bo, slot) }
 
     since = checkpoint()
@@ -482,9 +482,9 @@ const off_schedule = "A visit to Biscuit is off schedule"
 test "a visit that becomes too soon is mailed to its helper and the owner, and then its new time" {
   play(() => {
     (cast, since) = settled_cast()
-    wait(34h + 29m)  // It's now just before 19:30 on Tuesday.
+    wait_until(2, "19:29")
     set_peer("smtp", :down)
-    wait(2h + 31m)
+    wait_until(2, "22:00")
     cast.tick_off(cast.bo, evening(2), arrival(2, "22:00"))
     restart_with_relay()
     too_soon = "Wednesday morning, March 3, at 8:30 AM (Too soon, due from 9:00 AM to 11:00 AM)"
@@ -560,7 +560,7 @@ test "an email about new care notes marks a visit that's too soon, and losing th
       == [true, true]
     expect letters_to("ann", since).is_empty()
 
-    wait(10h)
+    wait_until(3, "09:01")
     later = checkpoint()
     cast.tick_off_on_time(cast.cy, morning(3))
     expect letters_to("ann", later).map(it => it.subject)
@@ -594,8 +594,8 @@ test "a mark that's cleared before its mail goes isn't in it" {
 test "a helper who is due after their half day still hears of a new dose and of losing the visit" {
   play(() => {
     cast = Cast.confirmed()
-    wait(75h + 15m)  // It's now 12:15 on Thursday, and this makes Cy due from 13:00.
-    cast.tick_off(cast.bo, evening(3), arrival(4, "02:00"))
+    wait_until(4, "12:15")
+    cast.tick_off(cast.bo, evening(3), arrival(4, "02:00"))  // This makes Cy due from 13:00.
     wait(30s)
     since = checkpoint()
     cast.revise(with_new_dose())
@@ -618,7 +618,7 @@ test "a visit that's called off is mailed once to its helper and the owner, and 
   play(() => {
     cast = Cast.confirmed()
     _ = cast.joined_di()
-    wait(46h + 30m)  // It's now 07:30 on Wednesday.
+    wait_until(3, "07:30")
     since = checkpoint()
     cast.tick_off(cast.bo, evening(2), arrival(3, "07:30"))
     expect letters_to("cy", since) == [
@@ -647,7 +647,7 @@ test "a visit that's called off is mailed once to its helper and the owner, and 
 
     // It stays called off, so that's no news.
     cast.correct(cast.bo, evening(2), arrival(3, "07:15"))
-    wait(12h)
+    wait_until(3, "19:31")
     expect notices_since(since).size == 2
   })
 }
@@ -689,7 +689,7 @@ test "a helper who is brought back isn't asked to come at a time that's too soon
 
   play(() => {
     cast = after_dose_at("07:30")
-    wait(5h)  // It's now 12:30, and Wednesday morning has ended.
+    wait_until(3, "12:30")  // Wednesday morning has ended.
     since = checkpoint()
     cast.correct(cast.bo, evening(2), arrival(day, time))
     expect letters_to("cy", since)
@@ -700,10 +700,10 @@ test "a helper who is brought back isn't asked to come at a time that's too soon
 test "a helper whose overdue visit is called off after its half day is told, and isn't chased" {
   play(() => {
     cast = Cast.confirmed()
-    wait(47h)
+    wait_until(3, "08:00")
     set_peer("smtp", :down)
     since = checkpoint()
-    wait(5h)  // It's now 13:00 on Wednesday, and the email that calls Cy overdue is waiting.
+    wait_until(3, "13:00")  // The email that calls Cy overdue is waiting.
     cast.tick_off(cast.bo, evening(2), arrival(3, "07:30"))
     restart_with_relay()
     expect letters_to("cy", since).map(forbidden) == [[called_off_by("7:30 AM")]]
@@ -746,7 +746,7 @@ test "an edit that changes the dose and brings a visit back has its own subject 
 test "a late tick and the next helper's at the same moment both stand, and leave nothing called off" {
   play(() => {
     cast = Cast.confirmed()
-    wait(47h + 30m)  // It's now 08:30 on Wednesday.
+    wait_until(3, "08:30")
     since = checkpoint()
     racers = [
       cast.bo.new_call(Server.diary.tick_off(cast.trip_id, evening(2), arrival(3, "07:30"), "")),

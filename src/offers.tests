@@ -1,6 +1,6 @@
 import test_tabs { css }
-import server/scenarios { becomes_true, wait }
-import ./cast { Cast }
+import server/scenarios { becomes_true }
+import ./cast { Cast, wait_until }
 import ./examples { clock_time, evening, march, morning }
 import ./main { play }
 import ./friends
@@ -63,11 +63,11 @@ test "if one of several days is refused, none is saved" {
 test "nobody offers hours that have passed" {
   play(() => {
     cast = Cast()
-    wait(34h)  // It's now 19:00 on Tuesday.
+    wait_until(2, "19:00")
     expect cast.offer(cast.bo, evening(2), "17:00-18:59") fails e
       and e.message == "That window has passed for Tuesday evening, March 2."
     cast.offer(cast.bo, evening(2), "17:00-19:30")
-    wait(5h)
+    wait_until(3, "00:00")
     expect cast.offer(cast.cy, evening(2), "17:00-23:59") fails e
       and e.message == "The visit on Tuesday evening, March 2 is over."
     expect cast.board(cast.cy).rows.map(row => row.is_over) == [true, false, false, false]

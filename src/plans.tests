@@ -1,6 +1,6 @@
 import test_tabs { css }
-import server/scenarios { becomes_true, kill, start, wait }
-import ./cast { arrival, Cast }
+import server/scenarios { becomes_true, kill, start }
+import ./cast { arrival, Cast, wait_until }
 import ./examples { evening, morning }
 import ./main { play }
 
@@ -100,9 +100,9 @@ test "no time is proposed in the past" {
   play(() => {
     cast = Cast()
     cast.offer_and_pick("Bo", evening(2), "18:00-21:00")
-    wait(34h + 20m)  // It's now 19:20 on Tuesday.
+    wait_until(2, "19:20")
     expect "{cast.proposal().changes[0].booking.time.time}".starts_with("19:20")
-    wait(41m)
+    wait_until(2, "20:01")
     expect cast.proposal().problem?.cause == :passed
   })
 }
@@ -186,7 +186,7 @@ test "a plan is confirmed whole and outlasts a restart, whatever fails on the wa
 test "gaps and proposed times run from a visit that was ticked off early" {
   play(() => {
     cast = Cast.confirmed()
-    wait(34h)  // It's now 19:00 on Tuesday, and Bo is due at 19:30.
+    wait_until(2, "19:00")  // Bo is due at 19:30.
     cast.tick_off(cast.bo, evening(2), arrival(2, "19:00"))
     expect cast.board(cast.cy).rows.map(row => row.gap) == [some(720), 810, 690, 705]
 

@@ -252,7 +252,7 @@ test "whatever fails as a reminder goes, nobody gets two" {
   set_time_limit(3m)
   play(() => {
     scene = Scene()
-    wait(33h + 28m)
+    wait_until(2, "18:28", jump: 1h)  // A shorter run leaves time for more faults.
     wait_until(2, "18:29")
     wait(59s)
     simulate(() => wait(3s))
@@ -265,7 +265,7 @@ test "a correction and new notes, just as a reminder goes, leave it one reminder
   play(() => {
     scene = Scene()
     cast = scene.cast
-    wait(46h)
+    wait_until(3, "07:00")
     cast.tick_off(cast.bo, evening(2), arrival(3, "07:00"))
     wait_until(3, "08:00")
     correction = Edit.of(arrival(3, "07:00"), arrival(2, "19:30"))

@@ -2,8 +2,8 @@
 import calls { Seen }
 import tasks
 import test_tabs { css }
-import server/scenarios { becomes_true, wait }
-import ./cast { arrival, Cast }
+import server/scenarios { becomes_true }
+import ./cast { arrival, Cast, wait_until }
 import ./examples { evening, morning }
 import ./friends
 import ./histories { History, World }
@@ -91,7 +91,7 @@ test "a friend who goes stays on a visit whose half day has ended, even without 
   is_removed = each(false, true)
   play(() => {
     cast = Cast.confirmed()
-    wait(39h)  // It's now midnight, and Tuesday evening has just ended.
+    wait_until(3, "00:00")  // Tuesday evening has just ended.
     if is_removed {
       cast.ann.send(Server.friends.remove(cast.trip_id, Seen.of(cast.friend("Bo"))))
     } else {
@@ -127,9 +127,9 @@ test "an uncovered visit can be taken late while the limits allow, and is then m
     cast = Cast.confirmed()
     cast.withdraw(cast.bo, evening(2))
     cast.withdraw(cast.bo, evening(3))
-    wait(34h + 45m)  // It's now 19:45 on Tuesday, and the longest gap ends at 20:00.
+    wait_until(2, "19:45")  // The longest gap ends at 20:00.
     expect cast.row(cast.ann, evening(2)).status is :uncovered
-    wait(16m)
+    wait_until(2, "20:01")
     expect cast.row(cast.ann, evening(2)).status is :missed
 
     // A missed visit doesn't stop a later one from being filled.
@@ -143,7 +143,7 @@ test "a pick that doesn't fit doesn't make a late visit look missed" {
   play(() => {
     cast = Cast.confirmed()
     cast.withdraw(cast.bo, evening(2))
-    wait(34h + 45m)  // It's now 19:45 on Tuesday, and the longest gap ends at 20:00.
+    wait_until(2, "19:45")  // The longest gap ends at 20:00.
     cast.offer_and_pick("Bo", morning(3), "04:00-05:00")
     for person in [copy cast.ann, copy cast.cy] {
       expect cast.row(person, evening(2)).status == :uncovered
@@ -160,7 +160,7 @@ test "no time is said to fit a late visit if it would leave a later helper out o
     cast.offer_and_pick("Cy", morning(4), "04:00-04:00")
     cast.confirm()
     cast.bo.send(Server.friends.leave(cast.trip_id))
-    wait(33h + 30m)  // It's now 18:30 on Tuesday, less than two shortest gaps before Cy is due.
+    wait_until(2, "18:30")  // Cy is due in less than two shortest gaps.
     row = cast.row(cast.cy, evening(2))
     expect row.status == :missed and row.room is none
   })
@@ -171,7 +171,7 @@ test "no time is said to fit a late visit if it would leave a later helper out o
 // It's 23:00 on Tuesday, and Bo has just said when they came for 19:30.
 pub fn after_bo_came(time: Str) -> Cast {
   cast = Cast.confirmed()
-  wait(38h)
+  wait_until(2, "23:00")
   cast.tick_off(cast.bo, evening(2), arrival(2, time))
   cast
 }
@@ -263,9 +263,9 @@ test "a visit that's too soon holds up no other, and is overdue from the start o
     cast = after_bo_came("23:00")
     confirm_di_for_thursday(cast)
     expect cast.bookings() == ["Bo 19:30", "Cy 08:30", "Bo 20:00", "Di 07:30"]
-    wait(11h + 30m)
+    wait_until(3, "10:30")
     expect badges_for(cast.ann) == ["1 off schedule"]
-    wait(1m)
+    wait_until(3, "10:31")
     expect badges_for(cast.ann) == ["1 not ticked off"]
       and cast.row(cast.cy, morning(3)).mark is none
   })
@@ -278,11 +278,11 @@ test "an uncovered visit that's too soon holds up no other, and isn't missed bef
     cast.withdraw(cast.cy, morning(3))
     confirm_di_for_thursday(cast)
     expect cast.bookings() == ["Bo 19:30", "- 08:30", "Bo 20:00", "Di 07:30"]
-    wait(10h + 30m)
+    wait_until(3, "09:30")
     expect badges_for(cast.ann) == ["1 uncovered"]
-    wait(30m)
+    wait_until(3, "10:00")
     expect badges_for(cast.ann) == ["1 uncovered"]
-    wait(1m)
+    wait_until(3, "10:01")
     expect badges_for(cast.ann) == ["1 missed"]
   })
 }
@@ -302,7 +302,7 @@ test "a final visit that's due after its half day is still listed, and its trip 
     with test_tabs {
   play(() => {
     cast = Cast.confirmed()
-    wait(75h + 15m)  // It's now 12:15 on Thursday.
+    wait_until(4, "12:15")
     cast.tick_off(cast.bo, evening(3), arrival(4, "02:00"))
     cy = cast.cy.open_tab("/")
     expect cy.texts(css(".next-visits .mark")) == ["Too soon due 1:00–3:00 PM"]
@@ -313,7 +313,7 @@ test "a final visit that's due after its half day is still listed, and its trip 
 test "due hours that are on another day say which" with test_tabs {
   play(() => {
     cast = Cast.confirmed()
-    wait(53h)  // It's now 14:00 on Wednesday.
+    wait_until(3, "14:00")
     cast.tick_off(cast.cy, morning(3), arrival(3, "14:00"))
     expect cast.bo.open_tab("/").texts(css(".mark")) == ["Too soon due Thu, Mar 4, 1:00–3:00 AM"]
   })

@@ -166,7 +166,7 @@ test "limits that the confirmed times would break need the plan to be reopened" 
 test "reopening a plan under way leaves alone a visit whose time has come" {
   play(() => {
     cast = Cast.confirmed()
-    scenarios.wait(35h)  // It's now 20:00 on Tuesday.
+    wait_until(2, "20:00")
     cast.ann.send(Server.plans.reopen(cast.trip_id))
     expect cast.bookings() == ["Bo 19:30", "- 08:30", "- 20:00", "- 07:45"]
     expect cast.pick("Bo", evening(2)) fails e and e.message == "That time has passed."
@@ -188,7 +188,7 @@ test "reopening keeps a helper picked if it's too late for the one picked to rep
   play(() => {
     cast = Cast.confirmed()
     cast.offer_and_pick("Cy", evening(2), "18:00-18:30")
-    scenarios.wait(34h)  // It's now 19:00 on Tuesday, and Cy's pick is no longer shown.
+    wait_until(2, "19:00")  // Cy's pick is no longer shown.
     expect cast.proposal().pick_count == 0
     cast.ann.send(Server.plans.reopen(cast.trip_id))
     expect cast.proposal().changes.map(it => it.booking.name) == ["Bo", "Cy", "Bo", "Cy"]
@@ -199,7 +199,7 @@ test "reopening keeps a helper picked if it's too late for the one picked to rep
 test "a visit that was ticked off and then dropped from the trip can't be added again" {
   play(() => {
     cast = Cast.confirmed()
-    scenarios.wait(34h + 30m)  // It's now 19:30 on Tuesday.
+    wait_until(2, "19:30")
     cast.tick_off_on_time(cast.bo, evening(2))
     from_then = Details { ..biscuit(), last_visit_time: clock_time("19:30") }
     cast.revise(from_then)
@@ -217,7 +217,7 @@ test "the last visit can't be put before a visit that was ticked off, in one edi
   is_dropped_first = each(false, true)
   play(() => {
     cast = Cast.confirmed()
-    scenarios.wait(34h + 45m)  // It's now 19:45 on Tuesday, and Bo was due at 19:30.
+    wait_until(2, "19:45")  // Bo was due at 19:30.
     cast.tick_off_on_time(cast.bo, evening(2))
     cast.ann.send(Server.plans.reopen(cast.trip_id))
     from_then = Details { ..biscuit(), last_visit_time: clock_time("19:30") }
@@ -235,7 +235,7 @@ test "the last visit can't be put before a visit that was ticked off, in one edi
 test "a visit that was ticked off early can be entered as the last visit at that time" {
   play(() => {
     cast = Cast.confirmed()
-    scenarios.wait(33h + 45m)  // It's now 18:45 on Tuesday, and Bo is due at 19:30.
+    wait_until(2, "18:45")  // Bo is due at 19:30.
     cast.tick_off(cast.bo, evening(2), arrival(2, "18:45"))
     cast.ann.send(Server.plans.reopen(cast.trip_id))
     cast.revise(Details { ..biscuit(), last_visit_time: clock_time("18:45") })
@@ -246,7 +246,7 @@ test "a visit that was ticked off early can be entered as the last visit at that
 test "a visit that was dropped before anyone had made it can be added again" {
   play(() => {
     cast = Cast.confirmed()
-    scenarios.wait(34h + 30m)
+    wait_until(2, "19:30")
     cast.revise(Details { ..biscuit(), last_visit_time: clock_time("19:30") })
     cast.revise(biscuit())
     expect cast.bookings() == ["- 19:30", "Cy 08:30", "Bo 20:00", "Cy 07:45"]
@@ -256,7 +256,7 @@ test "a visit that was dropped before anyone had made it can be added again" {
 test "the care notes can be changed after an unplanned visit has passed" {
   play(() => {
     cast = Cast()
-    scenarios.wait(48h)
+    wait_until(3, "09:00")
     cast.revise(Details { ..biscuit(), cat: "Biscotti", care_notes: "3 units" })
     expect cast.board(cast.bo).care_notes == "3 units" and cast.board(cast.bo).cat == "Biscotti"
   })
@@ -302,7 +302,7 @@ test "only the owner edits, reopens or deletes a trip" with test_tabs {
 test "the last visit goes back as far as a visit's real time, and a broken gap blocks no edit" {
   play(() => {
     cast = Cast.confirmed()
-    scenarios.wait(38h)  // It's now 23:00 on Tuesday.
+    wait_until(2, "23:00")
     cast.tick_off(cast.bo, evening(2), arrival(2, "23:00"))
     cast.revise(Details { ..biscuit(), shortest_gap: 11.5, final_part: :evening })
     expect cast.revise(Details { ..biscuit(), last_visit_time: clock_time("22:59") }) fails e
@@ -317,7 +317,7 @@ test "the last visit goes back as far as a visit's real time, and a broken gap b
 test "new limits can't break the gap to a coming visit, but needn't cover a real time that's past" {
   play(() => {
     cast = Cast.confirmed()
-    scenarios.wait(38h)
+    wait_until(2, "23:00")
     cast.tick_off(cast.bo, evening(2), arrival(2, "20:00"))
 
     // Bo's gap was planned as 12 h 30 min, and came to 13 h.
@@ -333,7 +333,7 @@ test "the owner's last visit stays before the first that was made, whichever is 
     cast = Cast.of_trip(details, "UTC")
     cast.offer_and_pick("Bo", evening(2), "13:00-13:00")
     cast.confirm()
-    scenarios.wait(28h)  // It's now 13:00 on Tuesday.
+    wait_until(2, "13:00")
     expect cast.tick_off(cast.bo, evening(2), arrival(2, "07:00")) fails e
       and e.message == "That has to be after the owner's last visit."
     cast.tick_off(cast.bo, evening(2), arrival(2, "08:00"))
@@ -347,7 +347,7 @@ test "a final visit that was made very late doesn't stop the trip from getting l
   (time, added) = each(("09:00", "- 21:00"), ("13:30", "- 23:59"))
   play(() => {
     cast = Cast.confirmed()
-    scenarios.wait(77h)  // It's now 14:00 on Thursday.
+    wait_until(4, "14:00")
     cast.tick_off(cast.cy, morning(4), arrival(4, time))
     cast.revise(Details { ..biscuit(), final_part: :evening })
     expect cast.bookings()[4] == added
