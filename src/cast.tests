@@ -1,4 +1,4 @@
-// The people in most scenes: Ann, who has posted the trip in examples.tests, and two friends.
+// The people in most scenes: Ann, who has posted the trip in examples.tests, and her friends.
 import calls { Edit, Seen }
 import time
 import server/scenarios { TestClient, wait }
@@ -15,7 +15,13 @@ import ./trips
 
 pub const key_place = "The key is under the blue pot."
 
-pub data Cast { trip_id: Text, ann: TestClient, bo: TestClient, cy: TestClient }
+pub data Cast {
+  trip_id: Text,
+  ann: TestClient,
+  bo: TestClient,
+  cy: TestClient,
+  third_friend: TestClient? = none,
+}
 
 pub fn Cast.new() -> Cast { Cast.of_trip(biscuit(), "UTC") }
 
@@ -27,11 +33,7 @@ pub fn Cast.of_trip(details: Details, zone: Str) -> Cast {
   cast
 }
 
-pub fn Cast.joined_di(self) -> TestClient {
-  di = joined("Di")
-  _ = di.send(Server.friends.accept(@code()))
-  di
-}
+pub fn Cast.di(self) -> TestClient { @third_friend else panic("only `Cast.with_di` has Di") }
 
 pub fn Cast.path(self) -> Text { "/trips/{@trip_id}" }
 
@@ -121,11 +123,20 @@ pub fn Cast.confirmed() -> Cast {
 }
 
 // The same, once Di has joined with no visit and the mail about the confirmation has gone.
-pub fn Cast.with_di() -> (Cast, TestClient) {
-  cast = Cast.confirmed()
-  di = cast.joined_di()
+pub fn Cast.with_di() -> Cast {
+  cast = Cast { ..Cast.confirmed(), third_friend: joined("Di") }
+  _ = cast.di().send(Server.friends.accept(cast.code()))
   wait(30s)
-  (cast, di)
+  cast
+}
+
+// The same, just after Bo has ticked off Tuesday evening and said that they came at this time. They
+// do that on the spot, unless `ticked_at` is a later time on that day.
+pub fn Cast.after_bo_came(day: Int, time: Str, ticked_at: Str? = none) -> Cast {
+  cast = Cast.with_di()
+  wait_until(day, ticked_at else time)
+  cast.tick_off(cast.bo, evening(2), arrival(day, time))
+  cast
 }
 
 pub fn Cast.revise(self, details: Details) {

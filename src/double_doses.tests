@@ -27,20 +27,13 @@ fn warned_of(cast: Cast, person: TestClient) -> List<Text> {
   lines
 }
 
-// Bo's dose at 07:00 on Wednesday has called Cy off, and it's now Cy's time.
-fn before_cys_tick() -> (Cast, Checkpoint) {
-  (cast, _) = Cast.with_di()
-  wait_until(3, "07:00")
-  cast.tick_off(cast.bo, evening(2), arrival(3, "07:00"))
-  wait_until(3, "08:30")
-  (cast, checkpoint())
-}
-
 test "the owner is emailed once, and the trip warns until a later tick or a correction"
     with test_tabs {
   is_corrected = each(false, true)
   play(() => {
-    (cast, since) = before_cys_tick()
+    cast = Cast.after_bo_came(3, "07:00")
+    wait_until(3, "08:30")
+    since = checkpoint()
     cast.tick_off(cast.cy, morning(3), arrival(3, "08:30"))
     expect letters_to("ann", since) == [
       Letter {
@@ -74,9 +67,7 @@ test "the owner is emailed once, and the trip warns until a later tick or a corr
 
 test "just an hour short is let go, and a correction to a minute more isn't" with test_tabs {
   play(() => {
-    (cast, _) = Cast.with_di()
-    wait_until(2, "22:00")
-    cast.tick_off(cast.bo, evening(2), arrival(2, "22:00"))
+    cast = Cast.after_bo_came(2, "22:00")
     wait_until(3, "08:05")
     since = checkpoint()
     cast.tick_off(cast.cy, morning(3), arrival(3, "08:00"))
@@ -89,7 +80,7 @@ test "just an hour short is let go, and a correction to a minute more isn't" wit
 
 test "the owner's last visit counts as a dose" with test_tabs {
   play(() => {
-    (cast, _) = Cast.with_di()
+    cast = Cast.with_di()
     wait_until(2, "18:30")
     since = checkpoint()
     cast.tick_off(cast.bo, evening(2), arrival(2, "16:30"))
@@ -102,7 +93,7 @@ test "the owner's last visit counts as a dose" with test_tabs {
 
 test "the owner hears of the two doses before the visit that they put off schedule" {
   play(() => {
-    (cast, _) = Cast.with_di()
+    cast = Cast.with_di()
     wait_until(2, "18:30")
     since = checkpoint()
     cast.tick_off(cast.bo, evening(2), arrival(2, "16:30"))
@@ -113,7 +104,9 @@ test "the owner hears of the two doses before the visit that they put off schedu
 
 test "a correction that leaves the two too close is no news, unless they'd been cleared" {
   play(() => {
-    (cast, since) = before_cys_tick()
+    cast = Cast.after_bo_came(3, "07:00")
+    wait_until(3, "08:30")
+    since = checkpoint()
     cast.tick_off(cast.cy, morning(3), arrival(3, "08:30"))
     for (day, time, count) in [(3, "06:45", 1), (2, "19:30", 1), (3, "07:00", 2)] {
       _ = reported(since)
@@ -125,7 +118,7 @@ test "a correction that leaves the two too close is no news, unless they'd been 
 
 test "one tick that's too close on both sides gets one email, even if it's no longer the latest" {
   play(() => {
-    (cast, _) = Cast.with_di()
+    cast = Cast.with_di()
     wait_until(4, "07:45")
     cast.tick_off(cast.bo, evening(2), arrival(3, "01:00"))
     cast.tick_off(cast.bo, evening(3), arrival(3, "20:00"))
@@ -144,7 +137,7 @@ test "one tick that's too close on both sides gets one email, even if it's no lo
 
 test "a card doesn't say that a trip is over if it ended with a double dose" with test_tabs {
   play(() => {
-    (cast, _) = Cast.with_di()
+    cast = Cast.with_di()
     wait_until(4, "07:45")
     cast.tick_off(cast.bo, evening(3), arrival(4, "06:00"))
     cast.tick_off_on_time(cast.cy, morning(4))
@@ -166,7 +159,9 @@ test "the email outlasts an outage and a restart, and is true when it's sent" {
   )
 
   play(() => {
-    (cast, since) = before_cys_tick()
+    cast = Cast.after_bo_came(3, "07:00")
+    wait_until(3, "08:30")
+    since = checkpoint()
     set_peer("smtp", :down)
     cast.tick_off(cast.cy, morning(3), arrival(3, "08:30"))
     wait_until(3, "20:00")
@@ -185,9 +180,7 @@ test "the email outlasts an outage and a restart, and is true when it's sent" {
 
 test "a longer shortest gap can make the trip warn, but mails nobody" {
   play(() => {
-    (cast, _) = Cast.with_di()
-    wait_until(2, "22:00")
-    cast.tick_off(cast.bo, evening(2), arrival(2, "22:00"))
+    cast = Cast.after_bo_came(2, "22:00")
     wait_until(3, "08:05")
     cast.tick_off(cast.cy, morning(3), arrival(3, "08:00"))
     since = checkpoint()

@@ -71,7 +71,7 @@ test "the instructions are hidden again a day after a helper's last visit" {
 
 test "a reopening leaves the instructions with a helper who has just been, and with no other" {
   play(() => {
-    (cast, _) = Cast.with_di()
+    cast = Cast.with_di()
     wait_until(2, "19:35")
     cast.tick_off(cast.bo, evening(2), arrival(2, "19:30"))
     cast.ann.send(Server.plans.reopen(cast.trip_id))

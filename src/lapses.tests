@@ -5,8 +5,6 @@ import ./examples { evening, morning }
 import ./histories { History, World }
 import ./inbox { letters_to, notices_since, restart_with_relay }
 import ./main { play }
-import ./notices { settled_cast }
-import ./status { after_bo_came }
 import ./trips
 
 with scenarios
@@ -21,8 +19,7 @@ fn subjects(name: Str, since: Checkpoint) -> List<Text> {
 
 // It's 19:00 on Tuesday, and Bo is due at 19:30.
 fn before_bos_visit() -> (Cast, Checkpoint) {
-  (cast, _) = settled_cast()
-  _ = cast.joined_di()
+  cast = Cast.with_di()
   wait_until(2, "19:00")
   (cast, checkpoint())
 }
@@ -115,7 +112,7 @@ test "a missed visit is mailed to the owner alone, once no time is left for it" 
 
 test "a replacement who's overdue in turn causes a new email" {
   play(() => {
-    cast = after_bo_came("20:00")
+    cast = Cast.after_bo_came(2, "20:00", ticked_at: "23:00")
     wait_until(3, "09:05")  // Cy was due at 08:30.
     cast.correct(cast.bo, evening(2), arrival(2, "20:30"))
     cast.offer_and_pick("Bo", morning(3), "09:10-09:10")
@@ -132,7 +129,7 @@ test "a replacement who's overdue in turn causes a new email" {
 
 test "nobody is called overdue until 30 minutes into the due hours" {
   play(() => {
-    cast = after_bo_came("23:00")
+    cast = Cast.after_bo_came(2, "23:00")
     wait(30s)
     since = checkpoint()
     wait_until(3, "10:30")
@@ -149,7 +146,7 @@ test "nobody is called overdue until 30 minutes into the due hours" {
 test "a waiting email doesn't hurry a helper whose visit has since become too soon" {
   is_back_in_time = each(true, false)
   play(() => {
-    cast = after_bo_came("19:30")
+    cast = Cast.after_bo_came(2, "19:30", ticked_at: "23:00")
     since = checkpoint()
     set_peer("smtp", :down)
     wait_until(3, "09:05")  // Cy is overdue.

@@ -16,8 +16,7 @@ with scenarios
 test "nobody is confirmed too soon after a dose that was given after the next visit's time" {
   has_cy_withdrawn = each(false, true)
   play(() => {
-    cast = Cast.confirmed()
-    di = cast.joined_di()
+    cast = Cast.with_di()
     if has_cy_withdrawn { cast.withdraw(cast.cy, morning(3)) }
     wait_until(3, "09:30")
     cast.tick_off(cast.bo, evening(2), arrival(3, "09:30"))
@@ -28,30 +27,22 @@ test "nobody is confirmed too soon after a dose that was given after the next vi
     expect cast.row(cast.ann, morning(3)).status
       == if has_cy_withdrawn { :uncovered } else { :called_off }
 
-    cast.offer(di, evening(3), "19:00-20:00")
+    cast.offer(cast.di(), evening(3), "19:00-20:00")
     cast.pick("Di", evening(3))
     expect cast.proposal().problem?.slot == evening(3)
     expect cast.confirm() fails e and e.message.ends_with("can't work with these picks.")
-    cast.offer(di, evening(3), "19:00-21:00")
-    expect cast.row(di, evening(3)).room?.from.time == clock_time("20:30")
+    cast.offer(cast.di(), evening(3), "19:00-21:00")
+    expect cast.row(cast.di(), evening(3)).room?.from.time == clock_time("20:30")
     cast.confirm()
     expect cast.bookings()[2..] == ["Di 20:30", "Cy 07:45"]
   })
-}
-
-// It's 07:30 on Wednesday, and Bo has just said when that morning they made Tuesday's visit.
-pub fn after_dose_at(time: Str) -> Cast {
-  cast = Cast.confirmed()
-  wait_until(3, "07:30")
-  cast.tick_off(cast.bo, evening(2), arrival(3, time))
-  cast
 }
 
 fn gaps(cast: Cast) -> List<Int?> { cast.board(cast.ann).rows.map(row => row.gap) }
 
 test "an uncovered visit that's still ahead can't be moved to stretch the gap from the dose" {
   play(() => {
-    cast = after_dose_at("07:30")
+    cast = Cast.after_bo_came(3, "07:30")
     cast.withdraw(cast.cy, morning(3))
     cast.offer_and_pick("Cy", evening(3), "20:31-20:45")
     expect cast.proposal().problem?.slot == evening(3)
@@ -83,7 +74,7 @@ test "the gap runs from the dose however many visits it has taken the place of" 
 
 test "a dose that has taken a visit's place blocks no other edit, and can be the last visit" {
   play(() => {
-    cast = after_dose_at("07:30")
+    cast = Cast.after_bo_came(3, "07:30")
     cast.revise(Details { ..biscuit(), shortest_gap: 11.5, final_part: :evening })
     cast.revise(Details { ..biscuit(), final_date: march(3), final_part: :morning })
     cast.revise(biscuit())
@@ -98,7 +89,7 @@ test "a dose that has taken a visit's place blocks no other edit, and can be the
 
 test "a visit that's added in the same half day as a late dose is timed around" {
   play(() => {
-    cast = after_dose_at("07:30")
+    cast = Cast.after_bo_came(3, "07:30")
     cast.revise(Details { ..biscuit(), final_date: march(2), final_part: :evening })
     cast.revise(biscuit())
     expect cast.bookings() == ["Bo 19:30", "- 12:00", "- 19:30", "- 07:30"]
@@ -107,7 +98,7 @@ test "a visit that's added in the same half day as a late dose is timed around" 
 
 test "a new shortest gap can't put a confirmed time outside the limits by what it runs from" {
   play(() => {
-    cast = after_dose_at("03:30")
+    cast = Cast.after_bo_came(3, "03:30", ticked_at: "07:30")
     refusal = "The confirmed time on Wednesday evening, March 3 wouldn't be"
     expect cast.revise(Details { ..biscuit(), shortest_gap: 11.25 }) fails e
       and e.message.starts_with(refusal)
@@ -130,7 +121,7 @@ const stay_away = "Please don't come. The dose at 7:30 AM has taken its place."
 
 test "a helper whose visit a dose has replaced is called off, and is never overdue" with test_tabs {
   play(() => {
-    cast = after_dose_at("07:30")
+    cast = Cast.after_bo_came(3, "07:30")
     since = checkpoint()
     cy = cast.cy.open_tab("/")
     expect cy.texts(css(".next-visits .mark")) == ["Called off"]
@@ -191,7 +182,7 @@ test "a final visit that's called off leaves the next dose to the owner, and the
 test "a helper who came anyway can tick off, and the next gap then runs from their time"
     with test_tabs {
   play(() => {
-    cast = after_dose_at("07:30")
+    cast = Cast.after_bo_came(3, "07:30")
     wait_until(3, "08:30")
     cy = cast.cy.open_tab(cast.path())
     cy.click("Tick off Wednesday morning, March 3")
@@ -228,7 +219,7 @@ fn refusal_of_cy(cast: Cast, time: Str) -> Text {
 
 test "two doses are spoken of just when a called-off helper's time isn't after the late one" {
   play(() => {
-    cast = after_dose_at("07:30")
+    cast = Cast.after_bo_came(3, "07:30")
     expect refusal_of_cy(cast, "07:30") == "{after_bos} {two_doses}"
     expect refusal_of_cy(cast, "02:00").ends_with("Check the day, and AM or PM. {two_doses}")
     expect refusal_of_cy(cast, "07:45") == "That time is in the future."
@@ -242,7 +233,7 @@ test "two doses are spoken of just when a called-off helper's time isn't after t
 // A time that was filled in hours later would be taken for a second dose.
 test "a helper who is called off has no time filled in from 30 minutes after their own" {
   play(() => {
-    cast = after_dose_at("07:30")
+    cast = Cast.after_bo_came(3, "07:30")
     wait_until(3, "09:00")
     expect cast.row(cast.cy, morning(3)).likely_arrival is not none
     wait_until(3, "09:01")
@@ -253,7 +244,7 @@ test "a helper who is called off has no time filled in from 30 minutes after the
 
 test "a displaced visit with no helper is uncovered until it falls due, and is then missed" {
   play(() => {
-    cast = after_dose_at("07:30")
+    cast = Cast.after_bo_came(3, "07:30")
     cast.withdraw(cast.cy, morning(3))
     wait_until(3, "18:30")
     row = cast.row(cast.ann, morning(3))
@@ -288,7 +279,7 @@ test "a visit stays called off when the dose is entered as the owner's last visi
 test "a visit that's called off fits on a phone" with test_tabs {
   set_time_limit(3m)
   play(() => {
-    cast = after_dose_at("07:30")
+    cast = Cast.after_bo_came(3, "07:30")
     for (person, path) in [
       (copy cast.ann, cast.path()),
       (copy cast.cy, cast.path()),
@@ -303,22 +294,14 @@ test "a visit that's called off fits on a phone" with test_tabs {
 
 // ## When a called-off helper goes
 
-// It's 07:10 on Wednesday, and Bo's dose at 07:00 has called Cy off. Di has joined with no visit.
-fn with_cy_called_off() -> Cast {
-  (cast, _) = Cast.with_di()
-  wait_until(3, "07:00")
-  cast.tick_off(cast.bo, evening(2), arrival(3, "07:00"))
-  wait_until(3, "07:10")
-  cast
-}
-
 const replaced = "The dose at 7:00 AM has taken its place."
 const wednesday_morning = "Wednesday morning, March 3"
 
 test "nobody is asked to make a visit whose place a dose has taken, until it's brought back"
     with test_tabs {
   play(() => {
-    cast = with_cy_called_off()
+    cast = Cast.after_bo_came(3, "07:00")
+    wait_until(3, "07:10")
     since = checkpoint()
     cast.withdraw(cast.cy, morning(3))
     wait(1m)
@@ -350,11 +333,11 @@ test "nobody is asked to make a visit whose place a dose has taken, until it's b
 
 test "an offer can't be repeated for a morning whose place a dose has taken" with test_tabs {
   play(() => {
-    (cast, di) = Cast.with_di()
+    cast = Cast.with_di()
     (button, others) =
       ("Offer a time for Thursday morning, March 4", "The same hours on other mornings")
     wait_until(3, "06:00")
-    before = di.open_tab(cast.path())
+    before = cast.di().open_tab(cast.path())
     before.click(button)
     expect before.is_visible(others)
     before.close()
@@ -362,7 +345,7 @@ test "an offer can't be repeated for a morning whose place a dose has taken" wit
     wait_until(3, "07:00")
     cast.tick_off(cast.bo, evening(2), arrival(3, "07:00"))
     wait_until(3, "07:10")
-    after = di.open_tab(cast.path())
+    after = cast.di().open_tab(cast.path())
     after.click(button)
     expect after.is_visible("Send offer") and not after.is_visible(others)
   })
@@ -370,7 +353,8 @@ test "an offer can't be repeated for a morning whose place a dose has taken" wit
 
 test "the trip still names the dose once the visit is missed" with test_tabs {
   play(() => {
-    cast = with_cy_called_off()
+    cast = Cast.after_bo_came(3, "07:00")
+    wait_until(3, "07:10")
     cast.withdraw(cast.cy, morning(3))
     wait_until(3, "18:01")
     expect badges_for(cast.ann) == ["1 missed"]
@@ -381,7 +365,8 @@ test "the trip still names the dose once the visit is missed" with test_tabs {
 test "a reopening doesn't ask the owner, or anyone else, to fill a visit that was called off"
     with test_tabs {
   play(() => {
-    cast = with_cy_called_off()
+    cast = Cast.after_bo_came(3, "07:00")
+    wait_until(3, "07:10")
     since = checkpoint()
     cast.ann.send(Server.plans.reopen(cast.trip_id))
     expect letters_to("di", since).map(it => it.text.contains("Wednesday morning")) == [false]
@@ -407,7 +392,8 @@ test "a visit that would still fit later isn't asked for, but a pick can bring i
 
 test "removing a called-off helper asks only for their other visits" with test_tabs {
   play(() => {
-    cast = with_cy_called_off()
+    cast = Cast.after_bo_came(3, "07:00")
+    wait_until(3, "07:10")
     since = checkpoint()
     cast.ann.send(Server.friends.remove(cast.trip_id, Seen.of(cast.friend("Cy"))))
     for name in ["bo", "di"] {

@@ -1,7 +1,7 @@
 // What happens to a visit whose due hours run past the end of its half day.
 import calls { Seen }
 import test_tabs { css }
-import server/scenarios { checkpoint, TestClient }
+import server/scenarios { checkpoint }
 import ./cast { arrival, Cast, wait_until }
 import ./examples { biscuit, clock_time, evening, march, morning }
 import ./friends
@@ -13,16 +13,16 @@ import ./trips
 
 with scenarios
 
-// Bo's dose at 02:00 on Thursday makes Cy due from 13:00 to 15:00. The client is Di's.
-fn with_cy_due_after_noon() -> (Cast, TestClient) {
-  (cast, di) = Cast.with_di()
+// Bo's dose at 02:00 on Thursday makes Cy due from 13:00 to 15:00.
+fn with_cy_due_after_noon() -> Cast {
+  cast = Cast.with_di()
   wait_until(2, "19:30")
   cast.tick_off_on_time(cast.bo, evening(2))
   wait_until(3, "08:30")
   cast.tick_off_on_time(cast.cy, morning(3))
   wait_until(4, "02:00")
   cast.tick_off(cast.bo, evening(3), arrival(4, "02:00"))
-  (cast, di)
+  cast
 }
 
 const withdraw_button = "Withdraw from Thursday morning, March 4"
@@ -33,7 +33,7 @@ type Parting = is_removed | withdraws | leaves
 test "however its helper goes, the visit is uncovered and everyone else is told" with test_tabs {
   parting = each(Parting.is_removed, :withdraws, :leaves)
   play(() => {
-    (cast, di) = with_cy_due_after_noon()
+    cast = with_cy_due_after_noon()
     wait_until(4, "12:15")
     since = checkpoint()
     match parting {
@@ -58,15 +58,15 @@ test "however its helper goes, the visit is uncovered and everyone else is told"
         == if name == "ann" and parting is :is_removed { [] } else { [request] }
     }
 
-    expect cast.offer(di, morning(4), "11:00-12:00") fails e and e.message == over
-    expect di.open_tab(cast.path()).count(css(".controls button")) == 0
+    expect cast.offer(cast.di(), morning(4), "11:00-12:00") fails e and e.message == over
+    expect cast.di().open_tab(cast.path()).count(css(".controls button")) == 0
   })
 }
 
 test "once it's overdue its helper still hears of new care notes, and the trip isn't over"
     with test_tabs {
   play(() => {
-    (cast, _) = with_cy_due_after_noon()
+    cast = with_cy_due_after_noon()
     wait_until(4, "13:45")
     since = checkpoint()
     cast.revise(Details { ..biscuit(), care_notes: "Half a tin, then 1 unit." })
@@ -78,7 +78,7 @@ test "once it's overdue its helper still hears of new care notes, and the trip i
 
 test "its helper can withdraw until the due hours end" with test_tabs {
   play(() => {
-    (cast, _) = with_cy_due_after_noon()
+    cast = with_cy_due_after_noon()
     wait_until(4, "15:00")
     cast.withdraw(cast.cy, morning(4))
     expect badges_for(cast.ann) == ["1 missed"]
@@ -87,7 +87,7 @@ test "its helper can withdraw until the due hours end" with test_tabs {
 
 test "a minute later they can't, and the trip is over" with test_tabs {
   play(() => {
-    (cast, _) = with_cy_due_after_noon()
+    cast = with_cy_due_after_noon()
     wait_until(4, "15:01")
     expect cast.withdraw(cast.cy, morning(4)) fails e and e.message == over
     expect not cast.cy.open_tab(cast.path()).is_visible(withdraw_button)
@@ -98,7 +98,7 @@ test "a minute later they can't, and the trip is over" with test_tabs {
 test "its helper is told if it's dropped or the trip is deleted, even once it's overdue" {
   is_deleted = each(false, true)
   play(() => {
-    (cast, _) = with_cy_due_after_noon()
+    cast = with_cy_due_after_noon()
     wait_until(4, "14:00")
     since = checkpoint()
     if is_deleted {
@@ -113,7 +113,7 @@ test "its helper is told if it's dropped or the trip is deleted, even once it's 
 
 test "a later tick ends it, which is no news to its helper" {
   play(() => {
-    (cast, _) = Cast.with_di()
+    cast = Cast.with_di()
     cast.revise(Details { ..biscuit(), shortest_gap: 4, longest_gap: 24 })
     wait_until(3, "06:00")  // Bo's Tuesday evening is due until 07:00.
     expect cast.row(cast.bo, evening(2)).may_withdraw
@@ -126,7 +126,7 @@ test "a later tick ends it, which is no news to its helper" {
 
 test "a visit whose place a dose has taken ends with its half day" {
   play(() => {
-    (cast, _) = with_cy_due_after_noon()
+    cast = with_cy_due_after_noon()
     wait_until(4, "12:15")
     cast.correct(cast.bo, evening(3), arrival(4, "02:46"))
     expect cast.withdraw(cast.cy, morning(4)) fails e and e.message == over

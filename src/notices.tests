@@ -7,23 +7,14 @@ import ./examples { biscuit, clock_time, evening, march, morning }
 import ./friends
 import ./histories { History, World }
 import ./inbox { forbidden, letters_to, listed, notices_since, restart_with_relay }
-import ./late_doses { after_dose_at }
 import ./letters { Letter }
 import ./main { play }
 import ./plans
-import ./status { after_bo_came }
 import ./trip_details { Details }
 import ./trips
 import ./diary
 
 with scenarios
-
-// Waits for the mail about the confirmation to have gone.
-pub fn settled_cast() -> (Cast, Checkpoint) {
-  cast = Cast.confirmed()
-  wait(30s)
-  (cast, checkpoint())
-}
 
 test "confirming mails each helper their own times, but not how to get in" {
   play(() => {
@@ -43,7 +34,7 @@ test "confirming mails each helper their own times, but not how to get in" {
 
 test "a withdrawal is mailed to everyone else, even if the server crashes first" {
   play(() => {
-    (cast, since) = settled_cast()
+    (cast, since) = (Cast.with_di(), checkpoint())
     set_peer("smtp", :down)
     cast.withdraw(cast.cy, morning(3))
     wait(1s)
@@ -64,7 +55,7 @@ const called_off = "Please don't come for your visits to Biscuit on the trip of 
 
 test "friends are told of the visits that a removal or a longer trip leaves uncovered" {
   play(() => {
-    (cast, since) = settled_cast()
+    (cast, since) = (Cast.with_di(), checkpoint())
     cast.ann.send(Server.friends.remove(cast.trip_id, Seen.of(cast.friend("Cy"))))
     expect letters_to("bo", since)
         .map(it => it.text.starts_with("Nobody is coming on:\n- Wednesday morning"))
@@ -93,7 +84,7 @@ test "an edit that uncovers no more visits mails nobody" {
 
 test "a swap is mailed to both helpers, and a deleted trip to all of them" {
   play(() => {
-    (cast, since) = settled_cast()
+    (cast, since) = (Cast.with_di(), checkpoint())
     cast.offer_and_pick("Bo", morning(4), "07:00-09:00")
     cast.confirm()
     expect letters_to("bo", since).map(it => it.text.contains("Thursday morning")) == [true]
@@ -110,7 +101,7 @@ test "a swap is mailed to both helpers, and a deleted trip to all of them" {
 
 test "a helper whose time moves is mailed the new one" {
   play(() => {
-    (cast, since) = settled_cast()
+    (cast, since) = (Cast.with_di(), checkpoint())
     cast.pick("Bo", evening(3))
     cast.confirm()
     expect letters_to("bo", since).is_empty()  // Bo was picked again, but kept the time.
@@ -144,7 +135,7 @@ test "a helper whose visits are all over isn't told that they're canceled" {
 
 test "reopening tells the helpers, while offers and ticks mail nobody" {
   play(() => {
-    (cast, since) = settled_cast()
+    (cast, since) = (Cast.with_di(), checkpoint())
     cast.offer(cast.cy, evening(2), "18:00-20:00")
     cast.withdraw(cast.cy, evening(2))
     wait_until(2, "19:30")
@@ -160,7 +151,7 @@ test "reopening tells the helpers, while offers and ticks mail nobody" {
 
 test "a newer letter waits until the relay has taken the older one" {
   play(() => {
-    (cast, since) = settled_cast()
+    (cast, since) = (Cast.with_di(), checkpoint())
     set_peer("smtp", :slow(20s))
     cast.ann.send(Server.plans.reopen(cast.trip_id))
     wait(2s)
@@ -179,8 +170,8 @@ const read_first = "Read the current care notes and entry instructions on the tr
 
 test "a replaced helper is first told not to come, and a time that moved is marked" {
   play(() => {
-    (cast, _) = settled_cast()
-    cast.offer(cast.joined_di(), morning(4), "06:00-06:30")
+    cast = Cast.with_di()
+    cast.offer(cast.di(), morning(4), "06:00-06:30")
     since = checkpoint()
     cast.pick("Di", morning(4))
     cast.pick("Bo", evening(3))
@@ -224,7 +215,7 @@ test "a replaced helper is first told not to come, and a time that moved is mark
 
 test "reopening names every visit that each helper has lost" {
   play(() => {
-    (cast, since) = settled_cast()
+    (cast, since) = (Cast.with_di(), checkpoint())
     cast.ann.send(Server.plans.reopen(cast.trip_id))
     expect letters_to("bo", since).map(forbidden)
       == [["Tuesday evening, March 2", "Wednesday evening, March 3"]]
@@ -250,7 +241,7 @@ test "a shorter trip names the visit that it drops, ahead of one that needs some
 
 // Ann gives Bo's Wednesday evening to Cy while the relay is down.
 fn swapped_in_outage() -> (Cast, Checkpoint) {
-  (cast, since) = settled_cast()
+  (cast, since) = (Cast.with_di(), checkpoint())
   set_peer("smtp", :down)
   cast.offer_and_pick("Cy", evening(3), "19:00-21:00")
   cast.confirm()
@@ -346,8 +337,8 @@ fn with_new_dose() -> Details {
 
 test "new care notes are mailed to the helpers alone, with neither dose, and only once" {
   play(() => {
-    (cast, _) = settled_cast()
-    cast.offer(cast.joined_di(), morning(4), "06:00-08:00")
+    cast = Cast.with_di()
+    cast.offer(cast.di(), morning(4), "06:00-08:00")
     since = checkpoint()
     cast.revise(with_new_dose())
     for name in ["bo", "cy"] {
@@ -394,7 +385,7 @@ test "new entry instructions are mailed only to a helper who is still to come, w
 
 test "one edit that drops a visit and changes the dose says both, with the visit first" {
   play(() => {
-    (cast, since) = settled_cast()
+    (cast, since) = (Cast.with_di(), checkpoint())
     cast.revise(Details { ..with_new_dose(), final_date: march(3) })
     [letter] = letters_to("bo", since) else panic("Bo gets one letter")
     expect letter.subject == "Your visits and the care notes for Biscuit have changed"
@@ -406,9 +397,7 @@ test "one edit that drops a visit and changes the dose says both, with the visit
 
 test "a friend with no visit hears of a longer trip, but not of its new dose" {
   play(() => {
-    (cast, _) = settled_cast()
-    _ = cast.joined_di()
-    since = checkpoint()
+    (cast, since) = (Cast.with_di(), checkpoint())
     cast.revise(Details { ..with_new_dose(), final_part: :evening })
     expect letters_to("di", since).map(it => it.subject) == ["Biscuit needs a visitor"]
     expect letters_to("bo", since).map(it => it.text.starts_with("{notes_changed}\n\nNobody"))
@@ -429,7 +418,7 @@ test "a lost visit and new care notes both outlast an outage and a restart" {
 
 test "new care notes are still told of if the plan is reopened before the mail goes" {
   play(() => {
-    (cast, since) = settled_cast()
+    (cast, since) = (Cast.with_di(), checkpoint())
     set_peer("smtp", :down)
     cast.revise(with_new_dose())
     cast.ann.send(Server.plans.reopen(cast.trip_id))
@@ -456,7 +445,7 @@ test "whoever is given a visit is told to read the notes first, which may have c
 
 test "a swap, new notes and a new door code at the same moment are each told of" {
   play(() => {
-    (cast, since) = settled_cast()
+    (cast, since) = (Cast.with_di(), checkpoint())
     cast.offer_and_pick("Cy", evening(3), "19:00-21:00")
     racers = [
       cast.ann.new_call(Server.plans.confirm(cast.trip_id, Seen.of(cast.proposal().changes))),
@@ -481,7 +470,7 @@ const off_schedule = "A visit to Biscuit is off schedule"
 
 test "a visit that becomes too soon is mailed to its helper and the owner, and then its new time" {
   play(() => {
-    (cast, since) = settled_cast()
+    (cast, since) = (Cast.with_di(), checkpoint())
     wait_until(2, "19:29")
     set_peer("smtp", :down)
     wait_until(2, "22:00")
@@ -516,7 +505,7 @@ test "a visit that becomes too soon is mailed to its helper and the owner, and t
 
 test "each correction that sets, changes or clears a mark is mailed, even to whoever made it" {
   play(() => {
-    cast = after_bo_came("21:30")
+    cast = Cast.after_bo_came(2, "21:30", ticked_at: "23:00")
     corrections: List<(Text, Text, Text)> = [
       ("21:31", off_schedule, " (Too soon, due from 8:31 AM to 10:31 AM)"),
       ("21:45", off_schedule, " (Too soon, due from 8:45 AM to 10:45 AM)"),
@@ -547,7 +536,7 @@ test "each correction that sets, changes or clears a mark is mailed, even to who
 
 test "an email about new care notes marks a visit that's too soon, and losing the mark is no news" {
   play(() => {
-    cast = after_bo_came("23:00")
+    cast = Cast.after_bo_came(2, "23:00")
     wait(30s)
     since = checkpoint()
     cast.revise(with_new_dose())
@@ -571,7 +560,7 @@ test "an email about new care notes marks a visit that's too soon, and losing th
 
 test "a helper who was told to come later hears if new limits clear the mark" {
   play(() => {
-    cast = after_bo_came("22:00")
+    cast = Cast.after_bo_came(2, "22:00", ticked_at: "23:00")
     wait(30s)
     since = checkpoint()
     cast.revise(Details { ..biscuit(), shortest_gap: 10 })
@@ -582,7 +571,7 @@ test "a helper who was told to come later hears if new limits clear the mark" {
 
 test "a mark that's cleared before its mail goes isn't in it" {
   play(() => {
-    cast = after_bo_came("19:30")
+    cast = Cast.after_bo_came(2, "19:30", ticked_at: "23:00")
     since = checkpoint()
     set_peer("smtp", :down)
     for time in ["23:00", "19:30"] { cast.correct(cast.bo, evening(2), arrival(2, time)) }
@@ -616,8 +605,7 @@ fn called_off_by(dose: Str) -> Text {
 
 test "a visit that's called off is mailed once to its helper and the owner, and to nobody else" {
   play(() => {
-    cast = Cast.confirmed()
-    _ = cast.joined_di()
+    cast = Cast.with_di()
     wait_until(3, "07:30")
     since = checkpoint()
     cast.tick_off(cast.bo, evening(2), arrival(3, "07:30"))
@@ -654,7 +642,7 @@ test "a visit that's called off is mailed once to its helper and the owner, and 
 
 test "corrections call a visit off at over six hours too soon, and bring it back" {
   play(() => {
-    cast = after_dose_at("03:30")
+    cast = Cast.after_bo_came(3, "03:30", ticked_at: "07:30")
     expect cast.row(cast.ann, evening(3)).mark is none
     expect cast.row(cast.ann, morning(3)).mark is some(:due(:too_soon, hours))
       and (hours.from.time, hours.until.time) == (clock_time("14:30"), clock_time("16:30"))
@@ -688,7 +676,7 @@ test "a helper who is brought back isn't asked to come at a time that's too soon
   )
 
   play(() => {
-    cast = after_dose_at("07:30")
+    cast = Cast.after_bo_came(3, "07:30")
     wait_until(3, "12:30")  // Wednesday morning has ended.
     since = checkpoint()
     cast.correct(cast.bo, evening(2), arrival(day, time))
@@ -712,7 +700,7 @@ test "a helper whose overdue visit is called off after its half day is told, and
 
 test "an edit that changes the dose and calls a visit off says both, with the visit first" {
   play(() => {
-    cast = after_dose_at("03:30")
+    cast = Cast.after_bo_came(3, "03:30", ticked_at: "07:30")
     cast.withdraw(cast.bo, evening(3))
     wait(30s)
     since = checkpoint()
@@ -725,9 +713,7 @@ test "an edit that changes the dose and calls a visit off says both, with the vi
 
 test "an edit that changes the dose and brings a visit back has its own subject for each reader" {
   play(() => {
-    (cast, _) = Cast.with_di()
-    wait_until(3, "03:31")
-    cast.tick_off(cast.bo, evening(2), arrival(3, "03:31"))
+    cast = Cast.after_bo_came(3, "03:31")
     wait_until(3, "04:00")
     since = checkpoint()
     cast.revise(Details { ..with_new_dose(), shortest_gap: 10.75 })

@@ -1,7 +1,7 @@
 import calls { Edit }
 import tasks
 import server/scenarios {
-  Checkpoint, checkpoint, close, kill, listen_at, set_peer, start, TestClient, wait, write_bytes,
+  Checkpoint, checkpoint, close, kill, listen_at, set_peer, start, wait, write_bytes,
 }
 import ./cast { arrival, Cast, key_place, moment_at, wait_until }
 import ./diary
@@ -15,26 +15,17 @@ import ./plans
 
 with scenarios
 
-// The ticket's trip: Cast.confirmed, which Di has joined with no visit.
-data Scene { cast: Cast, di: TestClient, since: Checkpoint }
-
-fn Scene.new() -> Scene {
-  cast = Cast.confirmed()
-  Scene { di: cast.joined_di(), cast, since: checkpoint() }
-}
-
-fn Scene.subjects(self, name: Str) -> List<Text> {
-  reminders_to(name, @since).map(it => it.subject)
+fn subjects(name: Str, since: Checkpoint) -> List<Text> {
+  reminders_to(name, since).map(it => it.subject)
 }
 
 // How many Ann, Bo, Cy and Di have had.
-fn Scene.counts(self) -> List<Int> {
-  ["ann", "bo", "cy", "di"].map(it => reminders_to(it, @since).size)
+fn counts(since: Checkpoint) -> List<Int> {
+  ["ann", "bo", "cy", "di"].map(it => reminders_to(it, since).size)
 }
 
-fn Scene.change_notes(self, care_notes: LongText) {
-  change = Edit.of(biscuit(), Details { ..biscuit(), care_notes })
-  _ = @cast.ann.send(Server.trips.update(@cast.trip_id, change))
+fn change_notes(cast: Cast, care_notes: LongText) {
+  cast.revise(Details { ..biscuit(), care_notes })
 }
 
 const bos_first = "Reminder: Biscuit at 7:30 PM"
@@ -42,46 +33,46 @@ const anns_last = "was the owner's last, at 7:00 AM on Tuesday, March 2."
 
 test "a helper alone is reminded an hour ahead, once, with a link in place of the way in" {
   play(() => {
-    scene = Scene()
+    (cast, since) = (Cast.with_di(), checkpoint())
     wait_until(2, "18:29")
     wait(59s)
-    expect scene.counts() == [0, 0, 0, 0]
+    expect counts(since) == [0, 0, 0, 0]
     wait_until(2, "18:31")
-    [letter] = reminders_to("bo", scene.since) else panic("Bo gets one reminder")
+    [letter] = reminders_to("bo", since) else panic("Bo gets one reminder")
     expect letter.subject == bos_first and letter.text.contains("Tuesday evening, March 2")
     expect letter.text.contains("Half a tin, then 2 units.") and letter.text.contains(anns_last)
-    expect letter.text.contains("https://app.example{scene.cast.path()}")
-    expect scene.since.places_reached(key_place).is_empty()
+    expect letter.text.contains("https://app.example{cast.path()}")
+    expect since.places_reached(key_place).is_empty()
 
     wait_until(2, "18:45")
     kill()
     start([])
-    scene.change_notes("Half a tin, then 1 unit.")
+    change_notes(cast, "Half a tin, then 1 unit.")
     wait_until(2, "23:00")
-    expect scene.counts() == [0, 1, 0, 0]
+    expect counts(since) == [0, 1, 0, 0]
   })
 }
 
 test "a reminder has the notes, the real time and the mark as they stand, and a new time gets another" {
   play(() => {
-    scene = Scene()
+    (cast, since) = (Cast.with_di(), checkpoint())
     wait_until(2, "22:00")
-    scene.cast.tick_off(scene.cast.bo, evening(2), arrival(2, "22:00"))
-    scene.change_notes("Half a tin, then 1 unit.")
+    cast.tick_off(cast.bo, evening(2), arrival(2, "22:00"))
+    change_notes(cast, "Half a tin, then 1 unit.")
     wait_until(3, "07:35")
-    [first] = reminders_to("cy", scene.since) else panic("Cy gets one reminder")
+    [first] = reminders_to("cy", since) else panic("Cy gets one reminder")
     marked = "8:30 AM (Too soon, due from 9:00 AM to 11:00 AM)"
     expect first.subject == "Reminder: Biscuit at {marked}" and first.text.contains(marked)
     expect first.text.contains("then 1 unit.") and not first.text.contains("2 units")
     expect first.text.contains("was made at 10:00 PM on Tuesday, March 2.")
 
     wait_until(3, "07:45")
-    scene.cast.pick("Cy", morning(3))
-    scene.cast.confirm()
+    cast.pick("Cy", morning(3))
+    cast.confirm()
     wait_until(3, "07:59")
-    expect scene.counts() == [0, 1, 1, 0]
+    expect counts(since) == [0, 1, 1, 0]
     wait_until(3, "08:05")
-    [_, second] = reminders_to("cy", scene.since) else panic("Cy gets a second one")
+    [_, second] = reminders_to("cy", since) else panic("Cy gets a second one")
     expect second.subject == "Reminder: Biscuit at 9:00 AM" and not second.text.contains("Too soon")
   })
 }
@@ -89,10 +80,10 @@ test "a reminder has the notes, the real time and the mark as they stand, and a 
 test "a reminder says that the visit just before is overdue, or was missed" {
   (has_withdrawn, lapse) = each((false, "is overdue"), (true, "was missed"))
   play(() => {
-    scene = Scene()
-    if has_withdrawn { scene.cast.withdraw(scene.cast.bo, evening(2)) }
+    (cast, since) = (Cast.with_di(), checkpoint())
+    if has_withdrawn { cast.withdraw(cast.bo, evening(2)) }
     wait_until(3, "07:35")
-    [letter] = reminders_to("cy", scene.since) else panic("Cy gets one reminder")
+    [letter] = reminders_to("cy", since) else panic("Cy gets one reminder")
     expect letter.text.contains("on Tuesday evening, March 2, {lapse}")
       and letter.text.contains(anns_last)
   })
@@ -100,36 +91,36 @@ test "a reminder says that the visit just before is overdue, or was missed" {
 
 test "a helper who has withdrawn gets none, and a replacement gets one at once" {
   play(() => {
-    scene = Scene()
+    (cast, since) = (Cast.with_di(), checkpoint())
     wait_until(2, "18:00")
-    scene.cast.withdraw(scene.cast.bo, evening(2))
+    cast.withdraw(cast.bo, evening(2))
     wait_until(2, "19:00")
-    scene.cast.offer(scene.di, evening(2), "19:00-20:00")
-    scene.cast.pick("Di", evening(2))
-    scene.cast.confirm()
+    cast.offer(cast.di(), evening(2), "19:00-20:00")
+    cast.pick("Di", evening(2))
+    cast.confirm()
     wait_until(2, "19:01")
-    expect scene.subjects("di") == [bos_first] and scene.counts() == [0, 0, 0, 1]
+    expect subjects("di", since) == [bos_first] and counts(since) == [0, 0, 0, 1]
   })
 }
 
 test "a helper who is called off gets none, unless they're brought back before their time" {
   is_brought_back = each(false, true)
   play(() => {
-    scene = Scene()
+    (cast, since) = (Cast.with_di(), checkpoint())
     wait_until(3, "07:00")
-    scene.cast.tick_off(scene.cast.bo, evening(2), arrival(3, "07:00"))
+    cast.tick_off(cast.bo, evening(2), arrival(3, "07:00"))
     wait_until(3, "08:00")
-    expect scene.subjects("cy").is_empty()
+    expect subjects("cy", since).is_empty()
     if is_brought_back {
-      scene.cast.correct(scene.cast.ann, evening(2), arrival(2, "19:30"))
+      cast.correct(cast.ann, evening(2), arrival(2, "19:30"))
       wait_until(3, "08:05")
-      expect scene.subjects("cy") == ["Reminder: Biscuit at 8:30 AM"]
+      expect subjects("cy", since) == ["Reminder: Biscuit at 8:30 AM"]
       return
     }
 
     wait_until(3, "19:05")
-    [_, letter] = reminders_to("bo", scene.since) else panic("Bo gets one for each visit")
-    expect letter.subject == "Reminder: Biscuit at 8:00 PM" and scene.subjects("cy").is_empty()
+    [_, letter] = reminders_to("bo", since) else panic("Bo gets one for each visit")
+    expect letter.subject == "Reminder: Biscuit at 8:00 PM" and subjects("cy", since).is_empty()
     expect letter.text.contains("was made at 7:00 AM on Wednesday, March 3.")
     expect not letter.text.contains("overdue") and not letter.text.contains("missed")
   })
@@ -138,11 +129,11 @@ test "a helper who is called off gets none, unless they're brought back before t
 test "a reopened plan reminds nobody, and confirming it again gives one reminder" {
   is_confirmed_again = each(false, true)
   play(() => {
-    scene = Scene()
-    scene.cast.ann.send(Server.plans.reopen(scene.cast.trip_id))
-    if is_confirmed_again { scene.cast.confirm() }
+    (cast, since) = (Cast.with_di(), checkpoint())
+    cast.ann.send(Server.plans.reopen(cast.trip_id))
+    if is_confirmed_again { cast.confirm() }
     wait_until(2, "23:59")
-    expect scene.counts() == [0, if is_confirmed_again { 1 } else { 0 }, 0, 0]
+    expect counts(since) == [0, if is_confirmed_again { 1 } else { 0 }, 0, 0]
   })
 }
 
@@ -151,37 +142,37 @@ test "after an outage it goes late, unless the confirmed time has passed" {
   (back_at, checked_at, count) =
     each(("19:00", "19:05", 1), ("19:28", "19:31", 1), ("19:31", "23:00", 0))
   play(() => {
-    scene = Scene()
+    (cast, since) = (Cast.with_di(), checkpoint())
     wait_until(2, "18:00")
     if is_server_down { kill() } else { set_peer("smtp", :down) }
     wait_until(2, back_at)
     if is_server_down { start([]) } else { set_peer("smtp", :ok) }
     wait_until(2, checked_at)
-    expect scene.counts() == [0, count, 0, 0]
+    expect counts(since) == [0, count, 0, 0]
   })
 }
 
 test "a reminder that's waiting for the relay doesn't go once the visit is ticked off" {
   play(() => {
-    scene = Scene()
+    (cast, since) = (Cast.with_di(), checkpoint())
     wait_until(2, "18:00")
     set_peer("smtp", :down)
     wait_until(2, "18:45")
-    scene.cast.tick_off(scene.cast.bo, evening(2), arrival(2, "18:45"))
+    cast.tick_off(cast.bo, evening(2), arrival(2, "18:45"))
     wait_until(2, "19:00")
     set_peer("smtp", :ok)
     wait_until(2, "23:00")
-    expect scene.counts() == [0, 0, 0, 0]
+    expect counts(since) == [0, 0, 0, 0]
   })
 }
 
 test "care notes reach the helper whole, whatever was typed" {
   notes: LongText = each("é".repeat(2_000), "One\n.\n.Two\rThree\u{0}\u{1b} 🐈")
   play(() => {
-    scene = Scene()
-    scene.change_notes(notes)
+    (cast, since) = (Cast.with_di(), checkpoint())
+    change_notes(cast, notes)
     wait_until(2, "18:35")
-    expect reminders_to("bo", scene.since)
+    expect reminders_to("bo", since)
         .map(it => it.text.replace("\n", "").contains(notes.replace("\r", "").replace("\n", "")))
       == [true]
   })
@@ -192,8 +183,7 @@ test "care notes reach the helper whole, whatever was typed" {
 type Loss = swapped | reopened | dropped | called_off
 
 // Cy loses Thursday morning, and gets it back at the same time.
-fn lose_and_get_back(scene: Scene, loss: Loss) {
-  cast = scene.cast
+fn lose_and_get_back(cast: Cast, loss: Loss) {
   match loss {
     :swapped => {
       cast.offer_and_pick("Bo", morning(4), "07:45-07:45")
@@ -222,49 +212,48 @@ fn lose_and_get_back(scene: Scene, loss: Loss) {
 test "a helper who loses a visit and gets it back has had one reminder, whenever the first could go" {
   (loss, is_relay_down) = (each(Loss.swapped, :reopened, :dropped, :called_off), each(false, true))
   play(() => {
-    scene = Scene()
+    (cast, since) = (Cast.with_di(), checkpoint())
     wait_until(4, "06:00")
     if is_relay_down { set_peer("smtp", :down) }
     wait_until(4, "07:00")
-    lose_and_get_back(scene, loss)
+    lose_and_get_back(cast, loss)
     if is_relay_down { set_peer("smtp", :ok) }
     wait_until(4, "07:05")
-    expect scene.cast.bookings()[3] == "Cy 07:45"
-    expect scene.subjects("cy") == ["Reminder: Biscuit at 8:30 AM", "Reminder: Biscuit at 7:45 AM"]
-    expect scene.subjects("bo").size == if loss is :swapped and not is_relay_down { 3 } else { 2 }
+    expect cast.bookings()[3] == "Cy 07:45"
+    expect subjects("cy", since) == ["Reminder: Biscuit at 8:30 AM", "Reminder: Biscuit at 7:45 AM"]
+    expect subjects("bo", since).size == if loss is :swapped and not is_relay_down { 3 } else { 2 }
   })
 }
 
 test "a reminder that the relay may have taken isn't sent again" {
   trouble = each(scenarios.PeerResponse.drop, :stall)
   play(() => {
-    scene = Scene()
+    (cast, since) = (Cast.with_di(), checkpoint())
     wait_until(2, "18:29")
     set_peer("smtp", trouble)
     wait_until(2, "18:45")
     set_peer("smtp", :ok)
     wait_until(2, "19:30")
-    expect scene.counts() == [0, 1, 0, 0]
+    expect counts(since) == [0, 1, 0, 0]
   })
 }
 
 test "whatever fails as a reminder goes, nobody gets two" {
   set_time_limit(3m)
   play(() => {
-    scene = Scene()
+    (cast, since) = (Cast.with_di(), checkpoint())
     wait_until(2, "18:28", jump: 1h)  // A shorter run leaves time for more faults.
     wait_until(2, "18:29")
     wait(59s)
     simulate(() => wait(3s))
     wait(15m)
-    expect scene.counts() is [0, 0 | 1, 0, 0]
+    expect counts(since) is [0, 0 | 1, 0, 0]
   })
 }
 
 test "a correction and new notes, just as a reminder goes, leave it one reminder" {
   play(() => {
-    scene = Scene()
-    cast = scene.cast
+    (cast, since) = (Cast.with_di(), checkpoint())
     wait_until(3, "07:00")
     cast.tick_off(cast.bo, evening(2), arrival(3, "07:00"))
     wait_until(3, "08:00")
@@ -278,7 +267,7 @@ test "a correction and new notes, just as a reminder goes, leave it one reminder
     simulate(only: [], () => {
       expect tasks.map_index(2, i => racers[i].send().status() < 300) == [true, true]
       wait(5m)
-      expect scene.subjects("cy") == ["Reminder: Biscuit at 8:30 AM"]
+      expect subjects("cy", since) == ["Reminder: Biscuit at 8:30 AM"]
     })
   })
 }
@@ -287,10 +276,10 @@ test "a correction and new notes, just as a reminder goes, leave it one reminder
 
 // It's 07:29 on Wednesday. Bo is overdue, and Cy's reminder is the next mail.
 fn before_cys_reminder() -> Cast {
-  scene = Scene()
+  cast = Cast.with_di()
   wait_until(3, "07:29")
   start(["SMTP=127.0.0.1:2525"])
-  scene.cast
+  cast
 }
 
 fn say(line: Str) -> Text { write_bytes("relay", "{line}\r\n", 5m).bytes().utf8_lossy() }

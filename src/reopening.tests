@@ -14,7 +14,7 @@ with scenarios
 
 // Cy has withdrawn from Thursday, and Ann reopens the plan at 09:00 on Tuesday.
 fn reopened() -> (Cast, Checkpoint) {
-  (cast, _) = Cast.with_di()
+  cast = Cast.with_di()
   cast.withdraw(cast.cy, morning(4))
   wait_until(2, "09:00")
   since = checkpoint()
@@ -58,7 +58,7 @@ test "if it's never confirmed again, the owner is emailed once a visit is missed
 test "from the first visit's time on, a reopening is mailed to every friend" {
   (time, count) = each(("19:29", 0), ("19:30", 1))
   play(() => {
-    (cast, _) = Cast.with_di()
+    cast = Cast.with_di()
     wait_until(2, time)
     since = checkpoint()
     cast.ann.send(Server.plans.reopen(cast.trip_id))
@@ -69,7 +69,7 @@ test "from the first visit's time on, a reopening is mailed to every friend" {
 
 test "the only helper's leaving isn't taken for a reopening" {
   play(() => {
-    (cast, _) = Cast.with_di()
+    cast = Cast.with_di()
     cast.bo.send(Server.friends.leave(cast.trip_id))
     wait_until(1, "10:00")
     since = checkpoint()
@@ -81,13 +81,13 @@ test "the only helper's leaving isn't taken for a reopening" {
 test "nor is a replacement's withdrawal, though the first helper's offer is still there"
     with test_tabs {
   play(() => {
-    (cast, di) = Cast.with_di()
-    cast.offer(di, evening(2), "19:00-20:00")
+    cast = Cast.with_di()
+    cast.offer(cast.di(), evening(2), "19:00-20:00")
     cast.pick("Di", evening(2))
     cast.confirm()
     wait_until(1, "10:00")
     since = checkpoint()
-    cast.withdraw(di, evening(2))
+    cast.withdraw(cast.di(), evening(2))
     expect cast.row(cast.ann, evening(2)).offers.map(it => it.name) == ["Bo"]
     for name in ["ann", "bo", "cy"] {
       [letter] = letters_to(name, since) else panic("everyone else gets one letter")

@@ -1,20 +1,8 @@
-// Moves the first visit by some minutes, with none of the checks, for state.tests.
-pub fn with_first_time(rota: Rota, shift: Int) -> Rota {
-  var shifted = copy rota
-  shifted.visits[0].time += shift
-  shifted
-}
+// These make changes that no mutation would, with none of the checks, for other modules' tests.
 
-// These make other changes that no mutation would, to one visit or to the whole rota.
-pub fn with_second_time(rota: Rota, shift: Int) -> Rota {
+pub fn with_shifted_time(rota: Rota, index: Int, by_minutes: Int) -> Rota {
   var shifted = copy rota
-  shifted.visits[1].time += shift
-  shifted
-}
-
-pub fn with_third_time(rota: Rota, shift: Int) -> Rota {
-  var shifted = copy rota
-  shifted.visits[2].time += shift
+  shifted.visits[index].time += by_minutes
   shifted
 }
 

@@ -4,7 +4,7 @@ import ./examples { biscuit, clock_time, evening, morning, saved_trip }
 import ./home_clock { HomeClock }
 import ./rota {
   as_first_plan, DroppedTick, Report, Rota, with_dropped_ticks, with_first_helper,
-  with_first_report, with_first_time, with_second_time, with_shortest_gap, with_third_time,
+  with_first_report, with_shifted_time, with_shortest_gap,
 }
 import ./spacing { Window }
 import ./trip_details { Details }
@@ -98,7 +98,8 @@ test "only its helper withdraws from a visit or ticks it off" {
 test "a friend can't move a time, and the owner can only after picking again" {
   (user_id, is_picked) = (each("ann", "bo"), each(false, true))
   trip = if is_picked { trip_with_pick("bo") } else { sample_trip() }
-  expect may_save(user_id, trip, with_first_time(trip.rota, 10)) == (user_id == "ann" and is_picked)
+  expect may_save(user_id, trip, with_shifted_time(trip.rota, 0, by_minutes: 10))
+    == (user_id == "ann" and is_picked)
 }
 
 test "the owner gives a visit only to the friend who was picked, and only while it's ahead" {
@@ -168,14 +169,14 @@ test "after a real time, the owner can neither give a time outside the limits no
   trip.rota.pick(morning(3), "bo", 0)
 
   // The next visit is now exactly the shortest gap later.
-  expect may_save("ann", trip, with_second_time(trip.rota, 1))
-  expect not may_save("ann", trip, with_second_time(trip.rota, -1))
+  expect may_save("ann", trip, with_shifted_time(trip.rota, 1, by_minutes: 1))
+  expect not may_save("ann", trip, with_shifted_time(trip.rota, 1, by_minutes: -1))
   expect not may_save("ann", trip, with_shortest_gap(trip.rota, 11 * 60 + 1))
 
   trip.rota.correct(evening(2), due + 90, due + 90)
   expect may_save("ann", trip, with_shortest_gap(trip.rota, 11 * 60 + 1))
-  expect not may_save("ann", trip, with_second_time(trip.rota, 29))
-  expect may_save("ann", trip, with_second_time(trip.rota, 30))
+  expect not may_save("ann", trip, with_shifted_time(trip.rota, 1, by_minutes: 29))
+  expect may_save("ann", trip, with_shifted_time(trip.rota, 1, by_minutes: 30))
 }
 
 test "nor can the owner give a time too soon after a dose that has displaced the visit before" {
@@ -185,8 +186,8 @@ test "nor can the owner give a time too soon after a dose that has displaced the
   trip.rota.pick(evening(3), "bo", 0)
 
   // The third visit is now 30 minutes too soon after that dose.
-  expect not may_save("ann", trip, with_third_time(trip.rota, 29))
-  expect may_save("ann", trip, with_third_time(trip.rota, 30))
+  expect not may_save("ann", trip, with_shifted_time(trip.rota, 2, by_minutes: 29))
+  expect may_save("ann", trip, with_shifted_time(trip.rota, 2, by_minutes: 30))
 }
 
 test "a tick that's dropped from the trip can't be forgotten" {
@@ -237,7 +238,7 @@ test "not even the owner can save a time outside its window or the limits" {
   shift = each(-31, -30, 60, 61)
   is_valid = -30 <= shift <= 60
   trip = trip_with_pick("bo")
-  expect may_save("ann", trip, with_first_time(trip.rota, shift)) == is_valid
+  expect may_save("ann", trip, with_shifted_time(trip.rota, 0, by_minutes: shift)) == is_valid
 }
 
 test "only a trip's owner changes its entry instructions" {

@@ -168,17 +168,9 @@ test "no time is said to fit a late visit if it would leave a later helper out o
 
 // ## Too soon and too late
 
-// It's 23:00 on Tuesday, and Bo has just said when they came for 19:30.
-pub fn after_bo_came(time: Str) -> Cast {
-  cast = Cast.confirmed()
-  wait_until(2, "23:00")
-  cast.tick_off(cast.bo, evening(2), arrival(2, time))
-  cast
-}
-
 test "a mark follows each correction, to the minute, and moves no time" with test_tabs {
   play(() => {
-    cast = after_bo_came("21:30")
+    cast = Cast.after_bo_came(2, "21:30", ticked_at: "23:00")
     expect cast.row(cast.ann, morning(3)).mark is none
     corrections: List<(Text, List<Text>)> = [
       ("21:31", ["Too soon due 8:31–10:31 AM"]),
@@ -197,7 +189,7 @@ test "a mark follows each correction, to the minute, and moves no time" with tes
 test "a visit that's too soon says so wherever its time is, until the owner lets it move"
     with test_tabs {
   play(() => {
-    cast = after_bo_came("22:00")
+    cast = Cast.after_bo_came(2, "22:00", ticked_at: "23:00")
     (cy, mark) = (cast.cy.open_tab("/"), "Too soon due 9:00–11:00 AM")
     expect cy.texts(css(".next-visits .mark")) == [mark]
     expect cy.texts(css(".standing .badge")) == ["1 off schedule"]
@@ -226,7 +218,7 @@ test "a visit that's too soon says so wherever its time is, until the owner lets
 test "a mark and a real time fit on a phone" with test_tabs {
   set_time_limit(3m)
   play(() => {
-    cast = after_bo_came("22:00")
+    cast = Cast.after_bo_came(2, "22:00", ticked_at: "23:00")
     for (person, path) in [
       (copy cast.ann, cast.path()),
       (copy cast.cy, cast.path()),
@@ -241,7 +233,7 @@ test "a mark and a real time fit on a phone" with test_tabs {
 
 test "a very late visit is mended by letting every later time move" {
   play(() => {
-    cast = after_bo_came("23:00")
+    cast = Cast.after_bo_came(2, "23:00")
     cast.pick("Cy", morning(3))
     expect cast.proposal().problem?.slot == evening(3)
     cast.offer_and_pick("Bo", evening(3), "18:00-22:00")
@@ -252,7 +244,7 @@ test "a very late visit is mended by letting every later time move" {
 }
 
 fn confirm_di_for_thursday(cast: Cast) {
-  cast.offer(cast.joined_di(), morning(4), "07:00-07:30")
+  cast.offer(cast.di(), morning(4), "07:00-07:30")
   cast.pick("Di", morning(4))
   cast.confirm()
 }
@@ -260,7 +252,7 @@ fn confirm_di_for_thursday(cast: Cast) {
 test "a visit that's too soon holds up no other, and is overdue from the start of its due hours"
     with test_tabs {
   play(() => {
-    cast = after_bo_came("23:00")
+    cast = Cast.after_bo_came(2, "23:00")
     confirm_di_for_thursday(cast)
     expect cast.bookings() == ["Bo 19:30", "Cy 08:30", "Bo 20:00", "Di 07:30"]
     wait_until(3, "10:30")
@@ -274,7 +266,7 @@ test "a visit that's too soon holds up no other, and is overdue from the start o
 test "an uncovered visit that's too soon holds up no other, and isn't missed before it's due"
     with test_tabs {
   play(() => {
-    cast = after_bo_came("23:00")
+    cast = Cast.after_bo_came(2, "23:00")
     cast.withdraw(cast.cy, morning(3))
     confirm_di_for_thursday(cast)
     expect cast.bookings() == ["Bo 19:30", "- 08:30", "Bo 20:00", "Di 07:30"]
@@ -290,7 +282,7 @@ test "an uncovered visit that's too soon holds up no other, and isn't missed bef
 test "an uncovered visit that's too soon would fit from the real time, and moves there if it can"
     with test_tabs {
   play(() => {
-    cast = after_bo_came("22:00")
+    cast = Cast.after_bo_came(2, "22:00", ticked_at: "23:00")
     cast.withdraw(cast.cy, morning(3))
     expect cast.cy.open_tab(cast.path()).texts(css(".room strong")) == ["9:00 AM"]
     confirm_di_for_thursday(cast)
