@@ -30,7 +30,11 @@ pub fn biscuit() -> Details {
   }
 }
 
-// The same trip, as it is saved.
+pub fn with_new_dose() -> Details {
+  Details { ..biscuit(), care_notes: "Half a tin, then 1 unit." }
+}
+
+// Biscuit's trip, as it is saved.
 pub fn saved_trip(owner_id: Str) -> Trip {
   rota = Rota(biscuit().terms(HomeClock("UTC")), 0)
   Trip { owner_id, cat: "Biscuit", care_notes: "", zone: "UTC", invite_code: "code", rota }

@@ -2,6 +2,15 @@
 import server/scenarios { Checkpoint, kill, set_peer, start, wait }
 import ./letters { Letter }
 
+// Words that the tests of several kinds of change look for.
+pub const visits_changed = "Your visits for Biscuit have changed"
+pub const off_schedule = "A visit to Biscuit is off schedule"
+
+pub const notes_changed =
+  "The care notes have changed. Read them on the trip before your next visit."
+
+pub const read_first = "Read the current care notes and entry instructions on the trip first."
+
 // Every email so far, whole. `to` narrows it to one person, as in "bo".
 fn mail_since(since: Checkpoint, to: Str = "") -> List<Letter> {
   since.outgoing_calls(if to.is_empty() { Text("MAIL") } else { "MAIL {to}@example.com" })
