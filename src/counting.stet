@@ -65,6 +65,14 @@ pub fn Rota.gap_before(self, index: Int) -> Int { @schedule().gap_before(index) 
 // When the limits let a visit be, going by the one before it.
 pub fn Rota.due_hours(self, index: Int) -> Window { @limits.after(exactly(@time_before(index))) }
 
+// The index of the latest visit that has been ticked off.
+pub fn Rota.latest_tick(self) -> Int? { @visits.find_last_where(visit => visit.report is not none) }
+
+// Once a later visit has been made, whatever went wrong with this one is only history.
+pub fn Rota.has_later_tick(self, index: Int) -> Bool {
+  @latest_tick() is some(latest) and index < latest
+}
+
 // Whether someone may yet come to make a visit. Its due hours can run past the end of its half day.
 // The sum is wide for the same reason as in `earliest_place`.
 pub fn Rota.is_to_come(self, index: Int, now: Minute) -> Bool {
@@ -77,7 +85,8 @@ pub fn Rota.is_to_come(self, index: Int, now: Minute) -> Bool {
       and (now <= shown.hours.until or (is_due and is_latest and not @is_displaced(index))))
 
   not @visits[index].is_over(now)
-    or (@visits[index..].all(visit => visit.report is none)
+    or (@visits[index].report is none
+      and not @has_later_tick(index)
       and not @is_displaced(index)
       and now <= i128(@time_before(index)) + @limits.longest)
 }

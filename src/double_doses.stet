@@ -22,7 +22,7 @@ pub fn latest(rota: Rota) -> Slot? {
     ends_at(rota, i) and every j, later in rota.visits { j <= i or later.report is none }
   }
 
-  index = try rota.visits.find_last_where(visit => visit.report is not none)
+  index = try rota.latest_tick()
   if ends_at(rota, index) { rota.visits[index].slot } else { none }
 }
 

@@ -40,7 +40,7 @@ pub fn is_lapsed(rota: Rota, index: Int, now: Minute) -> Bool {
 
   now <= status.falls_due(rota, index) + minutes_of_interest
     and status.of_visit(rota, index, now) is :overdue | :missed
-    and rota.visits[index + 1..].all(later => later.report is none)
+    and not rota.has_later_tick(index)
 }
 
 // Any lapse in the result that isn't in this watch is new.

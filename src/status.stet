@@ -91,8 +91,7 @@ pub fn is_expected(rota: Rota, index: Int, now: Minute) -> Bool {
   claim if rota.is_to_come(index, now) { result }
 
   rota.is_to_come(index, now)
-    or (mark(rota, index, now) is some(:due(_, _))
-      and rota.visits[index + 1..].all(later => later.report is none))
+    or (mark(rota, index, now) is some(:due(_, _)) and not rota.has_later_tick(index))
 }
 
 // Whether its helper has to be reminded of it. One who has been called off might still come late.
@@ -103,8 +102,7 @@ pub fn is_current(rota: Rota, index: Int, now: Minute) -> Bool {
 // Whether a visit that's called off is still worth a warning.
 fn is_recent(rota: Rota, index: Int, now: Minute) -> Bool {
   now <= rota.visits[index].time
-    or (rota.visits[index + 1..].all(later => later.report is none)
-      and rota.visits.any(visit => not visit.is_over(now)))
+    or (not rota.has_later_tick(index) and rota.visits.any(visit => not visit.is_over(now)))
 }
 
 pub fn of_visit(rota: Rota, index: Int, now: Minute) -> Status {
@@ -208,7 +206,6 @@ pub fn warnings(rota: Rota, now: Minute) -> Warnings {
 
   claim result.double_dose == double_doses.latest(rota)
 
-  latest_made = rota.visits.find_last_where(visit => visit.report is not none) else -1
   var found = Warnings {
     double_dose: double_doses.latest(rota),
     missed: [],
@@ -225,8 +222,8 @@ pub fn warnings(rota: Rota, now: Minute) -> Warnings {
       :uncovered => found.uncovered.push(visit.slot)
       :off_schedule => found.off_schedule.push(visit.slot)
       :called_off if is_recent(rota, i, now) => found.called_off.push(visit.slot)
-      :missed if latest_made < i => found.missed.push(visit.slot)
-      :overdue if latest_made < i => found.overdue.push(visit.slot)
+      :missed if not rota.has_later_tick(i) => found.missed.push(visit.slot)
+      :overdue if not rota.has_later_tick(i) => found.overdue.push(visit.slot)
       else => {}
     }
   }
