@@ -47,14 +47,14 @@ Nobody is in charge of the site, and the owner doesn't approve who joins: a frie
 ## How a visit stands
 - A visit is *displaced* if it has no tick, and the latest real time before it, which may be the owner's last visit, was after its planned time, or the shortest gap from that dose ends over six hours after it. The dose has then taken its place.
 - A visit *counts at* its real time if it was made, at the dose's time if it's displaced, and otherwise at its planned time, so a missed visit moves nothing. Gaps, due hours, proposed times, "would fit", "missed" and the owner's first visit back all go by that time.
-- A visit is *over* once it's ticked off or its half day has ended. Nobody can then offer or be picked for it.
-- A visit is *still to come* until it's over. With no tick it stays so until its due hours have ended too, unless it's displaced or a later visit is ticked off. For every email to a helper, and on the first screen, one that's marked too soon or too late also counts as still to come, until the mark goes or a later visit is ticked off.
+- A visit is *closed to offers* once it's ticked off or its half day has ended. Nobody can then offer or be picked for it, and a refusal says that it's over.
+- A visit is *still to come* until it's closed to offers. With no tick it stays so until its due hours have ended too, unless it's displaced or a later visit is ticked off. For every email to a helper, and on the first screen, one that's marked too soon or too late also counts as still to come, until the mark goes or a later visit is ticked off.
 - A visit *falls due* at its planned time, or at the start of its due hours if that's later. With a helper, it's *overdue*, and flagged as not ticked off, once 30 more minutes have passed. With none, it's *missed* once it has fallen due and no time that's left would keep to the limits around the confirmed times, whatever is picked.
 - A confirmed time outside its due hours is marked "Too soon" or "Too late", with those hours, wherever it's given. That lasts until it fits, is ticked off or is overdue, even past the end of its half day. The warning says to ask the vet if nothing fits.
 
 ## Offers, picks and plans
 - A friend has one window for each visit. A confirmed helper can change theirs only if it still includes their time.
-- A friend can withdraw from any visit that isn't over, and from their own for as long as it's still to come. Leaving or being removed withdraws them from all of those, and removing someone also replaces the link.
+- A friend can withdraw from any visit that's open to offers, and from their own for as long as it's still to come. Leaving or being removed withdraws them from all of those, and removing someone also replaces the link.
 - A first plan needs a pick for every visit. Later changes can be confirmed while other visits stay uncovered.
 - Picks have to fit around real times, other confirmed times, planned times that have passed, and displaced visits. A gap that a real time has broken may stay, but a pick for the visit at either end of it has to mend it.
 - Among the times that fit, each visit gets the one nearest to 12 hours after the one before, or once a plan is confirmed, the one nearest to the time that it had.
@@ -71,11 +71,11 @@ Nobody is in charge of the site, and the owner doesn't approve who joins: a frie
 ## Displaced and called-off visits
 - No gap is shown before a displaced visit, and the trip says which dose has taken its place. Its planned time stays where it is unless someone is picked for it, and friends have a button to offer for it only if some later time would fit. A correction, an edit or a confirmed pick can bring it back.
 - One with no helper shows and counts as uncovered, or later missed, with no hours that "would fit".
-- One with a helper is marked "Called off" wherever its time is given, with no due hours. Its helper is told not to come, and the owner to ask the vet. The helper's first screen lists it for as long as it isn't over or the trip warns of it.
+- One with a helper is marked "Called off" wherever its time is given, with no due hours. Its helper is told not to come, and the owner to ask the vet. The helper's first screen lists it for as long as it's open to offers or the trip warns of it.
 - That helper can still tick off, with no time filled in from 30 minutes after their confirmed one. If their tick is refused with a time that's no later than the late dose, they're also told: "If you did come then, tell the owner now. There may have been two doses."
 
 ## Warnings
-- A trip's screen warns of each visit that's uncovered or off schedule, and of each that's missed or overdue until a later one is ticked off. It warns of one that's called off until a later one is ticked off or every visit is over, and always while its time is ahead.
+- A trip's screen warns of each visit that's uncovered or off schedule, and of each that's missed or overdue until a later one is ticked off. It warns of one that's called off until a later one is ticked off or every visit is closed to offers, and always while its time is ahead.
 - It warns everyone of a double dose, with both times, until a later visit is ticked off. That goes by the trip as it stands, so a correction or an edit can raise or clear the warning.
 - A confirmed trip's card counts the same visits, as "1 missed", "1 not ticked off", "1 off schedule" and "1 uncovered". A called-off visit and a double dose each count as off schedule. The card says "Over" once no visit is still to come, unless the trip warns of a double dose.
 
@@ -96,7 +96,7 @@ Nobody is in charge of the site, and the owner doesn't approve who joins: a frie
 | A visit that's still to come, and isn't displaced, comes to need someone. Its helper may have gone, the trip got longer or the plan been reopened, or a real time or an edit may have brought it back or made it still to come again | Everyone but whoever did it. A reopening before the first visit's time emails only the helpers |
 | The care notes or the entry instructions are saved with different text | Each friend with a confirmed visit that's still to come, and nobody else |
 | A visit is marked too soon or too late, or a correction or an edit changes its due hours or clears the mark | Its helper and the owner, whoever gave the time |
-| A visit is called off or brought back, even if it's over. A correction that leaves it called off is no news | Its helper and the owner |
+| A visit is called off or brought back, even after its half day. A correction that leaves it called off is no news | Its helper and the owner |
 | A tick or a correction makes a double dose, even if a later visit has been made. One that makes two gets one email. An edit is no news, and nor is a correction that leaves the same two too close | The owner alone, even if they gave the time |
 | A visit becomes overdue | Its helper and the owner |
 | A visit becomes missed | The owner |

@@ -42,7 +42,7 @@ The examples have gaps of 11 to 13 hours. Ann is the owner, Bo has Tuesday at 7:
 - Mail isn't rationed, so sixty quick edits of the care notes send each helper sixty emails.
 
 ## What's proved
-A visit's *real time* is when its helper says that they came. Its *due hours* run from the shortest to the longest gap after the visit before. Its *mark* is "Too soon", "Too late" or "Called off". It's *over* once it's ticked off or its half day has ended, even if its due hours are still ahead. It's *still to come* until it's over, and with no tick until its due hours have ended too, unless a dose has taken its place or a later visit is ticked off. A *double dose* is a real time that's more than an hour short of the shortest gap after the one before, or after the owner's last visit.
+A visit's *real time* is when its helper says that they came. Its *due hours* run from the shortest to the longest gap after the visit before. Its *mark* is "Too soon", "Too late" or "Called off". It's *closed to offers* once it's ticked off or its half day has ended, even if its due hours are still ahead. It's *still to come* until then, and with no tick until its due hours have ended too, unless a dose has taken its place or a later visit is ticked off. A *double dose* is a real time that's more than an hour short of the shortest gap after the one before, or after the owner's last visit.
 
 **Times**
 - Every confirmed time lies inside its helper's saved window. When it's given, it's within the owner's limits from the visit before.
@@ -63,7 +63,7 @@ A visit's *real time* is when its helper says that they came. Its *due hours* ru
 - A coming time that's under the shortest gap after any earlier visit that was made always has a mark.
 - The visits that a trip's warnings say need someone are just the uncovered ones whose place no dose has taken.
 - While a confirmed trip has a visit that's still to come, it's never called "Over", and is called "All covered" just when its list of warnings is empty. That list is empty just when no visit is uncovered, too soon or too late, none whose time is ahead is called off, none since the latest tick is missed, overdue or called off, and that tick isn't a double dose.
-- If the latest tick is a double dose, the card counts something as off schedule, even once every visit is over.
+- If the latest tick is a double dose, the card counts something as off schedule, even once every visit is closed to offers.
 
 Only the latest tick is warned of, so "All covered" doesn't mean that all the doses so far were safely spaced. The counts on a card, and what each screen draws, are only tested.
 
@@ -100,7 +100,7 @@ The proofs cover who is chosen for an email, and which visits it's about. That i
 - New care notes or entry instructions go to each friend with a confirmed visit that's still to come. If the visits haven't changed too, they go to nobody else, unless a visit of theirs is still marked too soon or too late. Noticing that a text has changed is only tested.
 - However late an email is, the visits that it lists as lost include each coming one that the change took from its reader, unless it's theirs again. None that's theirs is listed.
 - When a visit's mark is set, changed or cleared, and it keeps its helper and time and isn't ticked off, the owner is chosen. So is its helper, if they're still on the trip.
-- An email about a change never lists a called-off visit as one to come to, or any other visit as called off. It lists a called-off visit for its helper and the owner if that's the news, or if it isn't over. That it goes on doing so while the trip warns of it is only tested. This leaves out the emails about overdue and missed visits, which never mention one that's called off.
+- An email about a change never lists a called-off visit as one to come to, or any other visit as called off. It lists a called-off visit for its helper and the owner if that's the news, or if it's open to offers. That it goes on doing so while the trip warns of it is only tested. This leaves out the emails about overdue and missed visits, which never mention one that's called off.
 - A tick or a correction that turns a visit's dose into a double dose is always found, and only double doses are. That the owner is then emailed once is only tested.
 - Each time that the server checks a trip, it finds just the overdue and missed visits that the trip warns of and that fell due within a day. One that the last check found isn't taken for new. Checking at the right times, who is then emailed, and dropping a late email are only tested.
 - Each check also finds just the reminders that are due: those for a confirmed time in the next hour, unless the visit is ticked off or called off. It asks for another check by the time that the next is due, and forgets none that was sent.

@@ -1,4 +1,5 @@
 // A trip's screen, as one person may see it.
+import json { Json }
 import server/backend { Now, User }
 import ../share/slots { Slot }
 import ./account
@@ -33,7 +34,7 @@ pub data Row {
   key number: Int,
   slot: Slot,
   status: Status,
-  is_over: Bool,
+  is_closed_to_offers: Bool,
   helper: Text?,
   time: WallTime?,         // The confirmed time, or the one that an uncovered visit was to have.
   mark: ShownMark?,        // Why that time is off schedule or called off, if it is.
@@ -48,6 +49,9 @@ pub data Row {
   likely_arrival: WallTime?,  // What the form for ticking off is filled in with.
   report: ShownReport?,
 }
+
+// A page that was opened before a deploy still asks for the names that the fields had then.
+pub Row is Json { is_closed_to_offers as "is_over" }
 
 pub data ShownReport {
   came: WallTime,
@@ -132,7 +136,7 @@ fn Viewing.row(self, index: Int) -> Row {
     number: visit.slot.number(),
     slot: visit.slot,
     status: status.of_visit(@rota, index, @now),
-    is_over: visit.is_over(@now),
+    is_closed_to_offers: visit.is_closed_to_offers(@now),
     helper: visit.helper_id.map(id => account.name_of(@db, id)),
     time: if @rota.is_confirmed { @clock.wall_time(visit.time) } else { none },
     mark: status.shown_mark(@rota, index, @clock, @now),

@@ -126,7 +126,7 @@ test "while the picks fit, the times that are said to fit a visit are just those
     if rota.first_snag(now) is not none { continue }
     for i, room in rota.rooms(now) {
       visit = rota.visits[i]
-      if visit.is_over(now) { continue }
+      if visit.is_closed_to_offers(now) { continue }
       expect (room is not none) == would_fit(rota, visit.slot, visit.hours, now)
       fitting = room else continue
       for time in [fitting.from - 1, fitting.from, fitting.until, fitting.until + 1] {
@@ -134,4 +134,13 @@ test "while the picks fit, the times that are said to fit a visit are just those
       }
     }
   }
+}
+
+test "a board has the names that a page from an earlier release asks for" {
+  play(() => {
+    cast = Cast.after_bo_came(3, "07:00")
+    cast.withdraw(cast.cy, morning(3))
+    reply = cast.ann.post_call(Server.board.show(cast.trip_id))
+    expect reply.contains(`"is_over":true`)
+  })
 }

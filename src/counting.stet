@@ -84,7 +84,7 @@ pub fn Rota.is_to_come(self, index: Int, now: Minute) -> Bool {
     == (shown.report is none
       and (now <= shown.hours.until or (is_due and is_latest and not @is_displaced(index))))
 
-  not @visits[index].is_over(now)
+  not @visits[index].is_closed_to_offers(now)
     or (@visits[index].report is none
       and not @has_later_tick(index)
       and not @is_displaced(index)

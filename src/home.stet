@@ -67,7 +67,8 @@ fn standing(rota: Rota, now: Minute) -> Standing {
   }
 
   visits = rota.visits
-  has_ended = List.filled_by(visits.size, i => i).all(i => not status.is_expected(rota, i, now))
+  has_ended =
+    List.filled_by(visits.size, i => i).all(i => not status.is_to_come_or_marked(rota, i, now))
   if has_ended and double_doses.latest(rota) is none { return :over }
 
   if not rota.is_confirmed {
@@ -95,7 +96,8 @@ export query visits(user: User, db: State, now: Now) -> List<NextVisit> {
   for (trip_id, trip) in db.trips_of(user) {
     (owner, clock) = (account.name_of(db, trip.owner_id), trip.clock())
     for i, visit in trip.rota.visits {
-      if visit.helper_id != user.id or not status.is_current(trip.rota, i, minute_of(now)) {
+      if visit.helper_id != user.id
+          or not status.is_listed_for_helper(trip.rota, i, minute_of(now)) {
         continue
       }
 

@@ -125,7 +125,7 @@ test "a card counts each visit that needs attention once, and a lapse until a la
     recent = statuses[(statuses.find_last_where(it => it is :done) else 0)..]
     expect missed == recent.count(it => it is :missed)
     expect overdue == recent.count(it => it is :overdue)
-    is_under_way = rota.visits.any(visit => not visit.is_over(now))
+    is_under_way = rota.visits.any(visit => not visit.is_closed_to_offers(now))
     called_off = if is_under_way { recent.count(it => it is :called_off) } else { 0 }
     expect off_schedule
       == statuses.count(it => it is :off_schedule) + called_off + if is_doubled { 1 } else { 0 }

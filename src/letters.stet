@@ -198,7 +198,7 @@ fn mentions(trip: Trip, user_id: Str, news: News, now: Minute) -> Mentions {
   claim every i, visit in shown.visits {
     if status.is_called_off(shown, i)
         and (visit.helper_id == user_id or trip.owner_id == user_id)
-        and (news.remarked.has(visit.slot) or status.is_current(shown, i, now)) {
+        and (news.remarked.has(visit.slot) or status.is_listed_for_helper(shown, i, now)) {
       result.called_off.has(i)
     }
   }
@@ -213,11 +213,11 @@ fn mentions(trip: Trip, user_id: Str, news: News, now: Minute) -> Mentions {
 
   standing = unmade.filter(i => not status.is_called_off(rota, i))
   recalled = standing.filter(i => news.were_called_off.has(rota.visits[i].slot))
-  coming = standing.filter(i => status.is_expected(rota, i, now))
+  coming = standing.filter(i => status.is_to_come_or_marked(rota, i, now))
   Mentions {
     called_off: unmade.filter(i => {
       status.is_called_off(rota, i)
-        and (news.remarked.has(rota.visits[i].slot) or status.is_current(rota, i, now))
+        and (news.remarked.has(rota.visits[i].slot) or status.is_listed_for_helper(rota, i, now))
     }),
     recalled,
     marked: standing.filter(i => status.mark(rota, i, now) is not none),

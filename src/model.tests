@@ -54,7 +54,9 @@ fn Model.end_of(self, half: Int) -> Int {
   @at(half, if half % 2 == 0 { 720 } else { 719 })
 }
 
-fn Model.is_over(self, call: Call) -> Bool { call.came is not none or @now > @end_of(call.half) }
+fn Model.is_closed_to_offers(self, call: Call) -> Bool {
+  call.came is not none or @now > @end_of(call.half)
+}
 
 fn Model.index_of(self, half: Int) -> Int {
   @calls.find_where(call => call.half == half) else fail Refused {}
@@ -62,14 +64,14 @@ fn Model.index_of(self, half: Int) -> Int {
 
 fn Model.open_index(self, half: Int) -> Int {
   index = @index_of(half)
-  refuse_if(@is_over(@calls[index]))
+  refuse_if(@is_closed_to_offers(@calls[index]))
   index
 }
 
 // Its helper can still give it up after its half day, for as long as it's due.
 fn Model.may_drop(self, index: Int, friend: Friend) -> Bool {
   call = @calls[index]
-  if not @is_over(call) { return true }
+  if not @is_closed_to_offers(call) { return true }
   if call.helper != friend.name or @is_replaced(index) { return false }
   not @made.any((half, _) => call.half <= half) and @now <= @counts_at(index - 1) + @agreed.longest
 }
@@ -78,7 +80,7 @@ fn Model.may_drop(self, index: Int, friend: Friend) -> Bool {
 fn Model.picked_window(self, call: Call) -> (Int, Int)? {
   (from, until) = try call.offers.get(try call.picked)
   was_due = call.picked == call.helper and call.time < @now
-  if @is_over(call) or until < @now or was_due { none } else { (from, until) }
+  if @is_closed_to_offers(call) or until < @now or was_due { none } else { (from, until) }
 }
 
 fn Model.latest_dose(self, index: Int) -> Int {

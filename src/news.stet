@@ -28,8 +28,8 @@ pub data News {
 
 pub News is Json
 
-// The visits that aren't theirs any more. One that's over still counts, since it may be over only
-// because its new helper has just given the dose.
+// The visits that aren't theirs any more. One that has passed still counts, since its new helper
+// may have only just given the dose.
 pub fn News.lost_visits(self, rota: Rota, user_id: Str) -> List<Slot> {
   // Nobody is told to stay away from a visit that's theirs.
   claim every visit in rota.visits {

@@ -104,7 +104,9 @@ fn recipients(
 
   // Nobody who is still to come is left with an old dose or an old door code.
   claim every id, _ in before.friends {
-    if rewritten is not none and is_expected(after, id, now) { id == actor_id or result.has(id) }
+    if rewritten is not none and has_coming_visit(after, id, now) {
+      id == actor_id or result.has(id)
+    }
   }
 
   // Nobody comes too soon for want of being told. Even whoever gave the time may not have noticed.
@@ -119,7 +121,7 @@ fn recipients(
 
   // A change that leaves the visits alone is mailed to nobody else.
   claim if after is some(trip) and identical(trip.rota, before.rota) {
-    every id in result { rewritten is not none and is_expected(after, id, now) }
+    every id in result { rewritten is not none and has_coming_visit(after, id, now) }
   }
 
   claim every id in result { id == before.owner_id or before.friends.has(id) }
@@ -138,7 +140,7 @@ fn recipients(
 // uncovered visit.
 fn is_reopened_early(before: Trip, after: Trip?, now: Minute) -> Bool {
   trip = after else return false
-  before.rota.visits.all(was => was.is_ahead(now)) and before.rota.visits.any(was => {
+  before.rota.visits.all(was => was.can_be_reopened(now)) and before.rota.visits.any(was => {
     id = was.helper_id else return false
     trip.rota.visits.any(it => it.slot == was.slot and it.helper_id is none and it.offers.has(id))
   })
@@ -187,14 +189,14 @@ fn has_new_mark(before: Trip, after: Trip, index: Int, now: Minute) -> Bool {
 fn news_for(before: Trip, after: Trip?, rewritten: Topic?, id: Str, now: Minute) -> News {
   // It has each coming visit that was theirs, and now isn't or is at another time.
   claim every i, visit in before.rota.visits {
-    if visit.helper_id == id and status.is_expected(before.rota, i, now) {
+    if visit.helper_id == id and status.is_to_come_or_marked(before.rota, i, now) {
       is_booked(after, id, visit.slot, visit.time)
         or result.old_bookings.has((visit.slot, visit.time))
     }
   }
 
   claim every (slot, time) in result.old_bookings { is_booked(before, id, slot, time) }
-  claim result.rewritten == if is_expected(after, id, now) { rewritten } else { none }
+  claim result.rewritten == if has_coming_visit(after, id, now) { rewritten } else { none }
 
   kept = bookings(after, id, now)
   News {
@@ -210,9 +212,9 @@ fn called_off_slots(trip: Trip, id: Str) -> List<Slot> {
   indexes.map(i => trip.rota.visits[i].slot)
 }
 
-spec fn is_expected(trip: Trip?, id: Str, now: Minute) -> Bool {
+spec fn has_coming_visit(trip: Trip?, id: Str, now: Minute) -> Bool {
   trip is some(it) and any i, visit in it.rota.visits {
-    visit.helper_id == id and status.is_expected(it.rota, i, now)
+    visit.helper_id == id and status.is_to_come_or_marked(it.rota, i, now)
   }
 }
 
@@ -241,7 +243,7 @@ fn has_news(before: Trip, after: Trip?, rewritten: Topic?, id: Str, now: Minute)
 spec fn is_within(part: Trip?, whole: Trip?, id: Str, now: Minute) -> Bool {
   trip = part else return true
   every i, visit in trip.rota.visits {
-    if visit.helper_id == id and status.is_expected(trip.rota, i, now) {
+    if visit.helper_id == id and status.is_to_come_or_marked(trip.rota, i, now) {
       is_booked(whole, id, visit.slot, visit.time)
     }
   }
@@ -257,20 +259,20 @@ fn is_booked(trip: Trip?, id: Str, slot: Slot, time: Minute) -> Bool {
 fn bookings(trip: Trip?, user_id: Str, now: Minute) -> List<(Slot, Minute)> {
   claim if trip is some(it) {
     every i, visit in it.rota.visits {
-      if visit.helper_id == user_id and status.is_expected(it.rota, i, now) {
+      if visit.helper_id == user_id and status.is_to_come_or_marked(it.rota, i, now) {
         result.has((visit.slot, visit.time))
       }
     }
   }
 
   claim every (slot, time) in result { is_booked(trip, user_id, slot, time) }
-  claim result.is_empty() == not is_expected(trip, user_id, now)
+  claim result.is_empty() == not has_coming_visit(trip, user_id, now)
 
   found = trip else return []
   visits = found.rota.visits
   List
     .filled_by(visits.size, i => i)
-    .filter(i => visits[i].helper_id == user_id and status.is_expected(found.rota, i, now))
+    .filter(i => visits[i].helper_id == user_id and status.is_to_come_or_marked(found.rota, i, now))
     .map(i => (visits[i].slot, visits[i].time))
 }
 

@@ -259,7 +259,7 @@ test "no letter asks for a dose that has been given, and each new request goes t
       is_empty = rota.is_confirmed and visit.helper_id is none
       if is_given or not is_empty {
         expect not asked.has(visit.slot.label())
-      } else if not visit.is_over(next.now) {
+      } else if not visit.is_closed_to_offers(next.now) {
         expect asked.has(visit.slot.label())
       }
     }

@@ -5,7 +5,7 @@ part of rota
 pub fn Rota.offer(edit self, friend_id: Str, slot: Slot, window: Window, now: Minute) {
   claim succeeds == any was in old @visits {
     was.slot == slot
-      and not was.is_over(now)
+      and not was.is_closed_to_offers(now)
       and was.hours.from <= window.from <= window.until <= was.hours.until
       and now <= window.until
       and (was.helper_id != friend_id or window.from <= was.time <= window.until)
@@ -61,7 +61,7 @@ fn Visit.offer(edit self, friend_id: Str, window: Window, now: Minute) {
 // Offers close with the half day, but a helper can give up their visit while it's still to come.
 pub fn Rota.can_withdraw(self, index: Int, friend_id: Str, now: Minute) -> Bool {
   visit = @visits[index]
-  not visit.is_over(now) or (visit.helper_id == friend_id and @is_to_come(index, now))
+  not visit.is_closed_to_offers(now) or (visit.helper_id == friend_id and @is_to_come(index, now))
 }
 
 pub fn Rota.withdraw(edit self, friend_id: Str, slot: Slot, now: Minute) {
@@ -72,7 +72,8 @@ pub fn Rota.withdraw(edit self, friend_id: Str, slot: Slot, now: Minute) {
 
   claim succeeds == any i, was in old @visits {
     was.slot == slot
-      and (not was.is_over(now) or (was.helper_id == friend_id and (old self).is_to_come(i, now)))
+      and (not was.is_closed_to_offers(now)
+        or (was.helper_id == friend_id and (old self).is_to_come(i, now)))
   }
 
   claim @has_frame_of(old self)

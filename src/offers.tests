@@ -70,7 +70,8 @@ test "nobody offers hours that have passed" {
     wait_until(3, "00:00")
     expect cast.offer(cast.cy, evening(2), "17:00-23:59") fails e
       and e.message == "The visit on Tuesday evening, March 2 is over."
-    expect cast.board(cast.cy).rows.map(row => row.is_over) == [true, false, false, false]
+    expect cast.board(cast.cy).rows.map(row => row.is_closed_to_offers)
+      == [true, false, false, false]
   })
 }
 

@@ -5,7 +5,11 @@ part of rota
 pub fn Rota.pick(edit self, slot: Slot, friend_id: Text?, now: Minute) {
   claim succeeds == any was in old @visits {
     was.slot == slot
-      and if friend_id is some(id) { was.can_go_to(id, now) } else { not was.is_over(now) }
+      and if friend_id is some(id) {
+        was.can_go_to(id, now)
+      } else {
+        not was.is_closed_to_offers(now)
+      }
   }
 
   claim @has_frame_of(old self)
@@ -41,10 +45,14 @@ pub fn Visit.pick(self, now: Minute) -> (Text, Window)? {
 pub fn Visit.can_go_to(self, friend_id: Str, now: Minute) -> Bool {
   claim result
     == (@offers.get(friend_id) is some(offer)
-      and not (@is_over(now) or offer.until < now or (@helper_id == friend_id and @time < now)))
+      and not (@is_closed_to_offers(now)
+        or offer.until < now
+        or (@helper_id == friend_id and @time < now)))
 
   window = @offers.get(friend_id) else return false
-  not @is_over(now) and now <= window.until and (@helper_id != friend_id or now <= @time)
+  not @is_closed_to_offers(now)
+    and now <= window.until
+    and (@helper_id != friend_id or now <= @time)
 }
 
 // Whether the first `times.size` visits could count at these times. This is the brief's rule, in

@@ -226,10 +226,10 @@ fn Rota.excused_gap(self, draft: Schedule, index: Int) -> Int? {
   has_new_start = index > 0
     and not @limits.allow(@gap_before(was - 1))
     and draft.is_displaced(index - 1) != @is_displaced(was - 1)
-  is_expected = visit.helper_id is not none and visit.report is none
+  awaits_helper = visit.helper_id is not none and visit.report is none
   if not @limits.allow(@gap_before(was))
       or was_planned_well
-      or (has_new_start and not is_expected) {
+      or (has_new_start and not awaits_helper) {
     draft.gap_before(index)
   } else {
     none
@@ -356,11 +356,14 @@ pub fn Rota.reopen(edit self, now: Minute) {
 
   if not @is_confirmed { fail calls.invalid("This plan isn't confirmed.") }
   for edit visit in @visits {
-    if visit.is_ahead(now) { visit.release(now) }
+    if visit.can_be_reopened(now) { visit.release(now) }
   }
 }
 
-pub fn Visit.is_ahead(self, now: Minute) -> Bool { now < @time and not @is_over(now) }
+// Once its time has come, its helper may have been.
+pub fn Visit.can_be_reopened(self, now: Minute) -> Bool {
+  now < @time and not @is_closed_to_offers(now)
+}
 
 fn Visit.release(edit self, now: Minute) {
   proved require @report is none

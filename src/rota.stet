@@ -90,8 +90,9 @@ pub data Terms { last_visit: Minute, limits: Limits, slots: List<(Slot, Window)>
     slot.number() == slots[0].0.number() + i and hours.from <= hours.until
   }
 
-// Nobody can offer or be picked for a visit that's over, though it may be still to come.
-pub fn Visit.is_over(self, now: Minute) -> Bool {
+// Whether it has been ticked off or its half day has ended. Nobody can then offer or be picked for
+// it, though its helper may be still to come, as `Rota.is_to_come` says.
+pub fn Visit.is_closed_to_offers(self, now: Minute) -> Bool {
   // The other claims rely on this, so only this one would notice a mistake in it.
   claim result == not (@report is none and now <= @hours.until)
 
@@ -149,10 +150,10 @@ fn Rota.index_of(self, slot: Slot) -> Int {
     else fail calls.invalid("{slot.label()} isn't part of this trip.")
 }
 
-// The index of a visit that can still be changed.
+// The index of a visit that's still open to offers.
 fn Rota.open_index(self, slot: Slot, now: Minute) -> Int {
   index = @index_of(slot)
-  if @visits[index].is_over(now) { refuse_as_over(slot) }
+  if @visits[index].is_closed_to_offers(now) { refuse_as_over(slot) }
   index
 }
 

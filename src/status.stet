@@ -86,23 +86,25 @@ pub fn shown_mark(rota: Rota, index: Int, clock: HomeClock, now: Minute) -> Show
   }
 }
 
-// Whether mail and the first screen count on a visit. A mark can outlast its due hours by a little.
-pub fn is_expected(rota: Rota, index: Int, now: Minute) -> Bool {
+// `Rota.is_to_come` says whether a helper still holds a visit, and so can give it up. Mail and the
+// first screen go on a little longer, since a "Too late" mark can outlast the due hours.
+pub fn is_to_come_or_marked(rota: Rota, index: Int, now: Minute) -> Bool {
   claim if rota.is_to_come(index, now) { result }
 
   rota.is_to_come(index, now)
     or (mark(rota, index, now) is some(:due(_, _)) and not rota.has_later_tick(index))
 }
 
-// Whether its helper has to be reminded of it. One who has been called off might still come late.
-pub fn is_current(rota: Rota, index: Int, now: Minute) -> Bool {
-  is_expected(rota, index, now) or (is_called_off(rota, index) and is_recent(rota, index, now))
+// A helper's first screen also lists a visit that they're being warned off, since they might still
+// come late. Their emails name it for just as long.
+pub fn is_listed_for_helper(rota: Rota, index: Int, now: Minute) -> Bool {
+  is_to_come_or_marked(rota, index, now) or is_warned_of_as_called_off(rota, index, now)
 }
 
-// Whether a visit that's called off is still worth a warning.
-fn is_recent(rota: Rota, index: Int, now: Minute) -> Bool {
+fn is_warned_of_as_called_off(rota: Rota, index: Int, now: Minute) -> Bool {
+  if not is_called_off(rota, index) { return false }
   now <= rota.visits[index].time
-    or (not rota.has_later_tick(index) and rota.visits.any(visit => not visit.is_over(now)))
+    or (not rota.has_later_tick(index) and rota.visits.any(it => not it.is_closed_to_offers(now)))
 }
 
 pub fn of_visit(rota: Rota, index: Int, now: Minute) -> Status {
@@ -159,7 +161,7 @@ pub spec fn needs_attention(rota: Rota, index: Int, now: Minute) -> Bool {
     :uncovered | :off_schedule => true
     :missed | :overdue => is_latest
     :called_off => now <= rota.visits[index].time
-      or (is_latest and any visit in rota.visits { not visit.is_over(now) })
+      or (is_latest and any visit in rota.visits { not visit.is_closed_to_offers(now) })
     :done => is_latest and double_doses.ends_at(rota, index)
     :open | :covered => false
   }
@@ -221,7 +223,7 @@ pub fn warnings(rota: Rota, now: Minute) -> Warnings {
       :uncovered if rota.is_displaced(i) => found.replaced.push(visit.slot)
       :uncovered => found.uncovered.push(visit.slot)
       :off_schedule => found.off_schedule.push(visit.slot)
-      :called_off if is_recent(rota, i, now) => found.called_off.push(visit.slot)
+      :called_off if is_warned_of_as_called_off(rota, i, now) => found.called_off.push(visit.slot)
       :missed if not rota.has_later_tick(i) => found.missed.push(visit.slot)
       :overdue if not rota.has_later_tick(i) => found.overdue.push(visit.slot)
       else => {}

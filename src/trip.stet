@@ -62,7 +62,7 @@ pub fn Trip.add_friend(edit self, id: Str, email: Str) {
 pub fn Trip.remove_friend(edit self, id: Str, now: Minute) {
   claim not @friends.has(id)
   claim every visit in @rota.visits {
-    visit.is_over(now) or (visit.helper_id != id and not visit.offers.has(id))
+    visit.is_closed_to_offers(now) or (visit.helper_id != id and not visit.offers.has(id))
   }
 
   // Nobody waits for someone who has gone.

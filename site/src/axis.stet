@@ -11,7 +11,7 @@ pub data Axis { first_hour: Int, last_hour: Int } where first_hour < last_hour
 pub fn Axis.around(rows: [Row]) -> Axis {
   var minutes = List<Int>()
   for row in rows {
-    if row.is_over { continue }
+    if row.is_closed_to_offers { continue }
     for offer in row.offers {
       minutes.push(minutes_into(row.slot.part, offer.window.from))
       minutes.push(minutes_into(row.slot.part, offer.window.until))

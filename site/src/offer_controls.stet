@@ -13,7 +13,7 @@ pub view OfferControls(trip: Board, row: Row) {
 
   <div class="row controls">
     if row.own_offer is some(offer) {
-      if not row.is_over {
+      if not row.is_closed_to_offers {
         <button
           class="small"
           aria-label="Change my window for {row.slot.label()}"
@@ -41,7 +41,7 @@ pub view OfferControls(trip: Board, row: Row) {
 
 // Once a dose has taken a visit's place, only a time that's far enough from it could bring it back.
 pub fn takes_offers(row: Row) -> Bool {
-  not row.is_over and (row.replaced_by is none or row.room is not none)
+  not row.is_closed_to_offers and (row.replaced_by is none or row.room is not none)
 }
 
 view WithdrawButton(trip: Board, offer: OwnOffer, mark: ShownMark?) {
@@ -84,7 +84,7 @@ view OfferDialog(trip: Board, row: Row, on.close) {
   live other_days = trip.rows.filter(other => {
     other.slot.part == @part
       and other.number != row.number
-      and not other.is_over
+      and not other.is_closed_to_offers
       and other.replaced_by is none
       and other.own_offer is none
   })

@@ -80,7 +80,7 @@ view VisitCard(trip: Board, row: Row, axis: Axis) {
           </div>
         </div>
       }
-      if not row.is_over and not row.offers.is_empty() {
+      if not row.is_closed_to_offers and not row.offers.is_empty() {
         <Lanes trip={trip} row={row} axis={axis}/>
       }
       if row.may_withdraw or (not trip.is_owner and takes_offers(row)) {
