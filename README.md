@@ -127,7 +127,9 @@ Everything else is only tested, including turning what's typed into saved times 
 | src/double_doses.stet | Which recorded doses were much too close, and which of those are news |
 | src/lapses.stet | Which visits are overdue or missed, and when to look again |
 | src/reminders.stet and reminder_mail.stet | Which reminders are due, and sending each at most once |
-| src/notices.stet, news.stet and letters.stet | Who is emailed, what a change means for them, and the words |
+| src/readers.stet and news.stet | Who is emailed about a change, and what it means for them |
+| src/notices.stet and notice_mail.stet | Queuing every email but the reminders, and sending it |
+| src/letters.stet and envelopes.stet | The words of the emails, and addressing them |
 | src/histories.tests and model.tests | Generated histories of a trip, and the plain model |
 | The rest of src/ | The queries and mutations, and the accounts |
 | site/src/ | The page, which starts in app.stet |

@@ -13,7 +13,7 @@ import server/http
 import server/private_rows
 import server/saved_state
 import ./entry
-import ./notices
+import ./notice_mail
 import ./privacy
 import ./reminder_mail
 import ./routes
@@ -28,7 +28,7 @@ claim never uses state.State.entry_instructions except [entry.instructions, entr
 // Only mail gets a trip on someone's behalf. Everything else has to be given the signed-in user.
 claim never uses state.State.trip_for except [
   state.State.trip,
-  notices.send_all,
+  notice_mail.send_all,
   reminder_mail.send_all,
 ]
 

@@ -1,29 +1,20 @@
-// Emails people when their visits or their instructions change, when a visit becomes uncovered, off
-// schedule, called off, overdue or missed, or when two doses were too close. A job holds no words,
-// and the letter is written as it's sent, so a late one is still true.
-import error
+// Queues the emails about changes, overdue and missed visits, and double doses. A notice holds no
+// words, since notice_mail.stet writes those when it's sent.
 import json { Json }
-import logging
-import smtp
 import time
 import server/jobs
-import server/mail
 import server/saved_state { Tx }
 import ../share/slots { Slot }
 import ./double_doses
 import ./home_clock { minute_of }
 import ./lapses { Lapse }
-import ./letters { Letter }
-import ./mail_settings { Mailer }
 import ./news { News, Topic }
-import ./spacing { Minute }
-import ./state { database, State }
-import ./status
+import ./readers
 import ./trip { Trip }
 
 // The cat's name and the days are kept for a trip that has been deleted by then. Earlier releases
 // didn't save the days.
-data Notice {
+pub data Notice {
   trip_id: Text,
   cat: Text,
   days: (time.Date, time.Date)? = none,
@@ -33,11 +24,11 @@ data Notice {
   double_doses: List<Slot> = [],  // The same goes for these. Each is the later of its two visits.
 }
 
-Notice is Json { is_saved = true }
+pub Notice is Json { is_saved = true }
 
-data Notices {}
+pub data Notices {}
 
-Notices is jobs.Queue {
+pub Notices is jobs.Queue {
   name = "notices"
   Value = Notice
 }
@@ -70,273 +61,9 @@ fn queue_double_doses(edit tx: Tx, trip_id: Str, before: Trip, after: Trip) {
 
 fn add_notices(edit tx: Tx, trip_id: Str, before: Trip, after: Trip?, rewritten: Topic?) {
   now = minute_of(tx.now)
-  for user_id in recipients(tx.user_id, before, after, rewritten, now) {
-    news = news_for(before, after, rewritten, user_id, now)
+  for user_id in readers.recipients(tx.user_id, before, after, rewritten, now) {
+    news = readers.news_for(before, after, rewritten, user_id, now)
     notice = Notice { trip_id, cat: before.cat, days: before.days(), user_id, news }
     Notices {}.add(edit tx, user_id, notice)
   }
-}
-
-// Who has to be told of a change that `actor_id` has made.
-fn recipients(
-  actor_id: Str,
-  before: Trip,
-  after: Trip?,
-  rewritten: Topic?,
-  now: Minute,
-) -> List<Text> {
-  // Nobody comes at an old time, or fails to come at a new one, for want of being told.
-  claim every id, _ in before.friends {
-    id == actor_id
-      or result.has(id)
-      or (is_within(before, after, id, now) and is_within(after, before, id, now))
-  }
-
-  // When a visit comes to need someone, for any reason but one, everyone else on the trip is told.
-  claim every slot: Slot {
-    if needs_visitor(after, slot, now)
-        and not needs_visitor(before, slot, now)
-        and not is_reopened_early(before, after, now) {
-      (actor_id == before.owner_id or result.has(before.owner_id))
-        and every id, _ in before.friends { id == actor_id or result.has(id) }
-    }
-  }
-
-  // Nobody who is still to come is left with an old dose or an old door code.
-  claim every id, _ in before.friends {
-    if rewritten is not none and has_coming_visit(after, id, now) {
-      id == actor_id or result.has(id)
-    }
-  }
-
-  // Nobody comes too soon for want of being told. Even whoever gave the time may not have noticed.
-  claim if after is some(trip) {
-    every i, visit in trip.rota.visits {
-      if has_new_mark(before, trip, i, now) {
-        result.has(before.owner_id)
-          and every id, _ in before.friends { visit.helper_id != id or result.has(id) }
-      }
-    }
-  }
-
-  // A change that leaves the visits alone is mailed to nobody else.
-  claim if after is some(trip) and identical(trip.rota, before.rota) {
-    every id in result { rewritten is not none and has_coming_visit(after, id, now) }
-  }
-
-  claim every id in result { id == before.owner_id or before.friends.has(id) }
-
-  were_wanted = wanted(before, now)
-  is_help_wanted = wanted(after, now).any(slot => not were_wanted.has(slot))
-    and not is_reopened_early(before, after, now)
-  (before.friends.keys() + [before.owner_id]).filter(id => {
-    not remarked(before, after, id, now).is_empty()
-      or (id != actor_id and (is_help_wanted or has_news(before, after, rewritten, id, now)))
-  })
-}
-
-// Whether the plan has just been reopened before its first visit, which is only news to its
-// helpers. A helper who goes takes their offer with them, so only a reopening leaves it on an
-// uncovered visit.
-fn is_reopened_early(before: Trip, after: Trip?, now: Minute) -> Bool {
-  trip = after else return false
-  before.rota.visits.all(was => was.can_be_reopened(now)) and before.rota.visits.any(was => {
-    id = was.helper_id else return false
-    trip.rota.visits.any(it => it.slot == was.slot and it.helper_id is none and it.offers.has(id))
-  })
-}
-
-// The visits whose mark this person has to hear of, as their helper or as the owner.
-fn remarked(before: Trip, after: Trip?, id: Str, now: Minute) -> List<Slot> {
-  claim result.is_empty()
-    == not (after is some(it) and any i, visit in it.rota.visits {
-      (id == before.owner_id or visit.helper_id == id) and has_new_mark(before, it, i, now)
-    })
-
-  claim if after is some(it) and identical(it.rota, before.rota) { result.is_empty() }
-
-  trip = after else return []
-  var slots = List<Slot>()
-  for i, visit in trip.rota.visits {
-    if (id == before.owner_id or visit.helper_id == id) and has_new_mark(before, trip, i, now) {
-      slots.push(visit.slot)
-    }
-  }
-
-  slots
-}
-
-// Whether a visit's mark has been set, changed or cleared. One that has been moved, given up or
-// ticked off loses its mark too, but that's no news.
-fn has_new_mark(before: Trip, after: Trip, index: Int, now: Minute) -> Bool {
-  spec shown = after.rota.visits[index]
-  claim result
-    == (shown.report is none and any i, earlier in before.rota.visits {
-      (earlier.slot, earlier.helper_id, earlier.time) == (shown.slot, shown.helper_id, shown.time)
-        and status.mark(before.rota, i, now) != status.mark(after.rota, index, now)
-    })
-
-  claim if identical(before.rota, after.rota) { not result }
-
-  visit = after.rota.visits[index]
-  old_index = before.rota.visits.find_where(it => it.slot == visit.slot) else return false
-  was = before.rota.visits[old_index]
-  visit.report is none
-    and (visit.helper_id, visit.time) == (was.helper_id, was.time)
-    and status.mark(after.rota, index, now) != status.mark(before.rota, old_index, now)
-}
-
-fn news_for(before: Trip, after: Trip?, rewritten: Topic?, id: Str, now: Minute) -> News {
-  // It has each coming visit that was theirs, and now isn't or is at another time.
-  claim every i, visit in before.rota.visits {
-    if visit.helper_id == id and status.is_to_come_or_marked(before.rota, i, now) {
-      is_booked(after, id, visit.slot, visit.time)
-        or result.old_bookings.has((visit.slot, visit.time))
-    }
-  }
-
-  claim every (slot, time) in result.old_bookings { is_booked(before, id, slot, time) }
-  claim result.rewritten == if has_coming_visit(after, id, now) { rewritten } else { none }
-
-  kept = bookings(after, id, now)
-  News {
-    old_bookings: bookings(before, id, now).filter(booking => not kept.has(booking)),
-    rewritten: if kept.is_empty() { none } else { rewritten },
-    remarked: remarked(before, after, id, now),
-    were_called_off: called_off_slots(before, id),
-  }
-}
-
-fn called_off_slots(trip: Trip, id: Str) -> List<Slot> {
-  indexes = trip.visits_concerning(id).filter(i => status.is_called_off(trip.rota, i))
-  indexes.map(i => trip.rota.visits[i].slot)
-}
-
-spec fn has_coming_visit(trip: Trip?, id: Str, now: Minute) -> Bool {
-  trip is some(it) and any i, visit in it.rota.visits {
-    visit.helper_id == id and status.is_to_come_or_marked(it.rota, i, now)
-  }
-}
-
-spec fn needs_visitor(trip: Trip?, slot: Slot, now: Minute) -> Bool {
-  trip is some(it) and it.rota.is_confirmed and any i, visit in it.rota.visits {
-    visit.slot == slot
-      and visit.helper_id is none
-      and it.rota.is_to_come(i, now)
-      and not it.rota.is_displaced(i)
-  }
-}
-
-fn has_news(before: Trip, after: Trip?, rewritten: Topic?, id: Str, now: Minute) -> Bool {
-  claim result or (is_within(before, after, id, now) and is_within(after, before, id, now))
-
-  // Someone else's real time can change whether a visit is still to come, and that alone is no
-  // news.
-  coming = bookings(after, id, now)
-  bookings(before, id, now).any(((slot, time)) => not is_booked(after, id, slot, time))
-    or coming.any(((slot, time)) => not is_booked(before, id, slot, time))
-    or (rewritten is not none and not coming.is_empty())
-}
-
-// Whether each visit that's still to be made by this helper in `part` is theirs in `whole` too, at
-// the same time.
-spec fn is_within(part: Trip?, whole: Trip?, id: Str, now: Minute) -> Bool {
-  trip = part else return true
-  every i, visit in trip.rota.visits {
-    if visit.helper_id == id and status.is_to_come_or_marked(trip.rota, i, now) {
-      is_booked(whole, id, visit.slot, visit.time)
-    }
-  }
-}
-
-fn is_booked(trip: Trip?, id: Str, slot: Slot, time: Minute) -> Bool {
-  found = trip else return false
-  found.rota.visits.any(
-    visit => visit.slot == slot and visit.time == time and visit.helper_id == id
-  )
-}
-
-fn bookings(trip: Trip?, user_id: Str, now: Minute) -> List<(Slot, Minute)> {
-  claim if trip is some(it) {
-    every i, visit in it.rota.visits {
-      if visit.helper_id == user_id and status.is_to_come_or_marked(it.rota, i, now) {
-        result.has((visit.slot, visit.time))
-      }
-    }
-  }
-
-  claim every (slot, time) in result { is_booked(trip, user_id, slot, time) }
-  claim result.is_empty() == not has_coming_visit(trip, user_id, now)
-
-  found = trip else return []
-  visits = found.rota.visits
-  List
-    .filled_by(visits.size, i => i)
-    .filter(i => visits[i].helper_id == user_id and status.is_to_come_or_marked(found.rota, i, now))
-    .map(i => (visits[i].slot, visits[i].time))
-}
-
-fn wanted(trip: Trip?, now: Minute) -> List<Slot> {
-  claim every slot: Slot { result.has(slot) == needs_visitor(trip, slot, now) }
-
-  found = trip else return []
-  found.rota.wanted(now)
-}
-
-// Sends notices until the server stops.
-pub fn send_all() {
-  (mailer, site_url) = ((mail_settings.mailer(), mail_settings.site_url())) catch e {
-    logging.warn("nobody will be told of changes to their visits, since mail can't be sent: {e}")
-    return
-  }
-
-  // A person gets one letter at a time, so that a newer one can't overtake an older. No later
-  // letter repeats a notice's news, so it waits for the relay for as long as a trip can last.
-  options = jobs.Options { max_concurrent_per_owner: 1, give_up: :after(24h * 60) }
-  Notices {}.run_calls(
-    database,
-    :one_peer,
-    job => send(mailer, site_url, job.value),
-    options: options,
-  )
-}
-
-// If this fails, it's called again later.
-fn send(mailer: Mailer, site_url: Href, notice: Notice) {
-  link: Href = "{site_url}/trips/{notice.trip_id}"
-  letter = write(database.state(), notice, link, minute_of(Clock.now())) else return
-  message = addressed(mailer, notice.user_id, letter) else return
-  with mail.Transport = mailer.relay { jobs.require_sent(mail.try_send("", message)) }
-}
-
-// The mail that takes a letter to this person alone, or none if their account has gone.
-pub fn addressed(mailer: Mailer, user_id: Str, letter: Letter) -> smtp.Mail? {
-  member = try database.members().get(user_id)
-  address =
-    smtp.Address.parse_international(member.name) else fail jobs.give_up(error.other("bad address"))
-
-  smtp.Mail {
-    sender: smtp.Mailbox { name: "", address: mailer.sender },
-    to: [smtp.Mailbox { name: "", address }],
-    subject: letter.subject,
-    text: letter.text,
-  }
-}
-
-// Returns none if it's about a lapse or a double dose that the trip no longer has, or that its
-// reader no longer has a part in.
-fn write(db: State, notice: Notice, link: Href, now: Minute) -> Letter? {
-  found = db.trip_for(notice.user_id, notice.trip_id)
-  if not notice.double_doses.is_empty() {
-    return letters.double_dose(try found, notice.double_doses, link)
-  }
-
-  lapse = notice.lapse else {
-    trip = found else return letters.cancellation(notice.cat, notice.days)
-    return letters.update(trip, notice.user_id, notice.news, link, now)
-  }
-
-  trip = try found
-  if not db.still_has(notice.trip_id, trip.rota, lapse, now) { return none }
-  letters.lapse(trip, notice.user_id, lapse, link)
 }

@@ -5,10 +5,10 @@ import server/jobs
 import server/mail
 import server/rules
 import server/saved_state { Tx }
+import ./envelopes
 import ./home_clock { minute_of }
 import ./letters { Letter }
 import ./mail_settings { Mailer }
-import ./notices
 import ./reminders { Reminder }
 import ./spacing { Minute }
 import ./state { database, State }
@@ -28,7 +28,8 @@ pub fn queue(edit tx: Tx, trip_id: Str, reminder: Reminder) {
   Reminders {}.add(edit tx, reminder.helper_id, Queued { trip_id, reminder })
 }
 
-// Sends reminders until the server stops. `notices.send_all` logs what's wrong with the settings.
+// Sends reminders until the server stops. `notice_mail.send_all` logs what's wrong with the
+// settings.
 pub fn send_all() {
   (mailer, site_url) = ((mail_settings.mailer(), mail_settings.site_url())) catch _ { return }
 
@@ -46,7 +47,7 @@ pub fn send_all() {
 fn send(mailer: Mailer, site_url: Href, queued: Queued) {
   link: Href = "{site_url}/trips/{queued.trip_id}"
   letter = write(database.state(), queued, link, minute_of(Clock.now())) else return
-  message = notices.addressed(mailer, queued.reminder.helper_id, letter) else return
+  message = envelopes.addressed(mailer, queued.reminder.helper_id, letter) else return
 
   // The trip can change while the relay is being reached, so the last word waits for this check.
   var is_marked = false

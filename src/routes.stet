@@ -8,7 +8,7 @@ import ./diary
 import ./entry
 import ./friends
 import ./home
-import ./notices
+import ./notice_mail
 import ./offers
 import ./plans
 import ./reminder_mail
@@ -38,7 +38,7 @@ pub fn add(edit router: backend.Router) {
   backend.add_sign_out(edit router, database)
   router.background(() => account_mail.send_codes(database))
   router.background(() => account_mail.send_links(database))
-  router.background(() => notices.send_all())
+  router.background(() => notice_mail.send_all())
   router.background(() => reminder_mail.send_all())
   router.background(() => state.keep_watch())
   router.background(() => state.keep_reminding())
