@@ -24,7 +24,7 @@ pub fn send_all() {
   Notices {}.run_calls(
     database,
     :one_peer,
-    job => send(mailer, site_url, job.value),
+    job => send(mailer, site_url, job.value.notice()),
     options: options,
   )
 }
@@ -41,16 +41,16 @@ fn send(mailer: Mailer, site_url: Href, notice: Notice) {
 // reader no longer has a part in.
 fn write(db: State, notice: Notice, link: Href, now: Minute) -> Letter? {
   found = db.trip_for(notice.user_id, notice.trip_id)
-  if not notice.double_doses.is_empty() {
-    return letters.double_dose(try found, notice.double_doses, link)
+  match notice.kind {
+    :change(news, days) => {
+      trip = found else return letters.cancellation(notice.cat, days)
+      letters.update(trip, notice.user_id, news, link, now)
+    }
+    :lapse(lapse) => {
+      trip = try found
+      if not db.still_has(notice.trip_id, trip.rota, lapse, now) { return none }
+      letters.lapse(trip, notice.user_id, lapse, link)
+    }
+    :double_doses(slots) => letters.double_dose(try found, slots, link)
   }
-
-  lapse = notice.lapse else {
-    trip = found else return letters.cancellation(notice.cat, notice.days)
-    return letters.update(trip, notice.user_id, notice.news, link, now)
-  }
-
-  trip = try found
-  if not db.still_has(notice.trip_id, trip.rota, lapse, now) { return none }
-  letters.lapse(trip, notice.user_id, lapse, link)
 }

@@ -4,7 +4,7 @@
 import calls { Edit, Seen }
 import server/scenarios { checkpoint, kill, set_peer, start, wait }
 import ./cast { Cast, key_place, wait_until }
-import ./examples { biscuit, evening, morning }
+import ./examples { biscuit, evening, march, morning }
 import ./friends
 import ./inbox { letters_to, listed, notices_since }
 import ./main { play }
@@ -163,7 +163,30 @@ test "a newer letter waits until the relay has taken the older one" {
 
 test "a notice that an earlier release queued is read as having no news and no days" {
   saved = `{"trip_id":"trip","cat":"Biscuit","user_id":"bo"}`
-  notice = json.decode_saved<Notice>(saved)
-  expect notice.news == News {} and notice.days is none and notice.lapse is none
-  expect notice.double_doses.is_empty()
+  expect json.decode_saved<SavedNotice>(saved).notice()
+    == Notice { trip_id: "trip", cat: "Biscuit", user_id: "bo", kind: :change(News {}, none) }
+}
+
+test "each kind of notice is saved just as the last release saved it" {
+  (kind, saved) = each<(Kind, Text)>(
+    (
+      :change(
+        News { old_bookings: [(evening(2), 1170)], rewritten: :care_notes },
+        (march(2), march(4)),
+      ),
+      `{"trip_id":"trip","cat":"Biscuit","days":["2027-03-02","2027-03-04"],"user_id":"bo","news":{"old_bookings":[[{"date":"2027-03-02","part":"evening"},1170]],"rewritten":"care_notes","remarked":[],"were_called_off":[]},"double_doses":[]}`,
+    ),
+    (
+      :lapse(Lapse { slot: evening(2), helper_id: "bo", time: 1170, noticed_at: 1201 }),
+      `{"trip_id":"trip","cat":"Biscuit","user_id":"bo","news":{"old_bookings":[],"remarked":[],"were_called_off":[]},"lapse":{"slot":{"date":"2027-03-02","part":"evening"},"helper_id":"bo","time":1170,"noticed_at":1201},"double_doses":[]}`,
+    ),
+    (
+      :double_doses([evening(2)]),
+      `{"trip_id":"trip","cat":"Biscuit","user_id":"bo","news":{"old_bookings":[],"remarked":[],"were_called_off":[]},"double_doses":[{"date":"2027-03-02","part":"evening"}]}`,
+    ),
+  )
+
+  notice = Notice { trip_id: "trip", cat: "Biscuit", user_id: "bo", kind }
+  expect json.encode(notice.saved()) == saved
+  expect json.decode_saved<SavedNotice>(saved).notice() == notice
 }
