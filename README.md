@@ -119,7 +119,7 @@ Everything else is only tested, including turning what's typed into saved times 
 | Where | What |
 |-|-|
 | src/spacing.stet | The search for times, which knows nothing of dates or people |
-| src/rota.stet, and its parts offering, planning, reporting and revising | A trip's visits, and all that can happen to them |
+| src/rota.stet, and its parts offering, planning, reopening, reporting and revising | A trip's visits, and all that can happen to them |
 | src/counting.stet, which is another part | The time that each visit counts at, when a dose takes a visit's place, and whether one is still to come |
 | src/state.stet, access.stet and trip_rules.stet | What's saved, who may see it, and what a change may do |
 | src/privacy.stet | The proofs that replies give nothing away |

@@ -64,14 +64,11 @@ pub fn recipients(
 }
 
 // Whether the plan has just been reopened before its first visit, which is only news to its
-// helpers. A helper who goes takes their offer with them, so only a reopening leaves it on an
-// uncovered visit.
+// helpers.
 fn is_reopened_early(before: Trip, after: Trip?, now: Minute) -> Bool {
   trip = after else return false
-  before.rota.visits.all(was => was.can_be_reopened(now)) and before.rota.visits.any(was => {
-    id = was.helper_id else return false
-    trip.rota.visits.any(it => it.slot == was.slot and it.helper_id is none and it.offers.has(id))
-  })
+  before.rota.visits.all(was => was.can_be_reopened(now))
+    and trip.rota.is_reopening_of(before.rota, now)
 }
 
 // The visits whose mark this person has to hear of, as their helper or as the owner.

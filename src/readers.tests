@@ -104,3 +104,19 @@ test "no letter asks for a dose that has been given, and each new request goes t
     world = next
   }
 }
+
+test "nothing but a reopening is taken for one, if it leaves a visit needing someone" (
+  history: History,
+) {
+  var world = World(history.season)
+  for step in history.steps() {
+    next = world.after(step) else continue
+    (before, now) = (world.trip, next.now)
+    if wanted(next.trip, now).any(slot => not wanted(before, now).has(slot)) {
+      is_early = before.rota.visits.all(visit => visit.report is none and now < visit.time)
+      expect is_reopened_early(before, next.trip, now) == (step is :reopen and is_early)
+    }
+
+    world = next
+  }
+}

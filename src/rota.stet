@@ -3,6 +3,7 @@
 part counting
 part offering
 part planning
+part reopening
 part reporting
 part revising
 
