@@ -122,6 +122,7 @@ Everything else is only tested, including turning what's typed into saved times 
 | src/rota.stet, and its parts offering, planning, reopening, reporting and revising | A trip's visits, and all that can happen to them |
 | src/counting.stet, which is another part | The time that each visit counts at, when a dose takes a visit's place, and whether one is still to come |
 | src/state.stet, access.stet and trip_rules.stet | What's saved, who may see it, and what a change may do |
+| src/timers.stet | The two timers of each trip, which look for lapses and for reminders |
 | src/privacy.stet | The proofs that replies give nothing away |
 | src/status.stet | How each visit stands, its mark, and the warnings that both screens show |
 | src/double_doses.stet | Which recorded doses were much too close, and which of those are news |

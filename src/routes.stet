@@ -40,6 +40,7 @@ pub fn add(edit router: backend.Router) {
   router.background(() => account_mail.send_links(database))
   router.background(() => notice_mail.send_all())
   router.background(() => reminder_mail.send_all())
+  router.background(() => state.start_missing_timers())
   router.background(() => state.keep_watch())
   router.background(() => state.keep_reminding())
 }

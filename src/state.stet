@@ -1,6 +1,7 @@
 // What the server saves, and the rules that every change has to follow. access.stet says who may
-// see and do what.
+// see and do what, and timers.stet what happens as time passes.
 part access
+part timers
 
 import calls
 import server/backend { User }
@@ -211,85 +212,6 @@ pub State is saved_state.Stored {
       all_fit,
     )
   }
-}
-
-// This runs after each change to a trip, and again whenever its watch says to.
-pub fn State.look_for_lapses(edit self, edit tx: saved_state.Tx, trip_id: Str) {
-  trip = @trips.get(trip_id) else {
-    @watches.remove(trip_id)
-    return
-  }
-
-  was = @watches.get(trip_id) else Watch {}
-  watch = was.after_looking(trip.rota, minute_of(tx.now))
-  for lapse in watch.told {
-    if not was.told.has(lapse) { notices.queue_lapse(edit tx, trip_id, trip, lapse) }
-  }
-
-  @watches.put(trip_id, watch)
-}
-
-// Whether a lapse that was noticed on this trip has lasted until now.
-pub fn State.still_has(self, trip_id: Str, rota: Rota, lapse: Lapse, now: Minute) -> Bool {
-  @watches.get(trip_id) is some(watch) and watch.after_looking(rota, now).told.has(lapse)
-}
-
-// An earlier release may have saved trips and kept no watch or log for them. This has each of those
-// looked at.
-fn State.watch_all_trips(edit self, now: Minute) {
-  for id in @trips.all().keys() {
-    if not @watches.has(id) { @watches.insert(id, Watch { next_look: now }) }
-    if not @reminder_logs.has(id) { @reminder_logs.insert(id, ReminderLog { next_look: now }) }
-  }
-}
-
-// Emails people about overdue and missed visits until the server stops.
-pub fn keep_watch() {
-  database.change(rules.no_caller(), (db, tx) => db.watch_all_trips(minute_of(tx.now)))
-  jobs.when_due(
-    database,
-    db => db.watches.times(it => it.looks),
-    (db, tx, id) => db.look_for_lapses(edit tx, id),
-  )
-}
-
-// This runs after each change to a trip, and again whenever its log says to.
-fn State.look_for_reminders(edit self, edit tx: saved_state.Tx, trip_id: Str) {
-  trip = @trips.get(trip_id) else {
-    @reminder_logs.remove(trip_id)
-    return
-  }
-
-  was = @reminder_log(trip_id)
-  log = was.after_looking(trip.rota, minute_of(tx.now))
-  for reminder in log.due {
-    if not was.due.has(reminder) { reminder_mail.queue(edit tx, trip_id, reminder) }
-  }
-
-  @reminder_logs.put(trip_id, log)
-}
-
-// Queues each reminder as it falls due, until the server stops.
-pub fn keep_reminding() {
-  jobs.when_due(
-    database,
-    db => db.reminder_logs.times(it => it.looks),
-    (db, tx, id) => db.look_for_reminders(edit tx, id),
-  )
-}
-
-pub fn State.reminder_log(self, trip_id: Str) -> ReminderLog {
-  @reminder_logs.get(trip_id) else ReminderLog {}
-}
-
-pub fn State.mark_sent(edit self, trip_id: Str, reminder: Reminder) {
-  var log = @reminder_log(trip_id)
-  log.sent.push(reminder)
-  @reminder_logs.put(trip_id, log)
-}
-
-pub fn State.unmark_sent(edit self, trip_id: Str, reminder: Reminder) {
-  _ = @reminder_logs.update(trip_id, log => log.sent.retain(other => other != reminder))
 }
 
 // For claims, which have to speak of a trip whoever may see it.

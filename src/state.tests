@@ -251,12 +251,12 @@ test "a trip that an earlier release saved is watched, and a deleted one isn't" 
   var db = State {}
   db.trips.put("trip", sample_trip())
   overdue_at = sample_trip().rota.visits[0].time + 31
-  db.watch_all_trips(overdue_at)
+  db.add_missing_timers(overdue_at)
   expect db.watches.get("trip")?.next_look == overdue_at
 
   var tx = saved_state.fake_tx("", Moment.from_seconds(overdue_at * 60))
   db.look_for_lapses(edit tx, "trip")
-  db.watch_all_trips(overdue_at)
+  db.add_missing_timers(overdue_at)
   expect db.watches.get("trip")?.told.map(it => it.slot) == [evening(2)]
   db.delete_trip("trip")
   db.look_for_lapses(edit tx, "trip")
@@ -268,7 +268,7 @@ test "a trip that an earlier release watched gets its reminders, and a deleted o
   db.trips.put("trip", sample_trip())
   time = sample_trip().rota.visits[0].time
   db.watches.put("trip", Watch { next_look: time + 31 })
-  db.watch_all_trips(time - 90)
+  db.add_missing_timers(time - 90)
   expect db.reminder_log("trip").next_look == time - 90
 
   var tx = saved_state.fake_tx("", Moment.from_seconds((time - 90) * 60))
