@@ -130,7 +130,7 @@ Everything else is only tested, including turning what's typed into saved times 
 | src/reminders.stet and reminder_mail.stet | Which reminders are due, and sending each at most once |
 | src/readers.stet and news.stet | Who is emailed about a change, and what it means for them |
 | src/notices.stet and notice_mail.stet | Queuing every email but the reminders, and sending it |
-| src/letters.stet and envelopes.stet | The words of the emails, and addressing them |
+| src/letters.stet, its part updates, and envelopes.stet | The words of the emails, and addressing them |
 | src/histories.tests and model.tests | Generated histories of a trip, and the plain model |
 | The rest of src/ | The queries and mutations, and the accounts |
 | site/src/ | The page, which starts in app.stet |
