@@ -7,13 +7,33 @@ pub fn Rota.new(terms: Terms, now: Minute) -> Rota {
     result.follows(terms) and result.visits.all(visit => visit.is_blank())
   }
 
-  var rota = Rota { last_visit: terms.last_visit, limits: terms.limits, visits: [] }
-  rota.revise(terms, now) catch EndsBeforeTick(_) { panic("a new trip has no ticks") }
-  rota
+  empty = Rota { last_visit: terms.last_visit, limits: terms.limits, visits: [] }
+  Rota { ..empty, visits: empty.visits_under(terms, now) }
 }
 
-// An edit would end the trip before this visit. It takes the home's clock to say so in words.
-pub data EndsBeforeTick { tick: DroppedTick }
+// How an edit can go against a visit that has been made. trips.stet puts each into words.
+pub type Clash =
+  | ends_before(DroppedTick)
+  | plans_again(Slot)  // An earlier edit dropped it.
+  | backdates(Slot)    // The trip would follow it, with a last visit that's earlier.
+  | overtakes(Slot)    // The trip would keep it, with a last visit that isn't earlier.
+
+// `dropped_ticks` is what the trip would have with these terms.
+fn Rota.clash_with(self, terms: Terms, dropped_ticks: [DroppedTick]) -> Clash? {
+  cut_off = dropped_ticks.filter(it => terms.ends_before(it.slot) and not @ends_before(it.slot))
+  if cut_off.max_by(it => it.slot.number()) is some(tick) { return :ends_before(tick) }
+  if dropped_ticks.first_where(it => terms.includes(it.slot)) is some(tick) {
+    return :plans_again(tick.slot)
+  }
+
+  if dropped_ticks.first_where(it => terms.backdates(it)) is some(tick) {
+    return :backdates(tick.slot)
+  }
+
+  if terms.last_visit == @last_visit { return none }
+  made = try @visits.first_where(visit => terms.overtakes(visit))
+  :overtakes(made.slot)
+}
 
 // Takes new dates or limits. A visit that's still in the trip keeps its offers, its pick and its
 // helper, and one that's added has none.
@@ -63,30 +83,7 @@ pub fn Rota.revise(edit self, terms: Terms, now: Minute) {
   }
 
   dropped_ticks = @dropped_ticks + @ticks_outside(terms)
-  cut_off = dropped_ticks.filter(it => terms.ends_before(it.slot) and not @ends_before(it.slot))
-  if cut_off.max_by(it => it.slot.number()) is some(tick) { fail EndsBeforeTick { tick } }
-
-  if dropped_ticks.first_where(tick => terms.includes(tick.slot)) is some(made) {
-    fail calls.invalid(
-      "The visit on {made.slot.label()} has been made, so it can't be planned again. Enter it as the last visit."
-    )
-  }
-
-  if dropped_ticks.first_where(tick => terms.backdates(tick)) is some(made) {
-    fail calls.invalid(
-      "The visit on {made.slot.label()} was made later than that. Enter the time that it was really made, or a later one.",
-      field: "last_visit_time",
-    )
-  }
-
-  if terms.last_visit != @last_visit
-      and @visits.first_where(visit => terms.overtakes(visit)) is some(made) {
-    fail calls.invalid(
-      "Your last visit has to be before the one that was made on {made.slot.label()}.",
-      field: "last_visit_time",
-    )
-  }
-
+  if @clash_with(terms, dropped_ticks) is some(clash) { fail clash }
   visits = @visits_under(terms, now)
 
   // Each tick that excuses a gap is still in the trip, or is listed as dropped.

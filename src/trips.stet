@@ -1,11 +1,11 @@
 // Posting a trip, changing it and deleting it.
-import calls { Edit, Seen }
+import calls { CallError, Edit, Seen }
 import text_search
 import tzdata
 import server/backend { Now, Tx, User }
 import ../share/slots { day_label }
 import ./home_clock { HomeClock, minute_of, time_text }
-import ./rota { DroppedTick, EndsBeforeTick, Rota }
+import ./rota { Clash, DroppedTick, Rota }
 import ./state { State }
 import ./trip { LongText, Trip }
 import ./trip_details { Details }
@@ -55,8 +55,8 @@ export mutation update(
   // The notes can still be corrected when it's too late for the dates to be planned again.
   terms = typed.terms(trip.clock())
   if terms != saved.terms(trip.clock()) {
-    trip.rota.revise(terms, minute_of(tx.now)) catch EndsBeforeTick(refusal) {
-      fail calls.invalid(why_not_end(refusal.tick, trip.clock()), field: "final_date")
+    trip.rota.revise(terms, minute_of(tx.now)) catch Clash(clash) {
+      fail refusal(clash, trip.clock())
     }
   }
 
@@ -64,15 +64,33 @@ export mutation update(
   Details.of_trip(trip)
 }
 
-// It has the day of the dose too, if that isn't the visit's own.
-fn why_not_end(tick: DroppedTick, clock: HomeClock) -> Text {
-  when = match tick.time.map(time => clock.wall_time(time)) {
+fn refusal(clash: Clash, clock: HomeClock) -> CallError {
+  match clash {
+    :ends_before(tick) => calls.invalid(
+      "The visit on {tick.slot.label()} was made{when_made(tick, clock)}, so the trip can't end before it.",
+      field: "final_date",
+    )
+    :plans_again(slot) => calls.invalid(
+      "The visit on {slot.label()} has been made, so it can't be planned again. Enter it as the last visit."
+    )
+    :backdates(slot) => calls.invalid(
+      "The visit on {slot.label()} was made later than that. Enter the time that it was really made, or a later one.",
+      field: "last_visit_time",
+    )
+    :overtakes(slot) => calls.invalid(
+      "Your last visit has to be before the one that was made on {slot.label()}.",
+      field: "last_visit_time",
+    )
+  }
+}
+
+// Such as " at 8:15 AM". It has the day of the dose too, if that isn't the visit's own.
+fn when_made(tick: DroppedTick, clock: HomeClock) -> Text {
+  match tick.time.map(time => clock.wall_time(time)) {
     some(made) if made.date == tick.slot.date => " at {time_text(made)}"
     some(made) => " at {time_text(made)} on {day_label(made.date)}"
     none => ""
   }
-
-  "The visit on {tick.slot.label()} was made{when}, so the trip can't end before it."
 }
 
 // `seen` is how many visits had a helper, since deleting the trip cancels those.
