@@ -214,23 +214,31 @@ fn Rota.excused_gap(self, draft: Schedule, index: Int) -> Int? {
     @is_on_schedule(was - 1)
   }
 
-  planned_gap = visit.time
-    - if index == 0 { draft.last_visit } else { draft.visits[index - 1].time }
-  was_planned_well = visit.report is not none and draft.limits.allow(planned_gap)
+  if @is_already_broken(was) { return draft.gap_before(index) }
+  if draft.is_made_and_planned_well(index) { return draft.gap_before(index) }
+  if @may_run_from_new_time(was, draft, index) { return draft.gap_before(index) }
+  none
+}
 
-  // A new shortest gap can displace the visit before, or bring it back. That mustn't put anyone who
-  // is expected outside the limits, but any other gap may change with it.
-  has_new_start = index > 0
-    and not @limits.allow(@gap_before(was - 1))
+// Whether a real time has put the gap before this visit outside the limits.
+fn Rota.is_already_broken(self, index: Int) -> Bool { not @limits.allow(@gap_before(index)) }
+
+// Whether this visit has been made, and its planned time is within the limits from the one before.
+fn Schedule.is_made_and_planned_well(self, index: Int) -> Bool {
+  visit = @visits[index]
+  planned_before = if index == 0 { @last_visit } else { @visits[index - 1].time }
+  visit.report is not none and @limits.allow(visit.time - planned_before)
+}
+
+// A new shortest gap can displace the visit before this one, or bring it back. That mustn't put a
+// helper who has yet to come outside the limits, but any other gap may change with it. The visit is
+// at `was` in this rota, and at `index` in the draft.
+fn Rota.may_run_from_new_time(self, was: Int, draft: Schedule, index: Int) -> Bool {
+  visit = draft.visits[index]
+  (visit.helper_id is none or visit.report is not none)
+    and index > 0
+    and @is_already_broken(was - 1)
     and draft.is_displaced(index - 1) != @is_displaced(was - 1)
-  awaits_helper = visit.helper_id is not none and visit.report is none
-  if not @limits.allow(@gap_before(was))
-      or was_planned_well
-      or (has_new_start and not awaits_helper) {
-    draft.gap_before(index)
-  } else {
-    none
-  }
 }
 
 // The furthest from the limits that an added visit would be, if it were timed from the planned time
