@@ -229,7 +229,7 @@ pub fn Rota.confirm(edit self, now: Minute) {
   claim @has_terms_of(old self)
   claim if fails { identical(self, old self) } else { @is_confirmed }
 
-  // Each picked friend gets their visit, at the time that was proposed.
+  // Each picked friend gets their visit, at the time that was proposed, and nobody else's changes.
   claim if succeeds {
     every i, was in old @visits { @visits[i].is_confirmed_from(was, now) }
   }
@@ -251,27 +251,6 @@ pub fn Rota.confirm(edit self, now: Minute) {
   }
 
   claim @breaks_no_more_gaps_than(old self)
-
-  // Nobody's time moves unless the owner has picked again for their visit.
-  claim every i, was in old @visits {
-    if was.helper_id is not none and was.picked_id is none {
-      @visits[i].time == was.time and @visits[i].helper_id == was.helper_id
-    }
-  }
-
-  // Nobody is given a visit that they weren't picked for, or a time that has passed.
-  claim every i, was in old @visits {
-    if @visits[i].helper_id != was.helper_id {
-      @visits[i].helper_id == was.picked_id and @visits[i].time >= now
-    }
-  }
-
-  // A visit that has been made is never planned a second time.
-  claim every i, was in old @visits {
-    if was.report is not none and was.helper_id is not none {
-      @visits[i].time == was.time and @visits[i].helper_id == was.helper_id
-    }
-  }
 
   claim if succeeds and not old @is_confirmed {
     every visit in @visits { visit.helper_id is not none }
@@ -318,6 +297,8 @@ pub fn Rota.confirm(edit self, now: Minute) {
   @is_confirmed = true
 }
 
+// A pick gives the visit to that friend, at a time that hasn't passed. Without one, it keeps its
+// helper and their time. A visit that has been made has no pick, so it's never planned again.
 pub spec fn Visit.is_confirmed_from(self, was: Visit, now: Minute) -> Bool {
   (@slot, @hours, @report) == (was.slot, was.hours, was.report)
     and identical(@offers, was.offers)

@@ -38,14 +38,9 @@ fn Rota.clash_with(self, terms: Terms, dropped_ticks: [DroppedTick]) -> Clash? {
 // Takes new dates or limits. A visit that's still in the trip keeps its offers, its pick and its
 // helper, and one that's added has none.
 pub fn Rota.revise(edit self, terms: Terms, now: Minute) {
-  // A helper who still has a visit has it at the same time.
-  claim every visit in @visits {
-    visit.helper_id is none or any was in old @visits {
-      was.slot == visit.slot and was.helper_id == visit.helper_id and was.time == visit.time
-    }
-  }
-
   claim if fails { identical(self, old self) } else { @follows(terms) }
+
+  // A visit that stays keeps its helper and their time, and any other is blank.
   claim every visit in @visits {
     every was in old @visits {
       if was.slot == visit.slot { visit.is_carried_over_from(was) }
