@@ -36,12 +36,12 @@ pub data Row {
   status: Status,
   is_closed_to_offers: Bool,
   helper: Text?,
-  time: WallTime?,         // The confirmed time, or the one that an uncovered visit was to have.
-  mark: ShownMark?,        // Why that time is off schedule or called off, if it is.
-  replaced_by: WallTime?,  // The dose that has taken its place, whether or not it has a helper.
-  proposed: WallTime?,     // The time that the owner's pick would get.
-  gap: Int?,               // Minutes since the visit before, if both show a time.
-  room: WallWindow?,       // The times that would fit in with the other visits.
+  time: WallTime?,          // The confirmed time, or the one that an uncovered visit was to have.
+  mark: ShownMark?,         // Why that time is off schedule or called off, if it is.
+  displaced_by: WallTime?,  // The dose that has taken its place, whether or not it has a helper.
+  proposed: WallTime?,      // The time that the owner's pick would get.
+  gap: Int?,                // Minutes since the visit before, if both show a time.
+  room: WallWindow?,        // The times that would fit in with the other visits.
   offers: List<Offer>,
   own_offer: OwnOffer?,
   may_withdraw: Bool,
@@ -51,7 +51,10 @@ pub data Row {
 }
 
 // A page that was opened before a deploy still asks for the names that the fields had then.
-pub Row is Json { is_closed_to_offers as "is_over" }
+pub Row is Json {
+  is_closed_to_offers as "is_over"
+  displaced_by as "replaced_by"
+}
 
 pub data ShownReport {
   came: WallTime,
@@ -140,7 +143,7 @@ fn Viewing.row(self, index: Int) -> Row {
     helper: visit.helper_id.map(id => account.name_of(@db, id)),
     time: if @rota.is_confirmed { @clock.wall_time(visit.time) } else { none },
     mark: status.shown_mark(@rota, index, @clock, @now),
-    replaced_by: if @rota.is_displaced(index) { @dose_before(index) } else { none },
+    displaced_by: if @rota.is_displaced(index) { @dose_before(index) } else { none },
     proposed: @proposed_time(index).map(time => @clock.wall_time(time)),
     gap: @gap_before(index),
     room: room.map(window => @clock.wall_window(window)),

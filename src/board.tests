@@ -141,6 +141,8 @@ test "a board has the names that a page from an earlier release asks for" {
     cast = Cast.after_bo_came(3, "07:00")
     cast.withdraw(cast.cy, morning(3))
     reply = cast.ann.post_call(Server.board.show(cast.trip_id))
-    expect reply.contains(`"is_over":true`)
+    for field in [`"is_over":true`, `"replaced_by":{`, `"uncovered":[]`, `"replaced":[{`] {
+      expect reply.contains(field)
+    }
   })
 }

@@ -83,7 +83,7 @@ fn standing(rota: Rota, now: Minute) -> Standing {
     warnings.off_schedule.size
       + warnings.called_off.size
       + if warnings.double_dose is none { 0 } else { 1 },
-    warnings.uncovered.size + warnings.replaced.size,
+    warnings.needing_someone.size + warnings.uncovered_and_displaced.size,
   )
 }
 

@@ -119,7 +119,8 @@ test "a new shortest gap can't put a confirmed time outside the limits by what i
 
 const stay_away = "Please don't come. The dose at 7:30 AM has taken its place."
 
-test "a helper whose visit a dose has replaced is called off, and is never overdue" with test_tabs {
+test "a helper whose visit a dose has displaced is called off, and is never overdue"
+    with test_tabs {
   play(() => {
     cast = Cast.after_bo_came(3, "07:30")
     since = checkpoint()
@@ -294,7 +295,7 @@ test "a visit that's called off fits on a phone" with test_tabs {
 
 // ## When a called-off helper goes
 
-const replaced = "The dose at 7:00 AM has taken its place."
+const displaced = "The dose at 7:00 AM has taken its place."
 const wednesday_morning = "Wednesday morning, March 3"
 
 test "nobody is asked to make a visit whose place a dose has taken, until it's brought back"
@@ -309,8 +310,8 @@ test "nobody is asked to make a visit whose place a dose has taken, until it's b
     for person in [copy cast.ann, copy cast.bo] {
       tab = person.open_tab(cast.path())
       expect tab.texts(css(".visit .badge")) == ["Done", "Uncovered", "Confirmed", "Confirmed"]
-      expect tab.texts(css(".alert li")) == ["{wednesday_morning}. {replaced}"]
-      expect tab.texts(css(".visit .replaced")) == [replaced]
+      expect tab.texts(css(".alert li")) == ["{wednesday_morning}. {displaced}"]
+      expect tab.texts(css(".visit .displaced")) == [displaced]
       expect not tab.screen().contains("needs someone")
       expect not tab.is_visible("Offer a time for {wednesday_morning}")
       tab.close()
@@ -326,7 +327,7 @@ test "nobody is asked to make a visit whose place a dose has taken, until it's b
 
     tab = cast.bo.open_tab(cast.path())
     expect tab.texts(css(".alert strong")) == ["1 visit needs someone"]
-    expect tab.count(css(".replaced")) == 0
+    expect tab.count(css(".displaced")) == 0
       and tab.is_visible("Offer a time for {wednesday_morning}")
   })
 }
@@ -358,7 +359,7 @@ test "the trip still names the dose once the visit is missed" with test_tabs {
     cast.withdraw(cast.cy, morning(3))
     wait_until(3, "18:01")
     expect badges_for(cast.ann) == ["1 missed"]
-    expect cast.ann.open_tab(cast.path()).texts(css(".visit .replaced")) == [replaced]
+    expect cast.ann.open_tab(cast.path()).texts(css(".visit .displaced")) == [displaced]
   })
 }
 
@@ -370,7 +371,7 @@ test "a reopening doesn't ask the owner, or anyone else, to fill a visit that wa
     since = checkpoint()
     cast.ann.send(Server.plans.reopen(cast.trip_id))
     expect letters_to("di", since).map(it => it.text.contains("Wednesday morning")) == [false]
-    expect cast.ann.open_tab(cast.path()).is_visible("{replaced} Take back the pick for it.")
+    expect cast.ann.open_tab(cast.path()).is_visible("{displaced} Take back the pick for it.")
   })
 }
 

@@ -72,7 +72,7 @@ fn Model.open_index(self, half: Int) -> Int {
 fn Model.may_drop(self, index: Int, friend: Friend) -> Bool {
   call = @calls[index]
   if not @is_closed_to_offers(call) { return true }
-  if call.helper != friend.name or @is_replaced(index) { return false }
+  if call.helper != friend.name or @is_displaced(index) { return false }
   not @made.any((half, _) => call.half <= half) and @now <= @counts_at(index - 1) + @agreed.longest
 }
 
@@ -88,18 +88,18 @@ fn Model.latest_dose(self, index: Int) -> Int {
 }
 
 // Whether that dose would take this visit's place, if it were planned for this time.
-fn Model.would_replace(self, index: Int, time: Int) -> Bool {
+fn Model.would_displace(self, index: Int, time: Int) -> Bool {
   @latest_dose(index) > time or @latest_dose(index) + @agreed.shortest - time > 360
 }
 
-fn Model.is_replaced(self, index: Int) -> Bool {
-  @calls[index].came is none and @would_replace(index, @calls[index].time)
+fn Model.is_displaced(self, index: Int) -> Bool {
+  @calls[index].came is none and @would_displace(index, @calls[index].time)
 }
 
 fn Model.counts_at(self, index: Int) -> Int {
   if index < 0 { return @agreed.last_time }
   @calls[index].came
-    else (if @is_replaced(index) { @latest_dose(index) } else { @calls[index].time })
+    else (if @is_displaced(index) { @latest_dose(index) } else { @calls[index].time })
 }
 
 // ## Finding times
@@ -122,7 +122,7 @@ fn Model.is_held(self, call: Call) -> Bool {
 fn Model.choices(self) -> List<List<Int>?> {
   List.filled_by(@calls.size, i => match @picked_window(@calls[i]) {
     some((from, until)) => some(@times_in(from, until))
-    none if @is_held(@calls[i]) or @is_replaced(i) => none
+    none if @is_held(@calls[i]) or @is_displaced(i) => none
     none => some(@times_in(@at(@calls[i].half, 0), @end_of(@calls[i].half)))
   })
 }
@@ -298,10 +298,10 @@ fn Model.revise(edit self, agreed: Agreed) {
   var choices = List<List<Int>?>(), wishes = List<Int?>(), excuses = List<Int?>()
   for i, call in next.calls {
     (is_kept, excuse) = (@calls.any(it => it.half == call.half), @excuse_in(next, i))
-    is_left_replaced = next.is_replaced(i) and excuse is not none and @now <= call.time
+    is_left_displaced = next.is_displaced(i) and excuse is not none and @now <= call.time
     times =
-      @times_in(@at(call.half, 0), @end_of(call.half)).filter(it => not next.would_replace(i, it))
-    choices.push(if (is_kept and @is_held(call)) or is_left_replaced { none } else { some(times) })
+      @times_in(@at(call.half, 0), @end_of(call.half)).filter(it => not next.would_displace(i, it))
+    choices.push(if (is_kept and @is_held(call)) or is_left_displaced { none } else { some(times) })
     wishes.push(if is_kept and @is_confirmed { call.time } else { none })
     excuses.push(excuse)
   }
@@ -316,8 +316,8 @@ fn Model.excuse_in(self, next: Model, i: Int) -> Int? {
   was = @calls.find_where(it => it.half == call.half) else {
     previous = try next.calls.get(i - 1)
     is_after_tick = next.calls[..i].any(it => it.came is not none)
-    if previous.came is none and not (is_after_tick and next.is_replaced(i - 1)) { return none }
-    if next.is_replaced(i) { return 0 }
+    if previous.came is none and not (is_after_tick and next.is_displaced(i - 1)) { return none }
+    if next.is_displaced(i) { return 0 }
     late_by = next.counts_at(i - 1) - previous.time
     return if late_by > 0 { agreed.shortest - late_by } else { agreed.longest - late_by }
   }

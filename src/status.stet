@@ -1,4 +1,5 @@
 // How a visit stands, in the words that the screens use.
+import json { Json }
 import ../share/slots { Slot }
 import ./double_doses
 import ./home_clock { HomeClock, WallTime, WallWindow }
@@ -174,8 +175,14 @@ pub data Warnings {
   overdue: List<Slot>,
   off_schedule: List<Slot>,
   called_off: List<Slot>,
-  uncovered: List<Slot>,
-  replaced: List<Slot>,  // These are uncovered too, but a late dose has taken their place.
+  needing_someone: List<Slot>,          // These are uncovered, and keep their place.
+  uncovered_and_displaced: List<Slot>,  // A late dose has taken their place, so nobody should come.
+}
+
+// A page that was opened before a deploy still asks for the names that the fields had then.
+pub Warnings is Json {
+  needing_someone as "uncovered"
+  uncovered_and_displaced as "replaced"
 }
 
 pub fn Warnings.is_empty(self) -> Bool {
@@ -184,8 +191,8 @@ pub fn Warnings.is_empty(self) -> Bool {
     and @overdue.is_empty()
     and @off_schedule.is_empty()
     and @called_off.is_empty()
-    and @uncovered.is_empty()
-    and @replaced.is_empty()
+    and @needing_someone.is_empty()
+    and @uncovered_and_displaced.is_empty()
 }
 
 pub fn warnings(rota: Rota, now: Minute) -> Warnings {
@@ -202,7 +209,7 @@ pub fn warnings(rota: Rota, now: Minute) -> Warnings {
 
   // The trip asks for someone to make each uncovered visit, unless a dose has taken its place.
   claim every i, visit in rota.visits {
-    result.uncovered.has(visit.slot)
+    result.needing_someone.has(visit.slot)
       == (of_visit(rota, i, now) is :uncovered and not rota.is_displaced(i))
   }
 
@@ -214,14 +221,14 @@ pub fn warnings(rota: Rota, now: Minute) -> Warnings {
     overdue: [],
     off_schedule: [],
     called_off: [],
-    uncovered: [],
-    replaced: [],
+    needing_someone: [],
+    uncovered_and_displaced: [],
   }
 
   for i, visit in rota.visits {
     match of_visit(rota, i, now) {
-      :uncovered if rota.is_displaced(i) => found.replaced.push(visit.slot)
-      :uncovered => found.uncovered.push(visit.slot)
+      :uncovered if rota.is_displaced(i) => found.uncovered_and_displaced.push(visit.slot)
+      :uncovered => found.needing_someone.push(visit.slot)
       :off_schedule => found.off_schedule.push(visit.slot)
       :called_off if is_warned_of_as_called_off(rota, i, now) => found.called_off.push(visit.slot)
       :missed if not rota.has_later_tick(i) => found.missed.push(visit.slot)

@@ -41,8 +41,8 @@ fn counts_at(rota: Rota, index: Int) -> Minute {
   }
 
   visit = rota.visits[index]
-  is_replaced = visit.time < dose or visit.time + 6 * 60 < dose + rota.limits.shortest
-  if visit.report is not none or is_replaced { dose } else { visit.time }
+  is_displaced = visit.time < dose or visit.time + 6 * 60 < dose + rota.limits.shortest
+  if visit.report is not none or is_displaced { dose } else { visit.time }
 }
 
 fn made_at(visit: Visit) -> Minute? {

@@ -2,7 +2,7 @@
 import ../../share/slots { Slot }
 import ../../src/board { Board, Row }
 import ../../src/home_clock { WallTime }
-import ./wording { day_text, mark_aside, replaced_text, time_text }
+import ./wording { day_text, mark_aside, displaced_text, time_text }
 
 pub view Alerts(trip: Board) {
   live warnings = trip.warnings
@@ -10,18 +10,18 @@ pub view Alerts(trip: Board) {
   if trip.rows.first_where(it => it.slot == @warnings.double_dose) is some(row) {
     <DoubleDoseAlert row={row}/>
   }
-  <ReplacedAlert class="called-off" title="Called off" trip={trip} slots={@warnings.called_off}/>
-  <ReplacedAlert
+  <DisplacedAlert class="called-off" title="Called off" trip={trip} slots={@warnings.called_off}/>
+  <DisplacedAlert
     class="not-needed"
     title="Uncovered, and nobody should come"
     trip={trip}
-    slots={@warnings.replaced}
+    slots={@warnings.uncovered_and_displaced}
   />
   if not @warnings.off_schedule.is_empty() { <OffScheduleAlert trip={trip}/> }
   <Alert
     class="danger uncovered"
-    title="{@warnings.uncovered.size.with_noun("visit needs", "visits need")} someone"
-    slots={@warnings.uncovered}
+    title="{@warnings.needing_someone.size.with_noun("visit needs", "visits need")} someone"
+    slots={@warnings.needing_someone}
   />
   <Alert
     class="danger missed"
@@ -51,17 +51,17 @@ view DoubleDoseAlert(row: Row) {
 fn dose_text(dose: WallTime) -> Text { "{day_text(dose.date)}, {time_text(dose)}" }
 
 // Lists visits whose place a late dose has taken.
-view ReplacedAlert(title: Str, trip: Board, slots: List<Slot>, ...div) {
+view DisplacedAlert(title: Str, trip: Board, slots: List<Slot>, ...div) {
   if not slots.is_empty() {
     <div class="alert danger" ...>
       <div>
         <strong>{title}</strong>
         <ul>
           for row in trip.rows if slots.has(row.slot) {
-            dose = row.replaced_by else continue
+            dose = row.displaced_by else continue
             <li>
               <a href="#visit-{row.number}">{row.slot.label()}</a>
-              ". {replaced_text(dose, row.slot.date)}"
+              ". {displaced_text(dose, row.slot.date)}"
             </li>
           }
         </ul>

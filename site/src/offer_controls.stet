@@ -41,7 +41,7 @@ pub view OfferControls(trip: Board, row: Row) {
 
 // Once a dose has taken a visit's place, only a time that's far enough from it could bring it back.
 pub fn takes_offers(row: Row) -> Bool {
-  not row.is_closed_to_offers and (row.replaced_by is none or row.room is not none)
+  not row.is_closed_to_offers and (row.displaced_by is none or row.room is not none)
 }
 
 view WithdrawButton(trip: Board, offer: OwnOffer, mark: ShownMark?) {
@@ -85,7 +85,7 @@ view OfferDialog(trip: Board, row: Row, on.close) {
     other.slot.part == @part
       and other.number != row.number
       and not other.is_closed_to_offers
-      and other.replaced_by is none
+      and other.displaced_by is none
       and other.own_offer is none
   })
 

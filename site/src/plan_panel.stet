@@ -6,7 +6,7 @@ import ../../src/board { Board }
 import ../../src/plans { Change, Problem, Proposal }
 import ../../src/status { ShownMark }
 import ./alerts { Alerts }
-import ./wording { mark_aside, replaced_text, time_text, window_text }
+import ./wording { mark_aside, displaced_text, time_text, window_text }
 
 pub view PlanPanel(trip: Board, proposal: Proposal) {
   <section
@@ -117,8 +117,8 @@ view ProblemNotice(trip: Board, problem: Problem) {
   live row = trip.rows.first_where(it => it.slot == problem.slot)
 
   <h2 role="status"><Icon name={icons.triangle_alert}/>"{problem.slot.label()} can't work"</h2>
-  if problem.cause is :offer(_, _) and @row?.replaced_by is some(dose) {
-    <p>"{replaced_text(dose, problem.slot.date)} Take back the pick for it."</p>
+  if problem.cause is :offer(_, _) and @row?.displaced_by is some(dose) {
+    <p>"{displaced_text(dose, problem.slot.date)} Take back the pick for it."</p>
   } else {
     <p>{explanation(problem)}</p>
   }

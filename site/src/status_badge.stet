@@ -2,7 +2,7 @@ import icons { Icon }
 import time
 import ../../src/board { Row }
 import ../../src/status { ShownMark }
-import ./wording { due_text, replaced_text }
+import ./wording { due_text, displaced_text }
 
 pub view StatusBadge(row: Row) {
   match row.status {
@@ -37,6 +37,6 @@ pub view MarkBadge(mark: ShownMark?, day: time.Date) {
 pub view OwnMark(mark: ShownMark?, day: time.Date) {
   <MarkBadge mark={mark} day={day}/>
   if mark is some(:called_off(dose)) {
-    <span class="stay-away"><b>"Please don't come."</b> " {replaced_text(dose, day)}"</span>
+    <span class="stay-away"><b>"Please don't come."</b> " {displaced_text(dose, day)}"</span>
   }
 }

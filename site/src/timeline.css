@@ -27,7 +27,7 @@
 .room { font-size: .8125rem; color: var(--muted-foreground) }
 .room::before { content: ""; display: inline-block; width: .625rem; height: .625rem; margin-inline-end: .375rem; border-radius: 2px; background: light-dark(#2f9e5a55, #4ade8055) }
 
-.replaced { font-size: .8125rem }
+.displaced { font-size: .8125rem }
 
 .report { display: grid; padding-inline-start: 2.75rem }
 .report > * { margin: 0 }

@@ -6,7 +6,7 @@ import ./lanes { Lanes }
 import ./offer_controls { OfferControls, takes_offers }
 import ./status_badge { MarkBadge, StatusBadge }
 import ./tick_off { CorrectButton }
-import ./wording { arrival_text, day_text, gap_text, replaced_text, time_text, window_text }
+import ./wording { arrival_text, day_text, gap_text, displaced_text, time_text, window_text }
 
 pub view Timeline(trip: Board) {
   live axis = Axis.around(trip.rows)
@@ -55,8 +55,8 @@ view VisitCard(trip: Board, row: Row, axis: Axis) {
         <div class="title">
           <h3>"{day_text(row.slot.date)} " <span>{row.slot.part.name}</span></h3>
           if row.helper is none {
-            if row.replaced_by is some(dose) {
-              <p class="replaced">{replaced_text(dose, row.slot.date)}</p>
+            if row.displaced_by is some(dose) {
+              <p class="displaced">{displaced_text(dose, row.slot.date)}</p>
             } else if row.room is some(room) {
               <p class="room">"Any time " <strong>{window_text(room)}</strong> " would fit"</p>
             }

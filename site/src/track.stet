@@ -18,7 +18,7 @@ pub view Track(axis: Axis, row: Row, offer: Offer) {
     for hour in axis.ticks() {
       <i class="line" style.left="{axis.at_minute(hour * 60)}%"></i>
     }
-    if row.helper is none and row.replaced_by is none and row.room is some(room) {
+    if row.helper is none and row.displaced_by is none and row.room is some(room) {
       <Stretch class="band" axis={axis} part={row.slot.part} window={room}/>
     }
     <Stretch

@@ -53,7 +53,7 @@ pub fn mark_aside(mark: ShownMark?, day: time.Date) -> Text {
 }
 
 // Why nobody should make a visit. It has the dose's day too, if that isn't the visit's own.
-pub fn replaced_text(dose: WallTime, day: time.Date) -> Text {
+pub fn displaced_text(dose: WallTime, day: time.Date) -> Text {
   on_day = if dose.date == day { "" } else { " on {day_text(dose.date)}" }
   "The dose at {time_text(dose)}{on_day} has taken its place."
 }
