@@ -72,7 +72,7 @@ pub fn State.entry_instructions(self, user: User, trip_id: Str, now: Minute) -> 
         or (saved.friends.has(user.id) and any visit in saved.rota.visits {
           visit.helper_id == user.id
             and now <= visit.time + 24 * 60
-            and not saved.lapsed_visits.has(visit.slot)
+            and not saved.visits_before_rejoining.has(visit.slot)
         }))
   }
 
@@ -80,7 +80,7 @@ pub fn State.entry_instructions(self, user: User, trip_id: Str, now: Minute) -> 
   is_helper = trip.rota.visits.any(visit => {
     visit.helper_id == user.id
       and now <= visit.time + minutes_of_grace
-      and not trip.lapsed_visits.has(visit.slot)
+      and not trip.visits_before_rejoining.has(visit.slot)
   })
 
   if not (is_owner(user, trip) or is_helper) { return none }

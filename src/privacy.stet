@@ -31,7 +31,7 @@ spec fn may_enter(db: State, user_id: Str, trip_id: Str, now: Minute) -> Bool {
     or (trip.friends.has(user_id) and any visit in trip.rota.visits {
       visit.helper_id == user_id
         and now <= visit.time + 24 * 60
-        and not trip.lapsed_visits.has(visit.slot)
+        and not trip.visits_before_rejoining.has(visit.slot)
     })
 }
 

@@ -61,7 +61,8 @@ test "however late the mail is, a helper is told to stay away just while they're
       warnings = mail.flat_map(forbidden).filter(line => line.starts_with(label))
       if status.of_visit(world.trip.rota, i, world.now) is :called_off {
         // Someone who leaves stays on a visit that's over, but gets no mail while they're away.
-        has_left = not world.trip.friends.has(id) or world.trip.lapsed_visits.has(visit.slot)
+        has_left =
+          not world.trip.friends.has(id) or world.trip.visits_before_rejoining.has(visit.slot)
         expect mentions == warnings and (has_left or not warnings.is_empty())
       } else {
         expect warnings.is_empty()

@@ -23,7 +23,7 @@ fn for_visit(rota: Rota, index: Int, now: Minute) -> Reminder? {
   Reminder { slot: visit.slot, helper_id: try visit.helper_id, time: visit.time }
 }
 
-// The ticket's rule, with none of the code that applies it.
+// When a reminder may go, by NOTES.md, with none of the code that applies it.
 pub spec fn Reminder.is_wanted_for(self, rota: Rota, index: Int, now: Minute) -> Bool {
   visit = rota.visits[index]
   (visit.slot, visit.time) == (@slot, @time)

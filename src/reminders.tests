@@ -1,6 +1,6 @@
 import ./histories { History, World }
 
-// The ticket's rule, in terms of what the trip's screen shows.
+// The reminders that NOTES.md asks for now, in terms of what the trip's screen shows.
 fn wanted(rota: Rota, now: Minute) -> List<Reminder> {
   var found = List<Reminder>()
   for i, visit in rota.visits {

@@ -213,18 +213,18 @@ test "nobody puts someone else on a trip" {
   expect may_change(user_id, trip => trip.add_friend("di", "")) == (user_id == "di")
 }
 
-test "the visits of a helper who joins again lapse for good, and nobody else's do" {
+test "the visits of a helper who joins again stop letting them in for good, and nobody else's do" {
   var left = ticked_trip()
   left.remove_friend("bo", 0)
   var back = copy left
   back.add_friend("bo", "")
-  unlapsed = Trip { ..back, lapsed_visits: [] }
+  forgotten = Trip { ..back, visits_before_rejoining: [] }
   expect is_allowed("bo", db => db.trips.put("trip", back), saved: left)
-  expect not is_allowed("bo", db => db.trips.put("trip", unlapsed), saved: left)
-  expect not is_allowed("ann", db => db.trips.put("trip", unlapsed), saved: back)
+  expect not is_allowed("bo", db => db.trips.put("trip", forgotten), saved: left)
+  expect not is_allowed("ann", db => db.trips.put("trip", forgotten), saved: back)
   expect not may_change("di", trip => {
     trip.add_friend("di", "")
-    trip.lapsed_visits.push(evening(2))
+    trip.visits_before_rejoining.push(evening(2))
   })
 }
 

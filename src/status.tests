@@ -323,7 +323,8 @@ test "a tick from before real times counts at its confirmed time, or when it was
   expect saved.visits[0].real_time() == due + counted and mark(saved, 1, due + 240) is none
 }
 
-// The ticket lets a visit be up to six hours too soon, so the next may be due that much closer.
+// A visit keeps its place if it's up to six hours too soon, so the next may be due that much
+// closer.
 test "whatever happens to a trip, nobody is asked to come for the same dose as the next person" (
   history: History,
 ) {

@@ -1,6 +1,7 @@
 // A trip, as it's saved.
 import calls
 import time
+import server/store
 import ../share/slots { Slot }
 import ./home_clock { HomeClock }
 import ./rota { Rota }
@@ -24,8 +25,10 @@ pub data Trip {
   rota: Rota,
 
   // Visits whose helper has since left and joined again. They stay as a record, but let nobody in.
-  lapsed_visits: List<Slot> = [],
+  visits_before_rejoining: List<Slot> = [],
 }
+
+pub Trip is store.Row { visits_before_rejoining as "lapsed_visits" }
 
 pub fn Trip.clock(self) -> HomeClock {
   HomeClock(@zone) catch _ { panic("the zone was found when the trip was posted") }
@@ -54,9 +57,10 @@ pub fn Trip.add_friend(edit self, id: Str, email: Str) {
   }
 
   @friends[id] = email
-  earlier =
-    @rota.visits.filter(visit => visit.helper_id == id and not @lapsed_visits.has(visit.slot))
-  @lapsed_visits += earlier.map(visit => visit.slot)
+  earlier = @rota.visits.filter(
+    visit => visit.helper_id == id and not @visits_before_rejoining.has(visit.slot)
+  )
+  @visits_before_rejoining += earlier.map(visit => visit.slot)
 }
 
 pub fn Trip.remove_friend(edit self, id: Str, now: Minute) {

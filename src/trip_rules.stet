@@ -53,8 +53,12 @@ fn made_at(visit: Visit) -> Minute? {
 // Whether all that has changed is this friend's own part. In particular, no time has moved.
 pub fn is_own_part(friend_id: Str, before: Trip, after: Trip) -> Bool {
   (was, now) = (before.rota, after.rota)
-  Trip { ..after, friends: before.friends, rota: was, lapsed_visits: before.lapsed_visits }
-      == before
+  Trip {
+    ..after,
+    friends: before.friends,
+    rota: was,
+    visits_before_rejoining: before.visits_before_rejoining,
+  } == before
     and differs_only_at(friend_id, before.friends, after.friends)
     and (now.last_visit, now.limits, now.is_confirmed)
       == (was.last_visit, was.limits, was.is_confirmed)
@@ -88,14 +92,19 @@ pub fn invents_no_friends(user_id: Str, before: Trip?, after: Trip) -> Bool {
   after.friends.all((id, _) => id == user_id or before?.friends.has(id) == true)
 }
 
-// Whether the visits that have lapsed are the same as before, with just those of a user who joins.
+// Whether the visits that let nobody in are the same as before, with just those of a user who
+// joins.
 pub fn lets_nobody_back_in(user_id: Str, before: Trip, after: Trip) -> Bool {
   is_joining = after.friends.has(user_id) and not before.friends.has(user_id)
-  if not is_joining { return after.lapsed_visits == before.lapsed_visits }
+  if not is_joining {
+    return after.visits_before_rejoining == before.visits_before_rejoining
+  }
 
   own = after.rota.visits.filter(visit => visit.helper_id == user_id).map(visit => visit.slot)
-  (before.lapsed_visits + own).all(slot => after.lapsed_visits.has(slot))
-    and after.lapsed_visits.all(slot => before.lapsed_visits.has(slot) or own.has(slot))
+  (before.visits_before_rejoining + own).all(slot => after.visits_before_rejoining.has(slot))
+    and after.visits_before_rejoining.all(
+      slot => before.visits_before_rejoining.has(slot) or own.has(slot)
+    )
 }
 
 // Whether each visit's helper and confirmed time have been kept, or changed in one of the ways that
