@@ -1,6 +1,6 @@
 // Each trip has two timers, whose rows are saved beside it. Its watch looks for overdue and missed
-// visits, and its reminder log for reminders that are due. Each looks after every change to the
-// trip, and again at the time that its row gives.
+// visits, and its reminder log for reminders that are due. Each looks whenever the trip changes,
+// and again at the time that its row gives.
 part of state
 
 // A timer's row, which remembers what its last look found.
