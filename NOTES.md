@@ -1,5 +1,7 @@
 # Notes
 
+README.md says what a real time, due hours, a mark and a double dose are, and has the limits.
+
 ## Rules that must always hold
 1. Every confirmed time lies inside the window that its helper offered.
 2. Whenever a visit is given a confirmed time, it's within the owner's shortest and longest gap from the visit before, going by the time that one counts at. For the first visit, that's the owner's last one before leaving.
@@ -49,7 +51,7 @@ Nobody is in charge of the site, and the owner doesn't approve who joins: a frie
 - A visit *counts at* its real time if it was made, at the dose's time if it's displaced, and otherwise at its planned time, so a missed visit moves nothing. Gaps, due hours, proposed times, "would fit", "missed" and the owner's first visit back all go by that time.
 - A visit is *closed to offers* once it's ticked off or its half day has ended. Nobody can then offer or be picked for it, and a refusal says that it's over.
 - A visit is *still to come* until it's closed to offers. With no tick it stays so until its due hours have ended too, unless it's displaced or a later visit is ticked off. For every email to a helper, and on the first screen, one that's marked too soon or too late also counts as still to come, until the mark goes or a later visit is ticked off.
-- A visit *falls due* at its planned time, or at the start of its due hours if that's later. With a helper, it's *overdue*, and flagged as not ticked off, once 30 more minutes have passed. With none, it's *missed* once it has fallen due and no time that's left would keep to the limits around the confirmed times, whatever is picked.
+- A visit *falls due* at its planned time, or at the start of its due hours if that's later. With a helper, it's *overdue*, and flagged as not ticked off, once 30 more minutes have passed, unless it's called off. With none, it's *missed* once it has fallen due and no time that's left would keep to the limits around the confirmed times, whatever is picked.
 - A confirmed time outside its due hours is marked "Too soon" or "Too late", with those hours, wherever it's given. That lasts until it fits, is ticked off or is overdue, even past the end of its half day. The warning says to ask the vet if nothing fits.
 
 ## Offers, picks and plans
@@ -103,7 +105,7 @@ Nobody is in charge of the site, and the owner doesn't approve who joins: a frie
 | It's an hour before a confirmed time, or less is left when its helper is confirmed or brought back | That helper, as a reminder |
 
 - Each change gets its own email. One about an overdue or missed visit goes once, within five minutes. A replacement who's overdue in turn causes a new one, and so does a visit that stops being overdue or missed and then is again.
-- A reminder also goes within five minutes, unless the visit is ticked off. A new helper or a new confirmed time gets a new one, but someone who loses a visit and gets it back at the same time doesn't.
+- A reminder also goes within five minutes, unless the visit is ticked off or called off. A new helper or a new confirmed time gets a new one, but someone who loses a visit and gets it back at the same time doesn't.
 
 ## What an email says
 - An email about a change begins by saying not to come to any visit that the change took from its reader, and marks a time that has moved as changed. Either way, its subject says that their visits have changed, even if another visit needs someone.

@@ -1,12 +1,86 @@
 # Visits for an Old Cat
 
-A cat sitting board that turns friends' free hours into a run of visits, spaced the way a diabetic cat's vet has asked.
+This web app helps the owner of a diabetic cat to arrange its care for a trip. The cat needs insulin twice a day, and the vet has set a shortest and a longest gap between doses. Friends say when they could come, and the app turns their free hours into exact times that keep to those gaps.
 
-An owner posts a trip and sends its link to friends, who offer a window for any morning or evening. The owner picks one offer for each visit, and the app finds exact times or names the first visit that can't work. Confirming shows helpers their times and how to get in. They tick off each visit with the time that they came, and the next gap runs from then. A dose that's late enough to take the next visit's place calls that visit off. People are emailed when their visits, the care notes or the entry instructions change, or a visit needs someone, goes off schedule, is called off, is overdue or is missed. The owner is told to ask the vet if two doses were much too close. Each helper gets a reminder an hour before their visit. [NOTES.md](NOTES.md) has the rules.
+While the owner is away, each helper gets a reminder before their visit, and ticks it off with the time that they came. The next gap runs from then. The app warns people, on screen and by email, when a visit needs someone, is late or would come too soon after the last dose.
 
-    stet run --watch    # serves it at http://127.0.0.1:8081, and prints the code that it would mail you
-    stet test           # runs the tests, which need Node 22.15 or later
-    stet prove          # proves the claims
+## Try it
+This example plans two visits for a cat called Biscuit. You play both Ann, the owner, and her friend Bo.
+
+1. **Start the server** from this folder, and wait until it prints `Open http://127.0.0.1:8081`. It saves everything in data/, and prints each email instead of sending it.
+
+       stet run --watch
+
+2. **Make Ann's account.** Open http://127.0.0.1:8081 and press "Create an account". Enter `ann@example.com`, the name `Ann` and the password `a-password`, and press "Join". The terminal prints a code like this one. Enter yours, and press "Join" again.
+
+       mail: not sent, to "ann@example.com": "Your code to join"
+       mail:   nvjw-fcm7-rwym
+
+3. **Post the trip.** Press "Post a trip", fill in these fields, and press "Post the trip".
+
+   | Field | Value |
+   |-|-|
+   | Cat's name | Biscuit |
+   | Day and time of your last visit | Tomorrow's date, and 7:00 AM |
+   | Need help through | The date of the day after tomorrow |
+   | Final visit that day | Morning |
+   | Shortest and longest gap, in hours | 11 and 13 |
+   | Entry instructions | The key is under the blue pot. |
+
+4. **Make Bo's account.** Copy the trip's "Link for friends", and open it in a private window or another browser. Create an account for `bo@example.com` with the name `Bo`, as you did for Ann, and then press "Join this trip".
+5. **Offer some hours.** As Bo, press "Offer a time" on the evening visit, enter 5:00 PM to 10:00 PM, and press "Send offer". Then offer 8:30 AM to 10:00 AM for the morning visit.
+6. **Pick the offers.** As Ann, press "Pick" beside each of them. The trip says "Every visit fits", and proposes 7:30 PM and 8:30 AM, unless the clocks change that night. An evening visit that was any earlier would be over 13 hours before Bo could come again.
+7. **Confirm.** Press "Confirm the plan". Bo's window now shows those two times and where the key is, and the terminal prints the email to Bo.
+
+Press Ctrl+C to stop the server. [NOTES.md](NOTES.md) has the rules for all that can happen from here.
+
+## What's proved and what's only tested
+`stet prove` proves the claims in the code for every input. `stet test` runs the tests, which need Node 22.15 or later.
+
+A visit's *real time* is when its helper says that they came. Its *due hours* run from the shortest to the longest gap after the visit before. Its *mark* is "Too soon", "Too late", or "Called off" if a late dose has taken its place. A *double dose* is a real time that's more than an hour short of the shortest gap after the one before, or after the owner's last visit.
+
+### Proved
+**Times**
+- Every confirmed time lies inside its helper's window. When it's given, it's within the owner's limits from the visit before, and at least the shortest gap after every earlier visit that was made.
+- If the picked offers can fit, the app finds times. If they can't, it names the first visit that can't work.
+- A real time is accepted only if it isn't in the future, and keeps the visits that were made in order. An edit can't end the trip before a visit that's ticked off, and the owner's first visit back is never due under the shortest gap after a real time.
+
+**Changes**
+- Offering, picking, withdrawing, ticking off and correcting are accepted just when NOTES.md says, and move nobody's confirmed time. A helper's withdrawal leaves their visit uncovered or missed.
+- A visit gets a new helper or a new confirmed time only if the owner had picked that friend for it. Reopening takes back just the times that are still ahead, and an edit keeps the helper and confirmed time of every visit that stays.
+- Only the real time of an earlier visit can put a confirmed time outside the limits.
+- Only its helper ticks off a visit, and only they or the owner correct its real time. It's then never planned again.
+- A friend changes only their own part of a trip. Nobody posts a trip, joins one, makes an offer or sets a name for someone else.
+
+**Warnings**
+- A visit is called off, overdue, missed, too soon or too late just when NOTES.md says. A coming time that's under the shortest gap after an earlier visit that was made always has a mark.
+- A trip's warnings never ask for someone to make a visit whose place a dose has taken.
+- While a confirmed trip has a visit that's still to come, its card never says "Over", and says "All covered" just when there's nothing to warn of. If the latest tick is a double dose, the card counts something as off schedule. Earlier ticks aren't warned of, so "All covered" doesn't mean that every dose so far was safely spaced.
+
+**Privacy**
+- No reply or refusal gives away the entry instructions, except to the owner, and to a friend on the trip with a confirmed visit that's ahead or within the last day.
+- A stranger who asks for a trip's board, friends, details or instructions is told just what they would be if it had been deleted. A friend's copy of the board has no address with any offer.
+
+**Who is chosen for an email**
+- A friend is chosen when someone else gives them a coming visit, moves it or takes it away, and when the notes or instructions change while they have one. When a visit keeps its helper and time, has no tick, and its mark changes, the owner is chosen, and so is that helper if they're still on the trip.
+- When a coming visit becomes uncovered and no dose has taken its place, everyone else on the trip is chosen, unless the plan was reopened before its first visit.
+- The visits that an email about a change lists to come to are never called off, and those that it lists as lost are never its reader's.
+- A tick or a correction that turns a dose into a double dose is always found. Each check of a trip finds just the reminders that are due, and just the overdue and missed visits that it warns of and that fell due within a day.
+- A reminder is let through only if its reader is still expected at that time, and it isn't recorded as sent.
+
+The proofs cover calls that return, and take the store's word for what it saves. They say nothing of how long a reply takes, and the stranger's rule covers a new query only once it's added to src/privacy.stet.
+
+### Only tested
+Everything else is only tested. That includes these parts, which are easy to mistake for proved ones.
+- **Requests.** Each runs the right step with what was typed, whatever the time zone, and despite races and crashes. Signing in works.
+- **Planning.** The app chooses the best of the times that fit, gives the right reason when none does, shows the right hours that "would fit", and accepts the right edits.
+- **The page.** Every screen shows what it should, including the counts on a card and the warning before a second visit.
+- **Mail.** Each email is queued and delivered on time, in order and to the right address. Its words are true, and leave out the entry instructions. The app notices when a text has changed, tells a reopening from other changes, and sends nobody a reminder twice.
+- **The rest of who sees what.** Joining takes the link, only a friend can offer, helpers do get the entry instructions, and friends see no picks or addresses. The leak tests can't call the starter's reset/set_password, which reads no trip.
+
+Most tests are scenes, which run the real page and server with a simulated clock and network. Others compare generated histories of up to five visits and two friends with a plain model, across both changes of the clocks in New York.
+
+As it runs, the server also checks each change against `State.rules`. When a new build starts, it checks every saved trip's windows, and its gaps up to the first tick.
 
 ## Limits
 The examples have gaps of 11 to 13 hours. Ann is the owner, Bo has Tuesday at 7:30 PM and Wednesday at 8:00 PM, and Cy has Wednesday at 8:30 AM and Thursday at 7:45 AM.
@@ -41,86 +115,12 @@ The examples have gaps of 11 to 13 hours. Ann is the owner, Bo has Tuesday at 7:
 - A reminder is never sent twice, so one can be lost if the server or the relay fails just as it's handed over. The trip doesn't show that.
 - Mail isn't rationed, so sixty quick edits of the care notes send each helper sixty emails.
 
-## What's proved
-A visit's *real time* is when its helper says that they came. Its *due hours* run from the shortest to the longest gap after the visit before. Its *mark* is "Too soon", "Too late" or "Called off". It's *closed to offers* once it's ticked off or its half day has ended, even if its due hours are still ahead. It's *still to come* until then, and with no tick until its due hours have ended too, unless a dose has taken its place or a later visit is ticked off. A *double dose* is a real time that's more than an hour short of the shortest gap after the one before, or after the owner's last visit.
-
-**Times**
-- Every confirmed time lies inside its helper's saved window. When it's given, it's within the owner's limits from the visit before.
-- A gap runs from a visit's real time if it was made, or from the late dose if one has taken its place. Otherwise it runs from the planned time, even if the helper has been told to come hours later.
-- Nobody is given a time that's under the shortest gap after any earlier visit that was made, or the owner's last.
-- A real time is accepted just when it isn't in the future, isn't both over six hours early and before the due hours, and keeps the visits that were made in order.
-- A helper who has come in their due hours can tick off at once with that time, unless a later visit has been made.
-- An edit can't move the owner's last visit up to or past a real time that stays in the trip, or put it before one that it drops from the start. That leaves out a tick that an earlier release dropped, whose time wasn't kept.
-- An edit can't end the trip before a visit that's ticked off. The owner's first visit back is never due under the shortest gap after a real time, even one that an earlier release dropped. Showing no hours if that time wasn't kept is only tested.
-- If the picked offers can fit, the app finds times. If they can't, it names the first visit that can't work. The reason that it gives, and which of the times that fit it chooses, are only tested.
-- Picks have to fit around real times, other confirmed times, planned times that have passed, and visits whose place a dose has taken. A gap that's already outside the limits may stay, unless either end has a pick.
-- An uncovered visit shows as missed just when its planned time and the start of its due hours have both passed, and no time that's left would fit. Picks make no difference.
-
-**Warnings**
-- A visit is called off just when it has a helper and no tick, and the latest dose before it was after its time or makes it over six hours too soon. It then has that mark, with no due hours, and is never overdue.
-- Any other visit is overdue just when it has a helper and no tick, over 30 minutes after the later of its confirmed time and the start of its due hours.
-- Until then it has a mark just when its time is outside the limits, with the right word and hours. A marked visit whose time is still ahead is always in the trip's list of warnings.
-- A coming time that's under the shortest gap after any earlier visit that was made always has a mark.
-- The visits that a trip's warnings say need someone are just the uncovered ones whose place no dose has taken.
-- While a confirmed trip has a visit that's still to come, it's never called "Over", and is called "All covered" just when its list of warnings is empty. That list is empty just when no visit is uncovered, too soon or too late, none whose time is ahead is called off, none since the latest tick is missed, overdue or called off, and that tick isn't a double dose.
-- If the latest tick is a double dose, the card counts something as off schedule, even once every visit is closed to offers.
-
-Only the latest tick is warned of, so "All covered" doesn't mean that all the doses so far were safely spaced. The counts on a card, and what each screen draws, are only tested.
-
-**What each step does to a trip's visits**
-- Confirming gives each picked friend their visit at the proposed time, unless it's too late for them, and changes no other helper or confirmed time. A plan is refused only if no times would fit, or if it's the first and lacks a pick. So a replacement who fits is accepted while other visits stay uncovered or off schedule.
-- Offering changes only that friend's window, picking only that pick, ticking off only that tick, and correcting only that real time. So calling a visit off moves no time. These and withdrawing are accepted just when NOTES.md says.
-- Withdrawing takes that friend off that visit, which then shows as uncovered or missed. Leaving or being removed does that for each of their visits that's still to come, and for no other. None of these moves a time or affects anyone else.
-- Reopening takes back just the confirmed times that are still ahead. It keeps the owner's picks who can still come, and otherwise makes the helper the pick. The plan stays confirmed, so those visits are uncovered.
-- Editing keeps the offers, pick, helper, confirmed time and tick of every visit that stays in the trip, and if any stays, a confirmed plan stays confirmed. Which edits are accepted is only tested, including that a broken gap blocks none.
-
-That each request runs the right step, with what was typed, and saves the result is only tested. But the next rules hold for any request, including one that's added later.
-
-**Every change that's saved**
-- A visit gets a new helper, or its helper a new time, only if the owner had picked them for it. A helper is taken off only by withdrawing, leaving, being removed or a reopening, or when the owner drops the visit or deletes the trip.
-- A confirmed plan becomes a first plan again only if none of its visits is left.
-- Only ticking off or correcting an earlier visit can put a confirmed time outside the limits. That changes neither its helper nor its time.
-- Only its helper ticks off a visit, and only they or the owner correct its real time. It's then never planned again, even if an edit drops it and another would bring it back.
-- Anyone but the owner changes only their own part of a trip, and moves no time. Only the owner changes its entry instructions.
-- Nobody posts a trip, joins one, makes an offer or sets a name for someone else. That joining takes the link, and that only a friend can offer, is only tested.
-- When someone joins a trip again, their earlier visits no longer let them see the entry instructions.
-
-**Who sees what**
-- No reply or refusal gives away the saved entry instructions, except to the owner, and to a friend on the trip with a confirmed visit that's ahead or within the last day. That those people do get them is only tested.
-- A stranger who asks for a trip's board, friends, details or instructions is told just what they would be if it had been deleted. The list that the first screen is made from has only trips that the user is part of.
-- A friend's copy of a trip's board has no address with any offer, and no list of changes to confirm.
-
-These say nothing of how long a reply takes, and the stranger's rule covers a new query only once it's added to src/privacy.stet. It's only tested that a link shows just two names, that a stranger who tries to change a trip learns nothing, that friends don't see picks or the link, and that no other reply or email gives them an address.
-
-**Mail**
-
-The proofs cover who is chosen for an email, and which visits it's about. That it's then queued and delivered, to the right address and in order, is only tested. So are all of its words, including that it's true when it's sent and leaves out the entry instructions.
-- A friend is chosen when someone else gives them a visit that's still to come, takes one away or moves it. When such a visit becomes uncovered and no dose has taken its place, or it's brought back with no helper, so is everyone else on the trip. That leaves out a reopening before the first visit. Telling one from any other change, and emailing only its helpers, are only tested.
-- The visits that an email asks someone to make never include one whose place a dose has taken.
-- New care notes or entry instructions go to each friend with a confirmed visit that's still to come. If the visits haven't changed too, they go to nobody else, unless a visit of theirs is still marked too soon or too late. Noticing that a text has changed is only tested.
-- However late an email is, the visits that it lists as lost include each coming one that the change took from its reader, unless it's theirs again. None that's theirs is listed.
-- When a visit's mark is set, changed or cleared, and it keeps its helper and time and isn't ticked off, the owner is chosen. So is its helper, if they're still on the trip.
-- An email about a change never lists a called-off visit as one to come to, or any other visit as called off. It lists a called-off visit for its helper and the owner if that's the news, or if it's open to offers. That it goes on doing so while the trip warns of it is only tested. This leaves out the emails about overdue and missed visits, which never mention one that's called off.
-- A tick or a correction that turns a visit's dose into a double dose is always found, and only double doses are. That the owner is then emailed once is only tested.
-- Each time that the server checks a trip, it finds just the overdue and missed visits that the trip warns of and that fell due within a day. One that the last check found isn't taken for new. Checking at the right times, who is then emailed, and dropping a late email are only tested.
-- Each check also finds just the reminders that are due: those for a confirmed time in the next hour, unless the visit is ticked off or called off. It asks for another check by the time that the next is due, and forgets none that was sent.
-- Just before a reminder goes, it's let through only if its reader is on the trip, the visit is still theirs at that time, it isn't ticked off or called off, the time hasn't passed, and it isn't recorded as sent. It's then recorded. That no reminder skips this step, that each one that's due does go, and that nobody gets two are only tested.
-
-The proofs cover calls that return, and take the store's word for what it saves.
-
-## What's only checked or tested
-As it runs, the server also checks each change against `State.rules`, and every saved trip's windows, and its gaps up to the first tick, when a new build starts. Each time that a trip is posted or edited, it checks that the half days follow one another and aren't empty.
-
-Generated histories are compared with a plain model, which says what's refused and what every time should be. They have up to five visits and two friends, edit the trip, give and correct real times, and cross both changes of the clocks in New York. They also try each end of the times that "would fit", check a card's counts, check that no two people are asked to come for one dose, check which visits an email asks for and which double doses are news, check that nothing lapses between two looks, check that each reminder goes once and on time, and write every waiting email again after each later step.
-
-Everything else is only tested, including turning what's typed into saved times and limits, time zones, the times that "would fit", the warning before a second visit, signing in, races, crashes and all of the page. The leak tests can't call the starter's reset/set_password, which reads no trip.
-
 ## Finding your way
 | Where | What |
 |-|-|
 | src/spacing.stet | The search for times, which knows nothing of dates or people |
 | src/rota.stet, and its parts offering, planning, reopening, reporting and revising | A trip's visits, and all that can happen to them |
-| src/counting.stet, which is another part | The time that each visit counts at, when a dose takes a visit's place, and whether one is still to come |
+| src/counting.stet, which is another part | The time that each visit counts at, when a dose displaces it, and whether it's still to come |
 | src/state.stet, access.stet and trip_rules.stet | What's saved, who may see it, and what a change may do |
 | src/timers.stet | The two timers of each trip, which look for lapses and for reminders |
 | src/privacy.stet | The proofs that replies give nothing away |
@@ -132,6 +132,7 @@ Everything else is only tested, including turning what's typed into saved times 
 | src/notices.stet and notice_mail.stet | Queuing every email but the reminders, and sending it |
 | src/letters.stet, its part updates, and envelopes.stet | The words of the emails, and addressing them |
 | src/histories.tests and model.tests | Generated histories of a trip, and the plain model |
+| src/cast.tests and inbox.tests | What the scenes share: their people, plans and clock, and reading their mail |
 | The rest of src/ | The queries and mutations, and the accounts |
 | site/src/ | The page, which starts in app.stet |
 
